@@ -1,0 +1,110 @@
+// A quantity as a manual states it, and the rule for when two of them agree.
+import ./fraction { Fraction }
+import ./units { Dimension, Unit }
+
+pub table Limit | wording: Str {
+  exactly       | ""
+  at_most       | "at most "
+  below         | "less than "
+  at_least      | "at least "
+  above         | "more than "
+}
+
+pub type Role =
+  | stated    // The other manual has to state it too.
+  | restated  // It repeats its neighbor in another unit, as 22 lb does in "10 kg (22 lb)".
+  | implied   // It may be only a manner of speech, as "one" and "both" are, so it needs no match.
+
+// A range is two quantities: its lower limit and its upper limit.
+pub data Quantity { amount: Fraction, unit: Unit, limit: Limit = :exactly, role: Role = :stated }
+
+// How far apart two quantities may be, and still agree.
+pub type Allowance =
+  | share(Fraction)              // This is a share of the one that's nearer to zero.
+  | margin(Dimension, Fraction)  // This is in the dimension's base unit.
+
+pub fn Quantity.in_base(self) -> Fraction { @unit.to_base(@amount) }
+
+// In its base unit, a quantity is exactly `top() / bottom()`.
+pub spec fn Quantity.top(self) -> Int {
+  (@amount.top() * 100 - units.zero_in_hundredths(@unit) * @amount.bottom()) * @unit.times
+}
+
+pub spec fn Quantity.bottom(self) -> Int { @amount.bottom() * 100 * @unit.per }
+
+spec fn magnitude(n: Int) -> Int { max(n, -n) }
+
+// Both sides of each inequality are multiplied by all of the denominators.
+pub spec fn is_allowed(allowance: Allowance, a: Quantity, b: Quantity) -> Bool {
+  gap = magnitude(a.top() * b.bottom() - b.top() * a.bottom())
+  match allowance {
+    :share(share) => gap * (share.bottom() * a.bottom())
+        <= share.top() * magnitude(a.top()) * (a.bottom() * b.bottom())
+      and gap * (share.bottom() * b.bottom())
+        <= share.top() * magnitude(b.top()) * (a.bottom() * b.bottom())
+    :margin(dimension, margin) => dimension == a.unit.dimension
+      and gap * margin.bottom() <= margin.top() * (a.bottom() * b.bottom())
+  }
+}
+
+fn is_within_share(gap: Fraction, share: Fraction, whole: Fraction) -> Bool {
+  claim result
+    == (gap.top() * (share.bottom() * whole.bottom())
+      <= share.top() * magnitude(whole.top()) * gap.bottom())
+
+  gap.is_at_most(share.times(whole.abs()))
+}
+
+fn Allowance.covers(self, a: Quantity, b: Quantity) -> Bool {
+  claim result == is_allowed(self, a, b)
+
+  (first, second) = (a.in_base(), b.in_base())
+  gap = first.minus(second).abs()
+  prove first.top() == a.top() and first.bottom() == a.bottom()
+  prove second.top() == b.top() and second.bottom() == b.bottom()
+  prove gap.top() == magnitude(a.top() * b.bottom() - b.top() * a.bottom())
+  prove gap.bottom() == a.bottom() * b.bottom()
+  match self {
+    :share(share) => is_within_share(gap, share, first) and is_within_share(gap, share, second)
+    :margin(dimension, margin) => dimension == a.unit.dimension and gap.is_at_most(margin)
+  }
+}
+
+pub spec fn agreeing(a: Quantity, b: Quantity, allowances: [Allowance]) -> Bool {
+  is_equal = a.top() * b.bottom() == b.top() * a.bottom()
+  is_rounded = a.unit.dimension != :count and any one in allowances { is_allowed(one, a, b) }
+  a.limit == b.limit and a.unit.dimension == b.unit.dimension and (is_equal or is_rounded)
+}
+
+// A number with no unit is never rounded, since 100 bolts aren't 101.
+pub fn agree(a: Quantity, b: Quantity, allowances: [Allowance]) -> Bool {
+  claim result == agreeing(a, b, allowances)
+
+  if a.limit != b.limit or a.unit.dimension != b.unit.dimension { return false }
+  if a.in_base().equals(b.in_base()) { return true }
+  a.unit.dimension != :count and allowances.any(allowance => allowance.covers(a, b))
+}
+
+pub proof fn an_upper_limit_never_matches_a_lower_one(
+  upper: Quantity,
+  lower: Quantity,
+  allowances: [Allowance],
+) {
+  require upper.limit is :at_most | :below, lower.limit is :at_least | :above
+
+  claim not agree(upper, lower, allowances) and not agree(lower, upper, allowances)
+}
+
+pub proof fn a_changed_digit_is_noticed(a: Quantity, b: Quantity) {
+  require a.unit == b.unit, a.amount.bottom() == b.amount.bottom(), a.amount.top() != b.amount.top()
+
+  claim not agree(a, b, [])
+
+  prove a.bottom() == b.bottom() and a.bottom() > 0
+  prove a.top() != b.top()
+  prove a.top() * b.bottom() != b.top() * a.bottom()
+}
+
+pub proof fn a_faithful_copy_agrees(quantity: Quantity, allowances: [Allowance]) {
+  claim agree(quantity, quantity, allowances)
+}
