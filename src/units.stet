@@ -161,7 +161,7 @@ pub table Unit         | dimension: Dimension  | times: Positive        | per: P
   kilohertz            | :frequency            | 1000                   | 1                      | "kHz,kilohertz,キロヘルツ"
   megahertz            | :frequency            | 1_000_000              | 1                      | "MHz,megahertz,メガヘルツ"
   gigahertz            | :frequency            | 1_000_000_000          | 1                      | "GHz,gigahertz,ギガヘルツ"
-  decibel              | :sound                | 1                      | 1                      | "dB,dBA,decibel(s),デシベル"
+  decibel              | :sound                | 1                      | 1                      | "dB,dBA,dB(A),dB (A),decibel(s),デシベル"
   lux                  | :illuminance          | 1                      | 1                      | "lx,lux,ルクス"
   kilobyte             | :data_size            | 1                      | 1                      | "kB,KB"
   megabyte             | :data_size            | 1000                   | 1                      | "MB"
