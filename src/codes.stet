@@ -1,0 +1,104 @@
+// Recognizes part codes, such as RX-200, M6×20, 6204ZZ and 3.2.1, in folded text.
+// Each `eat_` function removes what it reads, and leaves `rest` alone if it returns none.
+import ./phrases
+import ./writing { eat, starts_with_digit, starts_with_letter }
+
+const digits = ascii_set_where(c => c is '0'..='9')
+const capitals = ascii_set_where(c => c is 'A'..='Z')
+const lower_case = ascii_set_where(c => c is 'a'..='z')
+const alphanumerics = ascii_set_where(c => c is '0'..='9' | 'a'..='z' | 'A'..='Z')
+
+// Returns the letters and digits that `text` begins with, and any dots between two digits.
+fn first_part(text: Str) -> Str {
+  var end = text.skip(0, alphanumerics)
+  while end > 0
+      and text[end - 1].is_digit()
+      and text[end..].starts_with(".")
+      and starts_with_digit(text[end + 1..]) {
+    end = text.skip(end + 1, alphanumerics)
+  }
+
+  text[..end]
+}
+
+// Returns the J of J6.
+fn series(part: Str) -> Str? {
+  end = part.skip(0, capitals)
+  if 0 < end < part.size and part.skip(end, digits) == part.size { part[..end] } else { none }
+}
+
+// A hyphen doesn't lengthen a code before a word, as in J1-axis, or in a range, as in J1-J6.
+fn continues(code: Str, part: Str) -> Bool {
+  is_word = part.size >= 3 and starts_with_letter(part) and part.skip(1, lower_case) == part.size
+  is_range = series(part) is some(letters) and series(code) == letters
+  not part.is_empty() and not is_word and not is_range
+}
+
+pub fn eat_code(edit rest: Str) -> Text? {
+  if eat_screw_size(edit rest) is some(screw) { return screw }
+
+  var ahead = rest
+  body = ["ISO ", "IEC ", "EN ", "UL ", "IP "].first_where(body => eat(edit ahead, body)) else ""
+  if not body.is_empty() and not starts_with_digit(ahead) { return none }
+
+  var end = first_part(ahead).size
+  while end > 0
+      and ahead[end..].strip_prefix("-") is some(next)
+      and continues(ahead[..end], first_part(next)) {
+    end += 1 + first_part(next).size
+  }
+
+  code = "{body.trim()}{ahead[..end]}"
+  is_hyphenated_capitals = code.has('-') and code == code.upper_ascii()
+  if not has_digit(code) and not is_hyphenated_capitals { return none }
+
+  rest = ahead[end..]
+  code
+}
+
+pub fn has_digit(code: Str) -> Bool { code.bytes.any(byte => byte is '0'..='9') }
+
+fn eat_size(edit rest: Str) -> Text? {
+  var end = rest.skip(0, digits)
+  if end == 0 { return none }
+  if rest[end..].starts_with(".") and starts_with_digit(rest[end + 1..]) {
+    end = rest.skip(end + 1, digits)
+  }
+
+  size: Text = rest[..end]
+  rest = rest[end..]
+  size
+}
+
+const times_signs = phrases.of<Bool>([(true, "×,x")])
+
+// M6×20, M6x20 and "M6 x 20 mm" are one screw.
+fn eat_screw_size(edit rest: Str) -> Text? {
+  var ahead = try rest.strip_prefix("M")
+  var screw = "M{try eat_size(edit ahead)}"
+  loop {
+    var next = ahead.trim_start()
+    if times_signs.eat(edit next) is none { break }
+    next = next.trim_start()
+    size = eat_size(edit next) else break
+    screw += "×{size}"
+    ahead = next.trim_start().strip_prefix("mm") else next
+  }
+
+  if not screw.contains("×") { return none }
+  suffix = first_part(ahead)
+  rest = ahead[suffix.size..]
+  screw + suffix
+}
+
+// Says whether the digits that `text` begins with are a name and not an amount: 0042, 3.2.1 or
+// 1234-56-78.
+pub fn starts_with_numeric_code(text: Str) -> Bool {
+  first = text.skip(0, digits)
+  if first >= 3 and text.starts_with("0") { return true }
+
+  separator = text.get(first) else return false
+  if first == 0 or separator is not '.' | '-' { return false }
+  second = text.skip(first + 1, digits)
+  second > first + 1 and text.get(second) == separator and starts_with_digit(text[second + 1..])
+}
