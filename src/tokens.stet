@@ -1,0 +1,228 @@
+// Splits a folded sentence into its measures, its codes and the words that qualify them. One
+// vocabulary serves both languages, since each manual borrows from the other's.
+import ./codes
+import ./measures { Measure }
+import ./phrases
+import ./quantity { Limit }
+import ./units { Unit }
+import ./writing { eat, script_of, starts_with_digit, starts_with_letter }
+
+pub type Token =
+  | measure(Measure)
+  | per(Unit)
+  | code(Text)
+  | cue(Cue)
+  | word  // This is any other word, or one kanji.
+  | mark  // This is any other punctuation, or one hiragana.
+
+pub type Cue =
+  | before(Limit)   // A comparison that comes before its number.
+  | after(Limit)    // A comparison that comes after it.
+  | bound(Limit)    // Like `before`, but no negation reverses it.
+  | extreme(Limit)  // It may be far from its number, as in "the maximum load is 5 kg".
+  | negation
+  | prohibition
+  | closing_prohibition  // Japanese forbids only what came before it.
+  | clause_end
+  | copula
+  | label  // The next number names something, as in "axis 2".
+  | heat   // Degrees in this sentence are a temperature.
+  | to
+  | as_far_as
+  | between
+  | conjunction
+  | alternative
+  | plus_or_minus
+  | minus
+  | open
+  | close
+  | implied(Int)
+  | alternating
+  | direct
+  | filler  // It may stand between a number and its qualifier, and leaves no token.
+  | idiom   // It only looks like a numeral or a cue, and is a plain word.
+
+const cues = phrases.of<Cue>([
+  (:before(:at_most), "≤,<=,within,less than or equal to,equal to or less than,at or below"),
+  (:before(:below), "<,less than,fewer than,lower than,smaller than,shorter than,closer than"),
+  (:before(:below), "slower than,lighter than,colder than,under,below,fall below,drop below"),
+  (:before(:at_least), "≥,>=,greater than or equal to,equal to or greater than,at or above"),
+  (:before(:above), ">,more than,greater than,higher than,larger than,longer than,farther than"),
+  (:before(:above), "faster than,heavier than,hotter than,over,above,rise above,beyond,outside"),
+  (:before(:above), "exceed,exceeds,exceeded,exceeding,in excess of"),
+  (:after(:at_most), "以下,以内,に制限,or less,or fewer,or lower,or smaller,or shorter,or slower"),
+  (:after(:at_most), "or below,or under,and below,and under,or earlier,以前"),
+  (:after(:below), "未満,を下回,を下回ら,を下回っ,を下回り,に満たない"),
+  (:after(:below), "より小さ,より低,より少な,より短,より遅,より軽,より近,より下"),
+  (:after(:at_least), "以上,or more,or greater,or higher,or larger,or longer,or faster"),
+  (:after(:at_least), "or above,or over,and above,and over,or later,以降"),
+  (:after(:above), "超,を超え,を越え,を超過,を超過し,を上回,を上回ら,を上回っ,を上回り,の範囲外"),
+  (:after(:above), "より大き,より高,より多,より長,より速,より重,より遠,より上"),
+  (:bound(:at_most), "at most,up to,no more than"),
+  (:bound(:at_least), "at least,no less than,少なくとも"),
+  (:extreme(:at_most), "max,max.,maximum,upper limit,limited to,limit the,speed limit"),
+  (:extreme(:at_most), "最大,最高,最長,上限,制限速度"),
+  (:extreme(:at_least), "min,min.,minimum,lower limit,最小,最低,最短,下限"),
+  (:negation, "not,no,doesn't,doesn’t,ない,ません,でない,ではない,にならない"),
+  (:prohibition, "do not,don't,don’t,never,must not,shall not,should not,may not,cannot,can't"),
+  (:prohibition, "avoid,prohibited,forbidden,not allowed,not permitted"),
+  (:closing_prohibition, "ないで,ないこと,ないよう,はいけ,はなりません,はならない"),
+  (:closing_prohibition, "禁止,厳禁,不可,できません,できない,避け"),
+  (:clause_end, ";,but,so,then,because,otherwise,unless,until,before,to avoid,to prevent"),
+  (:clause_end, "し、,て、,け、,り、,れ、,め、,せ、,ち、,が、,ず、,ので,ため,限り,前に,てから"),
+  (:copula, "is,are,:,=,は"),
+  (:label, "axis,joint,step,steps,figure,figures,fig.,table,chapter,section,page,pin,parameter"),
+  (:label, "bolt,screw,no.,#,図,表,手順,ステップ,第"),
+  (:heat, "temperature,temperatures,温度,気温,室温,水温,油温,摂氏"),
+  (:to, "~,-,to,through,から"),
+  (:as_far_as, "まで"),
+  (:between, "between"),
+  (:conjunction, "and"),
+  (:alternative, "×,/,or,または,又は"),
+  (:plus_or_minus, "±,+/-,+-,plus or minus,プラスマイナス"),
+  (:minus, "minus,マイナス,氷点下,零下"),
+  (:open, "(,["),
+  (:close, "),]"),
+  (:implied(0), "ゼロ"),
+  (:implied(1), "first,once,single,primary,ひとつ,January"),
+  (:implied(2), "second,both,double,dual,pair,secondary,両,ふたつ,February"),
+  (:implied(3), "third,triple,March"),
+  (:implied(4), "fourth,April"),
+  (:implied(5), "fifth,May"),
+  (:implied(6), "sixth,June"),
+  (:implied(7), "seventh,July"),
+  (:implied(8), "eighth,August"),
+  (:implied(9), "ninth,September"),
+  (:implied(10), "tenth,October"),
+  (:implied(11), "November"),
+  (:implied(12), "dozen,December"),
+  (:alternating, "AC,alternating current,交流"),
+  (:direct, "DC,direct current,直流"),
+  (:filler, "+,φ,Φ,Ø,ø,約,およそ,about,approximately,approx.,approx,be"),
+  (:idiom, "十分,十分間隔,万一,万が一,万全,同一,唯一,均一,統一,一番,一時,一体,一定,一部,一般,一覧"),
+  (
+    :idiom,
+    "三角,四角,六角,十字,第三者,数十,数百,数千,数万,超音波,不可欠,as shown above,as shown below",
+  ),
+  // "Up to" names a target here, and not a limit.
+  (
+    :idiom,
+    "まで締,まで回,まで上,まで下,まで移動,まで動か,まで加,まで減,まで冷,まで戻,まで押,まで引",
+  ),
+  (:idiom, "まで緩,まで挿,まで差,まで充,まで注,まで待,まで繰,までを繰"),
+])
+
+pub fn split(sentence: Str) -> List<Token> {
+  // "24 VDC" is read as DC24V is.
+  text = sentence
+    .replace("VDC", "V DC")
+    .replace("VAC", "V AC")
+    .replace("Vdc", "V DC")
+    .replace("Vac ", "V AC ")
+  var tokens = List<Token>(), supplies = List<Token>(), rest = text.trim_start()
+  while not rest.is_empty() {
+    match eat_token(edit rest, text[..text.size - rest.size]) {
+      :cue(:filler) => {}
+      :cue(:idiom) => tokens.push(:word)
+      :cue(:alternating) => supplies.push(:code("AC"))
+      :cue(:direct) => supplies.push(:code("DC"))
+      token => tokens.push(token)
+    }
+
+    rest = rest.trim_start()
+  }
+
+  // These go last, so that they never come between a voltage and its limit.
+  tokens + supplies
+}
+
+fn eat_token(edit rest: Str, done: Str) -> Token {
+  if is_minus_sign(done, rest) and eat(edit rest, "-") { return :cue(:minus) }
+  if is_times_sign(rest) and eat(edit rest, "x") { return :cue(:alternative) }
+
+  // Of the readings that fit, the longest wins, so 十分 is an idiom but 十分間 is ten minutes.
+  var best = Token.mark, after_best = rest
+  for reader in Reader.all {
+    var ahead = rest
+    if reader.eat(edit ahead, done) is some(token) and ahead.size < after_best.size {
+      (best, after_best) = (token, ahead)
+    }
+  }
+
+  if after_best.size == rest.size { return eat_other(edit rest) }
+  rest = after_best
+  best
+}
+
+// A tie goes to the earliest.
+type Reader = cue | measure | per | code
+
+fn Reader.eat(self, edit rest: Str, done: Str) -> Token? {
+  match self {
+    :cue => if starts_with_ten_minutes(rest) { none } else { :cue(try cues.eat(edit rest)) }
+    :measure => {
+      if codes.starts_with_numeric_code(rest) { return none }
+      if rest.starts_with(".") and ends_in_operand(done) { return none }  // As in "Ver.2".
+      :measure(try measures.eat_measure(edit rest))
+    }
+    :per => :per(try measures.eat_per(edit rest))
+    :code => if starts_with_measures(rest) { none } else { :code(try codes.eat_code(edit rest)) }
+  }
+}
+
+// Anywhere else, 十分 means "enough".
+fn starts_with_ten_minutes(text: Str) -> Bool {
+  rest = text.strip_prefix("十分") else return false
+  ["以", "未満", "後", "ごと", "ほど", "程度", "経"].any(ending => rest.starts_with(ending))
+}
+
+// Says whether what looks like a code is measures with no spaces: 10-20mm, 30x40 or AC200V.
+fn starts_with_measures(text: Str) -> Bool {
+  if (text.strip_prefix("AC") else text.strip_prefix("DC")) is some(supply) {
+    return supply.trim_start_chars(voltage_chars).starts_with("V")
+  }
+
+  var rest = text
+  if codes.starts_with_numeric_code(rest) or measures.eat_measure(edit rest) is none {
+    return false
+  }
+
+  while is_times_sign(rest) or (rest.starts_with("-") and starts_with_digit(rest[1..])) {
+    rest = rest[1..].trim_start()
+    if measures.eat_measure(edit rest) is none { return false }
+  }
+
+  is_code_suffix =
+    rest.starts_with("-") and rest.get(1) is some('A'..='Z') and rest.get(2) is not some('a'..='z')
+  not (starts_with_letter(rest) or starts_with_digit(rest) or is_code_suffix)
+}
+
+const voltage_chars = ascii_set("0123456789.-~/")
+
+fn ends_in_operand(done: Str) -> Bool {
+  done.bytes.last() is some('0'..='9' | 'a'..='z' | 'A'..='Z' | '%' | ')') or done.ends_with("°")
+}
+
+fn is_minus_sign(done: Str, rest: Str) -> Bool {
+  number = rest.strip_prefix("-") else return false
+  starts_with_digit(number.trim_prefix(".")) and not ends_in_operand(done)
+}
+
+fn is_times_sign(text: Str) -> Bool {
+  text.strip_prefix("x") is some(rest) and starts_with_digit(rest.trim_start())
+}
+
+// Japanese has no spaces, so a cue or a numeral may begin at any character.
+fn eat_other(edit rest: Str) -> Token {
+  if starts_with_letter(rest) {
+    while starts_with_letter(rest) { rest = rest[1..] }
+    return :word
+  }
+
+  script = script_of(rest.next_char() else panic("there is text left"))
+  while script == :katakana and rest.chars.first() is some(next) and script_of(next) == script {
+    _ = rest.next_char()
+  }
+
+  if script is :other | :hiragana { :mark } else { :word }
+}
