@@ -82,6 +82,31 @@ pub fn Fraction.equals(self, other: Fraction) -> Bool {
   @minus(other).numerator.is_zero()
 }
 
+const shown_digits = 4
+
+pub Fraction is Shown {
+  // A fraction that no decimal can express ends in an ellipsis.
+  fn text(self) -> Text {
+    // If the decimal ends at all, it has fewer places than the denominator has bits.
+    places = @denominator.magnitude.bit_length() + shown_digits
+    scaled = @numerator.mul(ten_to_the(places)).magnitude
+    division = scaled.div_rem(@denominator.magnitude) else panic("a denominator isn't zero")
+    digits = division.quotient.decimal().pad_start(places + 1, '0')
+    (whole, after_point) = (digits[..digits.size - places], digits[digits.size - places..])
+    sign = if @numerator.negative { "-" } else { "" }
+    if division.remainder.is_zero() {
+      return "{sign}{whole}.{after_point}".without_trailing_zeros()
+    }
+
+    "{sign}{whole}.{after_point.first_bytes(after_point.skip(0, "0") + shown_digits)}…"
+  }
+}
+
+test "a fraction is shown exactly if it can be" {
+  expect "{Fraction(100)} {Fraction(0)} {Fraction(-1, 64)}" == "100 0 -0.015625"
+  expect "{Fraction(4, 3)} {Fraction(1, 300)}" == "1.3333… 0.003333…"
+}
+
 test "arithmetic is exact" {
   expect Fraction(1, 10).plus(Fraction(2, 10)).equals(Fraction(3, 10))
   expect Fraction(15).times_ten_to_the(-3).equals(Fraction(3, 200))

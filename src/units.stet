@@ -177,11 +177,12 @@ pub table zero_in_hundredths(unit: Unit) -> Int {
   else        => 0
 }
 
-pub fn Unit.zero(self) -> Fraction { Fraction(zero_in_hundredths(self), 100) }
+pub fn Unit.scale(self) -> Fraction { Fraction(@times, @per) }
+fn Unit.zero(self) -> Fraction { Fraction(zero_in_hundredths(self), 100) }
 
 pub fn Unit.to_base(self, amount: Fraction) -> Fraction {
   claim result.top() == (amount.top() * 100 - zero_in_hundredths(self) * amount.bottom()) * @times
   claim result.bottom() == amount.bottom() * 100 * @per
 
-  amount.minus(@zero()).times(Fraction(@times, @per))
+  amount.minus(@zero()).times(@scale())
 }
