@@ -10,6 +10,28 @@ pub table Limit | wording: Str {
   above         | "more than "
 }
 
+// What "not" makes of the limit.
+pub fn Limit.complement(self) -> Limit {
+  match self {
+    :exactly => panic("only a comparison is negated")
+    :at_most => :above
+    :below => :at_least
+    :at_least => :below
+    :above => :at_most
+  }
+}
+
+// The same limit, facing the other way.
+pub fn Limit.mirror(self) -> Limit {
+  match self {
+    :exactly => :exactly
+    :at_most => :at_least
+    :below => :above
+    :at_least => :at_most
+    :above => :below
+  }
+}
+
 pub type Role =
   | stated    // The other manual has to state it too.
   | restated  // It repeats its neighbor in another unit, as 22 lb does in "10 kg (22 lb)".
@@ -17,6 +39,10 @@ pub type Role =
 
 // A range is two quantities: its lower limit and its upper limit.
 pub data Quantity { amount: Fraction, unit: Unit, limit: Limit = :exactly, role: Role = :stated }
+
+pub Quantity is Shown {
+  fn text(self) -> Text { "{@limit.wording}{@amount} {@unit.symbol()}".trim_end() }
+}
 
 // How far apart two quantities may be, and still agree.
 pub type Allowance =

@@ -21,6 +21,7 @@ pub type Cue =
   | bound(Limit)    // Like `before`, but no negation reverses it.
   | extreme(Limit)  // It may be far from its number, as in "the maximum load is 5 kg".
   | negation
+  | closing_negation  // Japanese negates what came before it.
   | prohibition
   | closing_prohibition  // Japanese forbids only what came before it.
   | clause_end
@@ -63,13 +64,17 @@ const cues = phrases.of<Cue>([
   (:extreme(:at_most), "max,max.,maximum,upper limit,limited to,limit the,speed limit"),
   (:extreme(:at_most), "最大,最高,最長,上限,制限速度"),
   (:extreme(:at_least), "min,min.,minimum,lower limit,最小,最低,最短,下限"),
-  (:negation, "not,no,doesn't,doesn’t,ない,ません,でない,ではない,にならない"),
+  (:negation, "not,no,doesn't,doesn’t"),
+  (:closing_negation, "ない,ません,でない,ではない,にならない"),
   (:prohibition, "do not,don't,don’t,never,must not,shall not,should not,may not,cannot,can't"),
-  (:prohibition, "avoid,prohibited,forbidden,not allowed,not permitted"),
-  (:closing_prohibition, "ないで,ないこと,ないよう,はいけ,はなりません,はならない"),
-  (:closing_prohibition, "禁止,厳禁,不可,できません,できない,避け"),
+  (:prohibition, "prohibited,forbidden,not allowed,not permitted"),
+  (:closing_prohibition, "ないで,はいけ,はなりません,はならない"),
+  (:closing_prohibition, "禁止,厳禁,不可,できません,できない"),
   (:clause_end, ";,but,so,then,because,otherwise,unless,until,before,to avoid,to prevent"),
-  (:clause_end, "し、,て、,け、,り、,れ、,め、,せ、,ち、,が、,ず、,ので,ため,限り,前に,てから"),
+  (
+    :clause_end,
+    "し、,て、,け、,り、,れ、,め、,せ、,ち、,が、,ず、,ので,ため,限り,しか,前に,てから",
+  ),
   (:copula, "is,are,:,=,は"),
   (:label, "axis,joint,step,steps,figure,figures,fig.,table,chapter,section,page,pin,parameter"),
   (:label, "bolt,screw,no.,#,図,表,手順,ステップ,第"),

@@ -1,0 +1,146 @@
+// Reads what a sentence states: its quantities, each with its limit, and its part codes.
+import ./measures
+import ./quantity { Limit, Quantity }
+import ./tokens { Cue }
+import ./units { Unit }
+import ./values { Part, Value }
+import ./writing
+
+pub data Facts { quantities: List<Quantity> = [], codes: List<Text> = [] }
+
+// What a caption such as "Max. torque (N·m)" says about the bare numbers under it.
+pub data Caption { unit: Unit? = none, limit: Limit? = none }
+
+pub fn Caption.or_else(self, other: Caption) -> Caption {
+  Caption { unit: @unit else other.unit, limit: @limit else other.limit }
+}
+
+pub fn read_caption(text: Str) -> Caption {
+  folded = writing.fold(text)
+  limits = tokens.split(folded)
+    .filter_map(token => if token is :cue(:extreme(limit)) { some(limit) } else { none })
+  Caption { unit: caption_unit(folded), limit: limits.first() }
+}
+
+const brackets = ascii_set("()[]")
+
+// The unit stands alone, or in brackets at the end.
+fn caption_unit(caption: Str) -> Unit? {
+  var rest = (try caption.trim().trim_end_chars(brackets).split_in(brackets).last()).trim()
+  unit = try measures.eat_unit(edit rest)
+  if rest.is_empty() and unit != :number { unit } else { none }
+}
+
+pub fn read(sentence: Str, caption: Caption = Caption {}) -> Facts {
+  folded = writing.fold(sentence)
+  all_tokens = tokens.split(folded)
+  own_unit = if folded.cut(':') is (own_caption, some(_))
+      and own_caption.find_in(brackets) is not none {
+    caption_unit(own_caption)
+  } else {
+    none
+  }
+
+  var facts = Facts {}
+  parts = values.join(all_tokens, own_unit else caption.unit else :number)
+  for clause in parts.split_where(part => part is :other(:cue(:clause_end | :conjunction))) {
+    facts.quantities.append(read_clause(clause, caption.limit))
+  }
+
+  for token in all_tokens {
+    if token is :code(code) { facts.codes.push_unique(code) }
+  }
+
+  facts
+}
+
+fn read_clause(clause: [Part], caption_limit: Limit?) -> List<Quantity> {
+  extremes = find_extremes(clause)
+  var quantities = List<Quantity>()
+  for at, part in clause {
+    :values(group) = part else continue
+    limit = comparison(clause, at) else extremes.get(at) else caption_limit
+    for value in group { quantities.push(with_limit(value, limit)) }
+  }
+
+  quantities
+}
+
+// A limit on a range is a limit on the distance from its middle, so "within ±1 mm" is the range
+// itself, and "more than ±1 mm" is all that's outside it.
+fn with_limit(value: Value, limit: Limit?) -> Quantity {
+  own_limit: Limit = match value.end {
+    :whole => limit else :exactly
+    :low => (limit else :at_most).mirror()
+    :high => limit else :at_most
+  }
+
+  // "One or more" is no manner of speech.
+  role = if value.role == :implied and own_limit != :exactly {
+    quantity.Role.stated
+  } else {
+    value.role
+  }
+
+  Quantity { amount: value.amount, unit: value.unit, limit: own_limit, role }
+}
+
+fn cue_at(clause: [Part], at: Int) -> Cue? {
+  if clause.get(at) is some(:other(:cue(cue))) { cue } else { none }
+}
+
+// Returns the limit that the words next to the values at `at` give them.
+fn comparison(clause: [Part], at: Int) -> Limit? {
+  // A noun may come between, as in "4 bolts or more".
+  next = if clause.get(at + 1) is some(:other(:word | :cue(:label))) { at + 2 } else { at + 1 }
+  (limit, is_negated): (Limit, Bool) = match (cue_at(clause, at - 1), cue_at(clause, next)) {
+    (some(:bound(limit)), _) => return limit
+    (_, some(:as_far_as)) => return :at_most
+    (previous, some(:after(limit))) =>
+      (limit, previous == :negation or cue_at(clause, next + 1) == :closing_negation)
+    (some(:before(limit)), _) => (limit, cue_at(clause, at - 2) == :negation)
+    else => return none
+  }
+
+  if is_negated != is_prohibited(clause, at) { limit.complement() } else { limit }
+}
+
+// "Never load more than 5 kg" sets an upper limit.
+fn is_prohibited(clause: [Part], at: Int) -> Bool {
+  clause.has(:other(:cue(:prohibition))) or clause[at..].has(:other(:cue(:closing_prohibition)))
+}
+
+// Returns the limit that each word such as "maximum" sets, by the position of its values.
+fn find_extremes(clause: [Part]) -> Map<Int, Limit> {
+  var extremes = Map<Int, Limit>()
+  for at, part in clause {
+    :other(:cue(:extreme(limit))) = part else continue
+    previous = if cue_at(clause, at - 1) == :open { at - 2 } else { at - 1 }
+    may_be_suffix = clause.get(previous) is some(:values(_)) and not extremes.has(previous)
+    ends_phrase = clause.get(at + 1) is some(:other(:mark | :cue(:close | :alternative)))
+    target = find_described(clause[at + 1..])
+    if may_be_suffix and (target is none or (ends_phrase and has_unit(clause[previous]))) {
+      extremes[previous] = limit
+    } else if target is some(offset) {
+      extremes[at + 1 + offset] = limit
+    }
+  }
+
+  extremes
+}
+
+fn has_unit(part: Part) -> Bool { part is :values(group) and group[0].unit != :number }
+
+// In "the maximum speed of axis 2 with a 5 kg load is 90°/s", it's the speed that has a limit.
+fn find_described(following: [Part]) -> Int? {
+  if following.first() is some(:values(_)) { return 0 }
+
+  end = following.find_where(part => part is :other(:cue(:extreme(_)))) else following.size
+  for at in 1..end {
+    if following[at] is :values(_) and cue_at(following, at - 1) == :copula { return at }
+  }
+
+  following[..end].find_where(has_unit) else following[..end].find_last_where(
+    part => part is :values(group) and group[0].role == :stated
+  )
+}

@@ -1,0 +1,111 @@
+fn stated(sentence: Str, caption: Str = "") -> Text {
+  quantities = read(sentence, read_caption(caption)).quantities
+  quantities.filter(one => one.role != :implied).map(one => "{one}").join(", ")
+}
+
+test "upper limits" {
+  sentence = each(
+    "５ｋｇ以下",
+    "五キログラム以内",
+    "5kgまで搭載できます",
+    "最大約5 kg",
+    "最大可搬質量は5 kgです",
+    "5kgを超えないでください",
+    "5kgを超えてはいけません",
+    "5kgを超えない荷物",
+    "5kgを超える荷物を載せないでください",
+    "最大荷重5kgを超えないこと",
+    "≦5kg",
+    "5 kg or less",
+    "up to 5 kg",
+    "no more than 5 kg",
+    "Max. 5 kg",
+    "5 kg max.",
+    "5 kg (maximum)",
+    "The maximum payload is 5 kg.",
+    "It must not exceed 5 kg.",
+    "Make sure it does not exceed 5 kg.",
+    "Never load more than 5 kg.",
+    "Loads over 5 kg are prohibited.",
+    "Do not exceed the maximum load of 5 kg.",
+  )
+  expect stated(sentence) == "at most 5 kg"
+}
+
+test "lower limits" {
+  sentence = each(
+    "5kg以上",
+    "少なくとも5kg",
+    "最低5kg",
+    "5kgを下回らないようにします",
+    "倒れないように5kg以上の重りを置く",
+    "5kg以上でなければなりません",
+    "問題のない5kg以上の重り",
+    "at least 5 kg",
+    "5 kg or more",
+    "a minimum of 5 kg",
+    "5 kg min.",
+    "not less than 5 kg",
+    "It must not fall below 5 kg.",
+    "≥ 5 kg",
+  )
+  expect stated(sentence) == "at least 5 kg"
+}
+
+test "limits that leave out their number" {
+  expect stated(each("5kg未満", "5kgより軽い", "less than 5 kg", "under 5 kg")) == "less than 5 kg"
+  expect stated(
+    each(
+      "5kgを超える場合",
+      "5kg超",
+      "5kg以下でない場合",
+      "if it exceeds 5 kg",
+      "if it is not 5 kg or less",
+    )
+  ) == "more than 5 kg"
+}
+
+test "a prohibition reaches only through its own clause" {
+  expect stated(
+    each("1 m以上離れ、触れないでください", "Keep 1 m or more away and do not touch it")
+  ) == "at least 1 m"
+}
+
+test "a range is its two limits" {
+  range = each(
+    "10〜20mm",
+    "10mm以上20mm以下",
+    "10から20mmまで",
+    "within 10–20 mm",
+    "min. 10 mm, max. 20 mm",
+    "10 mm min., 20 mm max.",
+  )
+  expect stated(range) == "at least 10 mm, at most 20 mm"
+  expect stated(each("±1 mm以内", "within ±1 mm")) == "at least -1 mm, at most 1 mm"
+  expect stated("±1 mmを超える") == "less than -1 mm, more than 1 mm"
+}
+
+test "a target isn't a limit" {
+  expect stated(each("25 N·mまで締めます", "Tighten it to 25 N·m")) == "25 N·m"
+}
+
+test "a maximum finds the value that it describes" {
+  expect stated("The maximum speed of axis 2 with a 5 kg load is 90°/s")
+    == "2, 5 kg, at most 90 °/s"
+  expect stated("第2軸最大速度は90°/s") == "2, at most 90 °/s"
+}
+
+test "a count may have a limit" {
+  expect stated(each("1本以上", "one or more bolts", "one bolt or more")) == "at least 1"
+}
+
+test "a caption gives bare numbers a unit and a limit" {
+  expect stated("25", caption: each("最大トルク［Ｎ・ｍ］", "Max. torque (N·m)"))
+    == "at most 25 N·m"
+  expect stated("Torque (N·m): 25") == "25 N·m"
+  expect stated("Remove cover (A) and 4 bolts") == "4"
+}
+
+test "each code is listed once" {
+  expect read("ＲＸ－２００のCN1とＲＸ－２００").codes == ["RX-200", "CN1"]
+}
