@@ -81,6 +81,18 @@ pub fn fold(text: Str) -> Text {
   folded
 }
 
+// Given how `text` begins once it's folded, returns the rest of it as it was written.
+pub fn after_folded(text: Str, folded_prefix: Str) -> Str {
+  from text
+
+  var rest = text
+  while fold(text[..text.size - rest.size]).size < folded_prefix.size {
+    _ = rest.next_char() else panic("the text begins with the prefix")
+  }
+
+  rest
+}
+
 test "variant forms are folded" {
   expect fold("ＲＸ－２００：２５．５　Ｎ・ｍ") == "RX-200:25.5 N·m"
   expect fold("−１０℃～４０℃、５㎏、ﾎﾞﾙﾄ") == "-10°C~40°C、5kg、ボルト"

@@ -1,0 +1,48 @@
+fn label_of(text: Str, terms: Str = "") -> (Severity, Text)? {
+  Labels(glossary.parse(terms)).split(text)
+}
+
+test "a label is found however it's decorated" {
+  text = each(
+    "WARNING: Hot.",
+    "**Warning:** Hot.",
+    "**Warning** Hot.",
+    "⚠\u{fe0f} WARNING Hot.",
+    "[!WARNING] Hot.",
+    "WARNING Hot.",
+    "Warning! Hot.",
+    "ＷＡＲＮＩＮＧ：Hot.",
+    "警告：Hot.",
+    "【警告】Hot.",
+    "警\u{3000}告\u{3000}Hot.",
+  )
+  expect label_of(text) == (:warning, "Hot.")
+}
+
+test "a label may stand alone" {
+  expect label_of(each("危険", "**DANGER**", "!!! danger", ":::danger", "■ 危険 ■"))
+    == (:danger, "")
+}
+
+test "a label keeps the sign of a number after it" {
+  expect label_of("CAUTION: -10°C is too cold") == (:caution, "-10°C is too cold")
+}
+
+test "a sentence that begins with the same word has no label" {
+  text = each(
+    "Warning lamps are red.",
+    "WARNING LABELS",
+    "WARNING indicates a hazard.",
+    "warning: see",
+    "警告ランプ",
+    "注意して運ぶ",
+    "「警告」は重傷を表す",
+  )
+  expect label_of(text) is none
+}
+
+test "a glossary adds labels, but can't change one's level" {
+  expect label_of("注記：a") is none
+  expect label_of("注記：a", terms: "注記 = NOTICE") == (:notice, "a")
+  expect label_of("CAUTION: a", terms: "警告 = caution") == (:caution, "a")
+}
