@@ -1,0 +1,143 @@
+// Says what one line of Markdown or plain text is, without looking at the lines around it.
+import unicode
+import ./measures
+import ./numerals { eat_digits }
+import ./phrases
+import ./writing { eat, starts_with_digit }
+
+pub type Form =
+  | blank
+  | underline(level: Int)  // This is a line of = or -, which makes a heading of the line above.
+  | table_rule             // This is the line under a table's header.
+  | heading(level: Int)
+  | step(number: Int)
+  | bullet
+  | row
+  | plain
+
+// `text` is the line as it was written, without its marker or its number.
+pub data Line { form: Form, text: Text, is_quoted: Bool, is_indented: Bool }
+
+pub fn classify(line: Str) -> Line {
+  (margin, content) =
+    unicode.split_prefix_where(line, c => c is ' ' | '\t' | '\u{3000}' | '\u{feff}' | '>')
+
+  // "> 5 kg" may be a quotation, but ">5 kg" is a limit.
+  is_limit =
+    margin.ends_with(">") and starts_with_digit(content.trim_prefix("=")) and margin.count(">") == 1
+  (form, text) = read_marker(unicode.trim(if is_limit { line } else { content }))
+  Line {
+    form,
+    text: unicode.trim(text),
+    is_quoted: margin.has('>') and not is_limit,
+    is_indented: margin.starts_with("  ") or margin.starts_with("\t"),
+  }
+}
+
+const rule_chars = ascii_set("|-: ")
+
+fn read_marker(line: Str) -> (Form, Text) {
+  if line.is_empty() or line.starts_with("```") or line == ":::" or line == "***" {
+    return (:blank, "")
+  }
+
+  if line.size >= 3 and line.trim_chars("=").is_empty() { return (:underline(1), "") }
+  if line.size >= 3 and line.trim_chars("-").is_empty() { return (:underline(2), "") }
+  if line.contains("--") and line.trim_chars(rule_chars).is_empty() { return (:table_rule, "") }
+  if line.starts_with("|") or line.contains(" | ") {
+    return (:row, line.trim_prefix("|").trim_suffix("|"))
+  }
+
+  for bullet in ["- ", "* ", "+ ", "・", "･", "•", "●"] {
+    if line.strip_prefix(bullet) is some(text) { return (:bullet, text) }
+  }
+
+  level = line.skip(0, "#")
+  if level == 0 or starts_with_digit(line[level..]) { return read_number(line) else (:plain, line) }
+
+  title = unicode.trim(line.trim_chars("#"))
+  match read_number(title, is_heading: true) {
+    some((_, text)) => (:heading(level), text)
+    none => (:heading(level), title)
+  }
+}
+
+// Only this much of a line is folded to look for its number.
+const max_marker_bytes = 60
+
+fn read_number(line: Str, is_heading: Bool = false) -> (Form, Text)? {
+  folded = writing.fold(line.first_bytes(max_marker_bytes))
+  var rest: Str = folded
+  is_sentence = line.ends_with("。") or line.ends_with(".")
+  form: Form = if eat_step_number(edit rest) is some(number) {
+    :step(number)
+  } else if is_heading or not is_sentence {
+    :heading(try eat_section_number(edit rest, is_heading))
+  } else {
+    return none
+  }
+
+  (form, writing.after_folded(line, folded[..folded.size - rest.size]).trim_prefix("** "))
+}
+
+fn starts_in_lower_case(text: Str) -> Bool { text.trim_start().get(0) is some('a'..='z') }
+
+const step_words = phrases.of<Bool>([(true, "step,手順,ステップ")])
+
+// Reads "1.", "1)", "(1)", "(a)", "Step 1:" or 手順1.
+fn eat_step_number(edit rest: Str) -> Int? {
+  var ahead = rest
+  is_named = step_words.eat(edit ahead) is not none
+  ahead = ahead.trim_start().trim_prefix("(")
+  if ahead.get(0) is some(letter) and letter is 'a'..='z' and ahead[1..].starts_with(")") {
+    rest = ahead[2..]
+    return Int(letter - 'a') + 1
+  }
+
+  digits = eat_digits(edit ahead)
+  number = try digits.to_int()
+  has_mark = eat(edit ahead, ".") or eat(edit ahead, ")") or (is_named and eat(edit ahead, ":"))
+  is_decimal = rest[..rest.size - ahead.size].ends_with(".") and starts_with_digit(ahead)
+  stands_apart = ahead.is_empty() or (ahead.starts_with(" ") and not starts_in_lower_case(ahead))
+  if is_decimal or digits.size > 3 or not (has_mark or (is_named and stands_apart)) { return none }
+
+  rest = ahead
+  number
+}
+
+const section_words = phrases.of<Int>([(1, "chapter,章"), (2, "section,節")])
+const section_number_chars = ascii_set("0123456789.")
+
+// Reads "Chapter 3", 第3章 or "3.2", and returns the heading's level.
+fn eat_section_number(edit rest: Str, is_heading: Bool) -> Int? {
+  var ahead = rest
+  level = if eat(edit ahead, "第") {
+    _ = try numerals.eat_numeral(edit ahead)
+    try section_words.eat(edit ahead)
+  } else {
+    named_level = section_words.eat(edit ahead)
+    ahead = ahead.trim_start()
+    if not starts_with_digit(ahead) { return none }
+
+    number = ahead[..ahead.skip(0, section_number_chars)]
+    ahead = ahead[number.size..]
+    dots = number.trim_suffix(".").count(".")
+    if dots == 0 { try named_level } else { dots + 1 }
+  }
+
+  title = try ahead.trim_prefix(":").strip_prefix(" ")
+  if not is_heading and may_be_quantity(title) { return none }
+
+  rest = title
+  level
+}
+
+// When in doubt, "2.5 N·m" stays in the text, where it's compared.
+fn may_be_quantity(after_number: Str) -> Bool {
+  var rest = after_number
+  starts_in_lower_case(rest)
+    or rest.starts_with("以")
+    or (not rest.starts_with("ボルト")
+      and measures.eat_unit(edit rest) is some(unit)
+      and unit != :number)
+}

@@ -1,0 +1,44 @@
+fn parts_of(line: Str) -> (Form, Text) { (classify(line).form, classify(line).text) }
+
+test "steps" {
+  line = each(
+    "2. Go",
+    "2) Go",
+    "(2) Go",
+    "２．Go",
+    "②Go",
+    "（２）Go",
+    "Step 2: Go",
+    "**Step 2:** Go",
+    "手順２\u{3000}Go",
+    "b) Go",
+  )
+  expect parts_of(line) == (:step(2), "Go")
+  expect parts_of("①５ｍｍ") == (:step(1), "５ｍｍ")
+}
+
+test "headings" {
+  expect parts_of(each("# Setup", "# 3. Setup", "第三章 Setup", "Chapter 3: Setup"))
+    == (:heading(1), "Setup")
+  expect parts_of(each("## 3.2 点検", "3.2 点検")) == (:heading(2), "点検")
+}
+
+test "a line may just begin with a number" {
+  line = each(
+    "2.5 N·m",
+    "2.5 秒待つ",
+    "2.5 is the limit",
+    "手順2で外したねじ",
+    "Step 2 is optional",
+    "-10°C",
+    ">5 kg",
+    "#2 screwdriver",
+  )
+  expect parts_of(line) == (:plain, line)
+}
+
+test "bullets, rows and quotations" {
+  expect parts_of(each("- Go", "・Go", "> * Go")) == (:bullet, "Go")
+  expect parts_of("| a | b |") == (:row, "a | b") and classify("|---|:-:|").form == :table_rule
+  expect classify("> Go").is_quoted and classify("   Go").is_indented
+}
