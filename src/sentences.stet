@@ -1,0 +1,75 @@
+// Joins a paragraph's wrapped lines, and splits it into sentences.
+import unicode
+import ./severity { Labels }
+import ./writing
+
+// A piece of a manual, and the line that it begins on.
+pub data Excerpt { line: Int, text: Text }
+
+pub fn split(paragraph: [Excerpt], labels: Labels) -> List<Excerpt> {
+  var text = "", line_starts = List<Int>()
+  for line in paragraph {
+    // Japanese wraps anywhere, even inside a word.
+    is_within_japanese = text.chars.last() is some(last)
+      and writing.is_japanese(last)
+      and line.text.chars.first() is some(first)
+      and writing.is_japanese(first)
+    if not text.is_empty() and not is_within_japanese { text.push(' ') }
+    line_starts.push(text.size)
+    text.add(line.text)
+  }
+
+  var sentences = List<Excerpt>(), rest = unicode.trim(text)
+  while not rest.is_empty() {
+    start = text.size - rest.size
+    line = paragraph[line_starts.partition_point(line_start => line_start <= start) - 1].line
+    size = first_sentence_size(rest, labels)
+    sentences.push(Excerpt { line, text: unicode.trim(rest[..size]) })
+    rest = unicode.trim(rest[size..])
+  }
+
+  sentences
+}
+
+fn first_sentence_size(text: Str, labels: Labels) -> Int {
+  var has_begun = false
+  for (at, c) in unicode.char_indices(text) {
+    if has_begun and starts_inner_warning(c, text[at..], labels) { return at }
+    if c is '。' | '．' | '！' | '？' | '.' | '!' | '?' {
+      (closers, rest) = unicode.split_prefix_where(text[at + c.utf8_size()..], is_closer)
+      if ends_sentence(text[..at], c, rest) { return at + c.utf8_size() + closers.size }
+    }
+
+    has_begun = has_begun or unicode.is_letter(c) or unicode.is_digit(c)
+  }
+
+  text.size
+}
+
+fn is_closer(c: Char) -> Bool { c is ')' | '）' | '」' | '"' | '”' | '*' }
+
+// This finds the warning in "Open it (WARNING: hot)", and none in "the yellow (warning) lamp".
+fn starts_inner_warning(first: Char, text: Str, labels: Labels) -> Bool {
+  first is '(' | '（' | '[' | '［' | '【' | '⚠' | '※'
+    and labels.split(text) is some((_, body))
+    and not body.is_empty()
+}
+
+const abbreviations = ["approx", "fig", "no", "ver", "rev", "ref", "vs", "e.g", "i.e", "p"]
+
+fn ends_sentence(before: Str, stop: Char, after: Str) -> Bool {
+  next = after.trim_start().chars.first() else return true
+  match stop {
+    '．' => not unicode.is_digit(next)
+    '!' | '?' => after.starts_with(" ")
+    '.' => {
+      word = unicode.split_suffix_where(before, c => c is 'a'..='z' | 'A'..='Z' | '.').1
+      is_limit = word == "Max"
+        or word == "Min"
+        or ((word == "max" or word == "min") and next is not 'A'..='Z')
+      is_abbreviation = is_limit or abbreviations.any(short => word.equals_no_case_ascii(short))
+      after.starts_with(" ") and next is not 'a'..='z' and not is_abbreviation
+    }
+    else => true
+  }
+}
