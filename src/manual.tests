@@ -1,0 +1,72 @@
+import ./glossary
+
+fn passages_of(text: Str) -> List<Passage> { read(text, Labels(glossary.empty())) }
+
+fn outline(text: Str) -> Text {
+  shown = passages_of(text).map(passage => {
+    kind = match passage.kind {
+      :heading(level) => "h{level}"
+      :step(number) => "step{number}"
+      :warning(severity) => "{severity.name}"
+      :row => "row"
+      :prose => "prose"
+    }
+
+    "{kind}[{passage.sentences.map(sentence => sentence.text).join("|")}]"
+  })
+
+  shown.join(" ")
+}
+
+test "prose is split into sentences, and a step is kept whole" {
+  expect outline("# Setup\n\nRead. Think.\n\n1. Lift. Turn\n   it.\n\n   Wait.\n2. Go.\n")
+    == "h1[Setup] prose[Read.] prose[Think.] step1[Lift.|Turn it.|Wait.] step2[Go.]"
+  expect outline("Setup\r\n---\r\n- Read.\r\n") == "h2[Setup] prose[Read.]"
+  expect outline("手順1\n外す。") == "step1[外す。]"
+  expect outline("") == ""
+}
+
+test "a label covers its paragraph, or else the next one" {
+  warning = each(
+    "WARNING: Hot. Wait.",
+    "WARNING\nHot.\nWait.",
+    "**WARNING**\n\nHot. Wait.",
+    "WARNING! Hot. Wait.",
+    "> [!WARNING]\n> Hot.\n>\n> Wait.",
+    "| 警告 | Hot. | Wait. |",
+  )
+  expect outline("{warning}\n\nGo.") == "warning[Hot.|Wait.] prose[Go.]"
+}
+
+test "each item under a label is a warning of its own" {
+  box = each(
+    "注意\n\n・A\n\n・B",
+    "## Caution\n\nA\n\nB",
+    "| ⚠ 注意 |\n|---|\n| A |\n| B |",
+    "CAUTION: A\n- B",
+  )
+  expect outline("{box}\n\n1. Go") == "caution[A] caution[B] step1[Go]"
+}
+
+test "a warning may be inside a step or a paragraph" {
+  expect outline("1. 外す。危険：感電。") == "step1[外す。] danger[感電。]"
+  expect outline("Open it\nDANGER: Live\nCAUTION: Hot")
+    == "prose[Open it] danger[Live] caution[Hot]"
+}
+
+test "a label with no text is still a warning" {
+  expect outline("DANGER\n\n1. Go") == "danger[] step1[Go]"
+}
+
+test "a cell takes its unit from its table" {
+  table = each(
+    "| Bolt | Torque (N·m) |\n|---|---|\n| M6 | 25 |",
+    "| Bolt | Torque (N·m) |\n|-|-|\n| M6 | 25 |",
+    "| Torque [N·m] | 25 |",
+    "| Torque | N·m | 25 |",
+    "| Torque | 25 | N·m |",
+  )
+  quantities =
+    passages_of(table).flat_map(row => row.sentences.flat_map(cell => cell.facts.quantities))
+  expect quantities.map(quantity => "{quantity}") == ["25 N·m"]
+}
