@@ -2,6 +2,7 @@
 // the single sentences of everything else.
 import unicode
 import ./facts { Caption, Facts }
+import ./glossary { Glossary }
 import ./lines { Line }
 import ./sentences { Excerpt }
 import ./severity { Labels, Severity }
@@ -9,7 +10,7 @@ import ./severity { Labels, Severity }
 pub type Kind = heading(level: Int) | step(number: Int) | warning(Severity) | row | prose
 
 // A table's cell counts as a sentence.
-pub data Sentence { line: Int, text: Text, facts: Facts }
+pub data Sentence { line: Int, text: Text, facts: Facts, terms: List<Int> }
 pub data Passage { kind: Kind, line: Int, sentences: List<Sentence> }
 
 // A paragraph, a list item, a heading or a row. `first` is its first line.
@@ -71,13 +72,15 @@ fn captions_of(cells: [Text], header: [Caption]) -> List<Caption> {
 type WarningBox { severity: Severity, label: Line, stands_alone: Bool }
 
 type Reader {
+  glossary: read Glossary,
   passages: List<Passage> = [],
   header: List<Caption> = [],
   open_box: WarningBox? = none,
 }
 
-pub fn read(text: Str, labels: Labels) -> List<Passage> {
-  var reader = Reader {}
+pub fn read(text: Str, glossary: Glossary) -> List<Passage> {
+  labels = Labels(glossary)
+  var reader = Reader { glossary }
   for block in split_blocks(text, labels) { reader.add_block(block, labels) }
   reader.passages
 }
@@ -153,5 +156,10 @@ fn Reader.begin(edit self, kind: Kind, line: Int) {
 
 fn Reader.add_sentence(edit self, line: Int, text: Str, caption: Caption) {
   edit passage = @passages.last() else panic("a passage has begun")
-  passage.sentences.push(Sentence { line, text, facts: facts.read(text, caption) })
+  passage.sentences.push(Sentence {
+    line,
+    text,
+    facts: facts.read(text, caption),
+    terms: @glossary.terms_in(text),
+  })
 }

@@ -1,6 +1,4 @@
-import ./glossary
-
-fn passages_of(text: Str) -> List<Passage> { read(text, Labels(glossary.empty())) }
+fn passages_of(text: Str) -> List<Passage> { read(text, glossary.empty()) }
 
 fn outline(text: Str) -> Text {
   shown = passages_of(text).map(passage => {

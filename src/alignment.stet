@@ -1,0 +1,193 @@
+// Aligns passages by their kinds, their lengths and the clues that survive translation.
+import ./manual { Kind, Passage, Sentence }
+import ./search { Pair, Span }
+import ./severity { Severity }
+import ./units { Dimension }
+import ./writing
+
+type Clue =
+  | code(Text)
+  | value(Dimension, Text)
+  | term(Int)
+  | dimension(Dimension)
+  | severity(Severity)
+  | heading_level(Int)
+  | step_number(Int)
+  | steps_left(Int)
+
+table weight_of(clue: Clue) -> F64 {
+  :code(_)                          => 3.0
+  :value(_, _)                      => 2.0
+  :term(_)                          => 1.5
+  :dimension(_) or :severity(_) or :heading_level(_) => 1.0
+  :step_number(_) or :steps_left(_) => 0.25
+}
+
+// A clue that only one side has counts against a pair, by this share of its weight. A value
+// doesn't, since a wrong number is just what has to be paired.
+const absence_share = 0.5
+
+// This is less than leaving both sides unpaired, so absent clues alone never separate a pair.
+const max_absence_cost = 6.0
+
+// Only passages of one group pair with each other, and only prose splits or merges.
+type Group = heading | step | warning | row | prose
+
+table group_of(kind: Kind) -> Group {
+  :heading(_) => :heading
+  :step(_)    => :step
+  :warning(_) => :warning
+  :row        => :row
+  :prose      => :prose
+}
+
+// This is a clue as a number, which is quick to compare.
+type Mark { id: Int, weight: F64, is_value: Bool }
+
+// This describes one passage, or several in a row. Its marks are in the order of their ids.
+type Profile { group: Group, length: F64, marks: List<Mark> }
+
+// This is about how many letters of English the character turns into.
+table length_of(script: writing.Script) -> F64 {
+  :kanji    => 3.3
+  :katakana => 1.6
+  :hiragana => 1.2
+  :other    => 1.0
+}
+
+fn clues_in(sentence: Sentence) -> List<Clue> {
+  var clues =
+    sentence.facts.codes.map(code => Clue.code(code)) + sentence.terms.map(term => Clue.term(term))
+  for quantity in sentence.facts.quantities {
+    dimension = quantity.unit.dimension
+    clues.push(:value(dimension, "{quantity.in_base()}"))
+    if quantity.role == :stated { clues.push(:dimension(dimension)) }
+  }
+
+  clues
+}
+
+fn profile(
+  group: Group,
+  sentences: [Sentence],
+  of_kind: [Clue],
+  edit ids: Map<Clue, Int>,
+) -> Profile {
+  var length = 0.0, marks = List<Mark>()
+  for sentence in sentences {
+    for c in sentence.text.chars { length += length_of(writing.script_of(c)) }
+  }
+
+  for clue in of_kind + sentences.flat_map(clues_in) {
+    id = ids.get_or_insert(clue, ids.size)
+    marks.push(Mark { id, weight: weight_of(clue), is_value: clue is :value(_, _) })
+  }
+
+  Profile { group, length, marks: in_order(marks) }
+}
+
+fn in_order(take marks: List<Mark>) -> List<Mark> {
+  marks.sort_by(mark => mark.id)
+  marks.dedup_by(mark => mark.id)
+  marks
+}
+
+// When a step is dropped and the rest are renumbered, those before it keep their numbers, and those
+// after it keep their distance from the end. With both as clues, no place for the gap is favored.
+fn profile_passages(passages: [Passage], edit ids: Map<Clue, Int>) -> List<Profile> {
+  var profiles = List<Profile>(), next_step = 0, last_step = 0
+  for passage in reverse passages {
+    of_kind: List<Clue> = match passage.kind {
+      :heading(level) => [:heading_level(level)]
+      :warning(severity) => [:severity(severity)]
+      :step(number) => {
+        if number >= next_step { last_step = number }
+        next_step = number
+        [:step_number(number), :steps_left(last_step - number)]
+      }
+      :row | :prose => []
+    }
+
+    profiles.push(profile(group_of(passage.kind), passage.sentences, of_kind, edit ids))
+  }
+
+  profiles.reversed()
+}
+
+// For each position, returns the profiles of the runs that begin there, shortest first.
+fn list_runs(profiles: [Profile]) -> List<List<Profile>> {
+  List.filled_by(profiles.size, start => {
+    var runs: List<Profile> = [profiles[start]]
+    for next in profiles[start + 1..].first_items(search.max_merged - 1) {
+      run = runs[runs.size - 1]
+      if run.group != :prose or next.group != :prose { break }
+      runs.push(Profile {
+        group: :prose,
+        length: run.length + next.length,
+        marks: in_order(run.marks + next.marks),
+      })
+    }
+
+    runs
+  })
+}
+
+// A translation's length varies by chance, and also by the translator's style.
+fn length_cost(japanese: F64, english: F64) -> F64 {
+  total = japanese + english + 1.0
+  (japanese - english).powi(2) / (3.0 * total + 0.02 * total * total)
+}
+
+fn clue_cost(japanese: [Mark], english: [Mark], trusts_values: Bool) -> F64 {
+  var shared = 0.0, absent = 0.0, at = 0
+  for mark in english {
+    if not mark.is_value { absent += mark.weight }
+  }
+
+  for mark in japanese {
+    while at < english.size and english[at].id < mark.id { at += 1 }
+    is_shared = at < english.size and english[at].id == mark.id
+    if is_shared and (trusts_values or not mark.is_value) { shared += mark.weight }
+    if not mark.is_value {
+      absent += if is_shared { -mark.weight } else { mark.weight }
+    }
+  }
+
+  min(absent * absence_share, max_absence_cost) - shared
+}
+
+fn align(japanese: [Profile], english: [Profile]) -> List<Pair> {
+  claim search.covers(result, japanese.size, english.size)
+
+  (japanese_runs, english_runs) = (list_runs(japanese), list_runs(english))
+  to_try = List.filled(japanese.size + 1, Span { start: 0, end: english.size + 1 })
+  search.cheapest_pairs(japanese.size, english.size, to_try, pair => {
+    left =
+      japanese_runs[pair.japanese.start].get(pair.japanese.size() - 1) else return F64.infinity()
+    right = english_runs[pair.english.start].get(pair.english.size() - 1) else return F64.infinity()
+    if left.group != right.group { return F64.infinity() }
+
+    // Otherwise two sentences whose numbers were swapped would be merged, and then agree.
+    trusts_values = pair.japanese.size() == 1 or pair.english.size() == 1
+    length_cost(left.length, right.length) + clue_cost(left.marks, right.marks, trusts_values)
+  })
+}
+
+pub fn align_passages(japanese: [Passage], english: [Passage]) -> List<Pair> {
+  claim search.covers(result, japanese.size, english.size)
+
+  var ids = Map<Clue, Int>()
+  japanese_profiles = profile_passages(japanese, edit ids)
+  align(japanese_profiles, profile_passages(english, edit ids))
+}
+
+// Aligns the sentences inside two steps or two warnings.
+pub fn align_sentences(japanese: [Sentence], english: [Sentence]) -> List<Pair> {
+  claim search.covers(result, japanese.size, english.size)
+
+  align_passages(japanese.map(as_prose), english.map(as_prose))
+}
+
+fn as_prose(sentence: Sentence) -> Passage {
+  Passage { kind: :prose, line: sentence.line, sentences: [sentence] }
+}
