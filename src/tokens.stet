@@ -1,6 +1,7 @@
 // Splits a folded sentence into its measures, its codes and the words that qualify them. One
 // vocabulary serves both languages, since each manual borrows from the other's.
 import ./codes
+import ./fraction { Fraction }
 import ./measures { Measure }
 import ./phrases
 import ./quantity { Limit }
@@ -129,6 +130,8 @@ pub fn split(sentence: Str) -> List<Token> {
     match eat_token(edit rest, text[..text.size - rest.size]) {
       :cue(:filler) => {}
       :cue(:idiom) => tokens.push(:word)
+      :cue(:implied(count)) =>
+        tokens.push(:measure(Measure { amount: Fraction(count), unit: :number, is_implied: true }))
       :cue(:alternating) => supplies.push(:code("AC"))
       :cue(:direct) => supplies.push(:code("DC"))
       token => tokens.push(token)

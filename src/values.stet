@@ -76,7 +76,7 @@ fn settle_units(edit sentence: List<Token>, default_unit: Unit) {
 
     var unit = measure.unit else unwritten
     if unit == :degree and is_about_heat { unit = :celsius }
-    sentence[at] = :measure(Measure { ..measure, unit })
+    if edit sentence[at] is :measure(settled) { settled.unit = unit }
   }
 }
 
