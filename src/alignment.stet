@@ -8,7 +8,7 @@ import ./writing
 type Clue =
   | code(Text)
   | value(Dimension, Text)
-  | term(Int)
+  | term(Text)
   | dimension(Dimension)
   | severity(Severity)
   | heading_level(Int)

@@ -90,6 +90,25 @@ pub fn find_swaps(japanese: Listing, english: Listing, allowances: [Allowance]) 
   swaps
 }
 
+// Bolts are often tightened in stages, so the order of torques matters even with no subjects.
+pub fn has_reordered_torques(
+  japanese: [Quantity],
+  english: [Quantity],
+  allowances: [Allowance],
+) -> Bool {
+  english_groups = by_sort(english)
+  for (dimension, limit), own in by_sort(japanese) {
+    others = english_groups.get((dimension, limit)) else continue
+    if dimension != :torque or own.size != others.size { continue }
+
+    for at, torque in own {
+      if not agree(torque, others[at], allowances) { return true }
+    }
+  }
+
+  false
+}
+
 fn by_sort(quantities: [Quantity]) -> Map<(Dimension, Limit), List<Quantity>> {
   stated = quantities.filter(quantity => quantity.role == :stated)
   stated.group_by(quantity => (quantity.unit.dimension, quantity.limit))

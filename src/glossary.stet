@@ -37,13 +37,13 @@ fn Glossary.add(edit self, spellings: [Text]) {
   @terms.push(spellings)
 }
 
-// Returns the position in `terms` of each term that the sentence uses, in order and once each.
-pub fn Glossary.terms_in(self, sentence: Str) -> List<Int> {
+// Returns the first spelling of each term that the sentence uses, in order and once each.
+pub fn Glossary.terms_in(self, sentence: Str) -> List<Text> {
   folded = fold(sentence)
-  var found = List<Int>(), rest: Str = folded
+  var found = List<Text>(), rest: Str = folded
   while not rest.is_empty() {
     if @by_spelling.eat(edit rest) is some(term) {
-      found.push_unique(term)
+      found.push_unique(@terms[term][0])
     } else if starts_with_letter(rest) {
       while starts_with_letter(rest) { rest = rest[1..] }
     } else {
@@ -56,7 +56,7 @@ pub fn Glossary.terms_in(self, sentence: Str) -> List<Int> {
 
 test "terms are found in either language" {
   glossary = parse("\u{feff}# parts\nボルト｜ねじ＝bolt | screw\n\nアーム\tarm\n")
-  expect glossary.terms_in(each("ｱｰﾑのねじとボルト", "Arm bolts")) == [1, 0]
+  expect glossary.terms_in(each("ｱｰﾑのねじとボルト", "Arm bolts")) == ["アーム", "ボルト"]
   expect glossary.terms_in("An alarm in the armature").is_empty()
 }
 

@@ -10,7 +10,7 @@ import ./severity { Labels, Severity }
 pub type Kind = heading(level: Int) | step(number: Int) | warning(Severity) | row | prose
 
 // A table's cell counts as a sentence.
-pub data Sentence { line: Int, text: Text, facts: Facts, terms: List<Int> }
+pub data Sentence { line: Int, text: Text, facts: Facts, terms: List<Text> }
 pub data Passage { kind: Kind, line: Int, sentences: List<Sentence> }
 
 // A paragraph, a list item, a heading or a row. `first` is its first line.

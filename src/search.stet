@@ -5,6 +5,7 @@ pub data Span { start: Size, end: Size } where start <= end
 
 pub fn Span.size(self) -> Size { @end - @start }
 pub fn Span.has(self, at: Int) -> Bool { @start <= at < @end }
+pub fn Span.within<T>(self, items: [T]) -> [T] { items[@start..@end] }
 
 // One side is empty if the other has no counterpart.
 pub data Pair { japanese: Span, english: Span }

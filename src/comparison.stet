@@ -1,0 +1,309 @@
+// Aligns two manuals, and lists what's wrong with each pair of passages. The claims here hold
+// however well or badly the aligner chose its pairs.
+import ./alignment
+import ./codes
+import ./differences { Listing, Swap }
+import ./facts { Facts }
+import ./manual { Kind, Passage, Sentence }
+import ./quantity { Allowance, Quantity, agreeing }
+import ./search { Pair, Span }
+import ./severity { Severity }
+
+pub table Language | title: Str {
+  japanese         | "Japanese"
+  english          | "English"
+}
+
+// Where a case has a language, that's the manual that has the thing.
+pub type Problem =
+  | lone_passage(Language, Kind)
+  | lone_sentence(Language, Text)
+  | severities(japanese: Severity, english: Severity)
+  | quantities(japanese: List<Quantity>, english: List<Quantity>)
+  | codes(japanese: List<Text>, english: List<Text>)
+  | swap(Swap)
+  | reordered_torques
+
+pub data Comparison { pair: Pair, problems: List<Problem> }
+
+// Each warning or step of `own` is alone there, and faces one of the same kind.
+spec fn has_counterparts(own: [Passage], others: [Passage]) -> Bool {
+  every passage in own {
+    match passage.kind {
+      :warning(severity) =>
+        own.size == 1 and others.size == 1 and others[0].kind == :warning(severity)
+      :step(_) => own.size == 1 and others.size == 1 and others[0].kind is :step(_)
+      else => true
+    }
+  }
+}
+
+spec fn has_no_digit(code: Str) -> Bool {
+  every byte in code.bytes { byte is not '0'..='9' }
+}
+
+// `others` repeats each quantity of the sentence, and each of its codes that has a digit.
+spec fn is_repeated(sentence: Sentence, others: [Sentence], allowances: [Allowance]) -> Bool {
+  (every quantity in sentence.facts.quantities {
+    quantity.role == :implied or any other in others {
+      any answer in other.facts.quantities { agreeing(quantity, answer, allowances) }
+    }
+  })
+    and every code in sentence.facts.codes {
+      has_no_digit(code) or any other in others { other.facts.codes.has(code) }
+    }
+}
+
+spec fn say_the_same(japanese: [Sentence], english: [Sentence], allowances: [Allowance]) -> Bool {
+  (every sentence in japanese { is_repeated(sentence, english, allowances) })
+    and every sentence in english { is_repeated(sentence, japanese, allowances) }
+}
+
+spec fn is_faithful(japanese: [Passage], english: [Passage], allowances: [Allowance]) -> Bool {
+  has_counterparts(japanese, english)
+    and has_counterparts(english, japanese)
+    and say_the_same(
+      japanese.flat_map(passage => passage.sentences),
+      english.flat_map(passage => passage.sentences),
+      allowances,
+    )
+}
+
+pub fn compare(
+  japanese: [Passage],
+  english: [Passage],
+  allowances: [Allowance],
+) -> List<Comparison> {
+  claim search.covers(result.map(one => one.pair), japanese.size, english.size)
+  claim every one in result {
+    if one.problems.is_empty() {
+      is_faithful(
+        japanese[one.pair.japanese.start..one.pair.japanese.end],
+        english[one.pair.english.start..one.pair.english.end],
+        allowances,
+      )
+    }
+  }
+
+  alignment.align_passages(japanese, english).map(pair => Comparison {
+    pair,
+    problems: compare_passages(
+      pair.japanese.within(japanese),
+      pair.english.within(english),
+      allowances,
+    ),
+  })
+}
+
+fn compare_passages(
+  japanese: [Passage],
+  english: [Passage],
+  allowances: [Allowance],
+) -> List<Problem> {
+  claim if result.is_empty() { is_faithful(japanese, english, allowances) }
+
+  left = japanese.flat_map(passage => passage.sentences)
+  right = english.flat_map(passage => passage.sentences)
+  in_sentences = match (japanese, english) {
+    ([passage], [_]) if passage.kind == :row and left.size == right.size =>
+      compare_cells(left, right, allowances)
+    ([passage], [_]) if passage.kind is :step(_) | :warning(_) =>
+      compare_aligned(left, right, allowances)
+    else => compare_sentences(left, right, allowances)
+  }
+
+  compare_kinds(japanese, english) + in_sentences
+}
+
+fn compare_kinds(japanese: [Passage], english: [Passage]) -> List<Problem> {
+  claim if result.is_empty() {
+    has_counterparts(japanese, english) and has_counterparts(english, japanese)
+  }
+
+  if japanese is [left] and english is [right] {
+    match (left.kind, right.kind) {
+      (:warning(first), :warning(second)) => return if first == second {
+        []
+      } else {
+        [:severities(first, second)]
+      }
+      (:step(_), :step(_)) | (:heading(_), :heading(_)) => return []
+      else => {}
+    }
+  }
+
+  lone_passages(japanese, :japanese) + lone_passages(english, :english)
+}
+
+fn lone_passages(passages: [Passage], language: Language) -> List<Problem> {
+  claim if result.is_empty() {
+    every passage in passages { passage.kind is :prose | :row }
+  }
+
+  passages
+    .filter(passage => passage.kind is not :prose | :row)
+    .map(passage => Problem.lone_passage(language, passage.kind))
+}
+
+fn compare_cells(
+  japanese: [Sentence],
+  english: [Sentence],
+  allowances: [Allowance],
+) -> List<Problem> {
+  require japanese.size == english.size
+  claim if result.is_empty() { say_the_same(japanese, english, allowances) }
+
+  var problems = List<Problem>()
+  for at in 0..japanese.size {
+    invariant if problems.is_empty() {
+      every done in 0..at {
+        is_repeated(japanese[done], english, allowances)
+          and is_repeated(english[done], japanese, allowances)
+      }
+    }
+
+    problems += compare_sentences([japanese[at]], [english[at]], allowances)
+  }
+
+  problems
+}
+
+fn compare_aligned(
+  japanese: [Sentence],
+  english: [Sentence],
+  allowances: [Allowance],
+) -> List<Problem> {
+  claim if result.is_empty() { say_the_same(japanese, english, allowances) }
+
+  var problems = List<Problem>()
+  pairs = alignment.align_sentences(japanese, english)
+  for at, pair in pairs {
+    invariant if problems.is_empty() {
+      every done in 0..at { is_pair_repeated(pairs[done], japanese, english, allowances) }
+    }
+
+    problems += compare_within(pair, japanese, english, allowances)
+  }
+
+  problems
+}
+
+spec fn is_pair_repeated(
+  pair: Pair,
+  japanese: [Sentence],
+  english: [Sentence],
+  allowances: [Allowance],
+) -> Bool {
+  (every at, sentence in japanese {
+    if pair.japanese.start <= at < pair.japanese.end { is_repeated(sentence, english, allowances) }
+  })
+    and every at, sentence in english {
+      if pair.english.start <= at < pair.english.end { is_repeated(sentence, japanese, allowances) }
+    }
+}
+
+fn compare_within(
+  pair: Pair,
+  japanese: [Sentence],
+  english: [Sentence],
+  allowances: [Allowance],
+) -> List<Problem> {
+  claim if result.is_empty() { is_pair_repeated(pair, japanese, english, allowances) }
+
+  (left, right) = (pair.japanese.within(japanese), pair.english.within(english))
+  lone: List<Problem> = match (left, right) {
+    ([sentence], []) => [:lone_sentence(:japanese, sentence.text)]
+    ([], [sentence]) => [:lone_sentence(:english, sentence.text)]
+    else => []
+  }
+
+  lone + compare_sentences(left, right, allowances)
+}
+
+fn compare_sentences(
+  japanese: [Sentence],
+  english: [Sentence],
+  allowances: [Allowance],
+) -> List<Problem> {
+  claim if result.is_empty() { say_the_same(japanese, english, allowances) }
+
+  (left, right) = (quantities_of(japanese), quantities_of(english))
+  left_over = differences.unmatched(left, right, allowances)
+  right_over = differences.unmatched(right, left, allowances)
+  in_quantities: List<Problem> = if left_over.is_empty() and right_over.is_empty() {
+    compare_order(japanese, english, allowances)
+  } else {
+    [:quantities(left_over, right_over)]
+  }
+
+  in_quantities + compare_codes(codes_of(japanese), codes_of(english))
+}
+
+fn compare_codes(japanese: [Text], english: [Text]) -> List<Problem> {
+  claim if result.is_empty() {
+    every code in japanese { english.has(code) }
+  }
+
+  claim if result.is_empty() {
+    every code in english { has_no_digit(code) or japanese.has(code) }
+  }
+
+  // In English, hyphenated capitals may be just a word, such as E-STOP.
+  left = japanese.filter(code => not english.has(code))
+  right = english.filter(code => codes.has_digit(code) and not japanese.has(code))
+  if left.is_empty() and right.is_empty() { [] } else { [:codes(left, right)] }
+}
+
+fn quantities_of(sentences: [Sentence]) -> List<Quantity> {
+  claim every sentence in sentences {
+    every one in sentence.facts.quantities { result.has(one) }
+  }
+
+  claim every one in result {
+    any sentence in sentences { sentence.facts.quantities.has(one) }
+  }
+
+  sentences.flat_map(sentence => sentence.facts.quantities)
+}
+
+fn codes_of(sentences: [Sentence]) -> List<Text> {
+  claim every sentence in sentences {
+    every code in sentence.facts.codes { result.has(code) }
+  }
+
+  claim every code in result {
+    any sentence in sentences { sentence.facts.codes.has(code) }
+  }
+
+  Set.of(sentences.flat_map(sentence => sentence.facts.codes)).keys()
+}
+
+fn terms_of(sentences: [Sentence]) -> List<Text> {
+  Set.of(sentences.flat_map(sentence => sentence.terms)).keys()
+}
+
+// Both sides have the same quantities, but some may have changed places.
+fn compare_order(
+  japanese: [Sentence],
+  english: [Sentence],
+  allowances: [Allowance],
+) -> List<Problem> {
+  var left = Listing { subjects: codes_of(japanese), quantities: quantities_of(japanese) }
+  var right = Listing { subjects: codes_of(english), quantities: quantities_of(english) }
+  by_code = differences.find_swaps(left, right, allowances)
+
+  // Grammar alone reorders ordinary nouns, so nothing more can be told once their order changes.
+  terms = terms_of(japanese)
+  is_rearranged = left.subjects != right.subjects or terms != terms_of(english)
+  if is_rearranged or not by_code.is_empty() { return by_code.map(swap => Problem.swap(swap)) }
+
+  (left.subjects, right.subjects) = (terms, terms)
+  by_term = differences.find_swaps(left, right, allowances)
+  if not by_term.is_empty() { return by_term.map(swap => Problem.swap(swap)) }
+
+  if differences.has_reordered_torques(left.quantities, right.quantities, allowances) {
+    [:reordered_torques]
+  } else {
+    []
+  }
+}

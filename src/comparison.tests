@@ -1,0 +1,56 @@
+import ./glossary
+
+fn problems_of(japanese: Str, english: Str, terms: Str = "") -> List<Problem> {
+  known = glossary.parse(terms)
+  compare(manual.read(japanese, known), manual.read(english, known), [])
+    .flat_map(one => one.problems)
+}
+
+test "a warning has to keep its severity" {
+  (first, second) = (each(Severity.all), each(Severity.all))
+  problems = problems_of("{first.japanese}：高温です。", "{second.english}: It is hot.")
+  expected: List<Problem> = if first == second { [] } else { [:severities(first, second)] }
+  expect problems == expected
+}
+
+test "a step, a warning or a heading needs a counterpart, and plain prose doesn't" {
+  expect problems_of("警告：高温。\n\n警告：高温。", "WARNING: Hot.")
+    == [:lone_passage(:japanese, :warning(:warning))]
+  expect problems_of("", "# Setup\n1. Go")
+    == [:lone_passage(:english, :heading(1)), :lone_passage(:english, :step(1))]
+  expect problems_of("お買い上げありがとうございます。", "").is_empty()
+  expect problems_of("質量は5kgです。", "") is [:quantities([_], [])]
+}
+
+test "a sentence that was dropped from a warning is reported" {
+  expect problems_of(
+    "警告：CN1を抜かないでください。作業前に必ず主電源を切ってください。",
+    "WARNING: Do not unplug CN1.",
+  ) == [:lone_sentence(:japanese, "作業前に必ず主電源を切ってください。")]
+}
+
+test "codes have to match exactly, but may be repeated" {
+  expect problems_of("ＲＸ－２００を使う。", "Use the RX-200A.")
+    == [:codes(["RX-200"], ["RX-200A"])]
+  expect problems_of("CBL-Aを使う。", "Use CBL-B.") == [:codes(["CBL-A"], [])]
+  expect problems_of(
+    "非常停止を押し、CN1を抜いて清掃します。",
+    "Hit E-STOP, unplug CN1. Clean CN1.",
+  ).is_empty()
+}
+
+test "values can't change places between cells, sentences or terms" {
+  expect problems_of("| J1 | 10 | 20 |", "| J1 | 20 | 10 |").size == 2
+  expect problems_of(
+    "1. 10 N·mで締める。次に25 N·mで締める。",
+    "1. Tighten to 25 N·m. Then tighten to 10 N·m.",
+  ).size == 2
+  expect problems_of("幅1m、高さ2m", "Width 2 m, height 1 m", terms: "幅 = width\n高さ = height")
+    is [:swap(_), :swap(_)]
+}
+
+test "torques keep their order within a sentence" {
+  japanese = "10 N·mで仮締めし、25 N·mで本締めします。"
+  expect problems_of(japanese, "Tighten to 25 N·m, and finally to 10 N·m.") == [:reordered_torques]
+  expect problems_of(japanese, "Tighten to 10 N·m, and finally to 25 N·m.").is_empty()
+}
