@@ -186,3 +186,7 @@ pub fn Unit.to_base(self, amount: Fraction) -> Fraction {
 
   amount.minus(@zero()).times(@scale())
 }
+
+pub fn Unit.from_base(self, amount: Fraction) -> Fraction {
+  amount.times(Fraction(@per, @times)).plus(@zero())
+}
