@@ -5,9 +5,11 @@
 import cli
 import io
 import system
+import ./allowances
 import ./comparison
 import ./glossary { Glossary }
 import ./manual
+import ./quantity { Allowance }
 import ./report { Manual }
 
 const program = "same-numbers"
@@ -17,11 +19,15 @@ data Options {
   japanese: cli.File,   // the Japanese manual, in UTF-8 Markdown or plain text
   english: cli.File,    // the English manual
   glossary: cli.File?,  // terms that help to align them, in lines such as "ボルト = bolt"
+  allow: List<Text>,    // a rounding allowance, such as 0.5% or 0.05Nm
   all: Bool,            // show the pairs that agree too
 }
 
 Options is cli.Cli {
-  japanese as "JAPANESE", english as "ENGLISH", glossary as "-g --glossary FILE"
+  japanese as "JAPANESE",
+  english as "ENGLISH",
+  glossary as "-g --glossary FILE",
+  allow as "--allow AMOUNT"
 }
 
 type BadInput { message: Text }
@@ -41,12 +47,18 @@ fn read_manual(file: cli.File, terms: Glossary) -> Manual {
   Manual { name: "{file.path()}", passages: manual.read(read_text(file), terms) }
 }
 
+fn read_allowance(text: Str) -> Allowance {
+  allowances.parse(text)
+    else fail BadInput { message: "--allow {text}: expected an amount such as 0.5% or 0.05Nm" }
+}
+
 fn run(options: Options) -> u8 {
+  allowed = options.allow.map(text => read_allowance(text))
   terms = if options.glossary is some(file) { read_glossary(file) } else { glossary.empty() }
   japanese = read_manual(options.japanese, terms)
   english = read_manual(options.english, terms)
 
-  comparisons = comparison.compare(japanese.passages, english.passages, [])
+  comparisons = comparison.compare(japanese.passages, english.passages, allowed)
   io.write_stdout(report.write(japanese, english, comparisons, shows_all: options.all)) catch e {
     return complain(3, "the report is incomplete: {e.unquoted()}")
   }

@@ -74,3 +74,16 @@ test "input that can't be read" with scenarios {
     expect run_command("ja").exit_code == 2
   })
 }
+
+test "a rounded conversion needs an allowance" with scenarios {
+  with_tool(() => {
+    (japanese, english) = ("10 N·mで締めます。", "Tighten to 7.4 ft-lb.")
+    expect check(japanese, english).stdout.contains("7.4 lbf·ft (= 10.03305281765236296 N·m)")
+    expect check(japanese, english, "--allow 0.5%").exit_code == 0
+    expect check(japanese, english, "--allow 0.3%").exit_code == 1
+    expect check(japanese, english, "--allow 1mm").exit_code == 1
+    expect check(japanese, english, "--allow 1mm --allow 0.05Nm").exit_code == 0
+    expect check(japanese, english, "--allow 5")
+      == refusal("--allow 5: expected an amount such as 0.5% or 0.05Nm")
+  })
+}
