@@ -6,11 +6,12 @@ import cli
 import io
 import system
 import ./allowances
-import ./comparison
+import ./comparison { Language }
 import ./glossary { Glossary }
 import ./manual
 import ./quantity { Allowance }
 import ./report { Manual }
+import ./writing
 
 const program = "same-numbers"
 
@@ -43,8 +44,20 @@ fn read_glossary(file: cli.File) -> Glossary {
   }
 }
 
-fn read_manual(file: cli.File, terms: Glossary) -> Manual {
-  Manual { name: "{file.path()}", passages: manual.read(read_text(file), terms) }
+fn read_manual(file: cli.File, language: Language, terms: Glossary) -> Manual {
+  text = read_text(file)
+  japanese_letters = text.char_list().count(writing.is_japanese)
+  latin_letters = text.bytes.count(byte => byte.is_letter())
+  is_other_language = match language {
+    :japanese => japanese_letters == 0 and latin_letters > 0
+    :english => japanese_letters > latin_letters
+  }
+
+  if is_other_language {
+    fail BadInput { message: "{file.path()}: expected the {language.title} manual here" }
+  }
+
+  Manual { name: "{file.path()}", passages: manual.read(text, terms) }
 }
 
 fn read_allowance(text: Str) -> Allowance {
@@ -55,8 +68,13 @@ fn read_allowance(text: Str) -> Allowance {
 fn run(options: Options) -> u8 {
   allowed = options.allow.map(text => read_allowance(text))
   terms = if options.glossary is some(file) { read_glossary(file) } else { glossary.empty() }
-  japanese = read_manual(options.japanese, terms)
-  english = read_manual(options.english, terms)
+  japanese = read_manual(options.japanese, :japanese, terms)
+  english = read_manual(options.english, :english, terms)
+
+  // A manual always agrees with itself, so naming one twice mustn't look like a pass.
+  if japanese.passages == english.passages {
+    fail BadInput { message: "the two manuals have the same text" }
+  }
 
   comparisons = comparison.compare(japanese.passages, english.passages, allowed)
   io.write_stdout(report.write(japanese, english, comparisons, shows_all: options.all)) catch e {

@@ -87,3 +87,12 @@ test "a rounded conversion needs an allowance" with scenarios {
       == refusal("--allow 5: expected an amount such as 0.5% or 0.05Nm")
   })
 }
+
+test "manuals that are in the wrong order, or the same, are refused" with scenarios {
+  with_tool(() => {
+    expect check("Go.", "進む。") == refusal("ja: expected the Japanese manual here")
+    expect check("進む。", "戻る。") == refusal("en: expected the English manual here")
+    expect check("Press 停止.", "Press 停止.") == refusal("the two manuals have the same text")
+    expect check("警告：高温。", "").exit_code == 1
+  })
+}
