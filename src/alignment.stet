@@ -1,4 +1,5 @@
 // Aligns passages by their kinds, their lengths and the clues that survive translation.
+import ./corridor { Landmark }
 import ./manual { Kind, Passage, Sentence }
 import ./search { Pair, Span }
 import ./severity { Severity }
@@ -156,11 +157,36 @@ fn clue_cost(japanese: [Mark], english: [Mark], trusts_values: Bool) -> F64 {
   min(absent * absence_share, max_absence_cost) - shared
 }
 
+// Returns the position of each mark that only one passage has, by its id.
+fn unique_marks(profiles: [Profile]) -> Map<Int, Size> {
+  var positions = Map<Int, Size>(), repeated = Set<Int>()
+  for at, one in profiles {
+    for mark in one.marks {
+      if positions.has(mark.id) { repeated.add(mark.id) } else { positions[mark.id] = at }
+    }
+  }
+
+  positions.retain((id, _) => not repeated.has(id))
+  positions
+}
+
+// Manuals with up to this many pairs of positions are searched in full.
+const full_search_size = 1_000_000
+const min_margin = 100
+
+fn positions_to_try(japanese: [Profile], english: [Profile]) -> List<Span> {
+  columns = unique_marks(english)
+  landmarks = unique_marks(japanese)
+    .filter_map((id, row) => columns.get(id).map(column => Landmark { row, column }))
+  margin = max(full_search_size / (japanese.size + 1), min_margin)
+  corridor.through(landmarks, Landmark { row: japanese.size, column: english.size }, margin)
+}
+
 fn align(japanese: [Profile], english: [Profile]) -> List<Pair> {
   claim search.covers(result, japanese.size, english.size)
 
   (japanese_runs, english_runs) = (list_runs(japanese), list_runs(english))
-  to_try = List.filled(japanese.size + 1, Span { start: 0, end: english.size + 1 })
+  to_try = positions_to_try(japanese, english)
   search.cheapest_pairs(japanese.size, english.size, to_try, pair => {
     left =
       japanese_runs[pair.japanese.start].get(pair.japanese.size() - 1) else return F64.infinity()
