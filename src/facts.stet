@@ -89,20 +89,60 @@ fn cue_at(clause: [Part], at: Int) -> Cue? {
   if clause.get(at) is some(:other(:cue(cue))) { cue } else { none }
 }
 
-// Returns the limit that the words next to the values at `at` give them.
+// Returns the limit that a comparison gives the values at `at`.
 fn comparison(clause: [Part], at: Int) -> Limit? {
-  // A noun may come between, as in "4 bolts or more".
-  next = if clause.get(at + 1) is some(:other(:word | :cue(:label))) { at + 2 } else { at + 1 }
-  (limit, is_negated): (Limit, Bool) = match (cue_at(clause, at - 1), cue_at(clause, next)) {
+  (previous, next) = (find_prefix(clause, at), find_suffix(clause, at))
+
+  // A comparison that stands between two values belongs to the second.
+  is_last = clause.get(next + 1) is not some(:values(_))
+  (limit, is_negated): (Limit, Bool) = match (cue_at(clause, previous), cue_at(clause, next)) {
     (some(:bound(limit)), _) => return limit
     (_, some(:as_far_as)) => return :at_most
-    (previous, some(:after(limit))) =>
-      (limit, previous == :negation or cue_at(clause, next + 1) == :closing_negation)
-    (some(:before(limit)), _) => (limit, cue_at(clause, at - 2) == :negation)
+    (prefix, some(:after(limit))) =>
+      (limit, prefix == :negation or cue_at(clause, next + 1) == :closing_negation)
+    (some(:before(limit) | :inequality(limit)), _) =>
+      (limit, cue_at(clause, previous - 1) == :negation)
+    (_, some(:bound(limit))) if is_last and clause.get(next + 1) is not some(:other(:word)) =>
+      return limit
+    (_, some(:inequality(limit))) if is_last and next == at + 1 => return limit.mirror()
     else => return none
   }
 
   if is_negated != is_prohibited(clause, at) { limit.complement() } else { limit }
+}
+
+// This many words may come between a value and its comparison.
+const max_words_between = 4
+
+fn is_noun_phrase(part: Part) -> Bool {
+  part is :other(:word | :code(_) | :cue(:label | :of | :heat))
+}
+
+// Looks past the noun of "above the rated load of 5 kg", or "above the rated load (5 kg)".
+fn find_prefix(clause: [Part], at: Int) -> Int {
+  if cue_at(clause, at - 1) is not some(:of | :open) { return at - 1 }
+
+  words = clause[..at - 1].last_items(max_words_between).reversed()
+  count = words.find_where(part => not is_noun_phrase(part)) else words.size
+  if count == 0 { at - 1 } else { at - 2 - count }
+}
+
+// Looks past the noun of "4 bolts or more", and the brackets of (5kg)以下 or 5kg(ハンド含む)以下.
+fn find_suffix(clause: [Part], at: Int) -> Int {
+  if cue_at(clause, at - 1) == :open and cue_at(clause, at + 1) == :close { return at + 2 }
+
+  following = clause[at + 1..]
+  if cue_at(following, 0) == :open and following.find(:other(:cue(:close))) is some(close) {
+    // The brackets may hold the comparison itself, as in "5 kg (or less)".
+    return if cue_at(following, 1) is some(:after(_) | :bound(_)) and close == 2 {
+      at + 2
+    } else {
+      at + close + 2
+    }
+  }
+
+  words = following.first_items(max_words_between)
+  at + 1 + (words.find_where(part => not is_noun_phrase(part)) else words.size)
 }
 
 // "Never load more than 5 kg" sets an upper limit.

@@ -109,3 +109,29 @@ test "a caption gives bare numbers a unit and a limit" {
 test "each code is listed once" {
   expect read("ＲＸ－２００のCN1とＲＸ－２００").codes == ["RX-200", "CN1"]
 }
+
+test "a comparison may stand apart from its number" {
+  sentence = each(
+    "定格荷重(5kg)以下",
+    "5kg(ハンド含む)以下",
+    "5kgを上限とします",
+    "5 kg at most.",
+    "5 kg (or less)",
+    "5 kg of payload or less",
+    "Do not exceed the rated load of 5 kg.",
+    "Please do not exceed the rated load (5 kg).",
+  )
+  expect stated(sentence) == "at most 5 kg"
+  expect stated(each("under a load of 5 kg", "Lift 5 kg up to the shelf")) == "5 kg"
+}
+
+test "each of two comparisons keeps its own number" {
+  outside = each("0℃未満または40℃超", "below 0°C or above +40°C", "less than 0°C or more than 40°C")
+  expect stated(outside) == "less than 0 °C, more than 40 °C"
+  expect stated("0 ≦ T ＜ 40") == "at least 0, less than 40"
+}
+
+test "a description isn't a prohibition" {
+  expect stated(each("4bar未満では動作しません", "The valves do not work below 4 bar"))
+    == "less than 4 bar"
+}

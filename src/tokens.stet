@@ -17,12 +17,14 @@ pub type Token =
   | mark  // This is any other punctuation, or one hiragana.
 
 pub type Cue =
-  | before(Limit)   // A comparison that comes before its number.
-  | after(Limit)    // A comparison that comes after it.
-  | bound(Limit)    // Like `before`, but no negation reverses it.
-  | extreme(Limit)  // It may be far from its number, as in "the maximum load is 5 kg".
+  | before(Limit)      // A comparison that comes before its number.
+  | after(Limit)       // A comparison that comes after it.
+  | inequality(Limit)  // A sign, which may be on either side.
+  | bound(Limit)       // Like `before`, but no negation reverses it.
+  | extreme(Limit)     // It may be far from its number, as in "the maximum load is 5 kg".
   | negation
   | closing_negation  // Japanese negates what came before it.
+  | do_not            // This is a prohibition, unless a subject comes before it.
   | prohibition
   | closing_prohibition  // Japanese forbids only what came before it.
   | clause_end
@@ -32,6 +34,7 @@ pub type Cue =
   | to
   | as_far_as
   | between
+  | of
   | conjunction
   | alternative
   | plus_or_minus
@@ -45,11 +48,11 @@ pub type Cue =
   | idiom   // It only looks like a numeral or a cue, and is a plain word.
 
 const cues = phrases.of<Cue>([
-  (:before(:at_most), "≤,<=,within,less than or equal to,equal to or less than,at or below"),
-  (:before(:below), "<,less than,fewer than,lower than,smaller than,shorter than,closer than"),
+  (:before(:at_most), "within,less than or equal to,equal to or less than,at or below"),
+  (:before(:below), "less than,fewer than,lower than,smaller than,shorter than,closer than"),
   (:before(:below), "slower than,lighter than,colder than,under,below,fall below,drop below"),
-  (:before(:at_least), "≥,>=,greater than or equal to,equal to or greater than,at or above"),
-  (:before(:above), ">,more than,greater than,higher than,larger than,longer than,farther than"),
+  (:before(:at_least), "greater than or equal to,equal to or greater than,at or above"),
+  (:before(:above), "more than,greater than,higher than,larger than,longer than,farther than"),
   (:before(:above), "faster than,heavier than,hotter than,over,above,rise above,beyond,outside"),
   (:before(:above), "exceed,exceeds,exceeded,exceeding,in excess of"),
   (:after(:at_most), "以下,以内,に制限,or less,or fewer,or lower,or smaller,or shorter,or slower"),
@@ -60,14 +63,19 @@ const cues = phrases.of<Cue>([
   (:after(:at_least), "or above,or over,and above,and over,or later,以降"),
   (:after(:above), "超,を超え,を越え,を超過,を超過し,を上回,を上回ら,を上回っ,を上回り,の範囲外"),
   (:after(:above), "より大き,より高,より多,より長,より速,より重,より遠,より上"),
+  (:inequality(:at_most), "≤,<="),
+  (:inequality(:below), "<"),
+  (:inequality(:at_least), "≥,>="),
+  (:inequality(:above), ">"),
   (:bound(:at_most), "at most,up to,no more than"),
   (:bound(:at_least), "at least,no less than,少なくとも"),
   (:extreme(:at_most), "max,max.,maximum,upper limit,limited to,limit the,speed limit"),
-  (:extreme(:at_most), "最大,最高,最長,上限,制限速度"),
-  (:extreme(:at_least), "min,min.,minimum,lower limit,最小,最低,最短,下限"),
+  (:extreme(:at_most), "最大,最高,最長,上限,を上限,が上限,制限速度"),
+  (:extreme(:at_least), "min,min.,minimum,lower limit,最小,最低,最短,下限,を下限,が下限"),
   (:negation, "not,no,doesn't,doesn’t"),
   (:closing_negation, "ない,ません,でない,ではない,にならない"),
-  (:prohibition, "do not,don't,don’t,never,must not,shall not,should not,may not,cannot,can't"),
+  (:do_not, "do not,don't,don’t"),
+  (:prohibition, "never,must not,shall not,should not,may not,cannot,can't"),
   (:prohibition, "prohibited,forbidden,not allowed,not permitted"),
   (:closing_prohibition, "ないで,はいけ,はなりません,はならない"),
   (:closing_prohibition, "禁止,厳禁,不可,できません,できない"),
@@ -82,6 +90,7 @@ const cues = phrases.of<Cue>([
   (:heat, "temperature,temperatures,温度,気温,室温,水温,油温,摂氏"),
   (:to, "~,-,to,through,から"),
   (:as_far_as, "まで"),
+  (:of, "of"),
   (:between, "between"),
   (:conjunction, "and"),
   (:alternative, "×,/,or,または,又は"),
@@ -104,12 +113,13 @@ const cues = phrases.of<Cue>([
   (:implied(12), "dozen,December"),
   (:alternating, "AC,alternating current,交流"),
   (:direct, "DC,direct current,直流"),
-  (:filler, "+,φ,Φ,Ø,ø,約,およそ,about,approximately,approx.,approx,be"),
+  (:filler, "+,φ,Φ,Ø,ø,約,およそ,about,approximately,approx.,approx,be,please,also"),
   (:idiom, "十分,十分間隔,万一,万が一,万全,同一,唯一,均一,統一,一番,一時,一体,一定,一部,一般,一覧"),
   (
     :idiom,
     "三角,四角,六角,十字,第三者,数十,数百,数千,数万,超音波,不可欠,as shown above,as shown below",
   ),
+  (:idiom, "under a,under an,under the,over a,over an,over the"),
   // "Up to" names a target here, and not a limit.
   (
     :idiom,
@@ -132,6 +142,8 @@ pub fn split(sentence: Str) -> List<Token> {
       :cue(:idiom) => tokens.push(:word)
       :cue(:implied(count)) =>
         tokens.push(:measure(Measure { amount: Fraction(count), unit: :number, is_implied: true }))
+      :cue(:do_not) =>
+        tokens.push(:cue(if tokens.last() is some(:word) { :negation } else { :prohibition }))
       :cue(:alternating) => supplies.push(:code("AC"))
       :cue(:direct) => supplies.push(:code("DC"))
       token => tokens.push(token)
@@ -147,6 +159,7 @@ pub fn split(sentence: Str) -> List<Token> {
 fn eat_token(edit rest: Str, done: Str) -> Token {
   if is_minus_sign(done, rest) and eat(edit rest, "-") { return :cue(:minus) }
   if is_times_sign(rest) and eat(edit rest, "x") { return :cue(:alternative) }
+  if eat_conjunction(edit rest) is some(cue) { return :cue(cue) }
 
   // Of the readings that fit, the longest wins, so 十分 is an idiom but 十分間 is ten minutes.
   var best = Token.mark, after_best = rest
@@ -161,6 +174,21 @@ fn eat_token(edit rest: Str, done: Str) -> Token {
   rest = after_best
   best
 }
+
+// In "below 0°C or above 40°C", the words "or above" don't belong to the first number.
+fn eat_conjunction(edit rest: Str) -> Cue? {
+  cue: Cue = if rest.starts_with("or ") { :alternative } else { :conjunction }
+  comparison = try (rest.strip_prefix("or ") else rest.strip_prefix("and "))
+  var ahead = comparison
+  if cues.eat(edit ahead) is not some(:before(_)) { return none }
+
+  has_than = comparison[..comparison.size - ahead.size].contains("than")
+  if not has_than and not starts_with_digit(ahead.trim_start_chars(sign_chars)) { return none }
+  rest = comparison
+  cue
+}
+
+const sign_chars = ascii_set(" +-")
 
 // A tie goes to the earliest.
 type Reader = cue | measure | per | code
