@@ -1,4 +1,5 @@
 // Aligns passages by their kinds, their lengths and the clues that survive translation.
+import ./codes
 import ./corridor { Landmark }
 import ./manual { Kind, Passage, Sentence }
 import ./search { Pair, Span }
@@ -57,8 +58,10 @@ table length_of(script: writing.Script) -> F64 {
 }
 
 fn clues_in(sentence: Sentence) -> List<Clue> {
-  var clues =
-    sentence.facts.codes.map(code => Clue.code(code)) + sentence.terms.map(term => Clue.term(term))
+  var clues = sentence.facts.codes
+      .filter(code => codes.has_digit(code))
+      .map(code => Clue.code(code))
+    + sentence.terms.map(term => Clue.term(term))
   for quantity in sentence.facts.quantities {
     dimension = quantity.unit.dimension
     clues.push(:value(dimension, "{quantity.in_base()}"))

@@ -27,11 +27,21 @@ fn series(part: Str) -> Str? {
   if 0 < end < part.size and part.skip(end, digits) == part.size { part[..end] } else { none }
 }
 
-// A hyphen doesn't lengthen a code before a word, as in J1-axis, or in a range, as in J1-J6.
-fn continues(code: Str, part: Str) -> Bool {
-  is_word = part.size >= 3 and starts_with_letter(part) and part.skip(1, lower_case) == part.size
+// A hyphen doesn't lengthen a code before a word, as in J1-axis, or in a range, as in J1-J6. A
+// slash adds a variant, as in RX-200/A, but not a second code, as in J1/J2.
+fn continues(code: Str, joiner: u8, part: Str) -> Bool {
+  if part.is_empty() { return false }
+
+  // A title may have J1-Axis, but RX-200-Pro is a model.
+  word_start = if series(code) is none and starts_with_letter(code) { 0 } else { 1 }
+  is_word =
+    part.size >= 3 and starts_with_letter(part) and part.skip(word_start, lower_case) == part.size
   is_range = series(part) is some(letters) and series(code) == letters
-  not part.is_empty() and not is_word and not is_range
+  match joiner {
+    '-' => not is_word and not is_range
+    '/' => has_digit(code) and part.skip(0, capitals) == part.size
+    else => true
+  }
 }
 
 pub fn eat_code(edit rest: Str) -> Text? {
@@ -42,10 +52,10 @@ pub fn eat_code(edit rest: Str) -> Text? {
   if not body.is_empty() and not starts_with_digit(ahead) { return none }
 
   var end = first_part(ahead).size
-  while end > 0
-      and ahead[end..].strip_prefix("-") is some(next)
-      and continues(ahead[..end], first_part(next)) {
-    end += 1 + first_part(next).size
+  while end > 0 and ahead.get(end) is some('-' | '/' | '_') {
+    part = first_part(ahead[end + 1..])
+    if not continues(ahead[..end], ahead[end], part) { break }
+    end += 1 + part.size
   }
 
   code = "{body.trim()}{ahead[..end]}"
@@ -91,8 +101,8 @@ fn eat_screw_size(edit rest: Str) -> Text? {
   screw + suffix
 }
 
-// Says whether the digits that `text` begins with are a name and not an amount: 0042, 3.2.1 or
-// 1234-56-78.
+// Says whether the digits that `text` begins with are a name and not an amount: 0042, 3.2.1,
+// 1234-05 or 1234-56-78.
 pub fn starts_with_numeric_code(text: Str) -> Bool {
   first = text.skip(0, digits)
   if first >= 3 and text.starts_with("0") { return true }
@@ -100,5 +110,6 @@ pub fn starts_with_numeric_code(text: Str) -> Bool {
   separator = text.get(first) else return false
   if first == 0 or separator is not '.' | '-' { return false }
   second = text.skip(first + 1, digits)
+  if text[first..].starts_with("-0") and second > first + 2 { return true }
   second > first + 1 and text.get(second) == separator and starts_with_digit(text[second + 1..])
 }

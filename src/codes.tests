@@ -4,7 +4,17 @@ fn code_of(text: Str) -> Text? {
 }
 
 test "a code runs through its hyphens and dots" {
-  code = each("RX-200", "A06B-6117-H104", "6204ZZ", "V1.2.3", "CBL-A", "192.168.0.1")
+  code = each(
+    "RX-200",
+    "A06B-6117-H104",
+    "6204ZZ",
+    "V1.2.3",
+    "CBL-A",
+    "192.168.0.1",
+    "AB_100",
+    "RX-200/A",
+    "RX-200-Pro",
+  )
   expect code_of("{code}{each("", ".", "を", "-type", "/B2")}") == code
 }
 
@@ -21,6 +31,6 @@ test "spacing doesn't matter in a screw size or a standard" {
 }
 
 test "some digits are a name" {
-  expect starts_with_numeric_code(each("0042", "3.2.1", "1234-56-78"))
+  expect starts_with_numeric_code(each("0042", "3.2.1", "1234-05", "1234-56-78"))
   expect not starts_with_numeric_code(each("10-20", "2.5.", "0.05", "1.5-2.5", "7"))
 }

@@ -282,14 +282,20 @@ fn terms_of(sentences: [Sentence]) -> List<Text> {
   Set.of(sentences.flat_map(sentence => sentence.terms)).keys()
 }
 
+fn listing_of(sentences: [Sentence]) -> Listing {
+  Listing {
+    subjects: codes_of(sentences).filter(code => codes.has_digit(code)),
+    quantities: quantities_of(sentences),
+  }
+}
+
 // Both sides have the same quantities, but some may have changed places.
 fn compare_order(
   japanese: [Sentence],
   english: [Sentence],
   allowances: [Allowance],
 ) -> List<Problem> {
-  var left = Listing { subjects: codes_of(japanese), quantities: quantities_of(japanese) }
-  var right = Listing { subjects: codes_of(english), quantities: quantities_of(english) }
+  var left = listing_of(japanese), right = listing_of(english)
   by_code = differences.find_swaps(left, right, allowances)
 
   // Grammar alone reorders ordinary nouns, so nothing more can be told once their order changes.

@@ -54,3 +54,8 @@ test "torques keep their order within a sentence" {
   expect problems_of(japanese, "Tighten to 25 N·m, and finally to 10 N·m.") == [:reordered_torques]
   expect problems_of(japanese, "Tighten to 10 N·m, and finally to 25 N·m.").is_empty()
 }
+
+test "an unknown unit has to be spelled the same" {
+  expect problems_of("線量は5 mGyです。", "The dose is 5 Gy.") == [:codes(["mGy"], [])]
+  expect problems_of("4本で5 mGyです。", "For 4 rods it is 5 mGy.").is_empty()
+}

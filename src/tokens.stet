@@ -135,25 +135,38 @@ pub fn split(sentence: Str) -> List<Token> {
     .replace("VAC", "V AC")
     .replace("Vdc", "V DC")
     .replace("Vac ", "V AC ")
-  var tokens = List<Token>(), supplies = List<Token>(), rest = text.trim_start()
+  var tokens = List<Token>(), last_codes = List<Token>(), rest = text.trim_start()
   while not rest.is_empty() {
-    match eat_token(edit rest, text[..text.size - rest.size]) {
+    start = text.size - rest.size
+    match eat_token(edit rest, text[..start]) {
+      :word => {
+        word = text[start..text.size - rest.size]
+        if may_be_unknown_unit(word, tokens) { last_codes.push(:code(word)) }
+        tokens.push(:word)
+      }
       :cue(:filler) => {}
       :cue(:idiom) => tokens.push(:word)
       :cue(:implied(count)) =>
         tokens.push(:measure(Measure { amount: Fraction(count), unit: :number, is_implied: true }))
       :cue(:do_not) =>
         tokens.push(:cue(if tokens.last() is some(:word) { :negation } else { :prohibition }))
-      :cue(:alternating) => supplies.push(:code("AC"))
-      :cue(:direct) => supplies.push(:code("DC"))
+      :cue(:alternating) => last_codes.push(:code("AC"))
+      :cue(:direct) => last_codes.push(:code("DC"))
       token => tokens.push(token)
     }
 
     rest = rest.trim_start()
   }
 
-  // These go last, so that they never come between a voltage and its limit.
-  tokens + supplies
+  // These go last, so that they never come between a number and its limit.
+  tokens + last_codes
+}
+
+// A unit that can't be converted is compared by its spelling, as a code is.
+fn may_be_unknown_unit(word: Str, earlier: [Token]) -> Bool {
+  follows_bare_number = earlier.last() is some(:measure(measure)) and measure.unit is none
+  is_title = earlier.get(earlier.size - 2) is some(:cue(:label))
+  follows_bare_number and not is_title and word.is_ascii() and word.size <= 4
 }
 
 fn eat_token(edit rest: Str, done: Str) -> Token {
