@@ -135,3 +135,13 @@ test "a description isn't a prohibition" {
   expect stated(each("4bar未満では動作しません", "The valves do not work below 4 bar"))
     == "less than 4 bar"
 }
+
+test "a date is three plain numbers" {
+  expect stated(each("2026年4月15日", "二〇二六年四月十五日", "2026-04-15", "2026/4/15"))
+    == "2026, 4, 15"
+  expect stated("3か月15日") == "3 month(s), 15 day(s)"
+}
+
+test "a frequency has a period" {
+  expect stated(each("年に2回", "年二回", "1年に2回", "every year, twice")) == "1 year(s), 2"
+}

@@ -99,9 +99,23 @@ const periods = phrases.of<Unit>([
   (:year, "年次,a year,yearly,annual,annually"),
 ])
 
+const frequency_periods =
+  phrases.of<Unit>([(:day, "日に"), (:week, "週,週に"), (:month, "月,月に"), (:year, "年,年に")])
+
+// Reads the 年に of 年に2回.
+fn eat_frequency(edit rest: Str) -> Unit? {
+  var count = rest
+  period = try frequency_periods.eat(edit count)
+  var counter = count
+  _ = try numerals.eat_numeral(edit counter)
+  if not counter.starts_with("回") and not counter.starts_with("度") { return none }
+  rest = count
+  period
+}
+
 // Reads the second half of a rate, such as "/min", "per day", "daily" or 毎秒.
 pub fn eat_per(edit rest: Str) -> Unit? {
-  if periods.eat(edit rest) is some(period) { return period }
+  if (periods.eat(edit rest) else eat_frequency(edit rest)) is some(period) { return period }
 
   var ahead = rest
   _ = try per_words.eat(edit ahead)
@@ -120,6 +134,7 @@ const measures_in_words = phrases.of<(Int, Unit)>([
   ((12, :hour), "half a day,半日"),
   ((6, :month), "half a year,半年"),
   ((180, :degree), "half a turn,half turn,半回転"),
+  ((90, :degree), "quarter turn,quarter of a turn"),
   ((2, :number), "twice"),
 ])
 

@@ -1,5 +1,6 @@
 // Splits a folded sentence into its measures, its codes and the words that qualify them. One
 // vocabulary serves both languages, since each manual borrows from the other's.
+import time
 import ./codes
 import ./fraction { Fraction }
 import ./measures { Measure }
@@ -137,6 +138,11 @@ pub fn split(sentence: Str) -> List<Token> {
     .replace("Vac ", "V AC ")
   var tokens = List<Token>(), last_codes = List<Token>(), rest = text.trim_start()
   while not rest.is_empty() {
+    if eat_date(edit rest) is some(date) {
+      tokens += [date.year, date.month, date.day].map(number => count_of(number))
+      continue
+    }
+
     start = text.size - rest.size
     match eat_token(edit rest, text[..start]) {
       :word => {
@@ -146,8 +152,7 @@ pub fn split(sentence: Str) -> List<Token> {
       }
       :cue(:filler) => {}
       :cue(:idiom) => tokens.push(:word)
-      :cue(:implied(count)) =>
-        tokens.push(:measure(Measure { amount: Fraction(count), unit: :number, is_implied: true }))
+      :cue(:implied(count)) => tokens.push(count_of(count, is_implied: true))
       :cue(:do_not) =>
         tokens.push(:cue(if tokens.last() is some(:word) { :negation } else { :prohibition }))
       :cue(:alternating) => last_codes.push(:code("AC"))
@@ -160,6 +165,20 @@ pub fn split(sentence: Str) -> List<Token> {
 
   // These go last, so that they never come between a number and its limit.
   tokens + last_codes
+}
+
+fn count_of(count: Int, is_implied: Bool = false) -> Token {
+  :measure(Measure { amount: Fraction(count), unit: :number, is_implied })
+}
+
+// Reads 2026-04-15, which would otherwise be a code.
+fn eat_date(edit rest: Str) -> time.Date? {
+  if not rest.starts_with("20") { return none }
+
+  var ahead = rest
+  date = try time.Date.read(try codes.eat_code(edit ahead))
+  rest = ahead.trim_start()
+  date
 }
 
 // A unit that can't be converted is compared by its spelling, as a code is.
@@ -212,7 +231,10 @@ fn Reader.eat(self, edit rest: Str, done: Str) -> Token? {
     :measure => {
       if codes.starts_with_numeric_code(rest) { return none }
       if rest.starts_with(".") and ends_in_operand(done) { return none }  // As in "Ver.2".
-      :measure(try measures.eat_measure(edit rest))
+      measure = try measures.eat_measure(edit rest)
+      is_date =
+        measure.unit == :day and done.strip_suffix("月") is some(month) and ends_in_numeral(month)
+      :measure(if is_date { Measure { ..measure, unit: :number } } else { measure })
     }
     :per => :per(try measures.eat_per(edit rest))
     :code => if starts_with_measures(rest) { none } else { :code(try codes.eat_code(edit rest)) }
@@ -250,6 +272,10 @@ const voltage_chars = ascii_set("0123456789.-~/")
 
 fn ends_in_operand(done: Str) -> Bool {
   done.bytes.last() is some('0'..='9' | 'a'..='z' | 'A'..='Z' | '%' | ')') or done.ends_with("°")
+}
+
+fn ends_in_numeral(text: Str) -> Bool {
+  text.chars.last() is some(last) and "0123456789一二三四五六七八九十".chars.has(last)
 }
 
 fn is_minus_sign(done: Str, rest: Str) -> Bool {

@@ -101,16 +101,16 @@ pub table Unit         | dimension: Dimension  | times: Positive        | per: P
   second               | :time                 | 1                      | 1                      | "s,sec(s),second(s),秒,秒間"
   minute               | :time                 | 60                     | 1                      | "min,mins,minute(s),分,分間"
   hour                 | :time                 | 3600                   | 1                      | "h,hr(s),hour(s),operating hour(s),時間"
-  day                  | :time                 | 86_400                 | 1                      | "days,day,日,日間"
-  week                 | :time                 | 604_800                | 1                      | "weeks,week,週,週間"
-  month                | :calendar_time        | 1                      | 1                      | "months,month,か月,ヶ月,ヵ月,カ月,ケ月,箇月"
-  year                 | :calendar_time        | 12                     | 1                      | "years,year,年,年間"
+  day                  | :time                 | 86_400                 | 1                      | "day(s),日,日間"
+  week                 | :time                 | 604_800                | 1                      | "week(s),週,週間"
+  month                | :calendar_time        | 1                      | 1                      | "month(s),か月,ヶ月,ヵ月,カ月,ケ月,箇月"
+  year                 | :calendar_time        | 12                     | 1                      | "year(s),年,年間"
 
   celsius              | :temperature          | 1                      | 1                      | "°C,° C,degree(s) celsius,degree(s) c,deg·c,度C"
   fahrenheit           | :temperature          | 5                      | 9                      | "°F,° F,degree(s) fahrenheit,degree(s) f,deg·f"
   kelvin               | :temperature          | 1                      | 1                      | "K,kelvin,ケルビン"
   degree               | :angle                | 1                      | 1                      | "°,deg,degree(s),度"
-  turn                 | :angle                | 360                    | 1                      | "turns,turn,revolution(s),rotation(s),回転"
+  turn                 | :angle                | 360                    | 1                      | "turn(s),revolution(s),rotation(s),回転"
   radian               | :radian_angle         | 1                      | 1                      | "rad,radian(s),ラジアン"
 
   mm_per_second        | :speed                | 1                      | 1000                   | "mm/s"
