@@ -1,5 +1,6 @@
 // Says what one line of Markdown or plain text is, without looking at the lines around it.
 import unicode
+import ./markup
 import ./measures
 import ./numerals { eat_digits }
 import ./phrases
@@ -15,10 +16,11 @@ pub type Form =
   | row
   | plain
 
-// `text` is the line as it was written, without its marker or its number.
+// `text` is the line as it was written, without its marker, its number or its markup.
 pub data Line { form: Form, text: Text, is_quoted: Bool, is_indented: Bool }
 
-pub fn classify(line: Str) -> Line {
+pub fn classify(written: Str) -> Line {
+  line = markup.remove(written)
   (margin, content) =
     unicode.split_prefix_where(line, c => c is ' ' | '\t' | '\u{3000}' | '\u{feff}' | '>')
 

@@ -30,6 +30,7 @@ test "a label covers its paragraph, or else the next one" {
     "WARNING\nHot.\nWait.",
     "**WARNING**\n\nHot. Wait.",
     "WARNING! Hot. Wait.",
+    "![](icon.png) <b>WARNING:</b> Hot. Wait.",
     "> [!WARNING]\n> Hot.\n>\n> Wait.",
     "| 警告 | Hot. | Wait. |",
   )

@@ -1,0 +1,74 @@
+// Removes the inline markup that isn't part of a manual's text: link targets, tags and entities.
+import ./phrases
+import ./writing { eat }
+
+table Tag     | replacement: Str {
+  styling     | ""
+  spacing     | " "
+  superscript | "^"
+}
+
+const tags = phrases.of<Tag>([
+  (:styling, "a,b,i,u,em,strong,span,code,kbd,sub,font"),
+  (:spacing, "br,img,div,p"),
+  (:superscript, "sup"),
+])
+
+const entities = phrases.of<Char>([
+  (' ', "&nbsp;,&#160;"),
+  ('<', "&lt;"),
+  ('>', "&gt;"),
+  ('≤', "&le;"),
+  ('≥', "&ge;"),
+  ('&', "&amp;"),
+  ('°', "&deg;"),
+  ('±', "&plusmn;"),
+  ('×', "&times;"),
+  ('·', "&middot;"),
+  ('-', "&minus;,&ndash;"),
+  ('μ', "&micro;"),
+])
+
+pub fn remove(line: Str) -> Text {
+  var text = "", rest = line
+  while not rest.is_empty() {
+    if eat_link_target(edit rest) {
+      text.push(']')
+    } else if eat_tag(edit rest) is some(tag) {
+      text.add(tag.replacement)
+    } else {
+      text.push_char(entities.eat(edit rest) else rest.next_char() else panic("there is text left"))
+    }
+  }
+
+  text
+}
+
+// A target has no spaces and doesn't begin with a digit, so [Speed](250mm/s) isn't a link.
+fn eat_link_target(edit rest: Str) -> Bool {
+  (target, some(after)) = (rest.strip_prefix("](") else return false).cut(')') else return false
+  if not target.is_ascii() or target.has(' ') or writing.starts_with_digit(target) { return false }
+  rest = after
+  true
+}
+
+// Only well-known tags count, since "0 <T and T> 5" has none.
+fn eat_tag(edit rest: Str) -> Tag? {
+  var ahead = try rest.strip_prefix("<")
+  is_closing = eat(edit ahead, "/")
+  tag = try tags.eat(edit ahead)
+  (attributes, some(after)) = ahead.cut('>') else return none
+  if attributes.trim() is not "" | "/" and not attributes.has('=') { return none }
+
+  rest = after
+  if is_closing and tag == :superscript { :styling } else { tag }
+}
+
+test "markup is removed" {
+  expect remove("![Fig](img/f2.png) <b>5</b>&nbsp;mm<sup>2</sup><br/>") == "![Fig] 5 mm^2 "
+}
+
+test "text that only looks like markup is kept" {
+  text = each("0 <P and 5> 1", "[Speed](250mm/s)", "R&D <b")
+  expect remove(text) == text
+}
