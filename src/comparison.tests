@@ -59,3 +59,57 @@ test "an unknown unit has to be spelled the same" {
   expect problems_of("線量は5 mGyです。", "The dose is 5 Gy.") == [:codes(["mGy"], [])]
   expect problems_of("4本で5 mGyです。", "For 4 rods it is 5 mGy.").is_empty()
 }
+
+// Each @ is replaced by a number.
+table Template | japanese: Str                              | english: Str {
+  heading      | "## @軸の点検"                             | "## Checking axis @"
+  torque       | "1. ボルトM6を@N・mで締めます。"           | "1. Tighten the M6 bolts to @ Nm."
+  gap          | "1. カバーを外し、隙間を@cm以上にします。" | "1. Remove the cover. Leave a gap of at least @0 mm."
+  danger       | "危険：@Vの端子に触れないでください。"     | "DANGER: Do not touch the @ V terminals."
+  caution      | "【注意】@kgを超えないでください。"        | "**CAUTION**\n\nKeep the load to @ kg or less."
+  split        | "本機は床に置いて使用し、質量は@kgです。"  | "This machine stands on the floor. It weighs @ kg."
+  row          | "| 動作範囲(°) | ±@ |"                     | "| Range of motion | -@° to @° |"
+}
+
+type Amount = Int where 2 <= it <= 5
+type Outline = List<(Template, Amount)> where 1 <= it.size <= 12
+
+fn render(outline: [(Template, Amount)], language: Language) -> Text {
+  blocks = outline.map(((template, amount)) => {
+    text = if language == :japanese { template.japanese } else { template.english }
+    text.replace("@", "{amount}")
+  })
+
+  blocks.join("\n\n")
+}
+
+test "a faithful translation passes, and any one slip in it is reported" (
+  outline: Outline,
+  place: u8,
+) {
+  japanese = render(outline, :japanese)
+  expect problems_of(japanese, render(outline, :english)) == []
+
+  at = Int(place) % outline.size
+  var mistyped: List<(Template, Amount)> = copy outline, shortened = copy mistyped
+  mistyped[at].1 = 7 - outline[at].1
+  expect problems_of(japanese, render(mistyped, :english)) != []
+
+  _ = shortened.remove(at)
+  expect problems_of(japanese, render(shortened, :english)) != []
+  expect problems_of(render(shortened, :japanese), render(outline, :english)) != []
+}
+
+const fragments = """
+  1 ２ 0 三 十 万 点 半 ½ ³ ① one hundred . , - ~ / ± × x e ^ ( ) [ ] < > | # * : ! 。 ． ⚠ mm ℃ % 度 分
+  分の 月 日 ft in M6 AC V max 以下 まで or and than of not 警告 WARNING 第 章 Step ﾎ ﾞ --- ``` <b> &lt;
+  """
+
+test "no text makes the reader or the aligner panic" (first: [u8], second: [u8]) {
+  pieces =
+    fragments.words().list() + [" ", " ", " ", "\n", "\n", "\t", "\u{3000}", "\u{2009}", "\u{200b}"]
+  _ = problems_of(
+    first.map(index => pieces[Int(index) % pieces.size]).join(""),
+    second.map(index => pieces[Int(index) % pieces.size]).join(""),
+  )
+}
