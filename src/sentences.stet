@@ -50,9 +50,11 @@ fn is_closer(c: Char) -> Bool { c is ')' | '）' | '」' | '"' | '”' | '*' }
 
 // This finds the warning in "Open it (WARNING: hot)", and none in "the yellow (warning) lamp".
 fn starts_inner_warning(first: Char, text: Str, labels: Labels) -> Bool {
-  first is '(' | '（' | '[' | '［' | '【' | '⚠' | '※'
-    and labels.split(text) is some((_, body))
-    and not body.is_empty()
+  if first is not '(' | '（' | '[' | '［' | '【' | '⚠' | '※' { return false }
+
+  (_, body) = labels.split(text) else return false
+  is_aside = text[..text.size - body.size].chars.any(c => c is ')' | '）')
+  not body.is_empty() and not is_aside
 }
 
 const abbreviations = ["approx", "fig", "no", "ver", "rev", "ref", "vs", "e.g", "i.e", "p"]

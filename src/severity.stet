@@ -46,10 +46,7 @@ fn is_decoration(c: Char) -> Bool {
 
 fn is_padding(c: Char) -> Bool { c is ' ' | '\t' | '\u{a0}' | '\u{3000}' | '*' | '_' }
 
-fn ends_label(c: Char) -> Bool {
-  c is ':' | '：' | '!' | '！' | ']' | '］' | '】' | '》' | '〕' | '>' | '＞' | '—' | '⚠'
-    | '\u{fe0f}'
-}
+fn ends_label(c: Char) -> Bool { ":：!！—⚠\u{fe0f})）]］】》〕>＞".chars.has(c) }
 
 // If the text begins with a label, returns its level and the text after it. A sentence that only
 // begins with the same word, such as "Warning lamps are red" or 注意して運ぶ, has none.
@@ -58,7 +55,7 @@ pub fn Labels.split(self, text: Str) -> (Severity, Text)? {
   folded = writing.fold(undecorated.first_bytes(max_label_bytes))
   var after_word: Str = folded
   level = try @words.eat(edit after_word)
-  word = folded[..folded.size - after_word.size]
+  word = folded[..folded.size - after_label_number(after_word).size]
 
   (gap, body) = unicode.split_prefix_where(
     writing.after_folded(undecorated, word),
@@ -79,6 +76,14 @@ pub fn Labels.split(self, text: Str) -> (Severity, Text)? {
   } else {
     none
   }
+}
+
+const number_chars = ascii_set("0123456789 ")
+
+// Skips the number of "WARNING 2:".
+fn after_label_number(text: Str) -> Str {
+  rest = text.trim_start_chars(number_chars)
+  if rest.starts_with(":") or rest.starts_with("】") { rest } else { text }
 }
 
 // This is true of "Hot surface" and 高温です, but not of "LABELS" or "indicates a hazard".

@@ -13,6 +13,9 @@ test "a label is found however it's decorated" {
     "Warning! Hot.",
     "ＷＡＲＮＩＮＧ：Hot.",
     "警告：Hot.",
+    "（警告）Hot.",
+    "警告２：Hot.",
+    "WARNING 2: Hot.",
     "【警告】Hot.",
     "警\u{3000}告\u{3000}Hot.",
   )
