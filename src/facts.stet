@@ -26,6 +26,8 @@ const brackets = ascii_set("()[]")
 
 // The unit stands alone, or in brackets at the end.
 fn caption_unit(caption: Str) -> Unit? {
+  if caption is "Min" | "MIN" { return none }  // This is a minimum, and not minutes.
+
   var rest = (try caption.trim().trim_end_chars(brackets).split_in(brackets).last()).trim()
   unit = try measures.eat_unit(edit rest)
   if rest.is_empty() and unit != :number { unit } else { none }

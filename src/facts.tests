@@ -102,6 +102,7 @@ test "a count may have a limit" {
 test "a caption gives bare numbers a unit and a limit" {
   expect stated("25", caption: each("最大トルク［Ｎ・ｍ］", "Max. torque (N·m)"))
     == "at most 25 N·m"
+  expect stated("25", caption: each("最小", "Min")) == "at least 25"
   expect stated("Torque (N·m): 25") == "25 N·m"
   expect stated("Remove cover (A) and 4 bolts") == "4"
 }
@@ -144,4 +145,8 @@ test "a date is three plain numbers" {
 
 test "a frequency has a period" {
   expect stated(each("年に2回", "年二回", "1年に2回", "every year, twice")) == "1 year(s), 2"
+}
+
+test "an inch mark isn't a closing quote" {
+  expect stated(`Set "5" for a 1/2" pipe`) == "5, 0.5 in"
 }

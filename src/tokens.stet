@@ -228,17 +228,25 @@ type Reader = cue | measure | per | code
 fn Reader.eat(self, edit rest: Str, done: Str) -> Token? {
   match self {
     :cue => if starts_with_ten_minutes(rest) { none } else { :cue(try cues.eat(edit rest)) }
-    :measure => {
-      if codes.starts_with_numeric_code(rest) { return none }
-      if rest.starts_with(".") and ends_in_operand(done) { return none }  // As in "Ver.2".
-      measure = try measures.eat_measure(edit rest)
-      is_date =
-        measure.unit == :day and done.strip_suffix("月") is some(month) and ends_in_numeral(month)
-      :measure(if is_date { Measure { ..measure, unit: :number } } else { measure })
-    }
+    :measure => :measure(try eat_measure_after(done, edit rest))
     :per => :per(try measures.eat_per(edit rest))
     :code => if starts_with_measures(rest) { none } else { :code(try codes.eat_code(edit rest)) }
   }
+}
+
+// Reads a measure, and settles what depends on the text before it.
+fn eat_measure_after(done: Str, edit rest: Str) -> Measure? {
+  if codes.starts_with_numeric_code(rest) { return none }
+  if rest.starts_with(".") and ends_in_operand(done) { return none }  // As in "Ver.2".
+  measure = try measures.eat_measure(edit rest)
+  is_quoted = rest.starts_with("\"") and done.count("\"") % 2 == 1
+  if measure.unit is none and not is_quoted and eat(edit rest, "\"") {
+    return Measure { ..measure, unit: :inch }
+  }
+
+  is_date =
+    measure.unit == :day and done.strip_suffix("月") is some(month) and ends_in_numeral(month)
+  if is_date { Measure { ..measure, unit: :number } } else { measure }
 }
 
 // Anywhere else, 十分 means "enough".
