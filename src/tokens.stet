@@ -279,7 +279,7 @@ fn starts_with_measures(text: Str) -> Bool {
 const voltage_chars = ascii_set("0123456789.-~/")
 
 fn ends_in_operand(done: Str) -> Bool {
-  done.bytes.last() is some('0'..='9' | 'a'..='z' | 'A'..='Z' | '%' | ')') or done.ends_with("°")
+  done.bytes.last() is some('0'..='9' | 'a'..='z' | 'A'..='Z' | '%') or done.ends_with("°")
 }
 
 fn ends_in_numeral(text: Str) -> Bool {

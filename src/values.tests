@@ -41,3 +41,5 @@ test "a conversion in brackets belongs to its original" {
 }
 
 test "a rate may begin with its period" { expect values_in("毎秒二百五十ミリ") == "250mm/s" }
+
+test "a minus sign may follow a bracket" { expect values_in("温度(保管時)-10℃") == "-10°C" }
