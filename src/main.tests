@@ -96,3 +96,14 @@ test "manuals that are in the wrong order, or the same, are refused" with scenar
     expect check("警告：高温。", "").exit_code == 1
   })
 }
+
+const examples = embed "../examples/"
+const example_report: Str = embed "../examples/report.txt"
+
+test "the example manuals" with scenarios {
+  with_tool(() => {
+    for (name, contents) in examples { write_file("examples/{name}", contents) }
+    expect run_command("examples/ja.md examples/en.md --glossary examples/glossary.txt")
+      == CommandResult { exit_code: 1, stdout: example_report }
+  })
+}
