@@ -13,3 +13,32 @@
 5. A quantity or a part code that the paired passage doesn't repeat is reported.
 6. No passage is skipped or used twice, however the sentences split or merge.
 7. A number means the same however it's written: ２５, 二十五, 25 or twenty-five.
+
+## Other rules
+Limits
+- 以下 and 未満 are different limits, as are 以上 and 超. A limit never matches a plain value.
+- A range is its two limits, so 10〜20 matches "at least 10 and at most 20", and 15 ± 5. One that's written from high to low is two plain values.
+- A prohibition reverses a comparison in its clause, so "never load more than 5 kg" is an upper limit. It doesn't reverse "maximum" or "at least".
+- まで is an upper limit, except before a verb of reaching, as in 25 N·mまで締める.
+- 約 and "about" are ignored, and allow no rounding.
+
+Quantities
+- A value that's stated twice in a pair has to be stated twice in the other language.
+- A conversion in brackets, as in "10 kg (22 lb)", needs no counterpart of its own, but has to agree with a value in the other language. So a rounded one needs an allowance.
+- "One", "both", "first", a month's name, 1本 and a lone kanji numeral can match a number, but aren't reported if they match none.
+- Values may come in any order within a sentence, with two exceptions. If it names as many codes or glossary terms as it has values of one kind, each keeps its value. Torques keep their order, unless its codes or terms were reordered too.
+- 度 and "degrees" are Celsius in a sentence that mentions temperature, and otherwise an angle. ミリ is mm, and キロ is kg.
+- Months don't convert to days, nor radians to degrees. A percentage allowance on a temperature is taken in Celsius.
+- A bare number in a table takes its unit, and any "max" or "min", from its column's header or its row. Rows with equally many cells are compared cell by cell.
+
+Codes
+- A code has to match exactly, including its case, but may be repeated.
+- A code with no digit has to be in the English if it's in the Japanese, but not the other way around. That covers CBL-A, AC and DC, and an unknown unit of up to four letters.
+
+Structure
+- Passages are paired in order, so one that was moved is reported in both places. Up to four sentences may stand for one, and two neighbors may change places.
+- Steps, warnings, headings and rows never split or merge. The numbers of steps and headings aren't compared.
+- A sentence that the aligner leaves unpaired inside a step or a warning is reported. Elsewhere it's only reported if it has a quantity or a code.
+- A label covers the rest of its paragraph, or if it stands alone the next one. A label that's a heading covers the paragraphs up to the next heading, step or table. Each bullet under a label is a warning of its own.
+- Text with no label isn't a warning, even if it has a ⚠.
+- Manuals that are given in the wrong order, or have the same text, are refused.
