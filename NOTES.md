@@ -1,10 +1,5 @@
 # Notes
 
-## Open questions
-- What format are the manuals in? The spec doesn't say. They're read as UTF-8 Markdown or plain text.
-- Does a rounding allowance also cover two values in the same unit, such as 24.5 N·m and 25 N·m? Today it does.
-- Is 注記 a NOTICE or just a note? House styles differ. It's ordinary text unless the glossary says `注記 = NOTICE`.
-
 ## Rules that must always hold
 1. Two quantities agree only if they're exactly equal after unit conversion, or differ by no more than an allowance that I declared.
 2. An upper limit never matches a lower limit, even with the same number.
@@ -24,6 +19,7 @@ Limits
 
 Quantities
 - A value that's stated twice in a pair has to be stated twice in the other language.
+- An allowance also covers two values in the same unit, such as 24.5 N·m and 25 N·m.
 - A conversion in brackets, as in "10 kg (22 lb)", needs no counterpart of its own, but has to agree with a value in the other language. So a rounded one needs an allowance.
 - "One", "both", "first", a month's name, 1本 and a lone kanji numeral can match a number, but aren't reported if they match none.
 - Values may come in any order within a sentence, with two exceptions. If it names as many codes or glossary terms as it has values of one kind, each keeps its value. Torques keep their order, unless its codes or terms were reordered too.
@@ -40,5 +36,6 @@ Structure
 - Steps, warnings, headings and rows never split or merge. The numbers of steps and headings aren't compared.
 - A sentence that the aligner leaves unpaired inside a step or a warning is reported. Elsewhere it's only reported if it has a quantity or a code.
 - A label covers the rest of its paragraph, or if it stands alone the next one. A label that's a heading covers the paragraphs up to the next heading, step or table. Each bullet under a label is a warning of its own.
+- 注記 is ordinary text, unless the glossary says `注記 = NOTICE`.
 - Text with no label isn't a warning, even if it has a ⚠.
 - Manuals that are given in the wrong order, or have the same text, are refused.
