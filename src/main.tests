@@ -57,6 +57,95 @@ test "the report shows each conflict beside its passages" with scenarios {
   })
 }
 
+test "a dropped warning is reported when its label has a line to itself" with scenarios {
+  label = each("警告", "⚠ 警告", "■警告", "> 警告")
+  with_tool(() => {
+    japanese = "# 安全\n\n{label}\nアームの下に入らないでください。\n\n本書を保管してください。\n"
+    expected = """
+      ja:3: [WARNING] アームの下に入らないでください。
+      en:3: (nothing, before this)
+        ! no counterpart for the Japanese WARNING
+
+      Compared 3 passages: problems in 1.
+
+      """
+    expect check(japanese, "# Safety\n\nKeep this manual.\n")
+      == CommandResult { exit_code: 1, stdout: expected }
+  })
+}
+
+test "labels above their texts have to agree in severity" with scenarios {
+  with_tool(() => {
+    japanese = "> ⚠ 危険\n> 通電中は扉を開けないでください。\n"
+    expected = """
+      ja:1: [DANGER] 通電中は扉を開けないでください。
+      en:1: [WARNING] Do not open the door while the power is on.
+        ! severity: 危険 (DANGER) in Japanese, but WARNING in English
+
+      Compared 1 passage: problems in 1.
+
+      """
+    expect check(japanese, "Warning\nDo not open the door while the power is on.\n")
+      == CommandResult { exit_code: 1, stdout: expected }
+  })
+}
+
+test "labels above indented texts have to agree in severity" with scenarios {
+  with_tool(() => {
+    japanese = "!!! warning\n    手を入れないでください。\n"
+    expected = """
+      ja:1: [WARNING] 手を入れないでください。
+      en:1: [CAUTION] Keep your hands out.
+        ! severity: 警告 (WARNING) in Japanese, but CAUTION in English
+
+      Compared 1 passage: problems in 1.
+
+      """
+    expect check(japanese, "!!! caution\n    Keep your hands out.\n")
+      == CommandResult { exit_code: 1, stdout: expected }
+  })
+}
+
+test "a faithful translation passes with its labels above their texts" with scenarios {
+  with_tool(() => {
+    expect check(
+      "1. カバーを外します。\n   注意\n   モータは高温です。\n2. ベルトを点検します。\n",
+      "1. Remove the cover.\n   CAUTION\n   The motor is hot.\n2. Inspect the belt.\n",
+    ) == CommandResult { stdout: "Compared 3 passages: no problems found.\n" }
+
+    write_file("terms", "注記 = NOTICE\n")
+    expect check("注記\n本書を保管してください。\n", "NOTICE\nKeep this manual.\n", "-g terms")
+      == CommandResult { stdout: "Compared 1 passage: no problems found.\n" }
+
+    expected = """
+      ja:1: [WARNING] アームの下に入らないでください。
+      en:1: [WARNING] DO NOT STAND UNDER THE ARM
+
+      Compared 1 passage: no problems found.
+
+      """
+    expect check(
+      "■警告\r\nアームの下に入らないでください。\r\n",
+      "WARNING\r\nDO NOT STAND UNDER THE ARM\r\n",
+      "--all",
+    ) == CommandResult { stdout: expected }
+  })
+}
+
+test "a warning lamp isn't a warning" with scenarios {
+  with_tool(() => {
+    expected = """
+      ja:1: 警告ランプが点灯します。
+      en:1: The warning lamp lights up.
+
+      Compared 1 passage: no problems found.
+
+      """
+    expect check("警告ランプが点灯します。\n", "The\nwarning\nlamp lights up.\n", "--all")
+      == CommandResult { stdout: expected }
+  })
+}
+
 test "a manual can't send escapes to the terminal" with scenarios {
   with_tool(() => {
     expect not check("あ", "a\u{1b}[2J", "--all").stdout.has(0x1b)
