@@ -37,6 +37,77 @@ test "a label covers its paragraph, or else the next one" {
   expect outline("{warning}\n\nGo.") == "warning[Hot.|Wait.] prose[Go.]"
 }
 
+table Word   | text: Str      | severity: Severity {
+  kanji      | "警告"         | :warning
+  spaced     | "危\u{3000}険" | :danger
+  polite     | "ご注意"       | :caution
+  capitals   | "WARNING"      | :warning
+  title_case | "Caution"      | :caution
+  full_width | "ＤＡＮＧＥＲ" | :danger
+  glossed    | "注記"         | :notice
+}
+
+// The @ is replaced by the word, and the margin begins each line under it.
+table Marks  | pattern: Str  | margin: Str {
+  bare       | "@"           | ""
+  colon      | "@："         | ""
+  sign       | "⚠\u{fe0f} @" | ""
+  square     | "■@"          | ""
+  brackets   | "【@】"       | ""
+  bold       | "**@**"       | ""
+  dashes     | "-- @ --"     | ""
+  exclaimed  | "！@！"       | ""
+  indented   | "   @"        | "   "
+  quoted     | "> @"         | "> "
+  bullet     | "- @"         | "  "
+  heading    | "## @"        | ""
+  admonition | "!!! @"       | "    "
+}
+
+table Wording | text: Str {
+  japanese    | "アームの下に入らないでください。"
+  particle    | "を守ること"
+  same_word   | "注意して運ぶ。"
+  english     | "Keep out."
+  capitals    | "DO NOT STAND UNDER THE ARM"
+  lower_case  | "keep out"
+  number      | "200: too high"
+  negative    | "-10°C is too cold."
+  quotation   | "「停止」を押す。"
+}
+
+table Neighbor | text: Str {
+  nothing      | ""
+  gap          | "\n"
+  heading      | "# 安全\n"
+  step         | "1. Lift it.\n"
+  row          | "| a | b |\n"
+  sentence     | "# 安全\n本書を保管する。\n"
+  unfinished   | "# 安全\n運ぶときは\n"
+  bullet       | "# 安全\n- Gloves\n"
+}
+
+type Planted { before: Neighbor, word: Word, marks: Marks, skips_line: Bool, wording: Wording }
+
+test "every warning under a label is read, with its level, its line and its text" (
+  warnings: List<Planted>,
+  after: Neighbor,
+) {
+  var text = "", expected = List<(Kind, Int, List<Text>)>()
+  for one in warnings {
+    text.add(one.before.text)
+    expected.push((:warning(one.word.severity), text.count("\n") + 1, [one.wording.text]))
+    text.add(one.marks.pattern.replace("@", one.word.text) + "\n")
+    if one.skips_line { text.add("{one.marks.margin}\n") }
+    text.add("{one.marks.margin}{one.wording.text}\n")
+  }
+
+  found = read(text + after.text, glossary.parse("注記 = NOTICE"))
+    .filter(passage => passage.kind is :warning(_))
+    .map(passage => (passage.kind, passage.line, passage.sentences.map(one => Text(one.text))))
+  expect found == expected
+}
+
 test "each item under a label is a warning of its own" {
   box = each(
     "注意\n\n・A\n\n・B",
