@@ -8,6 +8,7 @@
 5. A quantity or a part code that the paired passage doesn't repeat is reported.
 6. No passage is skipped or used twice, however the sentences split or merge.
 7. A number means the same however it's written: ２５, 二十五, 25 or twenty-five.
+8. A warning has the same severity and text whether its text follows the label on the same line, on the next line, or after a blank line.
 
 ## Other rules
 Limits
@@ -36,6 +37,7 @@ Structure
 - Steps, warnings, headings and rows never split or merge. The numbers of steps and headings aren't compared.
 - A sentence that the aligner leaves unpaired inside a step or a warning is reported. Elsewhere it's only reported if it has a quantity or a code.
 - A label covers the rest of its paragraph, or if it stands alone the next one. A label that's a heading covers the paragraphs up to the next heading, step or table. Each bullet under a label is a warning of its own.
+- If a label's text is indented under it, as with `!!! warning`, each further indented paragraph is a warning too.
 - 注記 is ordinary text, unless the glossary says `注記 = NOTICE`.
 - Text with no label isn't a warning, even if it has a ⚠.
 - Manuals that are given in the wrong order, or have the same text, are refused.

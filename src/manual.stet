@@ -6,6 +6,7 @@ import ./glossary { Glossary }
 import ./lines { Line }
 import ./sentences { Excerpt }
 import ./severity { Labels, Severity }
+import ./writing
 
 pub type Kind = heading(level: Int) | step(number: Int) | warning(Severity) | row | prose
 
@@ -14,7 +15,13 @@ pub data Sentence { line: Int, text: Text, facts: Facts, terms: List<Text> }
 pub data Passage { kind: Kind, line: Int, sentences: List<Sentence> }
 
 // A paragraph, a list item, a heading or a row. `first` is its first line.
-type Block { first: Line, lines: List<Excerpt>, follows_gap: Bool }
+type Block {
+  first: Line,
+  lines: List<Excerpt>,
+  follows_gap: Bool,
+  lone_label: Severity?,     // The first line holds only a label, of this level.
+  is_hanging: Bool = false,  // A later line is indented, and the first isn't.
+}
 
 fn split_blocks(text: Str, labels: Labels) -> List<Block> {
   var blocks = List<Block>(), follows_gap = true
@@ -28,12 +35,23 @@ fn split_blocks(text: Str, labels: Labels) -> List<Block> {
           and block.first.form == :plain {
         block.first.form = :heading(level)
       }
-      else => if edit blocks.last() is some(block)
-          and labels.split(line.text) is none
-          and block.is_continued_by(line, follows_gap) {
-        block.lines.push(excerpt)
-      } else {
-        blocks.push(Block { first: line, lines: [excerpt], follows_gap })
+      else => {
+        label = labels.split(line.text)
+        if label is none
+            and edit blocks.last() is some(block)
+            and block.is_continued_by(line, follows_gap) {
+          block.lines.push(excerpt)
+          if line.is_indented and not block.first.is_indented { block.is_hanging = true }
+        } else {
+          // A row's labels are found cell by cell.
+          lone_label: Severity? = if label is some((level, "")) and line.form != :row {
+            level
+          } else {
+            none
+          }
+
+          blocks.push(Block { first: line, lines: [excerpt], follows_gap, lone_label })
+        }
       }
     }
 
@@ -53,6 +71,12 @@ fn Block.is_continued_by(self, line: Line, follows_gap: Bool) -> Bool {
   }
 }
 
+// A lone label is left out, since 警告 joined to the next line would read like 警告ランプ.
+fn Block.sentences(self, labels: Labels) -> List<Excerpt> {
+  start = if @lone_label is none { 0 } else { 1 }
+  sentences.split(@lines[start..], labels)
+}
+
 fn cells_of(row: Str) -> List<Text> { row.split('|').map(cell => Text(unicode.trim(cell))) }
 
 // A bare number takes its unit from the next cell, its column's header or the start of its row.
@@ -69,7 +93,8 @@ fn captions_of(cells: [Text], header: [Caption]) -> List<Caption> {
 }
 
 // The blocks after a label may be warnings too, as in a list under the word WARNING.
-type WarningBox { severity: Severity, label: Line, stands_alone: Bool }
+// A label stands alone if it's a whole sentence: it ends its paragraph, or it's exclaimed.
+type WarningBox { severity: Severity, label: Line, stands_alone: Bool, is_hanging: Bool = false }
 
 type Reader {
   glossary: read Glossary,
@@ -91,10 +116,10 @@ fn Reader.awaits_warning_text(self) -> Bool {
 
 fn WarningBox.holds(self, block: Block, is_empty: Bool) -> Bool {
   is_section = @label.form is :heading(_)
+  is_nested = block.first.is_indented and (@stands_alone or @is_hanging)
   match block.first.form {
-    :bullet => @stands_alone or not block.follows_gap
-    :plain =>
-      is_empty or is_section or not block.follows_gap or (block.first.is_indented and @stands_alone)
+    :bullet => @stands_alone or not block.follows_gap or is_nested
+    :plain => is_empty or is_section or not block.follows_gap or is_nested
     :row => @label.form == :row and not block.follows_gap and not block.first.text.has('|')
     else => false
   }
@@ -117,7 +142,7 @@ fn Reader.kind_of(edit self, block: Block) -> Kind {
 fn Reader.split_block(edit self, block: Block, labels: Labels) -> List<(Excerpt, Caption)> {
   if block.follows_gap or block.first.form != :row { @header = [] }
   if block.first.form != :row {
-    return sentences.split(block.lines, labels).map(sentence => (sentence, Caption {}))
+    return block.sentences(labels).map(sentence => (sentence, Caption {}))
   }
 
   cells = cells_of(block.first.text)
@@ -132,6 +157,17 @@ fn Reader.split_block(edit self, block: Block, labels: Labels) -> List<(Excerpt,
 // Wherever a label appears, it makes a warning of the rest of its block.
 fn Reader.add_block(edit self, block: Block, labels: Labels) {
   var kind = @kind_of(block)
+  if block.lone_label is some(severity) {
+    kind = :warning(severity)
+    @begin(kind, block.lines[0].line)
+    @open_box = WarningBox {
+      severity,
+      label: block.first,
+      stands_alone: block.lines.size == 1 or writing.fold(block.first.text).ends_with("!"),
+      is_hanging: block.is_hanging,
+    }
+  }
+
   pieces = @split_block(block, labels)
   has_label = pieces.first() is some((first, _)) and labels.split(first.text) is not none
   fills_warning = kind is :warning(_) and @awaits_warning_text()

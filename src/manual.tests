@@ -118,6 +118,21 @@ test "each item under a label is a warning of its own" {
   expect outline("{box}\n\n1. Go") == "caution[A] caution[B] step1[Go]"
 }
 
+test "a label that wrapping left alone on a line counts" {
+  expect outline("運ぶときは\n注意\nしてください。") == "prose[運ぶときは] caution[してください。]"
+}
+
+test "a label reaches as far whether its text is beside it or under it" {
+  label = each("警告：", "**Warning**", "WARNING!", "- WARNING")
+  rest = "Hot.{each("\n", "\n\n")}{each("Go.", "- Go.", "   Go.", "1. Go.", "注意\n高温。")}"
+  expect outline("{label}\n{rest}") == outline("{label} {rest}")
+}
+
+test "a label above indented text covers all that's indented" {
+  expect outline("!!! warning\n    A\n\n    B\n\n    - C\n\n- Go")
+    == "warning[A] warning[B] warning[C] prose[Go]"
+}
+
 test "a warning may be inside a step or a paragraph" {
   expect outline("1. 外す。危険：感電。") == "step1[外す。] danger[感電。]"
   expect outline("Open it\nDANGER: Live\nCAUTION: Hot")
@@ -126,6 +141,7 @@ test "a warning may be inside a step or a paragraph" {
 
 test "a label with no text is still a warning" {
   expect outline("DANGER\n\n1. Go") == "danger[] step1[Go]"
+  expect outline("危険\n警告\n高温。\n注意") == "danger[] warning[高温。] caution[]"
 }
 
 test "a cell takes its unit from its table" {
