@@ -118,6 +118,10 @@ test "each item under a label is a warning of its own" {
   expect outline("{box}\n\n1. Go") == "caution[A] caution[B] step1[Go]"
 }
 
+test "a marked label with a line to itself may be in lower case" {
+  expect outline("**warning**\nHot.") == "warning[Hot.]"
+}
+
 test "a label that wrapping left alone on a line counts" {
   expect outline("運ぶときは\n注意\nしてください。") == "prose[運ぶときは] caution[してください。]"
 }

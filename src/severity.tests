@@ -27,6 +27,10 @@ test "a label may stand alone" {
     == (:danger, "")
 }
 
+test "the word in quotation marks or before a full stop isn't a label" {
+  expect label_of(each("'WARNING'", "｢警告｣", "注意．", "**WARNING**.")) is none
+}
+
 test "a label keeps the sign of a number after it" {
   expect label_of("CAUTION: -10°C is too cold") == (:caution, "-10°C is too cold")
 }
