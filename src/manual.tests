@@ -122,6 +122,22 @@ test "a marked label with a line to itself may be in lower case" {
   expect outline("**warning**\nHot.") == "warning[Hot.]"
 }
 
+test "any marks make a label of a word on its own line, in any case" {
+  word = each("警告", "WARNING", "Warning", "warning", "ｗａｒｎｉｎｇ")
+  marks = each("■ @", "※@", "[@]", "<@>", "《@》", "_@_", "**@:**", "=== @ ===", "??? @", "🚨 @")
+  expect outline("Go.\n{marks.replace("@", word)}\nHot.") == "prose[Go.] warning[Hot.]"
+}
+
+test "the punctuation of a sentence never makes a label" {
+  word = each("警告", "WARNING", "Warning", "**WARNING**", "【警告】")
+  quoted = "「@」 『@』 ｢@｣ \"@\" \u{ff02}@\u{ff02} “@” '@' '@:' ‘@’ «@» \u{301d}@\u{301f} ‘@ @」"
+  stopped = "@. @。 @． @｡ (@.) @, @、 @， @;"
+  for pattern in "{quoted} {stopped}".words() {
+    text = "Go.\n{pattern.replace("@", word)}\n\nGo."
+    expect passages_of(text).filter(passage => passage.kind != :prose) == []
+  }
+}
+
 test "a label that wrapping left alone on a line counts" {
   expect outline("運ぶときは\n注意\nしてください。") == "prose[運ぶときは] caution[してください。]"
 }
