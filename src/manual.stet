@@ -36,7 +36,7 @@ fn split_blocks(text: Str, labels: Labels) -> List<Block> {
         block.first.form = :heading(level)
       }
       else => {
-        label = labels.split(line.text)
+        label = labels.split(line.text, is_whole_line: true)
         if label is none
             and edit blocks.last() is some(block)
             and block.is_continued_by(line, follows_gap) {

@@ -138,6 +138,12 @@ test "the punctuation of a sentence never makes a label" {
   }
 }
 
+test "an unmarked word in lower case is ordinary text" {
+  text =
+    each("warning\nHot.", "> The\n> warning\n> lamp", "Heed this\nwarning:\n\nGo.", "- `warning`")
+  expect passages_of(text).all(passage => passage.kind == :prose)
+}
+
 test "a label that wrapping left alone on a line counts" {
   expect outline("運ぶときは\n注意\nしてください。") == "prose[運ぶときは] caution[してください。]"
 }

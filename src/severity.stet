@@ -40,9 +40,15 @@ fn level_named(words: Phrases<Severity>, name: Str) -> Severity? {
 // Only this much of a text is folded to look for a label, since the text may be a long paragraph.
 const max_label_bytes = 120
 
-fn is_decoration(c: Char) -> Bool {
-  not unicode.is_letter(c) and not unicode.is_digit(c) and c is not '「' | '『' | '"' | '“'
+fn is_alphanumeric(c: Char) -> Bool { unicode.is_letter(c) or unicode.is_digit(c) }
+
+fn is_decoration(c: Char) -> Bool { not is_alphanumeric(c) and c is not '「' | '『' | '"' | '“' }
+
+fn is_quotation_mark(c: Char) -> Bool {
+  "「」『』｢｣\"“”'‘’«»\u{301d}\u{301f}\u{ff02}\u{ff07}".chars.has(c)
 }
+
+fn ends_clause(c: Char) -> Bool { ".。．｡,、，､;；".chars.has(c) }
 
 fn is_padding(c: Char) -> Bool { c is ' ' | '\t' | '\u{a0}' | '\u{3000}' | '*' | '_' }
 
@@ -50,7 +56,7 @@ fn ends_label(c: Char) -> Bool { ":：!！—⚠\u{fe0f})）]］】》〕>＞".c
 
 // If the text begins with a label, returns its level and the text after it. A sentence that only
 // begins with the same word, such as "Warning lamps are red" or 注意して運ぶ, has none.
-pub fn Labels.split(self, text: Str) -> (Severity, Text)? {
+pub fn Labels.split(self, text: Str, is_whole_line: Bool = false) -> (Severity, Text)? {
   (decoration, undecorated) = unicode.split_prefix_where(text, is_decoration)
   folded = writing.fold(undecorated.first_bytes(max_label_bytes))
   var after_word: Str = folded
@@ -62,10 +68,21 @@ pub fn Labels.split(self, text: Str) -> (Severity, Text)? {
     c => is_padding(c) or ends_label(c),
   )
   is_marked = decoration.chars.any(c => c is '⚠' | '!' | '△' | '▲' | ':')
+  is_only_word = not body.chars.any(is_alphanumeric)
 
-  // A wrapped line may begin with the word, but not with a capital.
-  if word.is_ascii() and word == word.lower_ascii() and not is_marked { return none }
-  if body.chars.all(c => is_decoration(c) and c is not '.' | '。') { return (level, "") }
+  // A wrapped line may begin with the word in lower case, so that needs a mark. On a line of its
+  // own any mark will do, except the backtick that quotes code.
+  is_marked_line =
+    is_whole_line and is_only_word and not decoration.is_empty() and not decoration.has('`')
+  if word.is_ascii() and word == word.lower_ascii() and not (is_marked or is_marked_line) {
+    return none
+  }
+
+  if is_only_word {
+    if decoration.chars.any(is_quotation_mark) { return none }
+    if not body.chars.any(c => is_quotation_mark(c) or ends_clause(c)) { return (level, "") }
+    if not gap.chars.any(c => c is ':' | '：') { return none }
+  }
 
   is_emphasized = decoration.has('*') and gap.has('*')
   is_shouted = word == word.upper_ascii() and starts_sentence(body)
