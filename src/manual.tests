@@ -148,6 +148,12 @@ test "a label that wrapping left alone on a line counts" {
   expect outline("運ぶときは\n注意\nしてください。") == "prose[運ぶときは] caution[してください。]"
 }
 
+test "text on a label's own line is read as it would be on the next" {
+  expect outline("!!! warning Hot.") == "warning[Hot.]"
+  expect outline("CAUTION: >5 kg") == "caution[>5 kg]"
+  expect outline("CAUTION - Hot.") == "caution[Hot.]"
+}
+
 test "a label reaches as far whether its text is beside it or under it" {
   label = each("警告：", "**Warning**", "WARNING!", "- WARNING")
   rest = "Hot.{each("\n", "\n\n")}{each("Go.", "- Go.", "   Go.", "1. Go.", "注意\n高温。")}"
