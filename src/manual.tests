@@ -74,6 +74,9 @@ table Wording | text: Str {
   number      | "200: too high"
   negative    | "-10°C is too cold."
   quotation   | "「停止」を押す。"
+  limit       | ">5 kg is too heavy."
+  spaced_sign | "≥ 5 kg is too heavy."
+  emphasis    | "**Never** enter."
 }
 
 table Neighbor | text: Str {
@@ -152,6 +155,29 @@ test "text on a label's own line is read as it would be on the next" {
   expect outline("!!! warning Hot.") == "warning[Hot.]"
   expect outline("CAUTION: >5 kg") == "caution[>5 kg]"
   expect outline("CAUTION - Hot.") == "caution[Hot.]"
+}
+
+test "a warning is the same wherever its text begins" {
+  label = each(
+    "警告：",
+    "【警告】",
+    "＜警告＞",
+    "■ 警告 ■ ",
+    "！警告！",
+    "警告！！",
+    "**警告**：",
+    "**警告：**",
+    "__Warning:__ ",
+    "Warning - ",
+    "(!) WARNING: ",
+    "-- WARNING -- ",
+    "!!! warning ",
+  )
+  for wording in Wording.all {
+    for line_break in ["", "\n", "\n\n"] {
+      expect outline("{label}{line_break}{wording.text}") == "warning[{wording.text}]"
+    }
+  }
 }
 
 test "a label reaches as far whether its text is beside it or under it" {
