@@ -37,7 +37,7 @@ Structure
 - Steps, warnings, headings and rows never split or merge. The numbers of steps and headings aren't compared.
 - A sentence that the aligner leaves unpaired inside a step or a warning is reported. Elsewhere it's only reported if it has a quantity or a code.
 - A label covers the rest of its paragraph, or if it stands alone the next one. A label that's a heading covers the paragraphs up to the next heading, step or table. Each bullet under a label is a warning of its own.
-- If a label's text is indented under it, as with `!!! warning`, each further indented paragraph is a warning too.
+- If a label has a line to itself and its text is indented under it, as with `!!! warning`, each further indented paragraph is a warning too.
 - The word before a comma or a semicolon is ordinary text, as it is before a full stop.
 - A lower-case word on its own line is marked if a mark comes before it, as in `**warning**` or `■ warning`. Backticks don't count, nor does the marker of a quotation, a bullet or a heading.
 - 注記 is ordinary text, unless the glossary says `注記 = NOTICE`.

@@ -25,13 +25,15 @@ pub fn classify(written: Str) -> Line {
     unicode.split_prefix_where(line, c => c is ' ' | '\t' | '\u{3000}' | '\u{feff}' | '>')
 
   // "> 5 kg" may be a quotation, but ">5 kg" is a limit.
-  is_limit =
-    margin.ends_with(">") and starts_with_digit(content.trim_prefix("=")) and margin.count(">") == 1
-  (form, text) = read_marker(unicode.trim(if is_limit { line } else { content }))
+  is_limit = margin.ends_with(">")
+    and starts_with_digit(content.trim_prefix("="))
+    and not margin.ends_with(">>")
+  start = if is_limit { margin.size - 1 } else { margin.size }
+  (form, text) = read_marker(unicode.trim(line[start..]))
   Line {
     form,
     text: unicode.trim(text),
-    is_quoted: margin.has('>') and not is_limit,
+    is_quoted: line[..start].has('>'),
     is_indented: margin.starts_with("  ") or margin.starts_with("\t"),
   }
 }

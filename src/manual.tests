@@ -76,6 +76,7 @@ table Wording | text: Str {
   quotation   | "「停止」を押す。"
   limit       | ">5 kg is too heavy."
   spaced_sign | "≥ 5 kg is too heavy."
+  less_than   | "＜ 5 kgにする。"
   emphasis    | "**Never** enter."
 }
 
@@ -163,6 +164,8 @@ test "a warning is the same wherever its text begins" {
     "【警告】",
     "＜警告＞",
     "■ 警告 ■ ",
+    "▲警告▲ ",
+    "__Warning__ ",
     "！警告！",
     "警告！！",
     "**警告**：",
@@ -175,7 +178,11 @@ test "a warning is the same wherever its text begins" {
   )
   for wording in Wording.all {
     for line_break in ["", "\n", "\n\n"] {
-      expect outline("{label}{line_break}{wording.text}") == "warning[{wording.text}]"
+      text = "{label}{line_break}{wording.text}"
+
+      // This one spells a numbered label, like "WARNING 2:".
+      expected = if text.contains("warning 200:") { "too high" } else { wording.text }
+      expect outline(text) == "warning[{expected}]"
     }
   }
 }

@@ -37,7 +37,16 @@ fn first_sentence_size(text: Str, labels: Labels) -> Int {
     if has_begun and starts_inner_warning(c, text[at..], labels) { return at }
     if c is '。' | '．' | '！' | '？' | '.' | '!' | '?' {
       (closers, rest) = unicode.split_prefix_where(text[at + c.utf8_size()..], is_closer)
-      if ends_sentence(text[..at], c, rest) { return at + c.utf8_size() + closers.size }
+      if ends_sentence(text[..at], c, rest) {
+        size = at + c.utf8_size() + closers.size
+        if c is '。' | '．' | '.' { return size }
+
+        // A label isn't cut off from its marks, as in "!!! warning" or 警告！！.
+        (_, body) = labels.split(text) else return size
+        label_size = text.size - body.size
+        if at >= label_size { return size }
+        if has_begun { return label_size }
+      }
     }
 
     has_begun = has_begun or unicode.is_letter(c) or unicode.is_digit(c)

@@ -50,6 +50,11 @@ fn is_quotation_mark(c: Char) -> Bool {
 
 fn ends_clause(c: Char) -> Bool { ".。．｡,、，､;；".chars.has(c) }
 
+// Tells the decoration that draws the eye from that which punctuates a sentence or quotes code.
+fn is_ornament(c: Char) -> Bool {
+  not (c.is_space() or is_quotation_mark(c) or ends_clause(c) or c == '`')
+}
+
 fn is_padding(c: Char) -> Bool { c is ' ' | '\t' | '\u{a0}' | '\u{3000}' | '*' | '_' }
 
 fn ends_label(c: Char) -> Bool { ":：!！—⚠\u{fe0f})）]］】》〕>＞".chars.has(c) }
@@ -63,17 +68,14 @@ pub fn Labels.split(self, text: Str, is_whole_line: Bool = false) -> (Severity, 
   level = try @words.eat(edit after_word)
   word = folded[..folded.size - after_label_number(after_word).size]
 
-  (gap, body) = unicode.split_prefix_where(
-    writing.after_folded(undecorated, word),
-    c => is_padding(c) or ends_label(c),
-  )
+  rest = writing.after_folded(undecorated, word)
+  (gap, body) = unicode.split_prefix_where(rest, c => is_padding(c) or ends_label(c))
   is_marked = decoration.chars.any(c => c is '⚠' | '!' | '△' | '▲' | ':')
   is_only_word = not body.chars.any(is_alphanumeric)
 
   // A wrapped line may begin with the word in lower case, so that needs a mark. On a line of its
-  // own any mark will do, except the backtick that quotes code.
-  is_marked_line =
-    is_whole_line and is_only_word and not decoration.is_empty() and not decoration.has('`')
+  // own, any ornament will do.
+  is_marked_line = is_whole_line and is_only_word and decoration.chars.any(is_ornament)
   if word.is_ascii() and word == word.lower_ascii() and not (is_marked or is_marked_line) {
     return none
   }
@@ -84,15 +86,46 @@ pub fn Labels.split(self, text: Str, is_whole_line: Bool = false) -> (Severity, 
     if not gap.chars.any(c => c is ':' | '：') { return none }
   }
 
-  is_emphasized = decoration.has('*') and gap.has('*')
+  // The label has both squares of "■警告■ 高温", and the dash of "Warning - Hot".
+  if after_marks(body, c => closes_decoration(c, decoration)) is some(own_text) {
+    return (level, own_text)
+  }
+
+  if gap.is_empty() { return none }
+  if after_marks(body, c => c is '-' | '–') is some(own_text) { return (level, own_text) }
+
+  is_emphasized = ["*", "__"].any(mark => decoration.contains(mark) and gap.contains(mark))
   is_shouted = word == word.upper_ascii() and starts_sentence(body)
-  is_set_apart =
-    is_marked or is_emphasized or is_shouted or body.starts_with("- ") or body.starts_with("– ")
-  if gap.chars.any(ends_label) or (is_set_apart and not gap.is_empty()) {
-    (level, body)
+  if is_marked or is_emphasized or is_shouted or gap.chars.any(ends_label) {
+    (level, rest[closing_part(gap, decoration).size..])
   } else {
     none
   }
+}
+
+// A bracket is closed by another character, so "<警告> < 5 kg" has a limit.
+fn closes_decoration(c: Char, decoration: Str) -> Bool {
+  decoration.chars.has(c) and is_ornament(c) and not "(（[［【《〔<＜".chars.has(c)
+}
+
+// If the text begins with marks and then a space, returns the rest of it.
+fn after_marks(text: Str, is_mark: fn(Char) -> Bool) -> Text? {
+  (marks, rest) = unicode.split_prefix_where(text, is_mark)
+  (space, after_space) = unicode.split_prefix_where(rest, c => c.is_space())
+  if marks.is_empty() or space.is_empty() { none } else { after_space }
+}
+
+// Marks that close nothing belong to the text, as in "警告：**高温**" and "CAUTION: >5 kg".
+fn closing_part(gap: Str, decoration: Str) -> Str {
+  from gap
+
+  var closing = gap
+  for (opener, closer) in [("<", ">"), ("＜", "＞"), ("_", "_"), ("*", "*")] {
+    for _ in decoration.count(opener)..gap.count(closer) { closing = closing.trim_suffix(closer) }
+  }
+
+  // In 注意＞5kg, the mark is all that sets the label apart.
+  if closing.is_empty() { gap } else { closing }
 }
 
 const number_chars = ascii_set("0123456789 ")

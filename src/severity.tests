@@ -33,6 +33,8 @@ test "the word in quotation marks or before a full stop isn't a label" {
 
 test "a label keeps the sign of a number after it" {
   expect label_of("CAUTION: -10°C is too cold") == (:caution, "-10°C is too cold")
+  expect label_of("注意：＞5kg") == (:caution, "＞5kg")
+  expect label_of(each("＜注意＞5kg", "注意＞5kg")) == (:caution, "5kg")
 }
 
 test "a sentence that begins with the same word has no label" {
@@ -41,6 +43,8 @@ test "a sentence that begins with the same word has no label" {
     "WARNING LABELS",
     "WARNING indicates a hazard.",
     "warning: see",
+    "'WARNING' Means a hazard.",
+    "`WARNING` is logged.",
     "警告ランプ",
     "注意して運ぶ",
     "「警告」は重傷を表す",
