@@ -128,7 +128,20 @@ test "a marked label with a line to itself may be in lower case" {
 
 test "any marks make a label of a word on its own line, in any case" {
   word = each("警告", "WARNING", "Warning", "warning", "ｗａｒｎｉｎｇ")
-  marks = each("■ @", "※@", "[@]", "<@>", "《@》", "_@_", "**@:**", "=== @ ===", "??? @", "🚨 @")
+  marks = each(
+    "■ @",
+    "※@",
+    "[@]",
+    "<@>",
+    "《@》",
+    "_@_",
+    "**@:**",
+    "=== @ ===",
+    "??? @",
+    "🚨 @",
+    "\u{2139}\u{fe0f} @",
+    "ー@ー",
+  )
   expect outline("Go.\n{marks.replace("@", word)}\nHot.") == "prose[Go.] warning[Hot.]"
 }
 

@@ -40,7 +40,10 @@ fn level_named(words: Phrases<Severity>, name: Str) -> Severity? {
 // Only this much of a text is folded to look for a label, since the text may be a long paragraph.
 const max_label_bytes = 120
 
-fn is_alphanumeric(c: Char) -> Bool { unicode.is_letter(c) or unicode.is_digit(c) }
+// Unicode counts the information icon as a letter, and also ー, which people type for a dash.
+fn is_alphanumeric(c: Char) -> Bool {
+  (unicode.is_letter(c) and c is not '\u{2139}' | 'ー') or unicode.is_digit(c)
+}
 
 fn is_decoration(c: Char) -> Bool { not is_alphanumeric(c) and c is not '「' | '『' | '"' | '“' }
 
