@@ -1,5 +1,9 @@
 # Notes
 
+## Open questions
+- Does rule 8 cover a list that follows a warning's text after a blank line? Today its bullets are further warnings if a blank line follows the label too, or the label ends in `!`. Otherwise they're ordinary text.
+- Does rule 8 cover a line that can be read two ways? Today it doesn't. `Warning Keep out` and `WARNING KEEP OUT` only begin with the word, so they're ordinary text. `WARNING: Danger! Hot.` is one WARNING, while `Danger! Hot.` on the next line begins a DANGER.
+
 ## Rules that must always hold
 1. Two quantities agree only if they're exactly equal after unit conversion, or differ by no more than an allowance that I declared.
 2. An upper limit never matches a lower limit, even with the same number.
@@ -38,6 +42,7 @@ Structure
 - A sentence that the aligner leaves unpaired inside a step or a warning is reported. Elsewhere it's only reported if it has a quantity or a code.
 - A label covers the rest of its paragraph, or if it stands alone the next one. A label that's a heading covers the paragraphs up to the next heading, step or table. Each bullet under a label is a warning of its own.
 - If a label has a line to itself and its text is indented under it, as with `!!! warning`, each further indented paragraph is a warning too.
+- A heading, a step or a table under a label isn't its text, so that warning has none.
 - The word before a comma or a semicolon is ordinary text, as it is before a full stop.
 - A lower-case word on its own line is marked if a mark comes before it, as in `**warning**` or `■ warning`. Backticks don't count, nor does the marker of a quotation, a bullet or a heading.
 - 注記 is ordinary text, unless the glossary says `注記 = NOTICE`.
