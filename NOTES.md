@@ -1,8 +1,7 @@
 # Notes
 
 ## Open questions
-- Does rule 8 cover a list that follows a warning's text after a blank line? Today its bullets are further warnings if a blank line follows the label too, or the label ends in `!`. Otherwise they're ordinary text.
-- Does rule 8 cover a line that can be read two ways? Today it doesn't. `Warning Keep out` and `WARNING KEEP OUT` only begin with the word, so they're ordinary text. `WARNING: Danger! Hot.` is one WARNING, while `Danger! Hot.` on the next line begins a DANGER.
+None.
 
 ## Rules that must always hold
 1. Two quantities agree only if they're exactly equal after unit conversion, or differ by no more than an allowance that I declared.
@@ -13,6 +12,8 @@
 6. No passage is skipped or used twice, however the sentences split or merge.
 7. A number means the same however it's written: ２５, 二十五, 25 or twenty-five.
 8. A warning has the same severity and text whether its text follows the label on the same line, on the next line, or after a blank line.
+9. The same bullets are warnings in each of those three layouts.
+10. A blank line between two bullets of one list never changes which of them are warnings.
 
 ## Other rules
 Limits
@@ -43,6 +44,7 @@ Structure
 - A label covers the rest of its paragraph, or if it stands alone the next one. A label that's a heading covers the paragraphs up to the next heading, step or table. Each bullet under a label is a warning of its own.
 - If a label has a line to itself and its text is indented under it, as with `!!! warning`, each further indented paragraph is a warning too.
 - A heading, a step or a table under a label isn't its text, so that warning has none.
+- `Warning Keep out` and `WARNING KEEP OUT` only begin with the word, so they're ordinary text. `WARNING: Danger! Hot.` is one WARNING, while a label at the start of a new line begins a new warning.
 - The word before a comma or a semicolon is ordinary text, as it is before a full stop.
 - A lower-case word on its own line is marked if a mark comes before it, as in `**warning**` or `■ warning`. Backticks don't count, nor does the marker of a quotation, a bullet or a heading.
 - 注記 is ordinary text, unless the glossary says `注記 = NOTICE`.
