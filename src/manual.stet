@@ -23,45 +23,6 @@ type Block {
   is_hanging: Bool = false,  // A later line is indented, and the first isn't.
 }
 
-fn split_blocks(text: Str, labels: Labels) -> List<Block> {
-  var blocks = List<Block>(), follows_gap = true
-  for index, written in text.lines() {
-    line = lines.classify(written)
-    excerpt = Excerpt { line: index + 1, text: line.text }
-    match line.form {
-      :blank | :table_rule => {}
-      :underline(level) => if not follows_gap
-          and edit blocks.last() is some(block)
-          and block.first.form == :plain {
-        block.first.form = :heading(level)
-      }
-      else => {
-        label = labels.split(line.text, is_whole_line: true)
-        if label is none
-            and edit blocks.last() is some(block)
-            and block.is_continued_by(line, follows_gap) {
-          block.lines.push(excerpt)
-          if line.is_indented and not block.first.is_indented { block.is_hanging = true }
-        } else {
-          // A row's labels are found cell by cell.
-          lone_label: Severity? = if label is some((level, "")) and line.form != :row {
-            level
-          } else {
-            none
-          }
-
-          blocks.push(Block { first: line, lines: [excerpt], follows_gap, lone_label })
-        }
-      }
-    }
-
-    // A blank line inside a quotation doesn't end it.
-    follows_gap = line.form is :blank | :underline(_) and not line.is_quoted
-  }
-
-  blocks
-}
-
 fn Block.is_continued_by(self, line: Line, follows_gap: Bool) -> Bool {
   if line.form != :plain or (line.is_quoted and not @first.is_quoted) { return false }
   match @first.form {
@@ -101,13 +62,57 @@ type Reader {
   passages: List<Passage> = [],
   header: List<Caption> = [],
   open_box: WarningBox? = none,
+  open_block: Block? = none,  // It may get more lines, so it isn't in the passages yet.
+  follows_gap: Bool = true,
 }
 
 pub fn read(text: Str, glossary: Glossary) -> List<Passage> {
   labels = Labels(glossary)
   var reader = Reader { glossary }
-  for block in split_blocks(text, labels) { reader.add_block(block, labels) }
+  for index, written in text.lines() { reader.add_line(index + 1, lines.classify(written), labels) }
+  reader.finish_block(labels)
   reader.passages
+}
+
+fn Reader.add_line(edit self, number: Int, line: Line, labels: Labels) {
+  match line.form {
+    :blank | :table_rule => {}
+    :underline(level) => if not @follows_gap
+        and edit @open_block is some(block)
+        and block.first.form == :plain {
+      block.first.form = :heading(level)
+    }
+    else => @add_text(number, line, labels)
+  }
+
+  // A blank line inside a quotation doesn't end it.
+  @follows_gap = line.form is :blank | :underline(_) and not line.is_quoted
+}
+
+fn Reader.add_text(edit self, number: Int, line: Line, labels: Labels) {
+  excerpt = Excerpt { line: number, text: line.text }
+  label = labels.split(line.text, is_whole_line: true)
+  if label is none
+      and edit @open_block is some(block)
+      and block.is_continued_by(line, @follows_gap) {
+    block.lines.push(excerpt)
+    if line.is_indented and not block.first.is_indented { block.is_hanging = true }
+    return
+  }
+
+  // A row's labels are found cell by cell.
+  lone_label: Severity? = if label is some((level, "")) and line.form != :row {
+    level
+  } else {
+    none
+  }
+
+  @finish_block(labels)
+  @open_block = Block { first: line, lines: [excerpt], follows_gap: @follows_gap, lone_label }
+}
+
+fn Reader.finish_block(edit self, labels: Labels) {
+  if @open_block.take() is some(block) { @add_block(block, labels) }
 }
 
 fn Reader.awaits_warning_text(self) -> Bool {
