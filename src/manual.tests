@@ -122,6 +122,153 @@ test "each item under a label is a warning of its own" {
   expect outline("{box}\n\n1. Go") == "caution[A] caution[B] step1[Go]"
 }
 
+fn warnings_of(text: Str) -> List<(Kind, List<Text>)> {
+  passages_of(text)
+    .filter(passage => passage.kind is :warning(_))
+    .map(passage => (passage.kind, passage.sentences.map(sentence => Text(sentence.text))))
+}
+
+// The margin begins each line of a warning, and `outside` begins a line that has left it.
+table Setting   | before: Str    | margin: Str        | outside: Str? {
+  flush         | ""             | ""                 | none
+  after_list    | "- Gloves\n\n" | ""                 | none
+  indented      | ""             | "  "               | ""
+  tabbed        | ""             | "\t"               | ""
+  full_width    | ""             | "\u{3000}\u{3000}" | ""
+  quoted        | ""             | "> "               | ""
+  quoted_twice  | ""             | "> > "             | "> "
+  in_step       | "1. Lift.\n\n" | "   "              | ""
+  deep_in_step  | "1. Lift.\n\n" | "       "          | "   "
+  quote_in_step | "1. Lift.\n\n" | "   > "            | "   "
+}
+
+table Layout | line_break: Str {
+  same_line  | " "
+  next_line  | "\n"
+  after_gap  | "\n\n"
+}
+
+table Label  | text: Str     | severity: Severity {
+  colon      | "危険："      | :danger
+  bold       | "**Warning**" | :warning
+  exclaimed  | "CAUTION!"    | :caution
+  admonition | "!!! danger"  | :danger
+  fenced     | ":::caution"  | :caution
+}
+
+fn Setting.around(self, text: Str) -> Text {
+  "{@before}{text.lines().map(line => "{@margin}{line}\n").join("")}"
+}
+
+type BlankLines = Int where 0 <= it <= 2
+type Item { blank_lines: BlankLines, has_sublist: Bool }
+
+// Returns a list as it's written, and the text of each of its bullets.
+fn list_of(items: [Item], margin: Str = "") -> (Text, List<Text>) {
+  var written = "", texts = List<Text>()
+  for at, item in items {
+    gap = "\n".repeat(item.blank_lines)
+    written.add("{gap}{margin}- Item {at}\n")
+    texts.push("Item {at}")
+    if item.has_sublist {
+      written.add("{gap}{margin}  ・Part {at}\n")
+      texts.push("Part {at}")
+    }
+  }
+
+  (written, texts)
+}
+
+fn Label.warnings(self, texts: [Text]) -> List<(Kind, List<Text>)> {
+  texts.map(text => (:warning(@severity), [text]))
+}
+
+test "each bullet of the list after a warning is a warning" (
+  setting: Setting,
+  label: Label,
+  items: List<Item>,
+) {
+  (list, bullets) = list_of(items)
+  for layout in Layout.all {
+    expect warnings_of(setting.around("{label.text}{layout.line_break}Hot.\n{list}"))
+      == label.warnings(["Hot."]) + label.warnings(bullets)
+  }
+
+  if not items.is_empty() {
+    expect warnings_of(setting.around("{label.text}\n{list}")) == label.warnings(bullets)
+    expect warnings_of(setting.around(label.text) + list) == label.warnings(bullets)
+  }
+}
+
+test "a list that has left a warning's margin is ordinary just if a blank line comes first" (
+  setting: Setting,
+  label: Label,
+  items: List<Item>,
+) {
+  (list, bullets) = list_of(items, margin: setting.outside else return)
+  precautions: List<Text> = if list.starts_with("\n") { [] } else { bullets }
+  for layout in Layout.all {
+    expect warnings_of(setting.around("{label.text}{layout.line_break}Hot.") + list)
+      == label.warnings(["Hot."]) + label.warnings(precautions)
+  }
+}
+
+table Divider | text: Str {
+  paragraph   | "Prepare these."
+  heading     | "# Tools"
+  step        | "2. Prepare these."
+  row         | "| a | b |"
+}
+
+test "a list is ordinary if anything else comes after the warning first" (
+  setting: Setting,
+  label: Label,
+  divider: Divider,
+  precautions: List<Item>,
+  tools: List<Item>,
+) {
+  (list, bullets) = list_of(precautions)
+  rest = "\n{setting.margin}{divider.text}\n{list_of(tools, setting.margin).0}"
+  for layout in Layout.all {
+    expect warnings_of(setting.around("{label.text}{layout.line_break}Hot.\n{list}") + rest)
+      == label.warnings(["Hot."]) + label.warnings(bullets)
+  }
+}
+
+// Each of these is one bullet of a list, and the @ is the break after a label.
+table Bullet    | pattern: Str {
+  simple        | "- Go."
+  wrapped       | "- Go\non."
+  paragraphs    | "- Go.\n\n  Wait."
+  sublist       | "- Go.\n  - Wait."
+  labeled       | "- 注意：@  Hot."
+  label_inside  | "- Go. NOTICE:@  Hot."
+  label_below   | "- Go.\n  注意：@  Hot."
+  label_in_list | "- Go.\n  - 注意：@    Hot."
+  quotation     | "- Go.\n\n  > 注意：Hot."
+}
+
+test "neither blank lines nor a label's layout change which bullets are warnings" (
+  bullets: List<Bullet>,
+) {
+  for before in ["", "危険：@Live.\n", "危険：@Live.\n\n", "> 危険：Live.\n", "> 危険：Live.\n\n"] {
+    patterns = bullets.map(bullet => bullet.pattern)
+    expected = outline("{before}{patterns.join("\n")}".replace("@", ""))
+    for layout in Layout.all {
+      for gap in ["\n", "\n\n"] {
+        expect outline("{before}{patterns.join(gap)}".replace("@", layout.line_break)) == expected
+      }
+    }
+  }
+}
+
+test "a paragraph that's indented under a label leads to its list in every layout" {
+  warning = "{each(Label.all).text}{each(Layout.all).line_break}{each("", "    ")}Hot."
+  expect warnings_of("{warning}\n\n    Observe these.\n\n    - Wait.")
+      .map(found => found.1.join(""))
+    == ["Hot.", "Observe these.", "Wait."]
+}
+
 test "a marked label with a line to itself may be in lower case" {
   expect outline("**warning**\nHot.") == "warning[Hot.]"
 }
