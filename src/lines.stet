@@ -1,5 +1,6 @@
 // Says what one line of Markdown or plain text is, without looking at the lines around it.
 import unicode
+import ./margin { Margin }
 import ./markup
 import ./measures
 import ./numerals { eat_digits }
@@ -17,7 +18,10 @@ pub type Form =
   | plain
 
 // `text` is the line as it was written, without its marker, its number or its markup.
-pub data Line { form: Form, text: Text, is_quoted: Bool, is_indented: Bool }
+// `is_indented` goes by the spaces or the tab at its very start, outside any quotation.
+pub data Line { form: Form, text: Text, margin: Margin, is_indented: Bool }
+
+pub fn Line.is_quoted(self) -> Bool { @margin.quotes > 0 }
 
 pub fn classify(written: Str) -> Line {
   line = markup.remove(written)
@@ -33,7 +37,7 @@ pub fn classify(written: Str) -> Line {
   Line {
     form,
     text: unicode.trim(text),
-    is_quoted: line[..start].has('>'),
+    margin: Margin(line[..start]),
     is_indented: margin.starts_with("  ") or margin.starts_with("\t"),
   }
 }

@@ -40,6 +40,6 @@ test "a line may just begin with a number" {
 test "bullets, rows and quotations" {
   expect parts_of(each("- Go", "・Go", "> * Go")) == (:bullet, "Go")
   expect parts_of("| a | b |") == (:row, "a | b") and classify("|---|:-:|").form == :table_rule
-  expect classify("> Go").is_quoted and classify("   Go").is_indented
-  expect classify("> >5 kg").is_quoted and classify("> >5 kg").text == ">5 kg"
+  expect classify("> Go").is_quoted() and classify("   Go").is_indented
+  expect classify("> >5 kg").is_quoted() and classify("> >5 kg").text == ">5 kg"
 }

@@ -137,8 +137,8 @@ test "a dropped precaution is reported when a blank line comes before its list" 
     japanese = "警告：次を守ってください。\n\n- 手を入れないでください。\n- 運転中は絶対にアームの下に入らないでください。\n"
     english = "WARNING: Observe the following:\n\n- Keep your hands out.\n"
     expected = """
-      ja.md:4: [WARNING] 運転中は絶対にアームの下に入らないでください。
-      en.md: (nothing, at the end)
+      ja:4: [WARNING] 運転中は絶対にアームの下に入らないでください。
+      en: (nothing, at the end)
         ! no counterpart for the Japanese WARNING
 
       Compared 3 passages: problems in 1.
@@ -153,8 +153,8 @@ test "an added precaution is reported when a blank line comes before its bullet"
     japanese = "危険\n次を守ってください。\n・手を入れないでください。\n"
     english = "DANGER\nObserve the following:\n- Keep your hands out.\n\n- Never stand under the arm while the robot is running.\n"
     expected = """
-      ja.md: (nothing, at the end)
-      en.md:5: [DANGER] Never stand under the arm while the robot is running.
+      ja: (nothing, at the end)
+      en:5: [DANGER] Never stand under the arm while the robot is running.
         ! no counterpart for the English DANGER
 
       Compared 3 passages: problems in 1.
@@ -169,8 +169,8 @@ test "a dropped precaution is reported inside a step" with scenarios {
     japanese = "1. カバーを外します。\n\n   警告：次を守ってください。\n\n   - 手を入れないでください。\n   - 運転中は絶対にアームの下に入らないでください。\n\n2. ベルトを点検します。\n"
     english = "1. Remove the cover.\n\n   WARNING: Observe the following:\n\n   - Keep your hands out.\n\n2. Inspect the belt.\n"
     expected = """
-      ja.md:6: [WARNING] 運転中は絶対にアームの下に入らないでください。
-      en.md:7: (nothing, before this)
+      ja:6: [WARNING] 運転中は絶対にアームの下に入らないでください。
+      en:7: (nothing, before this)
         ! no counterpart for the Japanese WARNING
 
       Compared 5 passages: problems in 1.
@@ -194,14 +194,14 @@ test "a list after an ordinary paragraph is ordinary" with scenarios {
     japanese = "注意：モータは高温です。\n\n次の工具を用意します。\n\n- レンチ\n"
     english = "CAUTION\n\nThe motor is hot.\n\nPrepare the following tools.\n\n- Wrench\n"
     expected = """
-      ja.md:1: [CAUTION] モータは高温です。
-      en.md:1: [CAUTION] The motor is hot.
+      ja:1: [CAUTION] モータは高温です。
+      en:1: [CAUTION] The motor is hot.
 
-      ja.md:3: 次の工具を用意します。
-      en.md:5: Prepare the following tools.
+      ja:3: 次の工具を用意します。
+      en:5: Prepare the following tools.
 
-      ja.md:5: レンチ
-      en.md:7: Wrench
+      ja:5: レンチ
+      en:7: Wrench
 
       Compared 3 passages: no problems found.
 
@@ -215,11 +215,11 @@ test "a list outside the quotation or indentation of a warning is ordinary" with
     japanese = "> 注意：モータは高温です。\n\n- レンチ\n"
     english = "!!! caution\n\n    The motor is hot.\n\n- Wrench\n"
     expected = """
-      ja.md:1: [CAUTION] モータは高温です。
-      en.md:1: [CAUTION] The motor is hot.
+      ja:1: [CAUTION] モータは高温です。
+      en:1: [CAUTION] The motor is hot.
 
-      ja.md:3: レンチ
-      en.md:5: Wrench
+      ja:3: レンチ
+      en:5: Wrench
 
       Compared 2 passages: no problems found.
 

@@ -4,9 +4,9 @@ import unicode
 import ./facts { Caption, Facts }
 import ./glossary { Glossary }
 import ./lines { Line }
+import ./margin { Margin }
 import ./sentences { Excerpt }
 import ./severity { Labels, Severity }
-import ./writing
 
 pub type Kind = heading(level: Int) | step(number: Int) | warning(Severity) | row | prose
 
@@ -18,24 +18,27 @@ pub data Passage { kind: Kind, line: Int, sentences: List<Sentence> }
 type Block {
   first: Line,
   lines: List<Excerpt>,
+  margins: List<Margin>,  // There's one for each line.
+  follows_blank: Bool,
   follows_gap: Bool,
-  lone_label: Severity?,     // The first line holds only a label, of this level.
-  is_hanging: Bool = false,  // A later line is indented, and the first isn't.
-}
-
-fn Block.is_continued_by(self, line: Line, follows_gap: Bool) -> Bool {
-  if line.form != :plain or (line.is_quoted and not @first.is_quoted) { return false }
-  match @first.form {
-    :step(_) | :bullet => not follows_gap or line.is_indented
-    :plain => not follows_gap
-    else => false
-  }
+  lone_label: Severity?,  // The first line holds only a label, of this level.
 }
 
 // A lone label is left out, since 警告 joined to the next line would read like 警告ランプ.
 fn Block.sentences(self, labels: Labels) -> List<Excerpt> {
   start = if @lone_label is none { 0 } else { 1 }
   sentences.split(@lines[start..], labels)
+}
+
+// The margin of the text from the given line on. All of a list item is at the margin of its marker,
+// and a wrapped line stays in a quotation even with no > of its own.
+fn Block.margin_from(self, number: Int) -> Margin {
+  if @first.form != :plain { return @first.margin }
+
+  start = @lines.partition_point(excerpt => excerpt.line < number)
+  var margin = @margins[start]
+  for later in @margins[start..] { margin.indent = min(margin.indent, later.indent) }
+  margin
 }
 
 fn cells_of(row: Str) -> List<Text> { row.split('|').map(cell => Text(unicode.trim(cell))) }
@@ -54,15 +57,24 @@ fn captions_of(cells: [Text], header: [Caption]) -> List<Caption> {
 }
 
 // The blocks after a label may be warnings too, as in a list under the word WARNING.
-// A label stands alone if it's a whole sentence: it ends its paragraph, or it's exclaimed.
-type WarningBox { severity: Severity, label: Line, stands_alone: Bool, is_hanging: Bool = false }
+type WarningBox {
+  severity: Severity,
+  label: Line,
+  text_margin: Margin? = none,  // This is what all of its text so far shares.
+}
+
+// The latest item of a list that may go on. The next item is in the same box, or in none.
+type OpenBullet { margin: Margin, box: WarningBox? }
 
 type Reader {
   glossary: read Glossary,
   passages: List<Passage> = [],
   header: List<Caption> = [],
   open_box: WarningBox? = none,
-  open_block: Block? = none,  // It may get more lines, so it isn't in the passages yet.
+  open_block: Block? = none,            // It may get more lines, so it isn't in the passages yet.
+  open_bullets: List<OpenBullet> = [],  // The outermost list comes first.
+  follows_blank: Bool = true,
+  // A blank line inside a quotation isn't a gap, since it doesn't end it.
   follows_gap: Bool = true,
 }
 
@@ -85,18 +97,16 @@ fn Reader.add_line(edit self, number: Int, line: Line, labels: Labels) {
     else => @add_text(number, line, labels)
   }
 
-  // A blank line inside a quotation doesn't end it.
-  @follows_gap = line.form is :blank | :underline(_) and not line.is_quoted
+  @follows_blank = line.form is :blank | :underline(_)
+  @follows_gap = @follows_blank and not line.is_quoted()
 }
 
 fn Reader.add_text(edit self, number: Int, line: Line, labels: Labels) {
   excerpt = Excerpt { line: number, text: line.text }
   label = labels.split(line.text, is_whole_line: true)
-  if label is none
-      and edit @open_block is some(block)
-      and block.is_continued_by(line, @follows_gap) {
+  if label is none and @continues_block(line) and edit @open_block is some(block) {
     block.lines.push(excerpt)
-    if line.is_indented and not block.first.is_indented { block.is_hanging = true }
+    block.margins.push(line.margin)
     return
   }
 
@@ -108,7 +118,27 @@ fn Reader.add_text(edit self, number: Int, line: Line, labels: Labels) {
   }
 
   @finish_block(labels)
-  @open_block = Block { first: line, lines: [excerpt], follows_gap: @follows_gap, lone_label }
+  @open_block = Block {
+    first: line,
+    lines: [excerpt],
+    margins: [line.margin],
+    follows_blank: @follows_blank,
+    follows_gap: @follows_gap,
+    lone_label,
+  }
+}
+
+fn Reader.continues_block(self, line: Line) -> Bool {
+  block = @open_block else return false
+  if line.form != :plain or (line.is_quoted() and not block.first.is_quoted()) { return false }
+  match block.first.form {
+    // A warning in a step is indented, and so is the ordinary paragraph after its list.
+    :bullet if @follows_gap and @box_around(block) is not none =>
+      line.margin.is_indented_under(block.first.margin)
+    :step(_) | :bullet => not @follows_gap or line.is_indented
+    :plain => not @follows_gap
+    else => false
+  }
 }
 
 fn Reader.finish_block(edit self, labels: Labels) {
@@ -119,23 +149,47 @@ fn Reader.awaits_warning_text(self) -> Bool {
   @passages.last() is some(last) and last.kind is :warning(_) and last.sentences.is_empty()
 }
 
-fn WarningBox.holds(self, block: Block, is_empty: Bool) -> Bool {
-  is_section = @label.form is :heading(_)
-  is_nested = block.first.is_indented and (@stands_alone or @is_hanging)
+fn WarningBox.is_section(self) -> Bool { @label.form is :heading(_) }
+
+fn WarningBox.holds(self, block: Block) -> Bool {
+  margin = block.first.margin
   match block.first.form {
-    :bullet => @stands_alone or not block.follows_gap or is_nested
-    :plain => is_empty or is_section or not block.follows_gap or is_nested
+    :bullet => not (block.follows_blank and @text_margin is some(text) and margin.has_left(text))
+    :plain => @text_margin is none
+      or @is_section()
+      or not block.follows_gap
+      or margin.is_indented_under(@label.margin)
     :row => @label.form == :row and not block.follows_gap and not block.first.text.has('|')
     else => false
   }
 }
 
+// Only a list's first bullet is judged by what's above it, so blank lines can't divide a list.
+fn Reader.box_around(self, block: Block) -> WarningBox? {
+  holder: WarningBox? = if @open_box is some(box) and box.holds(block) { box } else { none }
+  if block.first.form != :bullet or @awaits_warning_text() { return holder }
+
+  margin = block.first.margin
+  if @open_bullets.last_where(bullet => margin.is_level_with(bullet.margin)) is some(previous) {
+    return previous.box
+  }
+
+  if holder is not none and @passages.last()?.kind is some(:warning(_)) { return holder }
+  parent = try @open_bullets.last_where(bullet => margin.is_indented_under(bullet.margin))
+  parent.box
+}
+
 fn Reader.kind_of(edit self, block: Block) -> Kind {
-  if @open_box is some(box) and box.holds(block, is_empty: @awaits_warning_text()) {
+  if @box_around(block) is some(box) {
+    @open_box = box
     return :warning(box.severity)
   }
 
-  @open_box = none
+  // A label that's a heading still covers the paragraphs after an ordinary list.
+  if not (block.first.form == :bullet and @open_box is some(box) and box.is_section()) {
+    @open_box = none
+  }
+
   match block.first.form {
     :heading(level) => :heading(level)
     :step(number) => :step(number)
@@ -165,12 +219,7 @@ fn Reader.add_block(edit self, block: Block, labels: Labels) {
   if block.lone_label is some(severity) {
     kind = :warning(severity)
     @begin(kind, block.lines[0].line)
-    @open_box = WarningBox {
-      severity,
-      label: block.first,
-      stands_alone: block.lines.size == 1 or writing.fold(block.first.text).ends_with("!"),
-      is_hanging: block.is_hanging,
-    }
+    @open_box = WarningBox { severity, label: block.first }
   }
 
   pieces = @split_block(block, labels)
@@ -182,12 +231,30 @@ fn Reader.add_block(edit self, block: Block, labels: Labels) {
     if labels.split(piece.text) is some((severity, body)) {
       kind = :warning(severity)
       @begin(kind, piece.line)
-      @open_box = WarningBox { severity, label: block.first, stands_alone: body.is_empty() }
+      @open_box = WarningBox { severity, label: block.first }
       if not body.is_empty() { @add_sentence(piece.line, body, caption) }
     } else {
       if kind == :prose { @begin(kind, piece.line) }
       @add_sentence(piece.line, piece.text, caption)
     }
+  }
+
+  @record_margins(block, ends_in_warning: kind is :warning(_))
+}
+
+fn Reader.record_margins(edit self, block: Block, ends_in_warning: Bool) {
+  if ends_in_warning
+      and @passages.last() is some(warning)
+      and warning.sentences.first() is some(sentence)
+      and edit @open_box is some(box) {
+    of_text = block.margin_from(sentence.line)
+    box.text_margin = of_text.shared_with(box.text_margin else of_text)
+  }
+
+  margin = block.margin_from(block.lines[0].line)
+  @open_bullets.retain(bullet => margin.is_indented_under(bullet.margin))
+  if block.first.form == :bullet {
+    @open_bullets.push(OpenBullet { margin, box: if ends_in_warning { @open_box } else { none } })
   }
 }
 

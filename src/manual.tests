@@ -269,6 +269,41 @@ test "a paragraph that's indented under a label leads to its list in every layou
     == ["Hot.", "Observe these.", "Wait."]
 }
 
+test "a list hasn't left a margin that only a part of the warning has" {
+  warning = each(
+    "      WARNING\nVery hot.",
+    "> WARNING\n\nVery hot.",
+    "WARNING: Very\n         hot.",
+    "WARNING\n  Very\nhot.",
+    "警告\n\u{3000}Very hot.",
+    "1. WARNING\n   Very hot.",
+    "| 警告 | Very hot. |",
+  )
+  expect outline("{warning}\n\n- Wait.") == "warning[Very hot.] warning[Wait.]"
+}
+
+test "a list may leave a quotation however that ends" {
+  expect outline("> WARNING: Very\n{each("> hot.\n>", "hot.\n")}\n- Go")
+    == "warning[Very hot.] prose[Go]"
+  expect outline("> WARNING\n> - A\n\n- Go") == "warning[A] prose[Go]"
+}
+
+test "a warning under one bullet doesn't reach the next" {
+  list = "- A\n  CAUTION: B\n  - C\n- D"
+  expect outline(list) == "prose[A] caution[B] caution[C] prose[D]"
+  expect outline("DANGER\n{list}") == "danger[A] caution[B] caution[C] danger[D]"
+}
+
+test "a bullet's own label covers the rest of its list" {
+  expect outline("- A\n\n- DANGER: B\n\n- C\n\n- CAUTION: D\n\n- E")
+    == "prose[A] danger[B] danger[C] caution[D] caution[E]"
+}
+
+test "a label that's a heading reaches past an ordinary list" {
+  expect outline("## Caution\n\n> A\n\n- Go\n  - On\n\nB\n\n- C")
+    == "caution[A] prose[Go] prose[On] caution[B] caution[C]"
+}
+
 test "a marked label with a line to itself may be in lower case" {
   expect outline("**warning**\nHot.") == "warning[Hot.]"
 }
