@@ -228,6 +228,42 @@ test "a list outside the quotation or indentation of a warning is ordinary" with
   })
 }
 
+test "a warning that is boxed in dashes ends at the lower line" with scenarios {
+  with_tool(() => {
+    japanese = "---\n**警告**\n手を入れないでください。\n---\n\n本書を保管してください。\n"
+    english = "WARNING: Keep your hands out.\n\nKeep this manual.\n"
+    expected = """
+      ja:2: [WARNING] 手を入れないでください。
+      en:1: [WARNING] Keep your hands out.
+
+      ja:6: 本書を保管してください。
+      en:3: Keep this manual.
+
+      Compared 2 passages: no problems found.
+
+      """
+    expect check(japanese, english, "--all") == CommandResult { stdout: expected }
+  })
+}
+
+test "a list after a line of dashes or a closing fence is ordinary" with scenarios {
+  with_tool(() => {
+    japanese = "注意\n\nモータは高温です。\n\n---\n\n- レンチ\n"
+    english = ":::caution\nThe motor is hot.\n:::\n\n- Wrench\n"
+    expected = """
+      ja:1: [CAUTION] モータは高温です。
+      en:1: [CAUTION] The motor is hot.
+
+      ja:7: レンチ
+      en:5: Wrench
+
+      Compared 2 passages: no problems found.
+
+      """
+    expect check(japanese, english, "--all") == CommandResult { stdout: expected }
+  })
+}
+
 test "a warning lamp isn't a warning" with scenarios {
   with_tool(() => {
     expected = """
