@@ -304,6 +304,53 @@ test "a label that's a heading reaches past an ordinary list" {
     == "caution[A] prose[Go] prose[On] caution[B] caution[C]"
 }
 
+table Rule    | text: Str {
+  dashes      | "---"
+  equals      | "=========="
+  spaced      | "- - -"
+  wide_dashes | "――――"
+  wide_equals | "＝＝＝"
+  fence       | ":::"
+  long_fence  | "::::"
+}
+
+table Body     | text: Str {
+  sentence     | "Hot."
+  no_stop      | "Keep out"
+  wrapped      | "Very\nhot. Wait."
+  tight_list   | "Hot.\n- Wait."
+  loose_list   | "Hot.\n\n- Wait.\n\n  - Go."
+  paragraphs   | "Hot.\n\n    Wait"
+  second_label | "Hot. NOTICE: Wait."
+}
+
+table Sequel   | text: Str {
+  paragraph    | "Keep this."
+  indented     | "    Keep this."
+  bullet       | "- Wrench"
+  inner_bullet | "  - Wrench"
+  gap          | ""
+  title        | "Tools\n---"
+  warning      | "NOTICE: Heavy."
+}
+
+test "a ruled line ends a warning, and changes nothing on either side of it" (
+  setting: Setting,
+  label: Label,
+  layout: Layout,
+  body: Body,
+  blank_lines: BlankLines,
+  rule: Rule,
+  sequels: List<Sequel>,
+) {
+  rest = sequels.map(sequel => "{setting.margin}{sequel.text}\n").join("")
+  ending = "{"\n".repeat(blank_lines)}{setting.margin}{rule.text}\n"
+  for start in ["", "---\n", "Go. ", "1. Go. ", "- ", "## "] {
+    warning = setting.around("{start}{label.text}{layout.line_break}{body.text}")
+    expect outline(warning + ending + rest) == "{outline(warning)} {outline(rest)}".trim()
+  }
+}
+
 test "a marked label with a line to itself may be in lower case" {
   expect outline("**warning**\nHot.") == "warning[Hot.]"
 }
