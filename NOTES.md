@@ -41,14 +41,17 @@ Structure
 - Passages are paired in order, so one that was moved is reported in both places. Up to four sentences may stand for one, and two neighbors may change places.
 - Steps, warnings, headings and rows never split or merge. The numbers of steps and headings aren't compared.
 - A sentence that the aligner leaves unpaired inside a step or a warning is reported. Elsewhere it's only reported if it has a quantity or a code.
-- A label covers the rest of its paragraph, or if it stands alone the next one. A label that's a heading covers the paragraphs up to the next heading, step or table.
+- A label covers the rest of its paragraph, or if it stands alone the next one. A label that's a heading covers the paragraphs up to the next heading, step, table or ruled line.
+- Under a label that's a heading, the first paragraph is its text even if it's underlined. A later one that's underlined is the next heading, unless it's indented or ends in a full stop or `!`.
+- A ruled line between a label and its text doesn't end the warning, unless it closes the label's own `:::`.
+- `- - -`, `::::` and full-width lines such as `―――` and `＝＝＝` end a warning too. They aren't text, and never make a heading. `***` and `* * *` count as blank lines.
 - Each further paragraph that's indented more than the label is a warning too, as under `!!! warning`, wherever the warning's text began. One that's level with the label, as in a step, is ordinary.
 - An indentation is two columns or more. A tab goes to the next multiple of four. A full-width space counts as one, so the one that opens a Japanese paragraph isn't an indentation.
 - A list has only left an indentation if all of the warning's text is in it. If the label is on a step's or a bullet's own line, the text is as deep as that line.
 - A line that holds only `>` counts as a blank line before a list.
 - A step or a table that ends in a warning's text leads into a list as any other warning does.
 - A bullet that has a label gives its level to the later bullets of its list. A warning that's indented under a bullet ends with that bullet.
-- A heading, a step or a table under a label isn't its text, so that warning has none.
+- A `#` or numbered heading, a step or a table under a label isn't its text, so that warning has none. An underlined line there is its text.
 - `Warning Keep out` and `WARNING KEEP OUT` only begin with the word, so they're ordinary text. `WARNING: Danger! Hot.` is one WARNING, while a label at the start of a new line begins a new warning.
 - The word before a comma or a semicolon is ordinary text, as it is before a full stop.
 - A lower-case word on its own line is marked if a mark comes before it, as in `**warning**` or `■ warning`. Backticks don't count, nor does the marker of a quotation, a bullet or a heading.

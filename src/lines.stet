@@ -9,7 +9,8 @@ import ./writing { eat, starts_with_digit }
 
 pub type Form =
   | blank
-  | underline(level: Int)  // This is a line of = or -, which makes a heading of the line above.
+  | underline(level: Int)  // This is a line of = or -, which may make a heading of the line above.
+  | rule                   // This is a closing :::, or a line of dashes that never makes a heading.
   | table_rule             // This is the line under a table's header.
   | heading(level: Int)
   | step(number: Int)
@@ -44,14 +45,21 @@ pub fn classify(written: Str) -> Line {
 
 const rule_chars = ascii_set("|-: ")
 
-fn read_marker(line: Str) -> (Form, Text) {
-  if line.is_empty() or line.starts_with("```") or line == ":::" or line == "***" {
-    return (:blank, "")
-  }
+// Japanese has several dashes, and Markdown allows "- - -".
+fn is_rule(line: Str) -> Bool {
+  is_drawn_with(line, "-=－＝―—–─━═ー") or is_drawn_with(line, ":")
+}
 
+fn is_drawn_with(line: Str, marks: Str) -> Bool {
+  line.chars.all(c => c == ' ' or marks.chars.has(c)) and line.char_count() - line.count(" ") >= 3
+}
+
+fn read_marker(line: Str) -> (Form, Text) {
+  if line.is_empty() or line.starts_with("```") or line is "***" | "* * *" { return (:blank, "") }
   if line.size >= 3 and line.trim_chars("=").is_empty() { return (:underline(1), "") }
   if line.size >= 3 and line.trim_chars("-").is_empty() { return (:underline(2), "") }
   if line.contains("--") and line.trim_chars(rule_chars).is_empty() { return (:table_rule, "") }
+  if is_rule(line) { return (:rule, "") }
   if line.starts_with("|") or line.contains(" | ") {
     return (:row, line.trim_prefix("|").trim_suffix("|"))
   }

@@ -30,6 +30,15 @@ fn Block.sentences(self, labels: Labels) -> List<Excerpt> {
   sentences.split(@lines[start..], labels)
 }
 
+fn Block.has_label(self, labels: Labels) -> Bool {
+  @lone_label is not none or @sentences(labels).any(one => labels.split(one.text) is not none)
+}
+
+fn Block.ends_like_sentence(self) -> Bool {
+  (text, _) = unicode.split_suffix_where(@lines[@lines.size - 1].text, sentences.is_closer)
+  text.chars.last() is some('。' | '．' | '！' | '.' | '!')
+}
+
 // The margin of the text from the given line on. All of a list item is at the margin of its marker,
 // and a wrapped line stays in a quotation even with no > of its own.
 fn Block.margin_from(self, number: Int) -> Margin {
@@ -60,6 +69,7 @@ fn captions_of(cells: [Text], header: [Caption]) -> List<Caption> {
 type WarningBox {
   severity: Severity,
   label: Line,
+  label_line: Int,
   text_margin: Margin? = none,  // This is what all of its text so far shares.
 }
 
@@ -89,16 +99,54 @@ pub fn read(text: Str, glossary: Glossary) -> List<Passage> {
 fn Reader.add_line(edit self, number: Int, line: Line, labels: Labels) {
   match line.form {
     :blank | :table_rule => {}
-    :underline(level) => if not @follows_gap
-        and edit @open_block is some(block)
-        and block.first.form == :plain {
-      block.first.form = :heading(level)
-    }
+    :underline(_) | :rule => @add_rule(line, labels)
     else => @add_text(number, line, labels)
   }
 
-  @follows_blank = line.form is :blank | :underline(_)
+  @follows_blank = line.form is :blank | :underline(_) | :rule
   @follows_gap = @follows_blank and not line.is_quoted()
+}
+
+fn Reader.add_rule(edit self, rule: Line, labels: Labels) {
+  if rule.form is :underline(level) and @follows_title(labels) and edit @open_block is some(title) {
+    title.first.form = :heading(level)
+  }
+
+  // An ordinary step may go on, as it does after a :::note. A row's labels aren't known yet.
+  if @open_block is some(block)
+      and (block.first.form == :row or @box_around(block) is not none or block.has_label(labels)) {
+    @finish_block(labels)
+  }
+
+  @close_box(rule)
+}
+
+// Would an underline here make a heading?
+fn Reader.follows_title(self, labels: Labels) -> Bool {
+  block = @open_block else return false
+  if @follows_gap or block.first.form != :plain { return false }
+  if block.has_label(labels) {
+    return block.lone_label is not none and block.lines.size == 1
+  }
+
+  // A label that's a heading reaches up to the next heading, which may be an underlined one.
+  box = @box_around(block) else return true
+  not box.adjoins(block) and not block.ends_like_sentence()
+}
+
+fn Reader.close_box(edit self, rule: Line) {
+  box = @open_box else return
+
+  // A rule may come between a label and its text.
+  is_own_fence = rule.form == :rule and box.label.text.starts_with(":::")
+  if @awaits_warning_text() and not is_own_fence { return }
+
+  // If the warning was inside a bullet, that bullet's list goes on.
+  @open_bullets.retain(
+    bullet => rule.margin.is_indented_under(bullet.margin)
+      and bullet.box?.label_line != box.label_line
+  )
+  @open_box = none
 }
 
 fn Reader.add_text(edit self, number: Int, line: Line, labels: Labels) {
@@ -151,14 +199,18 @@ fn Reader.awaits_warning_text(self) -> Bool {
 
 fn WarningBox.is_section(self) -> Bool { @label.form is :heading(_) }
 
+// This is true of a paragraph that any label would cover, whether or not it's a heading.
+fn WarningBox.adjoins(self, paragraph: Block) -> Bool {
+  @text_margin is none
+    or not paragraph.follows_gap
+    or paragraph.first.margin.is_indented_under(@label.margin)
+}
+
 fn WarningBox.holds(self, block: Block) -> Bool {
   margin = block.first.margin
   match block.first.form {
     :bullet => not (block.follows_blank and @text_margin is some(text) and margin.has_left(text))
-    :plain => @text_margin is none
-      or @is_section()
-      or not block.follows_gap
-      or margin.is_indented_under(@label.margin)
+    :plain => @is_section() or @adjoins(block)
     :row => @label.form == :row and not block.follows_gap and not block.first.text.has('|')
     else => false
   }
@@ -219,7 +271,7 @@ fn Reader.add_block(edit self, block: Block, labels: Labels) {
   if block.lone_label is some(severity) {
     kind = :warning(severity)
     @begin(kind, block.lines[0].line)
-    @open_box = WarningBox { severity, label: block.first }
+    @open_box = WarningBox { severity, label: block.first, label_line: block.lines[0].line }
   }
 
   pieces = @split_block(block, labels)
@@ -231,7 +283,7 @@ fn Reader.add_block(edit self, block: Block, labels: Labels) {
     if labels.split(piece.text) is some((severity, body)) {
       kind = :warning(severity)
       @begin(kind, piece.line)
-      @open_box = WarningBox { severity, label: block.first }
+      @open_box = WarningBox { severity, label: block.first, label_line: piece.line }
       if not body.is_empty() { @add_sentence(piece.line, body, caption) }
     } else {
       if kind == :prose { @begin(kind, piece.line) }

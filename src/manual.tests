@@ -351,6 +351,35 @@ test "a ruled line ends a warning, and changes nothing on either side of it" (
   }
 }
 
+test "an underlined label is a heading, which reaches to the next heading or ruled line" {
+  section = "Caution\n---\n\nA\n\nB\n\n"
+  expect outline("{section}Setup\n---\n\nGo.") == "caution[A] caution[B] h2[Setup] prose[Go.]"
+  expect outline("{section}**Wait.**\n---\n\nGo.")
+    == "caution[A] caution[B] caution[**Wait.**] prose[Go.]"
+  expect outline("{section}---\n\nGo.") == "caution[A] caution[B] prose[Go.]"
+  expect outline("===\n警告\n===\n立入禁止\n===\n\nGo.") == "warning[立入禁止] prose[Go.]"
+}
+
+test "a ruled line may divide a label from its text" {
+  expect outline("WARNING{each("\n", "\n\n")}{each(Rule.all).text}\nHot.") == "warning[Hot.]"
+  expect outline(":::warning\n:::\n\n- Go") == "warning[] prose[Go]"
+}
+
+test "a ruled line ends a warning in a table" {
+  expect outline("| 1 | 警告 | Hot. |\n---\n- Go") == "row[1] warning[Hot.] prose[Go]"
+}
+
+test "a closing fence ends only what it's around" {
+  expect outline("DANGER\n- A\n  :::caution\n  B\n  :::\n- C") == "danger[A] caution[B] danger[C]"
+  expect outline(":::caution\n- A\n  :::\n\n- Go") == "caution[A] prose[Go]"
+  expect outline("1. Lift.\n   :::note\n   Slow.\n   :::\n\n   Turn.")
+    == "step1[Lift.|:::note Slow.|Turn.]"
+}
+
+test "a line of asterisks counts as a blank line" {
+  expect outline("WARNING: A\n\n{each("***", "* * *")}\n\n- B") == "warning[A] warning[B]"
+}
+
 test "a marked label with a line to itself may be in lower case" {
   expect outline("**warning**\nHot.") == "warning[Hot.]"
 }

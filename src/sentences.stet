@@ -55,7 +55,7 @@ fn first_sentence_size(text: Str, labels: Labels) -> Int {
   text.size
 }
 
-fn is_closer(c: Char) -> Bool { c is ')' | '）' | '」' | '"' | '”' | '*' }
+pub fn is_closer(c: Char) -> Bool { c is ')' | '）' | '」' | '"' | '”' | '*' }
 
 // This finds the warning in "Open it (WARNING: hot)", and none in "the yellow (warning) lamp".
 fn starts_inner_warning(first: Char, text: Str, labels: Labels) -> Bool {
