@@ -21,7 +21,8 @@ type Block {
   margins: List<Margin>,  // There's one for each line.
   follows_blank: Bool,
   follows_gap: Bool,
-  lone_label: Severity?,  // The first line holds only a label, of this level.
+  lone_label: Severity?,    // The first line holds only a label, of this level.
+  searched_lines: Int = 0,  // This many lines are known to have no label.
 }
 
 // A lone label is left out, since 警告 joined to the next line would read like 警告ランプ.
@@ -31,7 +32,9 @@ fn Block.sentences(self, labels: Labels) -> List<Excerpt> {
 }
 
 fn Block.has_label(self, labels: Labels) -> Bool {
-  @lone_label is not none or @sentences(labels).any(one => labels.split(one.text) is not none)
+  @lone_label is not none
+    or sentences.split(@lines[@searched_lines..], labels)
+      .any(one => labels.split(one.text) is not none)
 }
 
 fn Block.ends_like_sentence(self) -> Bool {
@@ -118,6 +121,7 @@ fn Reader.add_rule(edit self, rule: Line, labels: Labels) {
     @finish_block(labels)
   }
 
+  if edit @open_block is some(ordinary) { ordinary.searched_lines = ordinary.lines.size }
   @close_box(rule)
 }
 

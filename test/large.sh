@@ -26,3 +26,16 @@ tail -n 1 out
 [ "$code" = 1 ]
 [ "$(grep -c 'no counterpart for the Japanese WARNING' out)" = 50 ]
 [ "$(grep 'in English' out)" = '  ! torque: 25 N·m in Japanese, but 99 N·m in English' ]
+
+# One step with 20,000 ruled lines has to be read in one pass, and its last line's warning found.
+awk 'BEGIN {
+  print "1. 外します。"
+  for (n = 1; n <= 20000; n++) print "   回します。\n   ---"
+  print "   待ちます。警告：高温です。\n   ---\n   閉じます。"
+}' > ja.md
+echo '1. Remove it.' > en.md
+
+code=0
+"$PROGRAM" ja.md en.md > out || code=$?
+[ "$code" = 1 ]
+grep -qxF 'ja.md:40002: [WARNING] 高温です。' out
