@@ -42,11 +42,9 @@ fn Block.ends_like_sentence(self) -> Bool {
   text.chars.last() is some('。' | '．' | '！' | '.' | '!')
 }
 
-// The margin of the text from the given line on. All of a list item is at the margin of its marker,
-// and a wrapped line stays in a quotation even with no > of its own.
+// The margin of the text from the given line on. A wrapped line stays in a quotation even with no >
+// of its own.
 fn Block.margin_from(self, number: Int) -> Margin {
-  if @first.form != :plain { return @first.margin }
-
   start = @lines.partition_point(excerpt => excerpt.line < number)
   var margin = @margins[start]
   for later in @margins[start..] { margin.indent = min(margin.indent, later.indent) }
@@ -303,13 +301,16 @@ fn Reader.record_margins(edit self, block: Block, ends_in_warning: Bool) {
       and @passages.last() is some(warning)
       and warning.sentences.first() is some(sentence)
       and edit @open_box is some(box) {
-    of_text = block.margin_from(sentence.line)
+    // The text of "1. WARNING" is as deep as the step, whether it's beside the label or under it.
+    start = if block.first.form == :plain { sentence.line } else { box.label_line }
+    of_text = block.margin_from(start)
     box.text_margin = of_text.shared_with(box.text_margin else of_text)
   }
 
-  margin = block.margin_from(block.lines[0].line)
+  is_bullet = block.first.form == :bullet
+  margin = if is_bullet { block.first.margin } else { block.margin_from(block.lines[0].line) }
   @open_bullets.retain(bullet => margin.is_indented_under(bullet.margin))
-  if block.first.form == :bullet {
+  if is_bullet {
     @open_bullets.push(OpenBullet { margin, box: if ends_in_warning { @open_box } else { none } })
   }
 }

@@ -282,6 +282,11 @@ test "a list hasn't left a margin that only a part of the warning has" {
   expect outline("{warning}\n\n- Wait.") == "warning[Very hot.] warning[Wait.]"
 }
 
+test "a list may leave the later paragraph of a step that has a warning" {
+  expect outline("1. Lift.\n\n   Wait. WARNING: Hot.\n\n- Go")
+    == "step1[Lift.|Wait.] warning[Hot.] prose[Go]"
+}
+
 test "a list may leave a quotation however that ends" {
   expect outline("> WARNING: Very\n{each("> hot.\n>", "hot.\n")}\n- Go")
     == "warning[Very hot.] prose[Go]"
