@@ -1,7 +1,9 @@
 # Notes
 
 ## Open questions
-None.
+- Should a label inside one bullet reach the next bullets of that list? Today `- CAUTION: Hot.` makes CAUTIONs of them, even in a DANGER's list, while a label that begins an indented line under the bullet doesn't reach them.
+- Under a label that's a heading, is a later underlined paragraph the warning's last text or the next heading? Today it's text if it's indented or ends in a full stop or `!`, and otherwise a heading.
+- Should `***` end a warning, as `---` does? Today it counts as a blank line.
 
 ## Rules that must always hold
 1. Two quantities agree only if they're exactly equal after unit conversion, or differ by no more than an allowance that I declared.

@@ -43,4 +43,4 @@ These are proved of the passages and quantities as they were read, however well 
 - A pair that holds a warning is given a problem, unless it's one warning facing one of the same severity. The same goes for a step facing a step.
 - In a pair with no problem, each quantity agrees with one on the other side, and each code with a digit is on both sides. That leaves out numbers that are only implied, as by "both" or 1本.
 
-These are only tested: reading the text into passages, warning labels, numbers, limits and codes; the sizes in the table of units; choosing the right pairs, so that a faithful translation passes; counting repeated values and noticing swapped ones; and printing the problems and setting the exit code. That the aligner stays inside its search table is checked at run time.
+These are only tested: reading the text into passages, warning labels, numbers, limits and codes; finding where a warning ends, and which bullets belong to it; the sizes in the table of units; choosing the right pairs, so that a faithful translation passes; counting repeated values and noticing swapped ones; and printing the problems and setting the exit code. That the aligner stays inside its search table is checked at run time.
