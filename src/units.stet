@@ -1,4 +1,6 @@
 // The units that manuals use: what each measures, its exact size, and how both languages spell it.
+part proofs/units
+
 import ./fraction { Fraction, Positive }
 
 // Months are apart from other times, and radians from degrees, since neither converts exactly.

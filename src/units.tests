@@ -40,3 +40,53 @@ test "a unit with a metric prefix has the size that the prefix says" {
     }
   }
 }
+
+table Prefix | symbol: Str | words: Str       | exponent: Int {
+  nano       | "n"         | "nano,ナノ"      | -9
+  micro      | "u"         | "micro,マイクロ" | -6
+  milli      | "m"         | "milli,ミリ"     | -3
+  centi      | "c"         | "centi,センチ"   | -2
+  hecto      | "h"         | "hecto,ヘクト"   | 2
+  kilo       | "k"         | "kilo,kil,キロ"  | 3
+  mega       | "M"         | "mega,meg,メガ"  | 6
+  giga       | "G"         | "giga,ギガ"      | 9
+}
+
+// The proof of the table's sizes can't see a spelling that's on the wrong row.
+test "a spelling with a prefix has the size that the prefix says" {
+  var by_spelling = Map<Text, Unit>()
+  for unit in Unit.all {
+    for spelling in unit.spellings.split(',') { by_spelling[spelling] = unit }
+  }
+
+  prefix = each(Prefix.all)
+  var checked = 0
+  for spelling, unit in by_spelling {
+    for start in "{prefix.symbol},{prefix.words}".split(',') {
+      rest = spelling.strip_prefix(start) else continue
+      plain = by_spelling.get(rest) else continue
+      if rest.is_empty() or spelling is "min" | "mm^2" | "cm^2" | "cm^3" { continue }
+
+      expected = in_base("1", plain).times_ten_to_the(prefix.exponent)
+      expect (spelling, unit.dimension, "{in_base("1", unit)}")
+        == (spelling, plain.dimension, "{expected}")
+      checked += 1
+    }
+  }
+
+  expect checked > 0
+}
+
+test "each spelling of a customary torque has the size that a handbook gives" {
+  (spellings, newton_meters) = each(
+    ("lbf·in,in·lbf,lb-in,in·lb(s),inch·pound(s)", "0.11298"),
+    ("lbf·ft,ft·lbf,lb·ft,ft·lb(s),foot·pound(s)", "1.35581"),
+    ("kgf·cm", "0.0980665"),
+    ("kgf·m", "9.80665"),
+  )
+  for spelling in spellings.split(',') {
+    [unit] = Unit.all.filter(one => one.spellings.split(',').has(spelling))
+      else panic("one unit has the spelling")
+    expect unit.dimension == :torque and "{in_base("1", unit)}".starts_with(newton_meters)
+  }
+}
