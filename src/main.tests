@@ -1,5 +1,6 @@
 // These tests run the real main on a simulated machine.
 import server/scenarios { CommandResult, run_command, write_file }
+import ./samples { Outline, Slip }
 
 fn with_tool(scene: fn()) { scenarios.run(main, autostart: false, scene) }
 
@@ -326,5 +327,46 @@ test "the example manuals" with scenarios {
     for (name, contents) in examples { write_file("examples/{name}", contents) }
     expect run_command("examples/ja.md examples/en.md --glossary examples/glossary.txt")
       == CommandResult { exit_code: 1, stdout: example_report }
+  })
+}
+
+// Returns the tag of each passage that the report quotes from a manual, such as "step 2".
+fn tags_in(report: Str, name: Str) -> List<Text> {
+  report.lines()
+    .filter(line => line.starts_with("{name}:") and line.contains(": ["))
+    .map(line => Text((line.cut('[').1 else "").cut(']').0))
+}
+
+test "a faithful pair passes, with all its warnings and steps, however it's laid out" (
+  outline: Outline,
+) with scenarios {
+  with_tool(() => {
+    result = check(outline.write(:japanese), outline.write(:english), "--all")
+    expect result.stdout.ends_with(": no problems found.\n") and result.exit_code == 0
+
+    for name in ["ja", "en"] {
+      tags = tags_in(result.stdout, name)
+      expect tags.filter(tag => tag == tag.upper_ascii()) == outline.levels()
+      expect tags.count(tag => tag.starts_with("step")) == outline.step_count()
+    }
+  })
+}
+
+test "one slip in either manual fails, however it's laid out" (
+  outline: Outline,
+  place: u8,
+  language: samples.Language,
+) with scenarios {
+  with_tool(() => {
+    for slip in Slip.all {
+      slipped = outline.write_slip(language, slip, Int(place) % outline.blocks.size) else continue
+      result = match language {
+        :japanese => check(slipped, outline.write(:english))
+        :english => check(outline.write(:japanese), slipped)
+      }
+
+      expect (slip, result.exit_code) == (slip, 1)
+      expect result.stdout.contains("\n  ! ") and not result.stdout.contains("no problems")
+    }
   })
 }

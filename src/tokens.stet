@@ -234,11 +234,22 @@ fn Reader.eat(self, edit rest: Str, done: Str) -> Token? {
   }
 }
 
+const degree_prefixes = ["マイナス", "氷点下", "零下", "摂氏", "±"]
+
 // Reads a measure, and settles what depends on the text before it.
 fn eat_measure_after(done: Str, edit rest: Str) -> Measure? {
   if codes.starts_with_numeric_code(rest) { return none }
   if rest.starts_with(".") and ends_in_operand(done) { return none }  // As in "Ver.2".
+  start = rest
   measure = try measures.eat_measure(edit rest)
+
+  // 二度 means "twice", but マイナス二度 is in degrees.
+  if start[..start.size - rest.size].ends_with("度")
+      and measure.unit == :number
+      and degree_prefixes.any(prefix => done.ends_with(prefix)) {
+    return Measure { amount: measure.amount, unit: :degree }
+  }
+
   is_quoted = rest.starts_with("\"") and done.count("\"") % 2 == 1
   if measure.unit is none and not is_quoted and eat(edit rest, "\"") {
     return Measure { ..measure, unit: :inch }

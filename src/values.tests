@@ -43,3 +43,8 @@ test "a conversion in brackets belongs to its original" {
 test "a rate may begin with its period" { expect values_in("毎秒二百五十ミリ") == "250mm/s" }
 
 test "a minus sign may follow a bracket" { expect values_in("温度(保管時)-10℃") == "-10°C" }
+
+test "a few degrees below zero aren't a repetition" {
+  expect values_in(each("温度はマイナス二度", "気温は氷点下二度")) == "-2°C"
+  expect values_in("±一度") == "-1° 1°" and values_in("温度を二度測る") == "2"
+}
