@@ -19,8 +19,12 @@ pub type Form =
   | plain
 
 // `text` is the line as it was written, without its marker, its number or its markup.
+// `marked_text` still has the marker or the number.
 // `is_indented` goes by the spaces or the tab at its very start, outside any quotation.
-pub data Line { form: Form, text: Text, margin: Margin, is_indented: Bool }
+pub data Line { form: Form, text: Text, marked_text: Text, margin: Margin, is_indented: Bool }
+
+// This is how the line reads if it only looks as if it had a marker.
+pub fn Line.as_plain(self) -> Line { Line { ..self, form: :plain, text: @marked_text } }
 
 pub fn Line.is_quoted(self) -> Bool { @margin.quotes > 0 }
 
@@ -34,10 +38,12 @@ pub fn classify(written: Str) -> Line {
     and starts_with_digit(content.trim_prefix("="))
     and not margin.ends_with(">>")
   start = if is_limit { margin.size - 1 } else { margin.size }
-  (form, text) = read_marker(unicode.trim(line[start..]))
+  marked_text = unicode.trim(line[start..])
+  (form, text) = read_marker(marked_text)
   Line {
     form,
     text: unicode.trim(text),
+    marked_text,
     margin: Margin(line[..start]),
     is_indented: margin.starts_with("  ") or margin.starts_with("\t"),
   }

@@ -7,6 +7,7 @@ import ./lines { Line }
 import ./margin { Margin }
 import ./sentences { Excerpt }
 import ./severity { Labels, Severity }
+import ./wrapping
 
 pub type Kind = heading(level: Int) | step(number: Int) | warning(Severity) | row | prose
 
@@ -84,6 +85,7 @@ type Reader {
   open_box: WarningBox? = none,
   open_block: Block? = none,            // It may get more lines, so it isn't in the passages yet.
   open_bullets: List<OpenBullet> = [],  // The outermost list comes first.
+  last_step: Int = 0,
   follows_blank: Bool = true,
   // A blank line inside a quotation isn't a gap, since it doesn't end it.
   follows_gap: Bool = true,
@@ -101,11 +103,29 @@ fn Reader.add_line(edit self, number: Int, line: Line, labels: Labels) {
   match line.form {
     :blank | :table_rule => {}
     :underline(_) | :rule => @add_rule(line, labels)
+    _ if @is_wrapped(line) => @add_text(number, line.as_plain(), labels)
     else => @add_text(number, line, labels)
   }
 
   @follows_blank = line.form is :blank | :underline(_) | :rule
   @follows_gap = @follows_blank and not line.is_quoted()
+}
+
+// Wrapping may begin a line with a value, which would be lost if it were taken for a step's number.
+fn Reader.is_wrapped(self, line: Line) -> Bool {
+  block = @open_block else return false
+  if @follows_blank or block.first.form is :heading(_) | :row { return false }
+
+  above = block.lines[block.lines.size - 1].text
+  match line.form {
+    :step(number) => {
+      is_expected = (number == 1 or number == @last_step + 1) and not line.text.is_empty()
+      wrapping.divides_brackets(above, line.marked_text)
+        or (wrapping.breaks_off(above) and not is_expected)
+    }
+    :heading(_) => wrapping.breaks_off(above) and not line.marked_text.starts_with("#")
+    else => false
+  }
 }
 
 fn Reader.add_rule(edit self, rule: Line, labels: Labels) {
@@ -167,6 +187,7 @@ fn Reader.add_text(edit self, number: Int, line: Line, labels: Labels) {
     none
   }
 
+  if line.form is :step(step) { @last_step = step }
   @finish_block(labels)
   @open_block = Block {
     first: line,

@@ -497,3 +497,20 @@ test "a cell takes its unit from its table" {
     passages_of(table).flat_map(row => row.sentences.flat_map(cell => cell.facts.quantities))
   expect quantities.map(quantity => "{quantity}") == ["25 N·m"]
 }
+
+test "a value that wrapping put at the start of a line stays in its sentence" {
+  expect outline("Set it to\n4. Then go.") == "prose[Set it to 4.] prose[Then go.]"
+  expect outline("1. Set it to\n{each("", "   ")}2.\n2. Go.") == "step1[Set it to 2.] step2[Go.]"
+  expect outline("Use a torque (about\n1) here.") == "prose[Use a torque (about 1) here.]"
+  expect outline("トルクは\n(25)です。") == "prose[トルクは (25)です。]"
+  expect outline("The dose is\n2.5 Gy") == "prose[The dose is 2.5 Gy]"
+  expect outline("WARNING: Do not exceed\n4.") == "warning[Do not exceed 4.]"
+}
+
+test "a step or a heading needs no full stop above it" {
+  expect outline("Do as below\n1. See what it goes to\n2. Go\n4. Stop\n\n2.5 Tools")
+    == "prose[Do as below] step1[See what it goes to] step2[Go] step4[Stop] h2[Tools]"
+  expect outline("See below\n\n4. Go") == "prose[See below] step4[Go]"
+  expect outline("See below\n# Tools") == "prose[See below] h1[Tools]"
+  expect outline("# How to\n4. Go") == "h1[How to] step4[Go]"
+}
