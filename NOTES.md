@@ -42,6 +42,7 @@ Codes
 Structure
 - Passages are paired in order, so one that was moved is reported in both places. Up to four sentences may stand for one, and two neighbors may change places.
 - Steps, warnings, headings and rows never split or merge. The numbers of steps and headings aren't compared.
+- A line break doesn't divide a full-width number, unit or word, nor anything after a hyphen. It does divide two half-width words or numbers, and a full-width code after its first digits.
 - A number at the start of a line is text, and begins no step or heading, if it closes a bracket from the line above, or if that line breaks off in a word such as "to", "than", "Figure" or は. After such a word it's still a step if it has text, and is 1 or the next step's number.
 - A sentence that the aligner leaves unpaired inside a step or a warning is reported. Elsewhere it's only reported if it has a quantity or a code.
 - A label covers the rest of its paragraph, or if it stands alone the next one. A label that's a heading covers the paragraphs up to the next heading, step, table or ruled line.

@@ -337,7 +337,7 @@ fn tags_in(report: Str, name: Str) -> List<Text> {
     .map(line => Text((line.cut('[').1 else "").cut(']').0))
 }
 
-test "a faithful pair passes, with all its warnings and steps, however it's laid out" (
+test "a faithful pair passes, with all its warnings and steps, however it's laid out or wrapped" (
   outline: Outline,
 ) with scenarios {
   with_tool(() => {
@@ -352,7 +352,7 @@ test "a faithful pair passes, with all its warnings and steps, however it's laid
   })
 }
 
-test "one slip in either manual fails, however it's laid out" (
+test "one slip in either manual fails, however it's laid out or wrapped" (
   outline: Outline,
   place: u8,
   language: samples.Language,

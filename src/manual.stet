@@ -124,6 +124,7 @@ fn Reader.is_wrapped(self, line: Line) -> Bool {
         or (wrapping.breaks_off(above) and not is_expected)
     }
     :heading(_) => wrapping.breaks_off(above) and not line.marked_text.starts_with("#")
+    :bullet => wrapping.divides_unit(above, line.marked_text)
     else => false
   }
 }

@@ -514,3 +514,8 @@ test "a step or a heading needs no full stop above it" {
   expect outline("See below\n# Tools") == "prose[See below] h1[Tools]"
   expect outline("# How to\n4. Go") == "h1[How to] step4[Go]"
 }
+
+test "the dot of a wrapped unit isn't a bullet" {
+  expect outline("２５Ｎ\n・ｍで締める。") == "prose[２５Ｎ・ｍで締める。]"
+  expect outline("・２５Ｎ\n・Ｍ６") == "prose[２５Ｎ] prose[Ｍ６]"
+}

@@ -39,12 +39,15 @@ type Model = Int where 200 <= it <= 203
 
 type Statement = no_value | value(subject: Subject, bound: Bound, amount: Amount, model: Model?)
 
+type Width = Int where 4 <= it <= 30
+
 // How one manual writes one block.
 type Style {
   layout: Choice,
   number: Choice,
   unit: Choice,
   wording: Choice,
+  width: Width?,  // Its lines are wrapped at this many characters.
   is_full_width: Bool,
   is_tight: Bool,  // No blank line comes before it, where none is needed.
 }
@@ -131,8 +134,40 @@ const warning_layouts = [
 
 const step_layouts = "%. @;%) @;(%) @"
 
-// Puts the text in place of the pattern's @.
-fn fill(pattern: Str, text: Str) -> Text { pattern.replace("@", text) }
+fn is_wide(c: Char) -> Bool { Int(c) >= 0x3000 }
+
+// A line may end at a space, after a hyphen in a word, or on either side of a wide character.
+fn wrap(text: Str, width: Int, margin: Str) -> Text {
+  chars = text.char_list()
+  var wrapped = "", column = 0
+  for at, c in chars {
+    if column >= width {
+      follows_hyphen = chars[at - 1] == '-' and chars[at - 2] != ' ' and not is_wide(chars[at - 2])
+      if c == ' ' or follows_hyphen or is_wide(c) or is_wide(chars[at - 1]) {
+        wrapped.add("\n{margin}")
+        column = 0
+        if c == ' ' { continue }
+      }
+    }
+
+    wrapped.push_char(c)
+    column += 1
+  }
+
+  wrapped
+}
+
+// Puts the text in place of the pattern's @, and wraps it unless it's in a table.
+fn fill(pattern: Str, text: Str, style: Style) -> Text {
+  line = pattern.lines().first_where(line => line.has('@')) else panic("the pattern has an @")
+  if style.width is some(width) and not line.starts_with("|") {
+    margin = if line.starts_with(">") { "> " } else { line[..line.skip(0, " ")] }
+    hanging = if style.is_tight and not line.starts_with("@") { "   " } else { "" }
+    return pattern.replace("@", wrap(text, width, margin + hanging))
+  }
+
+  pattern.replace("@", text)
+}
 
 fn indented(text: Str) -> Text { text.lines().map(line => "   {line}").join("\n") }
 
@@ -140,12 +175,12 @@ fn write_step(number: Int, text: Str, language: Language, style: Style) -> Text 
   layouts = "{step_layouts};{language.pick("手順% @;％．@", "Step %: @")}"
   pattern =
     choose(style.layout, layouts).replace("%", "{number}").replace("％", in_full_width("{number}"))
-  fill(pattern, text)
+  fill(pattern, text, style)
 }
 
 fn write_warning(level: Level, text: Str, language: Language, style: Style) -> Text {
   pattern = warning_layouts[style.layout % warning_layouts.size]
-  fill(pattern.replace("%", language.pick(level.japanese, level.english)), text)
+  fill(pattern.replace("%", language.pick(level.japanese, level.english)), text, style)
 }
 
 fn Block.is_step(self) -> Bool { @form is :step | :warning_in_step(_) }
@@ -157,7 +192,7 @@ fn Block.text(self, language: Language, step_number: Int, is_dropped: Bool) -> T
   gap = if style.is_tight { "\n" } else { "\n\n" }
   (outer, own): (Text, Text) = match @form {
     :heading => ("", "## {text}")
-    :prose => ("", fill("@", text))
+    :prose => ("", fill("@", text, style))
     :row => ("", "| {language.pick("仕様", "Item")} | {text} |")
     :step => ("", write_step(step_number, text, language, style))
     :warning(level) => ("", write_warning(level, text, language, style))
@@ -175,7 +210,7 @@ fn Block.text(self, language: Language, step_number: Int, is_dropped: Bool) -> T
         "{level.japanese}：次を守ってください。",
         "{level.english}: Observe these rules.",
       ),
-      gap + fill(choose(style.layout, "- @;* @;・@"), text),
+      gap + fill(choose(style.layout, "- @;* @;・@"), text, style),
     )
   }
 

@@ -1,7 +1,7 @@
 // Joins a paragraph's wrapped lines, and splits it into sentences.
 import unicode
 import ./severity { Labels }
-import ./writing
+import ./wrapping
 
 // A piece of a manual, and the line that it begins on.
 pub data Excerpt { line: Int, text: Text }
@@ -9,12 +9,7 @@ pub data Excerpt { line: Int, text: Text }
 pub fn split(paragraph: [Excerpt], labels: Labels) -> List<Excerpt> {
   var text = "", line_starts = List<Int>()
   for line in paragraph {
-    // Japanese wraps anywhere, even inside a word.
-    is_within_japanese = text.chars.last() is some(last)
-      and writing.is_japanese(last)
-      and line.text.chars.first() is some(first)
-      and writing.is_japanese(first)
-    if not text.is_empty() and not is_within_japanese { text.push(' ') }
+    if wrapping.stands_for_space(text, line.text) { text.push(' ') }
     line_starts.push(text.size)
     text.add(line.text)
   }

@@ -23,3 +23,32 @@ test "a warning inside a sentence begins a new one" {
   expect split_text("開ける【警告】高温") == "1:開ける|1:【警告】高温"
   expect split_text("The yellow (Warning) lamp") == "1:The yellow (Warning) lamp"
 }
+
+test "wrapping doesn't divide a number, a unit or a code" {
+  text = each(
+    "２/５Ｎ・ｍ",
+    "２５Ｎ・/ｍ",
+    "５ｋ/ｇ以下",
+    "１２．/５ｍｍ",
+    "1万/2000時間",
+    "ＣＮ/３",
+    "－/１０℃",
+    "Ａ０６Ｂ－/６１１７",
+    "the RX-/200",
+    "twenty-/five",
+    "外し/、置く",
+  )
+  expect split_text(text.replace("/", "\n")) == "1:{text.replace("/", "")}"
+}
+
+test "values and codes on lines of their own stay apart" {
+  text = each(
+    "Ｊ１：１０Ｎ・ｍ/Ｊ２：２０Ｎ・ｍ",
+    "ＣＮ３/ＣＮ４",
+    "４０℃/－１０℃",
+    "10/20",
+    "is/−10",
+    "a -/5",
+  )
+  expect split_text(text.replace("/", "\n")) == "1:{text.replace("/", " ")}"
+}

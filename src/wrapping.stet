@@ -1,5 +1,7 @@
 // Tells a line break that wrapping put in mid-sentence from one that divides two things.
 import unicode
+import ./measures
+import ./writing { fold, is_japanese }
 
 // A sentence seldom ends in one of these, and a number often follows it.
 const leading_words = """
@@ -20,4 +22,53 @@ fn open_brackets(line: Str) -> Int {
 // This is true of "Tighten it (torque" and "25) now".
 pub fn divides_brackets(above: Str, below: Str) -> Bool {
   open_brackets(above) > 0 and open_brackets(below) < 0
+}
+
+// Only this much on each side of a line break is searched for a measure.
+const max_measure_bytes = 48
+
+fn is_full_width(c: Char) -> Bool { c is '！'..='～' | '・' }
+fn is_wide(c: Char) -> Bool { is_japanese(c) or is_full_width(c) }
+
+// Does the break between these lines stand for a space? Japanese wraps anywhere, even inside a
+// word or a number, and English after a hyphen too.
+pub fn stands_for_space(above: Str, below: Str) -> Bool {
+  last = above.chars.last() else return false
+  first = below.chars.first() else return true
+  if (is_japanese(last) and is_japanese(first)) or first is '、' | '。' { return false }
+  if not is_wide(last) and not is_wide(first) and last != '-' { return true }
+
+  (before, after) =
+    (fold(above.last_bytes(max_measure_bytes)), fold(below.first_bytes(max_measure_bytes)))
+  word = unicode.split_suffix_where(before, c => c is '!'..='~' | '·').1
+  if word.size > 1 and word.ends_with("-") and word[word.size - 2] != '-' { return false }
+
+  // After a digit, the next line may as well begin a new code, as in a column of them.
+  is_inside_word =
+    is_full_width(last) and is_full_width(first) and not word.bytes.any(byte => byte.is_digit())
+  not is_inside_word and not divides_measure(before, after)
+}
+
+fn divides_measure(before: Str, after: Str) -> Bool {
+  joined = before + after
+  for (start, _) in unicode.char_indices(before) {
+    var rest = joined[start..]
+    if measures.eat_measure(edit rest) is not none and rest.size < after.size { return true }
+  }
+
+  false
+}
+
+// This is true of ２５Ｎ and ・ｍで締める, which isn't a bullet.
+pub fn divides_unit(above: Str, below: Str) -> Bool {
+  if not below.starts_with("・") { return false }
+
+  after = fold(below.first_bytes(max_measure_bytes))
+  word = unicode.split_suffix_where(
+    fold(above.last_bytes(max_measure_bytes)),
+    c => c is 'a'..='z' | 'A'..='Z' or writing.script_of(c) == :katakana,
+  ).1
+  joined = word + after
+  var rest: Str = joined
+  measures.eat_unit(edit rest) is not none and rest.size < after.size
 }
