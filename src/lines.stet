@@ -30,8 +30,10 @@ pub fn Line.is_quoted(self) -> Bool { @margin.quotes > 0 }
 
 pub fn classify(written: Str) -> Line {
   line = markup.remove(written)
-  (margin, content) =
-    unicode.split_prefix_where(line, c => c is ' ' | '\t' | '\u{3000}' | '\u{feff}' | '>')
+  (margin, content) = unicode.split_prefix_where(
+    line,
+    c => c is ' ' | '\t' | '\u{3000}' | '\u{feff}' | '>' or c == writing.inner_break,
+  )
 
   // "> 5 kg" may be a quotation, but ">5 kg" is a limit.
   is_limit = margin.ends_with(">")
@@ -60,8 +62,13 @@ fn is_drawn_with(line: Str, marks: Str) -> Bool {
   line.chars.all(c => c == ' ' or marks.chars.has(c)) and line.char_count() - line.count(" ") >= 3
 }
 
+// A line that closes its own backticks is text.
+fn is_code_fence(line: Str) -> Bool {
+  line.starts_with("```") and not line.trim_start_chars("`").has('`')
+}
+
 fn read_marker(line: Str) -> (Form, Text) {
-  if line.is_empty() or line.starts_with("```") or line is "***" | "* * *" { return (:blank, "") }
+  if line.is_empty() or is_code_fence(line) or line is "***" | "* * *" { return (:blank, "") }
   if line.size >= 3 and line.trim_chars("=").is_empty() { return (:underline(1), "") }
   if line.size >= 3 and line.trim_chars("-").is_empty() { return (:underline(2), "") }
   if line.contains("--") and line.trim_chars(rule_chars).is_empty() { return (:table_rule, "") }

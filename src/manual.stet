@@ -8,6 +8,7 @@ import ./margin { Margin }
 import ./sentences { Excerpt }
 import ./severity { Labels, Severity }
 import ./wrapping
+import ./writing
 
 pub type Kind = heading(level: Int) | step(number: Int) | warning(Severity) | row | prose
 
@@ -94,7 +95,10 @@ type Reader {
 pub fn read(text: Str, glossary: Glossary) -> List<Passage> {
   labels = Labels(glossary)
   var reader = Reader { glossary }
-  for index, written in text.lines() { reader.add_line(index + 1, lines.classify(written), labels) }
+  for index, written in text.replace("\r\n", "\n").replace("\r", "\n").lines() {
+    reader.add_line(index + 1, lines.classify(written), labels)
+  }
+
   reader.finish_block(labels)
   reader.passages
 }
@@ -283,10 +287,21 @@ fn Reader.split_block(edit self, block: Block, labels: Labels) -> List<(Excerpt,
   cells = cells_of(block.first.text)
   captions = captions_of(cells, @header)
   if @header.is_empty() { @header = cells.map(cell => facts.read_caption(cell)) }
-  List.filled_by(
-    cells.size,
-    at => (Excerpt { line: block.lines[0].line, text: cells[at] }, captions[at]),
-  )
+  var pieces = List<(Excerpt, Caption)>()
+  for at, cell in cells {
+    for piece in split_cell(Excerpt { line: block.lines[0].line, text: cell }, labels) {
+      pieces.push((piece, captions[at]))
+    }
+  }
+
+  pieces
+}
+
+// A cell is kept whole, unless a warning begins partway through it.
+fn split_cell(cell: Excerpt, labels: Labels) -> List<Excerpt> {
+  pieces = sentences.split([cell], labels)
+  has_later_label = pieces.size > 1 and pieces[1..].any(one => labels.split(one.text) is not none)
+  if has_later_label { pieces } else { [cell] }
 }
 
 // Wherever a label appears, it makes a warning of the rest of its block.
@@ -341,7 +356,8 @@ fn Reader.begin(edit self, kind: Kind, line: Int) {
   @passages.push(Passage { kind, line, sentences: [] })
 }
 
-fn Reader.add_sentence(edit self, line: Int, text: Str, caption: Caption) {
+fn Reader.add_sentence(edit self, line: Int, written: Str, caption: Caption) {
+  text = written.replace("{writing.inner_break}", " ")
   edit passage = @passages.last() else panic("a passage has begun")
   passage.sentences.push(Sentence {
     line,

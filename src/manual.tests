@@ -519,3 +519,33 @@ test "the dot of a wrapped unit isn't a bullet" {
   expect outline("２５Ｎ\n・ｍで締める。") == "prose[２５Ｎ・ｍで締める。]"
   expect outline("・２５Ｎ\n・Ｍ６") == "prose[２５Ｎ] prose[Ｍ６]"
 }
+
+test "a warning may begin partway through a cell" {
+  cell =
+    each("外す。警告：高温", "外す。<br>警告：高温", "外す。<br>警告<br>高温", "外す。【警告】高温")
+  expect outline("| 1 | {cell} |") == "row[1|外す。] warning[高温]"
+  expect outline("| WARNING: Hot. DANGER: Live. |") == "warning[Hot.] danger[Live.]"
+  expect outline("| Lift. Turn.<br>Go. |") == "row[Lift. Turn. Go.]"
+}
+
+test "a label may follow any kind of line break" {
+  line_break = each("<br>", "<br />", "</p><p>", "\r", "\r\n", "\u{2028}")
+  expect outline("Open it{line_break}WARNING: Hot") == "prose[Open it] warning[Hot]"
+  expect outline("Warning{line_break}Hot") == "warning[Hot]"
+  expect warnings_of("Heed the{line_break}warning lamp") == []
+}
+
+test "a label may follow what looks like an abbreviation" {
+  expect outline("Set it to Max. WARNING: Hot.") == "prose[Set it to Max.] warning[Hot.]"
+}
+
+test "a label decides the level, and not the icon before it" {
+  icon = each("![icon](a.png)", "![警告](a.png)", ":warning:")
+  expect outline("{icon} **DANGER**{each(Layout.all).line_break}Hot.") == "danger[Hot.]"
+  expect outline("{each("![警告](a.png)", ":warning:")} Hot.") == "warning[Hot.]"
+}
+
+test "text between backticks is kept" {
+  expect outline("```25 Nm```") == "prose[```25 Nm```]"
+  expect outline("```text\n25 Nm\n```") == "prose[25 Nm]"
+}

@@ -5,12 +5,14 @@ import ./writing { eat }
 table Tag     | replacement: Str {
   styling     | ""
   spacing     | " "
+  breaking    | "{writing.inner_break}"
   superscript | "^"
 }
 
 const tags = phrases.of<Tag>([
   (:styling, "a,b,i,u,em,strong,span,code,kbd,sub,font"),
-  (:spacing, "br,img,div,p"),
+  (:spacing, "img"),
+  (:breaking, "br,div,p"),
   (:superscript, "sup"),
 ])
 
@@ -65,7 +67,7 @@ fn eat_tag(edit rest: Str) -> Tag? {
 }
 
 test "markup is removed" {
-  expect remove("![Fig](img/f2.png) <b>5</b>&nbsp;mm<sup>2</sup><br/>") == "![Fig] 5 mm^2 "
+  expect remove("![Fig](img/f2.png) <b>5</b>&nbsp;mm<sup>2</sup><br/>") == "![Fig] 5 mm^2\u{2028}"
 }
 
 test "text that only looks like markup is kept" {

@@ -130,6 +130,10 @@ const warning_layouts = [
   ":::%\n@\n:::",
   "---\n**%**\n@\n---",
   "| % | @ |",
+  "| Unit | Base<br>%: @ |",
+  "%<br>@",
+  "![icon](a.png) **%** @",
+  ":warning: **%:** @",
 ]
 
 const step_layouts = "%. @;%) @;(%) @"

@@ -2,6 +2,7 @@
 import unicode
 import ./severity { Labels }
 import ./wrapping
+import ./writing
 
 // A piece of a manual, and the line that it begins on.
 pub data Excerpt { line: Int, text: Text }
@@ -30,6 +31,7 @@ fn first_sentence_size(text: Str, labels: Labels) -> Int {
   var has_begun = false
   for (at, c) in unicode.char_indices(text) {
     if has_begun and starts_inner_warning(c, text[at..], labels) { return at }
+    if has_begun and is_before_label(text, at, c, labels) { return at + c.utf8_size() }
     if c is '。' | '．' | '！' | '？' | '.' | '!' | '?' {
       (closers, rest) = unicode.split_prefix_where(text[at + c.utf8_size()..], is_closer)
       if ends_sentence(text[..at], c, rest) {
@@ -61,20 +63,30 @@ fn starts_inner_warning(first: Char, text: Str, labels: Labels) -> Bool {
   not body.is_empty() and not is_aside
 }
 
+// A label may follow a <br>, or a full stop that would otherwise pass for an abbreviation's.
+fn is_before_label(text: Str, at: Int, c: Char, labels: Labels) -> Bool {
+  rest = text[at + c.utf8_size()..]
+  (c == writing.inner_break or (c == '.' and rest.starts_with(" ")))
+    and labels.split(rest) is not none
+    and labels.split(text[..at]) is not some((_, ""))
+}
+
 const abbreviations = ["approx", "fig", "no", "ver", "rev", "ref", "vs", "e.g", "i.e", "p"]
 
 fn ends_sentence(before: Str, stop: Char, after: Str) -> Bool {
-  next = after.trim_start().chars.first() else return true
+  next =
+    after.chars.first_where(c => c is not ' ' | '\t' and c != writing.inner_break) else return true
+  is_spaced = after.starts_with(" ") or after.chars.first() == writing.inner_break
   match stop {
     '．' => not unicode.is_digit(next)
-    '!' | '?' => after.starts_with(" ")
+    '!' | '?' => is_spaced
     '.' => {
       word = unicode.split_suffix_where(before, c => c is 'a'..='z' | 'A'..='Z' | '.').1
       is_limit = word == "Max"
         or word == "Min"
         or ((word == "max" or word == "min") and next is not 'A'..='Z')
       is_abbreviation = is_limit or abbreviations.any(short => word.equals_no_case_ascii(short))
-      after.starts_with(" ") and next is not 'a'..='z' and not is_abbreviation
+      is_spaced and next is not 'a'..='z' and not is_abbreviation
     }
     else => true
   }

@@ -60,11 +60,28 @@ fn is_ornament(c: Char) -> Bool {
 
 fn is_padding(c: Char) -> Bool { c is ' ' | '\t' | '\u{a0}' | '\u{3000}' | '*' | '_' }
 
-fn ends_label(c: Char) -> Bool { ":：!！—⚠\u{fe0f})）]］】》〕>＞".chars.has(c) }
+fn ends_label(c: Char) -> Bool {
+  c == writing.inner_break or ":：!！—⚠\u{fe0f})）]］】》〕>＞".chars.has(c)
+}
 
 // If the text begins with a label, returns its level and the text after it. A sentence that only
 // begins with the same word, such as "Warning lamps are red" or 注意して運ぶ, has none.
 pub fn Labels.split(self, text: Str, is_whole_line: Bool = false) -> (Severity, Text)? {
+  if after_icon(text) is some(rest) and @split_at_word(rest, is_whole_line) is some(label) {
+    return label
+  }
+
+  @split_at_word(text, is_whole_line)
+}
+
+// An icon's own name, as in ![warning] or :warning:, only counts if no label follows it.
+fn after_icon(text: Str) -> Str? {
+  from text
+
+  text.strip_prefix(":warning:") else (try text.strip_prefix("![")).cut(']').1
+}
+
+fn Labels.split_at_word(self, text: Str, is_whole_line: Bool) -> (Severity, Text)? {
   (decoration, undecorated) = unicode.split_prefix_where(text, is_decoration)
   folded = writing.fold(undecorated.first_bytes(max_label_bytes))
   var after_word: Str = folded

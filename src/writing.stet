@@ -10,6 +10,9 @@ pub table script_of(c: Char) -> Script {
   else                              => :other
 }
 
+// This stands for a break inside a line, such as <br>. It's a space, but a label may follow it.
+pub const inner_break: Char = '\u{2028}'
+
 pub fn is_japanese(c: Char) -> Bool { script_of(c) != :other }
 
 pub fn starts_with_digit(text: Str) -> Bool { text.get(0) is some('0'..='9') }
@@ -30,7 +33,7 @@ table plain_form(c: Char) -> Char {
   '\u{2215}'                => '/'
   '≦' or '⩽'                => '≤'
   '≧' or '⩾'                => '≥'
-  '\t'                      => ' '
+  '\t' or '\u{2028}'        => ' '
   else                      => c
 }
 
