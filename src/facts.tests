@@ -150,3 +150,42 @@ test "a frequency has a period" {
 test "an inch mark isn't a closing quote" {
   expect stated(`Set "5" for a 1/2" pipe`) == "5, 0.5 in"
 }
+
+// The @ is a number with its unit. These are listed apart from the program's own phrases.
+const wordings: List<(Text, Text)> = [
+  ("at most", "within @,less than or equal to @,equal to or less than @,at or below @,≤ @,<= @"),
+  (
+    "at most",
+    "@以下,@以内,@に制限,@以前,@ or less,@ or fewer,@ or lower,@ or smaller,@ or shorter",
+  ),
+  ("at most", "@ or slower,@ or below,@ or under,@ and below,@ and under,@ or earlier,@ ≧ x"),
+  ("at most", "at most @,up to @,no more than @,max @,maximum @,upper limit @,limited to @"),
+  ("at most", "limit the load to @,speed limit @,最大@,最高@,最長@,上限@,@が上限,制限速度@"),
+  ("less than", "less than @,fewer than @,lower than @,smaller than @,shorter than @,< @,@ > x"),
+  ("less than", "closer than @,slower than @,lighter than @,colder than @,under @,below @"),
+  ("less than", "fall below @,drop below @,@未満,@を下回る,@を下回った,@を下回り,@に満たない"),
+  (
+    "less than",
+    "@より小さい,@より低い,@より少ない,@より短い,@より遅い,@より軽い,@より近い,@より下",
+  ),
+  ("less than", "@以上でない,@以上にしないでください,never use @ or more"),
+  ("at least", "greater than or equal to @,equal to or greater than @,at or above @,≧ @,>= @"),
+  ("at least", "@以上,@以降,@ or more,@ or greater,@ or higher,@ or larger,@ or longer,@ ≦ x"),
+  ("at least", "@ or faster,@ or above,@ or over,@ and above,@ and over,@ or later,at least @"),
+  ("at least", "no less than @,少なくとも@,min @,minimum @,lower limit @,最小@,最低@,最短@"),
+  ("at least", "下限@,@を下限,@が下限"),
+  ("more than", "more than @,greater than @,higher than @,larger than @,longer than @,> @,@ < x"),
+  ("more than", "farther than @,faster than @,heavier than @,hotter than @,over @,above @"),
+  ("more than", "rise above @,beyond @,outside @,exceed @,exceeds @,exceeded @,exceeding @"),
+  ("more than", "in excess of @,@超,@を超える,@を越える,@を超過,@を超過した,@を上回る,@を上回り"),
+  ("more than", "@を上回った,@の範囲外,@より大きい,@より高い,@より多い,@より長い,@より速い"),
+  ("more than", "@より重い,@より遠い,@より上"),
+]
+
+test "each wording of a limit faces the right way" {
+  for (limit, patterns) in wordings {
+    for pattern in patterns.split(',') {
+      expect (pattern, stated(pattern.replace("@", "5 kg"))) == (pattern, "{limit} 5 kg")
+    }
+  }
+}

@@ -308,6 +308,7 @@ fn split_cell(cell: Excerpt, labels: Labels) -> List<Excerpt> {
 fn Reader.add_block(edit self, block: Block, labels: Labels) {
   var kind = @kind_of(block)
   if block.lone_label is some(severity) {
+    @add_icon(block.lines[0].line, labels.icon_before(block.first.text, is_whole_line: true))
     kind = :warning(severity)
     @begin(kind, block.lines[0].line)
     @open_box = WarningBox { severity, label: block.first, label_line: block.lines[0].line }
@@ -320,6 +321,7 @@ fn Reader.add_block(edit self, block: Block, labels: Labels) {
 
   for (piece, caption) in pieces {
     if labels.split(piece.text) is some((severity, body)) {
+      @add_icon(piece.line, labels.icon_before(piece.text))
       kind = :warning(severity)
       @begin(kind, piece.line)
       @open_box = WarningBox { severity, label: block.first, label_line: piece.line }
@@ -331,6 +333,14 @@ fn Reader.add_block(edit self, block: Block, labels: Labels) {
   }
 
   @record_margins(block, ends_in_warning: kind is :warning(_))
+}
+
+// A picture before a label is ordinary text if its description has anything to compare.
+fn Reader.add_icon(edit self, line: Int, icon: Str?) {
+  if icon is some(text) and facts.read(text) != (Facts {}) {
+    @begin(:prose, line)
+    @add_sentence(line, text, Caption {})
+  }
 }
 
 fn Reader.record_margins(edit self, block: Block, ends_in_warning: Bool) {

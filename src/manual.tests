@@ -545,7 +545,71 @@ test "a label decides the level, and not the icon before it" {
   expect outline("{each("![警告](a.png)", ":warning:")} Hot.") == "warning[Hot.]"
 }
 
+test "a value in the picture before a label is kept" {
+  expect outline("![5 kg](a.png) DANGER:{each(Layout.all).line_break}Hot.")
+    == "prose[![5 kg]] danger[Hot.]"
+}
+
 test "text between backticks is kept" {
   expect outline("```25 Nm```") == "prose[```25 Nm```]"
   expect outline("```text\n25 Nm\n```") == "prose[25 Nm]"
+}
+
+// Each @ is replaced by a torque of its own.
+const any_lines = [
+  "@",
+  "Use @.",
+  "@で締める。",
+  "Set it to",
+  "# @",
+  "3.2 Use @",
+  "1. @",
+  "4) Use @",
+  "- @",
+  "・@",
+  "| @ | @ |",
+  "@ | @",
+  "| 警告 | @ |",
+  "| @. NOTICE: @<br>危険：@ |",
+  "WARNING: @",
+  "Use @ (CAUTION: @)",
+  "**@** [@](a.md) <b>@</b>",
+  "![@](a.png) @",
+  "```@```",
+  "![@](a.png) 警告：@",
+  "![@](a.png) 警告",
+  "警告",
+  "## Caution",
+  ":::danger",
+  ":::",
+  "---",
+  "|---|---|",
+  "```",
+  "",
+]
+
+type AnyLine = Int where 0 <= it < any_lines.size
+
+test "no value is lost, repeated or moved, whatever the lines around it" (
+  written: List<(AnyLine, Setting)>,
+) {
+  var text = "", expected = List<Text>()
+  for (line, setting) in written {
+    text.add(setting.margin)
+    for c in any_lines[line].chars {
+      if c == '@' {
+        expected.push("{expected.size + 2} N·m")
+        text.add("a {expected[expected.size - 1]}")
+      } else {
+        text.push_char(c)
+      }
+    }
+
+    text.push('\n')
+  }
+
+  found = passages_of(text)
+    .flat_map(passage => passage.sentences.flat_map(sentence => sentence.facts.quantities))
+    .filter(quantity => quantity.unit == :newton_meter)
+  expect found.map(quantity => "{quantity}") == expected
 }

@@ -10,8 +10,21 @@ pub table Limit | wording: Str {
   above         | "more than "
 }
 
+// Does the limit allow a value that's this far above its number?
+spec fn Limit.admits(self, excess: Int) -> Bool {
+  match self {
+    :exactly => excess == 0
+    :at_most => excess <= 0
+    :below => excess < 0
+    :at_least => excess >= 0
+    :above => excess > 0
+  }
+}
+
 // What "not" makes of the limit.
 pub fn Limit.complement(self) -> Limit {
+  claim every excess: Int { result.admits(excess) != @admits(excess) }
+
   match self {
     :exactly => panic("only a comparison is negated")
     :at_most => :above
@@ -23,6 +36,8 @@ pub fn Limit.complement(self) -> Limit {
 
 // The same limit, facing the other way.
 pub fn Limit.mirror(self) -> Limit {
+  claim every excess: Int { result.admits(excess) == @admits(-excess) }
+
   match self {
     :exactly => :exactly
     :at_most => :at_least

@@ -74,6 +74,13 @@ pub fn Labels.split(self, text: Str, is_whole_line: Bool = false) -> (Severity, 
   @split_at_word(text, is_whole_line)
 }
 
+// Returns the icon that `split` leaves out, if there's one before the label.
+pub fn Labels.icon_before(self, text: Str, is_whole_line: Bool = false) -> Text? {
+  rest = try after_icon(text)
+  _ = try @split_at_word(rest, is_whole_line)
+  text[..text.size - rest.size]
+}
+
 // An icon's own name, as in ![warning] or :warning:, only counts if no label follows it.
 fn after_icon(text: Str) -> Str? {
   from text
