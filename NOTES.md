@@ -28,7 +28,7 @@ Limits
 Quantities
 - A value that's stated twice in a pair has to be stated twice in the other language.
 - An allowance also covers two values in the same unit, such as 24.5 N·m and 25 N·m.
-- A conversion in brackets, as in "10 kg (22 lb)", needs no counterpart of its own, but has to agree with a value in the other language. So a rounded one needs an allowance.
+- A conversion in brackets, as in "10 kg (22 lb)", needs no counterpart of its own, but has to agree with a value in the other language. So a rounded one needs an allowance. The value and its conversion count as one, so they don't match "10 kg and 10 kg".
 - "One", "both", "first", a month's name, 1本 and a lone kanji numeral can match a number, but aren't reported if they match none.
 - Values may come in any order within a sentence, with two exceptions. If it names as many codes or glossary terms as it has values of one kind, each keeps its value. Torques keep their order, unless its codes or terms were reordered too.
 - 度 and "degrees" are Celsius in a sentence that mentions temperature, and otherwise an angle. ミリ is mm, and キロ is kg.

@@ -6,33 +6,61 @@ pub spec fn is_answered(quantity: Quantity, others: [Quantity], allowances: [All
   quantity.role == :implied or any other in others { agreeing(quantity, other, allowances) }
 }
 
-// Each stated quantity needs a counterpart of its own, so 10, 10, 20 doesn't match 10, 20, 20.
+// "10 kg (22 lb)" is one value. Its second half answers for pounds, and its first for all else.
+pub spec fn answers(other: Quantity, quantity: Quantity, allowances: [Allowance]) -> Bool {
+  agreeing(quantity, other, allowances)
+    and other.restated_in != quantity.unit
+    and (other.role != :restated or other.unit == quantity.unit)
+}
+
+// For each of `others`, `owners` has the position in `own` of the one value that it answers for.
+pub spec fn is_matching(
+  owners: [Int?],
+  own: [Quantity],
+  others: [Quantity],
+  allowances: [Allowance],
+) -> Bool {
+  owners.size == others.size and every at, quantity in own {
+    quantity.role != :stated
+      or any place, other in others { owners[place] == at and answers(other, quantity, allowances) }
+  }
+}
+
+// Each stated quantity has a counterpart of its own, so 10, 10, 20 doesn't match 10, 20, 20.
+pub spec fn has_own_answers(own: [Quantity], others: [Quantity], allowances: [Allowance]) -> Bool {
+  any owners: List<Int?> { is_matching(owners, own, others, allowances) }
+}
+
+pub proof fn one_value_never_answers_for_two(
+  own: [Quantity],
+  other: Quantity,
+  allowances: [Allowance],
+) {
+  require own.size == 2, own[0].role == :stated, own[1].role == :stated
+
+  claim not has_own_answers(own, [other], allowances)
+}
+
 pub fn unmatched(own: [Quantity], others: [Quantity], allowances: [Allowance]) -> List<Quantity> {
   claim every quantity in own {
     result.has(quantity) or is_answered(quantity, others, allowances)
   }
 
-  // Exact matches go first, so that a rounded value can't take another's only counterpart.
-  var is_taken = List.filled(others.size, false)
-  inexact = take_counterparts(own, others, edit is_taken, [])
-  take_counterparts(inexact, others, edit is_taken, allowances)
-}
+  claim if result.is_empty() { has_own_answers(own, others, allowances) }
 
-// Returns the quantities that found none.
-fn take_counterparts(
-  own: [Quantity],
-  others: [Quantity],
-  edit is_taken: [Bool],
-  allowances: [Allowance],
-) -> List<Quantity> {
-  claim every quantity in own {
-    result.has(quantity) or is_answered(quantity, others, allowances)
-  }
+  // Exact matches go first, so that a rounded value can't take another's only counterpart.
+  var owners: List<Int?> = List.filled(others.size, none)
+  take_counterparts(own, others, edit owners, [])
+  take_counterparts(own, others, edit owners, allowances)
 
   var left = List<Quantity>()
-  for quantity in own {
+  for at, quantity in own {
+    invariant if left.is_empty() {
+      every done in 0..at { own[done].role != :stated or owners.has(done) }
+    }
+
     is_matched = match quantity.role {
-      :stated => take_counterpart(quantity, others, edit is_taken, allowances)
+      :stated => owners.has(at)
       :restated => others.any(other => agree(quantity, other, allowances))
       :implied => true
     }
@@ -40,27 +68,56 @@ fn take_counterparts(
     if not is_matched { left.push(quantity) }
   }
 
+  prove if left.is_empty() { is_matching(owners, own, others, allowances) }
   left
 }
 
-fn take_counterpart(
-  quantity: Quantity,
+// Gives a free counterpart to each stated quantity that has none yet.
+fn take_counterparts(
+  own: [Quantity],
   others: [Quantity],
-  edit is_taken: [Bool],
+  edit owners: [Int?],
   allowances: [Allowance],
-) -> Bool {
-  claim if result {
-    any other in others { agreeing(quantity, other, allowances) }
+) {
+  require owners.size == others.size
+  claim every place, owner in owners {
+    owner == (old owners)[place]
+      or (owner is some(at) and 0 <= at < own.size and answers(others[place], own[at], allowances))
   }
 
-  for at, other in others {
-    if not is_taken[at] and agree(quantity, other, allowances) {
-      is_taken[at] = true
-      return true
+  for at, quantity in own {
+    invariant every place, owner in owners {
+      owner == (old owners)[place]
+        or (owner is some(done)
+          and 0 <= done < own.size
+          and answers(others[place], own[done], allowances))
+    }
+
+    if quantity.role != :stated or owners.has(at) { continue }
+    if find_counterpart(quantity, others, owners, allowances) is some(place) { owners[place] = at }
+  }
+}
+
+fn find_counterpart(
+  quantity: Quantity,
+  others: [Quantity],
+  owners: [Int?],
+  allowances: [Allowance],
+) -> Size? {
+  require owners.size == others.size
+  claim if result is some(place) {
+    place < others.size and answers(others[place], quantity, allowances)
+  }
+
+  for place, other in others {
+    is_other_half = other.restated_in == quantity.unit
+      or (other.role == :restated and other.unit != quantity.unit)
+    if owners[place] is none and not is_other_half and agree(quantity, other, allowances) {
+      return place
     }
   }
 
-  false
+  none
 }
 
 // These are the things that a sentence names and the quantities that it states, each in order.

@@ -13,6 +13,17 @@ test "a conversion in brackets has to be right, but needs no counterpart of its 
   expect unmatched_in("10 kg (20 lb)", "10 kg", one_percent) == "20 lb"
 }
 
+test "a value and its conversion don't answer for two" {
+  one_percent = [Allowance.share(Fraction(1, 100))]
+  once = each("10 kg (22 lb)", "22 lb (10 kg)", "10 kg (10000 g)", "10000 g (10 kg)")
+  expect unmatched_in("10 kg", once, one_percent) == ""
+  expect unmatched_in("10 kg, 10 kg", once, one_percent) == "10 kg"
+}
+
+test "either half of a conversion may be in the brackets, or neither" {
+  expect unmatched_in(each("22 lb (10 kg)", "10 kg = 22 lb"), "10 kg (22 lb)") == ""
+}
+
 test "a rounded value doesn't take an exact one's counterpart" {
   expect unmatched_in("101 g, 100 g", "100 g, 102 g", [:share(Fraction(1, 100))]) == ""
 }

@@ -84,7 +84,13 @@ fn with_limit(value: Value, limit: Limit?) -> Quantity {
     value.role
   }
 
-  Quantity { amount: value.amount, unit: value.unit, limit: own_limit, role }
+  Quantity {
+    amount: value.amount,
+    unit: value.unit,
+    limit: own_limit,
+    role,
+    restated_in: value.restated_in,
+  }
 }
 
 fn cue_at(clause: [Part], at: Int) -> Cue? {

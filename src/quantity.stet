@@ -53,7 +53,13 @@ pub type Role =
   | implied   // It may be only a manner of speech, as "one" and "both" are, so it needs no match.
 
 // A range is two quantities: its lower limit and its upper limit.
-pub data Quantity { amount: Fraction, unit: Unit, limit: Limit = :exactly, role: Role = :stated }
+pub data Quantity {
+  amount: Fraction,
+  unit: Unit,
+  limit: Limit = :exactly,
+  role: Role = :stated,
+  restated_in: Unit? = none,  // This is the lb of "10 kg (22 lb)".
+}
 
 pub Quantity is Shown {
   fn text(self) -> Text { "{@limit.wording}{@amount} {@unit.symbol()}".trim_end() }

@@ -6,7 +6,14 @@ import ./tokens { Token }
 import ./units { Unit }
 
 pub type End = whole | low | high
-pub data Value { amount: Fraction, unit: Unit, end: End = :whole, role: Role = :stated }
+
+pub data Value {
+  amount: Fraction,
+  unit: Unit,
+  end: End = :whole,
+  role: Role = :stated,
+  restated_in: Unit? = none,
+}
 
 // One limit, such as 以下, covers all the values of a part.
 pub type Part = values(List<Value>) | other(Token)
@@ -21,7 +28,8 @@ pub fn join(sentence: [Token], default_unit: Unit) -> List<Part> {
     is_name = parts.last() is some(:other(:cue(:label)))
     if read_values(rest, is_name) is some((size, values)) {
       (extra, restated) = read_restatement(rest[size..], values[0].unit) else (0, List<Value>())
-      parts.push(:values(values + restated))
+      originals = values.map(value => Value { ..value, restated_in: restated.first()?.unit })
+      parts.push(:values(originals + restated))
       rest = rest[size + extra..]
     } else {
       parts.push(:other(token))
