@@ -24,7 +24,8 @@ pub type Problem =
   | swap(Swap)
   | reordered_torques
 
-pub data Comparison { pair: Pair, problems: List<Problem> }
+// `parts` says which of the pair's sentences were compared with which.
+pub data Comparison { pair: Pair, parts: ProofOnly<List<Pair>>, problems: List<Problem> }
 
 // Each warning or step of `own` is alone there, and faces one of the same kind.
 spec fn has_counterparts(own: [Passage], others: [Passage]) -> Bool {
@@ -59,14 +60,54 @@ spec fn say_the_same(japanese: [Sentence], english: [Sentence], allowances: [All
     and every sentence in english { is_repeated(sentence, japanese, allowances) }
 }
 
+spec fn all_sentences(passages: [Passage]) -> [Sentence] {
+  passages.flat_map(passage => passage.sentences)
+}
+
+spec fn all_quantities(sentences: [Sentence]) -> [Quantity] {
+  sentences.flat_map(sentence => sentence.facts.quantities)
+}
+
 spec fn is_faithful(japanese: [Passage], english: [Passage], allowances: [Allowance]) -> Bool {
   has_counterparts(japanese, english)
     and has_counterparts(english, japanese)
-    and say_the_same(
-      japanese.flat_map(passage => passage.sentences),
-      english.flat_map(passage => passage.sentences),
+    and say_the_same(all_sentences(japanese), all_sentences(english), allowances)
+}
+
+// What one side states twice, the other does too.
+spec fn state_as_often(japanese: [Sentence], english: [Sentence], allowances: [Allowance]) -> Bool {
+  (left, right) = (all_quantities(japanese), all_quantities(english))
+  differences.has_own_answers(left, right, allowances)
+    and differences.has_own_answers(right, left, allowances)
+}
+
+spec fn is_one_for_one(
+  parts: [Pair],
+  japanese: [Sentence],
+  english: [Sentence],
+  allowances: [Allowance],
+) -> Bool {
+  search.covers(parts, japanese.size, english.size) and every part in parts {
+    state_as_often(
+      japanese[part.japanese.start..part.japanese.end],
+      english[part.english.start..part.english.end],
       allowances,
     )
+  }
+}
+
+// Its pair has a problem if anything is missing from either side.
+pub spec fn Comparison.misses_nothing(
+  self,
+  japanese: [Passage],
+  english: [Passage],
+  allowances: [Allowance],
+) -> Bool {
+  left = japanese[@pair.japanese.start..@pair.japanese.end]
+  right = english[@pair.english.start..@pair.english.end]
+  not @problems.is_empty()
+    or (is_faithful(left, right, allowances)
+      and is_one_for_one(@parts, all_sentences(left), all_sentences(right), allowances))
 }
 
 pub fn compare(
@@ -75,44 +116,60 @@ pub fn compare(
   allowances: [Allowance],
 ) -> List<Comparison> {
   claim search.covers(result.map(one => one.pair), japanese.size, english.size)
-  claim every one in result {
-    if one.problems.is_empty() {
-      is_faithful(
-        japanese[one.pair.japanese.start..one.pair.japanese.end],
-        english[one.pair.english.start..one.pair.english.end],
-        allowances,
-      )
-    }
-  }
+  claim every one in result { one.misses_nothing(japanese, english, allowances) }
 
-  alignment.align_passages(japanese, english).map(pair => Comparison {
-    pair,
-    problems: compare_passages(
-      pair.japanese.within(japanese),
-      pair.english.within(english),
-      allowances,
-    ),
-  })
+  alignment.align_passages(japanese, english)
+    .map(pair => compare_pair(pair, japanese, english, allowances))
 }
 
-fn compare_passages(
-  japanese: [Passage],
-  english: [Passage],
+fn compare_pair(
+  pair: Pair,
+  all_japanese: [Passage],
+  all_english: [Passage],
   allowances: [Allowance],
-) -> List<Problem> {
-  claim if result.is_empty() { is_faithful(japanese, english, allowances) }
+) -> Comparison {
+  claim result.pair == pair
+  claim result.misses_nothing(all_japanese, all_english, allowances)
 
+  (japanese, english) = (pair.japanese.within(all_japanese), pair.english.within(all_english))
   left = japanese.flat_map(passage => passage.sentences)
   right = english.flat_map(passage => passage.sentences)
-  in_sentences = match (japanese, english) {
-    ([passage], [_]) if passage.kind == :row and left.size == right.size =>
-      compare_cells(left, right, allowances)
-    ([passage], [_]) if passage.kind is :step(_) | :warning(_) =>
-      compare_aligned(left, right, allowances)
-    else => compare_sentences(left, right, allowances)
+  division = division_of(japanese, english)
+  parts = division.parts_of(left, right)
+  in_sentences = compare_parts(parts, division, left, right, allowances)
+  Comparison {
+    pair,
+    parts: proof_only(parts),
+    problems: compare_kinds(japanese, english) + in_sentences,
   }
+}
 
-  compare_kinds(japanese, english) + in_sentences
+// How the sentences of a pair are divided into the parts that are compared.
+type Division = whole | by_cell | by_sentence
+
+fn division_of(japanese: [Passage], english: [Passage]) -> Division {
+  match (japanese, english) {
+    ([left], [right]) if left.kind == :row and left.sentences.size == right.sentences.size =>
+      :by_cell
+    ([left], [_]) if left.kind is :step(_) | :warning(_) => :by_sentence
+    else => :whole
+  }
+}
+
+fn Division.parts_of(self, japanese: [Sentence], english: [Sentence]) -> List<Pair> {
+  require self != :by_cell or japanese.size == english.size
+  claim search.covers(result, japanese.size, english.size)
+
+  match self {
+    :whole => [
+      Pair {
+        japanese: Span { start: 0, end: japanese.size },
+        english: Span { start: 0, end: english.size },
+      },
+    ]
+    :by_cell => search.one_to_one(japanese.size)
+    :by_sentence => alignment.align_sentences(japanese, english)
+  }
 }
 
 fn compare_kinds(japanese: [Passage], english: [Passage]) -> List<Problem> {
@@ -145,44 +202,34 @@ fn lone_passages(passages: [Passage], language: Language) -> List<Problem> {
     .map(passage => Problem.lone_passage(language, passage.kind))
 }
 
-fn compare_cells(
+fn compare_parts(
+  parts: [Pair],
+  division: Division,
   japanese: [Sentence],
   english: [Sentence],
   allowances: [Allowance],
 ) -> List<Problem> {
-  require japanese.size == english.size
+  proved require search.covers(parts, japanese.size, english.size)
   claim if result.is_empty() { say_the_same(japanese, english, allowances) }
+  claim if result.is_empty() { is_one_for_one(parts, japanese, english, allowances) }
 
   var problems = List<Problem>()
-  for at in 0..japanese.size {
+  for at, part in parts {
     invariant if problems.is_empty() {
-      every done in 0..at {
-        is_repeated(japanese[done], english, allowances)
-          and is_repeated(english[done], japanese, allowances)
+      every done in 0..at { is_pair_repeated(parts[done], japanese, english, allowances) }
+    }
+
+    invariant if problems.is_empty() {
+      every done in parts[..at] {
+        state_as_often(
+          japanese[done.japanese.start..done.japanese.end],
+          english[done.english.start..done.english.end],
+          allowances,
+        )
       }
     }
 
-    problems += compare_sentences([japanese[at]], [english[at]], allowances)
-  }
-
-  problems
-}
-
-fn compare_aligned(
-  japanese: [Sentence],
-  english: [Sentence],
-  allowances: [Allowance],
-) -> List<Problem> {
-  claim if result.is_empty() { say_the_same(japanese, english, allowances) }
-
-  var problems = List<Problem>()
-  pairs = alignment.align_sentences(japanese, english)
-  for at, pair in pairs {
-    invariant if problems.is_empty() {
-      every done in 0..at { is_pair_repeated(pairs[done], japanese, english, allowances) }
-    }
-
-    problems += compare_within(pair, japanese, english, allowances)
+    problems += compare_within(part, division, japanese, english, allowances)
   }
 
   problems
@@ -204,16 +251,24 @@ spec fn is_pair_repeated(
 
 fn compare_within(
   pair: Pair,
+  division: Division,
   japanese: [Sentence],
   english: [Sentence],
   allowances: [Allowance],
 ) -> List<Problem> {
   claim if result.is_empty() { is_pair_repeated(pair, japanese, english, allowances) }
+  claim if result.is_empty() {
+    state_as_often(
+      japanese[pair.japanese.start..pair.japanese.end],
+      english[pair.english.start..pair.english.end],
+      allowances,
+    )
+  }
 
   (left, right) = (pair.japanese.within(japanese), pair.english.within(english))
   lone: List<Problem> = match (left, right) {
-    ([sentence], []) => [:lone_sentence(:japanese, sentence.text)]
-    ([], [sentence]) => [:lone_sentence(:english, sentence.text)]
+    ([sentence], []) if division == :by_sentence => [:lone_sentence(:japanese, sentence.text)]
+    ([], [sentence]) if division == :by_sentence => [:lone_sentence(:english, sentence.text)]
     else => []
   }
 
@@ -226,6 +281,7 @@ fn compare_sentences(
   allowances: [Allowance],
 ) -> List<Problem> {
   claim if result.is_empty() { say_the_same(japanese, english, allowances) }
+  claim if result.is_empty() { state_as_often(japanese, english, allowances) }
 
   (left, right) = (quantities_of(japanese), quantities_of(english))
   left_over = differences.unmatched(left, right, allowances)
@@ -255,6 +311,7 @@ fn compare_codes(japanese: [Text], english: [Text]) -> List<Problem> {
 }
 
 fn quantities_of(sentences: [Sentence]) -> List<Quantity> {
+  claim identical(result, all_quantities(sentences))
   claim every sentence in sentences {
     every one in sentence.facts.quantities { result.has(one) }
   }

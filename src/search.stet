@@ -45,6 +45,20 @@ pub spec fn covers(pairs: [Pair], japanese_size: Int, english_size: Int) -> Bool
     }
 }
 
+// Pairs each item with the one at the same position.
+pub fn one_to_one(size: Size) -> List<Pair> {
+  claim covers(result, size, size)
+
+  var pairs = List<Pair>()
+  for at in 0..size {
+    invariant covers(pairs, at, at)
+
+    pairs.push(Shape.one_to_one.pair_at(at, at))
+  }
+
+  pairs
+}
+
 // For each English position in `columns`, a row has the cheapest way on from there to the end.
 type Row { columns: Span, costs: List<F64> = [], shapes: List<Shape> = [] }
 
