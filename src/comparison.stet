@@ -96,6 +96,55 @@ spec fn is_one_for_one(
   }
 }
 
+// They're one warning each of the same severity, one step each or one heading each, or else there
+// are none of those.
+spec fn are_alike(japanese: [Passage], english: [Passage]) -> Bool {
+  (every passage in japanese + english { passage.kind is :prose | :row })
+    or (japanese.size == 1 and english.size == 1 and match (japanese[0].kind, english[0].kind) {
+      (:warning(first), :warning(second)) => first == second
+      (:step(_), :step(_)) | (:heading(_), :heading(_)) => true
+      else => false
+    })
+}
+
+spec fn all_codes(sentences: [Sentence]) -> [Text] {
+  sentences.flat_map(sentence => sentence.facts.codes)
+}
+
+// Both have the same values and the same codes, in the same order.
+spec fn are_echoes(japanese: [Sentence], english: [Sentence]) -> Bool {
+  (left, right) = (all_quantities(japanese), all_quantities(english))
+  differences.is_echoed(left, right)
+    and differences.is_echoed(right, left)
+    and all_codes(japanese) == all_codes(english)
+}
+
+// Only a step's or a warning's sentence has to face one.
+spec fn is_echo(part: Pair, japanese: [Sentence], english: [Sentence], needs_both: Bool) -> Bool {
+  (not needs_both or (part.japanese.size() > 0 and part.english.size() > 0))
+    and are_echoes(
+      japanese[part.japanese.start..part.japanese.end],
+      english[part.english.start..part.english.end],
+    )
+}
+
+// Its pair has no problem if both sides say the same.
+spec fn Comparison.invents_nothing(self, japanese: [Passage], english: [Passage]) -> Bool {
+  left = japanese[@pair.japanese.start..@pair.japanese.end]
+  right = english[@pair.english.start..@pair.english.end]
+  (own, others) = (all_sentences(left), all_sentences(right))
+  is_divided = left.size == 1 and left[0].kind is :step(_) | :warning(_) | :row
+  is_strict = left.size == 1 and left[0].kind is :step(_) | :warning(_)
+  says_the_same = if is_divided {
+    search.covers(@parts, own.size, others.size)
+      and every part in @parts { is_echo(part, own, others, is_strict) }
+  } else {
+    are_echoes(own, others)
+  }
+
+  @problems.is_empty() or not (are_alike(left, right) and says_the_same)
+}
+
 // Its pair has a problem if anything is missing from either side.
 pub spec fn Comparison.misses_nothing(
   self,
@@ -117,6 +166,7 @@ pub fn compare(
 ) -> List<Comparison> {
   claim search.covers(result.map(one => one.pair), japanese.size, english.size)
   claim every one in result { one.misses_nothing(japanese, english, allowances) }
+  claim every one in result { one.invents_nothing(japanese, english) }
 
   alignment.align_passages(japanese, english)
     .map(pair => compare_pair(pair, japanese, english, allowances))
@@ -130,6 +180,7 @@ fn compare_pair(
 ) -> Comparison {
   claim result.pair == pair
   claim result.misses_nothing(all_japanese, all_english, allowances)
+  claim result.invents_nothing(all_japanese, all_english)
 
   (japanese, english) = (pair.japanese.within(all_japanese), pair.english.within(all_english))
   left = japanese.flat_map(passage => passage.sentences)
@@ -177,6 +228,8 @@ fn compare_kinds(japanese: [Passage], english: [Passage]) -> List<Problem> {
     has_counterparts(japanese, english) and has_counterparts(english, japanese)
   }
 
+  claim if are_alike(japanese, english) { result.is_empty() }
+
   if japanese is [left] and english is [right] {
     match (left.kind, right.kind) {
       (:warning(first), :warning(second)) => return if first == second {
@@ -193,9 +246,7 @@ fn compare_kinds(japanese: [Passage], english: [Passage]) -> List<Problem> {
 }
 
 fn lone_passages(passages: [Passage], language: Language) -> List<Problem> {
-  claim if result.is_empty() {
-    every passage in passages { passage.kind is :prose | :row }
-  }
+  claim result.is_empty() == every passage in passages { passage.kind is :prose | :row }
 
   passages
     .filter(passage => passage.kind is not :prose | :row)
@@ -212,6 +263,9 @@ fn compare_parts(
   proved require search.covers(parts, japanese.size, english.size)
   claim if result.is_empty() { say_the_same(japanese, english, allowances) }
   claim if result.is_empty() { is_one_for_one(parts, japanese, english, allowances) }
+  claim if every part in parts { is_echo(part, japanese, english, division == :by_sentence) } {
+    result.is_empty()
+  }
 
   var problems = List<Problem>()
   for at, part in parts {
@@ -227,6 +281,12 @@ fn compare_parts(
           allowances,
         )
       }
+    }
+
+    invariant if every done in parts {
+      is_echo(done, japanese, english, division == :by_sentence)
+    } {
+      problems.is_empty()
     }
 
     problems += compare_within(part, division, japanese, english, allowances)
@@ -265,6 +325,8 @@ fn compare_within(
     )
   }
 
+  claim if is_echo(pair, japanese, english, division == :by_sentence) { result.is_empty() }
+
   (left, right) = (pair.japanese.within(japanese), pair.english.within(english))
   lone: List<Problem> = match (left, right) {
     ([sentence], []) if division == :by_sentence => [:lone_sentence(:japanese, sentence.text)]
@@ -282,6 +344,7 @@ fn compare_sentences(
 ) -> List<Problem> {
   claim if result.is_empty() { say_the_same(japanese, english, allowances) }
   claim if result.is_empty() { state_as_often(japanese, english, allowances) }
+  claim if are_echoes(japanese, english) { result.is_empty() }
 
   (left, right) = (quantities_of(japanese), quantities_of(english))
   left_over = differences.unmatched(left, right, allowances)
@@ -304,6 +367,8 @@ fn compare_codes(japanese: [Text], english: [Text]) -> List<Problem> {
     every code in english { has_no_digit(code) or japanese.has(code) }
   }
 
+  claim if japanese == english { result.is_empty() }
+
   // In English, hyphenated capitals may be just a word, such as E-STOP.
   left = japanese.filter(code => not english.has(code))
   right = english.filter(code => codes.has_digit(code) and not japanese.has(code))
@@ -324,6 +389,7 @@ fn quantities_of(sentences: [Sentence]) -> List<Quantity> {
 }
 
 fn codes_of(sentences: [Sentence]) -> List<Text> {
+  claim result.all_distinct(code => code)
   claim every sentence in sentences {
     every code in sentence.facts.codes { result.has(code) }
   }
@@ -336,6 +402,8 @@ fn codes_of(sentences: [Sentence]) -> List<Text> {
 }
 
 fn terms_of(sentences: [Sentence]) -> List<Text> {
+  claim result.all_distinct(term => term)
+
   Set.of(sentences.flat_map(sentence => sentence.terms)).keys()
 }
 
@@ -352,6 +420,8 @@ fn compare_order(
   english: [Sentence],
   allowances: [Allowance],
 ) -> List<Problem> {
+  claim if are_echoes(japanese, english) { result.is_empty() }
+
   var left = listing_of(japanese), right = listing_of(english)
   by_code = differences.find_swaps(left, right, allowances)
 

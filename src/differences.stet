@@ -1,4 +1,6 @@
 // Finds what one side of a pair states and the other doesn't.
+part proofs/differences
+
 import ./quantity { Allowance, Limit, Quantity, agree, agreeing }
 import ./units { Dimension }
 
@@ -31,6 +33,20 @@ pub spec fn has_own_answers(own: [Quantity], others: [Quantity], allowances: [Al
   any owners: List<Int?> { is_matching(owners, own, others, allowances) }
 }
 
+pub spec fn only_stated(quantities: [Quantity]) -> [Quantity] {
+  quantities.filter(quantity => quantity.role == :stated)
+}
+
+// Both state exactly the same values, in the same order.
+pub spec fn is_echoed(own: [Quantity], others: [Quantity]) -> Bool {
+  (mine, theirs) = (only_stated(own), only_stated(others))
+  mine.size == theirs.size
+    and (every at in 0..mine.size { answers(theirs[at], mine[at], []) })
+    and every quantity in own {
+      quantity.role != :restated or is_answered(quantity, others, [])
+    }
+}
+
 pub proof fn one_value_never_answers_for_two(
   own: [Quantity],
   other: Quantity,
@@ -47,6 +63,7 @@ pub fn unmatched(own: [Quantity], others: [Quantity], allowances: [Allowance]) -
   }
 
   claim if result.is_empty() { has_own_answers(own, others, allowances) }
+  claim if is_echoed(own, others) { result.is_empty() }
 
   // Exact matches go first, so that a rounded value can't take another's only counterpart.
   var owners: List<Int?> = List.filled(others.size, none)
@@ -58,6 +75,8 @@ pub fn unmatched(own: [Quantity], others: [Quantity], allowances: [Allowance]) -
     invariant if left.is_empty() {
       every done in 0..at { own[done].role != :stated or owners.has(done) }
     }
+
+    invariant if is_echoed(own, others) { left.is_empty() }
 
     is_matched = match quantity.role {
       :stated => owners.has(at)
@@ -85,7 +104,26 @@ fn take_counterparts(
       or (owner is some(at) and 0 <= at < own.size and answers(others[place], own[at], allowances))
   }
 
+  claim every place, owner in old owners { owner is none or owners[place] == owner }
+  claim if is_echoed(own, others) and (old owners).all(owner => owner is none) {
+    every at, quantity in own { quantity.role != :stated or owners.has(at) }
+  }
+
+  spec is_easy = is_echoed(own, others) and owners.all(owner => owner is none)
   for at, quantity in own {
+    invariant every place, owner in old owners { owner is none or owners[place] == owner }
+    invariant if is_easy {
+      every done in 0..at { own[done].role != :stated or owners.has(done) }
+    }
+
+    invariant if is_easy {
+      every place, owner in owners { owner is none or rank(others, place) < rank(own, at) }
+    }
+
+    invariant if is_easy {
+      every owner in owners { (owner else -1) < at }
+    }
+
     invariant every place, owner in owners {
       owner == (old owners)[place]
         or (owner is some(done)
@@ -93,7 +131,20 @@ fn take_counterparts(
           and answers(others[place], own[done], allowances))
     }
 
+    proof next_rank(own, at)
     if quantity.role != :stated or owners.has(at) { continue }
+
+    spec echo = place_of_rank(others, rank(own, at))
+    prove if is_easy {
+      0 <= echo < others.size
+        and owners[echo] is none
+        and answers(others[echo], quantity, allowances)
+    }
+
+    prove if is_easy {
+      every place in 0..=echo { rank(others, place) <= rank(own, at) }
+    }
+
     if find_counterpart(quantity, others, owners, allowances) is some(place) { owners[place] = at }
   }
 }
@@ -106,7 +157,13 @@ fn find_counterpart(
 ) -> Size? {
   require owners.size == others.size
   claim if result is some(place) {
-    place < others.size and answers(others[place], quantity, allowances)
+    place < others.size and owners[place] is none and answers(others[place], quantity, allowances)
+  }
+
+  claim every place, other in others {
+    if owners[place] is none and answers(other, quantity, allowances) {
+      result is some(found) and found <= place
+    }
   }
 
   for place, other in others {
@@ -127,6 +184,12 @@ pub data Swap { subject: Text, japanese: Quantity, english: Quantity }
 // "M6 takes 10 N·m and M8 takes 25 N·m" has as many torques as subjects, so the first goes with the
 // first. Returns each subject whose quantity is then different in the two languages.
 pub fn find_swaps(japanese: Listing, english: Listing, allowances: [Allowance]) -> List<Swap> {
+  claim if japanese.subjects == english.subjects
+      and japanese.subjects.all_distinct(subject => subject)
+      and is_echoed(japanese.quantities, english.quantities) {
+    result.is_empty()
+  }
+
   count = japanese.subjects.size
   if count < 2 or japanese.subjects.sorted() != english.subjects.sorted() { return [] }
 
@@ -134,6 +197,7 @@ pub fn find_swaps(japanese: Listing, english: Listing, allowances: [Allowance]) 
   english_groups = by_sort(english.quantities)
   for sort, own in by_sort(japanese.quantities) {
     others = english_groups.get(sort) else continue
+    proof sorts_are_echoed(japanese.quantities, english.quantities, sort)
     if own.size != count or others.size != count { continue }
 
     for at, subject in japanese.subjects {
@@ -153,9 +217,12 @@ pub fn has_reordered_torques(
   english: [Quantity],
   allowances: [Allowance],
 ) -> Bool {
+  claim if is_echoed(japanese, english) { not result }
+
   english_groups = by_sort(english)
   for (dimension, limit), own in by_sort(japanese) {
     others = english_groups.get((dimension, limit)) else continue
+    proof sorts_are_echoed(japanese, english, (dimension, limit))
     if dimension != :torque or own.size != others.size { continue }
 
     for at, torque in own {
@@ -167,6 +234,8 @@ pub fn has_reordered_torques(
 }
 
 fn by_sort(quantities: [Quantity]) -> Map<(Dimension, Limit), List<Quantity>> {
+  claim every sort, group in result { identical(group, of_sort(only_stated(quantities), sort)) }
+
   stated = quantities.filter(quantity => quantity.role == :stated)
   stated.group_by(quantity => (quantity.unit.dimension, quantity.limit))
 }
