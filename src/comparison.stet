@@ -14,12 +14,16 @@ pub table Language | title: Str {
   english          | "English"
 }
 
+// The quantities that found no counterpart.
+pub data Surplus { japanese: List<Quantity>, english: List<Quantity> }
+  where not japanese.is_empty() or not english.is_empty()
+
 // Where a case has a language, that's the manual that has the thing.
 pub type Problem =
   | lone_passage(Language, Kind)
   | lone_sentence(Language, Text)
   | severities(japanese: Severity, english: Severity)
-  | quantities(japanese: List<Quantity>, english: List<Quantity>)
+  | quantities(Surplus)
   | codes(japanese: List<Text>, english: List<Text>)
   | swap(Swap)
   | reordered_torques
@@ -352,7 +356,7 @@ fn compare_sentences(
   in_quantities: List<Problem> = if left_over.is_empty() and right_over.is_empty() {
     compare_order(japanese, english, allowances)
   } else {
-    [:quantities(left_over, right_over)]
+    [:quantities(Surplus { japanese: left_over, english: right_over })]
   }
 
   in_quantities + compare_codes(codes_of(japanese), codes_of(english))

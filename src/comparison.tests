@@ -19,7 +19,7 @@ test "a step, a warning or a heading needs a counterpart, and plain prose doesn'
   expect problems_of("", "# Setup\n1. Go")
     == [:lone_passage(:english, :heading(1)), :lone_passage(:english, :step(1))]
   expect problems_of("お買い上げありがとうございます。", "").is_empty()
-  expect problems_of("質量は5kgです。", "") is [:quantities([_], [])]
+  expect problems_of("質量は5kgです。", "") is [:quantities(Surplus { japanese: [_], english: [] })]
 }
 
 test "a sentence that was dropped from a warning is reported" {

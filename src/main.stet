@@ -45,6 +45,12 @@ fn read_glossary(file: cli.File) -> Glossary {
 }
 
 fn read_manual(file: cli.File, language: Language, terms: Glossary) -> Manual {
+  claim if succeeds {
+    any io.read_text(path, _) returned text {
+      path == file.path() and result.passages == manual.read(text, terms)
+    }
+  }
+
   text = read_text(file)
   japanese_letters = text.char_list().count(writing.is_japanese)
   latin_letters = text.bytes.count(byte => byte.is_letter())
@@ -66,6 +72,40 @@ fn read_allowance(text: Str) -> Allowance {
 }
 
 fn run(options: Options) -> u8 {
+  // The manuals are compared once, with just the allowances that were declared.
+  claim comparison.compare.calls.size <= 1
+  claim before comparison.compare(left, right, _) {
+    (any read_manual(file, _, _) returned read {
+      file == options.japanese and read.passages == left
+    })
+      and any read_manual(file, _, _) returned read {
+        file == options.english and read.passages == right
+      }
+  }
+
+  claim before comparison.compare(_, _, allowed) {
+    allowed.size == options.allow.size
+      and every at, text in options.allow { allowances.parse(text) == allowed[at] }
+  }
+
+  // The exit code and the report are that comparison's, unless the report couldn't be written.
+  claim if succeeds { (result == 3) == (io.write_stdout failed _) }
+  claim if succeeds and result != 3 {
+    any comparison.compare(_, _, _) returned comparisons {
+      result == if comparisons.any(one => one.problems.size > 0) { 1 } else { 0 }
+    }
+  }
+
+  claim if succeeds and result != 3 {
+    any report.write(_, _, _, _) returned text { io.printed() == text }
+  }
+
+  claim before report.write(japanese, english, reported, _) {
+    any comparison.compare(left, right, _) returned comparisons {
+      reported == comparisons and japanese.passages == left and english.passages == right
+    }
+  }
+
   allowed = options.allow.map(text => read_allowance(text))
   terms = if options.glossary is some(file) { read_glossary(file) } else { glossary.empty() }
   japanese = read_manual(options.japanese, :japanese, terms)
@@ -85,10 +125,16 @@ fn run(options: Options) -> u8 {
 }
 
 fn complain(exit_code: u8, message: Str) -> u8 {
+  claim result == exit_code
+
   io.report(exit_code, system.unquoted_line("{program}: {message}"))
 }
 
 fn main() -> u8 {
+  claim every run(_) returned exit_code { result == exit_code }
+  claim if run failed _ { result == 2 }
+  claim after cli.read<Options>(_, _, _, _, _) returned options { run(options) called }
+
   options = cli.read<Options>(program) catch e { return cli.report(e) }
   run(options) catch e { complain(2, e.message) }
 }

@@ -58,6 +58,33 @@ test "the report shows each conflict beside its passages" with scenarios {
   })
 }
 
+test "the report explains each other kind of problem" with scenarios {
+  with_tool(() => {
+    japanese = """
+      1. M6は10N・m、M8は25N・mです。
+      2. 10N・mで仮締めし、25N・mで本締めします。
+      3. CN1を抜かないでください。作業前に必ず主電源を切ってください。
+      4. 4本で支えます。
+      """
+    english = """
+      1. M6 takes 25 N·m and M8 takes 10 N·m.
+      2. Tighten to 25 N·m, and finally to 10 N·m.
+      3. Do not unplug CN1.
+      4. Hold it for 4 s.
+      """
+    result = check(japanese, english)
+    expect result.exit_code == 1
+    expect result.stdout.lines().filter(line => line.starts_with("  ! ")) == [
+      "  ! value for M6: 10 N·m in Japanese, but 25 N·m in English",
+      "  ! value for M8: 25 N·m in Japanese, but 10 N·m in English",
+      "  ! the torques come in a different order",
+      "  ! no counterpart for the Japanese sentence: 作業前に必ず主電源を切ってください。",
+      "  ! number: 4 only in Japanese",
+      "  ! time: 4 s only in English",
+    ]
+  })
+}
+
 test "a dropped warning is reported when its label has a line to itself" with scenarios {
   label = each("警告", "⚠ 警告", "■警告", "> 警告")
   with_tool(() => {

@@ -1,6 +1,6 @@
 // Writes the comparison of two manuals for a translator to read.
 import printf
-import ./comparison { Comparison, Problem }
+import ./comparison { Comparison, Problem, Surplus }
 import ./manual { Kind, Passage }
 import ./quantity { Quantity }
 import ./search { Span }
@@ -15,26 +15,64 @@ pub fn write(
   comparisons: [Comparison],
   shows_all: Bool,
 ) -> Text {
-  var lines = List<Text>()
-  for one in comparisons {
-    if one.problems.is_empty() and not shows_all { continue }
-
-    lines += quote(japanese, one.pair.japanese) + quote(english, one.pair.english)
-    lines += one.problems.flat_map(explain).map(message => "  ! {message}")
-    lines.push("")
+  claim every one in comparisons {
+    one.problems.is_empty() or result.contains(entry(japanese, english, one))
   }
 
-  lines.push(summary(comparisons))
-  lines.map(line => printf.replace_control_chars(line.replace("\t", " ")) + "\n").join("")
+  claim result.ends_with(no_problems) == every one in comparisons { one.problems.is_empty() }
+
+  var text = ""
+  for at, one in comparisons {
+    invariant every done in comparisons[..at] {
+      done.problems.is_empty() or text.contains(entry(japanese, english, done))
+    }
+
+    if shows_all or not one.problems.is_empty() { text.add(entry(japanese, english, one)) }
+  }
+
+  text + summary(comparisons)
 }
+
+// Quotes both sides of a pair, and explains each of its problems.
+fn entry(japanese: Manual, english: Manual, one: Comparison) -> Text {
+  claim every line in quote(japanese, one.pair.japanese) { result.contains(printable(line)) }
+  claim every line in quote(english, one.pair.english) { result.contains(printable(line)) }
+  claim every problem in one.problems {
+    every message in explain(problem) { result.contains(printable(flagged(message))) }
+  }
+
+  var text = ""
+  add_lines(edit text, quote(japanese, one.pair.japanese) + quote(english, one.pair.english))
+  add_lines(edit text, one.problems.flat_map(explain).map(message => flagged(message)))
+  text + "\n"
+}
+
+fn add_lines(edit text: Text, lines: [Text]) {
+  claim text.starts_with(old text)
+  claim every line in lines { text.contains(printable(line)) }
+
+  for at, line in lines {
+    invariant text.starts_with(old text)
+    invariant every done in lines[..at] { text.contains(printable(done)) }
+
+    text.add(printable(line))
+  }
+}
+
+fn flagged(message: Str) -> Text { "  ! {message}" }
+fn printable(line: Str) -> Text { printf.replace_control_chars(line.replace("\t", " ")) + "\n" }
+
+const no_problems = "no problems found.\n"
 
 fn summary(comparisons: [Comparison]) -> Text {
   faulty = comparisons.count(one => not one.problems.is_empty())
-  verdict: Text = if faulty == 0 { "no problems found" } else { "problems in {faulty}" }
-  "Compared {comparisons.size.with_noun("passage", "passages")}: {verdict}."
+  verdict: Text = if faulty == 0 { no_problems } else { "problems in {faulty}.\n" }
+  "Compared {comparisons.size.with_noun("passage", "passages")}: {verdict}"
 }
 
 fn quote(manual: Manual, span: Span) -> List<Text> {
+  claim result.size == max(span.size(), 1)
+
   if span.size() == 0 {
     next = manual.passages.get(span.start) else return ["{manual.name}: (nothing, at the end)"]
     return ["{manual.name}:{next.line}: (nothing, before this)"]
@@ -59,14 +97,15 @@ fn name_of(kind: Kind) -> Text {
 }
 
 fn explain(problem: Problem) -> List<Text> {
+  claim not result.is_empty()
+
   match problem {
     :lone_passage(language, kind) => ["no counterpart for the {language.title} {name_of(kind)}"]
     :lone_sentence(language, text) => ["no counterpart for the {language.title} sentence: {text}"]
     :severities(japanese, english) => [
       contrast("severity", ["{japanese.japanese} ({japanese.english})"], [english.english]),
     ]
-    :quantities(japanese, english) =>
-      Dimension.all.filter_map(dimension => contrast_quantities(dimension, japanese, english))
+    :quantities(surplus) => explain_surplus(surplus)
     :codes(japanese, english) => [contrast("code", japanese, english)]
     :swap(swap) => [
       contrast(
@@ -79,6 +118,22 @@ fn explain(problem: Problem) -> List<Text> {
   }
 }
 
+fn explain_surplus(surplus: Surplus) -> List<Text> {
+  claim not result.is_empty()
+
+  spec first = if surplus.japanese.is_empty() { surplus.english[0] } else { surplus.japanese[0] }
+  var messages = List<Text>()
+  for at, dimension in Dimension.all {
+    invariant at <= Int(first.unit.dimension) or not messages.is_empty()
+
+    if contrast_quantities(dimension, surplus.japanese, surplus.english) is some(message) {
+      messages.push(message)
+    }
+  }
+
+  messages
+}
+
 fn contrast(topic: Str, japanese: [Text], english: [Text]) -> Text {
   if english.is_empty() { return "{topic}: {japanese.join(", ")} only in Japanese" }
   if japanese.is_empty() { return "{topic}: {english.join(", ")} only in English" }
@@ -86,6 +141,10 @@ fn contrast(topic: Str, japanese: [Text], english: [Text]) -> Text {
 }
 
 fn contrast_quantities(dimension: Dimension, japanese: [Quantity], english: [Quantity]) -> Text? {
+  claim (result is not none)
+    == ((any one in japanese { one.unit.dimension == dimension })
+      or any one in english { one.unit.dimension == dimension })
+
   left = japanese.filter(one => one.unit.dimension == dimension)
   right = english.filter(one => one.unit.dimension == dimension)
   if left.is_empty() and right.is_empty() { return none }
