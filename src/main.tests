@@ -397,3 +397,22 @@ test "one slip in either manual fails, however it's laid out or wrapped" (
     }
   })
 }
+
+test "a slip in a table fails, whether its unit and its limit are in the cell or above it"
+    with scenarios {
+  japanese = each(
+    "| 軸 | 最大トルク（Ｎ・ｍ） |\n|---|---|\n| J1 | ２５ |",
+    "| 軸 | トルク |\n|---|---|\n| J1 | 25N・m以下 |",
+  )
+  english = each(
+    "| Axis | Max. torque (N·m) |\n|---|---|\n| J1 | 25 |",
+    "| Axis | Torque (N·m) |\n|---|---|\n| J1 | Max. 25 |",
+    "Axis | Max. torque\n---|---\nJ1 | 25 N·m",
+  )
+  with_tool(() => {
+    expect check(japanese, english).exit_code == 0
+    for (right, wrong) in [("25", "26"), ("Max", "Min"), ("N·m", "N·cm"), ("J1", "J2")] {
+      expect (wrong, check(japanese, english.replace(right, wrong)).exit_code) == (wrong, 1)
+    }
+  })
+}

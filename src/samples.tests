@@ -25,16 +25,17 @@ table Subject | japanese: Str  | japanese_units: Str      | english: Str | engli
   count       | "ボルトの本数" | "@本"                    | "bolt count" | "@"
 }
 
-// Each limit is two places from the one that faces the other way.
+// Each limit is two places from the one that faces the other way. The ? is a range's low end.
 table Bound | japanese: Str                           | english: Str {
   at_most   | "は@以下です。;は最大@です。;は@を超えないでください。" | "is at most @.;must be @ or less.;must not exceed @."
   below     | "は@未満です。;は@より小さくします。"   | "is less than @.;stays below @."
   at_least  | "は@以上です。;は最低@です。;は@を下回らないでください。" | "is at least @.;must be @ or more.;must not fall below @."
   above     | "は@を超えます。;は@より大きくします。" | "is more than @.;exceeds @."
   exactly   | "は@です。;を@にします。;は約@です。"   | "is @.;is set to @.;is about @."
+  between   | "は?〜@です。;は?から@までです。"       | "is ? to @.;is between ? and @."
 }
 
-type Amount = Int where 2 <= it <= 99
+type Amount = Int where 2 <= it <= 98
 type Model = Int where 200 <= it <= 203
 
 type Statement = no_value | value(subject: Subject, bound: Bound, amount: Amount, model: Model?)
@@ -52,7 +53,7 @@ type Style {
   is_tight: Bool,  // No blank line comes before it, where none is needed.
 }
 
-fn in_kanji(amount: Amount) -> Text {
+fn in_kanji(amount: Int) -> Text {
   digits = ["", "一", "二", "三", "四", "五", "六", "七", "八", "九"]
   tens: Text = match amount / 10 {
     0 => ""
@@ -63,7 +64,7 @@ fn in_kanji(amount: Amount) -> Text {
   tens + digits[amount % 10]
 }
 
-fn in_words(amount: Amount) -> Text {
+fn in_words(amount: Int) -> Text {
   small = "zero one two three four five six seven eight nine ten eleven twelve thirteen fourteen"
   words = "{small} fifteen sixteen seventeen eighteen nineteen".words().map(word => Text(word))
   if amount < 20 { return words[amount] }
@@ -81,20 +82,25 @@ fn in_full_width(text: Str) -> Text {
   wide
 }
 
+fn Subject.value(self, amount: Int, language: Language, style: Style) -> Text {
+  spelled = language.pick(in_kanji(amount), in_words(amount))
+  choose(style.unit, language.pick(@japanese_units, @english_units))
+    .replace("@", choose(style.number, "{amount};{spelled}"))
+    .replace("#", "{amount}")
+}
+
 fn Statement.text(self, language: Language, style: Style) -> Text {
   :value(subject, bound, amount, model) = self
     else return language.pick("アームの下に入らないでください。", "Do not stand under the arm.")
 
-  spelled = language.pick(in_kanji(amount), in_words(amount))
-  value = choose(style.unit, language.pick(subject.japanese_units, subject.english_units))
-    .replace("@", choose(style.number, "{amount};{spelled}"))
-    .replace("#", "{amount}")
-  claim_text =
-    choose(style.wording, language.pick(bound.japanese, bound.english)).replace("@", value)
+  low = if subject == :cold { amount + 1 } else { 1 }
+  predicate = choose(style.wording, language.pick(bound.japanese, bound.english))
+    .replace("?", subject.value(low, language, style))
+    .replace("@", subject.value(amount, language, style))
   owner: Text = if model is some(number) { "RX-{number}{language.pick("の", " ")}" } else { "" }
-  if language == :english { return "The {owner}{subject.english} {claim_text}" }
+  if language == :english { return "The {owner}{subject.english} {predicate}" }
 
-  sentence = "{owner}{subject.japanese}{claim_text}"
+  sentence = "{owner}{subject.japanese}{predicate}"
   if style.is_full_width { in_full_width(sentence) } else { sentence }
 }
 
@@ -114,7 +120,7 @@ type Form =
   | warning_in_step(Level)
   | precaution(Level)  // This is a bullet in a warning's list.
 
-type Block { form: Form, statement: Statement, japanese: Style, english: Style }
+type Block { form: Form, has_lead: Bool, statement: Statement, japanese: Style, english: Style }
 
 pub data Outline { blocks: List<Block> } where 1 <= blocks.size <= 6
 
@@ -189,10 +195,14 @@ fn write_warning(level: Level, text: Str, language: Language, style: Style) -> T
 
 fn Block.is_step(self) -> Bool { @form is :step | :warning_in_step(_) }
 
+// These come before the statement, and stand for one Japanese sentence.
+const leads = "Turn off the power and wait a while. ;Turn off the power. Then wait a while. "
+
 // A block that's dropped leaves behind what it was inside.
 fn Block.text(self, language: Language, step_number: Int, is_dropped: Bool) -> Text {
   style = if language == :japanese { @japanese } else { @english }
-  text = @statement.text(language, style)
+  lead = language.pick("電源を切り、しばらく待ちます。", choose(style.wording, leads))
+  text = "{if @has_lead { lead[..] } else { "" }}{@statement.text(language, style)}"
   gap = if style.is_tight { "\n" } else { "\n\n" }
   (outer, own): (Text, Text) = match @form {
     :heading => ("", "## {text}")
@@ -243,8 +253,8 @@ pub fn Outline.write_slip(self, language: Language, slip: Slip, at: Int) -> Text
   edit block = slipped.blocks[at]
   match (slip, block.form, block.statement) {
     (:value, _, :value(subject, bound, amount, model)) =>
-      block.statement = :value(subject, bound, if amount == 99 { 98 } else { amount + 1 }, model)
-    (:limit, _, :value(subject, bound, amount, model)) if bound != :exactly =>
+      block.statement = :value(subject, bound, if amount == 98 { 97 } else { amount + 1 }, model)
+    (:limit, _, :value(subject, bound, amount, model)) if bound is not :exactly | :between =>
       block.statement = :value(subject, Bound.all[(Int(bound) + 2) % 4], amount, model)
     (:code, _, :value(subject, bound, amount, some(model))) =>
       block.statement = :value(subject, bound, amount, 403 - model)
