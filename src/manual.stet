@@ -278,7 +278,12 @@ fn Reader.kind_of(edit self, block: Block) -> Kind {
   }
 }
 
-fn Reader.split_block(edit self, block: Block, labels: Labels) -> List<(Excerpt, Caption)> {
+fn Reader.split_block(
+  edit self,
+  block: Block,
+  kind: Kind,
+  labels: Labels,
+) -> List<(Excerpt, Caption)> {
   if block.follows_gap or block.first.form != :row { @header = [] }
   if block.first.form != :row {
     return block.sentences(labels).map(sentence => (sentence, Caption {}))
@@ -287,21 +292,20 @@ fn Reader.split_block(edit self, block: Block, labels: Labels) -> List<(Excerpt,
   cells = cells_of(block.first.text)
   captions = captions_of(cells, @header)
   if @header.is_empty() { @header = cells.map(cell => facts.read_caption(cell)) }
-  var pieces = List<(Excerpt, Caption)>()
-  for at, cell in cells {
-    for piece in split_cell(Excerpt { line: block.lines[0].line, text: cell }, labels) {
-      pieces.push((piece, captions[at]))
+  var pieces = List<(Excerpt, Caption)>(), is_warning = kind is :warning(_)
+  for at, text in cells {
+    // An ordinary cell is kept whole. A warning has sentences here as it does anywhere else.
+    cell = Excerpt { line: block.lines[0].line, text }
+    divided = sentences.split([cell], labels)
+    is_warning = is_warning or divided.any(one => labels.split(one.text) is not none)
+    if is_warning {
+      for sentence in divided { pieces.push((sentence, captions[at])) }
+    } else {
+      pieces.push((cell, captions[at]))
     }
   }
 
   pieces
-}
-
-// A cell is kept whole, unless a warning begins partway through it.
-fn split_cell(cell: Excerpt, labels: Labels) -> List<Excerpt> {
-  pieces = sentences.split([cell], labels)
-  has_later_label = pieces.size > 1 and pieces[1..].any(one => labels.split(one.text) is not none)
-  if has_later_label { pieces } else { [cell] }
 }
 
 // Wherever a label appears, it makes a warning of the rest of its block.
@@ -314,7 +318,7 @@ fn Reader.add_block(edit self, block: Block, labels: Labels) {
     @open_box = WarningBox { severity, label: block.first, label_line: block.lines[0].line }
   }
 
-  pieces = @split_block(block, labels)
+  pieces = @split_block(block, kind, labels)
   has_label = pieces.first() is some((first, _)) and labels.split(first.text) is not none
   fills_warning = kind is :warning(_) and @awaits_warning_text()
   if kind != :prose and not has_label and not fills_warning { @begin(kind, block.lines[0].line) }

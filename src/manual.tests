@@ -528,6 +528,11 @@ test "a warning may begin partway through a cell" {
   expect outline("| Lift. Turn.<br>Go. |") == "row[Lift. Turn. Go.]"
 }
 
+test "a warning in a table has the same sentences as one outside it" {
+  table = each("| 警告 | Hot. Wait. |", "| 警告：Hot. Wait. | |", "| 警告 |\n|---|\n| Hot. Wait. |")
+  expect outline(table) == "warning[Hot.|Wait.]"
+}
+
 test "a label may follow any kind of line break" {
   line_break = each("<br>", "<br />", "</p><p>", "\r", "\r\n", "\u{2028}")
   expect outline("Open it{line_break}WARNING: Hot") == "prose[Open it] warning[Hot]"
