@@ -31,13 +31,14 @@ pub type Problem =
 // `parts` says which of the pair's sentences were compared with which.
 pub data Comparison { pair: Pair, parts: ProofOnly<List<Pair>>, problems: List<Problem> }
 
-// Each warning or step of `own` is alone there, and faces one of the same kind.
+// Each warning, step or heading of `own` is alone there, and faces one of the same kind.
 spec fn has_counterparts(own: [Passage], others: [Passage]) -> Bool {
   every passage in own {
     match passage.kind {
       :warning(severity) =>
         own.size == 1 and others.size == 1 and others[0].kind == :warning(severity)
       :step(_) => own.size == 1 and others.size == 1 and others[0].kind is :step(_)
+      :heading(_) => own.size == 1 and others.size == 1 and others[0].kind is :heading(_)
       else => true
     }
   }
@@ -150,7 +151,7 @@ spec fn Comparison.invents_nothing(self, japanese: [Passage], english: [Passage]
 }
 
 // Its pair has a problem if anything is missing from either side.
-pub spec fn Comparison.misses_nothing(
+spec fn Comparison.misses_nothing(
   self,
   japanese: [Passage],
   english: [Passage],
