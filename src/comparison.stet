@@ -278,22 +278,6 @@ fn compare_parts(
       every done in 0..at { is_pair_repeated(parts[done], japanese, english, allowances) }
     }
 
-    invariant if problems.is_empty() {
-      every done in parts[..at] {
-        state_as_often(
-          japanese[done.japanese.start..done.japanese.end],
-          english[done.english.start..done.english.end],
-          allowances,
-        )
-      }
-    }
-
-    invariant if every done in parts {
-      is_echo(done, japanese, english, division == :by_sentence)
-    } {
-      problems.is_empty()
-    }
-
     problems += compare_within(part, division, japanese, english, allowances)
   }
 

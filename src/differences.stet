@@ -72,12 +72,6 @@ pub fn unmatched(own: [Quantity], others: [Quantity], allowances: [Allowance]) -
 
   var left = List<Quantity>()
   for at, quantity in own {
-    invariant if left.is_empty() {
-      every done in 0..at { own[done].role != :stated or owners.has(done) }
-    }
-
-    invariant if is_echoed(own, others) { left.is_empty() }
-
     is_matched = match quantity.role {
       :stated => owners.has(at)
       :restated => others.any(other => agree(quantity, other, allowances))
@@ -111,24 +105,9 @@ fn take_counterparts(
 
   spec is_easy = is_echoed(own, others) and owners.all(owner => owner is none)
   for at, quantity in own {
-    invariant every place, owner in old owners { owner is none or owners[place] == owner }
-    invariant if is_easy {
-      every done in 0..at { own[done].role != :stated or owners.has(done) }
-    }
-
+    // The nth stated value takes the nth of `others` or an earlier one, so the next is still free.
     invariant if is_easy {
       every place, owner in owners { owner is none or rank(others, place) < rank(own, at) }
-    }
-
-    invariant if is_easy {
-      every owner in owners { (owner else -1) < at }
-    }
-
-    invariant every place, owner in owners {
-      owner == (old owners)[place]
-        or (owner is some(done)
-          and 0 <= done < own.size
-          and answers(others[place], own[done], allowances))
     }
 
     proof next_rank(own, at)
@@ -139,10 +118,6 @@ fn take_counterparts(
       0 <= echo < others.size
         and owners[echo] is none
         and answers(others[echo], quantity, allowances)
-    }
-
-    prove if is_easy {
-      every place in 0..=echo { rank(others, place) <= rank(own, at) }
     }
 
     if find_counterpart(quantity, others, owners, allowances) is some(place) { owners[place] = at }

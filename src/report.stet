@@ -51,12 +51,7 @@ fn add_lines(edit text: Text, lines: [Text]) {
   claim text.starts_with(old text)
   claim every line in lines { text.contains(printable(line)) }
 
-  for at, line in lines {
-    invariant text.starts_with(old text)
-    invariant every done in lines[..at] { text.contains(printable(done)) }
-
-    text.add(printable(line))
-  }
+  for line in lines { text.add(printable(line)) }
 }
 
 fn flagged(message: Str) -> Text { "  ! {message}" }

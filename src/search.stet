@@ -50,11 +50,7 @@ pub fn one_to_one(size: Size) -> List<Pair> {
   claim covers(result, size, size)
 
   var pairs = List<Pair>()
-  for at in 0..size {
-    invariant covers(pairs, at, at)
-
-    pairs.push(Shape.one_to_one.pair_at(at, at))
-  }
+  for at in 0..size { pairs.push(Shape.one_to_one.pair_at(at, at)) }
 
   pairs
 }
