@@ -1,6 +1,9 @@
 # Notes
 
 ## Open questions
+- Should a label in mid-sentence, as in `Remove it; WARNING: hot` or `外す 警告：高温`, begin a warning? Today it's ordinary text, so dropping it isn't reported.
+- Should a heading's number be compared if it may be a value? Today the 2.5 of `## 2.5 N·m` is a section's number, as is that of `2.5 倍にする` on a line of its own.
+- Should a wrapped line that begins with `> ` or `- ` keep its sign? Today it's a quotation or a bullet, as in Markdown, so a `> 5 kg` there is a plain 5 kg.
 - Should a label inside one bullet reach the next bullets of that list? Today `- CAUTION: Hot.` makes CAUTIONs of them, even in a DANGER's list, while a label that begins an indented line under the bullet doesn't reach them.
 - Under a label that's a heading, is a later underlined paragraph the warning's last text or the next heading? Today it's text if it's indented or ends in a full stop or `!`, and otherwise a heading.
 - Should `***` end a warning, as `---` does? Today it counts as a blank line.
@@ -28,10 +31,11 @@ Limits
 Quantities
 - A value that's stated twice in a pair has to be stated twice in the other language.
 - An allowance also covers two values in the same unit, such as 24.5 N·m and 25 N·m.
+- Values take the first counterpart that fits, exact ones first. So several in one sentence that are within an allowance of each other may be reported, though another pairing would fit.
 - A conversion in brackets, as in "10 kg (22 lb)", needs no counterpart of its own, but has to agree with a value in the other language. So a rounded one needs an allowance. The value and its conversion count as one, so they don't match "10 kg and 10 kg".
 - "One", "both", "first", a month's name, 1本 and a lone kanji numeral can match a number, but aren't reported if they match none.
 - Values may come in any order within a sentence, with two exceptions. If it names as many codes or glossary terms as it has values of one kind, each keeps its value. Torques keep their order, unless its codes or terms were reordered too.
-- 度 and "degrees" are Celsius in a sentence that mentions temperature, and otherwise an angle. ミリ is mm, and キロ is kg.
+- 度 and "degrees" are Celsius in a sentence that mentions temperature, and otherwise an angle. 一度, 二度 and 三度 count times, unless they follow マイナス, 氷点下, 零下, 摂氏 or ±. ミリ is mm, and キロ is kg.
 - Months don't convert to days, nor radians to degrees. A percentage allowance on a temperature is taken in Celsius.
 - A bare number in a table takes its unit, and any "max" or "min", from its column's header or its row. Rows with equally many cells are compared cell by cell.
 

@@ -37,10 +37,19 @@ They're UTF-8 Markdown or plain text.
 The command doesn't understand prose. Two warnings of one level in the same place are paired whatever they say, and without a glossary it may blame the neighbor of the warning that was dropped. NOTES.md has the finer rules.
 
 ## What's proved, and what's only tested
-These are proved of the passages and quantities as they were read, however well they were aligned:
+The proofs begin after reading. These hold of the passages and quantities as they were read, however well they were aligned:
 - Two quantities agree just when they have the same kind of limit, measure the same thing, and are equal after conversion or within a declared allowance. So an upper limit never matches a lower one. No allowance covers a number with no unit.
+- Each unit has the size that follows from its definition, which is written out apart from the table of units. Which spelling means which unit is only tested.
 - Every passage of both manuals is in exactly one pair, whose other side may be empty.
-- A pair that holds a warning is given a problem, unless it's one warning facing one of the same severity. The same goes for a step facing a step.
+- A pair that holds a warning is given a problem, unless it's one warning facing one of the same severity. The same goes for a step facing a step, and a heading facing a heading.
 - In a pair with no problem, each quantity agrees with one on the other side, and each code with a digit is on both sides. That leaves out numbers that are only implied, as by "both" or 1本.
+- In such a pair, each stated value also has a counterpart of its own, so one that's stated twice is stated twice. A conversion in brackets needs none of its own. That a value and its conversion count as one is only tested.
+- A pair gets no problem if its passages are of one kind and severity, and have exactly the same values and codes in the same order. In a step, a warning or a row, that has to be so of the sentences or cells as they were paired, and no sentence of a step or a warning may be left alone. It's only tested that a pair passes if it's reordered, rounded or repeats a code, or if a value's counterpart is in brackets.
+- The printed report has an entry for every pair with a problem, and at least one line for each problem. It ends in "no problems found" just when there are none. What the lines say is only tested.
+- Once the two files have been read and compared, the exit code is 0 just when no pair has a problem and 1 otherwise, or 3 if the report couldn't be written. Input that's refused gives 2. That good input isn't refused is only tested.
 
-These are only tested: reading the text into passages, warning labels, numbers, limits and codes; finding where a warning ends, and which bullets belong to it; the sizes in the table of units; choosing the right pairs, so that a faithful translation passes; counting repeated values and noticing swapped ones; and printing the problems and setting the exit code. That the aligner stays inside its search table is checked at run time.
+Reading is only tested: passages, warning labels, where a warning ends and which bullets belong to it, numbers, limits, codes and allowances. So are choosing the right pairs, and noticing swapped values. Two kinds of generated test cover it:
+- Pairs of manuals, each in its own layouts, wrapping, numerals and units, are run from text to exit code. A faithful pair has to pass with all its warnings and steps. One changed value, limit, code or level, or one dropped warning or step, has to fail. They're written from a fixed set of sentences and layouts, so wording that the reader doesn't know can still hide a warning or a limit.
+- Values are planted among any mix of headings, lists, labels and tables, and each has to be read once.
+
+That the aligner stays inside its search table is checked at run time.
