@@ -113,3 +113,10 @@ test "no text makes the reader or the aligner panic" (first: [u8], second: [u8])
     second.map(index => pieces[Int(index) % pieces.size]).join(""),
   )
 }
+
+test "a warning in mid-sentence, or with its hazard in brackets, needs its counterpart" {
+  expect problems_of("カバーを外す 警告：高温です。", "Remove the cover.")
+    == [:lone_passage(:japanese, :warning(:warning))]
+  expect problems_of("危険（感電）：触れない。", "Caution (shock): Do not touch.")
+    == [:severities(:danger, :caution)]
+}
