@@ -618,3 +618,42 @@ test "no value is lost, repeated or moved, whatever the lines around it" (
     .filter(quantity => quantity.unit == :newton_meter)
   expect found.map(quantity => "{quantity}") == expected
 }
+
+test "a label with a colon begins a warning after any text" (level: Severity, setting: Setting) {
+  for start in ["", "1. ", "- ", "# ", "| 1 | "] {
+    for lead in [
+      "外す ",
+      "外す\u{3000}",
+      "外し、",
+      "外す；",
+      "Open it; ",
+      "Open it, ",
+      "Open it - ",
+    ] {
+      for label in ["{level.japanese}：", "{level.english}: ", "**{level.english}:** "] {
+        text = setting.around("{start}{lead}{label}Hot.")
+        expect (text, warnings_of(text)) == (text, [(:warning(level), ["Hot."])])
+      }
+    }
+  }
+}
+
+test "a hazard in brackets, or a dash, may follow any label" {
+  word = each(Word.all)
+  text = "{word.text}{each("（感電）：", " (shock): ", "—", "―")}Hot."
+  expect read(text, glossary.parse("注記 = NOTICE")).map(passage => passage.kind)
+    == [:warning(word.severity)]
+}
+
+test "a sentence may mention a label before a colon" {
+  text = each(
+    "Heed this warning: it is hot.",
+    "Copyright Notice: see below.",
+    "使用上の注意：次を読む。",
+    "画面に 「警告：電池」 と出る。",
+    `It shows "WARNING: LOW".`,
+    "It shows `WARNING: LOW`.",
+  )
+  expect outline(text) == "prose[{text}]"
+  expect outline("![icon](a.png) WARNING: Hot.") == "warning[Hot.]"
+}
