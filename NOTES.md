@@ -1,7 +1,6 @@
 # Notes
 
 ## Open questions
-- Should a label in mid-sentence, as in `Remove it; WARNING: hot` or `外す 警告：高温`, begin a warning? Today it's ordinary text, so dropping it isn't reported.
 - Should a heading's number be compared if it may be a value? Today the 2.5 of `## 2.5 N·m` is a section's number, as is that of `2.5 倍にする` on a line of its own.
 - Should a wrapped line that begins with `> ` or `- ` keep its sign? Today it's a quotation or a bullet, as in Markdown, so a `> 5 kg` there is a plain 5 kg.
 - Should a label inside one bullet reach the next bullets of that list? Today `- CAUTION: Hot.` makes CAUTIONs of them, even in a DANGER's list, while a label that begins an indented line under the bullet doesn't reach them.
@@ -61,7 +60,8 @@ Structure
 - A bullet that has a label gives its level to the later bullets of its list. A warning that's indented under a bullet ends with that bullet.
 - A `#` or numbered heading, a step or a table under a label isn't its text, so that warning has none. An underlined line there is its text.
 - `Warning Keep out` and `WARNING KEEP OUT` only begin with the word, so they're ordinary text. `WARNING: Danger! Hot.` is one WARNING, while a label at the start of a new line begins a new warning.
-- A label may follow a `<br>`, or a sentence in a table's cell. One that follows only a space or a comma in mid-sentence is ordinary text, unless it's in brackets.
+- A label may follow a `<br>`, or a sentence in a table's cell. In mid-sentence it has to be in brackets, or else follow a space, a comma or a semicolon, be in Japanese or in capitals, and have a colon.
+- A hazard in brackets may come between a label and its colon, as in `危険（感電）：`. It's part of the warning's text.
 - An icon such as `![警告](a.png)` or `:warning:` is a label, unless a label follows it. Then that one sets the level.
 - The word before a comma or a semicolon is ordinary text, as it is before a full stop.
 - A lower-case word on its own line is marked if a mark comes before it, as in `**warning**` or `■ warning`. Backticks don't count, nor does the marker of a quotation, a bullet or a heading.

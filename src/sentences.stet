@@ -63,10 +63,15 @@ fn starts_inner_warning(first: Char, text: Str, labels: Labels) -> Bool {
   not body.is_empty() and not is_aside
 }
 
-// A label may follow a <br>, or a full stop that would otherwise pass for an abbreviation's.
+// A label may follow a <br>, or a full stop that would otherwise pass for an abbreviation's. An
+// unmistakable one may follow any pause.
 fn is_before_label(text: Str, at: Int, c: Char, labels: Labels) -> Bool {
   rest = text[at + c.utf8_size()..]
-  (c == writing.inner_break or (c == '.' and rest.starts_with(" ")))
+  is_break = c == writing.inner_break or (c == '.' and rest.starts_with(" "))
+  interrupts = (c.is_space() or c is ',' | '，' | '、' | ';' | '；')
+    and labels.begins_unmistakably(rest)
+    and not (labels.icon_before(text) is some(icon) and icon.trim() == unicode.trim(text[..at]))
+  (is_break or interrupts)
     and labels.split(rest) is not none
     and labels.split(text[..at]) is not some((_, ""))
 }

@@ -61,7 +61,7 @@ fn is_ornament(c: Char) -> Bool {
 fn is_padding(c: Char) -> Bool { c is ' ' | '\t' | '\u{a0}' | '\u{3000}' | '*' | '_' }
 
 fn ends_label(c: Char) -> Bool {
-  c == writing.inner_break or ":：!！—⚠\u{fe0f})）]］】》〕>＞".chars.has(c)
+  c == writing.inner_break or ":：!！—―⚠\u{fe0f})）]］】》〕>＞".chars.has(c)
 }
 
 // If the text begins with a label, returns its level and the text after it. A sentence that only
@@ -72,6 +72,26 @@ pub fn Labels.split(self, text: Str, is_whole_line: Bool = false) -> (Severity, 
   }
 
   @split_at_word(text, is_whole_line)
+}
+
+// Does the text begin with a label that's in Japanese or in capitals, and has a colon?
+pub fn Labels.begins_unmistakably(self, text: Str) -> Bool {
+  (label, rest) = unicode.split_prefix_where(
+    text.first_bytes(max_label_bytes),
+    c => not c.is_space() and c is not ':' | '：' | '`',
+  )
+  starts_with_colon(rest) and label == label.upper_ascii() and @split(label) is some((_, ""))
+}
+
+fn starts_with_colon(text: Str) -> Bool { text.chars.first() is some(':' | '：') }
+
+// This is true of the （感電）： of 危険（感電）：触れない.
+fn starts_with_hazard(text: Str) -> Bool {
+  var rest =
+    unicode.split_prefix_where(text.first_bytes(max_label_bytes), c => c is not ')' | '）').1
+  text.chars.first() is some('(' | '（')
+    and rest.next_char() is not none
+    and starts_with_colon(rest)
 }
 
 // Returns the icon that `split` leaves out, if there's one before the label.
@@ -112,6 +132,8 @@ fn Labels.split_at_word(self, text: Str, is_whole_line: Bool) -> (Severity, Text
     if not body.chars.any(c => is_quotation_mark(c) or ends_clause(c)) { return (level, "") }
     if not gap.chars.any(c => c is ':' | '：') { return none }
   }
+
+  if starts_with_hazard(body) { return (level, body) }
 
   // The label has both squares of "■警告■ 高温", and the dash of "Warning - Hot".
   if after_marks(body, c => closes_decoration(c, decoration)) is some(own_text) {
