@@ -120,3 +120,8 @@ test "a warning in mid-sentence, or with its hazard in brackets, needs its count
   expect problems_of("危険（感電）：触れない。", "Caution (shock): Do not touch.")
     == [:severities(:danger, :caution)]
 }
+
+test "a warning in an HTML table has to keep its severity" {
+  expect problems_of("<td>危険：高温です。</td>", "<td>CAUTION: It is hot.</td>")
+    == [:severities(:danger, :caution)]
+}
