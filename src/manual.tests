@@ -657,3 +657,20 @@ test "a sentence may mention a label before a colon" {
   expect outline(text) == "prose[{text}]"
   expect outline("![icon](a.png) WARNING: Hot.") == "warning[Hot.]"
 }
+
+test "no tag hides a label" (level: Severity) {
+  blocks = "div p h1 h2 h3 h4 h5 h6 li td th dt dd blockquote summary aside center"
+  for label in [level.japanese, level.english] {
+    var texts: List<Text> = [
+      "<img src=\"a.png\" alt=\"{label}\"> Hot.",
+      "<img alt='{label}' width='20'/> Hot.",
+      "<table><tbody><tr><th>{label}</th><td>Hot.</td></tr></tbody></table>",
+      "<ul>\n<li>{label}: Hot.</li>\n</ul>",
+    ]
+    for tag in "{blocks} b strong span mark small big".words() {
+      texts += ["<{tag}>{label}: Hot.</{tag}>", "<{tag} id=\"a\">{label}</{tag}>\nHot."]
+    }
+
+    for text in texts { expect (text, outline(text)) == (text, "{level.name}[Hot.]") }
+  }
+}
