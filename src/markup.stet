@@ -2,17 +2,13 @@
 import ./phrases
 import ./writing { eat }
 
-table Tag     | replacement: Str {
-  styling     | ""
-  spacing     | " "
-  breaking    | "{writing.inner_break}"
-  superscript | "^"
-}
+type Tag = styling | picture | breaking | superscript
 
 const tags = phrases.of<Tag>([
-  (:styling, "a,b,i,u,em,strong,span,code,kbd,sub,font"),
-  (:spacing, "img"),
-  (:breaking, "br,div,p"),
+  (:styling, "a,b,i,u,em,strong,span,code,kbd,sub,font,mark,small,big"),
+  (:picture, "img"),
+  (:breaking, "br,div,p,h1,h2,h3,h4,h5,h6,blockquote,details,summary,aside,center"),
+  (:breaking, "ul,ol,li,dl,dt,dd,table,thead,tbody,tr,th,td"),
   (:superscript, "sup"),
 ])
 
@@ -36,8 +32,8 @@ pub fn remove(line: Str) -> Text {
   while not rest.is_empty() {
     if eat_link_target(edit rest) {
       text.push(']')
-    } else if eat_tag(edit rest) is some(tag) {
-      text.add(tag.replacement)
+    } else if eat_tag(edit rest) is some(replacement) {
+      text.add(replacement)
     } else {
       text.push_char(entities.eat(edit rest) else rest.next_char() else panic("there is text left"))
     }
@@ -54,8 +50,8 @@ fn eat_link_target(edit rest: Str) -> Bool {
   true
 }
 
-// Only well-known tags count, since "0 <T and T> 5" has none.
-fn eat_tag(edit rest: Str) -> Tag? {
+// Returns what stands for the tag. Only well-known tags count, since "0 <T and T> 5" has none.
+fn eat_tag(edit rest: Str) -> Text? {
   var ahead = try rest.strip_prefix("<")
   is_closing = eat(edit ahead, "/")
   tag = try tags.eat(edit ahead)
@@ -63,7 +59,20 @@ fn eat_tag(edit rest: Str) -> Tag? {
   if attributes.trim() is not "" | "/" and not attributes.has('=') { return none }
 
   rest = after
-  if is_closing and tag == :superscript { :styling } else { tag }
+  match tag {
+    :styling => ""
+    :picture => if alt_text(attributes) is some(text) { "![{text}]" } else { " " }
+    :breaking => "{writing.inner_break}"
+    :superscript => if is_closing { "" } else { "^" }
+  }
+}
+
+fn alt_text(attributes: Str) -> Str? {
+  from attributes
+
+  value = try attributes.cut_text(" alt=").1
+  if value.strip_prefix("'") is some(quoted) { return quoted.cut('\'').0 }
+  (try value.strip_prefix("\"")).cut('"').0
 }
 
 test "markup is removed" {
