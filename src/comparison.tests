@@ -125,3 +125,8 @@ test "a warning in an HTML table has to keep its severity" {
   expect problems_of("<td>危険：高温です。</td>", "<td>CAUTION: It is hot.</td>")
     == [:severities(:danger, :caution)]
 }
+
+test "a warning that was commented out has no counterpart" {
+  expect problems_of("警告：高温です。", "<!-- WARNING: It is hot. -->")
+    == [:lone_passage(:japanese, :warning(:warning))]
+}
