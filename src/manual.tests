@@ -674,3 +674,25 @@ test "no tag hides a label" (level: Severity) {
     for text in texts { expect (text, outline(text)) == (text, "{level.name}[Hot.]") }
   }
 }
+
+test "a comment reads as blank lines, whatever is in it or around it" (
+  before: List<AnyLine>,
+  hidden: List<AnyLine>,
+  after: List<AnyLine>,
+) {
+  [above, inside, below] = [before, hidden, after].map(
+    chosen => chosen.map(line => any_lines[line].replace("@", "5 N·m") + "\n").join("")
+  ) else panic("there are three")
+  expect passages_of("{above}<!-- 7 kg\n{inside}-->\n{below}")
+    == passages_of(above + "\n".repeat(hidden.size + 2) + below)
+}
+
+test "a comment hides only what a reader wouldn't see" {
+  expect outline("Use <!-- 7 kg -->5 kg<!-- 8 kg -->.") == "prose[Use 5 kg.]"
+  text = each(
+    "<!--\n\nWARNING: Hot.",
+    "Type `<!--`.\nWARNING: Hot.\n# -->",
+    "A <!--\n\nWARNING: Hot.\n\n-->",
+  )
+  expect warnings_of(text) == [(:warning(:warning), ["Hot."])]
+}
