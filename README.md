@@ -33,6 +33,7 @@ They're UTF-8 Markdown or plain text.
 - A list is ordinary after an ordinary paragraph, a heading, a step or a table. So is one that follows a warning's text after a blank line, and has left the quotation or the indentation that the text is in.
 - A line of three or more dashes or equals signs, or a closing `:::`, ends the warning whose text is above it, and doesn't make that text a heading. A label that is itself underlined is a heading.
 - A table has `|` between its cells.
+- Text between `<!--` and `-->` is left out, since the manual's readers won't see it.
 
 The command doesn't understand prose. Two warnings of one level in the same place are paired whatever they say, and without a glossary it may blame the neighbor of the warning that was dropped. NOTES.md has the finer rules.
 

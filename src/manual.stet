@@ -5,6 +5,7 @@ import ./facts { Caption, Facts }
 import ./glossary { Glossary }
 import ./lines { Line }
 import ./margin { Margin }
+import ./markup
 import ./sentences { Excerpt }
 import ./severity { Labels, Severity }
 import ./wrapping
@@ -95,7 +96,9 @@ type Reader {
 pub fn read(text: Str, glossary: Glossary) -> List<Passage> {
   labels = Labels(glossary)
   var reader = Reader { glossary }
-  for index, written in text.replace("\r\n", "\n").replace("\r", "\n").lines() {
+  shown =
+    markup.remove_comments(text.trim_prefix("\u{feff}").replace("\r\n", "\n").replace("\r", "\n"))
+  for index, written in shown.lines() {
     reader.add_line(index + 1, lines.classify(written), labels)
   }
 

@@ -1,4 +1,4 @@
-// Removes the inline markup that isn't part of a manual's text: link targets, tags and entities.
+// Removes the markup that isn't part of a manual's text: comments, link targets, tags and entities.
 import ./phrases
 import ./writing { eat }
 
@@ -26,6 +26,29 @@ const entities = phrases.of<Char>([
   ('-', "&minus;,&ndash;"),
   ('μ', "&micro;"),
 ])
+
+// Each line keeps its number.
+pub fn remove_comments(manual: Str) -> Text {
+  var shown = "", rest = manual
+  while rest.cut_text("<!--") is (before, some(inside))
+      and inside.cut_text("-->") is (comment, some(after)) {
+    shown.add(before)
+
+    // As in Markdown, one that begins in mid-line has to end in the same paragraph.
+    begins_line = shown.trim_end_chars(margin_chars).bytes.last() is none | some('\n')
+    if begins_line or not (shown.ends_with("`") or comment.contains("\n\n")) {
+      shown.add("\n".repeat(comment.count("\n")))
+      rest = after
+    } else {
+      shown.add("<!--")
+      rest = inside
+    }
+  }
+
+  shown + rest
+}
+
+const margin_chars = ascii_set(" \t>")
 
 pub fn remove(line: Str) -> Text {
   var text = "", rest = line
