@@ -130,3 +130,12 @@ test "a warning that was commented out has no counterpart" {
   expect problems_of("警告：高温です。", "<!-- WARNING: It is hot. -->")
     == [:lone_passage(:japanese, :warning(:warning))]
 }
+
+test "a wrong value can't pass for the number of a section or a step" {
+  (japanese, english) = each(
+    ("トルク：\n\n2.5 ± 0.5 N·m", "Torque:\n\n3.5 ± 0.5 N·m"),
+    ("## 2.5 N·mで締める", "## 3.5 N·m tightening"),
+    ("設定値：\n25.", "Setting:\n35."),
+  )
+  expect problems_of(japanese, english) is [:quantities(_)]
+}
