@@ -696,3 +696,34 @@ test "a comment hides only what a reader wouldn't see" {
   )
   expect warnings_of(text) == [(:warning(:warning), ["Hot."])]
 }
+
+fn facts_of(text: Str) -> List<Facts> {
+  passages_of(text).flat_map(passage => passage.sentences.map(sentence => sentence.facts))
+}
+
+test "a value reads the same at the start of a line as after a word" (whole: u8, places: u8) {
+  units = " N·m; Nm; mm; kgf; MPa; %; ℃; (N·m); [mm]; 倍にする"
+  spans = " ± 0.5 N·m; +/- 0.5 V; ～ 300 A; - 300 m; × 300 mm; x 300 mm; to 300 mm; / 300 V"
+  for ending in "{units};{spans}".split(';') {
+    value = "{whole}.{places}{ending}"
+    for start in ["", "> ", "- ", "## "] {
+      expect (start + value, facts_of(start + value) == facts_of("Use {value}"))
+        == (start + value, true)
+    }
+  }
+}
+
+test "a section's title may begin like a unit" {
+  title = each(
+    "A quick tour",
+    "Bar code",
+    "Hours of use",
+    "Min. radius",
+    "V-belt",
+    "分解",
+    "- Setup",
+    "(Optional) Setup",
+    "倍率",
+  )
+  expect outline("## 3.2 {title}") == "h2[{title}]"
+}
