@@ -1,7 +1,7 @@
 # Notes
 
 ## Open questions
-- Should a heading's number be compared if it may be a value? Today the 2.5 of `## 2.5 N·m` is a section's number, as is that of `2.5 倍にする` on a line of its own.
+- Should a heading's number be compared if its unit may be a title's first word? Today that of `## 3.3 V supply` or `## 2.5 秒待つ` is a section's number, as in `## 3.3 V-belt`.
 - Should a wrapped line that begins with `> ` or `- ` keep its sign? Today it's a quotation or a bullet, as in Markdown, so a `> 5 kg` there is a plain 5 kg.
 - Should a label inside one bullet reach the next bullets of that list? Today `- CAUTION: Hot.` makes CAUTIONs of them, even in a DANGER's list, while a label that begins an indented line under the bullet doesn't reach them.
 - Under a label that's a heading, is a later underlined paragraph the warning's last text or the next heading? Today it's text if it's indented or ends in a full stop or `!`, and otherwise a heading.
@@ -47,6 +47,8 @@ Structure
 - Steps, warnings, headings and rows never split or merge. The numbers of steps and headings aren't compared.
 - A line break doesn't divide a full-width number, unit or word, nor anything after a hyphen. It does divide two half-width words or numbers, and a full-width code after its first digits.
 - A number at the start of a line is text, and begins no step or heading, if it closes a bracket from the line above, or if that line breaks off in a word such as "to", "than", "Figure" or は. After such a word it's still a step if it has text, and is 1 or the next step's number.
+- A line with only a number and a full stop continues the text directly above it, unless it's 1 or the next step's number.
+- A number is no section's if a symbol such as N·m or mm follows it, or 倍, or the rest of a range, a tolerance or a size.
 - A sentence that the aligner leaves unpaired inside a step or a warning is reported. Elsewhere it's only reported if it has a quantity or a code.
 - A label covers the rest of its paragraph, or if it stands alone the next one. A label that's a heading covers the paragraphs up to the next heading, step, table or ruled line.
 - Under a label that's a heading, the first paragraph is its text even if it's underlined. A later one that's underlined is the next heading, unless it's indented or ends in a full stop or `!`.

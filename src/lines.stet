@@ -155,13 +155,26 @@ fn eat_section_number(edit rest: Str, is_heading: Bool) -> Int? {
   }
 
   title = try ahead.trim_prefix(":").strip_prefix(" ")
+  if starts_with_digit(rest) and continues_value(title) { return none }
   if not is_heading and may_be_quantity(title) { return none }
 
   rest = title
   level
 }
 
-// When in doubt, "2.5 N·m" stays in the text, where it's compared.
+const value_joiners = phrases.of<Bool>([(true, "±,+/-,~,-,×,x,/,to")])
+
+// This is true of "N·m", "(mm)" and "± 0.5", which begin no title.
+fn continues_value(after_number: Str) -> Bool {
+  var rest = after_number
+  if value_joiners.eat(edit rest) is not none { return starts_with_digit(rest.trim_start()) }
+  if eat(edit rest, "倍") { return rest.chars.first().map(writing.script_of) != :kanji }
+
+  rest = rest.trim_prefix("(").trim_prefix("[")
+  measures.eat_symbol(edit rest) is not none
+}
+
+// When in doubt, "2.5 秒待つ" stays in the text, where it's compared.
 fn may_be_quantity(after_number: Str) -> Bool {
   var rest = after_number
   starts_in_lower_case(rest)

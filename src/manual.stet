@@ -126,9 +126,10 @@ fn Reader.is_wrapped(self, line: Line) -> Bool {
   above = block.lines[block.lines.size - 1].text
   match line.form {
     :step(number) => {
-      is_expected = (number == 1 or number == @last_step + 1) and not line.text.is_empty()
+      is_next = number == 1 or number == @last_step + 1
       wrapping.divides_brackets(above, line.marked_text)
-        or (wrapping.breaks_off(above) and not is_expected)
+        or (wrapping.breaks_off(above) and (not is_next or line.text.is_empty()))
+        or (not is_next and writing.fold(line.marked_text) == "{number}.")
     }
     :heading(_) => wrapping.breaks_off(above) and not line.marked_text.starts_with("#")
     :bullet => wrapping.divides_unit(above, line.marked_text)

@@ -87,6 +87,21 @@ pub fn eat_unit(edit rest: Str) -> Unit? {
   rate
 }
 
+// Reads a unit only if it can't be a word or a name, as N·m and kgf can't, but A, Bar and 分 can.
+pub fn eat_symbol(edit rest: Str) -> Unit? {
+  var ahead = rest
+  unit = try eat_unit(edit ahead)
+  written = rest[..rest.size - ahead.size]
+  is_word = written.bytes.all(byte => byte.is_letter() or byte == ' ')
+    and (written.size == 1
+      or written is "in" | "min"
+      or (written.size > 2 and written != unit.symbol()))
+  if is_word or unit == :number or written.chars.any(writing.is_japanese) { return none }
+
+  rest = ahead
+  unit
+}
+
 const per_words = phrases.of<Bool>([(true, "/,per,every,each,毎")])
 
 const periods = phrases.of<Unit>([
