@@ -139,3 +139,9 @@ test "a wrong value can't pass for the number of a section or a step" {
   )
   expect problems_of(japanese, english) is [:quantities(_)]
 }
+
+test "a negated limit matches only a limit that faces the same way" {
+  english = each("Be careful not to exceed 5 kg.", "It mustn’t exceed 5 kg.")
+  expect problems_of("5kgを超える荷重をかけます。", english) is [:quantities(_)]
+  expect problems_of("5kgを超えていないことを確認します。", "Check that it is at most 5 kg.") == []
+}
