@@ -189,3 +189,64 @@ test "each wording of a limit faces the right way" {
     }
   }
 }
+
+test "each English negation reverses each comparison" {
+  contractions = "mustn't,shouldn't,can't,won't,doesn't,didn't,isn't,aren't,wasn't,hasn't"
+  negations = "{contractions},{contractions.replace("'", "’")},not to,without,avoid,can not"
+  for negation in negations.split(',') {
+    for (wording, limit) in [
+      ("exceed", "at most"),
+      ("more than", "at most"),
+      ("fall below", "at least"),
+    ] {
+      sentence = "It {negation} {wording} 5 kg."
+      expect (sentence, stated(sentence)) == (sentence, "{limit} 5 kg")
+    }
+  }
+}
+
+test "each Japanese negation reverses each comparison" {
+  (stem, limit, endings) = each(
+    (
+      "を超え",
+      "at most",
+      "ずに,ぬこと,ないよう,ません,ていない,ていません,ることのない,ることがない,ることはない,ることなく",
+    ),
+    ("を下回", "at least", "らずに,らぬこと,らない,りません,っていない,ることのない,ることなく"),
+    ("より大き", "at most", "くない,くありません,くならない,くしない"),
+    (
+      "以上",
+      "less than",
+      "ではありません,にしない,にはしない,にならない,にはならない,になっていない,とならない",
+    ),
+    ("未満", "at least", "ではありません,にしない,にしないこと。,にしないでください,になりません"),
+  )
+  for ending in endings.split(',') {
+    sentence = "5kg{stem}{ending}"
+    expect (sentence, stated(sentence)) == (sentence, "{limit} 5 kg")
+  }
+}
+
+test "a prohibition reverses what it forbids, and nothing else" {
+  forbidden = each(
+    "5kg以上の荷重をかけないこと。",
+    "5kg以上の荷重をかけないようにしてください。",
+    "5kg以上の荷重は避けてください。",
+    "Be careful not to apply 5 kg or more.",
+    "Avoid loads of 5 kg or more.",
+    "Loads of 5 kg or more must be avoided.",
+  )
+  expect stated(forbidden) == "less than 5 kg"
+
+  required = each(
+    "5kg以上の重りで倒れないようにします。",
+    "5kg以上でも異常がないことを確認します。",
+    "5kg以上では動かないことがあります。",
+    "5kg以上ずれた場合",
+    "5kg以上にしないと倒れます。",
+    "Add 5 kg or more, taking care not to slip.",
+    "Add 5 kg or more to avoid tipping.",
+    "Avoid tipping by using 5 kg or more.",
+  )
+  expect stated(required) == "at least 5 kg"
+}
