@@ -155,7 +155,9 @@ fn find_suffix(clause: [Part], at: Int) -> Int {
 
 // "Never load more than 5 kg" sets an upper limit.
 fn is_prohibited(clause: [Part], at: Int) -> Bool {
-  clause.has(:other(:cue(:prohibition))) or clause[at..].has(:other(:cue(:closing_prohibition)))
+  clause.has(:other(:cue(:prohibition)))
+    or clause[..at].has(:other(:cue(:opening_prohibition)))
+    or clause[at..].has(:other(:cue(:closing_prohibition)))
 }
 
 // Returns the limit that each word such as "maximum" sets, by the position of its values.

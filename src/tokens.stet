@@ -27,6 +27,7 @@ pub type Cue =
   | closing_negation  // Japanese negates what came before it.
   | do_not            // This is a prohibition, unless a subject comes before it.
   | prohibition
+  | opening_prohibition  // It forbids only what comes after it.
   | closing_prohibition  // Japanese forbids only what came before it.
   | clause_end
   | copula
@@ -73,14 +74,36 @@ const cues = phrases.of<Cue>([
   (:extreme(:at_most), "max,max.,maximum,upper limit,limited to,limit the,speed limit"),
   (:extreme(:at_most), "最大,最高,最長,上限,を上限,が上限,制限速度"),
   (:extreme(:at_least), "min,min.,minimum,lower limit,最小,最低,最短,下限,を下限,が下限"),
-  (:negation, "not,no,doesn't,doesn’t"),
-  (:closing_negation, "ない,ません,でない,ではない,にならない"),
-  (:do_not, "do not,don't,don’t"),
-  (:prohibition, "never,must not,shall not,should not,may not,cannot,can't"),
-  (:prohibition, "prohibited,forbidden,not allowed,not permitted"),
-  (:closing_prohibition, "ないで,はいけ,はなりません,はならない"),
+  (:negation, "not,no,without,doesn't,didn't,won't,isn't,aren't,wasn't,weren't,hasn't,haven't"),
+  (:closing_negation, "ない,ません,ずに,ぬこと,ぬよう,ていない,ていません,ることなく"),
+  (
+    :closing_negation,
+    "ることのない,ることがない,ることはない,くない,くありません,くならない,くしない",
+  ),
+  (:closing_negation, "でない,ではない,ではありません,にしない,にはしない,とならない"),
+  (:closing_negation, "にならない,にはならない,になりません,になっていない"),
+  // ないこと gives an order, unless one of these particles follows it.
+  (
+    :closing_negation,
+    "ないことを,ないことが,ないことも,ないことは,ないことに,ないことで,ないことの",
+  ),
+  (:do_not, "do not,don't"),
+  (:prohibition, "never,must not,mustn't,shall not,should not,shouldn't,may not,cannot,can't"),
+  (
+    :prohibition,
+    "prohibited,forbidden,not allowed,not permitted,must be avoided,should be avoided",
+  ),
+  (:opening_prohibition, "not to,avoid"),
+  (
+    :closing_prohibition,
+    "ないで,ないこと,はいけ,はなりません,はならない,避けてください,避けること",
+  ),
+  (:closing_prohibition, "かけないよう,加えないよう,載せないよう,かからないよう,加わらないよう"),
+  // These would otherwise be read as the negations that they begin with.
+  (:closing_prohibition, "にしないで,にはしないで,くしないで"),
   (:closing_prohibition, "禁止,厳禁,不可,できません,できない"),
   (:clause_end, ";,but,so,then,because,otherwise,unless,until,before,to avoid,to prevent"),
+  (:clause_end, "by using,by keeping,by leaving,by staying,by waiting,にしないと,くしないと"),
   (
     :clause_end,
     "し、,て、,け、,り、,れ、,め、,せ、,ち、,が、,ず、,ので,ため,限り,しか,前に,てから",

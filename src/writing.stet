@@ -31,6 +31,7 @@ table plain_form(c: Char) -> Char {
   '〜' or '∼'               => '~'
   '・' or '⋅' or '∙' or '•' => '·'
   '\u{2215}'                => '/'
+  '’'                       => '\''
   '≦' or '⩽'                => '≤'
   '≧' or '⩾'                => '≥'
   '\t' or '\u{2028}'        => ' '
