@@ -145,3 +145,12 @@ test "a negated limit matches only a limit that faces the same way" {
   expect problems_of("5kgを超える荷重をかけます。", english) is [:quantities(_)]
   expect problems_of("5kgを超えていないことを確認します。", "Check that it is at most 5 kg.") == []
 }
+
+test "opposite limits don't pass as two plain values" {
+  (japanese, english) = each(
+    ("5mmより広くします。", "Make it narrower than 5 mm."),
+    ("荷重 MAX. 5 kg", "Load MIN. 5 kg"),
+    ("最低-10℃まで使用できます。", "It can be used up to -10°C."),
+  )
+  expect problems_of(japanese, english) is [:quantities(_)]
+}
