@@ -250,3 +250,22 @@ test "a prohibition reverses what it forbids, and nothing else" {
   )
   expect stated(required) == "at least 5 kg"
 }
+
+test "opposite words face opposite ways in each construction" {
+  sizes = "less/more smaller/bigger narrower/wider thinner/thicker shallower/deeper shorter/taller"
+  others =
+    "lighter/heavier cooler/warmer colder/hotter weaker/stronger nearer/further closer/farther"
+  stems = "小さ/大き 狭/広 薄/厚 浅/深 細/太 弱/強 軽/重 近/遠 低/高 短/長 遅/速 少な/多"
+  (opposites, pattern, limits): (Text, Str, Str) = each(
+    ("{sizes} {others}", "It is @ than 5 mm.", "less than/more than"),
+    ("{sizes} {others}", "It is no @ than 5 mm.", "at least/at most"),
+    ("{sizes} {others}", "It is 5 mm or @.", "at most/at least"),
+    (stems, "5mmより@くします。", "less than/more than"),
+    (stems, "5mmよりも@くします。", "less than/more than"),
+    ("最大/最小 最高/最低", "@5mmまで使えます。", "at most/at least"),
+  )
+  for pair in opposites.words() {
+    expect (pair, pair.split('/').map(word => stated(pattern.replace("@", word))))
+      == (pair, limits.split('/').map(limit => "{limit} 5 mm"))
+  }
+}

@@ -52,3 +52,8 @@ test "values and codes on lines of their own stay apart" {
   )
   expect split_text(text.replace("/", "\n")) == "1:{text.replace("/", " ")}"
 }
+
+test "an abbreviated limit stays with its number, in any case" {
+  text = "Load: {each("max", "Max", "MAX", "min", "Min", "MIN")}. {each("5", "-5", "±5")} kg."
+  expect split_text(text) == "1:{text}"
+}
