@@ -24,7 +24,7 @@ Limits
 - 以下 and 未満 are different limits, as are 以上 and 超. A limit never matches a plain value.
 - A range is its two limits, so 10〜20 matches "at least 10 and at most 20", and 15 ± 5. One that's written from high to low is two plain values.
 - A prohibition reverses a comparison in its clause, so "never load more than 5 kg" is an upper limit. It doesn't reverse "maximum" or "at least". "Avoid" and "not to" only reverse what follows them. ないように only reverses the comparison that it's attached to, or one before a verb of loading such as かける.
-- まで is an upper limit, except before a verb of reaching, as in 25 N·mまで締める.
+- まで is an upper limit, except after a word such as 最低, or before a verb of reaching, as in 25 N·mまで締める.
 - 約 and "about" are ignored, and allow no rounding.
 
 Quantities

@@ -61,7 +61,8 @@ fn read_clause(clause: [Part], caption_limit: Limit?) -> List<Quantity> {
   var quantities = List<Quantity>()
   for at, part in clause {
     :values(group) = part else continue
-    limit = comparison(clause, at) else extremes.get(at) else caption_limit
+    extreme: Limit? = extremes.get(at)
+    limit = comparison(clause, at, extreme) else extreme else caption_limit
     for value in group { quantities.push(with_limit(value, limit)) }
   }
 
@@ -98,14 +99,14 @@ fn cue_at(clause: [Part], at: Int) -> Cue? {
 }
 
 // Returns the limit that a comparison gives the values at `at`.
-fn comparison(clause: [Part], at: Int) -> Limit? {
+fn comparison(clause: [Part], at: Int, extreme: Limit?) -> Limit? {
   (previous, next) = (find_prefix(clause, at), find_suffix(clause, at))
 
   // A comparison that stands between two values belongs to the second.
   is_last = clause.get(next + 1) is not some(:values(_))
   (limit, is_negated): (Limit, Bool) = match (cue_at(clause, previous), cue_at(clause, next)) {
     (some(:bound(limit)), _) => return limit
-    (_, some(:as_far_as)) => return :at_most
+    (_, some(:as_far_as)) => return extreme else :at_most
     (prefix, some(:after(limit))) =>
       (limit, prefix == :negation or cue_at(clause, next + 1) == :closing_negation)
     (some(:before(limit) | :inequality(limit)), _) =>

@@ -4,7 +4,7 @@ import time
 import ./codes
 import ./fraction { Fraction }
 import ./measures { Measure }
-import ./phrases
+import ./phrases { Phrases }
 import ./quantity { Limit }
 import ./units { Unit }
 import ./writing { eat, script_of, starts_with_digit, starts_with_letter }
@@ -49,22 +49,55 @@ pub type Cue =
   | filler  // It may stand between a number and its qualifier, and leaves no token.
   | idiom   // It only looks like a numeral or a cue, and is a plain word.
 
-const cues = phrases.of<Cue>([
+const cues = list_cues()
+
+// Each has its limit with "than" and with "or", and its words in English and in Japanese.
+const comparatives: [(Limit, Limit, Str, Str); 4] = [
+  (
+    :below,
+    :at_most,
+    "less fewer lower smaller shorter closer nearer slower",
+    "小さ 低 少な 短 遅 近 下",
+  ),
+  (
+    :below,
+    :at_most,
+    "lighter colder cooler narrower thinner shallower weaker",
+    "軽 狭 薄 細 浅 弱",
+  ),
+  (
+    :above,
+    :at_least,
+    "more greater higher larger bigger longer taller farther further faster",
+    "大き 高 多 長 速 遠 上",
+  ),
+  (:above, :at_least, "heavier hotter warmer wider thicker deeper stronger", "重 広 厚 太 深 強"),
+]
+
+fn list_cues() -> Phrases<Cue> {
+  var listed = fixed_cues
+  for (strict, inclusive, words, stems) in comparatives {
+    for word in words.words() {
+      listed.add_words("{word} than", :before(strict))
+      listed.add_words("or {word}", :after(inclusive))
+    }
+
+    for stem in stems.words() { listed.add_words("より{stem},よりも{stem}", :after(strict)) }
+  }
+
+  listed
+}
+
+const fixed_cues = phrases.of<Cue>([
   (:before(:at_most), "within,less than or equal to,equal to or less than,at or below"),
-  (:before(:below), "less than,fewer than,lower than,smaller than,shorter than,closer than"),
-  (:before(:below), "slower than,lighter than,colder than,under,below,fall below,drop below"),
+  (:before(:below), "under,below,fall below,drop below"),
   (:before(:at_least), "greater than or equal to,equal to or greater than,at or above"),
-  (:before(:above), "more than,greater than,higher than,larger than,longer than,farther than"),
-  (:before(:above), "faster than,heavier than,hotter than,over,above,rise above,beyond,outside"),
+  (:before(:above), "over,above,rise above,beyond,outside"),
   (:before(:above), "exceed,exceeds,exceeded,exceeding,in excess of"),
-  (:after(:at_most), "以下,以内,に制限,or less,or fewer,or lower,or smaller,or shorter,or slower"),
-  (:after(:at_most), "or below,or under,and below,and under,or earlier,以前"),
+  (:after(:at_most), "以下,以内,に制限,or below,or under,and below,and under,or earlier,以前"),
   (:after(:below), "未満,を下回,を下回ら,を下回っ,を下回り,に満たない"),
-  (:after(:below), "より小さ,より低,より少な,より短,より遅,より軽,より近,より下"),
-  (:after(:at_least), "以上,or more,or greater,or higher,or larger,or longer,or faster"),
-  (:after(:at_least), "or above,or over,and above,and over,or later,以降"),
+  (:after(:at_least), "以上,or above,or over,and above,and over,or later,以降"),
   (:after(:above), "超,を超え,を越え,を超過,を超過し,を上回,を上回ら,を上回っ,を上回り,の範囲外"),
-  (:after(:above), "より大き,より高,より多,より長,より速,より重,より遠,より上"),
   (:inequality(:at_most), "≤,<="),
   (:inequality(:below), "<"),
   (:inequality(:at_least), "≥,>="),
