@@ -416,3 +416,18 @@ test "a slip in a table fails, whether its unit and its limit are in the cell or
     }
   })
 }
+
+test "a maximum above its list doesn't match a minimum" with scenarios {
+  with_tool(() => {
+    expected = """
+      ja:1: 最大荷重：
+      en:1: Minimum load:
+        ! limit: upper in Japanese, but lower in English
+
+      Compared 2 passages: problems in 1.
+
+      """
+    expect check("最大荷重：\n\n- 5 kg", "Minimum load:\n\n- 5 kg")
+      == CommandResult { exit_code: 1, stdout: expected }
+  })
+}
