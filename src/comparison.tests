@@ -154,3 +154,34 @@ test "opposite limits don't pass as two plain values" {
   )
   expect problems_of(japanese, english) is [:quantities(_)]
 }
+
+// The @ is a word such as "maximum", and the % one such as "or less".
+table Placing | japanese: Str                     | english: Str {
+  beside      | "@5kgです。"                      | "It is a @ of 5 kg."
+  after       | "5kgが@です。"                    | "5 kg is the @."
+  list        | "@荷重：\n- 5kg"                  | "The @ load:\n- 5 kg"
+  heading     | "# @荷重\n5kg"                    | "# The @ load\n5 kg"
+  step        | "1. @値を示します。値は5kgです。" | "1. Here is the @. The value is 5 kg."
+  header      | "| 荷重(%) |\n| 5kg |"            | "| Load (%) |\n| 5 kg |"
+  next_cell   | "| 荷重 | 5kg | % |"              | "| Load | 5 kg | % |"
+  remark      | "| 荷重 | 5kg | @値 |"            | "| Load | 5 kg | @ |"
+}
+
+test "limits match just if they face the same way, wherever their words stand" {
+  words = [("最大", "maximum", "以下", "or less"), ("最小", "minimum", "以上", "or more")]
+  (placing, left, right) = (each(Placing.all), each(0..2), each(0..2))
+  problems = problems_of(
+    placing.japanese.replace("@", words[left].0).replace("%", words[left].2),
+    placing.english.replace("@", words[right].1).replace("%", words[right].3),
+  )
+  expect problems.is_empty() == (left == right)
+}
+
+test "a limit's word needs no counterpart if it has no number" {
+  (japanese, english) = each(
+    ("以下の手順で振動を抑えます。", "Keep vibration to a minimum as follows."),
+    ("5kg以下(最大)で、振動を抑えます。", "Use up to 5 kg; keep vibration to a minimum."),
+    ("上限と下限を決めます。", "Set the upper and lower limit."),
+  )
+  expect problems_of(japanese, english) == []
+}
