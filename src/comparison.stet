@@ -5,7 +5,7 @@ import ./codes
 import ./differences { Listing, Swap }
 import ./facts { Facts }
 import ./manual { Kind, Passage, Sentence }
-import ./quantity { Allowance, Quantity, agreeing }
+import ./quantity { Allowance, Quantity, Side, agreeing }
 import ./search { Pair, Span }
 import ./severity { Severity }
 
@@ -25,6 +25,7 @@ pub type Problem =
   | severities(japanese: Severity, english: Severity)
   | quantities(Surplus)
   | codes(japanese: List<Text>, english: List<Text>)
+  | limits(japanese: Side, english: Side)
   | swap(Swap)
   | reordered_torques
 
@@ -116,12 +117,17 @@ spec fn all_codes(sentences: [Sentence]) -> [Text] {
   sentences.flat_map(sentence => sentence.facts.codes)
 }
 
-// Both have the same values and the same codes, in the same order.
+spec fn all_loose_limits(sentences: [Sentence]) -> [Side] {
+  sentences.flat_map(sentence => sentence.facts.loose_limits)
+}
+
+// Both have the same values, codes and loose limits, in the same order.
 spec fn are_echoes(japanese: [Sentence], english: [Sentence]) -> Bool {
   (left, right) = (all_quantities(japanese), all_quantities(english))
   differences.is_echoed(left, right)
     and differences.is_echoed(right, left)
     and all_codes(japanese) == all_codes(english)
+    and all_loose_limits(japanese) == all_loose_limits(english)
 }
 
 // Only a step's or a warning's sentence has to face one.
@@ -344,7 +350,19 @@ fn compare_sentences(
     [:quantities(Surplus { japanese: left_over, english: right_over })]
   }
 
-  in_quantities + compare_codes(codes_of(japanese), codes_of(english))
+  in_quantities
+    + compare_loose_limits(japanese, english)
+    + compare_codes(codes_of(japanese), codes_of(english))
+}
+
+// A word such as "minimum" may be only a manner of speech, so it can conflict but can't be missing.
+fn compare_loose_limits(japanese: [Sentence], english: [Sentence]) -> List<Problem> {
+  claim if all_loose_limits(japanese) == all_loose_limits(english) { result.is_empty() }
+
+  left = japanese.flat_map(sentence => sentence.facts.loose_limits)
+  right = english.flat_map(sentence => sentence.facts.loose_limits)
+  if left.is_empty() or right.is_empty() or left.any(side => right.has(side)) { return [] }
+  [:limits(left[0], right[0])]
 }
 
 fn compare_codes(japanese: [Text], english: [Text]) -> List<Problem> {

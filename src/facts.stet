@@ -1,12 +1,16 @@
 // Reads what a sentence states: its quantities, each with its limit, and its part codes.
 import ./measures
-import ./quantity { Limit, Quantity }
+import ./quantity { Limit, Quantity, Side }
 import ./tokens { Cue }
 import ./units { Unit }
 import ./values { Part, Value }
 import ./writing
 
-pub data Facts { quantities: List<Quantity> = [], codes: List<Text> = [] }
+pub data Facts {
+  quantities: List<Quantity> = [],
+  codes: List<Text> = [],
+  loose_limits: List<Side> = [],  // Their numbers are elsewhere, as after "Maximum load:".
+}
 
 // What a caption such as "Max. torque (N·m)" says about the bare numbers under it.
 pub data Caption { unit: Unit? = none, limit: Limit? = none }
@@ -46,7 +50,10 @@ pub fn read(sentence: Str, caption: Caption = Caption {}) -> Facts {
   var facts = Facts {}
   parts = values.join(all_tokens, own_unit else caption.unit else :number)
   for clause in parts.split_where(part => part is :other(:cue(:clause_end | :conjunction))) {
-    facts.quantities.append(read_clause(clause, caption.limit))
+    quantities = read_clause(clause, caption.limit)
+    facts.loose_limits += sides_named(clause)
+      .filter(side => not quantities.any(one => one.limit.side() == side))
+    facts.quantities += quantities
   }
 
   for token in all_tokens {
@@ -67,6 +74,23 @@ fn read_clause(clause: [Part], caption_limit: Limit?) -> List<Quantity> {
   }
 
   quantities
+}
+
+// 以下 only counts at the end of a phrase, since 以下の手順 means "the following steps".
+fn sides_named(clause: [Part]) -> List<Side> {
+  var sides = List<Side>()
+  for at in 0..clause.size {
+    ends_phrase = at == clause.size - 1 or cue_at(clause, at + 1) == :close
+    limit: Limit = match cue_at(clause, at) {
+      some(:extreme(named)) => named
+      some(:after(named)) if ends_phrase => named
+      else => continue
+    }
+
+    sides.push_unique(limit.side() else panic("a cue's limit has a side"))
+  }
+
+  sides
 }
 
 // A limit on a range is a limit on the distance from its middle, so "within ±1 mm" is the range

@@ -10,6 +10,18 @@ pub table Limit | wording: Str {
   above         | "more than "
 }
 
+pub type Side = upper | lower
+
+pub fn Limit.side(self) -> Side? {
+  claim (result == :upper) == @admits(-1) and (result == :lower) == @admits(1)
+
+  match self {
+    :exactly => none
+    :at_most | :below => :upper
+    :at_least | :above => :lower
+  }
+}
+
 // Does the limit allow a value that's this far above its number?
 spec fn Limit.admits(self, excess: Int) -> Bool {
   match self {

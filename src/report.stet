@@ -102,6 +102,7 @@ fn explain(problem: Problem) -> List<Text> {
     ]
     :quantities(surplus) => explain_surplus(surplus)
     :codes(japanese, english) => [contrast("code", japanese, english)]
+    :limits(japanese, english) => [contrast("limit", ["{japanese.name}"], ["{english.name}"])]
     :swap(swap) => [
       contrast(
         "value for {swap.subject}",
