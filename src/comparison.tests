@@ -185,3 +185,9 @@ test "a limit's word needs no counterpart if it has no number" {
   )
   expect problems_of(japanese, english) == []
 }
+
+test "a number is compared with its sign, its places and its rank" {
+  expect problems_of("温度は{each("ー10", "－十")}℃です。", "It is 10°C.") is [:quantities(_)]
+  expect problems_of("第三の軸を動かします。", "Move the fourth axis.") is [:quantities(_)]
+  expect problems_of("隙間は2.5mmです。", "The gap is two point five mm.") == []
+}
