@@ -269,3 +269,11 @@ test "opposite words face opposite ways in each construction" {
       == (pair, limits.split('/').map(limit => "{limit} 5 mm"))
   }
 }
+
+test "an ordinal after the first is stated" {
+  for at, numeral in "二三四五六七八九十".char_list() {
+    expect stated("第{numeral}の軸") == "{at + 2}"
+  }
+
+  expect stated(each("安全第一", "第三者")) == ""
+}

@@ -85,3 +85,22 @@ test "a number means the same however it's written" (digits: [Digit; 9]) {
     expect reads_as(written, Fraction(n))
   }
 }
+
+fn digit_in_words(digit: Digit) -> Text {
+  if digit == 0 { "zero" } else { in_words(digit) }
+}
+
+test "a decimal means the same in words" (whole: Digit, tenths: Digit, hundredths: Digit) {
+  words = "{digit_in_words(whole)} point {digit_in_words(tenths)} {digit_in_words(hundredths)}"
+  expect reads_as(words, Fraction(100 * whole + 10 * tenths + hundredths, 100))
+  expect reads_as("{digit_in_words(whole)} point contact", Fraction(whole), " point contact")
+}
+
+test "two round numbers with an and between them stay two" (first: Digit, second: Digit) {
+  for size in [100, 1000, 1_000_000] {
+    (low, high) = (max(first, 1) * size, max(second, 1) * size)
+    expect reads_as("{in_words(low)} and {in_words(high)}", Fraction(low), " and {in_words(high)}")
+  }
+
+  expect reads_as("one hundred and five thousand", Fraction(105_000))
+}

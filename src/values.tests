@@ -48,3 +48,13 @@ test "a few degrees below zero aren't a repetition" {
   expect values_in(each("温度はマイナス二度", "気温は氷点下二度")) == "-2°C"
   expect values_in("±一度") == "-1° 1°" and values_in("温度を二度測る") == "2"
 }
+
+test "each minus sign goes with each kind of numeral" {
+  sentence = each(
+    "値は{each("-", "－", "−", "マイナス")}{each("25", "２５", "二十五")}℃",
+    "値は{each("ー", "ｰ")}{each("25", "２５")}℃",
+    "It is {each("minus", "negative")} {each("25", "twenty-five")} °C",
+  )
+  expect values_in(sentence) == "-25°C"
+  expect values_in("モーター25℃") == "25°C" and values_in("十－二十五℃") == "10°C 25°C"
+}
