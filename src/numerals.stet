@@ -9,8 +9,13 @@ pub data Numeral { value: Fraction, style: Style }
 
 pub fn eat_numeral(edit rest: Str) -> Numeral? {
   if eat_english(edit rest) is some(value) {
-    halves = if eat(edit rest, " and a half") { 1 } else { 0 }
-    return Numeral { value: value.plus(Fraction(halves, 2)), style: :words }
+    part = if eat(edit rest, " and a half") {
+      Fraction(1, 2)
+    } else {
+      eat_english_places(edit rest) else Fraction(0)
+    }
+
+    return Numeral { value: value.plus(part), style: :words }
   }
 
   style: Style = if rest.first_chars(1).is_ascii() { :digits } else { :kanji }
@@ -211,8 +216,23 @@ fn eat_english(edit rest: Str) -> Fraction? {
     var ahead = rest[joiner.size..]
     next = number_words.eat(edit ahead) else break
     if not can_follow(word, joiner, next) { break }
+
+    // "One hundred and two hundred" is two numbers.
+    var multiplier = ahead.trim_start()
+    if joiner == " and " and number_words.eat(edit multiplier) == word { break }
     (word, rest) = (next, ahead)
   }
 
   thousands.plus(group)
+}
+
+// Reads the " point two five" of "one point two five".
+fn eat_english_places(edit rest: Str) -> Fraction? {
+  var ahead = try rest.strip_prefix(" point"), decimal = "."
+  while eat(edit ahead, " ") and number_words.eat(edit ahead) is some(digit) and digit <= 9 {
+    decimal.add_int(digit)
+    rest = ahead
+  }
+
+  Fraction.parse(decimal)
 }

@@ -152,7 +152,7 @@ const fixed_cues = phrases.of<Cue>([
   (:conjunction, "and"),
   (:alternative, "×,/,or,または,又は"),
   (:plus_or_minus, "±,+/-,+-,plus or minus,プラスマイナス"),
-  (:minus, "minus,マイナス,氷点下,零下"),
+  (:minus, "minus,negative,マイナス,氷点下,零下"),
   (:open, "(,["),
   (:close, "),]"),
   (:implied(0), "ゼロ"),
@@ -306,6 +306,11 @@ fn eat_measure_after(done: Str, edit rest: Str) -> Measure? {
     return Measure { amount: measure.amount, unit: :degree }
   }
 
+  // 第三 is a rank, but 第一 may mean "above all".
+  if done.ends_with("第") and not measure.amount.is_at_most(Fraction(1)) {
+    return Measure { ..measure, is_implied: false }
+  }
+
   is_quoted = rest.starts_with("\"") and done.count("\"") % 2 == 1
   if measure.unit is none and not is_quoted and eat(edit rest, "\"") {
     return Measure { ..measure, unit: :inch }
@@ -355,7 +360,10 @@ fn ends_in_numeral(text: Str) -> Bool {
 
 fn is_minus_sign(done: Str, rest: Str) -> Bool {
   number = rest.strip_prefix("-") else return false
-  starts_with_digit(number.trim_prefix(".")) and not ends_in_operand(done)
+  is_kanji = number.chars.first() is some(first)
+    and "〇一二三四五六七八九十百千".chars.has(first)
+    and not ends_in_numeral(done)
+  (starts_with_digit(number.trim_prefix(".")) or is_kanji) and not ends_in_operand(done)
 }
 
 fn is_times_sign(text: Str) -> Bool {

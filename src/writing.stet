@@ -74,6 +74,7 @@ pub fn fold(text: Str) -> Text {
       '*' if is_in_number => folded.add("×")
       '*' | '`' | '\\' => {}
       'ー' if is_alphanumeric(before) and is_alphanumeric(after) => folded.push('-')
+      'ー' if after is some('0'..='9') and before.map(script_of) != :katakana => folded.push('-')
       space if space == thin_space and is_in_number => folded.push(',')
       space if space == ' ' or space == thin_space => if not folded.ends_with(" ") {
         folded.push(' ')
