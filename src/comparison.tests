@@ -191,3 +191,11 @@ test "a number is compared with its sign, its places and its rank" {
   expect problems_of("第三の軸を動かします。", "Move the fourth axis.") is [:quantities(_)]
   expect problems_of("隙間は2.5mmです。", "The gap is two point five mm.") == []
 }
+
+test "a dropped step is reported however the steps are numbered" {
+  (japanese, english) = each(
+    ("❶CN1を抜く。\n❷カバーを外す。", "❶ Unplug CN1."),
+    ("手順一 CN1を抜く。\n手順二 カバーを外す。", "Step one: Unplug CN1."),
+  )
+  expect problems_of(japanese, english) == [:lone_passage(:japanese, :step(2))]
+}
