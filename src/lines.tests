@@ -43,3 +43,23 @@ test "bullets, rows and quotations" {
   expect classify("> Go").is_quoted() and classify("   Go").is_indented
   expect classify("> >5 kg").is_quoted() and classify("> >5 kg").text == ">5 kg"
 }
+
+test "every circled number begins a step, and stays apart from a value after it" {
+  circles = each(
+    "①②③④⑤⑥⑦⑧⑨⑩⑪⑫⑬⑭⑮⑯⑰⑱⑲⑳㉑㉒㉓㉔㉕㉖㉗㉘㉙㉚㉛㉜㉝㉞㉟㊱㊲㊳㊴㊵㊶㊷㊸㊹㊺㊻㊼㊽㊾㊿",
+    "❶❷❸❹❺❻❼❽❾❿⓫⓬⓭⓮⓯⓰⓱⓲⓳⓴",
+    "➀➁➂➃➄➅➆➇➈➉",
+    "➊➋➌➍➎➏➐➑➒➓",
+    "⓵⓶⓷⓸⓹⓺⓻⓼⓽⓾",
+    "⑴⑵⑶⑷⑸⑹⑺⑻⑼⑽⑾⑿⒀⒁⒂⒃⒄⒅⒆⒇",
+  )
+  for at, circle in circles.char_list() { expect parts_of("{circle}5mm") == (:step(at + 1), "5mm") }
+}
+
+test "a named step may have any kind of numeral" {
+  numeral = each("12", "１２", "十二", "twelve", "Twelve")
+  expect parts_of("{each("手順", "ステップ", "Step ")}{numeral}{each(" ", "：", ". ")}Go")
+    == (:step(12), "Go")
+  expect classify(each("手順一覧", "手順二で外す", "Step two is optional", "One. Go")).form
+    == :plain
+}
