@@ -25,7 +25,7 @@ It exits with 0 if it found no problems, 1 if it found some, 2 if it couldn't us
 ## The manuals
 They're UTF-8 Markdown or plain text.
 - A heading begins with `#`, `第3章`, `Chapter 3` or `3.2`, or is underlined.
-- A step begins with `1.`, `1)`, `(1)`, `①`, `a)`, `手順1` or `Step 1:`.
+- A step begins with `1.`, `1)`, `(1)`, `①`, `❶`, `a)`, `手順1`, `手順一` or `Step 1:`.
 - A warning begins with a label, as in `警告：`, `【警告】` or `> **WARNING**`. The levels are 危険 DANGER, 警告 WARNING, 注意 CAUTION and 通知 NOTICE, which includes 重要 and IMPORTANT.
 - A line that holds only a label, with or without marks around it, begins a warning wherever it is. Its text may be on the next line, or after a blank one. If wrapping leaves 注意 alone on a line in mid-sentence, that counts as a label all the same.
 - A line that only begins with the word, as 警告ランプが点灯します。 does, is ordinary text. So are an unmarked lower-case `warning`, and the word in quotation marks or before a full stop.

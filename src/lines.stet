@@ -123,7 +123,12 @@ fn eat_step_number(edit rest: Str) -> Int? {
     return Int(letter - 'a') + 1
   }
 
-  digits = eat_digits(edit ahead)
+  digits = if is_named and not starts_with_digit(ahead) {
+    "{(try numerals.eat_numeral(edit ahead)).value}"
+  } else {
+    eat_digits(edit ahead)
+  }
+
   number = try digits.to_int()
   has_mark = eat(edit ahead, ".") or eat(edit ahead, ")") or (is_named and eat(edit ahead, ":"))
   is_decimal = rest[..rest.size - ahead.size].ends_with(".") and starts_with_digit(ahead)

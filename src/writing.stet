@@ -38,6 +38,8 @@ table plain_form(c: Char) -> Char {
   else                      => c
 }
 
+fn distance(first: Char, c: Char) -> Int { Int(c) - Int(first) }
+
 // NFKC alone would run the digits of 10³ or 1½ together, and split a number at its thin spaces.
 fn protect_numbers(text: Str) -> Text {
   var protected = "", previous = Char(' ')
@@ -45,7 +47,11 @@ fn protect_numbers(text: Str) -> Text {
     if is_superscript(c) and not is_superscript(previous) { protected.push('^') }
     if c is '¼'..='¾' | '⅐'..='⅞' { protected.push(' ') }
     match c {
-      '①'..='⑳' => protected.add("({c})")
+      '①'..='⑳' | '㉑'..='㉟' | '㊱'..='㊿' => protected.add("({c})")
+      // NFKC leaves these alone. The first are three sets of ten.
+      '❶'..='➓' => protected.add("({distance('❶', c) % 10 + 1})")
+      '⓫'..='⓴' => protected.add("({distance('⓫', c) + 11})")
+      '⓵'..='⓾' => protected.add("({distance('⓵', c) + 1})")
       'º' | '˚' => protected.add("°")
       '\u{2009}' | '\u{202f}' => protected.push_char(thin_space)
       else => if not unicode.is_default_ignorable(c) { protected.push_char(c) }
