@@ -199,3 +199,10 @@ test "a dropped step is reported however the steps are numbered" {
   )
   expect problems_of(japanese, english) == [:lone_passage(:japanese, :step(2))]
 }
+
+test "two parts can't trade their limits" {
+  expect problems_of(
+    "J1は5kg以下、J2は5kg以上です。",
+    "J1 is 5 kg or more, and J2 is 5 kg or less.",
+  ) is [:swap(_), :swap(_)]
+}
