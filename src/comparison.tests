@@ -206,3 +206,22 @@ test "two parts can't trade their limits" {
     "J1 is 5 kg or more, and J2 is 5 kg or less.",
   ) is [:swap(_), :swap(_)]
 }
+
+table Bound | japanese: Str | english: Str {
+  exactly   | ""            | ""
+  at_most   | "以下"        | "at most"
+  below     | "未満"        | "less than"
+  at_least  | "以上"        | "at least"
+  above     | "超"          | "more than"
+}
+
+test "each part keeps its own value and limit" (first: (Bound, Amount), second: (Bound, Amount)) {
+  (one, other) = ("{first.0.english} {first.1} kg", "{second.0.english} {second.1} kg")
+  terms = "アーム = Arm\n台座 = Base"
+  for (a, b, x, y) in [("J1", "J2", "J1", "J2"), ("アーム", "台座", "Arm", "Base")] {
+    japanese = "{a}は{first.1}kg{first.0.japanese}、{b}は{second.1}kg{second.0.japanese}です。"
+    expect problems_of(japanese, "{x} is {one}, and {y} is {other}.", terms) == []
+    expect problems_of(japanese, "{x} is {other}, and {y} is {one}.", terms).size
+      == if first == second { 0 } else { 2 }
+  }
+}
