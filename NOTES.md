@@ -34,7 +34,7 @@ Quantities
 - Values take the first counterpart that fits, exact ones first. So several in one sentence that are within an allowance of each other may be reported, though another pairing would fit.
 - A conversion in brackets, as in "10 kg (22 lb)", needs no counterpart of its own, but has to agree with a value in the other language. So a rounded one needs an allowance. The value and its conversion count as one, so they don't match "10 kg and 10 kg".
 - "One", "both", "first", a month's name, 1本 and a lone kanji numeral can match a number, but aren't reported if they match none. 第二 and later ordinals are.
-- Values may come in any order within a sentence, with two exceptions. If it names as many codes or glossary terms as it has values of one kind, each keeps its value. Torques keep their order, unless its codes or terms were reordered too.
+- Values may come in any order within a sentence, with two exceptions. If it names as many codes as it has values of one kind and limit, each keeps its value. That also goes for glossary terms, and for values whose limits differ, if both sides name the terms or the codes in the same order. Torques keep their order, unless its codes or terms were reordered too.
 - 度 and "degrees" are Celsius in a sentence that mentions temperature, and otherwise an angle. 一度, 二度 and 三度 count times, unless they follow マイナス, 氷点下, 零下, 摂氏 or ±. ミリ is mm, and キロ is kg.
 - Months don't convert to days, nor radians to degrees. A percentage allowance on a temperature is taken in Celsius.
 - A bare number in a table takes its unit, and any "max" or "min", from its column's header or its row. Rows with equally many cells are compared cell by cell.

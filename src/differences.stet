@@ -165,15 +165,34 @@ pub fn find_swaps(japanese: Listing, english: Listing, allowances: [Allowance]) 
     result.is_empty()
   }
 
-  count = japanese.subjects.size
-  if count < 2 or japanese.subjects.sorted() != english.subjects.sorted() { return [] }
+  if japanese.subjects.size < 2 or japanese.subjects.sorted() != english.subjects.sorted() {
+    return []
+  }
+
+  // Across limits, the two ends of a range would look swapped whenever two subjects were.
+  swaps = swaps_within_sorts(japanese, english, allowances, by_limit: true)
+  if not swaps.is_empty() or japanese.subjects != english.subjects { return swaps }
+  swaps_within_sorts(japanese, english, allowances, by_limit: false)
+}
+
+fn swaps_within_sorts(
+  japanese: Listing,
+  english: Listing,
+  allowances: [Allowance],
+  by_limit: Bool,
+) -> List<Swap> {
+  claim if japanese.subjects == english.subjects
+      and japanese.subjects.all_distinct(subject => subject)
+      and is_echoed(japanese.quantities, english.quantities) {
+    result.is_empty()
+  }
 
   var swaps = List<Swap>()
-  english_groups = by_sort(english.quantities)
-  for sort, own in by_sort(japanese.quantities) {
+  english_groups = by_sort(english.quantities, by_limit)
+  for sort, own in by_sort(japanese.quantities, by_limit) {
     others = english_groups.get(sort) else continue
-    proof sorts_are_echoed(japanese.quantities, english.quantities, sort)
-    if own.size != count or others.size != count { continue }
+    proof sorts_are_echoed(japanese.quantities, english.quantities, sort, by_limit)
+    if own.size != japanese.subjects.size or others.size != own.size { continue }
 
     for at, subject in japanese.subjects {
       other = others[english.subjects.find(subject) else panic("both sides have each subject")]
@@ -194,10 +213,10 @@ pub fn has_reordered_torques(
 ) -> Bool {
   claim if is_echoed(japanese, english) { not result }
 
-  english_groups = by_sort(english)
-  for (dimension, limit), own in by_sort(japanese) {
+  english_groups = by_sort(english, by_limit: true)
+  for (dimension, limit), own in by_sort(japanese, by_limit: true) {
     others = english_groups.get((dimension, limit)) else continue
-    proof sorts_are_echoed(japanese, english, (dimension, limit))
+    proof sorts_are_echoed(japanese, english, (dimension, limit), true)
     if dimension != :torque or own.size != others.size { continue }
 
     for at, torque in own {
@@ -208,9 +227,17 @@ pub fn has_reordered_torques(
   false
 }
 
-fn by_sort(quantities: [Quantity]) -> Map<(Dimension, Limit), List<Quantity>> {
-  claim every sort, group in result { identical(group, of_sort(only_stated(quantities), sort)) }
+type Sort = (Dimension, Limit?)
+
+fn sort_of(quantity: Quantity, by_limit: Bool) -> Sort {
+  (quantity.unit.dimension, if by_limit { quantity.limit } else { none })
+}
+
+fn by_sort(quantities: [Quantity], by_limit: Bool) -> Map<Sort, List<Quantity>> {
+  claim every sort, group in result {
+    identical(group, of_sort(only_stated(quantities), sort, by_limit))
+  }
 
   stated = quantities.filter(quantity => quantity.role == :stated)
-  stated.group_by(quantity => (quantity.unit.dimension, quantity.limit))
+  stated.group_by(quantity => sort_of(quantity, by_limit))
 }

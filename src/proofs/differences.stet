@@ -28,30 +28,33 @@ spec fn place_of_rank(quantities: [Quantity], wanted: Int) -> Int {
   if wanted < only_stated(earlier).size { place_of_rank(earlier, wanted) } else { earlier.size }
 }
 
-spec fn of_sort(quantities: [Quantity], sort: (Dimension, Limit)) -> [Quantity] {
-  quantities.filter(quantity => (quantity.unit.dimension, quantity.limit) == sort)
+spec fn of_sort(quantities: [Quantity], sort: Sort, by_limit: Bool) -> [Quantity] {
+  quantities.filter(quantity => sort_of(quantity, by_limit) == sort)
 }
 
 spec fn is_in_step(own: [Quantity], others: [Quantity]) -> Bool {
   own.size == others.size and every at in 0..own.size { agreeing(own[at], others[at], []) }
 }
 
-proof fn sorts_stay_in_step(own: [Quantity], others: [Quantity], sort: (Dimension, Limit)) {
+proof fn sorts_stay_in_step(own: [Quantity], others: [Quantity], sort: Sort, by_limit: Bool) {
   require is_in_step(own, others)
 
-  claim is_in_step(of_sort(own, sort), of_sort(others, sort))
+  claim is_in_step(of_sort(own, sort, by_limit), of_sort(others, sort, by_limit))
 
   if own.size > 0 {
-    sorts_stay_in_step(own[..own.size - 1], others[..own.size - 1], sort)
+    sorts_stay_in_step(own[..own.size - 1], others[..own.size - 1], sort, by_limit)
   }
 }
 
-proof fn sorts_are_echoed(own: [Quantity], others: [Quantity], sort: (Dimension, Limit)) {
+proof fn sorts_are_echoed(own: [Quantity], others: [Quantity], sort: Sort, by_limit: Bool) {
   claim if is_echoed(own, others) {
-    is_in_step(of_sort(only_stated(own), sort), of_sort(only_stated(others), sort))
+    is_in_step(
+      of_sort(only_stated(own), sort, by_limit),
+      of_sort(only_stated(others), sort, by_limit),
+    )
   }
 
   if is_echoed(own, others) {
-    sorts_stay_in_step(only_stated(own), only_stated(others), sort)
+    sorts_stay_in_step(only_stated(own), only_stated(others), sort, by_limit)
   }
 }
