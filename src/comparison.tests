@@ -225,3 +225,8 @@ test "each part keeps its own value and limit" (first: (Bound, Amount), second: 
       == if first == second { 0 } else { 2 }
   }
 }
+
+test "a unit or a code that differs only in its ending is reported" {
+  expect problems_of("5 kg·cmで締めます。", "Tighten it to 5 kg·m.") != []
+  expect problems_of("R2000-Proを使う。", "Use the R2000-Lite.") != []
+}
