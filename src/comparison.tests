@@ -230,3 +230,50 @@ test "a unit or a code that differs only in its ending is reported" {
   expect problems_of("5 kg·cmで締めます。", "Tighten it to 5 kg·m.") != []
   expect problems_of("R2000-Proを使う。", "Use the R2000-Lite.") != []
 }
+
+test "compound units match just if all their parts do" {
+  head = each("N", "kg", "kgf", "gf", "oz", "lb", "N·m", "mm", "V", " mGy")
+  endings = [
+    ("", ""),
+    ("・cm", "-cm"),
+    ("・m", "·m"),
+    ("・mm", "·mm"),
+    ("・in", "·in"),
+    ("・s", "·s"),
+    ("・s/m", "·s/m"),
+    ("/rad", " per radian"),
+    ("/度", "/deg"),
+    ("/回転", "/rev"),
+    ("/A", "/A"),
+    ("/℃", "/°C"),
+  ]
+  for left, (japanese, _) in endings {
+    for right, (_, english) in endings {
+      problems = problems_of("値は5{head}{japanese}です。", "It is 5 {head}{english}.")
+      expect (japanese, english, problems.is_empty()) == (japanese, english, left == right)
+    }
+  }
+}
+
+test "a compound unit may have a limit, and a list of things isn't one" {
+  (japanese, english) = each(
+    ("5N・m/rad以下です。", "It is at most 5 N·m/rad."),
+    ("100V・Aタイプを使う。", "Use type A at 100 V."),
+    ("25N・m/ボルトです。", "It is 25 N·m per bolt."),
+    ("24V/A1端子です。", "It is 24 V on terminal A1."),
+  )
+  expect problems_of(japanese, english) == []
+}
+
+test "codes match just if their endings do" {
+  code = each("R2000", "RX-200", "X1", "M6×20", "6204ZZ")
+  endings = ["-Pro", "-Lite", "-mini", "-SUS", "-A", "α", "β", "+", "-"]
+  for japanese in endings {
+    for english in endings[..] + [""] {
+      problems = problems_of("{code}{japanese}を使う。", "Use the {code}{english} here.")
+      expect (japanese, english, problems.is_empty()) == (japanese, english, japanese == english)
+    }
+  }
+
+  expect problems_of("{code}型を使う。", "Use the {code}-type one.") == []
+}
