@@ -66,6 +66,19 @@ pub fn eat_code(edit rest: Str) -> Text? {
   code
 }
 
+// Returns what's joined to the end of a code but may not be part of it, as in R2000-Pro or X1+.
+pub fn loose_ending(after_code: Str) -> Str? {
+  from after_code
+
+  first = try after_code.chars.first()
+  if first is 'α'..='ω' { return after_code.first_chars(1) }
+  if first is not '+' | '-' { return none }
+
+  // J1-J6 and J1+J2 are two codes each.
+  word = first_part(after_code[1..])
+  if has_digit(word) { none } else { after_code[..1 + word.size] }
+}
+
 pub fn has_digit(code: Str) -> Bool { code.bytes.any(byte => byte is '0'..='9') }
 
 fn eat_size(edit rest: Str) -> Text? {

@@ -144,6 +144,37 @@ pub fn eat_per(edit rest: Str) -> Unit? {
   unit
 }
 
+// Reads what makes a compound of a unit, such as the ·s of N·s or the /rad of N·m/rad.
+pub fn eat_unit_ending(edit rest: Str) -> Text {
+  var ending = ""
+  while eat_factor(edit rest) is some(factor) { ending.add(factor) }
+  ending
+}
+
+const factor_signs = phrases.of<Char>([('·', "·,-"), ('/', "/,per")])
+
+// A dot or a slash may as well divide a list, as in 100V・Aタイプ or 24V/A1.
+fn eat_factor(edit rest: Str) -> Text? {
+  var ahead = if rest.starts_with(" per ") { rest[1..] } else { rest }
+  var period = ahead
+  if eat_per(edit period) is not none { return none }
+
+  sign = try factor_signs.eat(edit ahead)
+  if sign == '/' { ahead = ahead.trim_start() }
+  first = try ahead.chars.first()
+  unit = try unit_spellings.eat(edit ahead)
+  is_unit = if sign == '·' {
+    first is 'a'..='z'
+  } else {
+    not writing.is_japanese(first) or unit.dimension == :angle
+  }
+
+  if not is_unit or unit == :number or starts_with_digit(ahead) { return none }
+
+  rest = ahead
+  "{sign}{unit.symbol()}"
+}
+
 const measures_in_words = phrases.of<(Int, Unit)>([
   ((30, :minute), "half an hour"),
   ((12, :hour), "half a day,半日"),

@@ -203,8 +203,24 @@ pub fn split(sentence: Str) -> List<Token> {
     match eat_token(edit rest, text[..start]) {
       :word => {
         word = text[start..text.size - rest.size]
-        if may_be_unknown_unit(word, tokens) { last_codes.push(:code(word)) }
+        if tokens.last() is some(:measure(bare)) and may_be_unknown_unit(word, tokens) {
+          last_codes.push(:code(eat_compound(edit rest, bare.amount, word) else Text(word)))
+        }
+
         tokens.push(:word)
+      }
+      :measure(measure) => {
+        if measure.unit is some(unit)
+            and unit != :number
+            and eat_compound(edit rest, measure.amount, unit.symbol()) is some(compound) {
+          last_codes.push(:code(compound))
+        }
+
+        tokens.push(:measure(measure))
+      }
+      :code(code) => {
+        if codes.loose_ending(rest) is some(ending) { last_codes.push(:code(ending)) }
+        tokens.push(:code(code))
       }
       :cue(:filler) => {}
       :cue(:idiom) => tokens.push(:word)
@@ -235,6 +251,12 @@ fn eat_date(edit rest: Str) -> time.Date? {
   date = try time.Date.read(try codes.eat_code(edit ahead))
   rest = ahead.trim_start()
   date
+}
+
+// A compound that can't be converted is a code with its number in it, so both manuals need it.
+fn eat_compound(edit rest: Str, amount: Fraction, unit: Str) -> Text? {
+  ending = measures.eat_unit_ending(edit rest)
+  if ending.is_empty() { none } else { "{amount} {unit}{ending}" }
 }
 
 // A unit that can't be converted is compared by its spelling, as a code is.

@@ -75,6 +75,7 @@ pub table Unit         | dimension: Dimension  | times: Positive        | per: P
 
   newton               | :force                | 1                      | 1                      | "N,newton(s),ニュートン"
   kilonewton           | :force                | 1000                   | 1                      | "kN,kilonewton(s),キロニュートン"
+  gram_force           | :force                | 980_665                | 100_000_000            | "gf"
   kilogram_force       | :force                | 980_665                | 100_000                | "kgf"
   pound_force          | :force                | 44_482_216_152_605     | 10_000_000_000_000     | "lbf,pound(s)·force"
 
@@ -83,8 +84,8 @@ pub table Unit         | dimension: Dimension  | times: Positive        | per: P
   newton_meter         | :torque               | 1                      | 1                      | "N·m,newton·meter(s),newton·metre(s),ニュートン·メートル"
   newton_millimeter    | :torque               | 1                      | 1000                   | "N·mm"
   kilonewton_meter     | :torque               | 1000                   | 1                      | "kN·m"
-  kgf_centimeter       | :torque               | 980_665                | 10_000_000             | "kgf·cm"
-  kgf_meter            | :torque               | 980_665                | 100_000                | "kgf·m"
+  kgf_centimeter       | :torque               | 980_665                | 10_000_000             | "kgf·cm,kg·cm"
+  kgf_meter            | :torque               | 980_665                | 100_000                | "kgf·m,kg·m"
   pound_inch           | :torque               | 1_129_848_290_276_167  | 10_000_000_000_000_000 | "lbf·in,in·lbf,lb-in,in·lb(s),inch·pound(s)"
   pound_foot           | :torque               | 13_558_179_483_314_004 | 10_000_000_000_000_000 | "lbf·ft,ft·lbf,lb·ft,ft·lb(s),foot·pound(s)"
   kg_square_meter      | :inertia              | 1                      | 1                      | "kg·m^2"
@@ -112,7 +113,7 @@ pub table Unit         | dimension: Dimension  | times: Positive        | per: P
   fahrenheit           | :temperature          | 5                      | 9                      | "°F,° F,degree(s) fahrenheit,degree(s) f,deg·f"
   kelvin               | :temperature          | 1                      | 1                      | "K,kelvin,ケルビン"
   degree               | :angle                | 1                      | 1                      | "°,deg,degree(s),度"
-  turn                 | :angle                | 360                    | 1                      | "turn(s),revolution(s),rotation(s),回転"
+  turn                 | :angle                | 360                    | 1                      | "turn(s),revolution(s),rev(s),rotation(s),回転"
   radian               | :radian_angle         | 1                      | 1                      | "rad,radian(s),ラジアン"
 
   mm_per_second        | :speed                | 1                      | 1000                   | "mm/s"

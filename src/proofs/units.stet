@@ -64,6 +64,7 @@ spec fn definition(unit: Unit) -> (Dimension, Ratio) {
 
     :newton => (:force, one)
     :kilonewton => (:force, kilo)
+    :gram_force => (:force, gravity.over(kilo))
     :kilogram_force => (:force, gravity)
     :pound_force => (:force, pound_force)
 
