@@ -277,3 +277,13 @@ test "codes match just if their endings do" {
 
   expect problems_of("{code}型を使う。", "Use the {code}-type one.") == []
 }
+
+test "a wrong unit is reported when it stands apart from its number" {
+  (japanese, english) = each(
+    ("値は25[N·m]です。", "It is 25 [kgf·m]."),
+    ("| トルク N·m |\n| 25 |", "| Torque, kgf·m |\n| 25 |"),
+    ("温度は華氏40度です。", "The temperature is 40°C."),
+    ("| 最短時間(分) |\n| 5 |", "| Time (min) |\n| 5 |"),
+  )
+  expect problems_of(japanese, english) is [:quantities(_)]
+}
