@@ -1,3 +1,5 @@
+import ./markup
+
 fn stated(sentence: Str, caption: Str = "") -> Text {
   quantities = read(sentence, read_caption(caption)).quantities
   quantities.filter(one => one.role != :implied).map(one => "{one}").join(", ")
@@ -276,4 +278,41 @@ test "an ordinal after the first is stated" {
   }
 
   expect stated(each("安全第一", "第三者")) == ""
+}
+
+test "a unit is found however it's set apart from its number" {
+  unit = each("N·m", "kgf·cm", "mm", "kg", "MPa", "°C", "%", "mm/s", "rpm")
+  patterns = "25[@]|25 [@]|25（@）|_25_ @|25 __@__|25&thinsp;@|25&#8239;@|25&#xA0;@"
+  for sentence in patterns.replace("@", unit).split('|') {
+    expect (sentence, stated(markup.remove(sentence))) == (sentence, "25 {unit}")
+  }
+
+  captions = "値 @;Value, @;Value in @;値(@)※;Value (@) *1;値(単位：@);Value [@] at 20°C"
+  for caption in captions.replace("@", unit).split(';') {
+    expect (caption, stated("25", caption)) == (caption, "25 {unit}")
+  }
+}
+
+test "a word or another value's unit is no caption's unit" {
+  caption = each(
+    "Bolts for a 10 kg load",
+    "Robot's bolts",
+    "Type A bolts",
+    "Bolts in use",
+    "Items",
+    "CN1mm",
+  )
+  expect stated("25", caption) == "25" and stated("Use 25 (A)") == "25"
+}
+
+test "min is a unit or a limit, but never both" {
+  caption = each("Time (min)", "Time [min]")
+  expect stated("25", caption) == "25 min" and stated("25", "Max. {caption}") == "at most 25 min"
+  expect stated("25 kg", caption: "Load (min)") == "at least 25 kg"
+  expect stated("25", caption: "Speed (min⁻¹)") == "25 rpm"
+}
+
+test "degrees take the scale that's named before them" {
+  expect stated("摂氏40度、華氏104度、摂氏50度") == "40 °C, 104 °F, 50 °C"
+  expect stated("温度は華氏32〜104度") == "at least 32 °F, at most 104 °F"
 }
