@@ -35,9 +35,9 @@ Quantities
 - A conversion in brackets, as in "10 kg (22 lb)", needs no counterpart of its own, but has to agree with a value in the other language. So a rounded one needs an allowance. The value and its conversion count as one, so they don't match "10 kg and 10 kg".
 - "One", "both", "first", a month's name, 1本 and a lone kanji numeral can match a number, but aren't reported if they match none. 第二 and later ordinals are.
 - Values may come in any order within a sentence, with two exceptions. If it names as many codes as it has values of one kind and limit, each keeps its value. That also goes for glossary terms, and for values whose limits differ, if both sides name the terms or the codes in the same order. Torques keep their order, unless its codes or terms were reordered too.
-- 度 and "degrees" are Celsius in a sentence that mentions temperature, and otherwise an angle. 一度, 二度 and 三度 count times, unless they follow マイナス, 氷点下, 零下, 摂氏 or ±. ミリ is mm, and キロ is kg. kg·cm and kg·m are kgf·cm and kgf·m.
+- 度 and "degrees" are Fahrenheit after 華氏, Celsius in another sentence that mentions temperature, and otherwise an angle. 一度, 二度 and 三度 count times, unless they follow マイナス, 氷点下, 零下, 摂氏 or ±. ミリ is mm, and キロ is kg. kg·cm and kg·m are kgf·cm and kgf·m.
 - Months don't convert to days, nor radians to degrees. A percentage allowance on a temperature is taken in Celsius.
-- A bare number in a table takes its unit, and any "max" or "min", from its column's header or its row. Rows with equally many cells are compared cell by cell.
+- A bare number in a table takes its unit, and any "max" or "min", from its column's header or its row. A symbol such as N·m may be anywhere in those, and any other unit has to be alone or in brackets at the end. "(min)" is minutes, except over a value that has another kind of unit. Rows with equally many cells are compared cell by cell.
 
 Codes
 - A code has to match exactly, including its case, but may be repeated.

@@ -1,4 +1,5 @@
 // Reads what a sentence states: its quantities, each with its limit, and its part codes.
+import ./codes
 import ./measures
 import ./quantity { Limit, Quantity, Side }
 import ./tokens { Cue }
@@ -13,28 +14,59 @@ pub data Facts {
 }
 
 // What a caption such as "Max. torque (N·m)" says about the bare numbers under it.
-pub data Caption { unit: Unit? = none, limit: Limit? = none }
+pub data Caption {
+  unit: Unit? = none,
+  limit: Limit? = none,
+  has_min: Bool = false,  // "(min)" means minutes over a time, and a minimum over anything else.
+}
 
 pub fn Caption.or_else(self, other: Caption) -> Caption {
-  Caption { unit: @unit else other.unit, limit: @limit else other.limit }
+  Caption {
+    unit: @unit else other.unit,
+    limit: @limit else other.limit,
+    has_min: @has_min or other.has_min,
+  }
+}
+
+fn Caption.limit_on(self, unit: Unit) -> Limit? {
+  if @limit is none and @has_min and unit.dimension != :time { :at_least } else { @limit }
 }
 
 pub fn read_caption(text: Str) -> Caption {
   folded = writing.fold(text)
-  limits = tokens.split(folded)
+  words = folded.replace("(min)", "").replace("[min]", "")
+  limits = tokens.split(words.replace("min^-1", "").replace("min-1", ""))
     .filter_map(token => if token is :cue(:extreme(limit)) { some(limit) } else { none })
-  Caption { unit: caption_unit(folded), limit: limits.first() }
+  Caption { unit: caption_unit(folded), limit: limits.first(), has_min: words != folded }
 }
 
 const brackets = ascii_set("()[]")
 
-// The unit stands alone, or in brackets at the end.
+// The unit stands alone, or in brackets at the end. A symbol may be anywhere.
 fn caption_unit(caption: Str) -> Unit? {
   if caption is "Min" | "MIN" { return none }  // This is a minimum, and not minutes.
 
   var rest = (try caption.trim().trim_end_chars(brackets).split_in(brackets).last()).trim()
-  unit = try measures.eat_unit(edit rest)
-  if rest.is_empty() and unit != :number { unit } else { none }
+  if measures.eat_unit(edit rest) is some(unit) and rest.is_empty() and unit != :number {
+    return unit
+  }
+
+  first_loose_symbol(caption)
+}
+
+// Finds a symbol that has no number of its own.
+fn first_loose_symbol(caption: Str) -> Unit? {
+  var rest = caption
+  while not rest.is_empty() {
+    if measures.eat_measure(edit rest) is not none or codes.eat_code(edit rest) is not none {
+      continue
+    }
+
+    if measures.eat_symbol(edit rest) is some(unit) { return unit }
+    _ = tokens.eat_other(edit rest)
+  }
+
+  none
 }
 
 pub fn read(sentence: Str, caption: Caption = Caption {}) -> Facts {
@@ -50,7 +82,7 @@ pub fn read(sentence: Str, caption: Caption = Caption {}) -> Facts {
   var facts = Facts {}
   parts = values.join(all_tokens, own_unit else caption.unit else :number)
   for clause in parts.split_where(part => part is :other(:cue(:clause_end | :conjunction))) {
-    quantities = read_clause(clause, caption.limit)
+    quantities = read_clause(clause, caption)
     facts.loose_limits += sides_named(clause)
       .filter(side => not quantities.any(one => one.limit.side() == side))
     facts.quantities += quantities
@@ -63,13 +95,13 @@ pub fn read(sentence: Str, caption: Caption = Caption {}) -> Facts {
   facts
 }
 
-fn read_clause(clause: [Part], caption_limit: Limit?) -> List<Quantity> {
+fn read_clause(clause: [Part], caption: Caption) -> List<Quantity> {
   extremes = find_extremes(clause)
   var quantities = List<Quantity>()
   for at, part in clause {
     :values(group) = part else continue
     extreme: Limit? = extremes.get(at)
-    limit = comparison(clause, at, extreme) else extreme else caption_limit
+    limit = comparison(clause, at, extreme) else extreme else caption.limit_on(group[0].unit)
     for value in group { quantities.push(with_limit(value, limit)) }
   }
 

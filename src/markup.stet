@@ -1,4 +1,5 @@
 // Removes the markup that isn't part of a manual's text: comments, link targets, tags and entities.
+import html
 import ./phrases
 import ./writing { eat }
 
@@ -10,21 +11,6 @@ const tags = phrases.of<Tag>([
   (:breaking, "br,div,p,h1,h2,h3,h4,h5,h6,blockquote,details,summary,aside,center"),
   (:breaking, "ul,ol,li,dl,dt,dd,table,thead,tbody,tr,th,td"),
   (:superscript, "sup"),
-])
-
-const entities = phrases.of<Char>([
-  (' ', "&nbsp;,&#160;"),
-  ('<', "&lt;"),
-  ('>', "&gt;"),
-  ('≤', "&le;"),
-  ('≥', "&ge;"),
-  ('&', "&amp;"),
-  ('°', "&deg;"),
-  ('±', "&plusmn;"),
-  ('×', "&times;"),
-  ('·', "&middot;"),
-  ('-', "&minus;,&ndash;"),
-  ('μ', "&micro;"),
 ])
 
 // Each line keeps its number.
@@ -57,12 +43,27 @@ pub fn remove(line: Str) -> Text {
       text.push(']')
     } else if eat_tag(edit rest) is some(replacement) {
       text.add(replacement)
+    } else if eat_entity(edit rest) is some(decoded) {
+      text.add(decoded)
     } else {
-      text.push_char(entities.eat(edit rest) else rest.next_char() else panic("there is text left"))
+      text.push_char(rest.next_char() else panic("there is text left"))
     }
   }
 
   text
+}
+
+const entity_chars = ascii_set_where(c => c is 'a'..='z' | 'A'..='Z' | '0'..='9' | '#')
+
+// It needs its semicolon, as in Markdown.
+fn eat_entity(edit rest: Str) -> Text? {
+  if not rest.starts_with("&") { return none }
+  end = rest.skip(1, entity_chars)
+  if rest.get(end) is not some(';') { return none }
+
+  decoded = html.unescape(rest[..end + 1])
+  rest = rest[end + 1..]
+  decoded.replace("\u{a0}", " ")
 }
 
 // A target has no spaces and doesn't begin with a digit, so [Speed](250mm/s) isn't a link.

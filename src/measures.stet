@@ -184,6 +184,19 @@ const measures_in_words = phrases.of<(Int, Unit)>([
   ((2, :number), "twice"),
 ])
 
+// Round brackets may hold a name, as in "Use 2 (A)", so they need a symbol.
+fn eat_bracketed_unit(edit rest: Str) -> Unit? {
+  var ahead = rest
+  is_square = eat(edit ahead, "[")
+  if not is_square and not eat(edit ahead, "(") { return none }
+
+  unit = if is_square { try eat_unit(edit ahead) } else { try eat_symbol(edit ahead) }
+  rest = try ahead.strip_prefix(if is_square { "]" } else { ")" })
+  unit
+}
+
+const padding = ascii_set(" _")
+
 // Reads "25 N·m", "10-mm", 四本 or a bare number, without its sign.
 pub fn eat_measure(edit rest: Str) -> Measure? {
   if measures_in_words.eat(edit rest) is some((amount, unit)) {
@@ -193,8 +206,8 @@ pub fn eat_measure(edit rest: Str) -> Measure? {
   start = rest
   numeral = try numerals.eat_numeral(edit rest)
   amount = numeral.value
-  var ahead = rest.strip_prefix("-") else rest.trim_start()
-  unit = eat_unit(edit ahead) else {
+  var ahead = rest.strip_prefix("-") else rest.trim_start_chars(padding)
+  unit = (eat_unit(edit ahead) else eat_bracketed_unit(edit ahead)) else {
     // A lone kanji is usually part of a word, as in 二重, and "one" and "zero" are seldom counts.
     is_implied = match numeral.style {
       :digits => false

@@ -31,8 +31,9 @@ pub type Cue =
   | closing_prohibition  // Japanese forbids only what came before it.
   | clause_end
   | copula
-  | label  // The next number names something, as in "axis 2".
-  | heat   // Degrees in this sentence are a temperature.
+  | label       // The next number names something, as in "axis 2".
+  | heat        // Degrees in this sentence are a temperature.
+  | fahrenheit  // The degrees after it are in Fahrenheit.
   | to
   | as_far_as
   | between
@@ -145,6 +146,7 @@ const fixed_cues = phrases.of<Cue>([
   (:label, "axis,joint,step,steps,figure,figures,fig.,table,chapter,section,page,pin,parameter"),
   (:label, "bolt,screw,no.,#,図,表,手順,ステップ,第"),
   (:heat, "temperature,temperatures,温度,気温,室温,水温,油温,摂氏"),
+  (:fahrenheit, "華氏"),
   (:to, "~,-,to,through,から"),
   (:as_far_as, "まで"),
   (:of, "of"),
@@ -312,7 +314,7 @@ fn Reader.eat(self, edit rest: Str, done: Str) -> Token? {
   }
 }
 
-const degree_prefixes = ["マイナス", "氷点下", "零下", "摂氏", "±"]
+const degree_prefixes = ["マイナス", "氷点下", "零下", "摂氏", "華氏", "±"]
 
 // Reads a measure, and settles what depends on the text before it.
 fn eat_measure_after(done: Str, edit rest: Str) -> Measure? {
@@ -393,7 +395,7 @@ fn is_times_sign(text: Str) -> Bool {
 }
 
 // Japanese has no spaces, so a cue or a numeral may begin at any character.
-fn eat_other(edit rest: Str) -> Token {
+pub fn eat_other(edit rest: Str) -> Token {
   if starts_with_letter(rest) {
     while starts_with_letter(rest) { rest = rest[1..] }
     return :word

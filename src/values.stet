@@ -71,8 +71,14 @@ fn shared_unit(following: [Token]) -> Unit? {
   next.unit
 }
 
+fn mentions_heat(token: Token) -> Bool { token is :cue(:heat | :fahrenheit) }
+
+fn scale_after(earlier: [Token]) -> Unit {
+  if earlier.last_where(mentions_heat) is some(:cue(:fahrenheit)) { :fahrenheit } else { :celsius }
+}
+
 fn settle_units(edit sentence: List<Token>, default_unit: Unit) {
-  is_about_heat = sentence.has(:cue(:heat))
+  is_about_heat = sentence.any(mentions_heat)
   for at in reverse 0..sentence.size {
     :measure(measure) = sentence[at] else continue
     is_name = sentence.get(at - 1) is some(:cue(:label))
@@ -83,7 +89,7 @@ fn settle_units(edit sentence: List<Token>, default_unit: Unit) {
     }
 
     var unit = measure.unit else unwritten
-    if unit == :degree and is_about_heat { unit = :celsius }
+    if unit == :degree and is_about_heat { unit = scale_after(sentence[..at]) }
     if edit sentence[at] is :measure(settled) { settled.unit = unit }
   }
 }
