@@ -287,3 +287,8 @@ test "a wrong unit is reported when it stands apart from its number" {
   )
   expect problems_of(japanese, english) is [:quantities(_)]
 }
+
+test "a second criterion doesn't reverse the first" {
+  japanese = "隙間は5mm以下で、傷がないこと。"
+  expect problems_of(japanese, "The gap is more than 5 mm, with no scratches.") is [:quantities(_)]
+}
