@@ -316,3 +316,9 @@ test "degrees take the scale that's named before them" {
   expect stated("摂氏40度、華氏104度、摂氏50度") == "40 °C, 104 °F, 50 °C"
   expect stated("温度は華氏32〜104度") == "at least 32 °F, at most 104 °F"
 }
+
+test "a negation of something else leaves any limit alone" {
+  limit = each("以下", "未満", "以上", "超")
+  other = "{each("傷がな", "緩んでいな", "干渉しな")}{each("いこと。", "いようにします。", "いものを使います。")}"
+  expect stated("隙間は5mm{limit}で、{other}") == stated("5mm{limit}")
+}
