@@ -116,11 +116,6 @@ const fixed_cues = phrases.of<Cue>([
   ),
   (:closing_negation, "でない,ではない,ではありません,にしない,にはしない,とならない"),
   (:closing_negation, "にならない,にはならない,になりません,になっていない"),
-  // ないこと gives an order, unless one of these particles follows it.
-  (
-    :closing_negation,
-    "ないことを,ないことが,ないことも,ないことは,ないことに,ないことで,ないことの",
-  ),
   (:do_not, "do not,don't"),
   (:prohibition, "never,must not,mustn't,shall not,should not,shouldn't,may not,cannot,can't"),
   (
@@ -128,11 +123,9 @@ const fixed_cues = phrases.of<Cue>([
     "prohibited,forbidden,not allowed,not permitted,must be avoided,should be avoided",
   ),
   (:opening_prohibition, "not to,avoid"),
-  (
-    :closing_prohibition,
-    "ないで,ないこと,はいけ,はなりません,はならない,避けてください,避けること",
-  ),
+  (:closing_prohibition, "ないで,はいけ,はなりません,はならない,避けてください,避けること"),
   (:closing_prohibition, "かけないよう,加えないよう,載せないよう,かからないよう,加わらないよう"),
+  (:closing_prohibition, "かけないこと,加えないこと,載せないこと,使わないこと,使用しないこと"),
   // These would otherwise be read as the negations that they begin with.
   (:closing_prohibition, "にしないで,にはしないで,くしないで"),
   (:closing_prohibition, "禁止,厳禁,不可,できません,できない"),
