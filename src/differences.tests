@@ -61,3 +61,7 @@ test "values that changed places between two parts are found" {
   expect find_swaps(japanese, listing("25 N·m for M8 and 10 N·m for M6"), []).is_empty()
   expect find_swaps(listing("J1のM6は8〜10 N·m"), listing("M6 on J1 takes 8-10 N·m"), []).is_empty()
 }
+
+test "an exact value doesn't take a rounded one's only counterpart" {
+  expect unmatched_in("100 g, 101 g", "101 g, 102 g", [:share(Fraction(1, 100))]) == ""
+}
