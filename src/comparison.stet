@@ -122,25 +122,37 @@ spec fn all_loose_limits(sentences: [Sentence]) -> [Side] {
 }
 
 // Both have the same values, codes and loose limits, in the same order.
-spec fn are_echoes(japanese: [Sentence], english: [Sentence]) -> Bool {
+spec fn are_echoes(japanese: [Sentence], english: [Sentence], allowances: [Allowance]) -> Bool {
   (left, right) = (all_quantities(japanese), all_quantities(english))
-  differences.is_echoed(left, right)
-    and differences.is_echoed(right, left)
+  differences.is_echoed(left, right, allowances)
+    and differences.is_echoed(right, left, allowances)
     and all_codes(japanese) == all_codes(english)
     and all_loose_limits(japanese) == all_loose_limits(english)
 }
 
 // Only a step's or a warning's sentence has to face one.
-spec fn is_echo(part: Pair, japanese: [Sentence], english: [Sentence], needs_both: Bool) -> Bool {
+spec fn is_echo(
+  part: Pair,
+  japanese: [Sentence],
+  english: [Sentence],
+  needs_both: Bool,
+  allowances: [Allowance],
+) -> Bool {
   (not needs_both or (part.japanese.size() > 0 and part.english.size() > 0))
     and are_echoes(
       japanese[part.japanese.start..part.japanese.end],
       english[part.english.start..part.english.end],
+      allowances,
     )
 }
 
 // Its pair has no problem if both sides say the same.
-spec fn Comparison.invents_nothing(self, japanese: [Passage], english: [Passage]) -> Bool {
+spec fn Comparison.invents_nothing(
+  self,
+  japanese: [Passage],
+  english: [Passage],
+  allowances: [Allowance],
+) -> Bool {
   left = japanese[@pair.japanese.start..@pair.japanese.end]
   right = english[@pair.english.start..@pair.english.end]
   (own, others) = (all_sentences(left), all_sentences(right))
@@ -148,9 +160,9 @@ spec fn Comparison.invents_nothing(self, japanese: [Passage], english: [Passage]
   is_strict = left.size == 1 and left[0].kind is :step(_) | :warning(_)
   says_the_same = if is_divided {
     search.covers(@parts, own.size, others.size)
-      and every part in @parts { is_echo(part, own, others, is_strict) }
+      and every part in @parts { is_echo(part, own, others, is_strict, allowances) }
   } else {
-    are_echoes(own, others)
+    are_echoes(own, others, allowances)
   }
 
   @problems.is_empty() or not (are_alike(left, right) and says_the_same)
@@ -177,7 +189,7 @@ pub fn compare(
 ) -> List<Comparison> {
   claim search.covers(result.map(one => one.pair), japanese.size, english.size)
   claim every one in result { one.misses_nothing(japanese, english, allowances) }
-  claim every one in result { one.invents_nothing(japanese, english) }
+  claim every one in result { one.invents_nothing(japanese, english, allowances) }
 
   alignment.align_passages(japanese, english)
     .map(pair => compare_pair(pair, japanese, english, allowances))
@@ -191,7 +203,7 @@ fn compare_pair(
 ) -> Comparison {
   claim result.pair == pair
   claim result.misses_nothing(all_japanese, all_english, allowances)
-  claim result.invents_nothing(all_japanese, all_english)
+  claim result.invents_nothing(all_japanese, all_english, allowances)
 
   (japanese, english) = (pair.japanese.within(all_japanese), pair.english.within(all_english))
   left = japanese.flat_map(passage => passage.sentences)
@@ -274,7 +286,9 @@ fn compare_parts(
   proved require search.covers(parts, japanese.size, english.size)
   claim if result.is_empty() { say_the_same(japanese, english, allowances) }
   claim if result.is_empty() { is_one_for_one(parts, japanese, english, allowances) }
-  claim if every part in parts { is_echo(part, japanese, english, division == :by_sentence) } {
+  claim if every part in parts {
+    is_echo(part, japanese, english, division == :by_sentence, allowances)
+  } {
     result.is_empty()
   }
 
@@ -320,7 +334,9 @@ fn compare_within(
     )
   }
 
-  claim if is_echo(pair, japanese, english, division == :by_sentence) { result.is_empty() }
+  claim if is_echo(pair, japanese, english, division == :by_sentence, allowances) {
+    result.is_empty()
+  }
 
   (left, right) = (pair.japanese.within(japanese), pair.english.within(english))
   lone: List<Problem> = match (left, right) {
@@ -339,7 +355,7 @@ fn compare_sentences(
 ) -> List<Problem> {
   claim if result.is_empty() { say_the_same(japanese, english, allowances) }
   claim if result.is_empty() { state_as_often(japanese, english, allowances) }
-  claim if are_echoes(japanese, english) { result.is_empty() }
+  claim if are_echoes(japanese, english, allowances) { result.is_empty() }
 
   (left, right) = (quantities_of(japanese), quantities_of(english))
   left_over = differences.unmatched(left, right, allowances)
@@ -427,7 +443,7 @@ fn compare_order(
   english: [Sentence],
   allowances: [Allowance],
 ) -> List<Problem> {
-  claim if are_echoes(japanese, english) { result.is_empty() }
+  claim if are_echoes(japanese, english, allowances) { result.is_empty() }
 
   var left = listing_of(japanese), right = listing_of(english)
   by_code = differences.find_swaps(left, right, allowances)

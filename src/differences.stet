@@ -37,13 +37,13 @@ pub spec fn only_stated(quantities: [Quantity]) -> [Quantity] {
   quantities.filter(quantity => quantity.role == :stated)
 }
 
-// Both state exactly the same values, in the same order.
-pub spec fn is_echoed(own: [Quantity], others: [Quantity]) -> Bool {
+// Both state the same values, or ones within an allowance, in the same order.
+pub spec fn is_echoed(own: [Quantity], others: [Quantity], allowances: [Allowance]) -> Bool {
   (mine, theirs) = (only_stated(own), only_stated(others))
   mine.size == theirs.size
-    and (every at in 0..mine.size { answers(theirs[at], mine[at], []) })
+    and (every at in 0..mine.size { answers(theirs[at], mine[at], allowances) })
     and every quantity in own {
-      quantity.role != :restated or is_answered(quantity, others, [])
+      quantity.role != :restated or is_answered(quantity, others, allowances)
     }
 }
 
@@ -63,7 +63,7 @@ pub fn unmatched(own: [Quantity], others: [Quantity], allowances: [Allowance]) -
   }
 
   claim if result.is_empty() { has_own_answers(own, others, allowances) }
-  claim if is_echoed(own, others) { result.is_empty() }
+  claim if is_echoed(own, others, allowances) { result.is_empty() }
 
   // Exact matches go first, so that a rounded value can't take another's only counterpart.
   var owners: List<Int?> = List.filled(others.size, none)
@@ -99,11 +99,11 @@ fn take_counterparts(
   }
 
   claim every place, owner in old owners { owner is none or owners[place] == owner }
-  claim if is_echoed(own, others) and (old owners).all(owner => owner is none) {
+  claim if is_echoed(own, others, allowances) and (old owners).all(owner => owner is none) {
     every at, quantity in own { quantity.role != :stated or owners.has(at) }
   }
 
-  spec is_easy = is_echoed(own, others) and owners.all(owner => owner is none)
+  spec is_easy = is_echoed(own, others, allowances) and owners.all(owner => owner is none)
   for at, quantity in own {
     // The nth stated value takes the nth of `others` or an earlier one, so the next is still free.
     invariant if is_easy {
@@ -161,7 +161,7 @@ pub data Swap { subject: Text, japanese: Quantity, english: Quantity }
 pub fn find_swaps(japanese: Listing, english: Listing, allowances: [Allowance]) -> List<Swap> {
   claim if japanese.subjects == english.subjects
       and japanese.subjects.all_distinct(subject => subject)
-      and is_echoed(japanese.quantities, english.quantities) {
+      and is_echoed(japanese.quantities, english.quantities, allowances) {
     result.is_empty()
   }
 
@@ -183,7 +183,7 @@ fn swaps_within_sorts(
 ) -> List<Swap> {
   claim if japanese.subjects == english.subjects
       and japanese.subjects.all_distinct(subject => subject)
-      and is_echoed(japanese.quantities, english.quantities) {
+      and is_echoed(japanese.quantities, english.quantities, allowances) {
     result.is_empty()
   }
 
@@ -191,7 +191,7 @@ fn swaps_within_sorts(
   english_groups = by_sort(english.quantities, by_limit)
   for sort, own in by_sort(japanese.quantities, by_limit) {
     others = english_groups.get(sort) else continue
-    proof sorts_are_echoed(japanese.quantities, english.quantities, sort, by_limit)
+    proof sorts_are_echoed(japanese.quantities, english.quantities, sort, by_limit, allowances)
     if own.size != japanese.subjects.size or others.size != own.size { continue }
 
     for at, subject in japanese.subjects {
@@ -211,12 +211,12 @@ pub fn has_reordered_torques(
   english: [Quantity],
   allowances: [Allowance],
 ) -> Bool {
-  claim if is_echoed(japanese, english) { not result }
+  claim if is_echoed(japanese, english, allowances) { not result }
 
   english_groups = by_sort(english, by_limit: true)
   for (dimension, limit), own in by_sort(japanese, by_limit: true) {
     others = english_groups.get((dimension, limit)) else continue
-    proof sorts_are_echoed(japanese, english, (dimension, limit), true)
+    proof sorts_are_echoed(japanese, english, (dimension, limit), true, allowances)
     if dimension != :torque or own.size != others.size { continue }
 
     for at, torque in own {
