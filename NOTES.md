@@ -31,7 +31,7 @@ Limits
 Quantities
 - A value that's stated twice in a pair has to be stated twice in the other language.
 - An allowance also covers two values in the same unit, such as 24.5 N·m and 25 N·m.
-- Values take the first counterpart that fits, exact ones first. So several in one sentence that are within an allowance of each other may be reported, though another pairing would fit.
+- Values take the first counterpart that fits, or failing that, exact ones go first. So several that are within an allowance of each other, and were reordered too, may be reported, though another pairing would fit.
 - A conversion in brackets, as in "10 kg (22 lb)", needs no counterpart of its own, but has to agree with a value in the other language. So a rounded one needs an allowance. The value and its conversion count as one, so they don't match "10 kg and 10 kg".
 - "One", "both", "first", a month's name, 1本 and a lone kanji numeral can match a number, but aren't reported if they match none. 第二 and later ordinals are.
 - Values may come in any order within a sentence, with two exceptions. If it names as many codes as it has values of one kind and limit, each keeps its value. That also goes for glossary terms, and for values whose limits differ, if both sides name the terms or the codes in the same order. Torques keep their order, unless its codes or terms were reordered too.

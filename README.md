@@ -45,7 +45,7 @@ The proofs begin after reading. These hold of the passages and quantities as the
 - A pair that holds a warning is given a problem, unless it's one warning facing one of the same severity. The same goes for a step facing a step, and a heading facing a heading.
 - In a pair with no problem, each quantity agrees with one on the other side, and each code with a digit is on both sides. That leaves out numbers that are only implied, as by "both" or 1本.
 - In such a pair, each stated value also has a counterpart of its own, so one that's stated twice is stated twice. A conversion in brackets needs none of its own. That a value and its conversion count as one is only tested.
-- A pair gets no problem if its passages are of one kind and severity, and have exactly the same values, codes and words such as "maximum" in the same order. In a step, a warning or a row, that has to be so of the sentences or cells as they were paired, and no sentence of a step or a warning may be left alone. It's only tested that a pair passes if it's reordered, rounded or repeats a code, or if a value's counterpart is in brackets.
+- A pair gets no problem if its passages are of one kind and severity, and have the same values, codes and words such as "maximum" in the same order. The values may differ by an allowance. In a step, a warning or a row, that has to be so of the sentences or cells as they were paired, and no sentence of a step or a warning may be left alone. It's only tested that a pair passes if it's reordered or repeats a code, or if a value's counterpart is in brackets.
 - The printed report has an entry for every pair with a problem, and at least one line for each problem. It ends in "no problems found" just when there are none. What the lines say is only tested.
 - Once the two files have been read and compared, the exit code is 0 just when no pair has a problem and 1 otherwise, or 3 if the report couldn't be written. Input that's refused gives 2. That good input isn't refused is only tested.
 

@@ -65,9 +65,28 @@ pub fn unmatched(own: [Quantity], others: [Quantity], allowances: [Allowance]) -
   claim if result.is_empty() { has_own_answers(own, others, allowances) }
   claim if is_echoed(own, others, allowances) { result.is_empty() }
 
-  // Exact matches go first, so that a rounded value can't take another's only counterpart.
+  left = left_over(own, others, allowances, prefers_exact: false)
+  if left.is_empty() or allowances.is_empty() { return left }
+
+  // A rounded value may have taken another's only counterpart.
+  left_over(own, others, allowances, prefers_exact: true)
+}
+
+fn left_over(
+  own: [Quantity],
+  others: [Quantity],
+  allowances: [Allowance],
+  prefers_exact: Bool,
+) -> List<Quantity> {
+  claim every quantity in own {
+    result.has(quantity) or is_answered(quantity, others, allowances)
+  }
+
+  claim if result.is_empty() { has_own_answers(own, others, allowances) }
+  claim if is_echoed(own, others, allowances) and not prefers_exact { result.is_empty() }
+
   var owners: List<Int?> = List.filled(others.size, none)
-  take_counterparts(own, others, edit owners, [])
+  if prefers_exact { take_counterparts(own, others, edit owners, []) }
   take_counterparts(own, others, edit owners, allowances)
 
   var left = List<Quantity>()
