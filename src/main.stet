@@ -131,6 +131,8 @@ fn complain(exit_code: u8, message: Str) -> u8 {
 }
 
 fn main() -> u8 {
+  claim run called or cli.report called
+  claim every cli.report(_) returned exit_code { result == exit_code }
   claim every run(_) returned exit_code { result == exit_code }
   claim if run failed _ { result == 2 }
   claim after cli.read<Options>(_, _, _, _, _) returned options { run(options) called }
