@@ -292,3 +292,12 @@ test "a second criterion doesn't reverse the first" {
   japanese = "隙間は5mm以下で、傷がないこと。"
   expect problems_of(japanese, "The gap is more than 5 mm, with no scratches.") is [:quantities(_)]
 }
+
+test "a word beside a number or a code isn't part of it" {
+  (japanese, english) = each(
+    ("2024年のB版です。", "It is 2024 Rev. B."),
+    ("| ねじ | 4 | ミリ規格 |", "| Screw | 4 | Sized in mm |"),
+    ("J1-軸を回します。", "Turn the J1 axis."),
+  )
+  expect problems_of(japanese, english) == []
+}
