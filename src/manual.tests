@@ -727,3 +727,10 @@ test "a section's title may begin like a unit" {
   )
   expect outline("## 3.2 {title}") == "h2[{title}]"
 }
+
+test "the words after a number or a code don't change it" {
+  expect facts_of("| 4 | {each("Sized in mm", "In % of the load", "kg単位")} |")[0]
+    == facts_of("4")[0]
+  expect facts_of("4 {each("Rev.", "rev.", "REV")} B")[0].quantities == facts_of("4")[0].quantities
+  expect facts_of("M6{each("-", "+")}{each("軸", "型", "ワッシャ")}") == facts_of("M6")
+}
