@@ -74,6 +74,12 @@ pub fn loose_ending(after_code: Str) -> Str? {
   if first is 'α'..='ω' { return after_code.first_chars(1) }
   if first is not '+' | '-' { return none }
 
+  // The sign of J1-軸 or M6+ワッシャ only joins two words.
+  if after_code[1..].chars.first() is some(next)
+      and (next is '軸' | '型' or writing.script_of(next) == :katakana) {
+    return none
+  }
+
   // J1-J6 and J1+J2 are two codes each.
   word = first_part(after_code[1..])
   if has_digit(word) { none } else { after_code[..1 + word.size] }

@@ -37,21 +37,22 @@ pub fn read_caption(text: Str) -> Caption {
   words = folded.replace("(min)", "").replace("[min]", "")
   limits = tokens.split(words.replace("min^-1", "").replace("min-1", ""))
     .filter_map(token => if token is :cue(:extreme(limit)) { some(limit) } else { none })
-  Caption { unit: caption_unit(folded), limit: limits.first(), has_min: words != folded }
+  Caption {
+    unit: caption_unit(folded) else first_loose_symbol(folded),
+    limit: limits.first(),
+    has_min: words != folded,
+  }
 }
 
 const brackets = ascii_set("()[]")
 
-// The unit stands alone, or in brackets at the end. A symbol may be anywhere.
-fn caption_unit(caption: Str) -> Unit? {
+// The unit stands alone, or in brackets at the end. The caption is folded.
+pub fn caption_unit(caption: Str) -> Unit? {
   if caption is "Min" | "MIN" { return none }  // This is a minimum, and not minutes.
 
   var rest = (try caption.trim().trim_end_chars(brackets).split_in(brackets).last()).trim()
-  if measures.eat_unit(edit rest) is some(unit) and rest.is_empty() and unit != :number {
-    return unit
-  }
-
-  first_loose_symbol(caption)
+  unit = try measures.eat_unit(edit rest)
+  if rest.is_empty() and unit != :number { unit } else { none }
 }
 
 // Finds a symbol that has no number of its own.

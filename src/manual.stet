@@ -58,12 +58,13 @@ fn cells_of(row: Str) -> List<Text> { row.split('|').map(cell => Text(unicode.tr
 
 // A bare number takes its unit from the next cell, its column's header or the start of its row.
 fn captions_of(cells: [Text], header: [Caption]) -> List<Caption> {
-  own = cells.map(cell => facts.read_caption(cell))
   var captions = List<Caption>(), of_row = Caption {}
   for at, cell in cells {
-    of_next = Caption { unit: own.get(at + 1)?.unit }
+    of_next = Caption { unit: facts.caption_unit(writing.fold(cells.get(at + 1) else "")) }
     captions.push(of_next.or_else(header.get(at) else Caption {}).or_else(of_row))
-    if at == 0 or not cell.chars.any(unicode.is_digit) { of_row = own[at].or_else(of_row) }
+    if at == 0 or not cell.chars.any(unicode.is_digit) {
+      of_row = facts.read_caption(cell).or_else(of_row)
+    }
   }
 
   captions

@@ -153,6 +153,9 @@ pub fn eat_unit_ending(edit rest: Str) -> Text {
 
 const factor_signs = phrases.of<Char>([('·', "·,-"), ('/', "/,per")])
 
+// By itself, "Rev." is a revision.
+const factor_spellings = phrases.of<Unit>([(:turn, "rev")])
+
 // A dot or a slash may as well divide a list, as in 100V・Aタイプ or 24V/A1.
 fn eat_factor(edit rest: Str) -> Text? {
   var ahead = if rest.starts_with(" per ") { rest[1..] } else { rest }
@@ -162,7 +165,7 @@ fn eat_factor(edit rest: Str) -> Text? {
   sign = try factor_signs.eat(edit ahead)
   if sign == '/' { ahead = ahead.trim_start() }
   first = try ahead.chars.first()
-  unit = try unit_spellings.eat(edit ahead)
+  unit = try (unit_spellings.eat(edit ahead) else factor_spellings.eat(edit ahead))
   is_unit = if sign == '·' {
     first is 'a'..='z'
   } else {

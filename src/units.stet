@@ -113,7 +113,7 @@ pub table Unit         | dimension: Dimension  | times: Positive        | per: P
   fahrenheit           | :temperature          | 5                      | 9                      | "°F,° F,degree(s) fahrenheit,degree(s) f,deg·f"
   kelvin               | :temperature          | 1                      | 1                      | "K,kelvin,ケルビン"
   degree               | :angle                | 1                      | 1                      | "°,deg,degree(s),度"
-  turn                 | :angle                | 360                    | 1                      | "turn(s),revolution(s),rev(s),rotation(s),回転"
+  turn                 | :angle                | 360                    | 1                      | "turn(s),revolution(s),rotation(s),回転"
   radian               | :radian_angle         | 1                      | 1                      | "rad,radian(s),ラジアン"
 
   mm_per_second        | :speed                | 1                      | 1000                   | "mm/s"
@@ -129,7 +129,7 @@ pub table Unit         | dimension: Dimension  | times: Positive        | per: P
   meter_per_second2    | :acceleration         | 1                      | 1                      | "m/s^2,m/sec^2"
   gravity              | :acceleration         | 980_665                | 100_000                | "G"
   degree_per_second    | :turning_speed        | 1                      | 1                      | "°/s"
-  rpm                  | :turning_speed        | 6                      | 1                      | "rpm,r/min,min^-1,min-1,turns/min"
+  rpm                  | :turning_speed        | 6                      | 1                      | "rpm,r/min,rev/min,min^-1,min-1,turns/min"
   degree_per_second2   | :turning_acceleration | 1                      | 1                      | "°/s^2,deg/s^2"
   radian_per_second    | :radian_speed         | 1                      | 1                      | "rad/s"
   liter_per_minute     | :flow                 | 1                      | 1                      | "L/min"
