@@ -301,3 +301,8 @@ test "a word beside a number or a code isn't part of it" {
   )
   expect problems_of(japanese, english) == []
 }
+
+test "avoiding one thing doesn't reverse the limit on another" {
+  english = "Be careful not to drop it when carrying more than 5 kg."
+  expect problems_of("5kg以下の荷物は、落とさないよう注意します。", english) is [:quantities(_)]
+}
