@@ -322,3 +322,18 @@ test "a negation of something else leaves any limit alone" {
   other = "{each("傷がな", "緩んでいな", "干渉しな")}{each("いこと。", "いようにします。", "いものを使います。")}"
   expect stated("隙間は5mm{limit}で、{other}") == stated("5mm{limit}")
 }
+
+test "a limit isn't reversed by what's avoided beyond a pause" {
+  sentence = each(
+    "{each("Avoid shocks", "Try not to slip")}{each(", use", " when using", " if it is", " while using")} 5 kg or more.",
+    "5kg以上{each("で", "で、", "にして", "の場合は", "のときは", "の重りを設置し")}衝撃を{each("避けてください", "加えないようにします", "加えないこと")}。",
+    "5kg以上{each("にならないと", "になっていないと")}動きません。",
+  )
+  expect stated(sentence) == "at least 5 kg"
+  expect stated("5kgを超えていないか確認します。") == "more than 5 kg"
+}
+
+test "each form of 避ける reverses its own object" {
+  sentence = "5kgを超える{each("荷重を", "荷重での使用は")}{each("避けます", "避けて下さい", "避けること", "避け、運ぶ")}。"
+  expect stated(sentence) == "at most 5 kg"
+}
