@@ -23,7 +23,7 @@
 Limits
 - 以下 and 未満 are different limits, as are 以上 and 超. A limit never matches a plain value.
 - A range is its two limits, so 10〜20 matches "at least 10 and at most 20", and 15 ± 5. One that's written from high to low is two plain values.
-- A prohibition reverses a comparison in its clause, so "never load more than 5 kg" is an upper limit. It doesn't reverse "maximum" or "at least". "Avoid" and "not to" only reverse what follows them. ないように and ないこと only reverse the comparison that they're attached to, or one before a verb of loading such as かける.
+- A prohibition reverses a comparison in its clause, so "never load more than 5 kg" is an upper limit. It doesn't reverse "maximum" or "at least". "Avoid", "not to" and 避ける only reverse their own object, which ends at a comma or a condition. ないように and ないこと only reverse the comparison that they're attached to, or one before a verb of loading such as かける.
 - まで is an upper limit, except after a word such as 最低, or before a verb of reaching, as in 25 N·mまで締める.
 - A word such as 最大 or "minimum" whose number isn't found, as in a heading, needs no counterpart. It's reported if the paired passage has only such words that face the other way.
 - 約 and "about" are ignored, and allow no rounding.

@@ -213,9 +213,12 @@ fn find_suffix(clause: [Part], at: Int) -> Int {
 
 // "Never load more than 5 kg" sets an upper limit.
 fn is_prohibited(clause: [Part], at: Int) -> Bool {
+  before = clause[..at].last_where(part => part is :other(:cue(:avoidance | :pause)))
+  after = clause[at..].first_where(part => part is :other(:cue(:closing_avoidance | :pause)))
   clause.has(:other(:cue(:prohibition)))
-    or clause[..at].has(:other(:cue(:opening_prohibition)))
     or clause[at..].has(:other(:cue(:closing_prohibition)))
+    or before is some(:other(:cue(:avoidance)))
+    or after is some(:other(:cue(:closing_avoidance)))
 }
 
 // Returns the limit that each word such as "maximum" sets, by the position of its values.
@@ -225,7 +228,7 @@ fn find_extremes(clause: [Part]) -> Map<Int, Limit> {
     :other(:cue(:extreme(limit))) = part else continue
     previous = if cue_at(clause, at - 1) == :open { at - 2 } else { at - 1 }
     may_be_suffix = clause.get(previous) is some(:values(_)) and not extremes.has(previous)
-    ends_phrase = clause.get(at + 1) is some(:other(:mark | :cue(:close | :alternative)))
+    ends_phrase = clause.get(at + 1) is some(:other(:mark | :cue(:close | :alternative | :pause)))
     target = find_described(clause[at + 1..])
     if may_be_suffix and (target is none or (ends_phrase and has_unit(clause[previous]))) {
       extremes[previous] = limit

@@ -27,8 +27,10 @@ pub type Cue =
   | closing_negation  // Japanese negates what came before it.
   | do_not            // This is a prohibition, unless a subject comes before it.
   | prohibition
-  | opening_prohibition  // It forbids only what comes after it.
   | closing_prohibition  // Japanese forbids only what came before it.
+  | avoidance            // It forbids only its own object, which ends at a pause.
+  | closing_avoidance    // In Japanese, that object comes before it.
+  | pause
   | clause_end
   | copula
   | label       // The next number names something, as in "axis 2".
@@ -122,15 +124,17 @@ const fixed_cues = phrases.of<Cue>([
     :prohibition,
     "prohibited,forbidden,not allowed,not permitted,must be avoided,should be avoided",
   ),
-  (:opening_prohibition, "not to,avoid"),
-  (:closing_prohibition, "ないで,はいけ,はなりません,はならない,避けてください,避けること"),
-  (:closing_prohibition, "かけないよう,加えないよう,載せないよう,かからないよう,加わらないよう"),
-  (:closing_prohibition, "かけないこと,加えないこと,載せないこと,使わないこと,使用しないこと"),
+  (:closing_prohibition, "ないで,はいけ,はなりません,はならない"),
   // These would otherwise be read as the negations that they begin with.
   (:closing_prohibition, "にしないで,にはしないで,くしないで"),
   (:closing_prohibition, "禁止,厳禁,不可,できません,できない"),
+  (:avoidance, "not to,avoid"),
+  (:closing_avoidance, "避けて,避けます,避けること,避け、"),
+  (:closing_avoidance, "かけないよう,加えないよう,載せないよう,かからないよう,加わらないよう"),
+  (:closing_avoidance, "かけないこと,加えないこと,載せないこと,使わないこと,使用しないこと"),
+  (:pause, "when,if,while,by using,by keeping,by leaving,by staying,by waiting,、,で,し,場合,とき"),
   (:clause_end, ";,but,so,then,because,otherwise,unless,until,before,to avoid,to prevent"),
-  (:clause_end, "by using,by keeping,by leaving,by staying,by waiting,にしないと,くしないと"),
+  (:clause_end, "にしないと,くしないと,にならないと,になっていないと,ていないか"),
   (
     :clause_end,
     "し、,て、,け、,り、,れ、,め、,せ、,ち、,が、,ず、,ので,ため,限り,しか,前に,てから",
@@ -171,7 +175,7 @@ const fixed_cues = phrases.of<Cue>([
     :idiom,
     "三角,四角,六角,十字,第三者,数十,数百,数千,数万,超音波,不可欠,as shown above,as shown below",
   ),
-  (:idiom, "under a,under an,under the,over a,over an,over the"),
+  (:idiom, "under a,under an,under the,over a,over an,over the,での"),
   // "Up to" names a target here, and not a limit.
   (
     :idiom,
@@ -222,6 +226,7 @@ pub fn split(sentence: Str) -> List<Token> {
       :cue(:implied(count)) => tokens.push(count_of(count, is_implied: true))
       :cue(:do_not) =>
         tokens.push(:cue(if tokens.last() is some(:word) { :negation } else { :prohibition }))
+      :cue(:closing_avoidance) => tokens += [:cue(:closing_avoidance), :cue(:clause_end)]
       :cue(:alternating) => last_codes.push(:code("AC"))
       :cue(:direct) => last_codes.push(:code("DC"))
       token => tokens.push(token)
@@ -264,6 +269,7 @@ fn may_be_unknown_unit(word: Str, earlier: [Token]) -> Bool {
 fn eat_token(edit rest: Str, done: Str) -> Token {
   if is_minus_sign(done, rest) and eat(edit rest, "-") { return :cue(:minus) }
   if is_times_sign(rest) and eat(edit rest, "x") { return :cue(:alternative) }
+  if eat(edit rest, ",") { return :cue(:pause) }
   if eat_conjunction(edit rest) is some(cue) { return :cue(cue) }
 
   // Of the readings that fit, the longest wins, so 十分 is an idiom but 十分間 is ten minutes.

@@ -12,7 +12,7 @@ fn outline(sentence: Str) -> Text {
 }
 
 test "a sentence splits into measures, codes, cues and words" {
-  expect outline("Ｍ６ボルトを約２５Ｎ・ｍ以下で") == "M6 word . [newton_meter] cue ."
+  expect outline("Ｍ６ボルトを約２５Ｎ・ｍ以下で") == "M6 word . [newton_meter] cue cue"
   expect outline("Tighten RX-200 to at most 25 N·m.") == "word RX-200 cue cue [newton_meter] ."
 }
 
