@@ -1,6 +1,13 @@
 # Notes
 
 ## Open questions
+- How far should a prohibition reach? Today "If it exceeds 40°C, do not run it" is an upper limit. So it matches 40℃を超える場合は運転しないでください, but also the wrong 40℃以下の場合は停止します. "Do not lift and carry more than 5 kg" stays a lower limit, as does "In use do not load more than 5 kg" with no comma. The alternative is to report every limit that's near a prohibition.
+- Should letters with no digit or hyphen be a code? Today CNA passes against CNB, RX 200 against RZ 200, and 端子A against "terminal B". If they counted, so would every ON and PC that the English spells out.
+- Should values have to keep their order? Today 100×200 mm passes against 200 × 100 mm, and "ボルトは10 N·m、ナットは25 N·m" against "The nut takes 10 N·m and the bolt 25 N·m". So do swapped cells, if the rows have unequally many. Grammar alone reorders values, so a stricter rule would fail faithful pairs.
+- Should two implied numbers conflict? Today ボルト1本 passes against "both bolts".
+- Which of these are labels: 高温注意：, 注意事項：, 警告/WARNING, 警告1, 警告（感電） with no colon, 警告－ before its text, `<div class="warning">`, `.. warning::`, and the title in `!!! note "警告"`? Today none is, so dropping one isn't reported. Nor is `A.` a step.
+- Should a note such as 単位：mm apply to the table under it? Today it doesn't, so it passes against "Unit: cm".
+- Should 〜5kg and 5kg〜 be limits, and the dash of ―10℃, `− 10℃` or DC-24V a minus sign? Today they're plain positive values.
 - Should a heading's number be compared if its unit may be a title's first word? Today that of `## 3.3 V supply` or `## 2.5 秒待つ` is a section's number, as in `## 3.3 V-belt`.
 - Should a wrapped line that begins with `> ` or `- ` keep its sign? Today it's a quotation or a bullet, as in Markdown, so a `> 5 kg` there is a plain 5 kg.
 - Should a label inside one bullet reach the next bullets of that list? Today `- CAUTION: Hot.` makes CAUTIONs of them, even in a DANGER's list, while a label that begins an indented line under the bullet doesn't reach them.
@@ -33,7 +40,7 @@ Quantities
 - An allowance also covers two values in the same unit, such as 24.5 N·m and 25 N·m.
 - Values take the first counterpart that fits, or failing that, exact ones go first. So several that are within an allowance of each other, and were reordered too, may be reported, though another pairing would fit.
 - A conversion in brackets, as in "10 kg (22 lb)", needs no counterpart of its own, but has to agree with a value in the other language. So a rounded one needs an allowance. The value and its conversion count as one, so they don't match "10 kg and 10 kg".
-- "One", "both", "first", a month's name, 1本 and a lone kanji numeral can match a number, but aren't reported if they match none. 第二 and later ordinals are.
+- "One", "both", "first", a month's name, 1本 and a lone kanji numeral can match a number, but aren't reported if they match none. 第二 and later ordinals need a match.
 - Values may come in any order within a sentence, with two exceptions. If it names as many codes as it has values of one kind and limit, each keeps its value. That also goes for glossary terms, and for values whose limits differ, if both sides name the terms or the codes in the same order. Torques keep their order, unless its codes or terms were reordered too.
 - 度 and "degrees" are Fahrenheit after 華氏, Celsius in another sentence that mentions temperature, and otherwise an angle. 一度, 二度 and 三度 count times, unless they follow マイナス, 氷点下, 零下, 摂氏 or ±. ミリ is mm, and キロ is kg. kg·cm and kg·m are kgf·cm and kgf·m.
 - Months don't convert to days, nor radians to degrees. A percentage allowance on a temperature is taken in Celsius.

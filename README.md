@@ -35,7 +35,7 @@ They're UTF-8 Markdown or plain text.
 - A table has `|` between its cells.
 - Text between `<!--` and `-->` is left out, since the manual's readers won't see it.
 
-The command doesn't understand prose. Two warnings of one level in the same place are paired whatever they say, and without a glossary it may blame the neighbor of the warning that was dropped. NOTES.md has the finer rules.
+The command doesn't understand prose. Two warnings of one level in the same place are paired whatever they say, and without a glossary it may blame the neighbor of the warning that was dropped. A short sentence that's dropped from a warning or a step may be taken for one that was merged. A unit that it doesn't know is ignored if it's in katakana or has more than four letters. NOTES.md has the finer rules.
 
 ## What's proved, and what's only tested
 The proofs begin after reading. These hold of the passages and quantities as they were read, however well they were aligned:
@@ -47,9 +47,9 @@ The proofs begin after reading. These hold of the passages and quantities as the
 - In such a pair, each stated value also has a counterpart of its own, so one that's stated twice is stated twice. A conversion in brackets needs none of its own. That a value and its conversion count as one is only tested.
 - A pair gets no problem if its passages are of one kind and severity, and have the same values, codes and words such as "maximum" in the same order. The values may differ by an allowance. In a step, a warning or a row, that has to be so of the sentences or cells as they were paired, and no sentence of a step or a warning may be left alone. It's only tested that a pair passes if it's reordered or repeats a code, or if a value's counterpart is in brackets.
 - The printed report has an entry for every pair with a problem, and at least one line for each problem. It ends in "no problems found" just when there are none. What the lines say is only tested.
-- Once the two files have been read and compared, the exit code is 0 just when no pair has a problem and 1 otherwise, or 3 if the report couldn't be written. Input that's refused gives 2. That good input isn't refused is only tested.
+- Once the two files have been read and compared, the exit code is 0 just when no pair has a problem and 1 otherwise, or 3 if the report couldn't be written. A file or an allowance that's refused gives 2. It's only tested that a bad command line does too, and that good input isn't refused.
 
-Reading is only tested: passages, warning labels, where a warning ends and which bullets belong to it, numbers, limits, codes and allowances. So are choosing the right pairs, and noticing swapped values. Two kinds of generated test cover it:
+Reading is only tested: passages, warning labels, where a warning ends and which bullets belong to it, numbers, limits, codes and allowances. So are choosing the right pairs, and noticing swapped values, or opposite limits that have no number. Two kinds of generated test cover it:
 - Pairs of manuals, each in its own layouts, wrapping, numerals and units, are run from text to exit code. A faithful pair has to pass with all its warnings and steps. One changed value, limit, code or level, or one dropped warning or step, has to fail. They're written from a fixed set of sentences and layouts, so wording that the reader doesn't know can still hide a warning or a limit.
 - Values are planted among any mix of headings, lists, labels and tables, and each has to be read once.
 
