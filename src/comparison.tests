@@ -306,3 +306,8 @@ test "avoiding one thing doesn't reverse the limit on another" {
   english = "Be careful not to drop it when carrying more than 5 kg."
   expect problems_of("5kg以下の荷物は、落とさないよう注意します。", english) is [:quantities(_)]
 }
+
+test "a prohibition doesn't make a condition match its opposite" {
+  expect problems_of("40℃以下の場合は停止します。", "If it exceeds 40°C, do not run it.")
+    is [:quantities(_)]
+}
