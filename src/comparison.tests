@@ -311,3 +311,37 @@ test "a prohibition doesn't make a condition match its opposite" {
   expect problems_of("40℃以下の場合は停止します。", "If it exceeds 40°C, do not run it.")
     is [:quantities(_)]
 }
+
+table Threshold | limit: quantity.Limit | japanese: Str       | english: Str {
+  or_less       | :at_most              | "40℃以下の"         | "is 40°C or less"
+  not_over      | :at_most              | "40℃を超えない"     | "does not exceed 40°C"
+  never_over    | :at_most              | "40℃を超えなかった" | "never exceeds 40°C"
+  under         | :below                | "40℃以上にならない" | "is below 40°C"
+  at_least      | :at_least             | "40℃以上の"         | "is at least 40°C"
+  over          | :above                | "40℃を超える"       | "exceeds 40°C"
+}
+
+table Outcome | forbids: Bool | japanese: Str                | english: Str {
+  stop        | false         | "停止します"                 | "stop it"
+  check       | false         | "異常がないことを確認します" | "check that it does not smoke"
+  do_not      | true          | "運転しないでください"       | "do not run it"
+  later       | true          | "電源を切り、触れないこと"   | "turn it off and never touch it"
+  avoid       | true          | "運転しないようにします"     | "avoid running it"
+}
+
+test "conditions match just if they're written alike, and both or neither forbid" (
+  left: (Threshold, Outcome),
+  outcome: Outcome,
+) {
+  for word in ["場合は", "ときは、"] {
+    japanese = "温度が{left.0.japanese}{word}{left.1.japanese}。"
+    for threshold in Threshold.all {
+      for pattern in ["If it @, %.", "Please % when it @.", "If the air, or the oil, @, %."] {
+        english = pattern.replace("@", threshold.english).replace("%", outcome.english)
+        agrees = left.0.limit == threshold.limit and left.1.forbids == outcome.forbids
+        expect (problems_of(japanese, english).is_empty(), japanese, english)
+          == (agrees, japanese, english)
+      }
+    }
+  }
+}
