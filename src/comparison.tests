@@ -345,3 +345,10 @@ test "conditions match just if they're written alike, and both or neither forbid
     }
   }
 }
+
+test "values can't change places when only one side has a condition" {
+  japanese = "M6が10N·m超、M8が25N·m超の場合は使用禁止。"
+  expect problems_of(japanese, "Never use M8 above 25 N·m, M6 above 10 N·m.") == []
+  expect problems_of(japanese, "Never use M8 above 10 N·m, M6 above 25 N·m.")
+    is [:swap(_), :swap(_)]
+}

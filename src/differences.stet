@@ -206,11 +206,15 @@ fn swaps_within_sorts(
     result.is_empty()
   }
 
+  if japanese.subjects == english.subjects
+      and are_in_step(japanese.quantities, english.quantities, allowances) {
+    return []
+  }
+
   var swaps = List<Swap>()
-  english_groups = by_sort(english.quantities, by_limit)
-  for sort, own in by_sort(japanese.quantities, by_limit) {
+  english_groups = by_sort(english.quantities, japanese.quantities, by_limit)
+  for sort, own in by_sort(japanese.quantities, english.quantities, by_limit) {
     others = english_groups.get(sort) else continue
-    proof sorts_are_echoed(japanese.quantities, english.quantities, sort, by_limit, allowances)
     if own.size != japanese.subjects.size or others.size != own.size { continue }
 
     for at, subject in japanese.subjects {
@@ -232,10 +236,11 @@ pub fn has_reordered_torques(
 ) -> Bool {
   claim if is_echoed(japanese, english, allowances) { not result }
 
-  english_groups = by_sort(english, by_limit: true)
-  for (dimension, limit), own in by_sort(japanese, by_limit: true) {
+  if are_in_step(japanese, english, allowances) { return false }
+
+  english_groups = by_sort(english, japanese, by_limit: true)
+  for (dimension, limit), own in by_sort(japanese, english, by_limit: true) {
     others = english_groups.get((dimension, limit)) else continue
-    proof sorts_are_echoed(japanese, english, (dimension, limit), true, allowances)
     if dimension != :torque or own.size != others.size { continue }
 
     for at, torque in own {
@@ -246,17 +251,31 @@ pub fn has_reordered_torques(
   false
 }
 
-type Sort = (Dimension, Limit?)
-
-fn sort_of(quantity: Quantity, by_limit: Bool) -> Sort {
-  (quantity.unit.dimension, if by_limit { quantity.limit } else { none })
+fn stated_in(quantities: [Quantity]) -> List<Quantity> {
+  quantities.filter(quantity => quantity.role == :stated)
 }
 
-fn by_sort(quantities: [Quantity], by_limit: Bool) -> Map<Sort, List<Quantity>> {
-  claim every sort, group in result {
-    identical(group, of_sort(only_stated(quantities), sort, by_limit))
+// Each value agrees with the one in its own place, so none has moved.
+fn are_in_step(japanese: [Quantity], english: [Quantity], allowances: [Allowance]) -> Bool {
+  claim if is_echoed(japanese, english, allowances) { result }
+
+  (own, others) = (stated_in(japanese), stated_in(english))
+  if own.size != others.size { return false }
+  for at, quantity in own {
+    if not agree(quantity, others[at], allowances) { return false }
   }
 
-  stated = quantities.filter(quantity => quantity.role == :stated)
-  stated.group_by(quantity => sort_of(quantity, by_limit))
+  true
+}
+
+type Sort = (Dimension, Limit?)
+
+// Limits are sorted as they're written if either side has a condition in their dimension.
+fn by_sort(own: [Quantity], others: [Quantity], by_limit: Bool) -> Map<Sort, List<Quantity>> {
+  conditional =
+    Set.of((own + others).filter(one => one.usage == :condition).map(one => one.unit.dimension))
+  stated_in(own).group_by(one => {
+    limit = if conditional.has(one.unit.dimension) { one.limit } else { one.meant_limit() }
+    (one.unit.dimension, if by_limit { some(limit) } else { none })
+  })
 }

@@ -1,8 +1,9 @@
 // Reads what a sentence states: its quantities, each with its limit, and its part codes.
 import ./codes
+import ./conditions
 import ./measures
-import ./quantity { Limit, Quantity, Side }
-import ./tokens { Cue }
+import ./quantity { Limit, Quantity, Side, Usage }
+import ./tokens { Cue, Token }
 import ./units { Unit }
 import ./values { Part, Value }
 import ./writing
@@ -80,10 +81,13 @@ pub fn read(sentence: Str, caption: Caption = Caption {}) -> Facts {
     none
   }
 
-  var facts = Facts {}
+  var facts = Facts {}, start = 0
   parts = values.join(all_tokens, own_unit else caption.unit else :number)
+  in_condition = conditions.find(parts)
+  forbids = forbids_something(folded, all_tokens)
   for clause in parts.split_where(part => part is :other(:cue(:clause_end | :conjunction))) {
-    quantities = read_clause(clause, caption)
+    quantities = read_clause(clause, caption, in_condition[start..], forbids)
+    start += clause.size + 1
     facts.loose_limits += sides_named(clause)
       .filter(side => not quantities.any(one => one.limit.side() == side))
     facts.quantities += quantities
@@ -96,14 +100,40 @@ pub fn read(sentence: Str, caption: Caption = Caption {}) -> Facts {
   facts
 }
 
-fn read_clause(clause: [Part], caption: Caption) -> List<Quantity> {
+// 触れないこと forbids, but 傷がないこと and 触れないことがある only describe.
+fn forbids_something(sentence: Str, all_tokens: [Token]) -> Bool {
+  verbs = sentence.replace("がない", "").replace("のない", "").trim_suffix("。").trim_suffix(".")
+  verbs.ends_with("ないこと")
+    or ["にし", "にす", "に注意", "にご注意", "注意", "ご注意"].any(
+      verb => verbs.contains("ないよう{verb}")
+    )
+    or all_tokens.any(
+      token => token is :cue(:prohibition | :closing_prohibition | :avoidance | :closing_avoidance)
+    )
+}
+
+fn read_clause(
+  clause: [Part],
+  caption: Caption,
+  in_condition: [Bool],
+  forbids: Bool,
+) -> List<Quantity> {
   extremes = find_extremes(clause)
   var quantities = List<Quantity>()
   for at, part in clause {
     :values(group) = part else continue
     extreme: Limit? = extremes.get(at)
-    limit = comparison(clause, at, extreme) else extreme else caption.limit_on(group[0].unit)
-    for value in group { quantities.push(with_limit(value, limit)) }
+    wording = comparison(clause, at, extreme)
+    limit = wording?.limit else extreme else caption.limit_on(group[0].unit)
+    usage: Usage = if in_condition[at] {
+      :condition
+    } else if wording?.is_reversible == true and is_prohibited(clause, at) {
+      :forbidden
+    } else {
+      :statement
+    }
+
+    for value in group { quantities.push(with_limit(value, limit, usage, forbids)) }
   }
 
   quantities
@@ -128,7 +158,7 @@ fn sides_named(clause: [Part]) -> List<Side> {
 
 // A limit on a range is a limit on the distance from its middle, so "within ±1 mm" is the range
 // itself, and "more than ±1 mm" is all that's outside it.
-fn with_limit(value: Value, limit: Limit?) -> Quantity {
+fn with_limit(value: Value, limit: Limit?, usage: Usage, forbids: Bool) -> Quantity {
   own_limit: Limit = match value.end {
     :whole => limit else :exactly
     :low => (limit else :at_most).mirror()
@@ -146,6 +176,8 @@ fn with_limit(value: Value, limit: Limit?) -> Quantity {
     amount: value.amount,
     unit: value.unit,
     limit: own_limit,
+    usage: if own_limit == :exactly { :statement } else { usage },
+    sentence_forbids: forbids,
     role,
     restated_in: value.restated_in,
   }
@@ -155,26 +187,31 @@ fn cue_at(clause: [Part], at: Int) -> Cue? {
   if clause.get(at) is some(:other(:cue(cue))) { cue } else { none }
 }
 
-// Returns the limit that a comparison gives the values at `at`.
-fn comparison(clause: [Part], at: Int, extreme: Limit?) -> Limit? {
+// A prohibition reverses "more than", but not "at least".
+type Wording { limit: Limit, is_reversible: Bool = false }
+
+// Returns the limit that a comparison gives the values at `at`, as it's written.
+fn comparison(clause: [Part], at: Int, extreme: Limit?) -> Wording? {
   (previous, next) = (find_prefix(clause, at), find_suffix(clause, at))
 
   // A comparison that stands between two values belongs to the second.
   is_last = clause.get(next + 1) is not some(:values(_))
   (limit, is_negated): (Limit, Bool) = match (cue_at(clause, previous), cue_at(clause, next)) {
-    (some(:bound(limit)), _) => return limit
-    (_, some(:as_far_as)) => return extreme else :at_most
+    (some(:bound(limit)), _) => return Wording { limit }
+    (_, some(:as_far_as)) => return Wording { limit: extreme else :at_most }
     (prefix, some(:after(limit))) =>
       (limit, prefix == :negation or cue_at(clause, next + 1) == :closing_negation)
     (some(:before(limit) | :inequality(limit)), _) =>
       (limit, cue_at(clause, previous - 1) == :negation)
-    (_, some(:bound(limit))) if is_last and clause.get(next + 1) is not some(:other(:word)) =>
-      return limit
-    (_, some(:inequality(limit))) if is_last and next == at + 1 => return limit.mirror()
+    (_, some(:bound(limit)))
+      if is_last and clause.get(next + 1) is not some(:other(:word)) => return Wording { limit }
+    (_, some(:inequality(limit))) if is_last and next == at + 1 => return Wording {
+      limit: limit.mirror(),
+    }
     else => return none
   }
 
-  if is_negated != is_prohibited(clause, at) { limit.complement() } else { limit }
+  Wording { limit: if is_negated { limit.complement() } else { limit }, is_reversible: true }
 }
 
 // This many words may come between a value and its comparison.
@@ -211,10 +248,15 @@ fn find_suffix(clause: [Part], at: Int) -> Int {
   at + 1 + (words.find_where(part => not is_noun_phrase(part)) else words.size)
 }
 
+fn is_pause(part: Part) -> Bool {
+  part is :other(:cue(:pause | :condition | :closing_condition))
+}
+
 // "Never load more than 5 kg" sets an upper limit.
 fn is_prohibited(clause: [Part], at: Int) -> Bool {
-  before = clause[..at].last_where(part => part is :other(:cue(:avoidance | :pause)))
-  after = clause[at..].first_where(part => part is :other(:cue(:closing_avoidance | :pause)))
+  before = clause[..at].last_where(part => is_pause(part) or part is :other(:cue(:avoidance)))
+  after =
+    clause[at..].first_where(part => is_pause(part) or part is :other(:cue(:closing_avoidance)))
   clause.has(:other(:cue(:prohibition)))
     or clause[at..].has(:other(:cue(:closing_prohibition)))
     or before is some(:other(:cue(:avoidance)))
@@ -228,7 +270,8 @@ fn find_extremes(clause: [Part]) -> Map<Int, Limit> {
     :other(:cue(:extreme(limit))) = part else continue
     previous = if cue_at(clause, at - 1) == :open { at - 2 } else { at - 1 }
     may_be_suffix = clause.get(previous) is some(:values(_)) and not extremes.has(previous)
-    ends_phrase = clause.get(at + 1) is some(:other(:mark | :cue(:close | :alternative | :pause)))
+    ends_phrase = clause.get(at + 1) is some(next)
+      and (is_pause(next) or next is :other(:mark | :cue(:close | :alternative)))
     target = find_described(clause[at + 1..])
     if may_be_suffix and (target is none or (ends_phrase and has_unit(clause[previous]))) {
       extremes[previous] = limit

@@ -337,3 +337,20 @@ test "each form of 避ける reverses its own object" {
   sentence = "5kgを超える{each("荷重を", "荷重での使用は")}{each("避けます", "避けて下さい", "避けること", "避け、運ぶ")}。"
   expect stated(sentence) == "at most 5 kg"
 }
+
+test "a condition holds just its own limits" {
+  sentence = each(
+    "If it exceeds 1 m or is under 2 m, never load more than 3 kg.",
+    "If it exceeds 1 m and is under 2 m never load more than 3 kg.",
+    "If it exceeds 1 m, or is under 2 m, then load at most 3 kg.",
+    "If the arm, with its hand, is 1 to 2 m, load at most 3 kg.",
+    "If the arm (base, hand) is 1 to 2 m, load at most 3 kg.",
+    "Never load more than 3 kg when it is 1 to 2 m at 4 V.",
+    "Load it (if it is 1 to 2 m) with at most 3 kg.",
+    "1m以上、2m（ハンド含む）以下の場合は3kgを超えないでください。",
+    "3kg以下とし、1〜2mのときは止めます。",
+    "3kg以下（1〜2mの場合）",
+  )
+  expect read(sentence).quantities.filter(one => one.usage == :condition).map(one => "{one.amount}")
+    == ["1", "2"]
+}

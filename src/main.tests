@@ -431,3 +431,33 @@ test "a maximum above its list doesn't match a minimum" with scenarios {
       == CommandResult { exit_code: 1, stdout: expected }
   })
 }
+
+test "conditions are compared and reported as they're written" with scenarios {
+  with_tool(() => {
+    expected = """
+      ja:1: 40℃以下の場合は停止します。
+      en:1: If it exceeds 40°C, do not run it.
+        ! temperature: at most 40 °C in Japanese, but more than 40 °C in English
+
+      Compared 1 passage: problems in 1.
+
+      """
+    for english in ["If it exceeds 40°C, do not run it.", "Do not run it above 40°C."] {
+      expect check("40℃以下の場合は停止します。", english) == CommandResult {
+        exit_code: 1,
+        stdout: expected.replace("If it exceeds 40°C, do not run it.", english),
+      }
+
+      expect check("40℃を超える場合は運転します。", english).stdout.contains(
+        "! temperature: more than 40 °C in both, but only the English forbids something\n"
+      )
+    }
+
+    expect check("5kg以上のときは運転禁止。", "Run it at 6 kg or more.").stdout
+      .contains("but at least 6 kg in English, and only the Japanese forbids something\n")
+    expect check(
+      "1. 40℃を超える場合は運転しないでください。\n2. 30Vを超えるときは接続しないでください。\n3. 5kg以下の場合は運転できます。\n",
+      "1. If it exceeds 40°C, do not run it.\n2. Do not connect it above 30 V.\n3. If it does not exceed 5 kg, you can run it.\n",
+    ) == CommandResult { stdout: "Compared 3 passages: no problems found.\n" }
+  })
+}

@@ -64,17 +64,36 @@ pub type Role =
   | restated  // It repeats its neighbor in another unit, as 22 lb does in "10 kg (22 lb)".
   | implied   // It may be only a manner of speech, as "one" and "both" are, so it needs no match.
 
+// What a sentence does with a limit.
+pub type Usage =
+  | statement  // "Load more than 5 kg."
+  | forbidden  // "Never load more than 5 kg."
+  | condition  // "If it's more than 5 kg, never lift it."
+
 // A range is two quantities: its lower limit and its upper limit.
 pub data Quantity {
   amount: Fraction,
   unit: Unit,
-  limit: Limit = :exactly,
+  limit: Limit = :exactly,  // This is as it's written, whatever the sentence forbids.
+  usage: Usage = :statement,
+  sentence_forbids: Bool = false,
   role: Role = :stated,
   restated_in: Unit? = none,  // This is the lb of "10 kg (22 lb)".
 }
 
+pub fn Quantity.meant_limit(self) -> Limit {
+  claim every excess: Int {
+    result.admits(excess)
+      == (@limit.admits(excess) != (@usage == :forbidden and @limit != :exactly))
+  }
+
+  if @usage == :forbidden and @limit != :exactly { @limit.complement() } else { @limit }
+}
+
 pub Quantity is Shown {
-  fn text(self) -> Text { "{@limit.wording}{@amount} {@unit.symbol()}".trim_end() }
+  fn text(self) -> Text {
+    "{@meant_limit().wording}{@amount} {@unit.symbol()}".trim_end()
+  }
 }
 
 // How far apart two quantities may be, and still agree.
@@ -132,14 +151,29 @@ fn Allowance.covers(self, a: Quantity, b: Quantity) -> Bool {
 pub spec fn agreeing(a: Quantity, b: Quantity, allowances: [Allowance]) -> Bool {
   is_equal = a.top() * b.bottom() == b.top() * a.bottom()
   is_rounded = a.unit.dimension != :count and any one in allowances { is_allowed(one, a, b) }
-  a.limit == b.limit and a.unit.dimension == b.unit.dimension and (is_equal or is_rounded)
+  is_same_limit = if a.usage == :condition or b.usage == :condition {
+    a.limit == b.limit and a.sentence_forbids == b.sentence_forbids
+  } else {
+    a.meant_limit() == b.meant_limit()
+  }
+
+  is_same_limit and a.unit.dimension == b.unit.dimension and (is_equal or is_rounded)
+}
+
+pub fn are_compared_as_written(a: Quantity, b: Quantity) -> Bool {
+  a.usage == :condition or b.usage == :condition
+}
+
+fn limits_agree(a: Quantity, b: Quantity) -> Bool {
+  if not are_compared_as_written(a, b) { return a.meant_limit() == b.meant_limit() }
+  a.limit == b.limit and a.sentence_forbids == b.sentence_forbids
 }
 
 // A number with no unit is never rounded, since 100 bolts aren't 101.
 pub fn agree(a: Quantity, b: Quantity, allowances: [Allowance]) -> Bool {
   claim result == agreeing(a, b, allowances)
 
-  if a.limit != b.limit or a.unit.dimension != b.unit.dimension { return false }
+  if not limits_agree(a, b) or a.unit.dimension != b.unit.dimension { return false }
   if a.in_base().equals(b.in_base()) { return true }
   a.unit.dimension != :count and allowances.any(allowance => allowance.covers(a, b))
 }
@@ -149,6 +183,19 @@ pub proof fn an_upper_limit_never_matches_a_lower_one(
   lower: Quantity,
   allowances: [Allowance],
 ) {
+  require upper.usage != :condition, lower.usage != :condition
+  require upper.meant_limit() is :at_most | :below, lower.meant_limit() is :at_least | :above
+
+  claim not agree(upper, lower, allowances) and not agree(lower, upper, allowances)
+}
+
+// This holds whatever either sentence forbids.
+pub proof fn a_condition_never_matches_its_opposite(
+  upper: Quantity,
+  lower: Quantity,
+  allowances: [Allowance],
+) {
+  require upper.usage == :condition or lower.usage == :condition
   require upper.limit is :at_most | :below, lower.limit is :at_least | :above
 
   claim not agree(upper, lower, allowances) and not agree(lower, upper, allowances)

@@ -1,8 +1,8 @@
 // Writes the comparison of two manuals for a translator to read.
 import printf
-import ./comparison { Comparison, Problem, Surplus }
+import ./comparison { Comparison, Language, Problem, Surplus }
 import ./manual { Kind, Passage }
-import ./quantity { Quantity }
+import ./quantity { Quantity, are_compared_as_written }
 import ./search { Span }
 import ./units { Dimension, Unit }
 
@@ -103,13 +103,7 @@ fn explain(problem: Problem) -> List<Text> {
     :quantities(surplus) => explain_surplus(surplus)
     :codes(japanese, english) => [contrast("code", japanese, english)]
     :limits(japanese, english) => [contrast("limit", ["{japanese.name}"], ["{english.name}"])]
-    :swap(swap) => [
-      contrast(
-        "value for {swap.subject}",
-        ["{swap.japanese}"],
-        [with_conversion(swap.english, swap.japanese.unit)],
-      ),
-    ]
+    :swap(swap) => [contrast_values("value for {swap.subject}", [swap.japanese], [swap.english])]
     :reordered_torques => ["the torques come in a different order"]
   }
 }
@@ -145,11 +139,43 @@ fn contrast_quantities(dimension: Dimension, japanese: [Quantity], english: [Qua
   right = english.filter(one => one.unit.dimension == dimension)
   if left.is_empty() and right.is_empty() { return none }
 
-  contrast(
-    if dimension == :count { "number" } else { "{dimension.name}".replace("_", " ") },
-    left.map(one => "{one}"),
-    right.map(one => with_conversion(one, left.first()?.unit else one.unit)),
-  )
+  topic: Text = if dimension == :count { "number" } else { "{dimension.name}".replace("_", " ") }
+  contrast_values(topic, left, right)
+}
+
+fn contrast_values(topic: Str, japanese: [Quantity], english: [Quantity]) -> Text {
+  left = as_compared(japanese, english).map(one => "{one}")
+  right = as_compared(english, japanese)
+    .map(one => with_conversion(one, japanese.first()?.unit else one.unit))
+  language = lone_forbidder(japanese, english) else return contrast(topic, left, right)
+  remark = "only the {language.title} forbids something"
+  if left == right { return "{topic}: {left.join(", ")} in both, but {remark}" }
+  "{contrast(topic, left, right)}, and {remark}"
+}
+
+fn count_conditions(quantities: [Quantity]) -> Int {
+  quantities.count(one => one.usage == :condition)
+}
+
+// A forbidden limit is shown as it's written if it faces a condition.
+fn as_compared(own: [Quantity], others: [Quantity]) -> List<Quantity> {
+  if count_conditions(others) <= count_conditions(own) { return own }
+  own.map(one => Quantity { ..one, usage: :statement })
+}
+
+// Returns the one side that forbids something, if that keeps two like limits from agreeing.
+fn lone_forbidder(japanese: [Quantity], english: [Quantity]) -> Language? {
+  for left in japanese {
+    for right in english {
+      if are_compared_as_written(left, right)
+          and left.limit == right.limit
+          and left.sentence_forbids != right.sentence_forbids {
+        return if left.sentence_forbids { :japanese } else { :english }
+      }
+    }
+  }
+
+  none
 }
 
 fn with_conversion(quantity: Quantity, unit: Unit) -> Text {

@@ -31,6 +31,8 @@ pub type Cue =
   | avoidance            // It forbids only its own object, which ends at a pause.
   | closing_avoidance    // In Japanese, that object comes before it.
   | pause
+  | condition
+  | closing_condition  // In Japanese, the condition comes before it.
   | clause_end
   | copula
   | label       // The next number names something, as in "axis 2".
@@ -105,7 +107,7 @@ const fixed_cues = phrases.of<Cue>([
   (:inequality(:below), "<"),
   (:inequality(:at_least), "≥,>="),
   (:inequality(:above), ">"),
-  (:bound(:at_most), "at most,up to,no more than"),
+  (:bound(:at_most), "at most,up to,no more than,never exceeds"),
   (:bound(:at_least), "at least,no less than,少なくとも"),
   (:extreme(:at_most), "max,max.,maximum,upper limit,limited to,limit the,speed limit"),
   (:extreme(:at_most), "最大,最高,最長,上限,を上限,が上限,制限速度"),
@@ -118,6 +120,7 @@ const fixed_cues = phrases.of<Cue>([
   ),
   (:closing_negation, "でない,ではない,ではありません,にしない,にはしない,とならない"),
   (:closing_negation, "にならない,にはならない,になりません,になっていない"),
+  (:closing_negation, "なかった,ていなかった,でなかった,にならなかった"),
   (:do_not, "do not,don't"),
   (:prohibition, "never,must not,mustn't,shall not,should not,shouldn't,may not,cannot,can't"),
   (
@@ -132,7 +135,9 @@ const fixed_cues = phrases.of<Cue>([
   (:closing_avoidance, "避けて,避けます,避けること,避け、"),
   (:closing_avoidance, "かけないよう,加えないよう,載せないよう,かからないよう,加わらないよう"),
   (:closing_avoidance, "かけないこと,加えないこと,載せないこと,使わないこと,使用しないこと"),
-  (:pause, "when,if,while,by using,by keeping,by leaving,by staying,by waiting,、,で,し,場合,とき"),
+  (:pause, "while,by using,by keeping,by leaving,by staying,by waiting,、,で,し"),
+  (:condition, "if,when"),
+  (:closing_condition, "場合,とき"),
   (:clause_end, ";,but,so,then,because,otherwise,unless,until,before,to avoid,to prevent"),
   (:clause_end, "にしないと,くしないと,にならないと,になっていないと,ていないか"),
   (
@@ -306,11 +311,22 @@ type Reader = cue | measure | per | code
 
 fn Reader.eat(self, edit rest: Str, done: Str) -> Token? {
   match self {
-    :cue => if starts_with_ten_minutes(rest) { none } else { :cue(try cues.eat(edit rest)) }
+    :cue => if starts_with_ten_minutes(rest) { none } else { :cue(try eat_cue(edit rest)) }
     :measure => :measure(try eat_measure_after(done, edit rest))
     :per => :per(try measures.eat_per(edit rest))
     :code => if starts_with_measures(rest) { none } else { :code(try codes.eat_code(edit rest)) }
   }
+}
+
+// The と of にならないとき begins とき, and doesn't end にならないと.
+fn eat_cue(edit rest: Str) -> Cue? {
+  start = rest
+  cue = try cues.eat(edit rest)
+  phrase = start[..start.size - rest.size].strip_suffix("と") else return cue
+  if not rest.starts_with("き") { return cue }
+
+  rest = start[phrase.size..]
+  :closing_negation
 }
 
 const degree_prefixes = ["マイナス", "氷点下", "零下", "摂氏", "華氏", "±"]
