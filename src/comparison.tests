@@ -352,3 +352,9 @@ test "values can't change places when only one side has a condition" {
   expect problems_of(japanese, "Never use M8 above 10 N·m, M6 above 25 N·m.")
     is [:swap(_), :swap(_)]
 }
+
+test "a prohibition needs no comma after an opening phrase" {
+  english = "During operation do not load more than 5 kg."
+  expect problems_of("運転中は5kgを超える荷重をかけないでください。", english) == []
+  expect problems_of("運転中は5kgを超える荷重をかけます。", english) is [:quantities(_)]
+}
