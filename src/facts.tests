@@ -354,3 +354,61 @@ test "a condition holds just its own limits" {
   expect read(sentence).quantities.filter(one => one.usage == :condition).map(one => "{one.amount}")
     == ["1", "2"]
 }
+
+const openings = [
+  "During operation",
+  "In use",
+  "For safety reasons",
+  "At all times",
+  "At the end of the tests",
+  "After replacing the belts",
+  "Before use",
+  "When lifting parts",
+  "While the robot is running",
+  "When the robot moves",
+  "When you lift parts",
+  "If the motors are hot",
+  "If used outdoors",
+  "To protect the gears",
+  "Therefore",
+  "However in cold weather",
+  "Stop it and during repairs",
+]
+
+test "a comma after an opening phrase changes no limit" {
+  for opening in openings {
+    for (rest, limit) in [
+      ("do not load more than", "at most"),
+      ("please don't exceed", "at most"),
+      ("DO NOT use less than", "at least"),
+      ("the valves do not open below", "less than"),
+      ("they do not open below", "less than"),
+      ("valves do not work below", "less than"),
+    ] {
+      for sentence in ["{opening}, {rest} 5 kg.", "{opening} {rest} 5 kg."] {
+        expect "{sentence} {stated(sentence)}" == "{sentence} {limit} 5 kg"
+      }
+    }
+
+    command = "{opening} do not exceed 5 kg."
+    expect "{command} {read(command).quantities[0].usage}" == "{command} forbidden"
+  }
+}
+
+test "a condition's own subject makes a negation of do not" {
+  subject = each(
+    "the loads",
+    "operating temperatures",
+    "J1 and J2",
+    "you",
+    "the loads on the arm",
+    "the arm and the hand",
+  )
+  for sentence in [
+    "If {subject} do not exceed 5 kg, run it.",
+    "When {subject} do not exceed 5 kg you can run it.",
+    "Run it if {subject} do not exceed 5 kg.",
+  ] {
+    expect read(sentence).quantities == read("If it is at most 5 kg, run it.").quantities
+  }
+}
