@@ -32,6 +32,7 @@ Limits
 - 以下 and 未満 are different limits, as are 以上 and 超. A limit never matches a plain value.
 - A range is its two limits, so 10〜20 matches "at least 10 and at most 20", and 15 ± 5. One that's written from high to low is two plain values.
 - A prohibition reverses a comparison in its clause, so "never load more than 5 kg" is an upper limit. It doesn't reverse "maximum" or "at least". "Avoid", "not to" and 避ける only reverse their own object, which ends at a comma or a condition. ないように and ないこと only reverse the comparison that they're attached to, or one before a verb of loading such as かける.
+- "Do not" is a prohibition unless it has a subject, as in "the valves do not open". An opening phrase such as "during operation" or "when lifting parts" is no subject, with or without its comma.
 - An English condition runs from "if" or "when" to a comma, a prohibition or a word such as "then". A Japanese one runs from the start of its clause to 場合 or とき. Every limit in it counts, including a range, but a plain value doesn't.
 - A sentence forbids something if it has a prohibition anywhere, including "cannot", "avoid", できません, ないようにする, and ないこと after its last verb.
 - まで is an upper limit, except after a word such as 最低, or before a verb of reaching, as in 25 N·mまで締める.

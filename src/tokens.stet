@@ -2,6 +2,7 @@
 // vocabulary serves both languages, since each manual borrows from the other's.
 import time
 import ./codes
+import ./commands
 import ./fraction { Fraction }
 import ./measures { Measure }
 import ./phrases { Phrases }
@@ -229,8 +230,10 @@ pub fn split(sentence: Str) -> List<Token> {
       :cue(:filler) => {}
       :cue(:idiom) => tokens.push(:word)
       :cue(:implied(count)) => tokens.push(count_of(count, is_implied: true))
-      :cue(:do_not) =>
-        tokens.push(:cue(if tokens.last() is some(:word) { :negation } else { :prohibition }))
+      :cue(:do_not) => {
+        has_subject = commands.has_subject(text[..start], rest) else (tokens.last() is some(:word))
+        tokens.push(:cue(if has_subject { :negation } else { :prohibition }))
+      }
       :cue(:closing_avoidance) => tokens += [:cue(:closing_avoidance), :cue(:clause_end)]
       :cue(:alternating) => last_codes.push(:code("AC"))
       :cue(:direct) => last_codes.push(:code("DC"))
