@@ -461,3 +461,20 @@ test "conditions are compared and reported as they're written" with scenarios {
     ) == CommandResult { stdout: "Compared 3 passages: no problems found.\n" }
   })
 }
+
+test "a downgraded bullet is reported after one that has its own label" with scenarios {
+  with_tool(() => {
+    expected = """
+      ja:3: [DANGER] 手を入れないでください。
+      en:3: [CAUTION] Keep your hands out.
+        ! severity: 危険 (DANGER) in Japanese, but CAUTION in English
+
+      Compared 3 passages: problems in 1.
+
+      """
+    expect check(
+      "危険：次を守ってください。\n- 注意：高温です。\n- 手を入れないでください。\n",
+      "DANGER: Observe the following.\n- CAUTION: Hot.\n- CAUTION: Keep your hands out.\n",
+    ) == CommandResult { exit_code: 1, stdout: expected }
+  })
+}
