@@ -734,3 +734,25 @@ test "the words after a number or a code don't change it" {
   expect facts_of("4 {each("Rev.", "rev.", "REV")} B")[0].quantities == facts_of("4")[0].quantities
   expect facts_of("M6{each("-", "+")}{each("軸", "型", "ワッシャ")}") == facts_of("M6")
 }
+
+test "in a warning's list, no bullet changes the level of what follows it" (
+  bullets: List<Bullet>,
+  layout: Layout,
+) {
+  for (opening, margin, ending) in [
+    ("危険：Live.\n", "", ""),
+    ("- 危険：Live.\n", "  ", ""),
+    ("## 危険\n\nLive.\n", "", "\nLive."),
+    ("!!! danger\n    Live.\n", "    ", "\n    Live."),
+  ] {
+    list =
+      bullets.map(bullet => "- Live.\n{bullet.pattern.replace("@", layout.line_break)}\n").join("")
+    text = "{opening}{list.lines().map(line => "{margin}{line}\n").join("")}{ending}"
+    expect outline(text).count("danger[Live.]") == text.count("Live.")
+  }
+
+  expect outline("危険：A\n- 注意\n- B") == "danger[A] caution[] danger[B]"
+  expect outline("危険\n- 注意：A\n  - B\n- C\n- 注意：D\n\nGo.")
+    == "danger[] caution[A] caution[B] danger[C] caution[D] prose[Go.]"
+  expect outline("危険\n- 注意：A\n\nGo.") == "danger[] caution[A] prose[Go.]"
+}
