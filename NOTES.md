@@ -72,7 +72,7 @@ Structure
 - A list has only left an indentation if all of the warning's text is in it. If the label is on a step's or a bullet's own line, the text is as deep as that line.
 - A line that holds only `>` counts as a blank line before a list.
 - A step or a table that ends in a warning's text leads into a list as any other warning does.
-- A bullet that has a label gives its level to the later bullets of its list. A warning that's indented under a bullet ends with that bullet.
+- In another warning's list, a bullet's label covers that bullet alone, with what's indented under it. In an ordinary list it gives its level to the later bullets. A warning that's indented under a bullet ends with that bullet.
 - A `#` or numbered heading, a step or a table under a label isn't its text, so that warning has none. An underlined line there is its text.
 - `Warning Keep out` and `WARNING KEEP OUT` only begin with the word, so they're ordinary text. `WARNING: Danger! Hot.` is one WARNING, while a label at the start of a new line begins a new warning.
 - A label may follow a `<br>`, the tag of an HTML heading, item or cell, or a sentence in a table's cell. In mid-sentence it has to be in brackets, or else follow a space, a comma or a semicolon, be in Japanese or in capitals, and have a colon.

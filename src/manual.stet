@@ -78,8 +78,12 @@ type WarningBox {
   text_margin: Margin? = none,  // This is what all of its text so far shares.
 }
 
-// The latest item of a list that may go on. The next item is in the same box, or in none.
-type OpenBullet { margin: Margin, box: WarningBox? }
+// The latest item of a list that may go on.
+type OpenBullet {
+  margin: Margin,
+  box: WarningBox?,    // This may be from the item's own label.
+  owner: WarningBox?,  // The whole list belongs to this warning.
+}
 
 type Reader {
   glossary: read Glossary,
@@ -252,20 +256,28 @@ fn WarningBox.holds(self, block: Block) -> Bool {
 // Only a list's first bullet is judged by what's above it, so blank lines can't divide a list.
 fn Reader.box_around(self, block: Block) -> WarningBox? {
   holder: WarningBox? = if @open_box is some(box) and box.holds(block) { box } else { none }
-  if block.first.form != :bullet or @awaits_warning_text() { return holder }
+  if block.first.form != :bullet {
+    return holder
+      else @open_bullets.filter_map(bullet => bullet.owner).last_where(owner => owner.holds(block))
+  }
 
   margin = block.first.margin
-  if @open_bullets.last_where(bullet => margin.is_level_with(bullet.margin)) is some(previous) {
-    return previous.box
-  }
+  previous = @previous_bullet(margin)
+  if previous?.owner is some(owner) { return owner }
+  if @awaits_warning_text() { return holder }
+  if previous is some(bullet) { return bullet.box }
 
   if holder is not none and @passages.last()?.kind is some(:warning(_)) { return holder }
   parent = try @open_bullets.last_where(bullet => margin.is_indented_under(bullet.margin))
   parent.box
 }
 
-fn Reader.kind_of(edit self, block: Block) -> Kind {
-  if @box_around(block) is some(box) {
+fn Reader.previous_bullet(self, margin: Margin) -> OpenBullet? {
+  @open_bullets.last_where(bullet => margin.is_level_with(bullet.margin))
+}
+
+fn Reader.kind_of(edit self, block: Block, around: WarningBox?) -> Kind {
+  if around is some(box) {
     @open_box = box
     return :warning(box.severity)
   }
@@ -315,7 +327,8 @@ fn Reader.split_block(
 
 // Wherever a label appears, it makes a warning of the rest of its block.
 fn Reader.add_block(edit self, block: Block, labels: Labels) {
-  var kind = @kind_of(block)
+  around = @box_around(block)
+  var kind = @kind_of(block, around)
   if block.lone_label is some(severity) {
     @add_icon(block.lines[0].line, labels.icon_before(block.first.text, is_whole_line: true))
     kind = :warning(severity)
@@ -325,7 +338,7 @@ fn Reader.add_block(edit self, block: Block, labels: Labels) {
 
   pieces = @split_block(block, kind, labels)
   has_label = pieces.first() is some((first, _)) and labels.split(first.text) is not none
-  fills_warning = kind is :warning(_) and @awaits_warning_text()
+  fills_warning = @awaits_warning_text() and @passages.last()?.kind == kind
   if kind != :prose and not has_label and not fills_warning { @begin(kind, block.lines[0].line) }
 
   for (piece, caption) in pieces {
@@ -341,7 +354,7 @@ fn Reader.add_block(edit self, block: Block, labels: Labels) {
     }
   }
 
-  @record_margins(block, ends_in_warning: kind is :warning(_))
+  @record_margins(block, around, ends_in_warning: kind is :warning(_))
 }
 
 // A picture before a label is ordinary text if its description has anything to compare.
@@ -352,7 +365,7 @@ fn Reader.add_icon(edit self, line: Int, icon: Str?) {
   }
 }
 
-fn Reader.record_margins(edit self, block: Block, ends_in_warning: Bool) {
+fn Reader.record_margins(edit self, block: Block, around: WarningBox?, ends_in_warning: Bool) {
   if ends_in_warning
       and @passages.last() is some(warning)
       and warning.sentences.first() is some(sentence)
@@ -365,9 +378,19 @@ fn Reader.record_margins(edit self, block: Block, ends_in_warning: Bool) {
 
   is_bullet = block.first.form == :bullet
   margin = if is_bullet { block.first.margin } else { block.margin_from(block.lines[0].line) }
+  owner = if @previous_bullet(margin) is some(previous) {
+    previous.owner
+  } else {
+    around.map(box => WarningBox { ..box, text_margin: box.text_margin else margin })
+  }
+
   @open_bullets.retain(bullet => margin.is_indented_under(bullet.margin))
   if is_bullet {
-    @open_bullets.push(OpenBullet { margin, box: if ends_in_warning { @open_box } else { none } })
+    @open_bullets.push(OpenBullet {
+      margin,
+      box: if ends_in_warning { @open_box } else { none },
+      owner,
+    })
   }
 }
 
