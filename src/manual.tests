@@ -381,8 +381,8 @@ test "a closing fence ends only what it's around" {
     == "step1[Lift.|:::note Slow.|Turn.]"
 }
 
-test "a line of asterisks counts as a blank line" {
-  expect outline("WARNING: A\n\n{each("***", "* * *")}\n\n- B") == "warning[A] warning[B]"
+test "a line of asterisks ends a warning" {
+  expect outline("WARNING: A\n\n{each("***", "* * *")}\n\n- B") == "warning[A] prose[B]"
 }
 
 test "a marked label with a line to itself may be in lower case" {
