@@ -309,14 +309,17 @@ test "a label that's a heading reaches past an ordinary list" {
     == "caution[A] prose[Go] prose[On] caution[B] caution[C]"
 }
 
-table Rule    | text: Str {
-  dashes      | "---"
-  equals      | "=========="
-  spaced      | "- - -"
-  wide_dashes | "――――"
-  wide_equals | "＝＝＝"
-  fence       | ":::"
-  long_fence  | "::::"
+table Rule     | text: Str {
+  dashes       | "---"
+  equals       | "=========="
+  spaced       | "- - -"
+  stars        | "***"
+  spaced_stars | "* * *"
+  many_stars   | "**********"
+  wide_dashes  | "――――"
+  wide_equals  | "＝＝＝"
+  fence        | ":::"
+  long_fence   | "::::"
 }
 
 table Body     | text: Str {
