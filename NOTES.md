@@ -66,7 +66,7 @@ Structure
 - A label covers the rest of its paragraph, or if it stands alone the next one. A label that's a heading covers the paragraphs up to the next heading, step, table or ruled line.
 - Under a label that's a heading, the first paragraph is its text even if it's underlined. A later one that's underlined is the next heading, unless it's indented or ends in a full stop or `!`.
 - A ruled line between a label and its text doesn't end the warning, unless it closes the label's own `:::`.
-- `- - -`, `::::` and full-width lines such as `―――` and `＝＝＝` end a warning too. They aren't text, and never make a heading. `***` and `* * *` count as blank lines.
+- `- - -`, `***`, `* * *`, `::::` and full-width lines such as `―――` and `＝＝＝` end a warning too. They aren't text, and never make a heading.
 - Each further paragraph that's indented more than the label is a warning too, as under `!!! warning`, wherever the warning's text began. One that's level with the label, as in a step, is ordinary.
 - An indentation is two columns or more. A tab goes to the next multiple of four. A full-width space counts as one, so the one that opens a Japanese paragraph isn't an indentation.
 - A list has only left an indentation if all of the warning's text is in it. If the label is on a step's or a bullet's own line, the text is as deep as that line.

@@ -31,7 +31,7 @@ They're UTF-8 Markdown or plain text.
 - A line that only begins with the word, as 警告ランプが点灯します。 does, is ordinary text. So are an unmarked lower-case `warning`, and the word in quotation marks or before a full stop.
 - The list that comes next after a warning's label or text belongs to it, whatever blank lines come before or between the bullets. Each bullet is a warning of that level, unless it has its own label, which covers it alone. An unrelated list straight after a warning can't be told from its precautions, so it counts as warnings too.
 - A list is ordinary after an ordinary paragraph, a heading, a step or a table. So is one that follows a warning's text after a blank line, and has left the quotation or the indentation that the text is in.
-- A line of three or more dashes or equals signs, or a closing `:::`, ends the warning whose text is above it, and doesn't make that text a heading. A label that is itself underlined is a heading.
+- A line of three or more dashes, asterisks or equals signs, or a closing `:::`, ends the warning whose text is above it, and doesn't make that text a heading. A label that is itself underlined is a heading.
 - A table has `|` between its cells.
 - Text between `<!--` and `-->` is left out, since the manual's readers won't see it.
 

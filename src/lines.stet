@@ -10,7 +10,7 @@ import ./writing { eat, starts_with_digit }
 pub type Form =
   | blank
   | underline(level: Int)  // This is a line of = or -, which may make a heading of the line above.
-  | rule                   // This is a closing :::, or a line of dashes that never makes a heading.
+  | rule                   // This is a closing :::, or a ruled line that never makes a heading.
   | table_rule             // This is the line under a table's header.
   | heading(level: Int)
   | step(number: Int)
@@ -53,9 +53,9 @@ pub fn classify(written: Str) -> Line {
 
 const rule_chars = ascii_set("|-: ")
 
-// Japanese has several dashes, and Markdown allows "- - -".
+// Japanese has several dashes, and Markdown allows "- - -" and "* * *".
 fn is_rule(line: Str) -> Bool {
-  is_drawn_with(line, "-=－＝―—–─━═ー") or is_drawn_with(line, ":")
+  is_drawn_with(line, "-=－＝―—–─━═ー") or is_drawn_with(line, ":") or is_drawn_with(line, "*")
 }
 
 fn is_drawn_with(line: Str, marks: Str) -> Bool {
@@ -68,7 +68,7 @@ fn is_code_fence(line: Str) -> Bool {
 }
 
 fn read_marker(line: Str) -> (Form, Text) {
-  if line.is_empty() or is_code_fence(line) or line is "***" | "* * *" { return (:blank, "") }
+  if line.is_empty() or is_code_fence(line) { return (:blank, "") }
   if line.size >= 3 and line.trim_chars("=").is_empty() { return (:underline(1), "") }
   if line.size >= 3 and line.trim_chars("-").is_empty() { return (:underline(2), "") }
   if line.contains("--") and line.trim_chars(rule_chars).is_empty() { return (:table_rule, "") }
