@@ -478,3 +478,22 @@ test "a downgraded bullet is reported after one that has its own label" with sce
     ) == CommandResult { exit_code: 1, stdout: expected }
   })
 }
+
+test "a box's second paragraph and its level are compared" with scenarios {
+  with_tool(() => {
+    expected = """
+      ja:4: [WARNING] 運転中は絶対にアームの下に入らないでください。
+      en: (nothing, at the end)
+        ! no counterpart for the Japanese WARNING
+
+      Compared 2 passages: problems in 1.
+
+      """
+    expect check(
+      ":::warning\n手を入れないでください。\n\n運転中は絶対にアームの下に入らないでください。\n:::\n",
+      "<div class=\"warning\">\nKeep your hands out.\n</div>\n",
+    ) == CommandResult { exit_code: 1, stdout: expected }
+    expect check(`<div class="warning">高温です。</div>`, `<div class="caution">Hot.</div>`).stdout
+      .contains("! severity: 警告 (WARNING) in Japanese, but CAUTION in English")
+  })
+}
