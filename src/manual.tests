@@ -590,6 +590,9 @@ const any_lines = [
   "## Caution",
   ":::danger",
   ":::",
+  `@ <div class="caution">@`,
+  "<p>@</p><li>@",
+  "@</div>@",
   "---",
   "|---|---|",
   "```",
@@ -758,4 +761,78 @@ test "in a warning's list, no bullet changes the level of what follows it" (
   expect outline("危険\n- 注意：A\n  - B\n- C\n- 注意：D\n\nGo.")
     == "danger[] caution[A] caution[B] danger[C] caution[D] prose[Go.]"
   expect outline("危険\n- 注意：A\n\nGo.") == "danger[] caution[A] prose[Go.]"
+}
+
+table Frame  | opener: Str                              | closer: Str {
+  fence      | ":::@"                                   | ":::"
+  long_fence | ":::: @"                                 | "::::"
+  div        | `<div class="@">`                        | "</div>"
+  classes    | `<DIV id="a" class='admonition @ wide'>` | "</DIV>"
+}
+
+// The @ is the level of the box that it's in.
+table Content    | text: Str                     | outline: Str {
+  paragraph      | "Hot.\nWait."                 | "@[Hot.|Wait.]"
+  indented       | "    Hot."                    | "@[Hot.]"
+  quoted         | "> Hot."                      | "@[Hot.]"
+  bullets        | "- A\n  - B\n- C"             | "@[A] @[B] @[C]"
+  underlined     | "Keep out\n---"               | "@[Keep out]"
+  ruled          | "***\nA"                      | "@[A]"
+  heading        | "## Arm"                      | "h2[Arm]"
+  step           | "1. Go."                      | "step1[Go.]"
+  row            | "| a | b |"                   | "row[a|b]"
+  labeled        | "NOTICE: A"                   | "notice[A]"
+  label_above    | "## Notice\n\nA"              | "notice[A]"
+  labeled_bullet | "- NOTICE: A\n- B"            | "notice[A] @[B]"
+  html           | "<p>A</p><p>NOTICE: B</p>\n<ul><li>C</li>\n<li>D</li></ul>" | "@[A] notice[B] @[C] @[D]"
+  plain_div      | "<div>\nA\n</div>"            | "@[A]"
+  plain_fence    | ":::note\nA\n:::"             | "@[:::note A]"
+  inner_fence    | ":::notice\nA\n\nB\n:::"      | "notice[A] notice[B]"
+  inner_div      | `<div class="notice">A</div>` | "notice[A]"
+}
+
+test "each paragraph and bullet in a closed box is a warning, and nothing after it is" (
+  setting: Setting,
+  frame: Frame,
+  level: Severity,
+  contents: List<Content>,
+  sequels: List<Sequel>,
+) {
+  inside = contents.map(content => "\n{content.text}\n").join("")
+  box = "{frame.opener.replace("@", level.name)}\nLive.\n{inside}{frame.closer}"
+  rest = sequels.map(sequel => "{setting.margin}{sequel.text}\n").join("")
+  expected = "@[Live.] {contents.map(content => "{content.outline} ").join("")}"
+  expect outline(setting.around(box) + rest)
+    == "{outline(setting.before)} {expected.replace("@", level.name)}{outline(rest)}".trim()
+}
+
+test "an unclosed box reaches as far as a lone label" (
+  setting: Setting,
+  frame: Frame,
+  contents: List<Content>,
+) {
+  inside = contents.map(content => "\n{content.text}\n").join("")
+  expect outline(setting.around(frame.opener.replace("@", "danger") + inside))
+    == outline(setting.around("DANGER{inside}"))
+}
+
+test "a box may share its lines, or repeat its label" {
+  for (text, expected) in [
+    (`1. Go. <div class="danger">A</div> Stop.`, "step1[Go.] danger[A] prose[Stop.]"),
+    (`| a | <div class="danger">A</div> |`, "row[a] danger[A]"),
+    (`| a | <div class="danger">危険：A</div> |`, "row[a] danger[A]"),
+    (
+      "注意：A\n- <div class=\"danger\"><p>B<p>C</div>\n- D",
+      "caution[A] danger[B] danger[C] caution[D]",
+    ),
+    (`<div class="danger"><p class="title">Danger</p><p>A</p></div>`, "danger[A]"),
+    ("危険\n<div class=\"danger\">A</div>", "danger[A]"),
+    (":::danger\n危険：A\n\nB\n:::", "danger[A] danger[B]"),
+    (":::danger\n注意：A\n:::", "danger[] caution[A]"),
+    (":::danger\nA\n\n注意\n:::\nGo.", "danger[A] caution[] prose[Go.]"),
+    ("::::danger\nA\n\n:::note B\n::::\nGo.", "danger[A] danger[:::note B] prose[Go.]"),
+    (`<div class="no-danger" id="danger">Go.</div>`, "prose[Go.]"),
+  ] {
+    expect outline(text) == expected
+  }
 }
