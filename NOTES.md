@@ -26,6 +26,7 @@
 9. The same bullets are warnings in each of those three layouts.
 10. A blank line between two bullets of one list never changes which of them are warnings.
 11. A condition that's written as an upper limit never matches one written as a lower limit, whatever either sentence forbids.
+12. Every paragraph and bullet in a closed warning box is paired with a warning of the same severity, or is reported.
 
 ## Other rules
 Limits
@@ -64,6 +65,9 @@ Structure
 - A number is no section's if a symbol such as N·m or mm follows it, or 倍, or the rest of a range, a tolerance or a size.
 - A sentence that the aligner leaves unpaired inside a step or a warning is reported. Elsewhere it's only reported if it has a quantity or a code.
 - A label covers the rest of its paragraph, or if it stands alone the next one. A label that's a heading covers the paragraphs up to the next heading, step, table or ruled line.
+- A closed box overrides the rules here on where a warning ends. Its steps, headings and rows stay what they are, and each `<p>` or `<li>` is a paragraph. A label inside it covers only its own text, and the bullet, quotation or `!!!` block that it begins. A list straight under a lone label is that label's text.
+- A box and a label of its level, just above it or first inside it, are one warning. If nothing in a box has its level, the box is an empty warning of that level.
+- Boxes nest, and a closer belongs to the nearest opener of its kind, including `:::note` and a plain `<div>`. A div is a box if one of its classes is a label's word, so `admonition warning` is and `alert-warning` isn't. In a `|` table it's a label in its cell.
 - Under a label that's a heading, the first paragraph is its text even if it's underlined. A later one that's underlined is the next heading, unless it's indented or ends in a full stop or `!`.
 - A ruled line between a label and its text doesn't end the warning, unless it closes the label's own `:::`.
 - `- - -`, `***`, `* * *`, `::::` and full-width lines such as `―――` and `＝＝＝` end a warning too. They aren't text, and never make a heading.

@@ -29,9 +29,10 @@ They're UTF-8 Markdown or plain text.
 - A warning begins with a label, as in `警告：`, `【警告】` or `> **WARNING**`. The levels are 危険 DANGER, 警告 WARNING, 注意 CAUTION and 通知 NOTICE, which includes 重要 and IMPORTANT.
 - A line that holds only a label, with or without marks around it, begins a warning wherever it is. Its text may be on the next line, or after a blank one. If wrapping leaves 注意 alone on a line in mid-sentence, that counts as a label all the same.
 - A line that only begins with the word, as 警告ランプが点灯します。 does, is ordinary text. So are an unmarked lower-case `warning`, and the word in quotation marks or before a full stop.
+- A box runs from `:::warning` to its closing `:::`, or from `<div class="warning">` to its `</div>`. Every paragraph and bullet in it is a warning of its level, unless it has its own label. A box that isn't closed reaches as far as a lone label does.
 - The list that comes next after a warning's label or text belongs to it, whatever blank lines come before or between the bullets. Each bullet is a warning of that level, unless it has its own label, which covers it alone. An unrelated list straight after a warning can't be told from its precautions, so it counts as warnings too.
-- A list is ordinary after an ordinary paragraph, a heading, a step or a table. So is one that follows a warning's text after a blank line, and has left the quotation or the indentation that the text is in.
-- A line of three or more dashes, asterisks or equals signs, or a closing `:::`, ends the warning whose text is above it, and doesn't make that text a heading. A label that is itself underlined is a heading.
+- Outside a box, a list is ordinary after an ordinary paragraph, a heading, a step or a table. So is one that follows a warning's text after a blank line, and has left the quotation or the indentation that the text is in.
+- Outside a box, a line of three or more dashes, asterisks, colons or equals signs ends the warning whose text is above it, and doesn't make that text a heading. A label that is itself underlined is a heading.
 - A table has `|` between its cells.
 - Text between `<!--` and `-->` is left out, since the manual's readers won't see it.
 

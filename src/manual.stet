@@ -1,6 +1,7 @@
 // Reads a manual into the passages that are aligned: headings, steps, warnings, table rows, and
 // the single sentences of everything else.
 import unicode
+import ./boxes
 import ./facts { Caption, Facts }
 import ./glossary { Glossary }
 import ./lines { Line }
@@ -85,6 +86,9 @@ type OpenBullet {
   owner: WarningBox?,  // The whole list belongs to this warning.
 }
 
+// A box that has a closing ::: or </div> further on. The lists around it wait until then.
+type Enclosure { box: WarningBox, first_passage: Int, outer_bullets: List<OpenBullet> }
+
 type Reader {
   glossary: read Glossary,
   passages: List<Passage> = [],
@@ -92,6 +96,7 @@ type Reader {
   open_box: WarningBox? = none,
   open_block: Block? = none,            // It may get more lines, so it isn't in the passages yet.
   open_bullets: List<OpenBullet> = [],  // The outermost list comes first.
+  enclosures: List<Enclosure> = [],     // The outermost box comes first.
   last_step: Int = 0,
   follows_blank: Bool = true,
   // A blank line inside a quotation isn't a gap, since it doesn't end it.
@@ -103,8 +108,13 @@ pub fn read(text: Str, glossary: Glossary) -> List<Passage> {
   var reader = Reader { glossary }
   shown =
     markup.remove_comments(text.trim_prefix("\u{feff}").replace("\r\n", "\n").replace("\r", "\n"))
-  for index, written in shown.lines() {
-    reader.add_line(index + 1, lines.classify(written), labels)
+  for one in boxes.split(shown, labels) {
+    line = lines.classify(one.written)
+    match one.edge {
+      some(:opens(severity)) => reader.enter_box(one.number, line, severity, labels)
+      some(:closes) => reader.leave_box(one.number, line, labels)
+      none => reader.add_line(one.number, line, labels)
+    }
   }
 
   reader.finish_block(labels)
@@ -121,6 +131,41 @@ fn Reader.add_line(edit self, number: Int, line: Line, labels: Labels) {
 
   @follows_blank = line.form is :blank | :underline(_) | :rule
   @follows_gap = @follows_blank and not line.is_quoted()
+}
+
+fn Reader.enter_box(edit self, number: Int, label: Line, severity: Severity, labels: Labels) {
+  @finish_block(labels)
+
+  // A lone label above the box is its title.
+  if @awaits_warning_text() and @passages.last()?.kind == :warning(severity) { _ = @passages.pop() }
+
+  @add_line(number, label, labels)
+  block = @open_block else panic("a label begins a block")
+  around = @box_around(block)
+  @record_bullet(block, around, box: around)
+  @open_box = none
+  outer_bullets = replace(edit @open_bullets, [])
+  @enclosures.push(Enclosure {
+    box: WarningBox { severity, label, label_line: number },
+    first_passage: @passages.size,
+    outer_bullets,
+  })
+}
+
+fn Reader.leave_box(edit self, number: Int, fence: Line, labels: Labels) {
+  @finish_block(labels)
+  enclosure = @enclosures.pop() else panic("a box opens before it closes")
+  @open_bullets =
+    enclosure.outer_bullets.filter(bullet => fence.margin.is_indented_under(bullet.margin))
+  @open_box = none
+  @add_line(number, fence, labels)
+
+  // If a label or a heading came first, the box only stays an empty warning to keep its level.
+  if @passages[enclosure.first_passage..] is [first, ..]
+      and first.sentences.is_empty()
+      and @passages[enclosure.first_passage + 1..].any(later => later.kind == first.kind) {
+    _ = @passages.remove(enclosure.first_passage)
+  }
 }
 
 // Wrapping may begin a line with a value, which would be lost if it were taken for a step's number.
@@ -160,7 +205,7 @@ fn Reader.add_rule(edit self, rule: Line, labels: Labels) {
 // Would an underline here make a heading?
 fn Reader.follows_title(self, labels: Labels) -> Bool {
   block = @open_block else return false
-  if @follows_gap or block.first.form != :plain { return false }
+  if @follows_gap or block.first.form != :plain or not @enclosures.is_empty() { return false }
   if block.has_label(labels) {
     return block.lone_label is not none and block.lines.size == 1
   }
@@ -174,8 +219,7 @@ fn Reader.close_box(edit self, rule: Line) {
   box = @open_box else return
 
   // A rule may come between a label and its text.
-  is_own_fence = rule.form == :rule and box.label.text.starts_with(":::")
-  if @awaits_warning_text() and not is_own_fence { return }
+  if @awaits_warning_text() { return }
 
   // If the warning was inside a bullet, that bullet's list goes on.
   @open_bullets.retain(
@@ -216,6 +260,7 @@ fn Reader.add_text(edit self, number: Int, line: Line, labels: Labels) {
 fn Reader.continues_block(self, line: Line) -> Bool {
   block = @open_block else return false
   if line.form != :plain or (line.is_quoted() and not block.first.is_quoted()) { return false }
+  if @follows_blank and not @enclosures.is_empty() { return false }
   match block.first.form {
     // A warning in a step is indented, and so is the ordinary paragraph after its list.
     :bullet if @follows_gap and @box_around(block) is not none =>
@@ -236,6 +281,10 @@ fn Reader.awaits_warning_text(self) -> Bool {
 
 fn WarningBox.is_section(self) -> Bool { @label.form is :heading(_) }
 
+fn WarningBox.is_container(self) -> Bool {
+  @label.form == :bullet or ["!!!", "???", ".. "].any(mark => @label.text.starts_with(mark))
+}
+
 // This is true of a paragraph that any label would cover, whether or not it's a heading.
 fn WarningBox.adjoins(self, paragraph: Block) -> Bool {
   @text_margin is none
@@ -253,12 +302,36 @@ fn WarningBox.holds(self, block: Block) -> Bool {
   }
 }
 
-// Only a list's first bullet is judged by what's above it, so blank lines can't divide a list.
+// In a closed box, a label only covers its own text, and the bullet, quotation or indented box that
+// it begins.
+fn Reader.reaches(self, box: WarningBox, block: Block) -> Bool {
+  if not box.holds(block) { return false }
+
+  enclosure = @enclosures.last() else return true
+  margin = block.first.margin
+  box.text_margin is none
+    or block.first.form == :row
+    or (box.is_container() and margin.is_indented_under(box.label.margin))
+    or (not block.follows_gap
+      and min(margin.quotes, box.label.margin.quotes) > enclosure.box.label.margin.quotes)
+}
+
 fn Reader.box_around(self, block: Block) -> WarningBox? {
-  holder: WarningBox? = if @open_box is some(box) and box.holds(block) { box } else { none }
+  claim if not @enclosures.is_empty() and block.first.form is :plain | :bullet {
+    result is not none
+  }
+
+  if @label_over(block) is some(box) { return box }
+  if block.first.form is :plain | :bullet { @enclosures.last()?.box } else { none }
+}
+
+// Only a list's first bullet is judged by what's above it, so blank lines can't divide a list.
+fn Reader.label_over(self, block: Block) -> WarningBox? {
+  holder: WarningBox? = if @open_box is some(box) and @reaches(box, block) { box } else { none }
   if block.first.form != :bullet {
-    return holder
-      else @open_bullets.filter_map(bullet => bullet.owner).last_where(owner => owner.holds(block))
+    return holder else @open_bullets
+      .filter_map(bullet => bullet.owner)
+      .last_where(owner => @reaches(owner, block))
   }
 
   margin = block.first.margin
@@ -376,22 +449,20 @@ fn Reader.record_margins(edit self, block: Block, around: WarningBox?, ends_in_w
     box.text_margin = of_text.shared_with(box.text_margin else of_text)
   }
 
+  @record_bullet(block, around, box: if ends_in_warning { @open_box } else { none })
+}
+
+fn Reader.record_bullet(edit self, block: Block, around: WarningBox?, box: WarningBox?) {
   is_bullet = block.first.form == :bullet
   margin = if is_bullet { block.first.margin } else { block.margin_from(block.lines[0].line) }
   owner = if @previous_bullet(margin) is some(previous) {
     previous.owner
   } else {
-    around.map(box => WarningBox { ..box, text_margin: box.text_margin else margin })
+    around.map(outer => WarningBox { ..outer, text_margin: outer.text_margin else margin })
   }
 
   @open_bullets.retain(bullet => margin.is_indented_under(bullet.margin))
-  if is_bullet {
-    @open_bullets.push(OpenBullet {
-      margin,
-      box: if ends_in_warning { @open_box } else { none },
-      owner,
-    })
-  }
+  if is_bullet { @open_bullets.push(OpenBullet { margin, box, owner }) }
 }
 
 fn Reader.begin(edit self, kind: Kind, line: Int) {

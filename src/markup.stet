@@ -74,27 +74,61 @@ fn eat_link_target(edit rest: Str) -> Bool {
   true
 }
 
-// Returns what stands for the tag. Only well-known tags count, since "0 <T and T> 5" has none.
-fn eat_tag(edit rest: Str) -> Text? {
-  var ahead = try rest.strip_prefix("<")
+type WrittenTag { kind: Tag, name: Str, is_closing: Bool, attributes: Str, size: Int }
+
+// Only well-known tags count, since "0 <T and T> 5" has none.
+fn first_tag(text: Str) -> WrittenTag? {
+  var ahead = try text.strip_prefix("<")
   is_closing = eat(edit ahead, "/")
-  tag = try tags.eat(edit ahead)
+  named = ahead
+  kind = try tags.eat(edit ahead)
   (attributes, some(after)) = ahead.cut('>') else return none
   if attributes.trim() is not "" | "/" and not attributes.has('=') { return none }
 
-  rest = after
-  match tag {
-    :styling => ""
-    :picture => if alt_text(attributes) is some(text) { "![{text}]" } else { " " }
-    :breaking => "{writing.inner_break}"
-    :superscript => if is_closing { "" } else { "^" }
+  WrittenTag {
+    kind,
+    name: named[..named.size - ahead.size],
+    is_closing,
+    attributes,
+    size: text.size - after.size,
   }
 }
 
-fn alt_text(attributes: Str) -> Str? {
+pub data FoundTag { start: Int, end: Int, is_closing: Bool, classes: List<Text> }
+
+// Leaves out a tag that's quoted in backticks.
+pub fn find_tags(line: Str, names: [Str]) -> List<FoundTag> {
+  var found = List<FoundTag>(), end = 0
+  while line[end..].find('<') is some(offset) {
+    start = end + offset
+    end = start + 1
+    tag = first_tag(line[start..]) else continue
+    end = start + tag.size
+    if names.any(name => tag.name.equals_no_case_ascii(name)) and not line[..start].ends_with("`") {
+      classes = (attribute(tag.attributes, "class") else "").words().map(class => Text(class))
+      found.push(FoundTag { start, end, is_closing: tag.is_closing, classes })
+    }
+  }
+
+  found
+}
+
+// Returns what stands for the tag.
+fn eat_tag(edit rest: Str) -> Text? {
+  tag = try first_tag(rest)
+  rest = rest[tag.size..]
+  match tag.kind {
+    :styling => ""
+    :picture => if attribute(tag.attributes, "alt") is some(text) { "![{text}]" } else { " " }
+    :breaking => "{writing.inner_break}"
+    :superscript => if tag.is_closing { "" } else { "^" }
+  }
+}
+
+fn attribute(attributes: Str, name: Str) -> Str? {
   from attributes
 
-  value = try attributes.cut_text(" alt=").1
+  value = try attributes.cut_text(" {name}=").1
   if value.strip_prefix("'") is some(quoted) { return quoted.cut('\'').0 }
   (try value.strip_prefix("\"")).cut('"').0
 }

@@ -31,6 +31,8 @@ pub fn Labels.new(glossary: Glossary) -> Labels {
   Labels { words }
 }
 
+pub fn Labels.level_of(self, word: Str) -> Severity? { level_named(@words, word) }
+
 fn level_named(words: Phrases<Severity>, name: Str) -> Severity? {
   var rest = name
   level = try words.eat(edit rest)
