@@ -3,7 +3,8 @@ import ./glossary
 // Shows each pair as how many Japanese and English passages it has.
 fn shapes(japanese: Str, english: Str, terms: Str = "") -> Text {
   known = glossary.parse(terms)
-  pairs = align_passages(manual.read(japanese, known), manual.read(english, known))
+  pairs =
+    align_passages(manual.read(japanese, :japanese, known), manual.read(english, :english, known))
   pairs.map(pair => "{pair.japanese.size()}:{pair.english.size()}").join(" ")
 }
 

@@ -8,11 +8,7 @@ import ./manual { Kind, Passage, Sentence }
 import ./quantity { Allowance, Quantity, Side, agreeing }
 import ./search { Pair, Span }
 import ./severity { Severity }
-
-pub table Language | title: Str {
-  japanese         | "Japanese"
-  english          | "English"
-}
+import ./writing { Language }
 
 // The quantities that found no counterpart.
 pub data Surplus { japanese: List<Quantity>, english: List<Quantity> }

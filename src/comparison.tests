@@ -2,7 +2,7 @@ import ./glossary
 
 fn problems_of(japanese: Str, english: Str, terms: Str = "") -> List<Problem> {
   known = glossary.parse(terms)
-  compare(manual.read(japanese, known), manual.read(english, known), [])
+  compare(manual.read(japanese, :japanese, known), manual.read(english, :english, known), [])
     .flat_map(one => one.problems)
 }
 

@@ -6,12 +6,12 @@ import cli
 import io
 import system
 import ./allowances
-import ./comparison { Language }
+import ./comparison
 import ./glossary { Glossary }
 import ./manual
 import ./quantity { Allowance }
 import ./report { Manual }
-import ./writing
+import ./writing { Language }
 
 const program = "same-numbers"
 
@@ -47,7 +47,7 @@ fn read_glossary(file: cli.File) -> Glossary {
 fn read_manual(file: cli.File, language: Language, terms: Glossary) -> Manual {
   claim if succeeds {
     any io.read_text(path, _) returned text {
-      path == file.path() and result.passages == manual.read(text, terms)
+      path == file.path() and result.passages == manual.read(text, language, terms)
     }
   }
 
@@ -63,7 +63,7 @@ fn read_manual(file: cli.File, language: Language, terms: Glossary) -> Manual {
     fail BadInput { message: "{file.path()}: expected the {language.title} manual here" }
   }
 
-  Manual { name: "{file.path()}", passages: manual.read(text, terms) }
+  Manual { name: "{file.path()}", passages: manual.read(text, language, terms) }
 }
 
 fn read_allowance(text: Str) -> Allowance {

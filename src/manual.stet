@@ -10,7 +10,7 @@ import ./markup
 import ./sentences { Excerpt }
 import ./severity { Labels, Severity }
 import ./wrapping
-import ./writing
+import ./writing { Language }
 
 pub type Kind = heading(level: Int) | step(number: Int) | warning(Severity) | row | prose
 
@@ -103,8 +103,8 @@ type Reader {
   follows_gap: Bool = true,
 }
 
-pub fn read(text: Str, glossary: Glossary) -> List<Passage> {
-  labels = Labels(glossary)
+pub fn read(text: Str, language: Language, glossary: Glossary) -> List<Passage> {
+  labels = Labels(glossary, language)
   var reader = Reader { glossary }
   shown =
     markup.remove_comments(text.trim_prefix("\u{feff}").replace("\r\n", "\n").replace("\r", "\n"))

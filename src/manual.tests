@@ -1,7 +1,9 @@
-fn passages_of(text: Str) -> List<Passage> { read(text, glossary.empty()) }
+fn passages_of(text: Str, language: Language = :japanese) -> List<Passage> {
+  read(text, language, glossary.empty())
+}
 
-fn outline(text: Str) -> Text {
-  shown = passages_of(text).map(passage => {
+fn outline(text: Str, language: Language = :japanese) -> Text {
+  shown = passages_of(text, language).map(passage => {
     kind = match passage.kind {
       :heading(level) => "h{level}"
       :step(number) => "step{number}"
@@ -106,7 +108,7 @@ test "every warning under a label is read, with its level, its line and its text
     text.add("{one.marks.margin}{one.wording.text}\n")
   }
 
-  found = read(text + after.text, glossary.parse("注記 = NOTICE"))
+  found = read(text + after.text, :japanese, glossary.parse("注記 = NOTICE"))
     .filter(passage => passage.kind is :warning(_))
     .map(passage => (passage.kind, passage.line, passage.sentences.map(one => Text(one.text))))
   expect found == expected
@@ -647,7 +649,7 @@ test "a label with a colon begins a warning after any text" (level: Severity, se
 test "a hazard in brackets, or a dash, may follow any label" {
   word = each(Word.all)
   text = "{word.text}{each("（感電）：", " (shock): ", "—", "―")}Hot."
-  expect read(text, glossary.parse("注記 = NOTICE")).map(passage => passage.kind)
+  expect read(text, :japanese, glossary.parse("注記 = NOTICE")).map(passage => passage.kind)
     == [:warning(word.severity)]
 }
 

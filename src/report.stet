@@ -1,10 +1,11 @@
 // Writes the comparison of two manuals for a translator to read.
 import printf
-import ./comparison { Comparison, Language, Problem, Surplus }
+import ./comparison { Comparison, Problem, Surplus }
 import ./manual { Kind, Passage }
 import ./quantity { Quantity, are_compared_as_written }
 import ./search { Span }
 import ./units { Dimension, Unit }
+import ./writing { Language }
 
 pub data Manual { name: Text, passages: List<Passage> }
 

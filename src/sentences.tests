@@ -3,7 +3,7 @@ import ./glossary
 fn split_text(paragraph: Str) -> Text {
   var lines = List<Excerpt>()
   for index, text in paragraph.lines() { lines.push(Excerpt { line: index + 1, text }) }
-  split(lines, Labels(glossary.empty())).map(one => "{one.line}:{one.text}").join("|")
+  split(lines, Labels(glossary.empty(), :japanese)).map(one => "{one.line}:{one.text}").join("|")
 }
 
 test "a sentence keeps the line that it begins on" {

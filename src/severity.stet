@@ -2,7 +2,7 @@
 import unicode
 import ./glossary { Glossary }
 import ./phrases { Phrases }
-import ./writing
+import ./writing { Language }
 
 pub table Severity | japanese: Str | english: Str | other_labels: Str {
   danger           | "危険"        | "DANGER"     | "危 険"
@@ -11,11 +11,11 @@ pub table Severity | japanese: Str | english: Str | other_labels: Str {
   notice           | "通知"        | "NOTICE"     | "通告,重要,important"
 }
 
-pub type Labels { words: Phrases<Severity> }
+pub type Labels { words: Phrases<Severity>, language: Language }
 
 // A glossary line such as `注記 = NOTICE` makes each of its spellings a label of that level, unless
 // it's a label already.
-pub fn Labels.new(glossary: Glossary) -> Labels {
+pub fn Labels.new(glossary: Glossary, language: Language) -> Labels {
   var words = phrases.empty<Severity>()
   for level in Severity.all {
     words.add_words("{level.japanese},{level.english.lower_ascii()},{level.other_labels}", level)
@@ -28,7 +28,7 @@ pub fn Labels.new(glossary: Glossary) -> Labels {
     }
   }
 
-  Labels { words }
+  Labels { words, language }
 }
 
 pub fn Labels.level_of(self, word: Str) -> Severity? { level_named(@words, word) }

@@ -1,5 +1,5 @@
 fn label_of(text: Str, terms: Str = "") -> (Severity, Text)? {
-  Labels(glossary.parse(terms)).split(text)
+  Labels(glossary.parse(terms), :japanese).split(text)
 }
 
 test "a label is found however it's decorated" {

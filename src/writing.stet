@@ -1,6 +1,11 @@
 // The scripts that manuals are written in, and the folding of their variant forms into one.
 import unicode
 
+pub table Language | title: Str {
+  japanese         | "Japanese"
+  english          | "English"
+}
+
 pub type Script = kanji | hiragana | katakana | other
 
 pub table script_of(c: Char) -> Script {
