@@ -497,3 +497,14 @@ test "a box's second paragraph and its level are compared" with scenarios {
       .contains("! severity: 警告 (WARNING) in Japanese, but CAUTION in English")
   })
 }
+
+test "a warning pairs with its counterpart however it's labelled" with scenarios {
+  with_tool(() => {
+    japanese = "高温注意：モータに触れないでください。\n\n警告/WARNING\n手を入れないでください。\n\n危険（感電）\n扉を開けないでください。\n\n警告－アームの下に入らないでください。\n\n注意1\n手袋を着用してください。\n\n!!! note \"警告\"\n    電源を切ってください。\n"
+    english = "CAUTION: Do not touch the hot motor.\n\nWARNING: Keep your hands out.\n\nDANGER: Do not open the door.\n\nWARNING - Do not stand under the arm.\n\nCAUTION 2\nWear gloves.\n\n.. warning::\n\n   Turn off the power.\n"
+    expect check(japanese, english)
+      == CommandResult { stdout: "Compared 6 passages: no problems found.\n" }
+    expect check(japanese, "Go.").stdout.count("! no counterpart for the Japanese") == 6
+    expect check("進む。", english).stdout.count("! no counterpart for the English") == 6
+  })
+}
