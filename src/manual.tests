@@ -838,3 +838,68 @@ test "a box may share its lines, or repeat its label" {
     expect outline(text) == expected
   }
 }
+
+fn labeled(pattern: Str, level: Severity) -> Text {
+  pattern.replace("@", level.japanese).replace("%", level.english).replace("$", level.name)
+}
+
+test "each form of label reads as the plain one does" (
+  level: Severity,
+  setting: Setting,
+  layout: Layout,
+  body: Body,
+  sequel: Sequel,
+) {
+  var patterns = "@－;@ － ;%－;@1－;.. $::;.. %::;@/%：;@（%）：;@①：;% No. 2:;% 2 -;**% 2**;[% 2]"
+  if level is :caution | :danger { patterns += ";高温@：;**感電@:**;⚠ 頭上@ ：" }
+  if layout != :same_line {
+    patterns += ";@/%;**% / @**;【@\u{ff0f}%】;@ %;@（感電）;% (shock);**@（感電）**;@1（感電）"
+    patterns += `;@1;@１２;% 2;■ @ 3-1 ■;@(2);!!! note "@";??? tip "$";!!! danger "%"`
+  }
+
+  rest = "{layout.line_break}{body.text}\n\n{sequel.text}"
+  expected = outline(setting.around("{level.japanese}：{rest}"))
+  for pattern in patterns.split(';') {
+    expect "{pattern} {outline(setting.around(labeled(pattern, level) + rest))}"
+      == "{pattern} {expected}"
+  }
+}
+
+test "a bilingual label has the level of the manual's own language" {
+  (first, second) = (each(Severity.all), each(Severity.all))
+  for pattern in ["@/%", "%/@", "@（%）", "% (@)"] {
+    text = "{pattern.replace("@", first.japanese).replace("%", second.english)}\nHot."
+    expect outline(text, :japanese) == "{first.name}[Hot.]"
+    expect outline(text, :english) == "{second.name}[Hot.]"
+  }
+}
+
+test "text that only looks like a longer label is ordinary" {
+  text = each(
+    "注意事項：読む。",
+    "高温注意の札を貼る。",
+    "「高温注意：」と出る。",
+    "電池警告：赤",
+    "警告1を参照",
+    "警告（感電）を参照",
+    "警告/WARNING の札",
+    "警告/注意",
+    "警告（感電）。",
+    "注意5%",
+    "Warning-lamp",
+    "Warning 2.",
+    "warning 2",
+    "Caution 5 - 10 kg",
+    "| Warning 1 | Low |",
+    ".. note:: Go",
+    `!!! note "警告ランプ"`,
+    "See [Warning 5] for it.",
+  )
+  expect warnings_of(text) == []
+}
+
+test "a label's hazard keeps its values, and leads to its text" {
+  expect outline("危険（AC200V）{each("\n", "\n\n")}Hot.\n\nGo.")
+    == "danger[（AC200V）|Hot.] prose[Go.]"
+  expect outline("危険（感電）：\n\nHot.") == outline("危険（感電）： Hot.")
+}
