@@ -80,7 +80,9 @@ Structure
 - A `#` or numbered heading, a step or a table under a label isn't its text, so that warning has none. An underlined line there is its text.
 - `Warning Keep out` and `WARNING KEEP OUT` only begin with the word, so they're ordinary text. `WARNING: Danger! Hot.` is one WARNING, while a label at the start of a new line begins a new warning.
 - A label may follow a `<br>`, the tag of an HTML heading, item or cell, or a sentence in a table's cell. In mid-sentence it has to be in brackets, or else follow a space, a comma or a semicolon, be in Japanese or in capitals, and have a colon.
-- A hazard in brackets may come between a label and its colon, as in `危険（感電）：`. It's part of the warning's text.
+- A hazard in brackets may come between a label and its colon, as in `危険（感電）：`. It's part of the warning's text. That of a lone `危険（感電）` or of `高温注意：` is left out, unless it has a value or a code.
+- A label's number, as in `警告①` or `WARNING No. 2`, ends its line, or comes before a colon, a dash or the label's closing marks. In a cell that holds only `Warning 2`, it's a value.
+- A bilingual label may be in either order, with a slash, a space or brackets, and may have a colon and text after it. A `!!!` or `???` title that's a label overrides the word before it.
 - An icon such as `![警告](a.png)`, `<img alt="警告">` or `:warning:` is a label, unless a label follows it. Then that one sets the level.
 - The word before a comma or a semicolon is ordinary text, as it is before a full stop.
 - A lower-case word on its own line is marked if a mark comes before it, as in `**warning**` or `■ warning`. Backticks don't count, nor does the marker of a quotation, a bullet or a heading.

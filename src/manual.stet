@@ -8,7 +8,7 @@ import ./lines { Line }
 import ./margin { Margin }
 import ./markup
 import ./sentences { Excerpt }
-import ./severity { Labels, Severity }
+import ./severity { Labels, Severity, is_only_hazard }
 import ./wrapping
 import ./writing { Language }
 
@@ -26,6 +26,7 @@ type Block {
   follows_blank: Bool,
   follows_gap: Bool,
   lone_label: Severity?,    // The first line holds only a label, of this level.
+  awaits_text: Bool,        // So far it's only a label such as 危険（感電）：.
   searched_lines: Int = 0,  // This many lines are known to have no label.
 }
 
@@ -94,9 +95,10 @@ type Reader {
   passages: List<Passage> = [],
   header: List<Caption> = [],
   open_box: WarningBox? = none,
-  open_block: Block? = none,            // It may get more lines, so it isn't in the passages yet.
+  open_block: Block? = none,  // It may get more lines, so it isn't in the passages yet.
   open_bullets: List<OpenBullet> = [],  // The outermost list comes first.
-  enclosures: List<Enclosure> = [],     // The outermost box comes first.
+  enclosures: List<Enclosure> = [],  // The outermost box comes first.
+  label_sentences: Int = 0,  // This many of the latest passage's sentences are from its label.
   last_step: Int = 0,
   follows_blank: Bool = true,
   // A blank line inside a quotation isn't a gap, since it doesn't end it.
@@ -137,7 +139,11 @@ fn Reader.enter_box(edit self, number: Int, label: Line, severity: Severity, lab
   @finish_block(labels)
 
   // A lone label above the box is its title.
-  if @awaits_warning_text() and @passages.last()?.kind == :warning(severity) { _ = @passages.pop() }
+  if @passages.last() is some(title)
+      and title.kind == :warning(severity)
+      and title.sentences.is_empty() {
+    _ = @passages.pop()
+  }
 
   @add_line(number, label, labels)
   block = @open_block else panic("a label begins a block")
@@ -230,11 +236,12 @@ fn Reader.close_box(edit self, rule: Line) {
 }
 
 fn Reader.add_text(edit self, number: Int, line: Line, labels: Labels) {
-  excerpt = Excerpt { line: number, text: line.text }
-  label = labels.split(line.text, is_whole_line: true)
+  excerpt = Excerpt { line: number, text: labels.retitle(line.text) else line.text }
+  label = labels.split(excerpt.text, is_whole_line: true)
   if label is none and @continues_block(line) and edit @open_block is some(block) {
     block.lines.push(excerpt)
     block.margins.push(line.margin)
+    block.awaits_text = false
     return
   }
 
@@ -254,12 +261,14 @@ fn Reader.add_text(edit self, number: Int, line: Line, labels: Labels) {
     follows_blank: @follows_blank,
     follows_gap: @follows_gap,
     lone_label,
+    awaits_text: label is some((_, body)) and is_only_hazard(body),
   }
 }
 
 fn Reader.continues_block(self, line: Line) -> Bool {
   block = @open_block else return false
   if line.form != :plain or (line.is_quoted() and not block.first.is_quoted()) { return false }
+  if block.awaits_text and block.first.form == :plain { return true }
   if @follows_blank and not @enclosures.is_empty() { return false }
   match block.first.form {
     // A warning in a step is indented, and so is the ordinary paragraph after its list.
@@ -276,7 +285,9 @@ fn Reader.finish_block(edit self, labels: Labels) {
 }
 
 fn Reader.awaits_warning_text(self) -> Bool {
-  @passages.last() is some(last) and last.kind is :warning(_) and last.sentences.is_empty()
+  @passages.last() is some(last)
+    and last.kind is :warning(_)
+    and last.sentences.size == @label_sentences
 }
 
 fn WarningBox.is_section(self) -> Bool { @label.form is :heading(_) }
@@ -406,6 +417,7 @@ fn Reader.add_block(edit self, block: Block, labels: Labels) {
     @add_icon(block.lines[0].line, labels.icon_before(block.first.text, is_whole_line: true))
     kind = :warning(severity)
     @begin(kind, block.lines[0].line)
+    @add_hazard(block.lines[0].line, labels.hazard_of(block.lines[0].text))
     @open_box = WarningBox { severity, label: block.first, label_line: block.lines[0].line }
   }
 
@@ -438,10 +450,18 @@ fn Reader.add_icon(edit self, line: Int, icon: Str?) {
   }
 }
 
+// A lone label's hazard is only kept if it has anything to compare.
+fn Reader.add_hazard(edit self, line: Int, hazard: Str?) {
+  if hazard is some(text) and facts.read(text) != (Facts {}) {
+    @add_sentence(line, text, Caption {})
+    @label_sentences = 1
+  }
+}
+
 fn Reader.record_margins(edit self, block: Block, around: WarningBox?, ends_in_warning: Bool) {
   if ends_in_warning
       and @passages.last() is some(warning)
-      and warning.sentences.first() is some(sentence)
+      and warning.sentences.get(@label_sentences) is some(sentence)
       and edit @open_box is some(box) {
     // The text of "1. WARNING" is as deep as the step, whether it's beside the label or under it.
     start = if block.first.form == :plain { sentence.line } else { box.label_line }
@@ -467,6 +487,7 @@ fn Reader.record_bullet(edit self, block: Block, around: WarningBox?, box: Warni
 
 fn Reader.begin(edit self, kind: Kind, line: Int) {
   @passages.push(Passage { kind, line, sentences: [] })
+  @label_sentences = 0
 }
 
 fn Reader.add_sentence(edit self, line: Int, written: Str, caption: Caption) {

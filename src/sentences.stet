@@ -89,7 +89,9 @@ fn ends_sentence(before: Str, stop: Char, after: Str) -> Bool {
       word = unicode.split_suffix_where(before, c => c is 'a'..='z' | 'A'..='Z' | '.').1
       is_limit =
         word is "Max" | "Min" or (word is "max" | "min" | "MAX" | "MIN" and next is not 'A'..='Z')
-      is_abbreviation = is_limit or abbreviations.any(short => word.equals_no_case_ascii(short))
+      is_directive = before == "."  // As in ".. WARNING::".
+      is_abbreviation =
+        is_limit or is_directive or abbreviations.any(short => word.equals_no_case_ascii(short))
       is_spaced and next is not 'a'..='z' and not is_abbreviation
     }
     else => true

@@ -2,7 +2,7 @@
 import unicode
 import ./glossary { Glossary }
 import ./phrases { Phrases }
-import ./writing { Language }
+import ./writing { Language, eat }
 
 pub table Severity | japanese: Str | english: Str | other_labels: Str {
   danger           | "危険"        | "DANGER"     | "危 険"
@@ -73,7 +73,32 @@ pub fn Labels.split(self, text: Str, is_whole_line: Bool = false) -> (Severity, 
     return label
   }
 
-  @split_at_word(text, is_whole_line)
+  if @split_at_word(text, is_whole_line) is some(label) { return label }
+
+  (_, without_hazard) = try cut_kanji_hazard(text)
+  @split_at_word(without_hazard, is_whole_line)
+}
+
+// Returns the 高温 of 高温注意：, and the text without it.
+fn cut_kanji_hazard(text: Str) -> (Text, Text)? {
+  (decoration, undecorated) =
+    unicode.split_prefix_where(text.first_bytes(max_label_bytes), is_decoration)
+  (kanji, rest) = unicode.split_prefix_where(undecorated, c => writing.script_of(c) == :kanji)
+  hazard = try (kanji.strip_suffix("注意") else kanji.strip_suffix("危険"))
+  if hazard.is_empty() or not starts_with_colon(after_padding(rest).trim_prefix("】")) {
+    return none
+  }
+
+  (hazard, decoration + text[decoration.size + hazard.size..])
+}
+
+// Rewrites `!!! note "警告"` as `!!! 警告`, since the title is what a reader sees.
+pub fn Labels.retitle(self, line: Str) -> Text? {
+  if not line.starts_with("!!!") and not line.starts_with("???") { return none }
+
+  title = try (try line.cut('"').1).strip_suffix("\"")
+  is_label = @level_of(title) is not none or @split(title, is_whole_line: true) is not none
+  if is_label { "!!! {title}" } else { none }
 }
 
 // Does the text begin with a label that's in Japanese or in capitals, and has a colon?
@@ -82,23 +107,44 @@ pub fn Labels.begins_unmistakably(self, text: Str) -> Bool {
     text.first_bytes(max_label_bytes),
     c => not c.is_space() and c is not ':' | '：' | '`',
   )
-  starts_with_colon(rest) and label == label.upper_ascii() and @split(label) is some((_, ""))
+  starts_with_colon(rest)
+    and label == label.upper_ascii()
+    and (@split(label) is some((_, "")) or cut_kanji_hazard("{label}:") is not none)
 }
 
 fn starts_with_colon(text: Str) -> Bool { text.chars.first() is some(':' | '：') }
 
-// This is true of the （感電）： of 危険（感電）：触れない.
-fn starts_with_hazard(text: Str) -> Bool {
-  var rest =
-    unicode.split_prefix_where(text.first_bytes(max_label_bytes), c => c is not ')' | '）').1
-  text.chars.first() is some('(' | '（')
-    and rest.next_char() is not none
-    and starts_with_colon(rest)
+// Skips the （感電） of 危険（感電）：触れない.
+fn after_hazard(text: Str) -> Str? {
+  from text
+
+  if text.chars.first() is not some('(' | '（') { return none }
+  (inside, _) =
+    unicode.split_prefix_where(text.first_bytes(max_label_bytes), c => c is not ')' | '）')
+  text[inside.size..].strip_prefix(")") else text[inside.size..].strip_prefix("）")
 }
 
-// Returns the icon that `split` leaves out, if there's one before the label.
+// This is true of （感電）： with no text after it.
+pub fn is_only_hazard(text: Str) -> Bool {
+  after_hazard(text) is some(rest)
+    and not rest.chars.any(c => is_alphanumeric(c) or ends_clause(c) or is_quotation_mark(c))
+}
+
+// Returns the hazard that `split` leaves out of a lone label, such as 警告（感電）.
+pub fn Labels.hazard_of(self, lone_label: Str) -> Text? {
+  (before, inside) = unicode.split_suffix_where(lone_label, c => c is not '(' | '（')
+  label = try (before.strip_suffix("(") else before.strip_suffix("（"))
+  hazard = before[label.size..] + inside
+  if @split(label, is_whole_line: true) is none or after_number(hazard) is not none {
+    none
+  } else {
+    hazard
+  }
+}
+
+// Returns the icon or the kanji that `split` leaves out, if there are any before the label's word.
 pub fn Labels.icon_before(self, text: Str, is_whole_line: Bool = false) -> Text? {
-  rest = try after_icon(text)
+  rest = after_icon(text) else return cut_kanji_hazard(text).map(parts => parts.0)
   _ = try @split_at_word(rest, is_whole_line)
   text[..text.size - rest.size]
 }
@@ -114,13 +160,21 @@ fn Labels.split_at_word(self, text: Str, is_whole_line: Bool) -> (Severity, Text
   (decoration, undecorated) = unicode.split_prefix_where(text, is_decoration)
   folded = writing.fold(undecorated.first_bytes(max_label_bytes))
   var after_word: Str = folded
-  level = try @words.eat(edit after_word)
-  word = folded[..folded.size - after_label_number(after_word).size]
+  var level = try @words.eat(edit after_word)
+  word = folded[..folded.size - after_word.size]
 
-  rest = writing.after_folded(undecorated, word)
+  var rest = writing.after_folded(undecorated, word)
+  if @translation(word, rest) is some((other_level, after_other)) {
+    if word.is_ascii() != (@language == :english) { level = other_level }
+    rest = after_other
+  }
+
+  rest = after_label_number(rest, decoration, is_whole_line) else rest
   (gap, body) = unicode.split_prefix_where(rest, c => is_padding(c) or ends_label(c))
   is_marked = decoration.chars.any(c => c is '⚠' | '!' | '△' | '▲' | ':')
-  is_only_word = not body.chars.any(is_alphanumeric)
+    or (decoration.trim() == ".." and gap.starts_with("::"))
+  has_lone_hazard = is_whole_line and is_only_hazard(body) and not has_colon(rest)
+  is_only_word = has_lone_hazard or not body.chars.any(is_alphanumeric)
 
   // A wrapped line may begin with the word in lower case, so that needs a mark. On a line of its
   // own, any ornament will do.
@@ -131,19 +185,25 @@ fn Labels.split_at_word(self, text: Str, is_whole_line: Bool) -> (Severity, Text
 
   if is_only_word {
     if decoration.chars.any(is_quotation_mark) { return none }
-    if not body.chars.any(c => is_quotation_mark(c) or ends_clause(c)) { return (level, "") }
-    if not gap.chars.any(c => c is ':' | '：') { return none }
+    if has_lone_hazard or not body.chars.any(c => is_quotation_mark(c) or ends_clause(c)) {
+      return (level, "")
+    }
+
+    if not has_colon(gap) { return none }
   }
 
-  if starts_with_hazard(body) { return (level, body) }
+  if after_hazard(body) is some(after) and starts_with_colon(after) { return (level, body) }
 
   // The label has both squares of "■警告■ 高温", and the dash of "Warning - Hot".
   if after_marks(body, c => closes_decoration(c, decoration)) is some(own_text) {
     return (level, own_text)
   }
 
-  if gap.is_empty() { return none }
-  if after_marks(body, c => c is '-' | '–') is some(own_text) { return (level, own_text) }
+  if gap.is_empty() {
+    return (level, unicode.trim(try (body.strip_prefix("－") else body.strip_prefix("−"))))
+  }
+
+  if after_marks(body, is_dash) is some(own_text) { return (level, own_text) }
 
   is_emphasized = ["*", "__"].any(mark => decoration.contains(mark) and gap.contains(mark))
   is_shouted = word == word.upper_ascii() and starts_sentence(body)
@@ -179,13 +239,75 @@ fn closing_part(gap: Str, decoration: Str) -> Str {
   if closing.is_empty() { gap } else { closing }
 }
 
-const number_chars = ascii_set("0123456789 ")
+fn after_padding(text: Str) -> Str { unicode.split_prefix_where(text, is_padding).1 }
 
-// Skips the number of "WARNING 2:".
-fn after_label_number(text: Str) -> Str {
-  rest = text.trim_start_chars(number_chars)
-  if rest.starts_with(":") or rest.starts_with("】") { rest } else { text }
+// Reads the "/WARNING" of 警告/WARNING, and returns its level and what follows it.
+fn Labels.translation(self, word: Str, after_word: Str) -> (Severity, Str)? {
+  from after_word
+
+  (joiner, text) =
+    unicode.split_prefix_where(after_word, c => is_padding(c) or c is '/' | '\u{ff0f}' | '(' | '（')
+  folded = writing.fold(text.first_bytes(max_label_bytes))
+  var after_other: Str = folded
+  level = try @words.eat(edit after_other)
+  other = folded[..folded.size - after_other.size]
+  if joiner.is_empty() or other.is_ascii() == word.is_ascii() { return none }
+
+  rest = writing.after_folded(text, other)
+  (marks, body) =
+    unicode.split_prefix_where(rest, c => not unicode.is_letter(c) and not ends_clause(c))
+  if body.is_empty() or has_colon(marks) { (level, rest) } else { none }
 }
+
+fn has_colon(text: Str) -> Bool { text.chars.any(c => c is ':' | '：') }
+
+// Skips "2", "3-1", "(2)", "No. 2" or ②.
+fn after_number(text: Str) -> Str? {
+  from text
+
+  var rest =
+    after_padding(text.strip_prefix("No.") else text.strip_prefix("NO.") else text.trim_prefix("#"))
+  is_bracketed = eat(edit rest, "(") or eat(edit rest, "（")
+  (written, _) = unicode.split_prefix_where(rest, c => is_numeral(c) or c is '.' | '．' | '-')
+  (number, _) = unicode.split_suffix_where(written, c => not is_numeral(c))
+  if not is_numeral(try number.chars.first()) { return none }
+
+  rest = rest[number.size..]
+  if is_bracketed { rest.strip_prefix(")") else rest.strip_prefix("）") } else { rest }
+}
+
+fn is_numeral(c: Char) -> Bool { unicode.is_digit(c) or c is '①'..='⑳' }
+
+// Skips the number of "WARNING 2:", but not that of "WARNING 2 kg" or "CAUTION 5 - 10 kg".
+fn after_label_number(after_word: Str, decoration: Str, is_whole_line: Bool) -> Str? {
+  from after_word
+
+  if after_word.starts_with("_") { return none }
+
+  rest = try after_number(after_padding(after_word))
+  (marks, text) = unicode.split_prefix_where(
+    rest,
+    c => is_padding(c) or ends_label(c) or is_dash(c) or closes_decoration(c, decoration),
+  )
+  if starts_with_colon(after_padding(marks)) or after_padding(marks).starts_with("】") {
+    return rest
+  }
+
+  if after_hazard(text) is some(after) and starts_with_colon(after) { return rest }
+  if text.is_empty() or is_only_hazard(text) {
+    return if is_whole_line { rest } else { none }
+  }
+
+  is_set_apart = marks is "－" | "−" | "―" | "—"
+    or (marks.chars.any(c => c.is_space())
+      and not unicode.trim(marks).is_empty()
+      and marks.chars.last() != '-')
+  begins_text =
+    starts_sentence(text) and text.chars.first() is some(first) and not is_numeral(first)
+  if (is_set_apart and begins_text) or marks.chars.has(writing.inner_break) { rest } else { none }
+}
+
+fn is_dash(c: Char) -> Bool { c is '-' | '–' | '−' | '－' }
 
 // This is true of "Hot surface" and 高温です, but not of "LABELS" or "indicates a hazard".
 fn starts_sentence(text: Str) -> Bool {
