@@ -358,3 +358,9 @@ test "a prohibition needs no comma after an opening phrase" {
   expect problems_of("運転中は5kgを超える荷重をかけないでください。", english) == []
   expect problems_of("運転中は5kgを超える荷重をかけます。", english) is [:quantities(_)]
 }
+
+test "the unit that's noted above a table is compared" {
+  japanese = "単位：mm\n\n|項目|値|\n|---|---|\n|幅|100|"
+  expect problems_of(japanese, "Unit: cm\n\n|Item|Value|\n|---|---|\n|Width|100|")
+    is [:quantities(_)]
+}
