@@ -903,3 +903,53 @@ test "a label's hazard keeps its values, and leads to its text" {
     == "danger[（AC200V）|Hot.] prose[Go.]"
   expect outline("危険（感電）：\n\nHot.") == outline("危険（感電）： Hot.")
 }
+
+fn stated_in(text: Str, language: Language = :japanese) -> Text {
+  passages_of(text, language)
+    .flat_map(passage => passage.sentences.flat_map(sentence => sentence.facts.quantities))
+    .filter(one => one.role != :implied)
+    .map(one => "{one}")
+    .join(", ")
+}
+
+test "a note's unit goes to the bare numbers of the table under it, and no others" {
+  notes = "単位：@;（単位：@）;寸法 単位 : ［@］;**Unit:** @;Units: (@);[UNIT: @];## Sizes (in @);Go. All are in @.;- Sizes in @:"
+  for (written, unit) in [
+    ("mm", "mm"),
+    ("Ｎ・ｍ", "N·m"),
+    ("inches", "in"),
+    ("in", "in"),
+    ("秒", "s"),
+    ("℃", "°C"),
+  ] {
+    for note in notes.replace("@", written).split(';') {
+      for gap in ["\n", "\n\n"] {
+        table = "| a | b | c (kg) |\n|-|-|-|\n| d | 2 | 3 |\n| e (V) | 4 | 5 g |\n| f | max. 6 | |"
+        expect "{note} {stated_in("{note}{gap}{table}\n\n| 7 |\n\n8")}"
+          == "{note} 2 {unit}, 3 kg, 4 V, 5 g, at most 6 {unit}, 7, 8"
+      }
+    }
+  }
+}
+
+test "other text above a table gives it no unit" {
+  text = each(
+    "Unit: mm\n\nSee below.",
+    "Sizes in mm vary.",
+    "Pin A",
+    "Plug it in",
+    "Unit: arm",
+    "Bolts in use",
+  )
+  expect stated_in("{text}\n\n| a | 2 |") == "2"
+}
+
+test "a note's unit doesn't go to a count or a name" {
+  expect stated_in(
+    "Unit: mm\n| a | b |\n| {each("軸2", "Axis 2")} | 10 ({each("4 holes", "4穴", "4箇所")}) |"
+  ) == "2, 10 mm, 4"
+  expect stated_in("Unit: mm\n| a | {each("軸2", "Axis 2")} | 3 |") == "2, 3 mm"
+  expect stated_in("Unit: mm\n| a | b |\n| c | one side, {each("10 wide", "幅10", "10程度")} |")
+    == "10 mm"
+  expect stated_in("Unit: mm\n| | L | W |\n| A | 2 | 3 |") == "2 mm, 3 mm"
+}
