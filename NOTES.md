@@ -50,6 +50,7 @@ Quantities
 - 度 and "degrees" are Fahrenheit after 華氏, Celsius in another sentence that mentions temperature, and otherwise an angle. 一度, 二度 and 三度 count times, unless they follow マイナス, 氷点下, 零下, 摂氏 or ±. ミリ is mm, and キロ is kg. kg·cm and kg·m are kgf·cm and kgf·m.
 - Months don't convert to days, nor radians to degrees. A percentage allowance on a temperature is taken in Celsius.
 - A bare number in a table takes its unit, and any "max" or "min", from its column's header or its row. A symbol such as N·m may be anywhere in those, and any other unit has to be alone or in brackets at the end. "(min)" is minutes, except over a value that has another kind of unit. Rows with equally many cells are compared cell by cell.
+- The unit that's noted above a table doesn't go to a count, such as "4 bolts", or to a number in a row's or a column's title, such as 軸2. Under such a note, a title of one capital, such as L or W, is no unit.
 
 Codes
 - A code has to match exactly, including its case, but may be repeated.

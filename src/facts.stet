@@ -1,7 +1,9 @@
 // Reads what a sentence states: its quantities, each with its limit, and its part codes.
+import unicode
 import ./codes
 import ./conditions
 import ./measures
+import ./phrases
 import ./quantity { Limit, Quantity, Side, Usage }
 import ./tokens { Cue, Token }
 import ./units { Unit }
@@ -18,7 +20,8 @@ pub data Facts {
 pub data Caption {
   unit: Unit? = none,
   limit: Limit? = none,
-  has_min: Bool = false,  // "(min)" means minutes over a time, and a minimum over anything else.
+  has_min: Bool = false,     // "(min)" means minutes over a time, and a minimum over anything else.
+  noted_unit: Unit? = none,  // This is from above the table, and gives way to `unit`.
 }
 
 pub fn Caption.or_else(self, other: Caption) -> Caption {
@@ -26,6 +29,7 @@ pub fn Caption.or_else(self, other: Caption) -> Caption {
     unit: @unit else other.unit,
     limit: @limit else other.limit,
     has_min: @has_min or other.has_min,
+    noted_unit: @noted_unit else other.noted_unit,
   }
 }
 
@@ -56,6 +60,33 @@ pub fn caption_unit(caption: Str) -> Unit? {
   if rest.is_empty() and unit != :number { unit } else { none }
 }
 
+const note_endings = ascii_set(" .:_")
+const unit_leads = phrases.of<Bool>([(true, "単位:,unit:,units:,in")])
+
+// Returns the unit that ends a note such as 単位：mm or "Dimensions (in mm)".
+pub fn noted_unit(note: Str) -> Unit? {
+  folded = writing.fold(note).replace(" :", ":")
+  text = folded.trim_suffix("。").trim_end_chars(note_endings)
+  for (start, _) in unicode.char_indices(text) {
+    var rest = text[start..]
+    is_inside_word =
+      writing.starts_with_letter(rest) and text.get(start - 1) is some(byte) and byte.is_letter()
+    if is_inside_word or unit_leads.eat(edit rest) is none { continue }
+
+    rest = rest.trim().trim_start_chars(brackets).trim()
+    if measures.eat_unit(edit rest) is some(unit)
+        and unit != :number
+        and rest.trim_chars(brackets).is_blank() {
+      return unit
+    }
+  }
+
+  none
+}
+
+// Is there any word in it, apart from units and words such as "maximum"?
+pub fn has_words(text: Str) -> Bool { tokens.split(writing.fold(text)).has(:word) }
+
 // Finds a symbol that has no number of its own.
 fn first_loose_symbol(caption: Str) -> Unit? {
   var rest = caption
@@ -73,7 +104,7 @@ fn first_loose_symbol(caption: Str) -> Unit? {
 
 pub fn read(sentence: Str, caption: Caption = Caption {}) -> Facts {
   folded = writing.fold(sentence)
-  all_tokens = tokens.split(folded)
+  var all_tokens = tokens.split(folded)
   own_unit = if folded.cut(':') is (own_caption, some(_))
       and own_caption.find_in(brackets) is not none {
     caption_unit(own_caption)
@@ -81,8 +112,11 @@ pub fn read(sentence: Str, caption: Caption = Caption {}) -> Facts {
     none
   }
 
+  given_unit = own_unit else caption.unit
+  if given_unit is none and caption.noted_unit is not none { keep_counts(edit all_tokens) }
+
   var facts = Facts {}, start = 0
-  parts = values.join(all_tokens, own_unit else caption.unit else :number)
+  parts = values.join(all_tokens, given_unit else caption.noted_unit else :number)
   in_condition = conditions.find(parts)
   forbids = forbids_something(folded, all_tokens)
   for clause in parts.split_where(part => part is :other(:cue(:clause_end | :conjunction))) {
@@ -98,6 +132,17 @@ pub fn read(sentence: Str, caption: Caption = Caption {}) -> Facts {
   }
 
   facts
+}
+
+// A note covers a whole table, which may also say "4 bolts" or "one side".
+fn keep_counts(edit sentence: [Token]) {
+  for edit token in sentence {
+    if edit token is :measure(measure)
+        and measure.unit is none
+        and (measure.has_noun or measure.is_implied) {
+      measure.unit = :number
+    }
+  }
 }
 
 // 触れないこと forbids, but 傷がないこと and 触れないことがある only describe.

@@ -6,7 +6,12 @@ import ./units { Unit }
 import ./writing { eat, starts_with_digit, starts_with_letter }
 
 // A bare number has no unit, and may take a neighbor's. One with a counter has the unit `number`.
-pub data Measure { amount: Fraction, unit: Unit?, is_implied: Bool = false }
+pub data Measure {
+  amount: Fraction,
+  unit: Unit?,
+  is_implied: Bool = false,
+  has_noun: Bool = false,  // It's bare, but what it counts follows it, as in "4 bolts".
+}
 
 // Some of these are only here so that 3分割 isn't read as three minutes, or 3D as a code.
 const counters = [
@@ -218,7 +223,7 @@ pub fn eat_measure(edit rest: Str) -> Measure? {
       :words => amount.is_at_most(Fraction(1))
     }
 
-    return Measure { amount, unit: none, is_implied }
+    return Measure { amount, unit: none, is_implied, has_noun: starts_with_noun(ahead, amount) }
   }
 
   is_repetition =
@@ -238,6 +243,18 @@ pub fn eat_measure(edit rest: Str) -> Measure? {
   if eat(edit rest, "半") { return Measure { amount: amount.plus(Fraction(1, 2)), unit } }
   eat_smaller_parts(edit rest, amount, unit)
 }
+
+fn starts_with_noun(text: Str, count: Fraction) -> Bool {
+  if text.chars.first().map(writing.script_of) is some(:kanji | :katakana) {
+    return not ["以", "未満", "超", "程度", "前後", "最"].any(word => text.starts_with(word))
+  }
+
+  word = text[..text.skip(0, lower_case)]
+  if word.size <= 3 or word is "plus" | "minus" | "maximum" | "minimum" | "through" { return false }
+  word.ends_with("s") or count.equals(Fraction(1))
+}
+
+const lower_case = ascii_set_where(c => c is 'a'..='z')
 
 table subdivision(unit: Unit) -> (Int, Unit)? {
   :year   => (12, :month)
