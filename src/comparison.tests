@@ -364,3 +364,12 @@ test "the unit that's noted above a table is compared" {
   expect problems_of(japanese, "Unit: cm\n\n|Item|Value|\n|---|---|\n|Width|100|")
     is [:quantities(_)]
 }
+
+test "a long or a spaced minus sign is compared" {
+  expect problems_of("保管温度：{each("―", "− ")}10℃", "Storage temperature: 10°C")
+    is [:quantities(_)]
+}
+
+test "an open range isn't a plain value" {
+  expect problems_of("可搬質量：{each("〜5kg", "5kg〜")}", "Payload: 5 kg") is [:quantities(_)]
+}
