@@ -953,3 +953,71 @@ test "a note's unit doesn't go to a count or a name" {
     == "10 mm"
   expect stated_in("Unit: mm\n| | L | W |\n| A | 2 | 3 |") == "2 mm, 3 mm"
 }
+
+test "any dash is a minus sign after a colon, は or a cell's edge" (amount: u8) {
+  for dash in ["―", "― ", "—", "− ", "－\u{3000}", "– ", "- "] {
+    for place in "温度：@;Low: @;**Low:** @;温度は@です。;| a |@|;| @ | a |;| 注意 | a | @ |;注意：@;**CAUTION:** @".split(
+      ';'
+    ) {
+      text = place.replace("@", "{dash}{amount}℃")
+      expect "{text} {stated_in(text)}" == "{text} {0 - Int(amount)} °C"
+    }
+  }
+}
+
+test "a dash anywhere else is no minus sign" {
+  text = each(
+    "Low ― 10℃",
+    "Low − 10℃",
+    "- 10℃",
+    "注意―10℃",
+    "CAUTION − 10℃",
+    "| - 10℃<br>- Dry |",
+    "Low:<br>- 10℃",
+  )
+  expect stated_in(text) == "10 °C"
+}
+
+test "a wave dash with one end is a limit, in Japanese alone" {
+  for wave in ["〜", "～", "~", " 〜 "] {
+    for place in "@;質量：@;質量@;質量は@です。;| a | @ |;RX-200 @;（@）;@の荷物".split(';') {
+      for (value, limit) in [
+        ("{wave}5kg", "at most"),
+        ("{wave}約五キロ", "at most"),
+        ("5kg{wave}", "at least"),
+      ] {
+        text = place.replace("@", value)
+        expect "{text} {stated_in(text, :japanese)}" == "{text} {limit} 5 kg"
+        expect stated_in(text, :english) == "5 kg"
+      }
+    }
+  }
+
+  expect stated_in("〜5kg、6〜7kg、8kg〜")
+    == "at most 5 kg, at least 6 kg, at most 7 kg, at least 8 kg"
+  expect stated_in("DC24V 〜2A") == "24 V, at most 2 A"
+  expect stated_in("小型〜5kg 大型〜9kg") == "at most 5 kg, at most 9 kg"
+}
+
+test "a wave dash with two ends reads as から does" {
+  range = each(
+    "5kg 〜 10kg",
+    "20〜10kg",
+    "5kg〜10",
+    "5kg〜\n10kg",
+    "AC100V〜AC240V",
+    "5kg（ハンド含む）〜10kg",
+    "5kg〜最大10kg",
+    "5kg程度〜10kg",
+    "第2〜第6軸",
+    "手順3〜手順5",
+    "手順3〜",
+    "9時〜17時",
+    "レベル2〜レベル5",
+    "CN1〜4",
+    "常温〜40℃",
+    "2026年4月〜",
+    "2〜J6",
+  )
+  expect stated_in("値 {range}") == stated_in("値 {range.replace("〜", "から")}")
+}
