@@ -37,11 +37,13 @@ Limits
 - An English condition runs from "if" or "when" to a comma, a prohibition or a word such as "then". A Japanese one runs from the start of its clause to 場合 or とき. Every limit in it counts, including a range, but a plain value doesn't.
 - A sentence forbids something if it has a prohibition anywhere, including "cannot", "avoid", できません, ないようにする, and ないこと after its last verb.
 - まで is an upper limit, except after a word such as 最低, or before a verb of reaching, as in 25 N·mまで締める.
+- A prohibition doesn't reverse 〜5kg or 5kg〜. 常温〜40℃, 手順3〜 and 4月〜 have no limit, and nor does ~5 kg in the English manual.
 - A word such as 最大 or "minimum" whose number isn't found, as in a heading, needs no counterpart. It's reported if the paired passage has only such words that face the other way.
 - 約 and "about" are ignored, and allow no rounding.
 
 Quantities
 - A value that's stated twice in a pair has to be stated twice in the other language.
+- A long or a spaced dash is also a minus sign after 〜, and at the start of a warning's text. A `- ` in a list that's made of `<br>`s is a bullet.
 - An allowance also covers two values in the same unit, such as 24.5 N·m and 25 N·m.
 - Values take the first counterpart that fits, or failing that, exact ones go first. So several that are within an allowance of each other, and were reordered too, may be reported, though another pairing would fit.
 - A conversion in brackets, as in "10 kg (22 lb)", needs no counterpart of its own, but has to agree with a value in the other language. So a rounded one needs an allowance. The value and its conversion count as one, so they don't match "10 kg and 10 kg".

@@ -40,6 +40,8 @@ They're UTF-8 Markdown or plain text.
 ## Limits and values
 - A prohibition reverses a comparison, so "do not load more than 5 kg" is at most 5 kg.
 - If either comparison is in a condition (if, when, 場合, とき), they agree only if they're the same limit as written, and both sentences or neither forbid something. "Does not exceed" is written as an upper limit, and forbids nothing. The report gives the limits as written, or says which side forbids.
+- After a colon, は or a cell's edge, the dash of `―10℃` or `− 10℃` is a minus sign.
+- In the Japanese manual, `〜5kg` is at most 5 kg and `5kg〜` at least 5 kg, unless they're part of a range.
 
 ## What it can't tell
 The command doesn't understand prose. Two warnings of one level in the same place are paired whatever they say, and without a glossary it may blame the neighbor of the warning that was dropped. A short sentence that's dropped from a warning or a step may be taken for one that was merged. A unit that it doesn't know is ignored if it's in katakana or has more than four letters. NOTES.md has the finer rules.

@@ -8,7 +8,7 @@ import ./quantity { Limit, Quantity, Side, Usage }
 import ./tokens { Cue, Token }
 import ./units { Unit }
 import ./values { Part, Value }
-import ./writing
+import ./writing { Language }
 
 pub data Facts {
   quantities: List<Quantity> = [],
@@ -22,6 +22,7 @@ pub data Caption {
   limit: Limit? = none,
   has_min: Bool = false,     // "(min)" means minutes over a time, and a minimum over anything else.
   noted_unit: Unit? = none,  // This is from above the table, and gives way to `unit`.
+  is_cell: Bool = false,
 }
 
 pub fn Caption.or_else(self, other: Caption) -> Caption {
@@ -30,6 +31,7 @@ pub fn Caption.or_else(self, other: Caption) -> Caption {
     limit: @limit else other.limit,
     has_min: @has_min or other.has_min,
     noted_unit: @noted_unit else other.noted_unit,
+    is_cell: @is_cell or other.is_cell,
   }
 }
 
@@ -102,7 +104,7 @@ fn first_loose_symbol(caption: Str) -> Unit? {
   none
 }
 
-pub fn read(sentence: Str, caption: Caption = Caption {}) -> Facts {
+pub fn read(sentence: Str, caption: Caption = Caption {}, language: Language = :english) -> Facts {
   folded = writing.fold(sentence)
   var all_tokens = tokens.split(folded)
   own_unit = if folded.cut(':') is (own_caption, some(_))
@@ -116,7 +118,8 @@ pub fn read(sentence: Str, caption: Caption = Caption {}) -> Facts {
   if given_unit is none and caption.noted_unit is not none { keep_counts(edit all_tokens) }
 
   var facts = Facts {}, start = 0
-  parts = values.join(all_tokens, given_unit else caption.noted_unit else :number)
+  var parts = values.join(all_tokens, given_unit else caption.noted_unit else :number)
+  if language == :japanese { values.bound_open_ranges(edit parts) }
   in_condition = conditions.find(parts)
   forbids = forbids_something(folded, all_tokens)
   for clause in parts.split_where(part => part is :other(:cue(:clause_end | :conjunction))) {

@@ -68,7 +68,7 @@ fn captions_of(cells: [Text], header: [Caption], noted_unit: Unit?) -> List<Capt
 
     // The number in a title, such as 軸2, is a name.
     is_title = noted_unit is not none and (at == 0 or header.is_empty()) and facts.has_words(cell)
-    of_table = Caption { noted_unit: if is_title { none } else { noted_unit } }
+    of_table = Caption { noted_unit: if is_title { none } else { noted_unit }, is_cell: true }
     captions.push(of_next.or_else(header.get(at) else Caption {}).or_else(of_row).or_else(of_table))
     if at == 0 or not cell.chars.any(unicode.is_digit) {
       of_row = read_title(cell, if at == 0 { noted_unit } else { none }).or_else(of_row)
@@ -104,6 +104,7 @@ type Enclosure { box: WarningBox, first_passage: Int, outer_bullets: List<OpenBu
 
 type Reader {
   glossary: read Glossary,
+  language: Language,
   passages: List<Passage> = [],
   header: List<Caption> = [],
   last_text: Text = "",  // This is the latest sentence, until a table begins.
@@ -121,7 +122,7 @@ type Reader {
 
 pub fn read(text: Str, language: Language, glossary: Glossary) -> List<Passage> {
   labels = Labels(glossary, language)
-  var reader = Reader { glossary }
+  var reader = Reader { glossary, language }
   shown =
     markup.remove_comments(text.trim_prefix("\u{feff}").replace("\r\n", "\n").replace("\r", "\n"))
   for one in boxes.split(shown, labels) {
@@ -510,10 +511,24 @@ fn Reader.begin(edit self, kind: Kind, line: Int) {
 fn Reader.add_sentence(edit self, line: Int, written: Str, caption: Caption) {
   text = written.replace("{writing.inner_break}", " ")
   edit passage = @passages.last() else panic("a passage has begun")
+  follows_edge = caption.is_cell or (passage.kind is :warning(_) and passage.sentences.is_empty())
   passage.sentences.push(Sentence {
     line,
     text,
-    facts: facts.read(text, caption),
+    facts: facts.read(with_plain_signs(written, follows_edge), caption, @language),
     terms: @glossary.terms_in(text),
   })
+}
+
+// A dash after a cell's edge or a label is a minus sign, unless it's a bullet in a list of <br>s.
+fn with_plain_signs(written: Str, follows_edge: Bool) -> Text {
+  text = written.replace("{writing.inner_break}- ", " •")
+  is_bullet = text != written and text.starts_with("- ")
+  if follows_edge
+      and not is_bullet
+      and writing.after_minus(text.trim_start_chars("*")) is some(number) {
+    return "-{number}"
+  }
+
+  text
 }

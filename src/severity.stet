@@ -192,6 +192,10 @@ fn Labels.split_at_word(self, text: Str, is_whole_line: Bool) -> (Severity, Text
     if not has_colon(gap) { return none }
   }
 
+  // After a colon, the dash of 注意：―10℃ is a sign.
+  (ending, from_dash) = unicode.split_prefix_where(rest, c => is_padding(c) or c is ':' | '：')
+  if has_colon(ending) and writing.after_minus(from_dash) is not none { return (level, from_dash) }
+
   if after_hazard(body) is some(after) and starts_with_colon(after) { return (level, body) }
 
   // The label has both squares of "■警告■ 高温", and the dash of "Warning - Hot".

@@ -40,6 +40,7 @@ pub type Cue =
   | heat        // Degrees in this sentence are a temperature.
   | fahrenheit  // The degrees after it are in Fahrenheit.
   | to
+  | wave  // This is 〜, which may have only one end in Japanese.
   | as_far_as
   | between
   | of
@@ -150,7 +151,8 @@ const fixed_cues = phrases.of<Cue>([
   (:label, "bolt,screw,no.,#,図,表,手順,ステップ,第"),
   (:heat, "temperature,temperatures,温度,気温,室温,水温,油温,摂氏"),
   (:fahrenheit, "華氏"),
-  (:to, "~,-,to,through,から"),
+  (:to, "-,to,through,から"),
+  (:wave, "~"),
   (:as_far_as, "まで"),
   (:of, "of"),
   (:between, "between"),
@@ -276,6 +278,11 @@ fn may_be_unknown_unit(word: Str, earlier: [Token]) -> Bool {
 
 fn eat_token(edit rest: Str, done: Str) -> Token {
   if is_minus_sign(done, rest) and eat(edit rest, "-") { return :cue(:minus) }
+  if eat_loose_minus(done, edit rest) { return :cue(:minus) }
+  if rest.starts_with("~") and begins_worded_range(done) and eat(edit rest, "~") {
+    return :cue(:to)
+  }
+
   if is_times_sign(rest) and eat(edit rest, "x") { return :cue(:alternative) }
   if eat(edit rest, ",") { return :cue(:pause) }
   if eat_conjunction(edit rest) is some(cue) { return :cue(cue) }
@@ -407,6 +414,25 @@ fn is_minus_sign(done: Str, rest: Str) -> Bool {
     and not ends_in_numeral(done)
   (starts_with_digit(number.trim_prefix(".")) or is_kanji) and not ends_in_operand(done)
 }
+
+// Where only a value can begin, any dash is a sign, even with a space after it.
+fn eat_loose_minus(done: Str, edit rest: Str) -> Bool {
+  number = writing.after_minus(rest) else return false
+  if not [":", "は", "~"].any(lead => done.trim_end().ends_with(lead)) { return false }
+
+  rest = number
+  true
+}
+
+// Neither 常温〜40℃ nor 4月1日〜 is a limit.
+fn begins_worded_range(done: Str) -> Bool {
+  text = done.trim_end()
+  month = text.trim_suffix("日").trim_end_chars(digits).strip_suffix("月")
+  ["常温", "室温", "程度", "前後"].any(word => text.ends_with(word))
+    or (month is some(number) and ends_in_numeral(number))
+}
+
+const digits = ascii_set("0123456789")
 
 fn is_times_sign(text: Str) -> Bool {
   text.strip_prefix("x") is some(rest) and starts_with_digit(rest.trim_start())

@@ -1,7 +1,7 @@
 // Joins a sentence's measures into signed values, ranges, tolerances and restatements.
 import ./fraction { Fraction }
 import ./measures { Measure }
-import ./quantity { Role }
+import ./quantity { Limit, Role }
 import ./tokens { Token }
 import ./units { Unit }
 
@@ -66,7 +66,7 @@ fn with_prefix(prefix: Token, measure: Measure) -> Measure? {
 
 // Returns the unit that a bare number takes from what follows it, as in "10 to 20 mm".
 fn shared_unit(following: [Token]) -> Unit? {
-  [:cue(:to | :conjunction | :alternative | :plus_or_minus), :measure(next), ..] =
+  [:cue(:to | :wave | :conjunction | :alternative | :plus_or_minus), :measure(next), ..] =
     following else return none
   next.unit
 }
@@ -107,9 +107,9 @@ fn value_of(measure: Measure, end: End = :whole) -> Value {
 // things, as in "steps 3 to 5", aren't limits.
 fn read_values(rest: [Token], is_name: Bool) -> (Int, List<Value>)? {
   match rest {
-    [:measure(first), :cue(:to), :measure(last), :cue(:as_far_as), ..]
+    [:measure(first), :cue(:to | :wave), :measure(last), :cue(:as_far_as), ..]
       if is_name and last.unit == :number => (4, [value_of(first), value_of(last)])
-    [:measure(low), :cue(:to), :measure(high), ..]
+    [:measure(low), :cue(:to | :wave), :measure(high), ..]
       if is_range(low, high) and not (is_name and low.unit == :number) =>
         (3, [value_of(low, :low), value_of(high, :high)])
     [:cue(:between), :measure(low), :cue(:conjunction), :measure(high), ..]
@@ -165,4 +165,47 @@ fn read_restatement(rest: [Token], original: Unit) -> (Int, List<Value>)? {
   restated = values.map(value => Value { ..value, role: :restated })
   if rest[0] is :cue(:alternative) { return (size + 1, restated) }
   if rest.get(size + 1) is some(:cue(:close)) { (size + 2, restated) } else { none }
+}
+
+// Rewrites 〜5kg as "at most 5 kg", and 5kg〜 as "at least 5 kg".
+pub fn bound_open_ranges(edit parts: [Part]) {
+  for at in 0..parts.size {
+    if parts[at] is not :other(:cue(:wave)) { continue }
+
+    before = parts[..at].last_items(max_range_parts).reversed()
+    limit = open_limit(before, parts[at + 1..].first_items(max_range_parts)) else continue
+    parts[at] = :other(:cue(:bound(limit)))
+    if limit == :at_least { parts.swap(at - 1, at) }
+  }
+}
+
+// The other end of a range is looked for this far from its 〜.
+const max_range_parts = 20
+
+// Both lists run outward from the 〜.
+fn open_limit(before: [Part], after: [Part]) -> Limit? {
+  match (before, after) {
+    (_, [:values(high), ..]) => if has_other_end(high[0], before) { none } else { :at_most }
+    ([:values(_), :other(:cue(:label)), ..], _) => none
+    ([:values(low), ..], _) if low[0].end == :whole and not has_other_end(low[0], after) =>
+      :at_least
+    else => none
+  }
+}
+
+// A range may not have been joined, as in 20〜10kg, 5kg(ハンド含む)〜10kg, CN1〜4 or 9時〜17時.
+fn has_other_end(end: Value, beyond: [Part]) -> Bool {
+  skipped = match beyond.first() {
+    some(:values(_)) => 0
+    some(:other(:code(_))) => return end.unit == :number
+    some(:other(:cue(:close))) => (beyond.find(:other(:cue(:open))) else return false) + 1
+    some(:other(:cue(:extreme(_) | :label))) => 1
+    else => {
+      if end.unit != :number { return false }
+      beyond.find_where(part => part is not :other(:word)) else return false
+    }
+  }
+
+  beyond.get(skipped) is some(:values([other, ..]))
+    and (other.unit.dimension == end.unit.dimension or (skipped == 0 and end.unit == :number))
 }

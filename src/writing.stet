@@ -29,6 +29,16 @@ pub fn eat(edit rest: Str, prefix: Str) -> Bool {
   true
 }
 
+// If the text is a dash and then a number, as ―10 and "− 10" are, returns it from the number on.
+pub fn after_minus(text: Str) -> Str? {
+  from text
+
+  var rest = text
+  if rest.next_char() is not some('-' | '－' | '−' | '–' | '—' | '―') { return none }
+  (_, number) = unicode.split_prefix_where(rest, c => c.is_space())
+  if unicode.is_digit(try number.chars.first()) { number } else { none }
+}
+
 fn is_superscript(c: Char) -> Bool { c is '¹' | '²' | '³' | '⁰' | '⁴'..='⁻' }
 
 table plain_form(c: Char) -> Char {
