@@ -373,3 +373,9 @@ test "a long or a spaced minus sign is compared" {
 test "an open range isn't a plain value" {
   expect problems_of("可搬質量：{each("〜5kg", "5kg〜")}", "Payload: 5 kg") is [:quantities(_)]
 }
+
+test "a struck-through value answers for nothing" {
+  japanese = "20 N·mで締めます。"
+  expect problems_of(japanese, "Tighten it ~~to 20 N·m~~ by hand.") is [:quantities(_)]
+  expect problems_of(japanese, "Tighten it to ~~25 N·m~~ 20 N·m.") == []
+}
