@@ -1021,3 +1021,42 @@ test "a wave dash with two ends reads as から does" {
   )
   expect stated_in("値 {range}") == stated_in("値 {range.replace("〜", "から")}")
 }
+
+test "struck-through text reads as if it weren't there" (written: List<AnyLine>) {
+  text = written.map(line => any_lines[line]).join("\n")
+  for struck in [
+    "~~7 kg~~",
+    "~~**M6**. 警告：1~2 V~~",
+    "<del>7 kg</del>",
+    "<S>7 kg</S>",
+    "<strike> ~~7~~ kg</strike>",
+  ] {
+    expect passages_of(text.replace("@", "a {struck}5 N·m"))
+      == passages_of(text.replace("@", "a 5 N·m"))
+  }
+}
+
+test "a strike may cover a wrapped line, a bullet or a warning" {
+  expect outline("Use ~~7\nkg~~ 5 kg.\n\n~~WARNING: Hot.~~") == "prose[Use 5 kg.]"
+  expect passages_of("~~A\nB~~\nC")[0].line == 3
+  hidden = each("~~A~~", "**~~A~~**", "<!-- A -->")
+  expect outline("危険：Hot.\n\n- {hidden}\n- B") == "danger[Hot.] danger[B]"
+}
+
+test "tildes that strike nothing hide nothing" {
+  text = each(
+    "~~A 5 kg",
+    "A ~~ 5 kg ~~ B",
+    "~~A\n\n5 kg~~",
+    "- ~~A\n- 5 kg~~",
+    "# ~~A\n5 kg~~",
+    "| ~~A | 5 kg~~ |",
+    "`~~5 kg~~`",
+    "```\n~~5 kg~~\n```",
+    "~~~text\n5 kg\n~~~",
+    "～～5 kg～～",
+    "<del>5 kg",
+    "\\~~5 kg~~",
+  )
+  expect stated_in(text, :english) == "5 kg"
+}
