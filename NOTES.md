@@ -91,4 +91,5 @@ Structure
 - A lower-case word on its own line is marked if a mark comes before it, as in `**warning**` or `■ warning`. Backticks don't count, nor does the marker of a quotation, a bullet or a heading.
 - 注記 is ordinary text, unless the glossary says `注記 = NOTICE`.
 - Text with no label isn't a warning, even if it has a ⚠.
+- `~~` strikes as it does in Markdown: each pair touches the text, both are in one paragraph or cell, and neither is in code. `<del>`, `<s>` and `<strike>` reach to their closing tags.
 - Manuals that are given in the wrong order, or have the same text, are refused.

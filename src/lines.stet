@@ -63,7 +63,7 @@ fn is_drawn_with(line: Str, marks: Str) -> Bool {
 }
 
 // A line that closes its own backticks is text.
-fn is_code_fence(line: Str) -> Bool {
+pub fn is_code_fence(line: Str) -> Bool {
   line.starts_with("```") and not line.trim_start_chars("`").has('`')
 }
 

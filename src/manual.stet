@@ -4,9 +4,9 @@ import unicode
 import ./boxes
 import ./facts { Caption, Facts }
 import ./glossary { Glossary }
+import ./hidden
 import ./lines { Line }
 import ./margin { Margin }
-import ./markup
 import ./sentences { Excerpt }
 import ./severity { Labels, Severity, is_only_hazard }
 import ./units { Unit }
@@ -123,8 +123,7 @@ type Reader {
 pub fn read(text: Str, language: Language, glossary: Glossary) -> List<Passage> {
   labels = Labels(glossary, language)
   var reader = Reader { glossary, language }
-  shown =
-    markup.remove_comments(text.trim_prefix("\u{feff}").replace("\r\n", "\n").replace("\r", "\n"))
+  shown = hidden.remove(text.trim_prefix("\u{feff}").replace("\r\n", "\n").replace("\r", "\n"))
   for one in boxes.split(shown, labels) {
     line = lines.classify(one.written)
     match one.edge {

@@ -1023,7 +1023,8 @@ test "a wave dash with two ends reads as から does" {
 }
 
 test "struck-through text reads as if it weren't there" (written: List<AnyLine>) {
-  text = written.map(line => any_lines[line]).join("\n")
+  // Tildes in code strike nothing, which is tested below.
+  text = written.map(line => any_lines[line].replace("`", "")).join("\n")
   for struck in [
     "~~7 kg~~",
     "~~**M6**. 警告：1~2 V~~",

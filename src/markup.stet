@@ -6,7 +6,7 @@ import ./writing { eat }
 type Tag = styling | picture | breaking | superscript
 
 const tags = phrases.of<Tag>([
-  (:styling, "a,b,i,u,em,strong,span,code,kbd,sub,font,mark,small,big"),
+  (:styling, "a,b,i,u,em,strong,span,code,kbd,sub,font,mark,small,big,del,s,strike"),
   (:picture, "img"),
   (:breaking, "br,div,p,h1,h2,h3,h4,h5,h6,blockquote,details,summary,aside,center"),
   (:breaking, "ul,ol,li,dl,dt,dd,table,thead,tbody,tr,th,td"),
