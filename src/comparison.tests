@@ -379,3 +379,8 @@ test "a struck-through value answers for nothing" {
   expect problems_of(japanese, "Tighten it ~~to 20 N·m~~ by hand.") is [:quantities(_)]
   expect problems_of(japanese, "Tighten it to ~~25 N·m~~ 20 N·m.") == []
 }
+
+test "a code with VAC in it is compared whole" {
+  expect problems_of("HVAC-20を使います。", "Use the MVAC-20.")
+    == [:codes(["HVAC-20"], ["MVAC-20"])]
+}
