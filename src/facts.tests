@@ -412,3 +412,17 @@ test "a condition's own subject makes a negation of do not" {
     expect read(sentence).quantities == read("If it is at most 5 kg, run it.").quantities
   }
 }
+
+test "a supply's letters never divide a code" {
+  supply = each("VAC", "VDC", "Vdc")
+  for start in ["", "H", "M", "SER", "X-", "R2-H"] {
+    for ending in ["-20", "20", "_2", "A-2", "-A2"] {
+      code = "{start}{supply}{ending}"
+      expect read("Use the {code} here.") == Facts { codes: [code] }
+    }
+  }
+
+  for voltage in ["24", "24 ", "1.5 k", "100-240", "In "] {
+    expect read("{voltage}{supply} here") == read("{voltage}V {supply[1..].upper_ascii()} here")
+  }
+}
