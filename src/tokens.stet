@@ -193,12 +193,7 @@ const fixed_cues = phrases.of<Cue>([
 ])
 
 pub fn split(sentence: Str) -> List<Token> {
-  // "24 VDC" is read as DC24V is.
-  text = sentence
-    .replace("VDC", "V DC")
-    .replace("VAC", "V AC")
-    .replace("Vdc", "V DC")
-    .replace("Vac ", "V AC ")
+  text = separate_supplies(sentence)
   var tokens = List<Token>(), last_codes = List<Token>(), rest = text.trim_start()
   while not rest.is_empty() {
     if eat_date(edit rest) is some(date) {
@@ -247,6 +242,31 @@ pub fn split(sentence: Str) -> List<Token> {
 
   // These go last, so that they never come between a number and its limit.
   tokens + last_codes
+}
+
+// "24 VDC" is read as DC24V is, but HVAC-20 is a code.
+fn separate_supplies(sentence: Str) -> Text {
+  var text = "", rest = sentence
+  while rest.cut('V') is (before, some(after)) {
+    text.add(before)
+    is_supply = ["DC", "AC", "dc", "ac "].any(kind => after.starts_with(kind))
+      and is_volt_sign(text, after[2..])
+    text.push('V')
+    rest = after
+    if is_supply {
+      text.add(" {after[..2].upper_ascii()}")
+      rest = after[2..]
+    }
+  }
+
+  text + rest
+}
+
+// It follows a number, or else it's a word by itself.
+fn is_volt_sign(before: Str, after: Str) -> Bool {
+  unprefixed = before.strip_suffix("k") else before.trim_suffix("m")
+  ends_in_numeral(unprefixed.trim_end())
+    or not (ends_in_operand(unprefixed) or after.get(0) is some('0'..='9' | 'A'..='Z' | '-' | '_'))
 }
 
 fn count_of(count: Int, is_implied: Bool = false) -> Token {
