@@ -384,3 +384,9 @@ test "a code with VAC in it is compared whole" {
   expect problems_of("HVAC-20を使います。", "Use the MVAC-20.")
     == [:codes(["HVAC-20"], ["MVAC-20"])]
 }
+
+test "a unit isn't cut short, or lost after a long number" {
+  (japanese, english) =
+    each(("2000ミリアンペア時", "2000 mA"), ("1 000 mm", "1 000 cm"), ("5-10-15 mm", "5-10-15 cm"))
+  expect problems_of("値は{japanese}です。", "It is {english}.") != []
+}
