@@ -390,3 +390,43 @@ test "a unit isn't cut short, or lost after a long number" {
     each(("2000ミリアンペア時", "2000 mA"), ("1 000 mm", "1 000 cm"), ("5-10-15 mm", "5-10-15 cm"))
   expect problems_of("値は{japanese}です。", "It is {english}.") != []
 }
+
+test "units match just if they're the same, after any form of number" {
+  number = each("25", "1 000", "12 500 000", "2 050.5", "5-10-15", "30-20-10-5", "1-2-2.5")
+  units = [
+    ("mm", "mm"),
+    (" cm", "centimeters"),
+    ("Ｎ・ｍ", "Nm"),
+    ("V", "V"),
+    ("ボルトアンペア", "VA"),
+    ("キロボルトアンペア", "kVA"),
+    ("ミリアンペア", "mA"),
+    ("ミリアンペア時", "milliampere-hours"),
+    ("アンペア", "amps"),
+    ("アンペアアワー", "Ah"),
+    ("ワット", "watts"),
+    ("ワット時", "watt hours"),
+    ("キロワット", "kW"),
+    ("キロワット時", "kWh"),
+  ]
+  for left, (japanese, _) in units {
+    for right, (_, english) in units {
+      problems = problems_of("値は{number}{japanese}です。", "It is {number} {english}.")
+      expect "{japanese} {english} {problems.is_empty()}" == "{japanese} {english} {left == right}"
+    }
+  }
+}
+
+test "numbers in a row keep their own meanings" {
+  (japanese, english) = each(
+    ("1000mmです。", "It is 1 000 mm."),
+    ("100mmのボルト2本", "Use 2 100 mm bolts"),
+    ("1234-56-78ボルトを使う。", "Use bolt 1234-56-78."),
+    ("3-2-1 日常点検を参照。", "See 3-2-1 Daily checks."),
+    ("3.2.1 時間の設定を参照。", "See 3.2.1 Setting the time."),
+    ("| 長さ(mm) |\n| 5-10-15 |", "| Length |\n| 5-10-15 mm |"),
+  )
+  expect problems_of(japanese, english) == []
+  expect problems_of("| 長さ(mm) |\n| 5-10-15 |", "| Length (cm) |\n| 5-10-15 |") != []
+  expect problems_of("値は1.000.000 mm", "It is 1.000.000 cm") != []
+}
