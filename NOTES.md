@@ -43,6 +43,7 @@ Limits
 
 Quantities
 - A value that's stated twice in a pair has to be stated twice in the other language.
+- Spaces group a number's thousands only if a group begins with 0. So `1 000 mm` is one value, and `2 100 mm` is two.
 - A long or a spaced dash is also a minus sign after 〜, and at the start of a warning's text. A `- ` in a list that's made of `<br>`s is a bullet.
 - An allowance also covers two values in the same unit, such as 24.5 N·m and 25 N·m.
 - Values take the first counterpart that fits, or failing that, exact ones go first. So several that are within an allowance of each other, and were reordered too, may be reported, though another pairing would fit.
@@ -57,7 +58,7 @@ Quantities
 Codes
 - A code has to match exactly, including its case, but may be repeated.
 - A code with no digit has to be in the English if it's in the Japanese, but not the other way around. That covers CBL-A, AC and DC, the endings of R2000-Pro, RX-200α and X1+, and an unknown unit of up to four letters.
-- A value in a compound unit that isn't converted, such as 5 N·m/rad, is a code too, so both manuals need the same number and unit.
+- A value in a compound unit that isn't converted, such as 5 N·m/rad, is a code too, so both manuals need the same number and unit. So is a series such as `5-10-15 mm`, which keeps its order and isn't converted.
 
 Structure
 - Passages are paired in order, so one that was moved is reported in both places. Up to four sentences may stand for one, and two neighbors may change places.

@@ -132,3 +132,16 @@ pub fn starts_with_numeric_code(text: Str) -> Bool {
   if text[first..].starts_with("-0") and second > first + 2 { return true }
   second > first + 1 and text.get(second) == separator and starts_with_digit(text[second + 1..])
 }
+
+const series_chars = ascii_set("0123456789.-")
+
+// Returns the 5-10-15 of 5-10-15mm.
+pub fn leading_numbers(text: Str) -> Str { text[..text.skip(0, series_chars)] }
+
+// This is true of 5-10-15, which may be amounts, but not of 3.2.1 or 1234-05-06.
+pub fn is_series(code: Str) -> Bool {
+  leading_numbers(code) == code
+    and code.count("-") >= 2
+    and code.split('-')
+      .all(number => not (number.starts_with("0") and starts_with_digit(number[1..])))
+}

@@ -131,7 +131,12 @@ pub fn read(sentence: Str, caption: Caption = Caption {}, language: Language = :
   }
 
   for token in all_tokens {
-    if token is :code(code) { facts.codes.push_unique(code) }
+    :code(code) = token else continue
+    if (given_unit else caption.noted_unit) is some(unit) and codes.is_series(code) {
+      facts.codes.push_unique("{code} {unit.symbol()}")
+    } else {
+      facts.codes.push_unique(code)
+    }
   }
 
   facts

@@ -244,10 +244,13 @@ pub fn eat_measure(edit rest: Str) -> Measure? {
   eat_smaller_parts(edit rest, amount, unit)
 }
 
+pub fn starts_with_japanese_noun(text: Str) -> Bool {
+  text.chars.first().map(writing.script_of) is some(:kanji | :katakana)
+    and not ["以", "未満", "超", "程度", "前後", "最"].any(word => text.starts_with(word))
+}
+
 fn starts_with_noun(text: Str, count: Fraction) -> Bool {
-  if text.chars.first().map(writing.script_of) is some(:kanji | :katakana) {
-    return not ["以", "未満", "超", "程度", "前後", "最"].any(word => text.starts_with(word))
-  }
+  if starts_with_japanese_noun(text) { return true }
 
   word = text[..text.skip(0, lower_case)]
   if word.size <= 3 or word is "plus" | "minus" | "maximum" | "minimum" | "through" { return false }

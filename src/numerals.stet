@@ -31,10 +31,23 @@ pub fn eat_digits(edit rest: Str) -> Text {
   digits
 }
 
+// Reads the rest of "1 000". A group has to begin with 0, since "2 100 mm bolts" has two numbers.
+fn eat_spaced_groups(edit rest: Str) -> Text? {
+  var end = 0
+  while rest[end..].starts_with(" ") and rest.skip(end + 1, digit_set) == end + 4 { end += 4 }
+
+  groups = rest[..end]
+  if not groups.contains(" 0") { return none }
+
+  rest = rest[end..]
+  groups.replace(" ", "")
+}
+
 // Reads 12, 1,200.5 or .5. A comma belongs to the number only if exactly three digits follow it.
 fn eat_decimal(edit rest: Str) -> Fraction? {
   var digits = eat_digits(edit rest)
   may_have_commas = 1 <= digits.size <= 3 and digits != "0"
+  if may_have_commas and eat_spaced_groups(edit rest) is some(groups) { digits += groups }
   while may_have_commas and rest.starts_with(",") and rest.skip(1, digit_set) == 4 {
     digits += rest[1..4]
     rest = rest[4..]

@@ -337,13 +337,14 @@ fn eat_conjunction(edit rest: Str) -> Cue? {
 const sign_chars = ascii_set(" +-")
 
 // A tie goes to the earliest.
-type Reader = cue | measure | per | code
+type Reader = cue | measure | per | measured_code | code
 
 fn Reader.eat(self, edit rest: Str, done: Str) -> Token? {
   match self {
     :cue => if starts_with_ten_minutes(rest) { none } else { :cue(try eat_cue(edit rest)) }
     :measure => :measure(try eat_measure_after(done, edit rest))
     :per => :per(try measures.eat_per(edit rest))
+    :measured_code => :code(try eat_measured_code(edit rest))
     :code => if starts_with_measures(rest) { none } else { :code(try codes.eat_code(edit rest)) }
   }
 }
@@ -357,6 +358,28 @@ fn eat_cue(edit rest: Str) -> Cue? {
 
   rest = start[phrase.size..]
   :closing_negation
+}
+
+// Digits such as 5-10-15 aren't one amount, so they're a code that has their unit in it.
+fn eat_measured_code(edit rest: Str) -> Text? {
+  if not codes.starts_with_numeric_code(rest) { return none }
+
+  numbers = codes.leading_numbers(rest)
+  written = rest[numbers.size..].trim_start()
+  var ahead = written
+  unit = if codes.is_series(numbers) {
+    try measures.eat_unit(edit ahead)
+  } else {
+    try measures.eat_symbol(edit ahead)
+  }
+
+  // A word may only begin like a unit, as 日常点検 does, and after a code ボルト is a bolt.
+  is_word = writing.is_japanese(try written.chars.first())
+    and (unit == :volt or measures.starts_with_japanese_noun(ahead))
+  if is_word or unit == :number or not ends_in_numeral(numbers) { return none }
+
+  rest = ahead
+  "{numbers} {unit.symbol()}"
 }
 
 const degree_prefixes = ["マイナス", "氷点下", "零下", "摂氏", "華氏", "±"]

@@ -148,17 +148,17 @@ pub table Unit         | dimension: Dimension  | times: Positive        | per: P
   picofarad            | :capacitance          | 1                      | 1_000_000              | "pF"
   nanofarad            | :capacitance          | 1                      | 1000                   | "nF"
   microfarad           | :capacitance          | 1                      | 1                      | "μF,uF"
-  milliampere_hour     | :charge               | 1                      | 1000                   | "mAh"
-  ampere_hour          | :charge               | 1                      | 1                      | "Ah"
+  milliampere_hour     | :charge               | 1                      | 1000                   | "mAh,milliampere·hour(s),milliamp·hour(s),ミリアンペア·時,ミリアンペア·アワー"
+  ampere_hour          | :charge               | 1                      | 1                      | "Ah,ampere·hour(s),amp·hour(s),アンペア·時,アンペア·アワー"
   milliwatt            | :power                | 1                      | 1000                   | "mW,milliwatt(s),ミリワット"
   watt                 | :power                | 1                      | 1                      | "W,watt(s),ワット"
   kilowatt             | :power                | 1000                   | 1                      | "kW,kilowatt(s),キロワット"
-  volt_ampere          | :apparent_power       | 1                      | 1                      | "VA"
-  kilovolt_ampere      | :apparent_power       | 1000                   | 1                      | "kVA"
+  volt_ampere          | :apparent_power       | 1                      | 1                      | "VA,volt·ampere(s),ボルト·アンペア"
+  kilovolt_ampere      | :apparent_power       | 1000                   | 1                      | "kVA,kilovolt·ampere(s),キロボルト·アンペア"
   joule                | :energy               | 1                      | 1                      | "J,joule(s),ジュール"
   kilojoule            | :energy               | 1000                   | 1                      | "kJ"
-  watt_hour            | :energy               | 3600                   | 1                      | "Wh"
-  kilowatt_hour        | :energy               | 3_600_000              | 1                      | "kWh"
+  watt_hour            | :energy               | 3600                   | 1                      | "Wh,watt·hour(s),ワット·時,ワット·アワー"
+  kilowatt_hour        | :energy               | 3_600_000              | 1                      | "kWh,kilowatt·hour(s),キロワット·時,キロワット·アワー"
 
   hertz                | :frequency            | 1                      | 1                      | "Hz,hertz,ヘルツ"
   kilohertz            | :frequency            | 1000                   | 1                      | "kHz,kilohertz,キロヘルツ"
