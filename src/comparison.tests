@@ -430,3 +430,9 @@ test "numbers in a row keep their own meanings" {
   expect problems_of("| 長さ(mm) |\n| 5-10-15 |", "| Length (cm) |\n| 5-10-15 |") != []
   expect problems_of("値は1.000.000 mm", "It is 1.000.000 cm") != []
 }
+
+test "an address isn't a section's number, and a section's number begins no range" {
+  expect problems_of("192.168.0.1 コントローラ", "192.168.0.2 Controller")
+    == [:codes(["192.168.0.1"], ["192.168.0.2"])]
+  expect problems_of("## 3.2 - 6軸", "## 3.2 Axis 6") == []
+}
