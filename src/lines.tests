@@ -63,3 +63,25 @@ test "a named step may have any kind of numeral" {
   expect classify(each("手順一覧", "手順二で外す", "Step two is optional", "One. Go")).form
     == :plain
 }
+
+test "a section's number begins with one or two digits, whatever its title" (
+  first: u8,
+  second: u8,
+) {
+  for title in [
+    "Controller", "点検", "- 6軸", "- 6 Axes", "– 6-axis robots", "－ ２台の接続", "- 3D view",
+  ] {
+    for number in ["{first}.{second}", "{first}.{second}.0.1"] {
+      line = "{number} {title}"
+      for start in ["", "## "] {
+        expect classify(start + line).text == if first < 100 { title } else { line[..] }
+      }
+    }
+  }
+}
+
+test "a range at the start of a line keeps its low end" {
+  line =
+    "2.5 - {each("3", "3.5 Turns", "3 mm", "3秒", "3倍", "3 times", "3 Gy", "3の範囲", "3以下")}"
+  expect classify("{each("", "## ")}{line}").text == line
+}
