@@ -66,7 +66,7 @@ Structure
 - A line break doesn't divide a full-width number, unit or word, nor anything after a hyphen. It does divide two half-width words or numbers, and a full-width code after its first digits.
 - A number at the start of a line is text, and begins no step or heading, if it closes a bracket from the line above, or if that line breaks off in a word such as "to", "than", "Figure" or は. After such a word it's still a step if it has text, and is 1 or the next step's number.
 - A line with only a number and a full stop continues the text directly above it, unless it's 1 or the next step's number.
-- A number is no section's if a symbol such as N·m or mm follows it, or 倍, or the rest of a range, a tolerance or a size.
+- A number is no section's if a symbol such as N·m or mm follows it, or 倍, or the rest of a range, a tolerance or a size. Nor is one that begins with three digits, as 192.168.0.1 does. In `3.2 - 6軸`, a whole number with a counter or a noun begins the title, and ends no range.
 - A sentence that the aligner leaves unpaired inside a step or a warning is reported. Elsewhere it's only reported if it has a quantity or a code.
 - A label covers the rest of its paragraph, or if it stands alone the next one. A label that's a heading covers the paragraphs up to the next heading, step, table or ruled line.
 - A closed box overrides the rules here on where a warning ends. Its steps, headings and rows stay what they are, and each `<p>` or `<li>` is a paragraph. A label inside it covers only its own text, and the bullet, quotation or `!!!` block that it begins. A list straight under a lone label is that label's text.

@@ -142,6 +142,9 @@ fn eat_step_number(edit rest: Str) -> Int? {
 const section_words = phrases.of<Int>([(1, "chapter,章"), (2, "section,節")])
 const section_number_chars = ascii_set("0123456789.")
 
+// With more than this before its first dot, it's a value or an address such as 192.168.0.1.
+const max_section_digits = 2
+
 // Reads "Chapter 3", 第3章 or "3.2", and returns the heading's level.
 fn eat_section_number(edit rest: Str, is_heading: Bool) -> Int? {
   var ahead = rest
@@ -154,6 +157,8 @@ fn eat_section_number(edit rest: Str, is_heading: Bool) -> Int? {
     if not starts_with_digit(ahead) { return none }
 
     number = ahead[..ahead.skip(0, section_number_chars)]
+    if named_level is none and number.cut('.').0.size > max_section_digits { return none }
+
     ahead = ahead[number.size..]
     dots = number.trim_suffix(".").count(".")
     if dots == 0 { try named_level } else { dots + 1 }
@@ -171,6 +176,8 @@ const value_joiners = phrases.of<Bool>([(true, "±,+/-,~,-,×,x,/,to")])
 
 // This is true of "N·m", "(mm)" and "± 0.5", which begin no title.
 fn continues_value(after_number: Str) -> Bool {
+  if after_number.strip_prefix("- ") is some(title) and is_numbered_title(title) { return false }
+
   var rest = after_number
   if value_joiners.eat(edit rest) is not none { return starts_with_digit(rest.trim_start()) }
   if eat(edit rest, "倍") { return rest.chars.first().map(writing.script_of) != :kanji }
@@ -178,6 +185,23 @@ fn continues_value(after_number: Str) -> Bool {
   rest = rest.trim_prefix("(").trim_prefix("[")
   measures.eat_symbol(edit rest) is not none
 }
+
+// This is true of 6軸 and "6-axis robots", but not of 6 mm or 6倍, which may end a range.
+fn is_numbered_title(text: Str) -> Bool {
+  var rest = text
+  if eat_digits(edit rest).is_empty() { return false }
+
+  noun = rest.trim_start().trim_prefix("-")
+  rest = noun
+  if measures.eat_unit(edit rest) is some(unit) {
+    return unit == :number and not noun.starts_with("倍") and not noun.starts_with("times")
+  }
+
+  // A shorter word may be a unit that isn't known.
+  measures.starts_with_japanese_noun(noun) or noun.skip(0, letters) > 3
+}
+
+const letters = ascii_set_where(c => c is 'a'..='z' | 'A'..='Z')
 
 // When in doubt, "2.5 秒待つ" stays in the text, where it's compared.
 fn may_be_quantity(after_number: Str) -> Bool {
