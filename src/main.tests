@@ -342,7 +342,6 @@ test "manuals that are in the wrong order, or the same, are refused" with scenar
     expect check("Go.", "進む。") == refusal("ja: expected the Japanese manual here")
     expect check("進む。", "戻る。") == refusal("en: expected the English manual here")
     expect check("Press 停止.", "Press 停止.") == refusal("the two manuals have the same text")
-    expect check("警告：高温。", "").exit_code == 1
   })
 }
 
@@ -506,5 +505,12 @@ test "a warning pairs with its counterpart however it's labelled" with scenarios
       == CommandResult { stdout: "Compared 6 passages: no problems found.\n" }
     expect check(japanese, "Go.").stdout.count("! no counterpart for the Japanese") == 6
     expect check("進む。", english).stdout.count("! no counterpart for the English") == 6
+  })
+}
+
+test "an empty manual is refused" with scenarios {
+  with_tool(() => {
+    expect check("\n", "Remove the cover.\n") == refusal("ja: it has no text to compare")
+    expect check("警告：高温。", "") == refusal("en: it has no text to compare")
   })
 }
