@@ -88,6 +88,9 @@ fn run(options: Options) -> u8 {
       and every at, text in options.allow { allowances.parse(text) == allowed[at] }
   }
 
+  // Plain prose needs no counterpart, so a manual with nothing in it could pass.
+  claim before comparison.compare(left, right, _) { not left.is_empty() and not right.is_empty() }
+
   // The exit code and the report are that comparison's, unless the report couldn't be written.
   claim if succeeds { (result == 3) == (io.write_stdout failed _) }
   claim if succeeds and result != 3 {
