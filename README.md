@@ -20,7 +20,7 @@ The example has five mistakes. This is one of them, and examples/report.txt has 
 | `--allow 0.05Nm` | Lets quantities of one kind, here torques, differ by this much. You can repeat `--allow`. |
 | `--all` | Shows the pairs that agree too, so that you can check the alignment. |
 
-It exits with 0 if it found no problems, 1 if it found some, 2 if it couldn't use its input, and 3 if it couldn't write the report.
+It exits with 0 if it found no problems, 1 if it found some, 2 if it couldn't use its input, and 3 if it couldn't write the report. A manual with no passages is refused with 2.
 
 ## The manuals
 They're UTF-8 Markdown or plain text.

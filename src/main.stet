@@ -52,6 +52,11 @@ fn read_manual(file: cli.File, language: Language, terms: Glossary) -> Manual {
   }
 
   text = read_text(file)
+  passages = manual.read(text, language, terms)
+  if passages.is_empty() {
+    fail BadInput { message: "{file.path()}: it has no text to compare" }
+  }
+
   japanese_letters = text.char_list().count(writing.is_japanese)
   latin_letters = text.bytes.count(byte => byte.is_letter())
   is_other_language = match language {
@@ -63,7 +68,7 @@ fn read_manual(file: cli.File, language: Language, terms: Glossary) -> Manual {
     fail BadInput { message: "{file.path()}: expected the {language.title} manual here" }
   }
 
-  Manual { name: "{file.path()}", passages: manual.read(text, language, terms) }
+  Manual { name: "{file.path()}", passages }
 }
 
 fn read_allowance(text: Str) -> Allowance {
