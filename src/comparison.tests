@@ -436,3 +436,7 @@ test "an address isn't a section's number, and a section's number begins no rang
     == [:codes(["192.168.0.1"], ["192.168.0.2"])]
   expect problems_of("## 3.2 - 6軸", "## 3.2 Axis 6") == []
 }
+
+test "MAX. stays with the value before it when a count follows" {
+  expect problems_of("5kg MAX. 2本のボルトで固定します。", "5 kg max. Fix it with two bolts.") == []
+}
