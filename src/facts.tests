@@ -426,3 +426,18 @@ test "a supply's letters never divide a code" {
     expect read("{voltage}{supply} here") == read("{voltage}V {supply[1..].upper_ascii()} here")
   }
 }
+
+test "an abbreviated limit after its value isn't taken by the next sentence" {
+  value = "{each("5kg", "10 mm", "40℃")} {each("MAX", "Max", "max", "MIN", "min")}."
+  for next in [
+    "2本で固定する。", "二台使う。", "2 bolts hold it.", "ボルト2本で固定する。",
+    "工具で25N·mに締める。",
+  ] {
+    expect stated("{value} {next}") == "{stated(value)}, {stated(next)}"
+  }
+}
+
+test "an abbreviated limit may still come before its value" {
+  expect stated("24V MAX. {each("2A", "約2A", "二アンペア")}") == "24 V, at most 2 A"
+  expect stated(each("ボルト MAX. 2本", "Max. 2 bolts")) == "at most 2"
+}
