@@ -37,6 +37,7 @@ Limits
 - An English condition runs from "if" or "when" to a comma, a prohibition or a word such as "then". A Japanese one runs from the start of its clause to 場合 or とき. Every limit in it counts, including a range, but a plain value doesn't.
 - A sentence forbids something if it has a prohibition anywhere, including "cannot", "avoid", できません, ないようにする, and ないこと after its last verb.
 - まで is an upper limit, except after a word such as 最低, or before a verb of reaching, as in 25 N·mまで締める.
+- "Max." or "min." straight after a value belongs to that value if a count or a Japanese word follows. In `24V MAX. 2A` it belongs to the second.
 - A prohibition doesn't reverse 〜5kg or 5kg〜. 常温〜40℃, 手順3〜 and 4月〜 have no limit, and nor does ~5 kg in the English manual.
 - A word such as 最大 or "minimum" whose number isn't found, as in a heading, needs no counterpart. It's reported if the paired passage has only such words that face the other way.
 - 約 and "about" are ignored, and allow no rounding.

@@ -224,6 +224,9 @@ pub fn split(sentence: Str) -> List<Token> {
         if codes.loose_ending(rest) is some(ending) { last_codes.push(:code(ending)) }
         tokens.push(:code(code))
       }
+      :cue(:extreme(limit))
+        if text[..text.size - rest.size].ends_with(".") and divides_sentences(tokens, rest) =>
+          tokens += [:cue(:extreme(limit)), :mark]
       :cue(:filler) => {}
       :cue(:idiom) => tokens.push(:word)
       :cue(:implied(count)) => tokens.push(count_of(count, is_implied: true))
@@ -267,6 +270,16 @@ fn is_volt_sign(before: Str, after: Str) -> Bool {
   unprefixed = before.strip_suffix("k") else before.trim_suffix("m")
   ends_in_numeral(unprefixed.trim_end())
     or not (ends_in_operand(unprefixed) or after.get(0) is some('0'..='9' | 'A'..='Z' | '-' | '_'))
+}
+
+// The dot of "5kg MAX. 2本…" is a full stop too, but not that of "24V MAX. 2A".
+fn divides_sentences(earlier: [Token], after_dot: Str) -> Bool {
+  some(:measure(value)) = earlier.last() else return false
+  if value.unit is none | some(:number) { return false }
+
+  var rest = after_dot.trim_start().trim_prefix("約")
+  next = measures.eat_measure(edit rest) else return measures.starts_with_japanese_noun(rest)
+  next.unit == :number or next.has_noun
 }
 
 fn count_of(count: Int, is_implied: Bool = false) -> Token {
