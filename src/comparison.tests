@@ -440,3 +440,10 @@ test "an address isn't a section's number, and a section's number begins no rang
 test "MAX. stays with the value before it when a count follows" {
   expect problems_of("5kg MAX. 2本のボルトで固定します。", "5 kg max. Fix it with two bolts.") == []
 }
+
+test "a code at the end of a line doesn't take the torque below it" {
+  expect problems_of(
+    "使用するボルト：Ｍ８\n２５Ｎ・ｍで締めます。",
+    "Bolt to use: M8\nTighten to 25 N·m.",
+  ) == []
+}
