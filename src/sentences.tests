@@ -57,3 +57,18 @@ test "an abbreviated limit stays with its number, in any case" {
   text = "Load: {each("max", "Max", "MAX", "min", "Min", "MIN")}. {each("5", "-5", "±5")} kg."
   expect split_text(text) == "1:{text}"
 }
+
+test "a line break divides any code from a value, but neither from itself" {
+  for code in ["Ｍ８", "M10", "ＣＮ３", "ＲＸ－２００", "Ａ０６Ｂ－６１１７", "Ｍ８×２０"] {
+    for value in ["２５Ｎ・ｍ", "０．５ＭＰａ", "２４Ｖ", "４０℃", "１０秒", "２０～２５Ｎ・ｍ"] {
+      expect split_text("型は{code}\n{value}です") == "1:型は{code} {value}です"
+    }
+  }
+
+  for text in [
+    "ＡＣ２/４Ｖ", "ＭＡＸ２/５ｋｇ", "Ｍ６×２/５ｍｍ", "Ｍ１/２ボルト", "ＲＸ－２/００Ａ",
+    "Ｊ１：１/５Ｎ・ｍ", "５Ｖ－１/２Ｖ",
+  ] {
+    expect split_text(text.replace("/", "\n")) == "1:{text.replace("/", "")}"
+  }
+}
