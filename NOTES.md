@@ -64,7 +64,7 @@ Codes
 Structure
 - Passages are paired in order, so one that was moved is reported in both places. Up to four sentences may stand for one, and two neighbors may change places.
 - Steps, warnings, headings and rows never split or merge. The numbers of steps and headings aren't compared.
-- A line break doesn't divide a full-width number, unit or word, nor anything after a hyphen. It does divide two half-width words or numbers, and a full-width code after its first digits.
+- A line break doesn't divide a full-width number, unit or word, nor anything after a hyphen. It does divide two half-width words or numbers, and a full-width code from a letter after its digits, or from a value with a unit, as in Ｍ８ above ２５Ｎ・ｍ.
 - A number at the start of a line is text, and begins no step or heading, if it closes a bracket from the line above, or if that line breaks off in a word such as "to", "than", "Figure" or は. After such a word it's still a step if it has text, and is 1 or the next step's number.
 - A line with only a number and a full stop continues the text directly above it, unless it's 1 or the next step's number.
 - A number is no section's if a symbol such as N·m or mm follows it, or 倍, or the rest of a range, a tolerance or a size. Nor is one that begins with three digits, as 192.168.0.1 does. In `3.2 - 6軸`, a whole number with a counter or a noun begins the title, and ends no range.

@@ -50,6 +50,8 @@ pub fn stands_for_space(above: Str, below: Str) -> Bool {
 }
 
 fn divides_measure(before: Str, after: Str) -> Bool {
+  if divides_code_from_value(before, after) { return false }
+
   joined = before + after
   for (start, _) in unicode.char_indices(before) {
     var rest = joined[start..]
@@ -57,6 +59,24 @@ fn divides_measure(before: Str, after: Str) -> Bool {
   }
 
   false
+}
+
+const amount_chars = ascii_set("0123456789.,~ ")
+
+// This is true of M8 and 25N·m, but not of AC2 and 4V, M1 and 2ボルト, or M6×2 and 5mm.
+fn divides_code_from_value(before: Str, after: Str) -> Bool {
+  (_, code) = unicode.split_suffix_where(before, c => c is '0'..='9' | 'A'..='Z' | '-' | '×' | 'x')
+  is_code = code.get(0) is some('A'..='Z')
+    and not ["AC", "DC", "MAX", "MIN"].any(word => code.starts_with(word))
+  begins_number = after.get(0) is some('1'..='9') or after.starts_with("0.")
+  if not is_code or not begins_number { return false }
+
+  var rest = after.trim_start_chars(amount_chars).trim_prefix("±").trim_start_chars(amount_chars)
+  if rest.starts_with("ボルト") { return false }
+
+  unit = measures.eat_unit(edit rest) else return false
+  is_screw_length = unit == :millimeter and (code.contains("×") or code.has('x'))
+  unit != :number and not is_screw_length
 }
 
 // This is true of ２５Ｎ and ・ｍで締める, which isn't a bullet.
