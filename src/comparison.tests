@@ -447,3 +447,34 @@ test "a code at the end of a line doesn't take the torque below it" {
     "Bolt to use: M8\nTighten to 25 N·m.",
   ) == []
 }
+
+test "a condition stays in its own sentence and clause" {
+  (japanese, english) = each(
+    ("| 5kg以下。熱い場合は停止。 |", "| Loads over 5 kg are prohibited. Stop if hot. |"),
+    ("| 熱い場合は停止。5kg以下。 |", "| Stop if hot. Loads over 5 kg are prohibited. |"),
+    ("5kgを超える荷物は、運ぶときに載せないでください。", "Keep to 5 kg or less when carrying."),
+    (
+      "5kg以下で使い、異常のときは触れないでください。",
+      "Use it at 5 kg or less. If anything is wrong, do not touch it.",
+    ),
+  )
+  expect problems_of(japanese, english) == []
+}
+
+test "a condition keeps a negation that comes before its verb" {
+  english =
+    "If it does not {each("go above", "go over", "weigh more than")} 5 kg, you cannot use it."
+  expect problems_of("5kgを超える場合は使用できません。", english) is [:quantities(_)]
+  expect problems_of("5kg以下の場合は使えません。", english) == []
+}
+
+test "an opening phrase is found in a cell's second sentence, and in brackets" {
+  english = each(
+    "Stop it. During operation do not load more than 5 kg.",
+    "(During operation do not load more than 5 kg.)",
+    "During operation (auto) do not load more than 5 kg.",
+    "Outdoors do not load more than 5 kg.",
+    "While the motors run do not load more than 5 kg, or it falls.",
+  )
+  expect problems_of("| 運転中は5kg以下。 |", "| {english} |") == []
+}
