@@ -7,13 +7,15 @@ const prepositions = """
   """
 const subordinators = "if when whenever while unless until before after once since because"
 const linkers = "and or but so then"
-const adverbs = "please also therefore however thus otherwise now first next finally always even"
+const adverbs = """
+  please also therefore however thus otherwise now first next finally always even outdoors indoors
+  """
 const determiners = "the a an these those its their your some all both most"
 const pronouns = "i you we they these those people that which who"
 
 // These end in s, but are no subject.
 const singular_verbs = "is was has does exceeds moves runs starts stops operates occurs rotates"
-const other_singulars = "reasons times cases circumstances purposes outdoors indoors its as"
+const other_singulars = "reasons times cases circumstances purposes its as"
 
 // These seldom begin a command, when a plural comes just before them.
 const descriptive_verbs = "work function respond need require occur have"
@@ -28,7 +30,9 @@ const max_context_bytes = 200
 pub fn has_subject(text_before: Str, text_after: Str) -> Bool? {
   before = text_before.last_bytes(max_context_bytes).lower_ascii()
   after = text_after.first_bytes(max_context_bytes).lower_ascii()
-  words = (try before.split_in(phrase_ends).last()).words().filter(word => not is_in(word, adverbs))
+  clauses = before.replace(". ", ";").replace("(", "").replace(")", "")
+  words =
+    (try clauses.split_in(phrase_ends).last()).words().filter(word => not is_in(word, adverbs))
   if words.is_empty() { return false }
 
   for at, word in reverse words {
@@ -93,6 +97,9 @@ fn is_subject(words: [Str], after: Str) -> Bool {
     after.contains(", ") or after.words().any(word => is_in(word, "then you can may"))
   compares = begins_with_one_of(after, comparing_verbs)
 
-  // "Lifting parts" is an action, though "operating temperatures" is a subject.
-  if words[0].ends_with("ing") { has_main_clause and compares } else { has_main_clause or compares }
+  // "Lifting parts" and "the motors run" look like "operating temperatures" and "the loads used".
+  is_doubtful = words[0].ends_with("ing")
+    or (not is_plural(words[words.size - 1])
+      and not words.any(word => word == "and" or is_in(word, prepositions)))
+  if is_doubtful { has_main_clause and compares } else { has_main_clause or compares }
 }

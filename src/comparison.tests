@@ -454,8 +454,8 @@ test "a condition stays in its own sentence and clause" {
     ("| 熱い場合は停止。5kg以下。 |", "| Stop if hot. Loads over 5 kg are prohibited. |"),
     ("5kgを超える荷物は、運ぶときに載せないでください。", "Keep to 5 kg or less when carrying."),
     (
-      "5kg以下で使い、異常のときは触れないでください。",
-      "Use it at 5 kg or less. If anything is wrong, do not touch it.",
+      "5kg以下で使い、異常のときは停止します。",
+      "Do not exceed 5 kg. If anything is wrong, stop it.",
     ),
   )
   expect problems_of(japanese, english) == []

@@ -7,7 +7,7 @@ pub fn find(sentence: [Part]) -> List<Bool> {
 
   // A Japanese condition is named at its end, so it's read backward.
   last = sentence.size - 1
-  japanese = spans(sentence.size, at => japanese_edge(sentence[last - at]))
+  japanese = spans(sentence.size, at => japanese_edge(sentence[..sentence.size - at]))
   List.filled_by(sentence.size, at => english[at] or japanese[last - at])
 }
 
@@ -33,7 +33,7 @@ fn spans(size: Size, edge_at: fn(Int) -> Edge?) -> List<Bool> {
 }
 
 fn ends_english(part: Part) -> Bool {
-  part is :other(:cue(:pause | :clause_end | :prohibition | :avoidance))
+  part is :other(:cue(:pause | :clause_end | :full_stop | :prohibition | :avoidance))
 }
 
 fn english_edge(rest: [Part]) -> Edge? {
@@ -53,11 +53,16 @@ fn is_aside(after_comma: [Part]) -> Bool {
   after_comma[end..] is [:other(:cue(:pause)), :other(:cue(:copula | :before(_))), ..]
 }
 
-fn japanese_edge(part: Part) -> Edge? {
-  :other(:cue(cue)) = part else return none
+// Says what the last of the parts does.
+fn japanese_edge(parts: [Part]) -> Edge? {
+  // A comma ends a topic, as in 荷物は、, or a clause, as in 使い、. Any other only divides a list.
+  if parts is [.., :other(:cue(:copula)), :other(:cue(:japanese_comma))] { return :ends }
+  if parts is [.., :other(:word), :other(:mark), :other(:cue(:japanese_comma))] { return :ends }
+
+  [.., :other(:cue(cue))] = parts else return none
   match cue {
     :closing_condition => :begins
-    :clause_end => :ends
+    :clause_end | :full_stop => :ends
     :close => :enters_aside
     :open => :leaves_aside
     else => none

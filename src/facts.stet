@@ -156,7 +156,7 @@ fn keep_counts(edit sentence: [Token]) {
 // 触れないこと forbids, but 傷がないこと and 触れないことがある only describe.
 fn forbids_something(sentence: Str, all_tokens: [Token]) -> Bool {
   verbs = sentence.replace("がない", "").replace("のない", "").trim_suffix("。").trim_suffix(".")
-  verbs.ends_with("ないこと")
+  ["ないこと", "使えません", "行えません"].any(ending => verbs.ends_with(ending))
     or ["にし", "にす", "に注意", "にご注意", "注意", "ご注意"].any(
       verb => verbs.contains("ないよう{verb}")
     )
@@ -302,7 +302,7 @@ fn find_suffix(clause: [Part], at: Int) -> Int {
 }
 
 fn is_pause(part: Part) -> Bool {
-  part is :other(:cue(:pause | :condition | :closing_condition))
+  part is :other(:cue(:pause | :japanese_comma | :condition | :closing_condition))
 }
 
 // "Never load more than 5 kg" sets an upper limit.
@@ -324,7 +324,7 @@ fn find_extremes(clause: [Part]) -> Map<Int, Limit> {
     previous = if cue_at(clause, at - 1) == :open { at - 2 } else { at - 1 }
     may_be_suffix = clause.get(previous) is some(:values(_)) and not extremes.has(previous)
     ends_phrase = clause.get(at + 1) is some(next)
-      and (is_pause(next) or next is :other(:mark | :cue(:close | :alternative)))
+      and (is_pause(next) or next is :other(:mark | :cue(:close | :alternative | :full_stop)))
     target = find_described(clause[at + 1..])
     if may_be_suffix and (target is none or (ends_phrase and has_unit(clause[previous]))) {
       extremes[previous] = limit

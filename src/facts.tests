@@ -402,6 +402,7 @@ test "a condition's own subject makes a negation of do not" {
     "J1 and J2",
     "you",
     "the loads on the arm",
+    "the loads used",
     "the arm and the hand",
   )
   for sentence in [

@@ -32,6 +32,8 @@ pub type Cue =
   | avoidance            // It forbids only its own object, which ends at a pause.
   | closing_avoidance    // In Japanese, that object comes before it.
   | pause
+  | japanese_comma
+  | full_stop  // A cell may have several sentences.
   | condition
   | closing_condition  // In Japanese, the condition comes before it.
   | clause_end
@@ -97,9 +99,12 @@ fn list_cues() -> Phrases<Cue> {
 
 const fixed_cues = phrases.of<Cue>([
   (:before(:at_most), "within,less than or equal to,equal to or less than,at or below"),
-  (:before(:below), "under,below,fall below,drop below"),
+  (:before(:below), "under,below,fall below,drop below,go below,go under,weigh less than"),
   (:before(:at_least), "greater than or equal to,equal to or greater than,at or above"),
-  (:before(:above), "over,above,rise above,beyond,outside"),
+  (
+    :before(:above),
+    "over,above,rise above,go above,go over,go beyond,weigh more than,beyond,outside",
+  ),
   (:before(:above), "exceed,exceeds,exceeded,exceeding,in excess of"),
   (:after(:at_most), "以下,以内,に制限,or below,or under,and below,and under,or earlier,以前"),
   (:after(:below), "未満,を下回,を下回ら,を下回っ,を下回り,に満たない"),
@@ -137,7 +142,9 @@ const fixed_cues = phrases.of<Cue>([
   (:closing_avoidance, "避けて,避けます,避けること,避け、"),
   (:closing_avoidance, "かけないよう,加えないよう,載せないよう,かからないよう,加わらないよう"),
   (:closing_avoidance, "かけないこと,加えないこと,載せないこと,使わないこと,使用しないこと"),
-  (:pause, "while,by using,by keeping,by leaving,by staying,by waiting,、,で,し"),
+  (:pause, "while,by using,by keeping,by leaving,by staying,by waiting,で,し"),
+  (:japanese_comma, "、"),
+  (:full_stop, "。"),
   (:condition, "if,when"),
   (:closing_condition, "場合,とき"),
   (:clause_end, ";,but,so,then,because,otherwise,unless,until,before,to avoid,to prevent"),
@@ -226,7 +233,7 @@ pub fn split(sentence: Str) -> List<Token> {
       }
       :cue(:extreme(limit))
         if text[..text.size - rest.size].ends_with(".") and divides_sentences(tokens, rest) =>
-          tokens += [:cue(:extreme(limit)), :mark]
+          tokens += [:cue(:extreme(limit)), :cue(:full_stop)]
       :cue(:filler) => {}
       :cue(:idiom) => tokens.push(:word)
       :cue(:implied(count)) => tokens.push(count_of(count, is_implied: true))
@@ -317,6 +324,7 @@ fn eat_token(edit rest: Str, done: Str) -> Token {
   }
 
   if is_times_sign(rest) and eat(edit rest, "x") { return :cue(:alternative) }
+  if rest.get(2) is some('A'..='Z') and eat(edit rest, ". ") { return :cue(:full_stop) }
   if eat(edit rest, ",") { return :cue(:pause) }
   if eat_conjunction(edit rest) is some(cue) { return :cue(cue) }
 
