@@ -478,3 +478,8 @@ test "an opening phrase is found in a cell's second sentence, and in brackets" {
   )
   expect problems_of("| 運転中は5kg以下。 |", "| {english} |") == []
 }
+
+test "a box is found with a title in brackets, or an unquoted class" {
+  english = each(":::caution[Heat]\nHot.\n:::", "<div class=caution>Hot.</div>")
+  expect problems_of("警告：高温です。", english) == [:severities(:warning, :caution)]
+}
