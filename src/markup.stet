@@ -130,7 +130,7 @@ fn attribute(attributes: Str, name: Str) -> Str? {
 
   value = try attributes.cut_text(" {name}=").1
   if value.strip_prefix("'") is some(quoted) { return quoted.cut('\'').0 }
-  (try value.strip_prefix("\"")).cut('"').0
+  if value.strip_prefix("\"") is some(quoted) { quoted.cut('"').0 } else { value.cut(' ').0 }
 }
 
 test "markup is removed" {

@@ -204,6 +204,7 @@ fn Labels.split_at_word(self, text: Str, is_whole_line: Bool) -> (Severity, Text
   }
 
   if gap.is_empty() {
+    if decoration.starts_with(":::") and body.get(0) is some('[' | '{') { return (level, body) }
     return (level, unicode.trim(try (body.strip_prefix("－") else body.strip_prefix("−"))))
   }
 
