@@ -404,6 +404,8 @@ test "units match just if they're the same, after any form of number" {
     ("ミリアンペア時", "milliampere-hours"),
     ("アンペア", "amps"),
     ("アンペアアワー", "Ah"),
+    ("ミリワット", "mW"),
+    ("ミリワット時", "mWh"),
     ("ワット", "watts"),
     ("ワット時", "watt hours"),
     ("キロワット", "kW"),
