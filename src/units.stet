@@ -157,6 +157,7 @@ pub table Unit         | dimension: Dimension  | times: Positive        | per: P
   kilovolt_ampere      | :apparent_power       | 1000                   | 1                      | "kVA,kilovolt·ampere(s),キロボルト·アンペア"
   joule                | :energy               | 1                      | 1                      | "J,joule(s),ジュール"
   kilojoule            | :energy               | 1000                   | 1                      | "kJ"
+  milliwatt_hour       | :energy               | 3600                   | 1000                   | "mWh,milliwatt·hour(s),ミリワット·時,ミリワット·アワー"
   watt_hour            | :energy               | 3600                   | 1                      | "Wh,watt·hour(s),ワット·時,ワット·アワー"
   kilowatt_hour        | :energy               | 3_600_000              | 1                      | "kWh,kilowatt·hour(s),キロワット·時,キロワット·アワー"
 

@@ -145,6 +145,7 @@ spec fn definition(unit: Unit) -> (Dimension, Ratio) {
     :kilovolt_ampere => (:apparent_power, kilo)
     :joule => (:energy, one)
     :kilojoule => (:energy, kilo)
+    :milliwatt_hour => (:energy, milli.by(hour))
     :watt_hour => (:energy, hour)
     :kilowatt_hour => (:energy, kilo.by(hour))
 
