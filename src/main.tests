@@ -514,3 +514,56 @@ test "an empty manual is refused" with scenarios {
     expect check("警告：高温。", "") == refusal("en: it has no text to compare")
   })
 }
+
+test "only the condition is reported beside a faithful prohibition" with scenarios {
+  with_tool(() => {
+    japanese = "40℃以下の場合は停止します。\n\n運転中は5kgを超える荷重をかけないでください。\n"
+    english = "If it exceeds 40°C, do not run it.\n\nDuring operation do not load more than 5 kg.\n"
+    expected = """
+      ja:1: 40℃以下の場合は停止します。
+      en:1: If it exceeds 40°C, do not run it.
+        ! temperature: at most 40 °C in Japanese, but more than 40 °C in English
+
+      Compared 2 passages: problems in 1.
+
+      """
+    expect check(japanese, english) == CommandResult { exit_code: 1, stdout: expected }
+  })
+}
+
+test "a code, a loose sign and a table's unit are reported together" with scenarios {
+  with_tool(() => {
+    japanese =
+      "HVAC-20を使います。\n\n保管温度：―10℃\n\n単位：mm\n\n|項目|値|\n|---|---|\n|幅|100|\n"
+    english = "Use the MVAC-20.\n\nStorage temperature: 10°C\n\nUnit: cm\n\n|Item|Value|\n|---|---|\n|Width|100|\n"
+    expected = """
+      ja:1: HVAC-20を使います。
+      en:1: Use the MVAC-20.
+        ! code: HVAC-20 in Japanese, but MVAC-20 in English
+
+      ja:3: 保管温度：―10℃
+      en:3: Storage temperature: 10°C
+        ! temperature: -10 °C in Japanese, but 10 °C in English
+
+      ja:9: [row] 幅 | 100
+      en:9: [row] Width | 100
+        ! length: 100 mm in Japanese, but 100 cm (= 1000 mm) in English
+
+      Compared 5 passages: problems in 3.
+
+      """
+    expect check(japanese, english) == CommandResult { exit_code: 1, stdout: expected }
+  })
+}
+
+test "a faithful pair passes with an open range, a strike and a line of asterisks" with scenarios {
+  with_tool(() => {
+    japanese = "## 3.2 - 6軸\n\n1. 可搬質量：〜5kg\n2. 25 N·mで締めます。\n3. 5kg MAX. 2本のボルトで固定します。\n4. 使用するボルト：Ｍ８\n２５Ｎ・ｍで締めます。\n5. 容量は2000ミリアンペア時です。\n\n警告：高温です。\n\n***\n\n- カバー\n"
+    english = "## 3.2 Axis 6\n\n1. Payload: up to 5 kg\n2. Tighten to ~~20 N·m~~ 25 N·m.\n3. 5 kg max. Fix it with two bolts.\n4. Bolt to use: M8\nTighten to 25 N·m.\n5. The capacity is 2000 mAh.\n\nWARNING: Hot.\n\n---\n\n- Cover\n"
+    expected = """
+      Compared 8 passages: no problems found.
+
+      """
+    expect check(japanese, english) == CommandResult { exit_code: 0, stdout: expected }
+  })
+}

@@ -134,6 +134,11 @@ const warning_layouts = [
   "【%】@",
   "!!! %\n    @",
   ":::%\n@\n:::",
+  "<div class=\"%\">\n<p>@</p>\n</div>",
+  ".. %::\n\n   @",
+  "!!! note \"%\"\n    @",
+  "% 2\n@",
+  "%－@",
   "---\n**%**\n@\n---",
   "| % | @ |",
   "| Unit | Base<br>%: @ |",
