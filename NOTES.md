@@ -1,22 +1,11 @@
 # Notes
 
 ## Open questions
-- How far should a prohibition reach? Today "If it exceeds 40°C, do not run it" is an upper limit. So it matches 40℃を超える場合は運転しないでください, but also the wrong 40℃以下の場合は停止します. "Do not lift and carry more than 5 kg" stays a lower limit, as does "In use do not load more than 5 kg" with no comma. The alternative is to report every limit that's near a prohibition.
-- Should letters with no digit or hyphen be a code? Today CNA passes against CNB, RX 200 against RZ 200, and 端子A against "terminal B". If they counted, so would every ON and PC that the English spells out.
-- Should values have to keep their order? Today 100×200 mm passes against 200 × 100 mm, and "ボルトは10 N·m、ナットは25 N·m" against "The nut takes 10 N·m and the bolt 25 N·m". So do swapped cells, if the rows have unequally many. Grammar alone reorders values, so a stricter rule would fail faithful pairs.
-- Should two implied numbers conflict? Today ボルト1本 passes against "both bolts".
-- Which of these are labels: 高温注意：, 注意事項：, 警告/WARNING, 警告1, 警告（感電） with no colon, 警告－ before its text, `<div class="warning">`, `.. warning::`, and the title in `!!! note "警告"`? Today none is, so dropping one isn't reported. Nor is `A.` a step.
-- Should a note such as 単位：mm apply to the table under it? Today it doesn't, so it passes against "Unit: cm".
-- Should 〜5kg and 5kg〜 be limits, and the dash of ―10℃, `− 10℃` or DC-24V a minus sign? Today they're plain positive values.
-- Should a heading's number be compared if its unit may be a title's first word? Today that of `## 3.3 V supply` or `## 2.5 秒待つ` is a section's number, as in `## 3.3 V-belt`.
-- Should a wrapped line that begins with `> ` or `- ` keep its sign? Today it's a quotation or a bullet, as in Markdown, so a `> 5 kg` there is a plain 5 kg.
-- Should a label inside one bullet reach the next bullets of that list? Today `- CAUTION: Hot.` makes CAUTIONs of them, even in a DANGER's list, while a label that begins an indented line under the bullet doesn't reach them.
-- Under a label that's a heading, is a later underlined paragraph the warning's last text or the next heading? Today it's text if it's indented or ends in a full stop or `!`, and otherwise a heading.
-- Should `***` end a warning, as `---` does? Today it counts as a blank line.
+None.
 
 ## Rules that must always hold
 1. Two quantities agree only if they're exactly equal after unit conversion, or differ by no more than an allowance that I declared.
-2. An upper limit never matches a lower limit, even with the same number.
+2. An upper limit never matches a lower limit, even with the same number. If either is in a condition, both are taken as they're written.
 3. Every warning, in either manual, is paired with one warning of the same severity, or is reported.
 4. Every step, in either manual, is paired with one step, or is reported.
 5. A quantity or a part code that the paired passage doesn't repeat is reported.
@@ -32,7 +21,7 @@
 Limits
 - 以下 and 未満 are different limits, as are 以上 and 超. A limit never matches a plain value.
 - A range is its two limits, so 10〜20 matches "at least 10 and at most 20", and 15 ± 5. One that's written from high to low is two plain values.
-- A prohibition reverses a comparison in its clause, so "never load more than 5 kg" is an upper limit. It doesn't reverse "maximum" or "at least". "Avoid", "not to" and 避ける only reverse their own object, which ends at a comma or a condition. ないように and ないこと only reverse the comparison that they're attached to, or one before a verb of loading such as かける.
+- Outside a condition, a prohibition reverses a comparison in its clause, so "never load more than 5 kg" is an upper limit. It doesn't reverse "maximum" or "at least". "Avoid", "not to" and 避ける only reverse their own object, which ends at a comma or a condition. ないように and ないこと only reverse the comparison that they're attached to, or one before a verb of loading such as かける.
 - "Do not" is a prohibition unless it has a subject, as in "the valves do not open". An opening phrase such as "during operation" or "when lifting parts" is no subject, with or without its comma.
 - An English condition runs from "if" or "when" to a comma, a prohibition or a word such as "then". A Japanese one runs from the start of its clause to 場合 or とき. Every limit in it counts, including a range, but a plain value doesn't.
 - A sentence forbids something if it has a prohibition anywhere, including "cannot", "avoid", できません, ないようにする, and ないこと after its last verb.

@@ -46,9 +46,23 @@ They're UTF-8 Markdown or plain text.
 ## What it can't tell
 The command doesn't understand prose. Two warnings of one level in the same place are paired whatever they say, and without a glossary it may blame the neighbor of the warning that was dropped. A short sentence that's dropped from a warning or a step may be taken for one that was merged. A unit that it doesn't know is ignored if it's in katakana or has more than four letters. NOTES.md has the finer rules.
 
+Check these by eye:
+- A prohibition doesn't reach across "and". "Do not lift and carry more than 5 kg" reads as a lower limit.
+- Letters alone aren't a code. CNA passes against CNB, and 端子A against "terminal B".
+- The order of values mostly isn't compared. 100×200 mm passes against 200 × 100 mm.
+- Implied numbers never conflict. ボルト1本 passes against "both bolts".
+- `注意事項：` isn't a label, and `A.` isn't a step, so dropping one isn't reported.
+- The dash of DC-24V isn't a minus sign.
+- The 3.3 of `## 3.3 V supply` is taken for a section's number, and isn't compared. Nor is an address such as 10.0.0.1 before a title.
+- A wrapped line that begins with `> ` or `- ` is a quotation or a bullet, so `> 5 kg` and `- 5°C` lose their signs there.
+- Under a label that's a heading, a later underlined paragraph is the next heading, unless it's indented or ends in a full stop or `!`.
+- Full-width digits join across lines, so １０ above ２０ is 1020.
+- An unquoted `WARNING:` in mid-sentence begins a warning, as in `It shows WARNING: LOW`. Put a message in quotation marks or backticks.
+- With no comma after an opening phrase, a subject is guessed from its form. "In use valves do not open below 4 bar" reads as a command.
+
 ## What's proved, and what's only tested
 The proofs begin after reading. These hold of the passages and quantities as they were read, however well they were aligned:
-- Two quantities agree just when they have the same kind of limit, measure the same thing, and are equal after conversion or within a declared allowance. So an upper limit never matches a lower one. No allowance covers a number with no unit.
+- Two quantities agree just when they have the same kind of limit, measure the same thing, and are equal after conversion or within a declared allowance. So an upper limit never matches a lower one. If either is in a condition, that's the limit as it's written, whatever either sentence forbids, and both sentences or neither have to forbid something. Otherwise it's the limit after any prohibition has reversed it. No allowance covers a number with no unit.
 - Each unit has the size that follows from its definition, which is written out apart from the table of units. Which spelling means which unit is only tested.
 - Every passage of both manuals is in exactly one pair, whose other side may be empty.
 - A pair that holds a warning is given a problem, unless it's one warning facing one of the same severity. The same goes for a step facing a step, and a heading facing a heading.
@@ -56,9 +70,9 @@ The proofs begin after reading. These hold of the passages and quantities as the
 - In such a pair, each stated value also has a counterpart of its own, so one that's stated twice is stated twice. A conversion in brackets needs none of its own. That a value and its conversion count as one is only tested.
 - A pair gets no problem if its passages are of one kind and severity, and have the same values, codes and words such as "maximum" in the same order. The values may differ by an allowance. In a step, a warning or a row, that has to be so of the sentences or cells as they were paired, and no sentence of a step or a warning may be left alone. It's only tested that a pair passes if it's reordered or repeats a code, or if a value's counterpart is in brackets.
 - The printed report has an entry for every pair with a problem, and at least one line for each problem. It ends in "no problems found" just when there are none. What the lines say is only tested.
-- Once the two files have been read and compared, the exit code is 0 just when no pair has a problem and 1 otherwise, or 3 if the report couldn't be written. A file or an allowance that's refused gives 2. It's only tested that a bad command line does too, and that good input isn't refused.
+- Once the two files have been read and compared, the exit code is 0 just when no pair has a problem and 1 otherwise, or 3 if the report couldn't be written. A manual with no passages is never compared. A file or an allowance that's refused gives 2. It's only tested that a bad command line does too, and that good input isn't refused.
 
-Reading is only tested: passages, warning labels, where a warning ends and which bullets belong to it, numbers, limits, codes and allowances. So are choosing the right pairs, and noticing swapped values, or opposite limits that have no number. Two kinds of generated test cover it:
+Reading is only tested: passages, warning labels, where a warning or a box ends and which paragraphs and bullets belong to it, numbers, limits, conditions, prohibitions, codes and allowances. So are choosing the right pairs, and noticing swapped values, or opposite limits that have no number. Two kinds of generated test cover it:
 - Pairs of manuals, each in its own layouts, wrapping, numerals and units, are run from text to exit code. A faithful pair has to pass with all its warnings and steps. One changed value, limit, code or level, or one dropped warning or step, has to fail. They're written from a fixed set of sentences and layouts, so wording that the reader doesn't know can still hide a warning or a limit.
 - Values are planted among any mix of headings, lists, labels and tables, and each has to be read once.
 
