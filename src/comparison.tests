@@ -103,11 +103,12 @@ test "a faithful translation passes, and any one slip in it is reported" (
 const fragments = """
   1 ２ 0 三 十 万 点 半 ½ ³ ① one hundred . , - ~ / ± × x e ^ ( ) [ ] < > | # * : ! 。 ． ⚠ mm ℃ % 度 分
   分の 月 日 ft in M6 AC V max 以下 まで or and than of not 警告 WARNING 第 章 Step ﾎ ﾞ --- ``` <b> &lt;
+  ~~ <del> </del> ::: </div> <p> 単位： in ― － 〜 高温 注意 （ ） " !!! .. if when to don't 場合 、 VAC MAX.
   """
 
 test "no text makes the reader or the aligner panic" (first: [u8], second: [u8]) {
-  pieces =
-    fragments.words().list() + [" ", " ", " ", "\n", "\n", "\t", "\u{3000}", "\u{2009}", "\u{200b}"]
+  pieces = fragments.words().list()
+    + [" ", " ", " ", "\n", "\n", "\t", "\u{3000}", "\u{2009}", "\u{200b}", "<div class='danger'>"]
   _ = problems_of(
     first.map(index => pieces[Int(index) % pieces.size]).join(""),
     second.map(index => pieces[Int(index) % pieces.size]).join(""),
