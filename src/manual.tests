@@ -359,8 +359,11 @@ test "a ruled line ends a warning, and changes nothing on either side of it" (
     warning = setting.around("{start}{label.text}{layout.line_break}{body.text}")
     var expected = outline(warning)
 
-    // Once a bullet's box is closed, each of its paragraphs is a warning.
-    if start == "- " and label == :fenced and body == :paragraphs and rule is :fence | :long_fence {
+    // Each paragraph of a closed box is a warning, even in a bullet or a quotation.
+    if not start.ends_with("Go. ")
+        and label == :fenced
+        and body == :paragraphs
+        and rule is :fence | :long_fence {
       expected = expected.replace("[Hot.|Wait]", "[Hot.] caution[Wait]")
     }
 
