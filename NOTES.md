@@ -1,7 +1,7 @@
 # Notes
 
 ## Open questions
-None.
+- A saved report has two entries that are the same, and only one has an `ok:`. Should that accept the pair in the same position? For now only entries with an `ok:` count, so neither pair is accepted, and the report says "fits 2 pairs". A revision may have exchanged them.
 
 ## Rules that must always hold
 1. Two quantities agree only if they're exactly equal after unit conversion, or differ by no more than an allowance that I declared.
@@ -16,6 +16,9 @@ None.
 10. A blank line between two bullets of one list never changes which of them are warnings.
 11. A condition that's written as an upper limit never matches one written as a lower limit, whatever either sentence forbids.
 12. Every paragraph and bullet in a closed warning box is paired with a warning of the same severity, or is reported.
+13. An acceptance covers one pair, and only while its text and problems are those that were accepted. Every other problem is printed, and fails the run.
+14. A warning that has no counterpart of the same severity is printed, accepted or not.
+15. The file of accepted differences is never written, and never changes how passages are paired or compared.
 
 ## Other rules
 Limits
@@ -84,3 +87,11 @@ Structure
 - Text with no label isn't a warning, even if it has a ⚠.
 - `~~` strikes as it does in Markdown: each pair touches the text, both are in one paragraph or cell, and neither is in code. `<del>`, `<s>` and `<strike>` reach to their closing tags.
 - Manuals that are given in the wrong order, or have the same text, are refused.
+
+Accepted differences
+- An entry's lines and its `ok:` have nothing between them. A blank line or a remark ends the entry, so an `ok:` after one is refused, as is a second `ok:`. The message names the first line that's refused.
+- The spaces at either end of a line, or of a reason, may be tabs or full-width. `ＯＫ：` in full-width letters and `ok :` aren't `ok:` lines, so they're ignored.
+- A quoted line's file name ends at its first `:NUMBER: `. A remark in that form directly above an entry is taken for one of its quoted lines, so the entry fits nothing. The report's own "not used" line isn't.
+- If a file is named just `ok`, the report's lines such as `ok:3: …` aren't `ok:` lines, unless they're directly under an entry.
+- Passages are matched as the report prints them. So a change that it doesn't show, such as to a heading's level, opens no pair, and a sentence that itself begins with `[step 3]` is taken to have that tag.
+- A pair that holds a warning on either side is printed when it's accepted, even if its severities agree.
