@@ -1,12 +1,14 @@
 // same-numbers JAPANESE ENGLISH
 //
-// Exits with 0 if the manuals agree, 1 if they don't, 2 if they couldn't be compared, and 3 if the
-// report couldn't be written.
+// Exits with 0 if the manuals agree apart from accepted differences, 1 if they don't, 2 if they
+// couldn't be compared, and 3 if the report couldn't be written.
 import cli
 import io
 import system
+import ./acceptance
 import ./allowances
 import ./comparison
+import ./entries { Entry }
 import ./glossary { Glossary }
 import ./manual
 import ./quantity { Allowance }
@@ -21,14 +23,16 @@ data Options {
   english: cli.File,    // the English manual
   glossary: cli.File?,  // terms that help to align them, in lines such as "ボルト = bolt"
   allow: List<Text>,    // a rounding allowance, such as 0.5% or 0.05Nm
-  all: Bool,            // show the pairs that agree too
+  accepted: cli.File?,  // a report with "ok: REASON" under each difference that you accept
+  all: Bool,            // show the pairs that agree or are accepted too
 }
 
 Options is cli.Cli {
   japanese as "JAPANESE",
   english as "ENGLISH",
   glossary as "-g --glossary FILE",
-  allow as "--allow AMOUNT"
+  allow as "--allow AMOUNT",
+  accepted as "--accepted FILE"
 }
 
 type BadInput { message: Text }
@@ -41,6 +45,13 @@ fn read_glossary(file: cli.File) -> Glossary {
   text = read_text(file)
   glossary.parse(text) catch e {
     fail BadInput { message: "{file.path()}:{e.line}: expected a line such as \"ボルト = bolt\"" }
+  }
+}
+
+fn read_accepted(file: cli.File) -> List<Entry> {
+  text = read_text(file)
+  entries.parse(text) catch e {
+    fail BadInput { message: "{file.path()}:{e.line}: {e.fault.message}" }
   }
 }
 
@@ -100,15 +111,25 @@ fn run(options: Options) -> u8 {
   claim if succeeds { (result == 3) == (io.write_stdout failed _) }
   claim if succeeds and result != 3 {
     any comparison.compare(_, _, _) returned comparisons {
-      result == if comparisons.any(one => one.problems.size > 0) { 1 } else { 0 }
+      any acceptance.decide(_, _) returned decided {
+        decided.taken.size == comparisons.size
+          and result
+            == if any at, one in comparisons {
+              one.problems.size > 0 and decided.taken[at] is none
+            } {
+              1
+            } else {
+              0
+            }
+      }
     }
   }
 
   claim if succeeds and result != 3 {
-    any report.write(_, _, _, _) returned text { io.printed() == text }
+    any report.write(_, _, _, _, _) returned text { io.printed() == text }
   }
 
-  claim before report.write(japanese, english, reported, _) {
+  claim before report.write(japanese, english, reported, _, _) {
     any comparison.compare(left, right, _) returned comparisons {
       reported == comparisons and japanese.passages == left and english.passages == right
     }
@@ -116,6 +137,7 @@ fn run(options: Options) -> u8 {
 
   allowed = options.allow.map(text => read_allowance(text))
   terms = if options.glossary is some(file) { read_glossary(file) } else { glossary.empty() }
+  accepted = if options.accepted is some(file) { read_accepted(file) } else { [] }
   japanese = read_manual(options.japanese, :japanese, terms)
   english = read_manual(options.english, :english, terms)
 
@@ -125,11 +147,18 @@ fn run(options: Options) -> u8 {
   }
 
   comparisons = comparison.compare(japanese.passages, english.passages, allowed)
-  io.write_stdout(report.write(japanese, english, comparisons, shows_all: options.all)) catch e {
+  wordings = report.wordings(japanese, english, comparisons)
+  decided = acceptance.decide(wordings, accepted)
+  text = report.write(japanese, english, comparisons, decided, shows_all: options.all)
+  io.write_stdout(text) catch e {
     return complain(3, "the report is incomplete: {e.unquoted()}")
   }
 
-  if comparisons.all(one => one.problems.is_empty()) { 0 } else { 1 }
+  for at, one in comparisons {
+    if not one.problems.is_empty() and decided.taken[at] is none { return 1 }
+  }
+
+  0
 }
 
 fn complain(exit_code: u8, message: Str) -> u8 {

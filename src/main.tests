@@ -567,3 +567,116 @@ test "a faithful pair passes with an open range, a strike and a line of asterisk
     expect check(japanese, english) == CommandResult { exit_code: 0, stdout: expected }
   })
 }
+
+fn check_accepting(japanese: Str, english: Str, accepted: Str, options: Str = "") -> CommandResult {
+  write_file("ok.txt", accepted)
+  check(japanese, english, "--accepted ok.txt {options}")
+}
+
+const wire_entry = """
+  ja:3: 電線は2mm²以上です。
+  en:3: The wire is AWG 14 or larger.
+    ! number: at least 14 only in English
+    ! area: at least 2 mm^2 only in Japanese
+  """
+
+const mains_entry = """
+  ja:3: 電源は100Vです。
+  en:3: The supply is 120 V.
+    ! voltage: 100 V in Japanese, but 120 V in English
+  """
+
+const two_supplies_japanese = "# 本体\n\n電源は100Vです。\n\n# 充電器\n\n電源は100Vです。\n"
+
+const two_supplies_english =
+  "# Robot\n\nThe supply is 120 V.\n\n# Charger\n\nThe supply is 120 V.\n"
+
+test "an accepted pair is left out, and the others still fail" with scenarios {
+  with_tool(() => {
+    torque_entry = """
+      ja:5: ボルトを12.5N・mで締めます。
+      en:5: Tighten the bolts to 15.2 N·m.
+        ! torque: 12.5 N·m in Japanese, but 15.2 N·m in English
+      """
+    accepted =
+      "{wire_entry}\n  ok: US wire gauge\n\n{torque_entry}\n\nCompared 3 passages: problems in 2.\n"
+    expect check_accepting(
+      "# 配線\n\n電線は2mm²以上です。\n\nボルトを12.5N・mで締めます。\n",
+      "# Wiring\n\nThe wire is AWG 14 or larger.\n\nTighten the bolts to 15.2 N·m.\n",
+      accepted,
+    )
+      == CommandResult {
+        exit_code: 1,
+        stdout: "{torque_entry}\n\nCompared 3 passages: problems in 1, accepted in 1.\n",
+      }
+
+    expect scenarios.read_file("ok.txt") == accepted
+  })
+}
+
+test "an entry still fits after its manuals are renamed and renumbered" with scenarios {
+  with_tool(() => {
+    expect check_accepting(
+      "1. カバーを外します。\n2. コネクタCN3を抜きます。\n3. 国内の窓口に登録はがきを送ります。\n4. ボルトを25N・mで締めます。\n",
+      "1. Remove the cover.\n2. Unplug connector CN3.\n3. Tighten the bolts to 25 N·m.\n",
+      "\u{feff}Checked for revision A\r\n\r\nrev A/日本語.md:40: [step 7] 国内の窓口に登録はがきを送ります。\r\nrev A/english.md: (nothing, at the end)\r\n! no counterpart for the Japanese step 7  \r\nOK：国内のみ\r\n",
+    ) == CommandResult { stdout: "Compared 4 passages: problems in 0, accepted in 1.\n" }
+  })
+}
+
+test "an accepted warning is still printed" with scenarios {
+  with_tool(() => {
+    downgraded = """
+      ja:1: [CAUTION] 本体を落とさないでください。
+      en:1: [NOTICE] Do not drop the robot.
+        ! severity: 注意 (CAUTION) in Japanese, but NOTICE in English
+      """
+    added = """
+      ja: (nothing, at the end)
+      en:5: [WARNING] This product contains lead.
+        ! no counterpart for the English WARNING
+        ok: required in California
+      """
+    summary = "Compared 3 passages: problems in 0, accepted in 2.\n"
+    expect check_accepting(
+      "注意：本体を落とさないでください。\n\n電源はAC200Vです。\n",
+      "NOTICE: Do not drop the robot.\n\nThe supply is 200 VAC.\n\nWARNING: This product contains lead.\n",
+      "{downgraded}\nok:   property damage only\n{added}\n",
+    )
+      == CommandResult {
+        stdout: "{downgraded}\n  ok: property damage only\n\n{added}\n\n{summary}",
+      }
+  })
+}
+
+test "a pair is accepted whatever it quotes, and printed if it holds any warning" with scenarios {
+  (japanese, english, is_printed) = each(
+    ("警告：5kgです。", "WARNING: It is 6 kg.", true),
+    ("警告\n\n# 本体", "# Robot", true),
+    ("1.\n\n# 本体", "# Robot", false),
+    ("| 質量 | 5kg | |", "| Mass | 6 kg | |", false),
+    ("質量は5kgです。", "The mass\tis\u{1b}[2J 6 kg.", false),
+    ("質量は5kgで、幅は10mmです。", "The mass is 5 kg. The width is 12 mm.", false),
+  )
+  with_tool(() => {
+    (before, _) = check(japanese, english).stdout.cut_last_text("\nCompared")
+    accepted = "{before}  ok: meant\n\n"
+    result = check_accepting(japanese, english, accepted)
+    expect result.exit_code == 0 and result.stdout.ends_with(": problems in 0, accepted in 1.\n")
+    expect result.stdout.cut_text("Compared").0 == if is_printed { accepted[..] } else { "" }
+  })
+}
+
+test "a bad file of accepted differences is refused" with scenarios {
+  with_tool(() => {
+    (japanese, english) = (two_supplies_japanese, two_supplies_english)
+    expect check(japanese, english, "--accepted ok.txt")
+      == refusal("ok.txt: no such file or folder")
+    expect check_accepting(japanese, english, "{mains_entry}\n  ok:\n")
+      == refusal("ok.txt:4: expected a reason after \"ok:\"")
+    expect check_accepting(japanese, english, "{mains_entry}\n\n  ok: US mains\n")
+      == refusal("ok.txt:5: expected an entry directly above \"ok:\"")
+    write_file("ok.txt", [u8(0x82), 0xa0])
+    expect check(japanese, english, "--accepted ok.txt") == refusal("ok.txt: it isn't UTF-8 text")
+  })
+}

@@ -1,6 +1,8 @@
 // Writes the comparison of two manuals for a translator to read.
 import printf
+import ./acceptance { Acceptance }
 import ./comparison { Comparison, Problem, Surplus }
+import ./entries { Wording }
 import ./manual { Kind, Passage }
 import ./quantity { Quantity, are_compared_as_written }
 import ./search { Span }
@@ -9,33 +11,53 @@ import ./writing { Language }
 
 pub data Manual { name: Text, passages: List<Passage> }
 
-// Shows each pair that has a problem, or with `shows_all` every pair, and then a summary.
+// Shows each pair that has an open problem or an accepted warning, or with `shows_all` every pair,
+// and then a summary.
 pub fn write(
   japanese: Manual,
   english: Manual,
   comparisons: [Comparison],
+  acceptance: Acceptance,
   shows_all: Bool,
 ) -> Text {
-  claim every one in comparisons {
-    one.problems.is_empty() or result.contains(entry(japanese, english, one))
+  require acceptance.taken.size == comparisons.size
+  claim every at, one in comparisons {
+    one.problems.is_empty()
+      or acceptance.taken[at] is not none
+      or result.contains(entry(japanese, english, one, none))
   }
 
   claim result.ends_with(no_problems) == every one in comparisons { one.problems.is_empty() }
 
   var text = ""
   for at, one in comparisons {
-    invariant every done in comparisons[..at] {
-      done.problems.is_empty() or text.contains(entry(japanese, english, done))
-    }
-
-    if shows_all or not one.problems.is_empty() { text.add(entry(japanese, english, one)) }
+    reason = acceptance.reason_for(at)
+    needs_reading =
+      not one.problems.is_empty() and (reason is none or holds_warning(japanese, english, one))
+    if shows_all or needs_reading { text.add(entry(japanese, english, one, reason)) }
   }
 
-  text + summary(comparisons)
+  text + summary(comparisons, acceptance)
 }
 
-// Quotes both sides of a pair, and explains each of its problems.
-fn entry(japanese: Manual, english: Manual, one: Comparison) -> Text {
+fn holds_warning(japanese: Manual, english: Manual, one: Comparison) -> Bool {
+  one.pair.japanese.within(japanese.passages).any(passage => passage.kind is :warning(_))
+    or one.pair.english.within(english.passages).any(passage => passage.kind is :warning(_))
+}
+
+// Returns what each pair's entry says, or none for a pair that has no problem. It's read from the
+// lines as they're printed, so that a saved report always fits its own pairs.
+pub fn wordings(japanese: Manual, english: Manual, comparisons: [Comparison]) -> List<Wording?> {
+  comparisons.map(one => if one.problems.is_empty() {
+    none
+  } else {
+    some(Wording.of(quotes(japanese, english, one).map(printable), flags(one).map(printable)))
+  })
+}
+
+// Quotes both sides of a pair, explains each of its problems, and gives any reason for accepting
+// it.
+fn entry(japanese: Manual, english: Manual, one: Comparison, reason: Str?) -> Text {
   claim every line in quote(japanese, one.pair.japanese) { result.contains(printable(line)) }
   claim every line in quote(english, one.pair.english) { result.contains(printable(line)) }
   claim every problem in one.problems {
@@ -43,9 +65,18 @@ fn entry(japanese: Manual, english: Manual, one: Comparison) -> Text {
   }
 
   var text = ""
-  add_lines(edit text, quote(japanese, one.pair.japanese) + quote(english, one.pair.english))
-  add_lines(edit text, one.problems.flat_map(explain).map(message => flagged(message)))
+  add_lines(edit text, quotes(japanese, english, one))
+  add_lines(edit text, flags(one))
+  if reason is some(why) { text.add(printable("  ok: {why}")) }
   text + "\n"
+}
+
+fn quotes(japanese: Manual, english: Manual, one: Comparison) -> List<Text> {
+  quote(japanese, one.pair.japanese) + quote(english, one.pair.english)
+}
+
+fn flags(one: Comparison) -> List<Text> {
+  one.problems.flat_map(explain).map(message => flagged(message))
 }
 
 fn add_lines(edit text: Text, lines: [Text]) {
@@ -60,9 +91,17 @@ fn printable(line: Str) -> Text { printf.replace_control_chars(line.replace("\t"
 
 const no_problems = "no problems found.\n"
 
-fn summary(comparisons: [Comparison]) -> Text {
+fn summary(comparisons: [Comparison], acceptance: Acceptance) -> Text {
   faulty = comparisons.count(one => not one.problems.is_empty())
-  verdict: Text = if faulty == 0 { no_problems } else { "problems in {faulty}.\n" }
+  accepted = acceptance.taken.count(place => place is not none)
+  verdict: Text = if faulty == 0 {
+    no_problems
+  } else if accepted == 0 {
+    "problems in {faulty}.\n"
+  } else {
+    "problems in {faulty - accepted}, accepted in {accepted}.\n"
+  }
+
   "Compared {comparisons.size.with_noun("passage", "passages")}: {verdict}"
 }
 
