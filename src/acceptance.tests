@@ -14,7 +14,10 @@ fn decide_on(pairs: [Topic?], accepted: [Topic]) -> Acceptance {
     listed.push(Entry { wording: topic.wording(), line, reason: "reason {line}" })
   }
 
-  decide(pairs.map(pair => pair.map(topic => topic.wording())), listed)
+  decide(pairs.map(pair => pair.map(topic => topic.wording())), AcceptedFile {
+    name: "ok.txt",
+    entries: listed,
+  })
 }
 
 fn Acceptance.leftovers(self) -> List<(Int, Int?)> {

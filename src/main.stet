@@ -5,10 +5,10 @@
 import cli
 import io
 import system
-import ./acceptance
+import ./acceptance { AcceptedFile }
 import ./allowances
 import ./comparison
-import ./entries { Entry }
+import ./entries
 import ./glossary { Glossary }
 import ./manual
 import ./quantity { Allowance }
@@ -48,11 +48,13 @@ fn read_glossary(file: cli.File) -> Glossary {
   }
 }
 
-fn read_accepted(file: cli.File) -> List<Entry> {
+fn read_accepted(file: cli.File) -> AcceptedFile {
   text = read_text(file)
-  entries.parse(text) catch e {
+  listed = entries.parse(text) catch e {
     fail BadInput { message: "{file.path()}:{e.line}: {e.fault.message}" }
   }
+
+  AcceptedFile { name: "{file.path()}", entries: listed }
 }
 
 fn read_manual(file: cli.File, language: Language, terms: Glossary) -> Manual {
@@ -137,7 +139,7 @@ fn run(options: Options) -> u8 {
 
   allowed = options.allow.map(text => read_allowance(text))
   terms = if options.glossary is some(file) { read_glossary(file) } else { glossary.empty() }
-  accepted = if options.accepted is some(file) { read_accepted(file) } else { [] }
+  accepted = if options.accepted is some(file) { read_accepted(file) } else { acceptance.no_file() }
   japanese = read_manual(options.japanese, :japanese, terms)
   english = read_manual(options.english, :english, terms)
 

@@ -680,3 +680,113 @@ test "a bad file of accepted differences is refused" with scenarios {
     expect check(japanese, english, "--accepted ok.txt") == refusal("ok.txt: it isn't UTF-8 text")
   })
 }
+
+test "a changed word opens a pair again, and a mended pair leaves its entry unused" with scenarios {
+  with_tool(() => {
+    mass_entry = """
+      ja:5: 質量は5kgです。
+      en:5: The mass is 6 kg.
+        ! mass: 5 kg in Japanese, but 6 kg in English
+      """
+    expected = """
+      {wire_entry.replace("wire", "hose")}
+
+      ok.txt:5: not used (no pair left): US wire gauge
+      ok.txt:10: not used (no pair left): with the US plug
+
+      Compared 3 passages: problems in 1.
+
+      """
+    expect check_accepting(
+      "# 配線\n\n電線は2mm²以上です。\n\n質量は5kgです。\n",
+      "# Wiring\n\nThe hose is AWG 14 or larger.\n\nThe mass is 5 kg.\n",
+      "{wire_entry}\n  ok: US wire gauge\n\n{mass_entry}\n  ok: with the US plug\n",
+    ) == CommandResult { exit_code: 1, stdout: expected }
+  })
+}
+
+test "one acceptance that fits two pairs accepts neither" with scenarios {
+  second_entry = mains_entry.replace(":3:", ":7:")
+  without_reason = each("", "\n{second_entry}\n")
+  with_tool(() => {
+    expected = """
+      {mains_entry}
+
+      {second_entry}
+
+      ok.txt:4: not used (fits 2 pairs): US mains
+
+      Compared 4 passages: problems in 2.
+
+      """
+    accepted = "{mains_entry}\n  ok: US mains\n{without_reason}"
+    expect check_accepting(two_supplies_japanese, two_supplies_english, accepted)
+      == CommandResult { exit_code: 1, stdout: expected }
+  })
+}
+
+test "like pairs take their entries in order, and --all shows each reason" with scenarios {
+  with_tool(() => {
+    accepted = ["robot", "charger", "pendant"].map(unit => "{mains_entry}\n  ok: US {unit}\n")
+    expected = """
+      ja:1: [heading] 本体
+      en:1: [heading] Robot
+
+      {mains_entry}
+        ok: US robot
+
+      ja:5: [heading] 充電器
+      en:5: [heading] Charger
+
+      {mains_entry.replace(":3:", ":7:")}
+        ok: US charger
+
+      ok.txt:14: not used (no pair left): US pendant
+
+      Compared 4 passages: problems in 0, accepted in 2.
+
+      """
+    expect check_accepting(
+      two_supplies_japanese,
+      two_supplies_english,
+      accepted.join("\n"),
+      "--all",
+    ) == CommandResult { stdout: expected }
+  })
+}
+
+test "an entry needs all of its pair's problems, so an allowance can open the pair" with scenarios {
+  with_tool(() => {
+    (japanese, english) =
+      ("質量は10kgで、電源は100Vです。", "The mass is 22 lb, and the supply is 120 V.")
+    quotes = "ja:1: {japanese}\nen:1: {english}\n"
+    mass = "  ! mass: 10 kg in Japanese, but 22 lb (= 9.97903214 kg) in English\n"
+    voltage = "  ! voltage: 100 V in Japanese, but 120 V in English\n"
+    (of_one, of_both) =
+      ("{quotes}{voltage}  ok: US mains\n", "{quotes}{mass}{voltage}  ok: US mains\n")
+    unused = "not used (no pair left): US mains\n\nCompared 1 passage:"
+    expect check_accepting(japanese, english, of_one) == CommandResult {
+      exit_code: 1,
+      stdout: "{quotes}{mass}{voltage}\nok.txt:4: {unused} problems in 1.\n",
+    }
+
+    expect check_accepting(japanese, english, of_one, "--allow 1%").exit_code == 0
+    expect check_accepting(japanese, english, of_both).exit_code == 0
+    expect check_accepting(japanese, english, "{quotes}{voltage}{mass}ok: US").exit_code == 1
+    expect check_accepting(japanese, english, of_both, "--allow 1%") == CommandResult {
+      exit_code: 1,
+      stdout: "{quotes}{voltage}\nok.txt:5: {unused} problems in 1.\n",
+    }
+
+    expect check_accepting(japanese, english, of_both, "--allow 1% --allow 20V")
+      == CommandResult { stdout: "ok.txt:5: {unused} no problems found.\n" }
+  })
+}
+
+test "a reason can't send escapes to the terminal" with scenarios {
+  with_tool(() => {
+    accepted = "{mains_entry}\nok: a\u{1b}[2J\n".repeat(2)
+    printed = check_accepting("電源は100Vです。", "The supply is 120 V.", accepted, "--all").stdout
+    expect printed.count("a\u{fffd}[2J") == 2 and not printed.has(0x1b)
+  })
+}

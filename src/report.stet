@@ -12,7 +12,7 @@ import ./writing { Language }
 pub data Manual { name: Text, passages: List<Passage> }
 
 // Shows each pair that has an open problem or an accepted warning, or with `shows_all` every pair,
-// and then a summary.
+// and then the unused entries and a summary.
 pub fn write(
   japanese: Manual,
   english: Manual,
@@ -37,7 +37,7 @@ pub fn write(
     if shows_all or needs_reading { text.add(entry(japanese, english, one, reason)) }
   }
 
-  text + summary(comparisons, acceptance)
+  text + list_unused(acceptance) + summary(comparisons, acceptance)
 }
 
 fn holds_warning(japanese: Manual, english: Manual, one: Comparison) -> Bool {
@@ -88,6 +88,17 @@ fn add_lines(edit text: Text, lines: [Text]) {
 
 fn flagged(message: Str) -> Text { "  ! {message}" }
 fn printable(line: Str) -> Text { printf.replace_control_chars(line.replace("\t", " ")) + "\n" }
+
+fn list_unused(acceptance: Acceptance) -> Text {
+  var text = ""
+  for one in acceptance.unused {
+    why: Text = if one.crowd is some(count) { "fits {count} pairs" } else { "no pair left" }
+    place = "{acceptance.file.name}:{one.entry.line}"
+    text.add(printable("{place}: not used ({why}): {one.entry.reason}"))
+  }
+
+  if text.is_empty() { text } else { text + "\n" }
+}
 
 const no_problems = "no problems found.\n"
 
