@@ -790,3 +790,105 @@ test "a reason can't send escapes to the terminal" with scenarios {
     expect printed.count("a\u{fffd}[2J") == 2 and not printed.has(0x1b)
   })
 }
+
+// Returns the entries of a report that lists no unused ones, each with its last line break.
+fn entries_in(report: Str) -> List<Text> {
+  blocks = report.split_text("\n\n")
+  blocks[..blocks.size - 1].map(block => "{block}\n")
+}
+
+fn quotes_warning(entry: Str) -> Bool {
+  ["DANGER", "WARNING", "CAUTION", "NOTICE"].any(level => entry.contains(": [{level}] "))
+}
+
+// The manuals come from two outlines, so they differ in many ways.
+test "accepting all changes no pair, and a report with --all accepts the same again" (
+  first: Outline,
+  second: Outline,
+) with scenarios {
+  with_tool(() => {
+    (japanese, english) = (first.write(:japanese), second.write(:english))
+    plain = check(japanese, english, "--all")
+    expect check_accepting(japanese, english, plain.stdout, "--all") == plain
+
+    var saved = "", warnings = "", count = 0
+    pairs = entries_in(plain.stdout)
+    for pair in pairs {
+      if not pair.contains("\n  ! ") {
+        saved.add("{pair}\n")
+        continue
+      }
+
+      count += 1
+      entry = "{pair}  ok: reason {count}\n\n"
+      saved.add(entry)
+      if quotes_warning(pair) { warnings.add(entry) }
+    }
+
+    if count == 0 { return }
+
+    compared = "Compared {pairs.size.with_noun("passage", "passages")}"
+    summary = "{compared}: problems in 0, accepted in {count}.\n"
+    saved.add(summary)
+    expect check_accepting(japanese, english, saved, "--all") == CommandResult { stdout: saved }
+
+    // A revision has moved every line down.
+    moved = check_accepting("\n\n{japanese}", "\n{english}", saved)
+    expect moved.exit_code == 0 and moved.stdout.ends_with(summary)
+    expect check_accepting(japanese, english, saved) == CommandResult { stdout: warnings + summary }
+  })
+}
+
+test "a pair whose entry has no ok: is printed and fails, however many others are accepted" (
+  first: Outline,
+  second: Outline,
+  place: u8,
+) with scenarios {
+  with_tool(() => {
+    (japanese, english) = (first.write(:japanese), second.write(:english))
+    faulty = entries_in(check(japanese, english).stdout)
+    if faulty.is_empty() { return }
+
+    open = faulty[Int(place) % faulty.size]
+    var saved = ""
+    for entry in faulty {
+      saved.add(if entry == open { "{entry}\n" } else { "{entry}ok: meant\n" })
+    }
+
+    result = check_accepting(japanese, english, saved)
+    expect result.exit_code == 1 and result.stdout.contains("{open}\n")
+  })
+}
+
+fn without_places(entry: Str) -> Text {
+  entry.replace("before this", "at the end")
+    .lines()
+    .map(line => Text(line.cut(' ').1 else ""))
+    .join("\n")
+}
+
+test "accepting one slip doesn't let a different one pass" (
+  outline: Outline,
+  place: u8,
+  accepted_slip: Slip,
+) with scenarios {
+  with_tool(() => {
+    (japanese, at) = (outline.write(:japanese), Int(place) % outline.blocks.size)
+    checked = outline.write_slip(:english, accepted_slip, at) else return
+    known = entries_in(check(japanese, checked).stdout)
+    saved = known.map(entry => "{entry}ok: meant\n").join("")
+    expect check_accepting(japanese, checked, saved).exit_code == 0
+
+    for slip in Slip.all {
+      slipped = outline.write_slip(:english, slip, at) else continue
+      if slip == accepted_slip { continue }
+
+      // A step or a warning has no counterpart whether that was dropped or only lost its label.
+      is_same = (slip, accepted_slip) is (:drop, :label) | (:label, :drop)
+        and entries_in(check(japanese, slipped).stdout)
+          .all(entry => known.map(without_places).has(without_places(entry)))
+      expect (slip, check_accepting(japanese, slipped, saved).exit_code)
+        == (slip, if is_same { 0 } else { 1 })
+    }
+  })
+}
