@@ -49,6 +49,14 @@ fn read_glossary(file: cli.File) -> Glossary {
 }
 
 fn read_accepted(file: cli.File) -> AcceptedFile {
+  claim if succeeds {
+    any io.read_text(path, _) returned text {
+      path == file.path() and any entries.parse(parsed) returned listed {
+        parsed == text and result.entries == listed
+      }
+    }
+  }
+
   text = read_text(file)
   listed = entries.parse(text) catch e {
     fail BadInput { message: "{file.path()}:{e.line}: {e.fault.message}" }
@@ -108,6 +116,28 @@ fn run(options: Options) -> u8 {
 
   // Plain prose needs no counterpart, so a manual with nothing in it could pass.
   claim before comparison.compare(left, right, _) { not left.is_empty() and not right.is_empty() }
+
+  // Only the file that was named accepts anything, and it's matched with the pairs that were found.
+  claim acceptance.decide.calls.size <= 1
+  claim before acceptance.decide(_, accepted) {
+    if options.accepted is none {
+      accepted.entries.is_empty()
+    } else {
+      any read_accepted(file) returned read { file == options.accepted and read == accepted }
+    }
+  }
+
+  claim before acceptance.decide(pairs, _) {
+    any report.wordings(japanese, english, worded) returned wordings {
+      pairs == wordings and any comparison.compare(left, right, _) returned comparisons {
+        worded == comparisons and japanese.passages == left and english.passages == right
+      }
+    }
+  }
+
+  claim before report.write(_, _, _, reported, _) {
+    any acceptance.decide(_, _) returned decided { reported == decided }
+  }
 
   // The exit code and the report are that comparison's, unless the report couldn't be written.
   claim if succeeds { (result == 3) == (io.write_stdout failed _) }

@@ -11,6 +11,10 @@ import ./writing { Language }
 
 pub data Manual { name: Text, passages: List<Passage> }
 
+spec fn has_warning(manual: Manual, span: Span) -> Bool {
+  any at, passage in manual.passages { span.start <= at < span.end and passage.kind is :warning(_) }
+}
+
 // Shows each pair that has an open problem or an accepted warning, or with `shows_all` every pair,
 // and then the unused entries and a summary.
 pub fn write(
@@ -27,10 +31,32 @@ pub fn write(
       or result.contains(entry(japanese, english, one, none))
   }
 
+  // Accepting a warning never hides it.
+  claim every at, one in comparisons {
+    if not one.problems.is_empty()
+        and (has_warning(japanese, one.pair.japanese) or has_warning(english, one.pair.english)) {
+      result.contains(entry(japanese, english, one, acceptance.reason_for(at)))
+    }
+  }
+
   claim result.ends_with(no_problems) == every one in comparisons { one.problems.is_empty() }
 
   var text = ""
   for at, one in comparisons {
+    invariant every place, done in comparisons[..at] {
+      done.problems.is_empty()
+        or acceptance.taken[place] is not none
+        or text.contains(entry(japanese, english, done, none))
+    }
+
+    invariant every place, done in comparisons[..at] {
+      if not done.problems.is_empty()
+          and (has_warning(japanese, done.pair.japanese)
+            or has_warning(english, done.pair.english)) {
+        text.contains(entry(japanese, english, done, acceptance.reason_for(place)))
+      }
+    }
+
     reason = acceptance.reason_for(at)
     needs_reading =
       not one.problems.is_empty() and (reason is none or holds_warning(japanese, english, one))
@@ -48,6 +74,9 @@ fn holds_warning(japanese: Manual, english: Manual, one: Comparison) -> Bool {
 // Returns what each pair's entry says, or none for a pair that has no problem. It's read from the
 // lines as they're printed, so that a saved report always fits its own pairs.
 pub fn wordings(japanese: Manual, english: Manual, comparisons: [Comparison]) -> List<Wording?> {
+  claim result.size == comparisons.size
+  claim every at, one in comparisons { (result[at] is none) == one.problems.is_empty() }
+
   comparisons.map(one => if one.problems.is_empty() {
     none
   } else {
@@ -103,6 +132,9 @@ fn list_unused(acceptance: Acceptance) -> Text {
 const no_problems = "no problems found.\n"
 
 fn summary(comparisons: [Comparison], acceptance: Acceptance) -> Text {
+  claim result.size >= no_problems.size
+  claim result.ends_with(no_problems) == every one in comparisons { one.problems.is_empty() }
+
   faulty = comparisons.count(one => not one.problems.is_empty())
   accepted = acceptance.taken.count(place => place is not none)
   verdict: Text = if faulty == 0 {
