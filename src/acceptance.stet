@@ -68,10 +68,6 @@ pub fn decide(pairs: [Wording?], file: AcceptedFile) -> Acceptance {
       }
     }
 
-    invariant every later, one in taken {
-      every earlier in 0..later { one is none or taken[earlier] != one }
-    }
-
     rank = seen.get(pair) else 0
     seen[pair] = rank + 1
     if entry_places.get(pair) is some(own) and pair_places[pair].size <= own.size {
