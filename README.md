@@ -18,9 +18,54 @@ The example has five mistakes. This is one of them, and examples/report.txt has 
 | `--glossary FILE` | Gives terms that help to align the manuals, in lines such as `ボルト = bolt`. Put `\|` between other spellings. A tab may replace the `=`. |
 | `--allow 0.5%` | Lets quantities differ by this share of the smaller one. |
 | `--allow 0.05Nm` | Lets quantities of one kind, here torques, differ by this much. You can repeat `--allow`. |
-| `--all` | Shows the pairs that agree too, so that you can check the alignment. |
+| `--accepted FILE` | Lets the differences that you've checked pass, as the next section shows. |
+| `--all` | Shows the pairs that agree or are accepted too, so that you can check the alignment. |
 
-It exits with 0 if it found no problems, 1 if it found some, 2 if it couldn't use its input, and 3 if it couldn't write the report. A manual with no passages is refused with 2.
+It exits with 0 if it found no problems or all are accepted, 1 if it found others, 2 if it couldn't use its input, and 3 if it couldn't write the report. A manual with no passages is refused with 2.
+
+## Accepting a difference
+Some differences are meant, and others are false alarms. Accept each one once, and it stays accepted until its text or its problems change.
+
+1. Save the first report.
+
+       tmp/main ja.md en.md > ok.txt
+
+2. Mend the real mistakes in the manuals. In ok.txt, write `ok:` and a reason directly under each entry that you accept. You can leave the other entries there, since they accept nothing.
+
+       ja.md:3: 電線は2mm²以上です。
+       en.md:3: The wire is AWG 14 or larger.
+         ! number: at least 14 only in English
+         ! area: at least 2 mm^2 only in Japanese
+         ok: US wire gauge
+
+3. Run it again with that file, and keep the file with the manuals. It exits with 0 once every pair with a problem is accepted.
+
+       tmp/main ja.md en.md --accepted ok.txt
+
+       Compared 3 passages: problems in 0, accepted in 1.
+
+4. At the next revision, run the same command. It shows what's new or changed, and then the entries that it didn't use. Here "wire" became "cable".
+
+       ja.md:3: 電線は2mm²以上です。
+       en.md:3: The cable is AWG 14 or larger.
+         ! number: at least 14 only in English
+         ! area: at least 2 mm^2 only in Japanese
+
+       ok.txt:5: not used (no pair left): US wire gauge
+
+       Compared 3 passages: problems in 1.
+
+5. Check each open pair, and mend it, or copy its entry into ok.txt and give a reason. Or start a fresh file from a report with `--all`, which has every accepted pair with its reason, and add the new reasons there. Save that under another name first, since `> ok.txt` would empty the file before it's read.
+
+       tmp/main ja.md en.md --accepted ok.txt --all > next.txt
+       mv next.txt ok.txt
+
+The file is UTF-8, and the command never writes it. Don't go on to the `mv` if the command exits with 2 or 3, since it then has no whole report.
+- An entry is two or more quoted lines, and then one or more `!` lines. Its `ok:` may have any indentation, capitals and a full-width colon. Other lines are ignored, as are a byte-order mark, CRLF, and spaces at either end of a line.
+- An `ok:` with no reason, or with no entry directly above it, is refused with 2 and its `FILE:LINE`.
+- An entry fits a pair that has the same passages, tags and `!` lines, in the same order. File names, line numbers, steps' numbers and the form of `(nothing, …)` don't count. An allowance that changes the `!` lines opens the pair again, unless none is left.
+- An entry accepts one pair, and like pairs take like entries in order. If more pairs fit than there are entries with an `ok:`, none is accepted, and each entry is listed as `not used (fits 2 pairs)`. Check them all, and accept each.
+- An accepted pair that holds a warning is always printed, with its reason. It doesn't fail the run, and nor does an unused entry.
 
 ## The manuals
 They're UTF-8 Markdown or plain text.
@@ -69,11 +114,14 @@ The proofs begin after reading. These hold of the passages and quantities as the
 - In a pair with no problem, each quantity agrees with one on the other side, and each code with a digit is on both sides. That leaves out numbers that are only implied, as by "both" or 1本.
 - In such a pair, each stated value also has a counterpart of its own, so one that's stated twice is stated twice. A conversion in brackets needs none of its own. That a value and its conversion count as one is only tested.
 - A pair gets no problem if its passages are of one kind and severity, and have the same values, codes and words such as "maximum" in the same order. The values may differ by an allowance. In a step, a warning or a row, that has to be so of the sentences or cells as they were paired, and no sentence of a step or a warning may be left alone. It's only tested that a pair passes if it's reordered or repeats a code, or if a value's counterpart is in brackets.
-- The printed report has an entry for every pair with a problem, and at least one line for each problem. It ends in "no problems found" just when there are none. What the lines say is only tested.
-- Once the two files have been read and compared, the exit code is 0 just when no pair has a problem and 1 otherwise, or 3 if the report couldn't be written. A manual with no passages is never compared. A file or an allowance that's refused gives 2. It's only tested that a bad command line does too, and that good input isn't refused.
+- An accepted entry covers at most one pair, and only one whose wording is the same as its own. Like pairs are accepted just when there are enough entries for them all, first with first. Without `--accepted`, none is. Reading the entries, and taking a wording from an entry's or a pair's lines without their names and numbers, are only tested.
+- The printed report has an entry for every pair with a problem that isn't accepted, and at least one line for each problem. A pair that has a problem and holds a warning is printed even if it's accepted. The report ends in "no problems found" just when no pair has one, accepted or not. What the lines say, the list of unused entries and leaving out the other accepted pairs are only tested.
+- Once the two files have been read and compared, the exit code is 0 just when every pair with a problem is accepted and 1 otherwise, or 3 if the report couldn't be written. A manual with no passages is never compared. A file or an allowance that's refused gives 2. It's only tested that a bad command line does too, and that good input isn't refused.
 
 Reading is only tested: passages, warning labels, where a warning or a box ends and which paragraphs and bullets belong to it, numbers, limits, conditions, prohibitions, codes and allowances. So are choosing the right pairs, and noticing swapped values, or opposite limits that have no number. Two kinds of generated test cover it:
 - Pairs of manuals, each in its own layouts, wrapping, numerals and units, are run from text to exit code. A faithful pair has to pass with all its warnings and steps. One changed value, limit, code or level, or one dropped warning or step, has to fail. They're written from a fixed set of sentences and layouts, so wording that the reader doesn't know can still hide a warning or a limit.
 - Values are planted among any mix of headings, lists, labels and tables, and each has to be read once.
+
+Reports on such manuals are also saved, accepted and read back. An entry with no `ok:` has to fail, and so does a different slip in an accepted passage, unless it gives the same entry.
 
 That the aligner stays inside its search table is checked at run time.
