@@ -97,6 +97,10 @@ fn read_allowance(text: Str) -> Allowance {
     else fail BadInput { message: "--allow {text}: expected an amount such as 0.5% or 0.05Nm" }
 }
 
+spec fn has_open_problem(comparisons: [comparison.Comparison], taken: [Int?]) -> Bool {
+  any at, one in comparisons { one.problems.size > 0 and taken.get(at) is some(none) }
+}
+
 fn run(options: Options) -> u8 {
   // The manuals are compared once, with just the allowances that were declared.
   claim comparison.compare.calls.size <= 1
@@ -145,14 +149,7 @@ fn run(options: Options) -> u8 {
     any comparison.compare(_, _, _) returned comparisons {
       any acceptance.decide(_, _) returned decided {
         decided.taken.size == comparisons.size
-          and result
-            == if any at, one in comparisons {
-              one.problems.size > 0 and decided.taken[at] is none
-            } {
-              1
-            } else {
-              0
-            }
+          and result == if has_open_problem(comparisons, decided.taken) { 1 } else { 0 }
       }
     }
   }
