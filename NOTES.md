@@ -1,7 +1,7 @@
 # Notes
 
 ## Open questions
-- A saved report has two entries that are the same, and only one has an `ok:`. Should that accept the pair in the same position? For now only entries with an `ok:` count, so neither pair is accepted, and the report says "fits 2 pairs". A revision may have exchanged them.
+- A real warning or step may have a `--footer` TEXT in it, as `WARNING: Read the Installation Manual.` does. Should that fail the run? For now its line is left out, as the ticket says, and it's named on standard error, so that rules 3, 4 and 12 still hold. The report and the exit code don't change, since a header such as `3. Installation  BFP-A3653-C` can't be told from a step.
 
 ## Rules that must always hold
 1. Two quantities agree only if they're exactly equal after unit conversion, or differ by no more than an allowance that I declared.
@@ -19,6 +19,8 @@
 13. An acceptance covers one pair, and only while its text and problems are those that were accepted. Every other problem is printed, and fails the run.
 14. A warning that has no counterpart of the same severity is printed, accepted or not.
 15. The file of accepted differences is never written, and never changes how passages are paired or compared.
+16. The report's line numbers are those of the files as they are, with their footers.
+17. Without `--footer`, no line is left out as a footer, and the report has no line that counts them.
 
 ## Other rules
 Limits
@@ -95,3 +97,9 @@ Accepted differences
 - If a file is named just `ok`, the report's lines such as `ok:3: …` aren't `ok:` lines, unless they're directly under an entry.
 - Passages are matched as the report prints them. So a change that it doesn't show, such as to a heading's level, opens no pair, and a sentence that itself begins with `[step 3]` is taken to have that tag.
 - A pair that holds a warning on either side is printed when it's accepted, even if its severities agree.
+
+Footers
+- A footer is found in the file as it's written, before any markup is read. So one in a comment or in code is left out and counted too, and a `-->` or a `</div>` on its line goes with it.
+- The spaces at either end of a TEXT have to match too. Tabs and full-width spaces count as spaces when a TEXT is refused.
+- Whether a manual is in the right language, or has the same text as the other, is judged without its footers.
+- A warning or a step is named on standard error if it's found without `--footer`, and with it none of the same kind begins on that line. So that includes the bullets under a label that was left out.
