@@ -28,6 +28,9 @@ pub fn Line.as_plain(self) -> Line { Line { ..self, form: :plain, text: @marked_
 
 pub fn Line.is_quoted(self) -> Bool { @margin.quotes > 0 }
 
+// A line may end in LF, CR LF or a lone CR. This makes them all LF.
+pub fn unify_breaks(text: Str) -> Text { text.replace("\r\n", "\n").replace("\r", "\n") }
+
 pub fn classify(written: Str) -> Line {
   line = markup.remove(written)
   (margin, content) = unicode.split_prefix_where(

@@ -123,7 +123,7 @@ type Reader {
 pub fn read(text: Str, language: Language, glossary: Glossary) -> List<Passage> {
   labels = Labels(glossary, language)
   var reader = Reader { glossary, language }
-  shown = hidden.remove(text.trim_prefix("\u{feff}").replace("\r\n", "\n").replace("\r", "\n"))
+  shown = hidden.remove(lines.unify_breaks(text.trim_prefix("\u{feff}")))
   for one in boxes.split(shown, labels) {
     line = lines.classify(one.written)
     match one.edge {

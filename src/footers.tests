@@ -1,0 +1,25 @@
+test "a footer's whole line is left out, and the blank lines around it stay" {
+  expect remove("BFP 1\na\n2 BFP\nb\n\n- BFP -\n\nc\nBFP", ["BFP"])
+    == Body { text: "a\nb\n\n\nc", numbers: [2, 4, 5, 7, 8], left_out: 4 }
+  expect remove("BFP", ["BFP"]) == Body { text: "", numbers: [], left_out: 1 }
+}
+
+test "a mark is matched exactly" {
+  line = each("bfp-A 1", "ＢＦＰ－Ａ 1", "BFP-A1", "BFP-A", "BFP-\nA 1", "BFP-<b>A</b> 1")
+  expect remove(line, ["BFP-A "]).text == line
+}
+
+test "a line counts once, however many marks it has" {
+  expect remove("BFP-A3 BFP\nA3\nBFP\na", ["BFP", "A3", "BFP"])
+    == Body { text: "a", numbers: [4], left_out: 3 }
+}
+
+test "any kind of line break ends a footer" {
+  end = each("\n", "\r\n", "\r")
+  expect remove("\u{feff}BFP 1{end}a{end}BFP 2{end}b{end}", ["BFP"])
+    == Body { text: "a\nb\n", numbers: [2, 4, 5], left_out: 2 }
+}
+
+test "a footer doesn't join the CR above it to the LF below it" {
+  expect remove("a\rBFP\n\nb", ["BFP"]) == Body { text: "a\n\nb", numbers: [1, 3, 4], left_out: 1 }
+}
