@@ -9,6 +9,7 @@ import ./acceptance { AcceptedFile }
 import ./allowances
 import ./comparison
 import ./entries
+import ./footers { Mark }
 import ./glossary { Glossary }
 import ./manual
 import ./quantity { Allowance }
@@ -23,6 +24,7 @@ data Options {
   english: cli.File,    // the English manual
   glossary: cli.File?,  // terms that help to align them, in lines such as "ボルト = bolt"
   allow: List<Text>,    // a rounding allowance, such as 0.5% or 0.05Nm
+  footer: List<Mark>,   // leave out each line that has this text, such as a running header
   accepted: cli.File?,  // a report with "ok: REASON" under each difference that you accept
   all: Bool,            // show the pairs that agree or are accepted too
 }
@@ -32,6 +34,7 @@ Options is cli.Cli {
   english as "ENGLISH",
   glossary as "-g --glossary FILE",
   allow as "--allow AMOUNT",
+  footer as "--footer TEXT",
   accepted as "--accepted FILE"
 }
 
@@ -65,21 +68,23 @@ fn read_accepted(file: cli.File) -> AcceptedFile {
   AcceptedFile { name: "{file.path()}", entries: listed }
 }
 
-fn read_manual(file: cli.File, language: Language, terms: Glossary) -> Manual {
+fn read_manual(file: cli.File, language: Language, terms: Glossary, marks: [Mark]) -> Manual {
   claim if succeeds {
     any io.read_text(path, _) returned text {
-      path == file.path() and result.passages == manual.read(text, language, terms)
+      path == file.path()
+        and result.body == footers.remove(text, marks)
+        and result.passages == manual.read(result.body.text, language, terms)
     }
   }
 
-  text = read_text(file)
-  passages = manual.read(text, language, terms)
+  body = footers.remove(read_text(file), marks)
+  passages = manual.read(body.text, language, terms)
   if passages.is_empty() {
     fail BadInput { message: "{file.path()}: it has no text to compare" }
   }
 
-  japanese_letters = text.char_list().count(writing.is_japanese)
-  latin_letters = text.bytes.count(byte => byte.is_letter())
+  japanese_letters = body.text.char_list().count(writing.is_japanese)
+  latin_letters = body.text.bytes.count(byte => byte.is_letter())
   is_other_language = match language {
     :japanese => japanese_letters == 0 and latin_letters > 0
     :english => japanese_letters > latin_letters
@@ -89,7 +94,7 @@ fn read_manual(file: cli.File, language: Language, terms: Glossary) -> Manual {
     fail BadInput { message: "{file.path()}: expected the {language.title} manual here" }
   }
 
-  Manual { name: "{file.path()}", passages }
+  Manual { name: "{file.path()}", body, passages }
 }
 
 fn read_allowance(text: Str) -> Allowance {
@@ -105,11 +110,11 @@ fn run(options: Options) -> u8 {
   // The manuals are compared once, with just the allowances that were declared.
   claim comparison.compare.calls.size <= 1
   claim before comparison.compare(left, right, _) {
-    (any read_manual(file, _, _) returned read {
-      file == options.japanese and read.passages == left
+    (any read_manual(file, _, _, marks) returned read {
+      file == options.japanese and marks == options.footer and read.passages == left
     })
-      and any read_manual(file, _, _) returned read {
-        file == options.english and read.passages == right
+      and any read_manual(file, _, _, marks) returned read {
+        file == options.english and marks == options.footer and read.passages == right
       }
   }
 
@@ -139,7 +144,7 @@ fn run(options: Options) -> u8 {
     }
   }
 
-  claim before report.write(_, _, _, reported, _) {
+  claim before report.write(_, _, _, reported, _, _) {
     any acceptance.decide(_, _) returned decided { reported == decided }
   }
 
@@ -155,10 +160,10 @@ fn run(options: Options) -> u8 {
   }
 
   claim if succeeds and result != 3 {
-    any report.write(_, _, _, _, _) returned text { io.printed() == text }
+    any report.write(_, _, _, _, _, _) returned text { io.printed() == text }
   }
 
-  claim before report.write(japanese, english, reported, _, _) {
+  claim before report.write(japanese, english, reported, _, _, _) {
     any comparison.compare(left, right, _) returned comparisons {
       reported == comparisons and japanese.passages == left and english.passages == right
     }
@@ -167,8 +172,8 @@ fn run(options: Options) -> u8 {
   allowed = options.allow.map(text => read_allowance(text))
   terms = if options.glossary is some(file) { read_glossary(file) } else { glossary.empty() }
   accepted = if options.accepted is some(file) { read_accepted(file) } else { acceptance.no_file() }
-  japanese = read_manual(options.japanese, :japanese, terms)
-  english = read_manual(options.english, :english, terms)
+  japanese = read_manual(options.japanese, :japanese, terms, options.footer)
+  english = read_manual(options.english, :english, terms, options.footer)
 
   // A manual always agrees with itself, so naming one twice mustn't look like a pass.
   if japanese.passages == english.passages {
@@ -178,7 +183,14 @@ fn run(options: Options) -> u8 {
   comparisons = comparison.compare(japanese.passages, english.passages, allowed)
   wordings = report.wordings(japanese, english, comparisons)
   decided = acceptance.decide(wordings, accepted)
-  text = report.write(japanese, english, comparisons, decided, shows_all: options.all)
+  text = report.write(
+    japanese,
+    english,
+    comparisons,
+    decided,
+    shows_all: options.all,
+    counts_footers: not options.footer.is_empty(),
+  )
   io.write_stdout(text) catch e {
     return complain(3, "the report is incomplete: {e.unquoted()}")
   }

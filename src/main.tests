@@ -892,3 +892,154 @@ test "accepting one slip doesn't let a different one pass" (
     }
   })
 }
+
+test "footers are left out and counted, on whichever side their page numbers are" with scenarios {
+  with_tool(() => {
+    summary = "Compared 2 passages: no problems found.\n"
+    (japanese, english) = (
+      "電源を切ります。\n\nBFP-A3652-C  12\n\nボルトを25N・mで締めます。\n",
+      "Turn off the power.\n\nTighten the bolts to 25 N·m.\n\n14  BFP-A3653-C\n",
+    )
+    expect check(japanese, english).exit_code == 1
+    expect check(japanese, english, "--footer BFP-A365")
+      == CommandResult { stdout: "Lines left out: 1 in Japanese, 1 in English.\n{summary}" }
+
+    expect check(
+      "ボルトを25N・mで締めます。\n",
+      "Tighten the bolts to 25 N·m.\n",
+      "--footer BFP-A365",
+    )
+      == CommandResult {
+        stdout: "Lines left out: 0 in Japanese, 0 in English.\nCompared 1 passage: no problems found.\n",
+      }
+  })
+}
+
+test "the report's line numbers count the footers" with scenarios {
+  with_tool(() => {
+    expected = """
+      ja:7: [step 2] ボルトを12.5N・mで締めます。
+      en:4: [step 2] Tighten the bolts to 15.2 N·m.
+        ! torque: 12.5 N·m in Japanese, but 15.2 N·m in English
+
+      Lines left out: 2 in Japanese, 1 in English.
+      Compared 2 passages: problems in 1.
+
+      """
+    expect check(
+      "据付説明書 7\n\n1. 電源を切ります。\n\n据付説明書 8\n\n2. ボルトを12.5N・mで締めます。\n",
+      "Installation Manual 9\n\n1. Turn off the power.\n2. Tighten the bolts to 15.2 N·m.\n",
+      "--footer 据付説明書 --footer 'Installation Manual'",
+    ) == CommandResult { exit_code: 1, stdout: expected }
+
+    expect check("警告：高温です。\n\n# 本体\n", "BFP 1\rBFP 2\r\n# Robot\n", "--footer BFP").stdout
+      .starts_with("ja:1: [WARNING] 高温です。\nen:3: (nothing, before this)\n")
+  })
+}
+
+test "a sentence goes on across a footer, unless there's a blank line too" with scenarios {
+  with_tool(() => {
+    expected = """
+      ja:1: 可搬質量は5kg以下です。
+      en:1: The payload must be no more than 5 kg.
+
+      Lines left out: 0 in Japanese, 1 in English.
+      Compared 1 passage: no problems found.
+
+      """
+    (japanese, english) =
+      ("可搬質量は5kg以下です。\n", "The payload must be no more than\nBFP-A3653-C  14\n5 kg.\n")
+    expect check(japanese, english, "--footer BFP-A365 --all") == CommandResult { stdout: expected }
+    expect check(japanese, english.replace("14", "14\n"), "--footer BFP-A365").stdout
+      .contains("en:1: The payload must be no more than\nen:4: 5 kg.\n")
+  })
+}
+
+test "a table goes on across a footer" with scenarios {
+  with_tool(() => {
+    expected = """
+      ja:5: [row] リーチ | 931mm
+      en:4: [row] Reach | 913 mm
+        ! length: 931 mm in Japanese, but 913 mm in English
+
+      Lines left out: 1 in Japanese, 0 in English.
+      Compared 3 passages: problems in 1.
+
+      """
+    expect check(
+      "| 項目 | 仕様 |\n|---|---|\n| 質量 | 41kg |\nBFP-A3652-C  3\n| リーチ | 931mm |\n",
+      "| Item | Specification |\n|---|---|\n| Mass | 41 kg |\n| Reach | 913 mm |\n",
+      "--footer BFP-A365",
+    ) == CommandResult { exit_code: 1, stdout: expected }
+
+    // The header's unit reaches the next page.
+    expect check(
+      "| 軸 | 長さ（mm） |\n|---|---|\nBFP 3\n| J1 | 931 |\n",
+      "| Axis | Length |\n|---|---|\n| J1 | 93.1 cm |\n",
+      "--footer BFP",
+    ).exit_code == 0
+  })
+}
+
+test "the count of footers comes after the unused entries" with scenarios {
+  with_tool(() => {
+    phone_entry = """
+      ja:9: 電話は0120-123-456です。
+      en:9: Call 03-1234-5678.
+        ! code: 0120-123-456 in Japanese, but 03-1234-5678 in English
+      """
+    expected = """
+      ok.txt:10: not used (no pair left): local number
+
+      Lines left out: 1 in Japanese, 1 in English.
+      Compared 2 passages: problems in 0, accepted in 1.
+
+      """
+    expect check_accepting(
+      "ボルトを25N・mで締めます。\n\nBFP-A3652-C  1\n\n電線は2mm²以上です。\n",
+      "Tighten the bolts to 25 N·m.\n\nThe wire is AWG 14 or larger.\n\nBFP-A3653-C  1\n",
+      "{wire_entry}\n  ok: US wire gauge\n\n{phone_entry}\n  ok: local number\n",
+      "--footer BFP-A365 --footer A3652",
+    ) == CommandResult { stdout: expected }
+  })
+}
+
+test "the glossary and the accepted differences have no footers" with scenarios {
+  with_tool(() => {
+    write_file("terms", "注記 = NOTICE\n")
+    expected = """
+      Lines left out: 0 in Japanese, 0 in English.
+      Compared 2 passages: problems in 0, accepted in 1.
+
+      """
+    expect check_accepting(
+      "電源は100Vです。\n\n注記\n本書を保管してください。\n",
+      "The supply is 120 V.\n\nNOTICE\nKeep this manual.\n",
+      "{mains_entry}\n  ok: US mains\n\n{expected}",
+      "-g terms --footer '= NOTICE' --footer mains",
+    ) == CommandResult { stdout: expected }
+  })
+}
+
+test "a blank --footer is refused" with scenarios {
+  blank = each("", " ", "\t\u{3000} ")
+  with_tool(() => {
+    result = check("進む。", "Go.", "--footer BFP --footer '{blank}'")
+    expect result.exit_code == 2 and result.stdout == "" and result.stderr.contains("--footer")
+  })
+}
+
+test "a manual is judged without its footers before it's refused" with scenarios {
+  with_tool(() => {
+    expect check(
+      "ボルトを25N・mで締めます。\n",
+      "BFP-A3653-C  1\n\nBFP-A3653-C  2\n",
+      "--footer BFP-A365",
+    ) == refusal("en: it has no text to compare")
+    expect check("Go.\n据付説明書 1", "Go on.", "--footer 据付説明書")
+      == refusal("ja: expected the Japanese manual here")
+    expect check("進む。", "Go.\n据付説明書 1", "--footer 据付説明書").exit_code == 0
+    expect check("BFP 1\nPress 停止.", "Press 停止.\nBFP 2", "--footer BFP")
+      == refusal("the two manuals have the same text")
+  })
+}

@@ -3,26 +3,29 @@ import printf
 import ./acceptance { Acceptance }
 import ./comparison { Comparison, Problem, Surplus }
 import ./entries { Wording }
+import ./footers { Body }
 import ./manual { Kind, Passage }
 import ./quantity { Quantity, are_compared_as_written }
 import ./search { Span }
 import ./units { Dimension, Unit }
 import ./writing { Language }
 
-pub data Manual { name: Text, passages: List<Passage> }
+// The passages are read from the body, so their line numbers don't count the footers.
+pub data Manual { name: Text, body: Body, passages: List<Passage> }
 
 spec fn has_warning(manual: Manual, span: Span) -> Bool {
   any at, passage in manual.passages { span.start <= at < span.end and passage.kind is :warning(_) }
 }
 
 // Shows each pair that has an open problem or an accepted warning, or with `shows_all` every pair,
-// and then the unused entries and a summary.
+// and then the unused entries, any count of footers and a summary.
 pub fn write(
   japanese: Manual,
   english: Manual,
   comparisons: [Comparison],
   acceptance: Acceptance,
   shows_all: Bool,
+  counts_footers: Bool,
 ) -> Text {
   require acceptance.taken.size == comparisons.size
   claim every at, one in comparisons {
@@ -63,7 +66,8 @@ pub fn write(
     if shows_all or needs_reading { text.add(entry(japanese, english, one, reason)) }
   }
 
-  text + list_unused(acceptance) + summary(comparisons, acceptance)
+  counts: Text = if counts_footers { count_left_out(japanese, english) } else { "" }
+  text + list_unused(acceptance) + counts + summary(comparisons, acceptance)
 }
 
 fn holds_warning(japanese: Manual, english: Manual, one: Comparison) -> Bool {
@@ -129,6 +133,10 @@ fn list_unused(acceptance: Acceptance) -> Text {
   if text.is_empty() { text } else { text + "\n" }
 }
 
+fn count_left_out(japanese: Manual, english: Manual) -> Text {
+  "Lines left out: {japanese.body.left_out} in Japanese, {english.body.left_out} in English.\n"
+}
+
 const no_problems = "no problems found.\n"
 
 fn summary(comparisons: [Comparison], acceptance: Acceptance) -> Text {
@@ -153,15 +161,19 @@ fn quote(manual: Manual, span: Span) -> List<Text> {
 
   if span.size() == 0 {
     next = manual.passages.get(span.start) else return ["{manual.name}: (nothing, at the end)"]
-    return ["{manual.name}:{next.line}: (nothing, before this)"]
+    return ["{place_of(manual, next)}: (nothing, before this)"]
   }
 
   span.within(manual.passages).map(passage => {
     separator = if passage.kind == :row { " | " } else { " " }
     text = passage.sentences.map(sentence => sentence.text).join(separator)
     tag: Text = if passage.kind == :prose { "" } else { "[{name_of(passage.kind)}] " }
-    "{manual.name}:{passage.line}: {tag}{text}"
+    "{place_of(manual, passage)}: {tag}{text}"
   })
+}
+
+fn place_of(manual: Manual, passage: Passage) -> Text {
+  "{manual.name}:{manual.body.line_in_file(passage.line)}"
 }
 
 fn name_of(kind: Kind) -> Text {
