@@ -11,7 +11,7 @@ import ./comparison
 import ./entries
 import ./footers { Mark }
 import ./glossary { Glossary }
-import ./manual
+import ./manual { Passage }
 import ./quantity { Allowance }
 import ./report { Manual }
 import ./writing { Language }
@@ -77,7 +77,8 @@ fn read_manual(file: cli.File, language: Language, terms: Glossary, marks: [Mark
     }
   }
 
-  body = footers.remove(read_text(file), marks)
+  text = read_text(file)
+  body = footers.remove(text, marks)
   passages = manual.read(body.text, language, terms)
   if passages.is_empty() {
     fail BadInput { message: "{file.path()}: it has no text to compare" }
@@ -94,7 +95,13 @@ fn read_manual(file: cli.File, language: Language, terms: Glossary, marks: [Mark
     fail BadInput { message: "{file.path()}: expected the {language.title} manual here" }
   }
 
-  Manual { name: "{file.path()}", body, passages }
+  lost: List<Passage> = if body.left_out == 0 {
+    []
+  } else {
+    body.find_lost(manual.read(text, language, terms), passages)
+  }
+
+  Manual { name: "{file.path()}", body, passages, lost }
 }
 
 fn read_allowance(text: Str) -> Allowance {
@@ -195,11 +202,20 @@ fn run(options: Options) -> u8 {
     return complain(3, "the report is incomplete: {e.unquoted()}")
   }
 
+  name_lost(japanese)
+  name_lost(english)
   for at, one in comparisons {
     if not one.problems.is_empty() and decided.taken[at] is none { return 1 }
   }
 
   0
+}
+
+// No warning or step may vanish unseen, even if its line has a footer's text.
+fn name_lost(read: Manual) {
+  for quote in report.quote_lost(read) {
+    Log.line(system.unquoted_line("{program}: lost to --footer: {quote}"))
+  }
 }
 
 fn complain(exit_code: u8, message: Str) -> u8 {

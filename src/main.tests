@@ -1043,3 +1043,59 @@ test "a manual is judged without its footers before it's refused" with scenarios
       == refusal("the two manuals have the same text")
   })
 }
+
+fn lost_lines(quotes: [Str]) -> Text {
+  quotes.map(quote => "same-numbers: lost to --footer: {quote}\n").join("")
+}
+
+test "a warning or a step that has a footer's text is left out, and named" with scenarios {
+  with_tool(() => {
+    expect check(
+      "説明書 1\n\n警告：説明書を読んでください。\n\n1. 電源を切ります。\n",
+      "1. Turn off the power.\nManual 2\n2. Read the Manual.\n\nKeep the Manual.\n",
+      "--footer 説明書 --footer Manual",
+    )
+      == CommandResult {
+        stdout: "Lines left out: 2 in Japanese, 3 in English.\nCompared 1 passage: no problems found.\n",
+        stderr: lost_lines([
+          "ja:3: [WARNING] 説明書を読んでください。",
+          "en:3: [step 2] Read the Manual.",
+        ]),
+      }
+  })
+}
+
+test "a lost warning is named, even if its label or the footer is on another line" with scenarios {
+  (english, quotes): (Str, List<Str>) = each(
+    ("DANGER: Obey.\n- Read the Manual.", ["en:2: [DANGER] Read the Manual."]),
+    (":::danger\nObey.\n\nRead the Manual.\n:::", ["en:4: [DANGER] Read the Manual."]),
+    (
+      "DANGER: Read the Manual.\n- Obey.",
+      ["en:1: [DANGER] Read the Manual.", "en:2: [DANGER] Obey."],
+    ),
+    ("<!--\nManual -->\nDANGER: Obey.\n<!-- x -->\n\nGo.", ["en:3: [DANGER] Obey."]),
+  )
+  with_tool(() => {
+    expect check("進む。", english, "--footer Manual").stderr == lost_lines(quotes)
+  })
+}
+
+test "a footer inside a warning or a step loses neither" with scenarios {
+  with_tool(() => {
+    expect check(
+      "警告\n\nBFP 1\n\n次を守ってください。\nBFP 2\n- 手を入れないでください。\n\n1. 電源を\nBFP 3\n切ります。\n",
+      "WARNING: Observe the following.\n\nBFP 1\n\n- Keep your hands out.\n\n1. Turn off the power.\n",
+      "--footer BFP",
+    )
+      == CommandResult {
+        stdout: "Lines left out: 3 in Japanese, 1 in English.\nCompared 3 passages: no problems found.\n",
+      }
+  })
+}
+
+test "a lost warning can't send escapes to the terminal" with scenarios {
+  with_tool(() => {
+    named = check("進む。", "Go.\n\nDANGER: BFP\u{1b}[2J", "--footer BFP").stderr
+    expect named.contains("en:3: [DANGER] BFP") and not named.has(0x1b)
+  })
+}

@@ -10,8 +10,9 @@ import ./search { Span }
 import ./units { Dimension, Unit }
 import ./writing { Language }
 
-// The passages are read from the body, so their line numbers don't count the footers.
-pub data Manual { name: Text, body: Body, passages: List<Passage> }
+// The passages are read from the body, so their line numbers don't count the footers. `lost`
+// has the warnings and steps that went with the footers, and its line numbers are the file's.
+pub data Manual { name: Text, body: Body, passages: List<Passage>, lost: List<Passage> }
 
 spec fn has_warning(manual: Manual, span: Span) -> Bool {
   any at, passage in manual.passages { span.start <= at < span.end and passage.kind is :warning(_) }
@@ -164,12 +165,18 @@ fn quote(manual: Manual, span: Span) -> List<Text> {
     return ["{place_of(manual, next)}: (nothing, before this)"]
   }
 
-  span.within(manual.passages).map(passage => {
-    separator = if passage.kind == :row { " | " } else { " " }
-    text = passage.sentences.map(sentence => sentence.text).join(separator)
-    tag: Text = if passage.kind == :prose { "" } else { "[{name_of(passage.kind)}] " }
-    "{place_of(manual, passage)}: {tag}{text}"
-  })
+  span.within(manual.passages).map(passage => "{place_of(manual, passage)}: {tagged(passage)}")
+}
+
+pub fn quote_lost(manual: Manual) -> List<Text> {
+  manual.lost.map(passage => "{manual.name}:{passage.line}: {tagged(passage)}")
+}
+
+fn tagged(passage: Passage) -> Text {
+  separator = if passage.kind == :row { " | " } else { " " }
+  text = passage.sentences.map(sentence => sentence.text).join(separator)
+  tag: Text = if passage.kind == :prose { "" } else { "[{name_of(passage.kind)}] " }
+  "{tag}{text}"
 }
 
 fn place_of(manual: Manual, passage: Passage) -> Text {
