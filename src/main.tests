@@ -1099,3 +1099,89 @@ test "a lost warning can't send escapes to the terminal" with scenarios {
     expect named.contains("en:3: [DANGER] BFP") and not named.has(0x1b)
   })
 }
+
+// Each would be a different kind of passage, or hide one, if it were read.
+const sample_footers = [
+  "BFP-A3652-C  12",
+  "        12  BFP-A3652-C",
+  "- 12 - BFP",
+  "3. Installation  BFP",
+  "# 据付説明書 BFP",
+  "BFP | 12",
+  "WARNING: BFP",
+  "</div> BFP <!--",
+]
+
+// `numbers` says where each of the manual's own lines has moved to.
+type Paged { text: Text = "", numbers: List<Int> = [], footers: Int = 0 }
+
+// Puts a footer above each of these lines, or after the last.
+fn with_footers(text: Str, places: [u8]) -> Paged {
+  own = text.lines()
+  var paged = Paged {}
+  for at in 0..=own.size {
+    for place in places {
+      if Int(place) % (own.size + 1) == at {
+        paged.text.add("{sample_footers[(Int(place) + paged.footers) % sample_footers.size]}\n")
+        paged.footers += 1
+      }
+    }
+
+    if own.get(at) is some(line) {
+      paged.text.add("{line}\n")
+      paged.numbers.push(at + 1 + paged.footers)
+    }
+  }
+
+  paged
+}
+
+fn renumbered(report: Str, name: Str, numbers: [Int]) -> Text {
+  moved = report.split('\n').map(line => {
+    (digits, some(quoted)) = (line.strip_prefix("{name}:") else "").cut(':') else return Text(line)
+    number = digits.to_int() else return Text(line)
+    "{name}:{numbers[number - 1]}:{quoted}"
+  })
+
+  moved.join("\n")
+}
+
+test "footers change only a report's line numbers and its count, wherever they are" (
+  first: Outline,
+  second: Outline?,
+  japanese_places: List<u8>,
+  english_places: List<u8>,
+) with scenarios {
+  with_tool(() => {
+    (japanese, english) = (first.write(:japanese), (second else first).write(:english))
+    plain = check(japanese, english, "--all")
+    (left, right) = (with_footers(japanese, japanese_places), with_footers(english, english_places))
+    counts = "Lines left out: {left.footers} in Japanese, {right.footers} in English."
+    expected = renumbered(renumbered(plain.stdout, "ja", left.numbers), "en", right.numbers)
+      .replace("\nCompared ", "\n{counts}\nCompared ")
+    paged = check(left.text, right.text, "--all --footer BFP")
+    expect (paged.exit_code, paged.stdout) == (plain.exit_code, expected)
+  })
+}
+
+test "no warning or step vanishes unseen, whatever text is given as a footer's" (
+  outline: Outline,
+  place: u8,
+) with scenarios {
+  with_tool(() => {
+    (japanese, english) = (outline.write(:japanese), outline.write(:english))
+    words = english.words().filter(word => word != "#" and word != "Maintenance")
+    mark = words[Int(place) % words.size]
+    result = check(japanese, english, "--all '--footer={mark}'")
+    if result == refusal("en: it has no text to compare") { return }
+
+    shown = result.stdout + result.stderr.replace("same-numbers: lost to --footer: ", "")
+    for quote in check(japanese, english, "--all").stdout.lines() {
+      (start, some(_)) = quote.cut(']') else continue
+      tag = start.cut('[').1 else ""
+      if start.contains(": [") and (tag.starts_with("step") or outline.levels().has(tag)) {
+        expect "\n{shown}".contains("\n{start}]")
+      }
+    }
+  })
+}
