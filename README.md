@@ -18,10 +18,27 @@ The example has five mistakes. This is one of them, and examples/report.txt has 
 | `--glossary FILE` | Gives terms that help to align the manuals, in lines such as `ボルト = bolt`. Put `\|` between other spellings. A tab may replace the `=`. |
 | `--allow 0.5%` | Lets quantities differ by this share of the smaller one. |
 | `--allow 0.05Nm` | Lets quantities of one kind, here torques, differ by this much. You can repeat `--allow`. |
-| `--accepted FILE` | Lets the differences that you've checked pass, as the next section shows. |
+| `--footer TEXT` | Leaves out each line that has TEXT, such as a running header or footer. You can repeat it. |
+| `--accepted FILE` | Lets the differences that you've checked pass, as a section below shows. |
 | `--all` | Shows the pairs that agree or are accepted too, so that you can check the alignment. |
 
 It exits with 0 if it found no problems or all are accepted, 1 if it found others, 2 if it couldn't use its input, and 3 if it couldn't write the report. A manual with no passages is refused with 2.
+
+## Headers and footers
+A manual that's exported as text has a line such as `BFP-A3652-C  12` on each page, which would be reported as a stray code and number. Give `--footer` a part of that line that's the same on every page. It serves for headers too.
+
+    tmp/main ja.md en.md --footer BFP-A365 --footer 据付説明書
+
+    Lines left out: 2 in Japanese, 1 in English.
+    Compared 2 passages: no problems found.
+
+- TEXT may be anywhere in the line, and is matched exactly, including its case and width. Each TEXT applies to both manuals, and not to the glossary or the accepted differences. One that's empty or only spaces is refused with 2. If it looks like an option, write `--footer=-C`.
+- The whole line is left out, and counts once. The lines above and below it are read as neighbors, so a sentence or a table goes on across it.
+- Blank lines around a footer stay. So if there's one in mid-sentence or in a table, it still ends the paragraph or the table.
+- The report's line numbers are those of the files as they are, with their footers.
+- Choose a TEXT that only the footers have, and check the counts against the number of pages. Any other line that has it is left out too, and its values aren't compared. If that loses a warning or a step, it's named on standard error, though the run doesn't fail. So is a footer that only looks like one, as `3. Installation  BFP-A3653-C` does.
+
+      same-numbers: lost to --footer: en.md:5: [WARNING] Read the Installation Manual.
 
 ## Accepting a difference
 Some differences are meant, and others are false alarms. Accept each one once, and it stays accepted until its text or its problems change.
@@ -106,7 +123,9 @@ Check these by eye:
 - With no comma after an opening phrase, a subject is guessed from its form. "In use valves do not open below 4 bar" reads as a command.
 
 ## What's proved, and what's only tested
-The proofs begin after reading. These hold of the passages and quantities as they were read, however well they were aligned:
+It's proved that the lines that are left out and counted as footers are just those that have a `--footer` TEXT, so none without the option, and that the others are read in order and keep their numbers in the file. Dividing a file into lines, the numbers and counts that the report prints, and naming a lost warning or step on standard error are only tested.
+
+The other proofs begin after reading. These hold of the passages and quantities as they were read, however well they were aligned:
 - Two quantities agree just when they have the same kind of limit, measure the same thing, and are equal after conversion or within a declared allowance. So an upper limit never matches a lower one. If either is in a condition, that's the limit as it's written, whatever either sentence forbids, and both sentences or neither have to forbid something. Otherwise it's the limit after any prohibition has reversed it. No allowance covers a number with no unit.
 - Each unit has the size that follows from its definition, which is written out apart from the table of units. Which spelling means which unit is only tested.
 - Every passage of both manuals is in exactly one pair, whose other side may be empty.
@@ -121,6 +140,8 @@ The proofs begin after reading. These hold of the passages and quantities as the
 Reading is only tested: passages, warning labels, where a warning or a box ends and which paragraphs and bullets belong to it, numbers, limits, conditions, prohibitions, codes and allowances. So are choosing the right pairs, and noticing swapped values, or opposite limits that have no number. Two kinds of generated test cover it:
 - Pairs of manuals, each in its own layouts, wrapping, numerals and units, are run from text to exit code. A faithful pair has to pass with all its warnings and steps. One changed value, limit, code or level, or one dropped warning or step, has to fail. They're written from a fixed set of sentences and layouts, so wording that the reader doesn't know can still hide a warning or a limit.
 - Values are planted among any mix of headings, lists, labels and tables, and each has to be read once.
+
+Footers are put between any lines of such manuals, and may change only the report's line numbers and its count. When a word of the manual is given as TEXT, each warning and step has to be in the report with `--all`, or be named as lost.
 
 Reports on such manuals are also saved, accepted and read back. An entry with no `ok:` has to fail, and so does a different slip in an accepted passage, unless it gives the same entry.
 
