@@ -123,26 +123,46 @@ Check these by eye:
 - With no comma after an opening phrase, a subject is guessed from its form. "In use valves do not open below 4 bar" reads as a command.
 
 ## What's proved, and what's only tested
-It's proved that the lines that are left out and counted as footers are just those that have a `--footer` TEXT, so none without the option, and that the others are read in order and keep their numbers in the file. Dividing a file into lines, the numbers and counts that the report prints, and naming a lost warning or step on standard error are only tested.
+**Reading the manuals is only tested, so a run that passes doesn't prove that they agree.** The proofs are about the passages and values as they were read. A limit that's misread can pass against its opposite, and a warning or a unit that isn't recognized isn't checked. REVIEWS.md has examples of each.
 
-The other proofs begin after reading. These hold of the passages and quantities as they were read, however well they were aligned:
-- Two quantities agree just when they have the same kind of limit, measure the same thing, and are equal after conversion or within a declared allowance. So an upper limit never matches a lower one. If either is in a condition, that's the limit as it's written, whatever either sentence forbids, and both sentences or neither have to forbid something. Otherwise it's the limit after any prohibition has reversed it. No allowance covers a number with no unit.
-- Each unit has the size that follows from its definition, which is written out apart from the table of units. Which spelling means which unit is only tested.
+### Proved
+Values
+- Two quantities agree just when they're of one kind, such as two torques, have the same kind of limit, and are equal after conversion or within an allowance that you declared. No allowance covers a number with no unit.
+- So a limit that was read as an upper one never matches one that was read as a lower one. Limits are compared after any prohibition has reversed them. But if either is in a condition, they're compared as written, and both sentences or neither have to forbid something.
+- Each unit has the size that follows from its definition, which is written out apart from the table of units.
+
+Pairs, however well the passages were aligned
 - Every passage of both manuals is in exactly one pair, whose other side may be empty.
-- A pair that holds a warning is given a problem, unless it's one warning facing one of the same severity. The same goes for a step facing a step, and a heading facing a heading.
-- In a pair with no problem, each quantity agrees with one on the other side, and each code with a digit is on both sides. That leaves out numbers that are only implied, as by "both" or 1本.
-- In such a pair, each stated value also has a counterpart of its own, so one that's stated twice is stated twice. A conversion in brackets needs none of its own. That a value and its conversion count as one is only tested.
-- A pair gets no problem if its passages are of one kind and severity, and have the same values, codes and words such as "maximum" in the same order. The values may differ by an allowance. In a step, a warning or a row, that has to be so of the sentences or cells as they were paired, and no sentence of a step or a warning may be left alone. It's only tested that a pair passes if it's reordered or repeats a code, or if a value's counterpart is in brackets.
-- An accepted entry covers at most one pair, and only one whose wording is the same as its own. Like pairs are accepted just when there are enough entries for them all, first with first. Without `--accepted`, none is. Reading the entries, and taking a wording from an entry's or a pair's lines without their names and numbers, are only tested.
-- The printed report has an entry for every pair with a problem that isn't accepted, and at least one line for each problem. A pair that has a problem and holds a warning is printed even if it's accepted. The report ends in "no problems found" just when no pair has one, accepted or not. What the lines say, the list of unused entries and leaving out the other accepted pairs are only tested.
-- Once the two files have been read and compared, the exit code is 0 just when every pair with a problem is accepted and 1 otherwise, or 3 if the report couldn't be written. A manual with no passages is never compared. A file or an allowance that's refused gives 2. It's only tested that a bad command line does too, and that good input isn't refused.
+- A pair that holds a warning gets a problem, unless it's one warning facing one of the same severity. Likewise a step has to face one step, and a heading one heading.
+- In a pair with no problem, each code with a digit is on both sides, and each quantity agrees with one on the other side. That leaves out numbers that are only implied, as by "both" or 1本.
+- In such a pair, a value that's stated twice needs two counterparts. One that was read as a conversion, as 22 lb is in "10 kg (22 lb)", needs none of its own.
+- A pair gets no problem if its passages are of one kind and severity, and have the same values, codes and words such as "maximum", in the same order. The values may differ by an allowance. In a step, a warning or a row, this has to hold for each pair of sentences or cells, and each sentence of a step or a warning needs a counterpart.
 
-Reading is only tested: passages, warning labels, where a warning or a box ends and which paragraphs and bullets belong to it, numbers, limits, conditions, prohibitions, codes and allowances. So are choosing the right pairs, and noticing swapped values, or opposite limits that have no number. Two kinds of generated test cover it:
-- Pairs of manuals, each in its own layouts, wrapping, numerals and units, are run from text to exit code. A faithful pair has to pass with all its warnings and steps. One changed value, limit, code or level, or one dropped warning or step, has to fail. They're written from a fixed set of sentences and layouts, so wording that the reader doesn't know can still hide a warning or a limit.
+Footers
+- Just the lines that have a `--footer` TEXT are left out and counted as footers, so none without the option. The other lines keep their order and their numbers in the file.
+
+Accepted differences
+- An entry accepts at most one pair, whose wording has to be the same as its own. Without `--accepted`, no pair is accepted.
+- Pairs with the same wording are accepted just when there are enough entries for them all. The first pair takes the first entry, and so on.
+
+The report and the exit code
+- Every pair with a problem is printed unless it's accepted, with at least one line for each problem. If it holds a warning, it's printed even then.
+- The report ends in "no problems found" just when no pair has one, accepted or not.
+- Once the manuals have been compared, the exit code is 0 if every pair with a problem is accepted, and 1 if not. It's 3 instead if the report couldn't be written.
+- A file or an allowance that's refused gives 2. A manual with no passages is never compared.
+
+### Only tested
+- All reading: lines, passages, warning labels, what belongs to a warning or a box, numbers, the spellings of units, limits, conditions, prohibitions, conversions, codes and allowances.
+- Choosing the right pairs.
+- Noticing swapped values, opposite limits that have no number, and codes that have no digit, such as AC and DC.
+- That a value and its conversion count as one. That a pair passes if it's reordered or repeats a code, or if a value's counterpart is in brackets.
+- Reading the accepted entries, and working out an entry's or a pair's wording. So it's only tested that an accepted pair is reported again once its text or its problems change.
+- What the report's lines say, including their line numbers, the count of footers and the list of unused entries. That the other accepted pairs are left out of it.
+- Naming a warning or a step that's lost to `--footer`.
+- That a bad command line gives 2, and that good input isn't refused and causes no crash. That the aligner stays inside its search table is checked at run time.
+
+These tests use generated manuals:
+- Pairs of manuals, each in its own layouts, wrapping, numerals and units, are run from text to exit code. A faithful pair has to pass with all its warnings and steps. One changed value, limit, code or level, or one dropped warning or step, has to fail. They're written from a fixed set of sentences and layouts, so they say nothing of other wording.
 - Values are planted among any mix of headings, lists, labels and tables, and each has to be read once.
-
-Footers are put between any lines of such manuals, and may change only the report's line numbers and its count. When a word of the manual is given as TEXT, each warning and step has to be in the report with `--all`, or be named as lost.
-
-Reports on such manuals are also saved, accepted and read back. An entry with no `ok:` has to fail, and so does a different slip in an accepted passage, unless it gives the same entry.
-
-That the aligner stays inside its search table is checked at run time.
+- Footers are put between any lines, and may change only the report's line numbers and its count. When a word of the manual is given as TEXT, each warning and step has to be in the report with `--all`, or be named as lost. A warning that keeps its label but loses its text isn't named.
+- Reports are saved, accepted and read back. An entry with no `ok:` has to fail, and so does a different slip in an accepted passage, unless it gives the same entry.
