@@ -486,3 +486,35 @@ test "a box is found with a title in brackets, or an unquoted class" {
   english = each(":::caution[Heat]\nHot.\n:::", "<div class=caution>Hot.</div>")
   expect problems_of("警告：高温です。", english) == [:severities(:warning, :caution)]
 }
+
+test "a negation turns no limit into its opposite" {
+  (japanese, wrong, faithful) = each(
+    (
+      "5kg以上のワークは{each("持ち上げられません", "使えません", "搬送できません")}。",
+      "Workpieces of less than 5 kg cannot be lifted.",
+      "Workpieces of 5 kg or more cannot be lifted.",
+    ),
+    (
+      "電圧が20V未満ではロボットは動作しません。",
+      "The robot cannot operate at 20 V or more.",
+      "The robot cannot operate below 20 V.",
+    ),
+    (
+      "5分以上経過するまで端子に触れないでください。",
+      "Do not touch the terminals until less than 5 minutes have passed.",
+      "Do not touch the terminals until at least 5 minutes have passed.",
+    ),
+    (
+      "5分以上待ってカバーに触れないでください。",
+      "Wait less than 5 minutes and do not touch the cover.",
+      "Wait at least 5 minutes and do not touch the cover.",
+    ),
+    (
+      "質量は5kg以下です。",
+      "The mass is more than 5 kg, which cannot be changed.",
+      "The mass is 5 kg or less, which cannot be changed.",
+    ),
+  )
+  expect problems_of(japanese, wrong) is [:quantities(_)]
+  expect problems_of(japanese, faithful) == []
+}
