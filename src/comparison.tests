@@ -518,3 +518,92 @@ test "a negation turns no limit into its opposite" {
   expect problems_of(japanese, wrong) is [:quantities(_)]
   expect problems_of(japanese, faithful) == []
 }
+
+// The @ is a limit on 5 kg, and the # one on 5 minutes. A frame either states or denies its limit.
+type Frame { denies: Bool, japanese: Str, english: Str }
+
+fn frames(denies: Bool, listed: Str) -> List<Frame> {
+  listed.lines().map(line => {
+    (japanese, some(english)) = line.cut('=') else panic("a frame has both languages")
+    Frame { denies, japanese, english }
+  })
+}
+
+const stating_frames = """
+  質量は@です。=The mass is @.
+  質量は@です。=The mass is @, which cannot be changed.
+  質量は@です。=The mass, which cannot be changed, is @.
+  質量は@（変更不可）です。=The mass is @ (it must not be changed).
+  質量は@で、変更できません。=The mass is @ and cannot be changed.
+  質量は@で、傷がないこと。=The mass is @, with no scratches.
+  質量は@です（ハンドを含まない）。=The mass is @, not including the hand.
+  曲がらない@の重りを使います。=Use a weight of @ that cannot be bent.
+  @の重りで倒れないようにします。=Prevent tipping with a weight of @.
+  @の重りを置き、カバーに触れないでください。=Place @, and do not touch the cover.
+  @にしてカバーに触れないでください。=Make it @ and never touch the cover.
+  カバーに触れないで@にします。=Do not touch the cover and make it @.
+  質量は@なので、持たないでください。=Do not lift it, since it is @.
+  動かない場合は、@にします。=If it does not move, make it @.
+  | 質量は@です。変更しないでください。 |=| Do not change it. The mass is @. |
+  #待ってカバーに触れないでください。=Wait # and do not touch the cover.
+  #経過するまで回さないでください。=Do not turn it until # have passed.
+  """
+
+const denying_frames = """
+  @のワークを載せないでください。=Do not load workpieces of @.
+  @のワークは持ち上げられません。=Workpieces of @ cannot be lifted.
+  @のワークは搬送できません。=It is unable to carry workpieces of @.
+  @ではロボットは動作しません。=The robot cannot operate at @.
+  @では、ロボットは動作しなくなります。=At @, the robot does not operate.
+  @のワークには対応していません。=Workpieces of @ are not supported.
+  @のワークを持ち上げないこと。=Never lift workpieces that weigh @.
+  @のワークを持ち上げないようにしてください。=Be careful not to lift @.
+  @では使用しないこと。=Avoid using it at @.
+  @の荷物を持って歩かないでください。=Do not lift and carry @.
+  @の荷物を載せたり、吊ったりしないでください。=Do not load, hang or push @.
+  @の荷重がないことを確認します。=Check that there is no load of @.
+  @のワークは載せず、床に置きます。=Loads of @, which are heavy, must not be loaded.
+  #連続運転しないでください。=Do not run it for #.
+  """
+
+const all_frames = frames(false, stating_frames) + frames(true, denying_frames)
+
+// Each limit is two places from the one that faces the other way. The ? is a value.
+const comparisons = [
+  ("以下", "? or less"),
+  ("未満", "less than ?"),
+  ("以上", "? or more"),
+  ("超", "more than ?"),
+]
+
+fn passes_framed(left: Frame, japanese: Str, right: Frame, english: Str) -> Bool {
+  problems_of(
+    left.japanese.replace("@", "5kg{japanese}").replace("#", "5分{japanese}"),
+    right.english
+      .replace("@", english.replace("?", "5 kg"))
+      .replace("#", english.replace("?", "5 minutes")),
+  ).is_empty()
+}
+
+test "a sentence matches its translation just if their limits are the same, whatever they negate" {
+  for frame in all_frames {
+    for left, (japanese, _) in comparisons {
+      for right, (_, english) in comparisons {
+        expect (frame, japanese, english, passes_framed(frame, japanese, frame, english))
+          == (frame, japanese, english, left == right)
+      }
+    }
+  }
+}
+
+test "an upper limit never matches a lower one, whatever else either sentence negates" {
+  (left, at) = (all_frames[each(0..all_frames.size)], each(0..comparisons.size))
+  is_upper = (at < 2) != left.denies
+  for right in all_frames {
+    for place, (_, english) in comparisons {
+      if ((place < 2) != right.denies) == is_upper { continue }
+      expect (right, english, passes_framed(left, comparisons[at].0, right, english))
+        == (right, english, false)
+    }
+  }
+}
