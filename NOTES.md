@@ -5,7 +5,7 @@
 
 ## Rules that must always hold
 1. Two quantities agree only if they're exactly equal after unit conversion, or differ by no more than an allowance that I declared.
-2. An upper limit never matches a lower limit, even with the same number. If either is in a condition, both are taken as they're written.
+2. An upper limit never matches a lower limit, even with the same number, and whatever else its sentence negates. If either is in a condition, or the wording doesn't settle whether a negation reverses it, both are taken as they're written.
 3. Every warning, in either manual, is paired with one warning of the same severity, or is reported.
 4. Every step, in either manual, is paired with one step, or is reported.
 5. A quantity or a part code that the paired passage doesn't repeat is reported.
@@ -26,7 +26,11 @@
 Limits
 - 以下 and 未満 are different limits, as are 以上 and 超. A limit never matches a plain value.
 - A range is its two limits, so 10〜20 matches "at least 10 and at most 20", and 15 ± 5. One that's written from high to low is two plain values.
-- Outside a condition, a prohibition reverses a comparison in its clause, so "never load more than 5 kg" is an upper limit. It doesn't reverse "maximum" or "at least". "Avoid", "not to" and 避ける only reverse their own object, which ends at a comma or a condition. ないように and ないこと only reverse the comparison that they're attached to, or one before a verb of loading such as かける.
+- Outside a condition, a prohibition reverses a comparison in its own subject or object, so "never load more than 5 kg" is an upper limit. "Avoid", "not to" and 避ける only reverse their own object, which ends at a comma or a condition. ないように and ないこと only reverse the comparison that they're attached to, or one before a verb of loading such as かける.
+- A limit is under a negation, but not surely reversed, if the negation is a plain one such as "does not" or 動作しません, or is a prohibition beyond a comma, a verb in て or a limit of another kind. So is the time in 5分以上押さないでください. It only matches a limit that's written alike and is negated or forbidden too.
+- A negation is of something else if it's in brackets, after "which" or "that", after まで or 待って, or in a phrase such as "with no scratches" or 倒れないように固定する. Then the limit matches one that's written alike and isn't negated. Only beyond the end of its clause may it also match a forbidden opposite.
+- If a prohibition may cover two actions or only one, as in "never tilt it and load more than 5 kg" or 1m以上離れてアームに触れないでください, the other sentence has to have the same limit, not negated, and forbid something too.
+- No negation reverses "maximum", "at least" or a range. Under one, they match any limit that's written alike, and no other.
 - "Do not" is a prohibition unless it has a subject, as in "the valves do not open". An opening phrase such as "during operation" or "when lifting parts" is no subject, with or without its comma.
 - An English condition runs from "if" or "when" to a comma, a prohibition or a word such as "then". A Japanese one runs from the start of its clause to 場合 or とき. Every limit in it counts, including a range, but a plain value doesn't.
 - A sentence forbids something if it has a prohibition anywhere, including "cannot", "avoid", できません, ないようにする, and ないこと after its last verb.

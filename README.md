@@ -101,6 +101,8 @@ They're UTF-8 Markdown or plain text.
 
 ## Limits and values
 - A prohibition reverses a comparison, so "do not load more than 5 kg" is at most 5 kg.
+- Often the wording doesn't settle whether a negation reverses a limit, as in 20V未満では動作しません or 5秒以上押さないでください. Then the other language has to write the same limit, and negate it too. "It cannot operate below 20 V" passes, but even the faithful "It needs 20 V or more" is reported, with "a negation may reverse only one of them". Check such a pair, and accept it or reword it.
+- A negation of something else reverses nothing, as in "5 kg or less, which cannot be changed".
 - If either comparison is in a condition (if, when, 場合, とき), they agree only if they're the same limit as written, and both sentences or neither forbid something. "Does not exceed" is written as an upper limit, and forbids nothing. The report gives the limits as written, or says which side forbids.
 - After a colon, は or a cell's edge, the dash of `―10℃` or `− 10℃` is a minus sign.
 - In the Japanese manual, `〜5kg` is at most 5 kg and `5kg〜` at least 5 kg, unless they're part of a range.
@@ -109,7 +111,7 @@ They're UTF-8 Markdown or plain text.
 The command doesn't understand prose. Two warnings of one level in the same place are paired whatever they say, and without a glossary it may blame the neighbor of the warning that was dropped. A short sentence that's dropped from a warning or a step may be taken for one that was merged. A unit that it doesn't know is ignored if it's in katakana or has more than four letters. NOTES.md has the finer rules.
 
 Check these by eye:
-- A prohibition doesn't reach across "and". "Do not lift and carry more than 5 kg" reads as a lower limit.
+- What a prohibition covers is judged by its place in the sentence. "You cannot change a mass of 5 kg or less" reads as more than 5 kg, and "loads over 5 kg and tools are prohibited" as a lower limit. A negation in words that it doesn't know, such as "out of the question", is missed.
 - Letters alone aren't a code. CNA passes against CNB, and 端子A against "terminal B".
 - The order of values mostly isn't compared. 100×200 mm passes against 200 × 100 mm.
 - Implied numbers never conflict. ボルト1本 passes against "both bolts".
@@ -129,6 +131,7 @@ Check these by eye:
 Values
 - Two quantities agree just when they're of one kind, such as two torques, have the same kind of limit, and are equal after conversion or within an allowance that you declared. No allowance covers a number with no unit.
 - So a limit that was read as an upper one never matches one that was read as a lower one. Limits are compared after any prohibition has reversed them. But if either is in a condition, they're compared as written, and both sentences or neither have to forbid something.
+- A limit that a negation may or may not reverse is compared as written too, so it never matches one that's written the opposite way. A limit that was read as negated never matches the same words without the negation.
 - Each unit has the size that follows from its definition, which is written out apart from the table of units.
 
 Pairs, however well the passages were aligned

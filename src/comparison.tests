@@ -589,8 +589,9 @@ test "a sentence matches its translation just if their limits are the same, what
   for frame in all_frames {
     for left, (japanese, _) in comparisons {
       for right, (_, english) in comparisons {
-        expect (frame, japanese, english, passes_framed(frame, japanese, frame, english))
-          == (frame, japanese, english, left == right)
+        which = "{frame.japanese} {japanese} {english}"
+        expect "{which} {passes_framed(frame, japanese, frame, english)}"
+          == "{which} {left == right}"
       }
     }
   }
@@ -602,8 +603,38 @@ test "an upper limit never matches a lower one, whatever else either sentence ne
   for right in all_frames {
     for place, (_, english) in comparisons {
       if ((place < 2) != right.denies) == is_upper { continue }
-      expect (right, english, passes_framed(left, comparisons[at].0, right, english))
-        == (right, english, false)
+      which = "{right.english} {english}"
+      expect "{which} {passes_framed(left, comparisons[at].0, right, english)}" == "{which} false"
     }
   }
+}
+
+test "a plain prohibition still matches the limit that it sets" {
+  (japanese, english) = each(
+    ("5kgを超えてワークを載せないでください。", "Keep the load to 5 kg or less."),
+    ("40℃を超える環境で使用してはいけません。", "Use it at 40°C or less."),
+    ("0℃未満または40℃超では使用しないでください。", "Use it at 0 to 40°C."),
+    ("0〜40℃で使用します。", "It must not exceed 40°C or fall below 0°C."),
+    ("2kg以上で5kgを超えないでください。", "It is not less than 2 kg, not more than 5 kg."),
+    ("5kg以下とし、触れないでください。", "Never load more than 5 kg, and do not touch it."),
+    ("隙間は5mm以下で、傷がないこと。", "The gap must not exceed 5 mm, with no scratches."),
+    ("5kg以上でなければなりません。", "It must not be less than 5 kg."),
+  )
+  expect problems_of(japanese, english) == []
+}
+
+test "a negation doesn't reverse \"at least\", so that only matches a lower limit as written" {
+  english = "Workpieces of at least 5 kg cannot be carried."
+  expect problems_of("5kg以上のワークは運べません。", english) == []
+  expect problems_of("5kg未満のワークは搬送できません。", english) is [:quantities(_)]
+}
+
+test "a pair is reported if its wording doesn't settle what's negated" {
+  (japanese, english) = each(
+    ("5秒以上押さないでください。", "Press it for less than 5 seconds."),
+    ("1m以上離れてアームに触れないでください。", "Keep 1 m or more away."),
+    ("1m以上離れてアームに触れないでください。", "Do not keep 1 m or more away."),
+    ("5mを超えるホースを使います。", "Do not use cables and hoses longer than 5 m."),
+  )
+  expect problems_of(japanese, english) is [:quantities(_)]
 }

@@ -270,12 +270,15 @@ fn are_in_step(japanese: [Quantity], english: [Quantity], allowances: [Allowance
 
 type Sort = (Dimension, Limit?)
 
-// Limits are sorted as they're written if either side has a condition in their dimension.
+// Limits are sorted as they're written if one in their dimension may face a forbidden one that way.
 fn by_sort(own: [Quantity], others: [Quantity], by_limit: Bool) -> Map<Sort, List<Quantity>> {
-  conditional =
-    Set.of((own + others).filter(one => one.usage == :condition).map(one => one.unit.dimension))
+  as_written = Set.of(
+    (own + others)
+      .filter(one => one.usage is :condition | :negated | :unreversed)
+      .map(one => one.unit.dimension)
+  )
   stated_in(own).group_by(one => {
-    limit = if conditional.has(one.unit.dimension) { one.limit } else { one.meant_limit() }
+    limit = if as_written.has(one.unit.dimension) { one.limit } else { one.meant_limit() }
     (one.unit.dimension, if by_limit { some(limit) } else { none })
   })
 }

@@ -3,6 +3,7 @@ import unicode
 import ./codes
 import ./conditions
 import ./measures
+import ./negations { Scope }
 import ./phrases
 import ./quantity { Limit, Quantity, Side, Usage }
 import ./tokens { Cue, Token }
@@ -121,9 +122,10 @@ pub fn read(sentence: Str, caption: Caption = Caption {}, language: Language = :
   var parts = values.join(all_tokens, given_unit else caption.noted_unit else :number)
   if language == :japanese { values.bound_open_ranges(edit parts) }
   in_condition = conditions.find(parts)
+  scope = Scope(parts, in_condition)
   forbids = forbids_something(folded, all_tokens)
   for clause in parts.split_where(part => part is :other(:cue(:clause_end | :conjunction))) {
-    quantities = read_clause(clause, caption, in_condition[start..], forbids)
+    quantities = read_clause(clause, caption, scope, start, forbids)
     start += clause.size + 1
     facts.loose_limits += sides_named(clause)
       .filter(side => not quantities.any(one => one.limit.side() == side))
@@ -160,15 +162,15 @@ fn forbids_something(sentence: Str, all_tokens: [Token]) -> Bool {
     or ["にし", "にす", "に注意", "にご注意", "注意", "ご注意"].any(
       verb => verbs.contains("ないよう{verb}")
     )
-    or all_tokens.any(
-      token => token is :cue(:prohibition | :closing_prohibition | :avoidance | :closing_avoidance)
-    )
+    or all_tokens.any(token => token is :cue(cue) and cue.forbids())
 }
 
+// The clause begins at `start` in its sentence.
 fn read_clause(
   clause: [Part],
   caption: Caption,
-  in_condition: [Bool],
+  scope: Scope,
+  start: Int,
   forbids: Bool,
 ) -> List<Quantity> {
   extremes = find_extremes(clause)
@@ -178,12 +180,10 @@ fn read_clause(
     extreme: Limit? = extremes.get(at)
     wording = comparison(clause, at, extreme)
     limit = wording?.limit else extreme else caption.limit_on(group[0].unit)
-    usage: Usage = if in_condition[at] {
-      :condition
-    } else if wording?.is_reversible == true and is_prohibited(clause, at) {
-      :forbidden
-    } else {
+    usage: Usage = if limit is none and group[0].end == :whole {
       :statement
+    } else {
+      scope.usage_at(start + at, is_reversible: wording?.is_reversible == true)
     }
 
     for value in group { quantities.push(with_limit(value, limit, usage, forbids)) }
@@ -252,12 +252,13 @@ fn comparison(clause: [Part], at: Int, extreme: Limit?) -> Wording? {
   (limit, is_negated): (Limit, Bool) = match (cue_at(clause, previous), cue_at(clause, next)) {
     (some(:bound(limit)), _) => return Wording { limit }
     (_, some(:as_far_as)) => return Wording { limit: extreme else :at_most }
-    (prefix, some(:after(limit))) =>
-      (limit, prefix == :negation or cue_at(clause, next + 1) == :closing_negation)
+    (_, some(:after(limit))) =>
+      (limit, is_negation(cue_at(clause, at - 1)) or cue_at(clause, next + 1) == :closing_negation)
     (some(:before(limit) | :inequality(limit)), _) =>
-      (limit, cue_at(clause, previous - 1) == :negation)
-    (_, some(:bound(limit)))
-      if is_last and clause.get(next + 1) is not some(:other(:word)) => return Wording { limit }
+      (limit, is_negation(cue_at(clause, previous - 1)))
+    (_, some(:bound(limit))) if is_last and not is_word(clause.get(next + 1)) => return Wording {
+      limit,
+    }
     (_, some(:inequality(limit))) if is_last and next == at + 1 => return Wording {
       limit: limit.mirror(),
     }
@@ -266,6 +267,9 @@ fn comparison(clause: [Part], at: Int, extreme: Limit?) -> Wording? {
 
   Wording { limit: if is_negated { limit.complement() } else { limit }, is_reversible: true }
 }
+
+fn is_negation(cue: Cue?) -> Bool { cue is some(:negation | :absence) }
+fn is_word(part: Part?) -> Bool { part is some(:other(token)) and token.is_word() }
 
 // This many words may come between a value and its comparison.
 const max_words_between = 4
@@ -303,17 +307,6 @@ fn find_suffix(clause: [Part], at: Int) -> Int {
 
 fn is_pause(part: Part) -> Bool {
   part is :other(:cue(:pause | :japanese_comma | :condition | :closing_condition))
-}
-
-// "Never load more than 5 kg" sets an upper limit.
-fn is_prohibited(clause: [Part], at: Int) -> Bool {
-  before = clause[..at].last_where(part => is_pause(part) or part is :other(:cue(:avoidance)))
-  after =
-    clause[at..].first_where(part => is_pause(part) or part is :other(:cue(:closing_avoidance)))
-  clause.has(:other(:cue(:prohibition)))
-    or clause[at..].has(:other(:cue(:closing_prohibition)))
-    or before is some(:other(:cue(:avoidance)))
-    or after is some(:other(:cue(:closing_avoidance)))
 }
 
 // Returns the limit that each word such as "maximum" sets, by the position of its values.

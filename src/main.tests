@@ -1185,3 +1185,28 @@ test "no warning or step vanishes unseen, whatever text is given as a footer's" 
     }
   })
 }
+
+test "a limit is reported as it's written if a negation may not reverse it" with scenarios {
+  with_tool(() => {
+    expected = """
+      ja:1: [step 1] 5分以上待ってカバーに触れないでください。
+      en:1: [step 1] Wait less than 5 minutes and do not touch the cover.
+        ! time: at least 5 min in Japanese, but less than 5 min in English
+
+      ja:2: [step 2] 質量は5kg以下です。
+      en:2: [step 2] The mass is more than 5 kg, which cannot be changed.
+        ! mass: at most 5 kg in Japanese, but more than 5 kg in English
+
+      ja:3: [step 3] 20V未満では動作しません。
+      en:3: [step 3] It runs below 20 V.
+        ! voltage: less than 20 V in both, but a negation may reverse only one of them
+
+      Compared 3 passages: problems in 3.
+
+      """
+    expect check(
+      "1. 5分以上待ってカバーに触れないでください。\n2. 質量は5kg以下です。\n3. 20V未満では動作しません。\n",
+      "1. Wait less than 5 minutes and do not touch the cover.\n2. The mass is more than 5 kg, which cannot be changed.\n3. It runs below 20 V.\n",
+    ) == CommandResult { exit_code: 1, stdout: expected }
+  })
+}

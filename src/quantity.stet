@@ -64,11 +64,19 @@ pub type Role =
   | restated  // It repeats its neighbor in another unit, as 22 lb does in "10 kg (22 lb)".
   | implied   // It may be only a manner of speech, as "one" and "both" are, so it needs no match.
 
-// What a sentence does with a limit.
+// What a sentence does with a limit. From `statement` to `forbidden`, a negation reaches it more
+// and more surely.
 pub type Usage =
-  | statement  // "Load more than 5 kg."
-  | forbidden  // "Never load more than 5 kg."
-  | condition  // "If it's more than 5 kg, never lift it."
+  | statement   // "Load more than 5 kg."
+  | apart       // "It's more than 5 kg, which cannot be changed."
+  | joined      // "Never tilt it and load more than 5 kg."
+  | unreversed  // "Never touch it for at least 5 minutes."
+  | negated     // "It doesn't lift more than 5 kg."
+  | forbidden   // "Never load more than 5 kg."
+  | condition   // "If it's more than 5 kg, never lift it."
+
+// Does the wording leave it open whether a negation reverses the limit?
+pub fn Usage.is_doubtful(self) -> Bool { self is :apart | :joined | :unreversed | :negated }
 
 // A range is two quantities: its lower limit and its upper limit.
 pub data Quantity {
@@ -153,20 +161,41 @@ pub spec fn agreeing(a: Quantity, b: Quantity, allowances: [Allowance]) -> Bool 
   is_rounded = a.unit.dimension != :count and any one in allowances { is_allowed(one, a, b) }
   is_same_limit = if a.usage == :condition or b.usage == :condition {
     a.limit == b.limit and a.sentence_forbids == b.sentence_forbids
-  } else {
+  } else if a.usage is :statement | :forbidden and b.usage is :statement | :forbidden {
     a.meant_limit() == b.meant_limit()
+  } else {
+    a.limit == b.limit and are_negated_alike(a, b)
   }
 
   is_same_limit and a.unit.dimension == b.unit.dimension and (is_equal or is_rounded)
 }
 
-pub fn are_compared_as_written(a: Quantity, b: Quantity) -> Bool {
+pub fn has_condition(a: Quantity, b: Quantity) -> Bool {
   a.usage == :condition or b.usage == :condition
 }
 
+pub fn has_doubt(a: Quantity, b: Quantity) -> Bool {
+  not has_condition(a, b) and (a.usage.is_doubtful() or b.usage.is_doubtful())
+}
+
+// Does a negation cover both limits, or neither?
+pub fn are_negated_alike(a: Quantity, b: Quantity) -> Bool {
+  if (a.usage == :joined or b.usage == :joined) and a.sentence_forbids != b.sentence_forbids {
+    return false
+  }
+
+  a.usage == :unreversed
+    or b.usage == :unreversed
+    or (a.usage is :negated | :forbidden) == (b.usage is :negated | :forbidden)
+}
+
 fn limits_agree(a: Quantity, b: Quantity) -> Bool {
-  if not are_compared_as_written(a, b) { return a.meant_limit() == b.meant_limit() }
-  a.limit == b.limit and a.sentence_forbids == b.sentence_forbids
+  if has_condition(a, b) {
+    return a.limit == b.limit and a.sentence_forbids == b.sentence_forbids
+  }
+
+  if has_doubt(a, b) { return a.limit == b.limit and are_negated_alike(a, b) }
+  a.meant_limit() == b.meant_limit()
 }
 
 // A number with no unit is never rounded, since 100 bolts aren't 101.
@@ -183,10 +212,33 @@ pub proof fn an_upper_limit_never_matches_a_lower_one(
   lower: Quantity,
   allowances: [Allowance],
 ) {
-  require upper.usage != :condition, lower.usage != :condition
+  require upper.usage is :statement | :forbidden, lower.usage is :statement | :forbidden
   require upper.meant_limit() is :at_most | :below, lower.meant_limit() is :at_least | :above
 
   claim not agree(upper, lower, allowances) and not agree(lower, upper, allowances)
+}
+
+// A limit is only turned round to match if both sentences settle what they negate.
+pub proof fn a_doubtful_limit_never_matches_its_opposite(
+  upper: Quantity,
+  lower: Quantity,
+  allowances: [Allowance],
+) {
+  require upper.usage is not :statement | :forbidden or lower.usage is not :statement | :forbidden
+  require upper.limit is :at_most | :below, lower.limit is :at_least | :above
+
+  claim not agree(upper, lower, allowances) and not agree(lower, upper, allowances)
+}
+
+pub proof fn a_negation_is_never_dropped(
+  negated: Quantity,
+  plain: Quantity,
+  allowances: [Allowance],
+) {
+  require negated.usage is :negated | :forbidden, plain.usage is :statement | :apart | :joined
+  require negated.limit != :exactly, negated.limit == plain.limit
+
+  claim not agree(negated, plain, allowances) and not agree(plain, negated, allowances)
 }
 
 // This holds whatever either sentence forbids.

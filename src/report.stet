@@ -5,7 +5,7 @@ import ./comparison { Comparison, Problem, Surplus }
 import ./entries { Wording }
 import ./footers { Body }
 import ./manual { Kind, Passage }
-import ./quantity { Quantity, are_compared_as_written }
+import ./quantity { Quantity, are_negated_alike, has_condition, has_doubt }
 import ./search { Span }
 import ./units { Dimension, Unit }
 import ./writing { Language }
@@ -249,30 +249,35 @@ fn contrast_values(topic: Str, japanese: [Quantity], english: [Quantity]) -> Tex
   left = as_compared(japanese, english).map(one => "{one}")
   right = as_compared(english, japanese)
     .map(one => with_conversion(one, japanese.first()?.unit else one.unit))
-  language = lone_forbidder(japanese, english) else return contrast(topic, left, right)
-  remark = "only the {language.title} forbids something"
+  remark = remark_on(japanese, english) else return contrast(topic, left, right)
   if left == right { return "{topic}: {left.join(", ")} in both, but {remark}" }
   "{contrast(topic, left, right)}, and {remark}"
 }
 
-fn count_conditions(quantities: [Quantity]) -> Int {
-  quantities.count(one => one.usage == :condition)
+fn count_as_written(quantities: [Quantity]) -> Int {
+  quantities.count(one => one.usage == :condition or one.usage.is_doubtful())
 }
 
-// A forbidden limit is shown as it's written if it faces a condition.
+// A forbidden limit is shown as it's written if it faces a condition or a doubtful limit.
 fn as_compared(own: [Quantity], others: [Quantity]) -> List<Quantity> {
-  if count_conditions(others) <= count_conditions(own) { return own }
+  if count_as_written(others) <= count_as_written(own) { return own }
   own.map(one => Quantity { ..one, usage: :statement })
 }
 
-// Returns the one side that forbids something, if that keeps two like limits from agreeing.
-fn lone_forbidder(japanese: [Quantity], english: [Quantity]) -> Language? {
+// Says what keeps two limits from agreeing, if their wording doesn't show it.
+fn remark_on(japanese: [Quantity], english: [Quantity]) -> Text? {
   for left in japanese {
     for right in english {
-      if are_compared_as_written(left, right)
+      if has_condition(left, right)
           and left.limit == right.limit
           and left.sentence_forbids != right.sentence_forbids {
-        return if left.sentence_forbids { :japanese } else { :english }
+        language: Language = if left.sentence_forbids { :japanese } else { :english }
+        return "only the {language.title} forbids something"
+      }
+
+      has_limits = left.limit != :exactly and right.limit != :exactly
+      if has_limits and has_doubt(left, right) and not are_negated_alike(left, right) {
+        return "a negation may reverse only one of them"
       }
     }
   }

@@ -25,6 +25,11 @@ pub type Cue =
   | bound(Limit)       // Like `before`, but no negation reverses it.
   | extreme(Limit)     // It may be far from its number, as in "the maximum load is 5 kg".
   | negation
+  | absence  // Like a negation, but it covers only the noun after it.
+  | denial   // Like a negation, but it's never part of a comparison.
+  | closing_denial
+  | exception  // It may undo a negation, as "except" does.
+  | closing_exception
   | closing_negation  // Japanese negates what came before it.
   | do_not            // This is a prohibition, unless a subject comes before it.
   | prohibition
@@ -37,6 +42,13 @@ pub type Cue =
   | condition
   | closing_condition  // In Japanese, the condition comes before it.
   | clause_end
+  | link        // Another verb follows, which a negation may cover alone.
+  | linked_end  // This is a link and a clause's end.
+  | denied_end  // This is a denial and a clause's end.
+  | relative
+  | purpose
+  | waiting
+  | until
   | copula
   | label       // The next number names something, as in "axis 2".
   | heat        // Degrees in this sentence are a temperature.
@@ -57,6 +69,22 @@ pub type Cue =
   | direct
   | filler  // It may stand between a number and its qualifier, and leaves no token.
   | idiom   // It only looks like a numeral or a cue, and is a plain word.
+
+pub fn Cue.forbids(self) -> Bool {
+  self is :prohibition | :closing_prohibition | :avoidance | :closing_avoidance
+}
+
+// Is it a negation that covers what came before it?
+pub fn Cue.closes(self) -> Bool {
+  self is :closing_negation | :closing_denial | :closing_exception
+    or self is :closing_prohibition | :closing_avoidance
+}
+
+pub fn Cue.negates(self) -> Bool {
+  @forbids() or @closes() or self is :negation | :absence | :denial | :exception
+}
+
+pub fn Token.is_word(self) -> Bool { self is :word | :cue(:relative | :link) }
 
 const cues = list_cues()
 
@@ -119,7 +147,13 @@ const fixed_cues = phrases.of<Cue>([
   (:extreme(:at_most), "max,max.,maximum,upper limit,limited to,limit the,speed limit"),
   (:extreme(:at_most), "最大,最高,最長,上限,を上限,が上限,制限速度"),
   (:extreme(:at_least), "min,min.,minimum,lower limit,最小,最低,最短,下限,を下限,が下限"),
-  (:negation, "not,no,without,doesn't,didn't,won't,isn't,aren't,wasn't,weren't,hasn't,haven't"),
+  (:negation, "not,no,doesn't,didn't,won't,isn't,aren't,wasn't,weren't,hasn't,haven't"),
+  (:absence, "without,with no"),
+  (:denial, "unable,impossible,unnecessary,unsupported,unusable,fail to,fails to,neither,nor,none"),
+  (:closing_denial, "なく,不要,不能,非対応,禁じ,おやめ,やめて,お控え,ご遠慮,お避け"),
+  (:denied_end, "ず、"),
+  (:exception, "except,other than,forget"),
+  (:closing_exception, "以外,を除,なければ"),
   (:closing_negation, "ない,ません,ずに,ぬこと,ぬよう,ていない,ていません,ることなく"),
   (
     :closing_negation,
@@ -127,14 +161,17 @@ const fixed_cues = phrases.of<Cue>([
   ),
   (:closing_negation, "でない,ではない,ではありません,にしない,にはしない,とならない"),
   (:closing_negation, "にならない,にはならない,になりません,になっていない"),
-  (:closing_negation, "なかった,ていなかった,でなかった,にならなかった"),
+  (
+    :closing_negation,
+    "なかった,ていなかった,でなかった,にならなかった,ない可能性,ないおそれ,ない恐れ",
+  ),
   (:do_not, "do not,don't"),
   (:prohibition, "never,must not,mustn't,shall not,should not,shouldn't,may not,cannot,can't"),
   (
     :prohibition,
     "prohibited,forbidden,not allowed,not permitted,must be avoided,should be avoided",
   ),
-  (:closing_prohibition, "ないで,はいけ,はなりません,はならない"),
+  (:closing_prohibition, "ないで,ないで下さい,はいけ,はなりません,はならない"),
   // These would otherwise be read as the negations that they begin with.
   (:closing_prohibition, "にしないで,にはしないで,くしないで"),
   (:closing_prohibition, "禁止,厳禁,不可,できません,できない"),
@@ -142,17 +179,22 @@ const fixed_cues = phrases.of<Cue>([
   (:closing_avoidance, "避けて,避けます,避けること,避け、"),
   (:closing_avoidance, "かけないよう,加えないよう,載せないよう,かからないよう,加わらないよう"),
   (:closing_avoidance, "かけないこと,加えないこと,載せないこと,使わないこと,使用しないこと"),
-  (:pause, "while,by using,by keeping,by leaving,by staying,by waiting,で,し"),
+  (:pause, "while,by using,by keeping,by leaving,by staying,by waiting,after waiting,で"),
   (:japanese_comma, "、"),
   (:full_stop, "。"),
   (:condition, "if,when"),
   (:closing_condition, "場合,とき"),
   (:clause_end, ";,but,so,then,because,otherwise,unless,until,before,to avoid,to prevent"),
   (:clause_end, "にしないと,くしないと,にならないと,になっていないと,ていないか"),
-  (
-    :clause_end,
-    "し、,て、,け、,り、,れ、,め、,せ、,ち、,が、,ず、,ので,ため,限り,しか,前に,てから",
-  ),
+  (:clause_end, "し、,け、,り、,れ、,め、,せ、,ち、,が、,ので,ため,限り,しか,前に,てから"),
+  (:clause_end, "必ず、,まず、"),
+  (:linked_end, "て、,い、,き、,み、,び、,ぎ、,え、"),
+  (:link, "て,んで,し,ながら,たら,た後,た上で,たり、,だり、"),
+  (:link, "since,as it,as they,although,though,whereas,yet"),
+  (:relative, "which,that,who,whose,where,as"),
+  (:purpose, "よう"),
+  (:waiting, "待っ"),
+  (:until, "るまで"),
   (:copula, "is,are,:,=,は"),
   (:label, "axis,joint,step,steps,figure,figures,fig.,table,chapter,section,page,pin,parameter"),
   (:label, "bolt,screw,no.,#,図,表,手順,ステップ,第"),
@@ -191,6 +233,11 @@ const fixed_cues = phrases.of<Cue>([
     "三角,四角,六角,十字,第三者,数十,数百,数千,数万,超音波,不可欠,as shown above,as shown below",
   ),
   (:idiom, "under a,under an,under the,over a,over an,over the,での"),
+  // These oblige, and negate nothing.
+  (:idiom, "なければなりません,なければならない,なければいけません,なければいけない"),
+  (:idiom, "なくてはなりません,なくてはならない,なくてはいけません,なくてはいけない"),
+  (:idiom, "少なく,少ない,危ない,かまいません,構いません"),
+  (:idiom, "問題ありません,問題はありません,問題ない,問題なく,no problem,no problems"),
   // "Up to" names a target here, and not a limit.
   (
     :idiom,
@@ -238,10 +285,13 @@ pub fn split(sentence: Str) -> List<Token> {
       :cue(:idiom) => tokens.push(:word)
       :cue(:implied(count)) => tokens.push(count_of(count, is_implied: true))
       :cue(:do_not) => {
-        has_subject = commands.has_subject(text[..start], rest) else (tokens.last() is some(:word))
+        has_subject =
+          commands.has_subject(text[..start], rest) else (tokens.last()?.is_word() == true)
         tokens.push(:cue(if has_subject { :negation } else { :prohibition }))
       }
       :cue(:closing_avoidance) => tokens += [:cue(:closing_avoidance), :cue(:clause_end)]
+      :cue(:linked_end) => tokens += [:cue(:link), :cue(:clause_end)]
+      :cue(:denied_end) => tokens += [:cue(:closing_denial), :cue(:clause_end)]
       :cue(:alternating) => last_codes.push(:code("AC"))
       :cue(:direct) => last_codes.push(:code("DC"))
       token => tokens.push(token)
