@@ -1210,3 +1210,25 @@ test "a limit is reported as it's written if a negation may not reverse it" with
     ) == CommandResult { exit_code: 1, stdout: expected }
   })
 }
+
+test "a label is compared in spite of --footer, and a warning's other lines are listed"
+    with scenarios {
+  with_tool(() => {
+    expected = """
+      ja:1: [WARNING] DOC-7を読んでください。
+      en:1: [CAUTION] Read DOC-7.
+        ! severity: 警告 (WARNING) in Japanese, but CAUTION in English
+
+      ja:8: left out of a warning: DOC-7に従い、5kgを超えないでください。
+
+      Lines left out: 2 in Japanese, 0 in English.
+      Compared 3 passages: problems in 1.
+
+      """
+    expect check(
+      "警告：DOC-7を読んでください。\n\n電源を切ります。\n\nDOC-7  3\n\n危険\nDOC-7に従い、5kgを超えないでください。\n手を入れないでください。\n",
+      "CAUTION: Read DOC-7.\n\nTurn off the power.\n\nDANGER\nKeep your hands out.\n",
+      "--footer DOC-7",
+    ) == CommandResult { exit_code: 1, stdout: expected }
+  })
+}
