@@ -1232,3 +1232,43 @@ test "a label is compared in spite of --footer, and a warning's other lines are 
     ) == CommandResult { exit_code: 1, stdout: expected }
   })
 }
+
+// Returns the text of each English warning that a report quotes, and of each line that it lists.
+fn warnings_shown(report: Str) -> Text {
+  shown = report.lines()
+    .filter(line => line.starts_with("en:"))
+    .filter(line => quotes_warning(line) or line.contains(": left out of a warning: "))
+  shown.join("\n")
+}
+
+test "whatever text is given as a footer's, the report shows every word of every warning" (
+  outline: Outline,
+  place: u8,
+) with scenarios {
+  with_tool(() => {
+    (japanese, english) = (outline.write(:japanese), outline.write(:english))
+    words = english.words().filter(word => word != "#" and word != "Maintenance")
+    result = check(japanese, english, "--all '--footer={words[Int(place) % words.size]}'")
+    if result == refusal("en: it has no text to compare") { return }
+
+    all = warnings_shown(check(japanese, english, "--all").stdout)
+    shown = warnings_shown(result.stdout)
+    for word in words.filter(word => word.bytes.all(byte => byte is 'a'..='z')) {
+      expect (word, shown.count(word) >= all.words().filter(one => one == word).size)
+        == (word, true)
+    }
+  })
+}
+
+test "a wrong level fails, even if every label's line has a footer's text" (
+  outline: Outline,
+  at: u8,
+) with scenarios {
+  with_tool(() => {
+    english = outline.write_slip(:english, :level, Int(at) % outline.blocks.size) else return
+    marks =
+      "危険 警告 注意 通知 DANGER WARNING CAUTION NOTICE".words().map(word => "--footer {word}")
+    result = check(outline.write(:japanese), english, marks.join(" "))
+    expect result.exit_code == 1 and result.stdout.contains("Lines left out: 0 in Japanese, 0 in")
+  })
+}
