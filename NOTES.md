@@ -1,7 +1,7 @@
 # Notes
 
 ## Open questions
-- A real warning or step may have a `--footer` TEXT in it, as `WARNING: Read the Installation Manual.` does. Should that fail the run? For now its line is left out, as the ticket says, and it's named on standard error, so that rules 3, 4 and 12 still hold. The report and the exit code don't change, since a header such as `3. Installation  BFP-A3653-C` can't be told from a step.
+None.
 
 ## Rules that must always hold
 1. Two quantities agree only if they're exactly equal after unit conversion, or differ by no more than an allowance that I declared.
@@ -21,6 +21,7 @@
 15. The file of accepted differences is never written, and never changes how passages are paired or compared.
 16. The report's line numbers are those of the files as they are, with their footers.
 17. Without `--footer`, no line is left out as a footer, and the report has no line that counts them.
+18. With `--footer`, every line of a warning is compared, or is shown in the report.
 
 ## Other rules
 Limits
@@ -97,7 +98,7 @@ Structure
 Accepted differences
 - An entry's lines and its `ok:` have nothing between them. A blank line or a remark ends the entry, so an `ok:` after one is refused, as is a second `ok:`. The message names the first line that's refused.
 - The spaces at either end of a line, or of a reason, may be tabs or full-width. `ＯＫ：` in full-width letters and `ok :` aren't `ok:` lines, so they're ignored.
-- A quoted line's file name ends at its first `:NUMBER: `. A remark in that form directly above an entry is taken for one of its quoted lines, so the entry fits nothing. The report's own "not used" line isn't.
+- A quoted line's file name ends at its first `:NUMBER: `. A remark in that form directly above an entry is taken for one of its quoted lines, so the entry fits nothing. The report's own "not used" and "left out of a warning" lines aren't.
 - If a file is named just `ok`, the report's lines such as `ok:3: …` aren't `ok:` lines, unless they're directly under an entry.
 - Passages are matched as the report prints them. So a change that it doesn't show, such as to a heading's level, opens no pair, and a sentence that itself begins with `[step 3]` is taken to have that tag.
 - A pair that holds a warning on either side is printed when it's accepted, even if its severities agree.
@@ -106,4 +107,6 @@ Footers
 - A footer is found in the file as it's written, before any markup is read. So one in a comment or in code is left out and counted too, and a `-->` or a `</div>` on its line goes with it.
 - The spaces at either end of a TEXT have to match too. Tabs and full-width spaces count as spaces when a TEXT is refused.
 - Whether a manual is in the right language, or has the same text as the other, is judged without its footers.
-- A warning or a step is named on standard error if it's found without `--footer`, and with it none of the same kind begins on that line. So that includes the bullets under a label that was left out.
+- Whether a line has a label, or is part of a warning, is judged with all the footers still in the manual. So a footer under a label is listed, while a label in a comment, or a step or a row in a closed box, is left out as any other line is.
+- A line of a warning that has no TEXT is listed too, but not counted, if it's no longer in a warning of that level. That happens when a footer takes a `-->` or a `</div>` with it.
+- A step is named on standard error if it's found without `--footer`, and with it none with that number begins on that line.

@@ -36,9 +36,14 @@ A manual that's exported as text has a line such as `BFP-A3652-C  12` on each pa
 - The whole line is left out, and counts once. The lines above and below it are read as neighbors, so a sentence or a table goes on across it.
 - Blank lines around a footer stay. So if there's one in mid-sentence or in a table, it still ends the paragraph or the table.
 - The report's line numbers are those of the files as they are, with their footers.
-- Choose a TEXT that only the footers have, and check the counts against the number of pages. Any other line that has it is left out too, and its values aren't compared. If that loses a warning or a step, it's named on standard error, though the run doesn't fail. So is a footer that only looks like one, as `3. Installation  BFP-A3653-C` does.
+- Choose a TEXT that only the footers have, and check the counts against the number of pages. Any other line that has it is left out too, and its values aren't compared. If that loses a step, it's named on standard error, though the run doesn't fail. So is a footer that only looks like one, as `3. Installation  BFP-A3653-C` does.
 
-      same-numbers: lost to --footer: en.md:5: [WARNING] Read the Installation Manual.
+      same-numbers: lost to --footer: en.md:5: [step 2] Read the Installation Manual.
+
+- A line with a warning's label is never left out or counted. It's compared as usual.
+- Any other line of a warning can't be told from a footer in mid-warning. It's left out and counted, and the report lists it after any unused entries. **Check these lines by eye,** since they aren't compared and don't fail the run.
+
+      ja.md:8: left out of a warning: 据付説明書に従い、5kgを超えないでください。
 
 ## Accepting a difference
 Some differences are meant, and others are false alarms. Accept each one once, and it stays accepted until its text or its problems change.
@@ -142,7 +147,7 @@ Pairs, however well the passages were aligned
 - A pair gets no problem if its passages are of one kind and severity, and have the same values, codes and words such as "maximum", in the same order. The values may differ by an allowance. In a step, a warning or a row, this has to hold for each pair of sentences or cells, and each sentence of a step or a warning needs a counterpart.
 
 Footers
-- Just the lines that have a `--footer` TEXT are left out and counted as footers, so none without the option. The other lines keep their order and their numbers in the file.
+- Just the lines that have a `--footer` TEXT, and weren't read as having a label, are left out and counted as footers, so none without the option. The other lines keep their order and their numbers in the file.
 
 Accepted differences
 - An entry accepts at most one pair, whose wording has to be the same as its own. Without `--accepted`, no pair is accepted.
@@ -161,11 +166,11 @@ The report and the exit code
 - That a value and its conversion count as one. That a pair passes if it's reordered or repeats a code, or if a value's counterpart is in brackets.
 - Reading the accepted entries, and working out an entry's or a pair's wording. So it's only tested that an accepted pair is reported again once its text or its problems change.
 - What the report's lines say, including their line numbers, the count of footers and the list of unused entries. That the other accepted pairs are left out of it.
-- Naming a warning or a step that's lost to `--footer`.
+- Listing the lines that a warning loses to `--footer`, and naming a lost step.
 - That a bad command line gives 2, and that good input isn't refused and causes no crash. That the aligner stays inside its search table is checked at run time.
 
 These tests use generated manuals:
 - Pairs of manuals, each in its own layouts, wrapping, numerals and units, are run from text to exit code. A faithful pair has to pass with all its warnings and steps. One changed value, limit, code or level, or one dropped warning or step, has to fail. They're written from a fixed set of sentences and layouts, so they say nothing of other wording.
 - Values are planted among any mix of headings, lists, labels and tables, and each has to be read once.
-- Footers are put between any lines, and may change only the report's line numbers and its count. When a word of the manual is given as TEXT, each warning and step has to be in the report with `--all`, or be named as lost. A warning that keeps its label but loses its text isn't named.
+- Footers are put between any lines, and may change only the report's line numbers, its list of them and its count. When a word of the manual is given as TEXT, every word of each warning has to be in the report with `--all`, and each step has to be there or be named as lost. A wrong level has to fail even if every label has a TEXT.
 - Reports are saved, accepted and read back. An entry with no `ok:` has to fail, and so does a different slip in an accepted passage, unless it gives the same entry.

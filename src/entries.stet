@@ -37,7 +37,7 @@ pub fn parse(text: Str) -> List<Entry> {
       problems.push(line)
     } else if quoted_in(line) is some(quoted) {
       if not problems.is_empty() { (quotes, problems) = ([], []) }
-      if not (quotes.is_empty() and tells_of_unused_entry(quoted)) { quotes.push(line) }
+      if not (quotes.is_empty() and is_report_note(quoted)) { quotes.push(line) }
     } else {
       (quotes, problems) = ([], [])
     }
@@ -58,8 +58,10 @@ fn names_file_ok(line: Str) -> Bool {
     and (after_line_number(rest) is not none or rest == " {nothing_at_end}")
 }
 
-fn tells_of_unused_entry(text: Str) -> Bool {
-  text.starts_with("not used (no pair left): ") or text.starts_with("not used (fits ")
+fn is_report_note(text: Str) -> Bool {
+  ["not used (no pair left): ", "not used (fits ", "left out of a warning: "].any(
+    start => text.starts_with(start)
+  )
 }
 
 const nothing_at_end = "(nothing, at the end)"

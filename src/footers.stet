@@ -1,7 +1,8 @@
 // Leaves out a manual's running headers and footers.
 import unicode
 import ./lines
-import ./manual { Passage }
+import ./manual { Passage, Reading }
+import ./sentences { Excerpt }
 
 // A line that has this anywhere in it is a footer.
 pub type Mark = Text where not unicode.trim(it).is_empty(), "can't be empty or only spaces"
@@ -13,26 +14,30 @@ fn lines_of(file: Str) -> List<Text> {
   lines.unify_breaks(file).split('\n').map(line => Text(line))
 }
 
-spec fn is_footer(line: Str, marks: [Mark]) -> Bool {
-  any mark in marks { line.contains(mark) }
+// A line with a warning's label is no footer, whatever else it has.
+spec fn is_footer(number: Int, line: Str, marks: [Mark], label_lines: Set<Int>) -> Bool {
+  not label_lines.has(number) and any mark in marks { line.contains(mark) }
 }
 
-pub fn remove(file: Str, marks: [Mark]) -> Body {
+pub fn remove(file: Str, marks: [Mark], label_lines: Set<Int>) -> Body {
   spec all = lines_of(file)
 
   // Just the footers are left out and counted, and each other line keeps its order and its number.
-  claim every at, line in all { result.numbers.has(at + 1) == not is_footer(line, marks) }
+  claim every at, line in all {
+    result.numbers.has(at + 1) == not is_footer(at + 1, line, marks, label_lines)
+  }
+
   claim every number in result.numbers { 1 <= number <= all.size }
   claim every at in 1..result.numbers.size { result.numbers[at - 1] < result.numbers[at] }
   claim result.text == result.numbers.map(number => all[number - 1]).join("\n")
-  claim result.left_out == all.count(line => is_footer(line, marks))
+  claim result.left_out == all.size - result.numbers.size
 
   written = lines_of(file)
   var kept = List<Text>(), numbers = List<Int>()
   for at, line in written {
     invariant kept == numbers.map(number => written[number - 1])
 
-    if not marks.any(mark => line.contains(mark)) {
+    if label_lines.has(at + 1) or not marks.any(mark => line.contains(mark)) {
       kept.push(line)
       numbers.push(at + 1)
     }
@@ -44,11 +49,11 @@ pub fn remove(file: Str, marks: [Mark]) -> Body {
 // Takes the number of a line in `text`, and returns its number in the file.
 pub fn Body.line_in_file(self, line: Int) -> Int { @numbers[line - 1] }
 
-// A real warning or step may have a mark in it. This returns those that were read from the whole
-// file, and have none of their kind on the same line among the body's passages.
-pub fn Body.find_lost(self, of_file: [Passage], of_body: [Passage]) -> List<Passage> {
+// A real step may have a mark in it. This returns those that were read from the whole file, and
+// have none like them on the same line among the body's passages.
+pub fn Body.find_lost_steps(self, of_file: [Passage], of_body: [Passage]) -> List<Passage> {
   claim every one in of_file {
-    if one.kind is :warning(_) | :step(_) {
+    if one.kind is :step(_) {
       result.has(one) or any kept in of_body {
         kept.kind == one.kind and @numbers[kept.line - 1] == one.line
       }
@@ -56,7 +61,22 @@ pub fn Body.find_lost(self, of_file: [Passage], of_body: [Passage]) -> List<Pass
   }
 
   kept = Set.of(of_body.map(passage => (@line_in_file(passage.line), passage.kind)))
-  of_file.filter(
-    passage => passage.kind is :warning(_) | :step(_) and not kept.has((passage.line, passage.kind))
-  )
+  of_file.filter(passage => passage.kind is :step(_) and not kept.has((passage.line, passage.kind)))
+}
+
+// Returns each line of the file's warnings that isn't in one of the same level in the body. It's
+// a footer itself, unless a footer took a closing mark such as --> with it.
+pub fn Body.find_cut_lines(self, file: Str, of_file: Reading, of_body: Reading) -> List<Excerpt> {
+  claim every (number, level) in of_file.warning_lines.keys() {
+    (any (line, kept) in of_body.warning_lines.keys() {
+      kept == level and @numbers[line - 1] == number
+    }) or result.has(Excerpt { line: number, text: unicode.trim(lines_of(file)[number - 1]) })
+  }
+
+  kept = Set.of(of_body.warning_lines.keys().map(((line, level)) => (@line_in_file(line), level)))
+  cut = of_file.warning_lines.keys().filter(one => not kept.has(one)).map(((number, _)) => number)
+  written = lines_of(file)
+  Set.of(cut)
+    .keys()
+    .map(number => Excerpt { line: number, text: unicode.trim(written[number - 1]) })
 }

@@ -11,7 +11,7 @@ import ./comparison
 import ./entries
 import ./footers { Mark }
 import ./glossary { Glossary }
-import ./manual { Passage }
+import ./manual { Reading }
 import ./quantity { Allowance }
 import ./report { Manual }
 import ./writing { Language }
@@ -68,18 +68,28 @@ fn read_accepted(file: cli.File) -> AcceptedFile {
   AcceptedFile { name: "{file.path()}", entries: listed }
 }
 
+// Reads a manual with its footers in it, to see which lines are warnings. One that has no footers
+// needn't be read twice.
+fn read_whole(text: Str, language: Language, terms: Glossary, marks: [Mark]) -> Reading {
+  if not marks.any(mark => text.contains(mark)) { return Reading {} }
+  manual.read_with_lines(text, language, terms)
+}
+
 fn read_manual(file: cli.File, language: Language, terms: Glossary, marks: [Mark]) -> Manual {
   claim if succeeds {
     any io.read_text(path, _) returned text {
       path == file.path()
-        and result.body == footers.remove(text, marks)
+        and result.body
+          == footers.remove(text, marks, read_whole(text, language, terms, marks).label_lines)
         and result.passages == manual.read(result.body.text, language, terms)
     }
   }
 
   text = read_text(file)
-  body = footers.remove(text, marks)
-  passages = manual.read(body.text, language, terms)
+  whole = read_whole(text, language, terms, marks)
+  body = footers.remove(text, marks, whole.label_lines)
+  reading = manual.read_with_lines(body.text, language, terms)
+  passages = reading.passages
   if passages.is_empty() {
     fail BadInput { message: "{file.path()}: it has no text to compare" }
   }
@@ -95,13 +105,13 @@ fn read_manual(file: cli.File, language: Language, terms: Glossary, marks: [Mark
     fail BadInput { message: "{file.path()}: expected the {language.title} manual here" }
   }
 
-  lost: List<Passage> = if body.left_out == 0 {
-    []
-  } else {
-    body.find_lost(manual.read(text, language, terms), passages)
+  Manual {
+    name: "{file.path()}",
+    body,
+    passages,
+    lost_steps: body.find_lost_steps(whole.passages, passages),
+    cut_lines: body.find_cut_lines(text, whole, reading),
   }
-
-  Manual { name: "{file.path()}", body, passages, lost }
 }
 
 fn read_allowance(text: Str) -> Allowance {
@@ -211,7 +221,7 @@ fn run(options: Options) -> u8 {
   0
 }
 
-// No warning or step may vanish unseen, even if its line has a footer's text.
+// No step may vanish unseen, even if its line has a footer's text.
 fn name_lost(read: Manual) {
   for quote in report.quote_lost(read) {
     Log.line(system.unquoted_line("{program}: lost to --footer: {quote}"))

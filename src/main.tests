@@ -1044,59 +1044,68 @@ test "a manual is judged without its footers before it's refused" with scenarios
   })
 }
 
-fn lost_lines(quotes: [Str]) -> Text {
-  quotes.map(quote => "same-numbers: lost to --footer: {quote}\n").join("")
-}
-
-test "a warning or a step that has a footer's text is left out, and named" with scenarios {
+test "a step that has a footer's text is left out, and named" with scenarios {
   with_tool(() => {
     expect check(
-      "説明書 1\n\n警告：説明書を読んでください。\n\n1. 電源を切ります。\n",
+      "説明書 1\n\n1. 電源を切ります。\n",
       "1. Turn off the power.\nManual 2\n2. Read the Manual.\n\nKeep the Manual.\n",
       "--footer 説明書 --footer Manual",
     )
       == CommandResult {
-        stdout: "Lines left out: 2 in Japanese, 3 in English.\nCompared 1 passage: no problems found.\n",
-        stderr: lost_lines([
-          "ja:3: [WARNING] 説明書を読んでください。",
-          "en:3: [step 2] Read the Manual.",
-        ]),
+        stdout: "Lines left out: 1 in Japanese, 3 in English.\nCompared 1 passage: no problems found.\n",
+        stderr: "same-numbers: lost to --footer: en:3: [step 2] Read the Manual.\n",
       }
   })
 }
 
-test "a lost warning is named, even if its label or the footer is on another line" with scenarios {
-  (english, quotes): (Str, List<Str>) = each(
-    ("DANGER: Obey.\n- Read the Manual.", ["en:2: [DANGER] Read the Manual."]),
-    (":::danger\nObey.\n\nRead the Manual.\n:::", ["en:4: [DANGER] Read the Manual."]),
-    (
-      "DANGER: Read the Manual.\n- Obey.",
-      ["en:1: [DANGER] Read the Manual.", "en:2: [DANGER] Obey."],
-    ),
-    ("<!--\nManual -->\nDANGER: Obey.\n<!-- x -->\n\nGo.", ["en:3: [DANGER] Obey."]),
+test "just the lines that a warning loses are listed, wherever its label is" with scenarios {
+  (english, listed, count): (Str, List<(Int, Str)>, Int) = each(
+    ("DANGER: Obey.\n- Read the Manual.", [(2, "- Read the Manual.")], 1),
+    (":::danger\nRead the Manual.\n\nObey.\n:::", [(2, "Read the Manual.")], 1),
+    ("> DANGER\n> Read\n>  the Manual \t\n> now.\n\nManual 2", [(3, ">  the Manual")], 2),
+    ("Go by\nthe Manual\nnow. DANGER: Manual\n\u{3000}Manual use.", [(4, "Manual use.")], 2),
+    ("DANGER: Read the Manual.\n- Obey.", [], 0),
+    ("| Manual | DANGER: Obey. |\n| Manual | 2 |", [], 1),
+    ("<div class=danger>Manual\nObey.</div>", [], 0),
+    ("Go.\n<!-- DANGER: Manual -->", [], 1),
+    ("<!--\nManual -->\nDANGER: Obey.\n<!-- x -->\n\nGo.", [(3, "DANGER: Obey.")], 1),
   )
   with_tool(() => {
-    expect check("進む。", english, "--footer Manual").stderr == lost_lines(quotes)
+    result = check("進む。", english, "--footer Manual")
+    expect result.stdout.lines().filter(line => line.contains("left out of")).join("\n")
+      == listed.map(((number, text)) => "en:{number}: left out of a warning: {text}").join("\n")
+    expect result.stdout.contains(", {count} in English.\n") and result.stderr == ""
   })
 }
 
-test "a footer inside a warning or a step loses neither" with scenarios {
+test "a footer inside a warning or a step loses neither, and is listed after the unused entries"
+    with scenarios {
   with_tool(() => {
-    expect check(
+    expected = """
+      ok.txt:5: not used (no pair left): US mains
+
+      ja:3: left out of a warning: BFP 1
+      en:2: left out of a warning: BFP 4
+
+      Lines left out: 3 in Japanese, 2 in English.
+      Compared 3 passages: no problems found.
+
+      """
+    expect check_accepting(
       "警告\n\nBFP 1\n\n次を守ってください。\nBFP 2\n- 手を入れないでください。\n\n1. 電源を\nBFP 3\n切ります。\n",
-      "WARNING: Observe the following.\n\nBFP 1\n\n- Keep your hands out.\n\n1. Turn off the power.\n",
+      "WARNING: Observe\nBFP 4\nthe following.\n\nBFP 1\n\n- Keep your hands out.\n\n1. Turn off the power.\n",
+      "en:2: left out of a warning: BFP 4\n{mains_entry}\n  ok: US mains\n",
       "--footer BFP",
-    )
-      == CommandResult {
-        stdout: "Lines left out: 3 in Japanese, 1 in English.\nCompared 3 passages: no problems found.\n",
-      }
+    ) == CommandResult { stdout: expected }
   })
 }
 
-test "a lost warning can't send escapes to the terminal" with scenarios {
+test "a line that's left out can't send escapes to the terminal" with scenarios {
   with_tool(() => {
-    named = check("進む。", "Go.\n\nDANGER: BFP\u{1b}[2J", "--footer BFP").stderr
-    expect named.contains("en:3: [DANGER] BFP") and not named.has(0x1b)
+    result = check("進む。", "DANGER\nBFP\u{1b}[2J\n\n1. BFP\u{1b}[2J", "--footer BFP")
+    expect result.stdout.contains("en:2: left out of a warning: BFP")
+      and not result.stdout.has(0x1b)
+    expect result.stderr.contains("en:4: [step 1] BFP") and not result.stderr.has(0x1b)
   })
 }
 
@@ -1108,7 +1117,7 @@ const sample_footers = [
   "3. Installation  BFP",
   "# 据付説明書 BFP",
   "BFP | 12",
-  "WARNING: BFP",
+  "Warning labels  BFP",
   "</div> BFP <!--",
 ]
 
@@ -1146,7 +1155,7 @@ fn renumbered(report: Str, name: Str, numbers: [Int]) -> Text {
   moved.join("\n")
 }
 
-test "footers change only a report's line numbers and its count, wherever they are" (
+test "footers change only a report's line numbers, its list and its count, wherever they are" (
   first: Outline,
   second: Outline?,
   japanese_places: List<u8>,
@@ -1160,7 +1169,9 @@ test "footers change only a report's line numbers and its count, wherever they a
     expected = renumbered(renumbered(plain.stdout, "ja", left.numbers), "en", right.numbers)
       .replace("\nCompared ", "\n{counts}\nCompared ")
     paged = check(left.text, right.text, "--all --footer BFP")
-    expect (paged.exit_code, paged.stdout) == (plain.exit_code, expected)
+    unlisted = paged.stdout.split_text("\n\n")
+      .filter(block => not block.lines().all(line => line.contains(": left out of a warning: ")))
+    expect (paged.exit_code, unlisted.join("\n\n")) == (plain.exit_code, expected)
   })
 }
 
@@ -1180,7 +1191,9 @@ test "no warning or step vanishes unseen, whatever text is given as a footer's" 
       (start, some(_)) = quote.cut(']') else continue
       tag = start.cut('[').1 else ""
       if start.contains(": [") and (tag.starts_with("step") or outline.levels().has(tag)) {
+        listed = "\n{start.cut('[').0}left out of a warning: "
         expect "\n{shown}".contains("\n{start}]")
+          or (not tag.starts_with("step") and shown.contains(listed))
       }
     }
   })

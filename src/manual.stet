@@ -19,6 +19,13 @@ pub type Kind = heading(level: Int) | step(number: Int) | warning(Severity) | ro
 pub data Sentence { line: Int, text: Text, facts: Facts, terms: List<Text> }
 pub data Passage { kind: Kind, line: Int, sentences: List<Sentence> }
 
+// `warning_lines` has the number of each line that's part of a warning, with that warning's level.
+pub data Reading {
+  passages: List<Passage> = [],
+  label_lines: Set<Int> = Set(),
+  warning_lines: Set<(Int, Severity)> = Set(),
+}
+
 // A paragraph, a list item, a heading or a row. `first` is its first line.
 type Block {
   first: Line,
@@ -46,6 +53,13 @@ fn Block.has_label(self, labels: Labels) -> Bool {
 fn Block.ends_like_sentence(self) -> Bool {
   (text, _) = unicode.split_suffix_where(@lines[@lines.size - 1].text, sentences.is_closer)
   text.chars.last() is some('。' | '．' | '！' | '.' | '!')
+}
+
+// Returns the lines of a sentence, given where it begins and where any next one does.
+fn Block.lines_from(self, first: Int, next: Int?) -> [Excerpt] {
+  rest = @lines[@lines.partition_point(excerpt => excerpt.line < first)..]
+  end = next else return rest
+  rest[..rest.partition_point(excerpt => excerpt.line < max(end, first + 1))]
 }
 
 // The margin of the text from the given line on. A wrapped line stays in a quotation even with no >
@@ -106,6 +120,8 @@ type Reader {
   glossary: read Glossary,
   language: Language,
   passages: List<Passage> = [],
+  label_lines: Set<Int> = Set(),
+  warning_lines: Set<(Int, Severity)> = Set(),
   header: List<Caption> = [],
   last_text: Text = "",  // This is the latest sentence, until a table begins.
   noted_unit: Unit? = none,
@@ -121,6 +137,10 @@ type Reader {
 }
 
 pub fn read(text: Str, language: Language, glossary: Glossary) -> List<Passage> {
+  read_with_lines(text, language, glossary).passages
+}
+
+pub fn read_with_lines(text: Str, language: Language, glossary: Glossary) -> Reading {
   labels = Labels(glossary, language)
   var reader = Reader { glossary, language }
   shown = hidden.remove(lines.unify_breaks(text.trim_prefix("\u{feff}")))
@@ -134,7 +154,8 @@ pub fn read(text: Str, language: Language, glossary: Glossary) -> List<Passage> 
   }
 
   reader.finish_block(labels)
-  reader.passages
+  Reader { passages, label_lines, warning_lines, .. } = take reader
+  Reading { passages, label_lines, warning_lines }
 }
 
 fn Reader.add_line(edit self, number: Int, line: Line, labels: Labels) {
@@ -436,6 +457,8 @@ fn Reader.add_block(edit self, block: Block, labels: Labels) {
     @begin(kind, block.lines[0].line)
     @add_hazard(block.lines[0].line, labels.hazard_of(block.lines[0].text))
     @open_box = WarningBox { severity, label: block.first, label_line: block.lines[0].line }
+    @label_lines.add(block.lines[0].line)
+    @warning_lines.add((block.lines[0].line, severity))
   }
 
   pieces = @split_block(block, kind, labels)
@@ -443,16 +466,22 @@ fn Reader.add_block(edit self, block: Block, labels: Labels) {
   fills_warning = @awaits_warning_text() and @passages.last()?.kind == kind
   if kind != :prose and not has_label and not fills_warning { @begin(kind, block.lines[0].line) }
 
-  for (piece, caption) in pieces {
+  for at, (piece, caption) in pieces {
     if labels.split(piece.text) is some((severity, body)) {
       @add_icon(piece.line, labels.icon_before(piece.text))
       kind = :warning(severity)
       @begin(kind, piece.line)
       @open_box = WarningBox { severity, label: block.first, label_line: piece.line }
+      @label_lines.add(piece.line)
       if not body.is_empty() { @add_sentence(piece.line, body, caption) }
     } else {
       if kind == :prose { @begin(kind, piece.line) }
       @add_sentence(piece.line, piece.text, caption)
+    }
+
+    if kind is :warning(severity) {
+      lines_covered = block.lines_from(piece.line, pieces.get(at + 1).map(next => next.0.line))
+      for excerpt in lines_covered { @warning_lines.add((excerpt.line, severity)) }
     }
   }
 

@@ -7,19 +7,26 @@ import ./footers { Body }
 import ./manual { Kind, Passage }
 import ./quantity { Quantity, are_negated_alike, has_condition, has_doubt }
 import ./search { Span }
+import ./sentences { Excerpt }
 import ./units { Dimension, Unit }
 import ./writing { Language }
 
-// The passages are read from the body, so their line numbers don't count the footers. `lost`
-// has the warnings and steps that went with the footers, and its line numbers are the file's.
-pub data Manual { name: Text, body: Body, passages: List<Passage>, lost: List<Passage> }
+// The passages are read from the body, so their line numbers don't count the footers. The steps
+// and the lines of warnings that went with the footers have their numbers in the file.
+pub data Manual {
+  name: Text,
+  body: Body,
+  passages: List<Passage>,
+  lost_steps: List<Passage>,
+  cut_lines: List<Excerpt>,
+}
 
 spec fn has_warning(manual: Manual, span: Span) -> Bool {
   any at, passage in manual.passages { span.start <= at < span.end and passage.kind is :warning(_) }
 }
 
 // Shows each pair that has an open problem or an accepted warning, or with `shows_all` every pair,
-// and then the unused entries, any count of footers and a summary.
+// and then the unused entries, the lines left out of warnings, any count of footers and a summary.
 pub fn write(
   japanese: Manual,
   english: Manual,
@@ -43,6 +50,7 @@ pub fn write(
     }
   }
 
+  claim every line in quote_cut(japanese) + quote_cut(english) { result.contains(printable(line)) }
   claim result.ends_with(no_problems) == every one in comparisons { one.problems.is_empty() }
 
   var text = ""
@@ -68,7 +76,11 @@ pub fn write(
   }
 
   counts: Text = if counts_footers { count_left_out(japanese, english) } else { "" }
-  text + list_unused(acceptance) + counts + summary(comparisons, acceptance)
+  text
+    + list_unused(acceptance)
+    + list_cut(japanese, english)
+    + counts
+    + summary(comparisons, acceptance)
 }
 
 fn holds_warning(japanese: Manual, english: Manual, one: Comparison) -> Bool {
@@ -134,6 +146,20 @@ fn list_unused(acceptance: Acceptance) -> Text {
   if text.is_empty() { text } else { text + "\n" }
 }
 
+fn quote_cut(manual: Manual) -> List<Text> {
+  claim result.size == manual.cut_lines.size
+
+  manual.cut_lines.map(cut => "{manual.name}:{cut.line}: left out of a warning: {cut.text}")
+}
+
+fn list_cut(japanese: Manual, english: Manual) -> Text {
+  claim every line in quote_cut(japanese) + quote_cut(english) { result.contains(printable(line)) }
+
+  var text = ""
+  add_lines(edit text, quote_cut(japanese) + quote_cut(english))
+  if text.is_empty() { text } else { text + "\n" }
+}
+
 fn count_left_out(japanese: Manual, english: Manual) -> Text {
   "Lines left out: {japanese.body.left_out} in Japanese, {english.body.left_out} in English.\n"
 }
@@ -169,7 +195,7 @@ fn quote(manual: Manual, span: Span) -> List<Text> {
 }
 
 pub fn quote_lost(manual: Manual) -> List<Text> {
-  manual.lost.map(passage => "{manual.name}:{passage.line}: {tagged(passage)}")
+  manual.lost_steps.map(passage => "{manual.name}:{passage.line}: {tagged(passage)}")
 }
 
 fn tagged(passage: Passage) -> Text {

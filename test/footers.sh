@@ -17,10 +17,16 @@ code=0
 [ "$code" = 1 ]
 [ ! -s errors ]
 
+# One footer of each section is inside its warning.
+listed() { grep -n -A"$2" "$3" "$1" | sed -n "s/^\([0-9]*\)-\(BFP.*\)/$1:\1: left out of a warning: \2/p"; }
+
 cat > expected <<END
 ja.md:$(grep -n 'J4000 ' ja.md | cut -d: -f1): [row] J4000 | 25
 en.md:$(grep -n 'J4000 ' en.md | cut -d: -f1): [row] J4000 | 52
   ! torque: 25 N·m in Japanese, but 52 N·m in English
+
+$(listed ja.md 1 '^警告')
+$(listed en.md 1 '^WARNING')
 
 Lines left out: 20000 in Japanese, 20000 in English.
 Compared 20,000 passages: problems in 1.
