@@ -638,3 +638,26 @@ test "a pair is reported if its wording doesn't settle what's negated" {
   )
   expect problems_of(japanese, english) is [:quantities(_)]
 }
+
+fn table_of(header: Str, row: Str) -> Text { "| {header} |\n|---|---|\n| {row} |" }
+
+test "a wrong unit is reported in an ordinary table" {
+  (japanese, english, row, wrong) = each(
+    ("項目|最小|標準|最大|単位", "Item|Min|Typ|Max|Unit", "T|-|12|-|N・m", "T|-|12|-|kgf·cm"),
+    ("項目|最小|最大|単位", "Item|Min|Max|Unit", "I|100|500|mA", "I|100|0.5|A"),
+    ("項目|軸|値", "Item|Axis|Value", "T|J4 (N・m)|12", "T|J4 (kgf·cm)|12"),
+    ("項目|値|単位", "Item|Value|Unit", "T|12|N・m以下", "T|12|kgf·cm or less"),
+    ("ボルト|トルク (N・m)|区分", "Bolt|Torque (kgf·cm)|Class", "M6|12|A", "M6|12|A"),
+    ("項目|単位|値", "Item|Unit|Value", "a|m/s^2|5", "a|mm/s^2|5"),
+    ("型式|質量 kg (lb)", "Model|Mass kg (lb)", "RX-1|10 (22)", "RX-1|22 (10)"),
+    ("軸|剛性 (N・m/rad)", "Axis|Stiffness (N·m/deg)", "J1|12", "J1|12"),
+  )
+  expect problems_of(table_of(japanese, row), table_of(english, wrong)) != []
+}
+
+test "a unit's column reaches every value of its row" {
+  expect problems_of(
+    table_of("項目|最小|最大|単位", "電流|100|500|mA"),
+    table_of("Item|Min|Max|Unit", "Current|0.1|0.5|A"),
+  ) == []
+}
