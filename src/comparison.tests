@@ -661,3 +661,72 @@ test "a unit's column reaches every value of its row" {
     table_of("Item|Min|Max|Unit", "Current|0.1|0.5|A"),
   ) == []
 }
+
+// The @ is the unit, and each # is a value in it.
+const table_layouts = """
+  項目|最小|標準|最大|単位=Item|Min|Typ|Max|Unit=x|-|#|-|@
+  項目|最小|標準|最大|単位=Item|Min|Typ|Max|Unit=x|#||#|@
+  最小|最大|単位|備考=Min|Max|Units|Notes=#|#|@|x
+  項目|RX-1|RX-2|単位=Item|RX-1|RX-2|Unit=x|#|#|(@)
+  項目|値|条件|単位=Item|Value|Condition|Unit=x|#|x|@
+  No.|項目|本数|値|単位=No.|Item|Qty|Value|Unit=1|x|4|#|@
+  軸|個数|値|単位=Axis|Bolts|Value|Unit=1|4|#|@
+  項目|単位|最小|最大=Item|Unit|Min|Max=x|@|#|#
+  項目|軸|値=Item|Axis|Value=x|J4 (@)|#
+  項目|値|単位=Item|Value|Unit=x|#|@ max.
+  項目|値 (@)|区分=Item|Value (@)|Class=x|#|A
+  項目|値|区分=Item|Value|Class=x (@)|#|V
+  項目|区分|値=Item|Class|Value=x (@)|W|#
+  """
+
+// A unit, and two amounts in it. Those in one line are equal.
+const table_units = [
+  [("N·m", "12", "13"), ("N·cm", "1200", "1300")],
+  [("mA", "100", "500"), ("A", "0.1", "0.5")],
+  [("m/s^2", "5", "6"), ("mm/s²", "5000", "6000")],
+  [("m/s", "1", "2"), ("m/min", "60", "120")],
+  [("分", "60", "120"), ("h", "1", "2")],
+]
+
+fn laid_out(header: Str, row: Str, unit: Str, first: Str, last: Str) -> Text {
+  (before, some(after)) = row.cut('#') else panic("a layout has a value")
+  table_of(header, "{before}{first}{after.replace("#", last)}").replace("@", unit)
+}
+
+test "in any layout of a table, values match just if they're equal in their units" {
+  layout = table_layouts.lines()[each(0..table_layouts.lines().size)]
+  [japanese, english, row] = layout.split('=').list() else panic("a layout has three parts")
+  [(unit, first, last), (other, other_first, other_last)] = table_units[each(0..table_units.size)]
+  source = laid_out(japanese, row, unit, first, last)
+  for (translation, is_faithful) in [
+    (laid_out(english, row, unit, first, last), true),
+    (laid_out(english, row, other, other_first, other_last), true),
+    (laid_out(english, row, other, first, last), false),
+    (laid_out(english, row, other, first, other_last), false),
+  ] {
+    is_same = problems_of(source, translation).is_empty()
+    expect "{source}\n{translation}\n{is_same}" == "{source}\n{translation}\n{is_faithful}"
+  }
+}
+
+test "in any layout of a table, a compound unit matches only itself" {
+  layout = table_layouts.lines()[each(0..table_layouts.lines().size)]
+  [japanese, english, row] = layout.split('=').list() else panic("a layout has three parts")
+  compounds = ["N·m", "N·m/rad", "N·m/deg", "N/mm", "kN/mm"]
+  (left, right) = (compounds[each(0..5)], compounds[each(0..5)])
+  problems =
+    problems_of(laid_out(japanese, row, left, "5", "6"), laid_out(english, row, right, "5", "6"))
+  expect (layout, problems.is_empty()) == (layout, left == right)
+}
+
+test "a value in brackets takes the unit that's in brackets" {
+  (metric, customary, open, close) =
+    each(("kg", "lb", "(", ")"), ("mm", "in", "[", "]"), ("N·m", "kgf·cm", "（", "）"))
+  japanese = table_of("型式|値 {metric}{open}{customary}{close}", "RX-1|10{open}22{close}")
+  for (first, second) in [(metric, customary), (customary, metric)] {
+    for row in ["10 (22)", "22 (10)"] {
+      english = table_of("Model|Value {first} ({second})", "RX-1|{row}")
+      expect problems_of(japanese, english).is_empty() == ((first == metric) == (row == "10 (22)"))
+    }
+  }
+}
