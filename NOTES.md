@@ -53,6 +53,9 @@ Quantities
 - 度 and "degrees" are Fahrenheit after 華氏, Celsius in another sentence that mentions temperature, and otherwise an angle. 一度, 二度 and 三度 count times, unless they follow マイナス, 氷点下, 零下, 摂氏 or ±. ミリ is mm, and キロ is kg. kg·cm and kg·m are kgf·cm and kgf·m.
 - Months don't convert to days, nor radians to degrees. A percentage allowance on a temperature is taken in Celsius.
 - A bare number in a table takes its unit, and any "max" or "min", from its column's header or its row. A symbol such as N·m may be anywhere in those, and any other unit has to be alone or in brackets at the end. "(min)" is minutes, except over a value that has another kind of unit. Rows with equally many cells are compared cell by cell.
+- A cell that's only a unit, with any limit as in `N·m以下`, serves the values before it, back to a cell with words. Under the title 単位 or "Unit" it reaches past those too. A number that isn't directly beside it stays a count if it's in the first column, has words in its cell, or is under a title such as 本数 or "Qty". Either way it can match the other manual's reading of it.
+- A symbol in the next cell comes first, then the header, a later unit and an earlier one. A cell such as `A` or 分 comes last if its column has some other title, since it may be a class.
+- Under `kg (lb)`, a number in brackets is in pounds, and any other in kilograms. A compound such as `(N·m/rad)` counts as if it were written after each number.
 - The unit that's noted above a table doesn't go to a count, such as "4 bolts", or to a number in a row's or a column's title, such as 軸2. Under such a note, a title of one capital, such as L or W, is no unit.
 
 Codes

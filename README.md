@@ -101,7 +101,7 @@ They're UTF-8 Markdown or plain text.
 - The list that comes next after a warning's label or text belongs to it, whatever blank lines come before or between the bullets. Each bullet is a warning of that level, unless it has its own label, which covers it alone. An unrelated list straight after a warning can't be told from its precautions, so it counts as warnings too.
 - Outside a box, a list is ordinary after an ordinary paragraph, a heading, a step or a table. So is one that follows a warning's text after a blank line, and has left the quotation or the indentation that the text is in.
 - Outside a box, a line of three or more dashes, asterisks, colons or equals signs ends the warning whose text is above it, and doesn't make that text a heading. A label that is itself underlined is a heading.
-- A table has `|` between its cells. If the text just before it ends in `単位：`, `Unit:`, `Units:` or `in`, and then a unit, its bare numbers take that unit, unless their header or row gives one.
+- A table has `|` between its cells. A bare number takes its unit from its header or its row, including a column of units. If the text just before it ends in `単位：`, `Unit:`, `Units:` or `in`, and then a unit, its bare numbers take that unit, unless their header or row gives one.
 - Text between `<!--` and `-->` is left out, since the manual's readers won't see it. So is text that's struck through, as in `~~20 N·m~~` or `<del>20 N·m</del>`.
 
 ## Limits and values

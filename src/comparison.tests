@@ -675,6 +675,7 @@ const table_layouts = """
   項目|軸|値=Item|Axis|Value=x|J4 (@)|#
   項目|値|単位=Item|Value|Unit=x|#|@ max.
   項目|値 (@)|区分=Item|Value (@)|Class=x|#|A
+  項目|最大 (@)|区分=Item|Max. (@)|Class=x|#|A
   項目|値|区分=Item|Value|Class=x (@)|#|V
   項目|区分|値=Item|Class|Value=x (@)|W|#
   """
@@ -720,13 +721,27 @@ test "in any layout of a table, a compound unit matches only itself" {
 }
 
 test "a value in brackets takes the unit that's in brackets" {
-  (metric, customary, open, close) =
-    each(("kg", "lb", "(", ")"), ("mm", "in", "[", "]"), ("N·m", "kgf·cm", "（", "）"))
-  japanese = table_of("型式|値 {metric}{open}{customary}{close}", "RX-1|10{open}22{close}")
-  for (first, second) in [(metric, customary), (customary, metric)] {
-    for row in ["10 (22)", "22 (10)"] {
+  (metric, other, open, close, amount) =
+    each(("kg", "lb", "(", ")", 22), ("mm", "in", "[", "]", 3), ("N·m", "N·cm", "（", "）", 1000))
+  japanese = table_of("型式|値 {metric}{open}{other}{close}", "RX-1|10{open}{amount}{close}")
+  for (first, second) in [(metric, other), (other, metric)] {
+    for row in ["10 ({amount})", "{amount} (10)"] {
       english = table_of("Model|Value {first} ({second})", "RX-1|{row}")
-      expect problems_of(japanese, english).is_empty() == ((first == metric) == (row == "10 (22)"))
+      expect problems_of(japanese, english).is_empty()
+        == ((first == metric) == row.starts_with("10 "))
     }
   }
+}
+
+test "a title that only looks like a unit gives way to the one beside the value" {
+  (japanese, english) = each(
+    (
+      table_of("項目|最小|最大|単位", "時間|5|10|分"),
+      table_of("Item|Min|Max|Unit", "Time|5|10|min"),
+    ),
+    (table_of("項目|時間|単位", "点検|5|分"), table_of("Item|Time|Unit", "Check|5|min")),
+    (table_of("項目|値|備考", "時間|5|分"), table_of("Item|Value|Notes", "Time|5|min")),
+    (table_of("項目|部位|値", "x (N·m)|A|5"), table_of("Item|Unit|Value", "x (N·m)|A|5")),
+  )
+  expect problems_of(japanese, english) == []
 }

@@ -17,13 +17,21 @@ pub data Facts {
   loose_limits: List<Side> = [],  // Their numbers are elsewhere, as after "Maximum load:".
 }
 
+pub data GivenUnit {
+  unit: Unit,
+  ending: Text = "",          // This is the /rad of N·m/rad.
+  in_brackets: Unit? = none,  // This is the lb of "kg (lb)".
+}
+
 // What a caption such as "Max. torque (N·m)" says about the bare numbers under it.
 pub data Caption {
-  unit: Unit? = none,
+  unit: GivenUnit? = none,
   limit: Limit? = none,
   has_min: Bool = false,     // "(min)" means minutes over a time, and a minimum over anything else.
   noted_unit: Unit? = none,  // This is from above the table, and gives way to `unit`.
+  other_unit: Unit? = none,  // The numbers may be meant in this unit instead.
   is_cell: Bool = false,
+  gives_unit: Bool = false,  // The cell ends in a unit for others, so m/s^2 states no 2.
 }
 
 pub fn Caption.or_else(self, other: Caption) -> Caption {
@@ -32,7 +40,9 @@ pub fn Caption.or_else(self, other: Caption) -> Caption {
     limit: @limit else other.limit,
     has_min: @has_min or other.has_min,
     noted_unit: @noted_unit else other.noted_unit,
+    other_unit: if @unit is none { @other_unit else other.other_unit } else { @other_unit },
     is_cell: @is_cell or other.is_cell,
+    gives_unit: @gives_unit or other.gives_unit,
   }
 }
 
@@ -55,12 +65,61 @@ pub fn read_caption(text: Str) -> Caption {
 const brackets = ascii_set("()[]")
 
 // The unit stands alone, or in brackets at the end. The caption is folded.
-pub fn caption_unit(caption: Str) -> Unit? {
+pub fn caption_unit(caption: Str) -> GivenUnit? {
   if caption is "Min" | "MIN" { return none }  // This is a minimum, and not minutes.
 
-  var rest = (try caption.trim().trim_end_chars(brackets).split_in(brackets).last()).trim()
+  pieces = caption.split_in(brackets).filter(piece => not piece.is_blank())
+  var rest = (try pieces.last()).trim()
+  last = try eat_given_unit(edit rest)
+  if not rest.is_empty() { return none }
+
+  first = ending_unit(pieces.get(pieces.size - 2) else "") else return last
+  is_pair = first != last.unit and first.dimension == last.unit.dimension
+  if is_pair { GivenUnit { unit: first, in_brackets: last.unit } } else { last }
+}
+
+fn eat_given_unit(edit rest: Str) -> GivenUnit? {
   unit = try measures.eat_unit(edit rest)
-  if rest.is_empty() and unit != :number { unit } else { none }
+  if unit == :number { none } else { with_ending(unit, edit rest) }
+}
+
+fn with_ending(unit: Unit, edit rest: Str) -> GivenUnit {
+  var ending = measures.eat_unit_ending(edit rest), ahead = rest.trim_start()
+  if measures.eat_per(edit ahead) is some(per) {
+    ending.add("/{per.symbol()}")
+    rest = ahead
+  }
+
+  GivenUnit { unit, ending }
+}
+
+// Returns the kg of "Mass kg". One capital is a name there, as in "Voltage V (mV)".
+fn ending_unit(text: Str) -> Unit? {
+  var word = unicode.split_suffix_where(text.trim(), c => c != ' ' and not writing.is_japanese(c)).1
+  if word.bytes is ['A'..='Z'] { return none }
+
+  unit = try measures.eat_unit(edit word)
+  if word.is_empty() { unit } else { none }
+}
+
+const unit_padding = ascii_set(" ()[]")
+
+// Reads a cell that holds only a unit, and maybe a limit, as in N·m以下 or "max. kg (lb)".
+pub fn read_unit_cell(cell: Str) -> Caption? {
+  folded = writing.fold(cell)
+  if folded is "Min" | "MIN" { return none }
+
+  var rest = folded.trim_chars(unit_padding), ahead = rest
+  begins_with_unit = measures.eat_unit(edit ahead) is not none and not ahead.starts_with(".")
+  before = if begins_with_unit { none } else { tokens.eat_limit(edit rest) }
+  rest = rest.trim_start_chars(unit_padding)
+  unit = try eat_given_unit(edit rest)
+  rest = rest.trim_start_chars(unit_padding)
+  limit = before else tokens.eat_limit(edit rest)
+  if rest.is_empty() { return Caption { unit, limit } }
+
+  pair = try caption_unit(folded)
+  if pair.in_brackets is none or pair.unit != unit.unit { none } else { Caption { unit: pair } }
 }
 
 const note_endings = ascii_set(" .:_")
@@ -91,14 +150,14 @@ pub fn noted_unit(note: Str) -> Unit? {
 pub fn has_words(text: Str) -> Bool { tokens.split(writing.fold(text)).has(:word) }
 
 // Finds a symbol that has no number of its own.
-fn first_loose_symbol(caption: Str) -> Unit? {
+fn first_loose_symbol(caption: Str) -> GivenUnit? {
   var rest = caption
   while not rest.is_empty() {
     if measures.eat_measure(edit rest) is not none or codes.eat_code(edit rest) is not none {
       continue
     }
 
-    if measures.eat_symbol(edit rest) is some(unit) { return unit }
+    if measures.eat_symbol(edit rest) is some(unit) { return with_ending(unit, edit rest) }
     _ = tokens.eat_other(edit rest)
   }
 
@@ -106,6 +165,28 @@ fn first_loose_symbol(caption: Str) -> Unit? {
 }
 
 pub fn read(sentence: Str, caption: Caption = Caption {}, language: Language = :english) -> Facts {
+  var facts = read_as_captioned(sentence, caption, language)
+  if caption.gives_unit {
+    title = read_as_captioned(before_unit(writing.fold(sentence)), caption, language)
+    facts.quantities =
+      facts.quantities.map(one => if title.quantities.has(one) { one } else { as_implied(one) })
+  }
+
+  unit = caption.other_unit else return facts
+  others = read_as_captioned(sentence, Caption { ..caption, unit: GivenUnit { unit } }, language)
+  facts.quantities += others.quantities.filter(one => not facts.quantities.has(one)).map(as_implied)
+  facts
+}
+
+// Returns the title of "Axis 2 (m/s^2)", or nothing for a unit alone.
+fn before_unit(cell: Str) -> Text {
+  if read_unit_cell(cell) is not none { return "" }
+  unicode.split_suffix_where(cell, c => c is not '(' | '[').0
+}
+
+fn as_implied(one: Quantity) -> Quantity { Quantity { ..one, role: :implied, restated_in: none } }
+
+fn read_as_captioned(sentence: Str, caption: Caption, language: Language) -> Facts {
   folded = writing.fold(sentence)
   var all_tokens = tokens.split(folded)
   own_unit = if folded.cut(':') is (own_caption, some(_))
@@ -115,8 +196,13 @@ pub fn read(sentence: Str, caption: Caption = Caption {}, language: Language = :
     none
   }
 
-  given_unit = own_unit else caption.unit
-  if given_unit is none and caption.noted_unit is not none { keep_counts(edit all_tokens) }
+  given = own_unit else caption.unit
+  given_unit = given?.unit
+  if (given is none and caption.noted_unit is not none) or caption.other_unit is not none {
+    keep_counts(edit all_tokens)
+  }
+
+  if given is some(unit) { apply_details(edit all_tokens, unit) }
 
   var facts = Facts {}, start = 0
   var parts = values.join(all_tokens, given_unit else caption.noted_unit else :number)
@@ -142,6 +228,22 @@ pub fn read(sentence: Str, caption: Caption = Caption {}, language: Language = :
   }
 
   facts
+}
+
+// As if each bare number had the unit's ending after it, or in brackets the unit that's there.
+fn apply_details(edit sentence: List<Token>, given: GivenUnit) {
+  var in_brackets = false, compounds = List<Token>()
+  for edit token in sentence {
+    if token is :cue(:open | :close) { in_brackets = token is :cue(:open) }
+    if edit token is :measure(measure) and measure.unit is none {
+      if in_brackets { measure.unit = given.in_brackets }
+      if not given.ending.is_empty() {
+        compounds.push(:code("{measure.amount} {given.unit.symbol()}{given.ending}"))
+      }
+    }
+  }
+
+  sentence += compounds
 }
 
 // A note covers a whole table, which may also say "4 bolts" or "one side".

@@ -7,6 +7,7 @@ import ./glossary { Glossary }
 import ./hidden
 import ./lines { Line }
 import ./margin { Margin }
+import ./rows { Column }
 import ./sentences { Excerpt }
 import ./severity { Labels, Severity, is_only_hazard }
 import ./units { Unit }
@@ -73,31 +74,6 @@ fn Block.margin_from(self, number: Int) -> Margin {
 
 fn cells_of(row: Str) -> List<Text> { row.split('|').map(cell => Text(unicode.trim(cell))) }
 
-// A bare number takes its unit from the next cell, its column's header or the start of its row, or
-// else from the note above its table.
-fn captions_of(cells: [Text], header: [Caption], noted_unit: Unit?) -> List<Caption> {
-  var captions = List<Caption>(), of_row = Caption {}
-  for at, cell in cells {
-    of_next = Caption { unit: facts.caption_unit(writing.fold(cells.get(at + 1) else "")) }
-
-    // The number in a title, such as 軸2, is a name.
-    is_title = noted_unit is not none and (at == 0 or header.is_empty()) and facts.has_words(cell)
-    of_table = Caption { noted_unit: if is_title { none } else { noted_unit }, is_cell: true }
-    captions.push(of_next.or_else(header.get(at) else Caption {}).or_else(of_row).or_else(of_table))
-    if at == 0 or not cell.chars.any(unicode.is_digit) {
-      of_row = read_title(cell, if at == 0 { noted_unit } else { none }).or_else(of_row)
-    }
-  }
-
-  captions
-}
-
-// Under a note such as 単位：mm, L and W name sizes, and aren't liters and watts.
-fn read_title(cell: Str, noted_unit: Unit?) -> Caption {
-  is_name = noted_unit is not none and writing.fold(cell).bytes is ['A'..='Z']
-  if is_name { Caption {} } else { facts.read_caption(cell) }
-}
-
 // The blocks after a label may be warnings too, as in a list under the word WARNING.
 type WarningBox {
   severity: Severity,
@@ -122,7 +98,7 @@ type Reader {
   passages: List<Passage> = [],
   label_lines: Set<Int> = Set(),
   warning_lines: Set<(Int, Severity)> = Set(),
-  header: List<Caption> = [],
+  header: List<Column> = [],
   last_text: Text = "",  // This is the latest sentence, until a table begins.
   noted_unit: Unit? = none,
   open_box: WarningBox? = none,
@@ -429,8 +405,11 @@ fn Reader.split_block(
 
   if @header.is_empty() { @noted_unit = facts.noted_unit(replace(edit @last_text, "")) }
   cells = cells_of(block.first.text)
-  captions = captions_of(cells, @header, @noted_unit)
-  if @header.is_empty() { @header = cells.map(cell => read_title(cell, @noted_unit)) }
+  captions = rows.captions_of(cells, @header, @noted_unit)
+  if @header.is_empty() {
+    @header = cells.map(cell => rows.read_column(cell, @noted_unit))
+  }
+
   var pieces = List<(Excerpt, Caption)>(), is_warning = kind is :warning(_)
   for at, text in cells {
     // An ordinary cell is kept whole. A warning has sentences here as it does anywhere else.

@@ -420,6 +420,14 @@ fn Reader.eat(self, edit rest: Str, done: Str) -> Token? {
   }
 }
 
+// Reads a word such as 以下, "or less" or "max.".
+pub fn eat_limit(edit rest: Str) -> Limit? {
+  var ahead = rest
+  some(:after(limit) | :bound(limit) | :extreme(limit)) = cues.eat(edit ahead) else return none
+  rest = ahead
+  limit
+}
+
 // The と of にならないとき begins とき, and doesn't end にならないと.
 fn eat_cue(edit rest: Str) -> Cue? {
   start = rest
