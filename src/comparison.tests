@@ -745,3 +745,17 @@ test "a title that only looks like a unit gives way to the one beside the value"
   )
   expect problems_of(japanese, english) == []
 }
+
+test "a dropped warning is reported if no space follows its marked label" {
+  (label, level) = each(
+    ("■警告■", Severity.warning),
+    ("◆注意◆", Severity.caution),
+    ("※注意※", Severity.caution),
+    ("⚠警告", Severity.warning),
+  )
+  expect problems_of(
+    "電源を切ります。\n\n{label}高温です。触れないでください。",
+    "Turn off the power.",
+  ) == [:lone_passage(:japanese, :warning(level))]
+  expect problems_of("{label}高温です。", "{level.english}: It is hot.") == []
+}
