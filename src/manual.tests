@@ -1071,3 +1071,7 @@ test "tildes that strike nothing hide nothing" {
   )
   expect stated_in(text, :english) == "5 kg"
 }
+
+test "a label between two bullet marks is a warning, with or without a space" {
+  expect outline("●警告●{each("", " ")}高温です。") == "warning[高温です。]"
+}

@@ -57,3 +57,28 @@ test "a glossary adds labels, but can't change one's level" {
   expect label_of("注記：a", terms: "注記 = NOTICE") == (:notice, "a")
   expect label_of("CAUTION: a", terms: "警告 = caution") == (:caution, "a")
 }
+
+test "a marked label means the same with or without a space after it" {
+  mark = each("■", "□", "◆", "◇", "★", "☆", "※", "▼", "▲", "◎", "＊", "=", "■■", "⚠", "⚠\u{fe0f}")
+  level = each(Severity.all)
+  var labels: List<Text> = [
+    level.japanese,
+    level.english,
+    "{level.japanese}2",
+    " {level.japanese} ",
+  ].map(word => "{mark}{word}{mark}")
+  if mark.starts_with("⚠") or mark == "▲" {
+    labels += ["{mark}{level.japanese}", "{mark} {level.japanese}"]
+  }
+
+  for label in labels {
+    for text in ["高温です。", "けがをします。", "はさまれます。", "モータは熱い。", "Hot."] {
+      expect (label, label_of("{label}{text}")) == (label, some((level, Text(text))))
+    }
+  }
+}
+
+test "a marked word that only begins with a label's isn't one" {
+  text = "{each("", "■", "※", "⚠", "⚠ ")}{each("警告ランプが点灯します。", "注意して運ぶ", "注意事項", "危険です。", "警告を読む")}"
+  expect label_of(text) is none
+}
