@@ -86,6 +86,7 @@ Structure
 - In another warning's list, a bullet's label covers that bullet alone, with what's indented under it. In an ordinary list it gives its level to the later bullets. A warning that's indented under a bullet ends with that bullet.
 - A `#` or numbered heading, a step or a table under a label isn't its text, so that warning has none. An underlined line there is its text.
 - `Warning Keep out` and `WARNING KEEP OUT` only begin with the word, so they're ordinary text. `WARNING: Danger! Hot.` is one WARNING, while a label at the start of a new line begins a new warning.
+- A label needs no space after it if the same mark is on both sides, as in `■警告■高温です`. After ⚠, △ or ▲ a Japanese one needs no closing mark either, unless a particle, a verb's ending or a noun such as ランプ or 事項 goes on from it. `■警告高温です` is ordinary text.
 - A label may follow a `<br>`, the tag of an HTML heading, item or cell, or a sentence in a table's cell. In mid-sentence it has to be in brackets, or else follow a space, a comma or a semicolon, be in Japanese or in capitals, and have a colon.
 - A hazard in brackets may come between a label and its colon, as in `危険（感電）：`. It's part of the warning's text. That of a lone `危険（感電）` or of `高温注意：` is left out, unless it has a value or a code.
 - A label's number, as in `警告①` or `WARNING No. 2`, ends its line, or comes before a colon, a dash or the label's closing marks. In a cell that holds only `Warning 2`, it's a value.

@@ -93,7 +93,7 @@ The file is UTF-8, and the command never writes it. Don't go on to the `mv` if t
 They're UTF-8 Markdown or plain text.
 - A heading begins with `#`, `第3章`, `Chapter 3` or `3.2`, or is underlined.
 - A step begins with `1.`, `1)`, `(1)`, `①`, `❶`, `a)`, `手順1`, `手順一` or `Step 1:`.
-- A warning begins with a label, as in `警告：`, `【警告】` or `> **WARNING**`. The levels are 危険 DANGER, 警告 WARNING, 注意 CAUTION and 通知 NOTICE, which includes 重要 and IMPORTANT.
+- A warning begins with a label, as in `警告：`, `【警告】`, `■警告■`, `⚠警告` or `> **WARNING**`. The levels are 危険 DANGER, 警告 WARNING, 注意 CAUTION and 通知 NOTICE, which includes 重要 and IMPORTANT.
 - These are labels too: `高温注意：` (kanji, then 注意 or 危険, then a colon), `警告－` before its text, `.. warning::`, `!!! note "警告"`, and a line of only `警告/WARNING`, `警告（感電）` or `警告1`. In a bilingual label, the manual's own language sets the level. A label's number isn't compared.
 - A line that holds only a label, with or without marks around it, begins a warning wherever it is. Its text may be on the next line, or after a blank one. If wrapping leaves 注意 alone on a line in mid-sentence, that counts as a label all the same.
 - A line that only begins with the word, as 警告ランプが点灯します。 does, is ordinary text. So are an unmarked lower-case `warning`, and the word in quotation marks or before a full stop.

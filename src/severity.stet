@@ -158,7 +158,11 @@ fn after_icon(text: Str) -> Str? {
 
 fn Labels.split_at_word(self, text: Str, is_whole_line: Bool) -> (Severity, Text)? {
   (decoration, undecorated) = unicode.split_prefix_where(text, is_decoration)
-  folded = writing.fold(undecorated.first_bytes(max_label_bytes))
+
+  // Folding drops asterisks, and would make one word of **WARNING**Hot.
+  (head, _) =
+    unicode.split_prefix_where(undecorated.first_bytes(max_label_bytes), c => c is not '*' | '＊')
+  folded = writing.fold(head)
   var after_word: Str = folded
   var level = try @words.eat(edit after_word)
   word = folded[..folded.size - after_word.size]
@@ -171,7 +175,7 @@ fn Labels.split_at_word(self, text: Str, is_whole_line: Bool) -> (Severity, Text
 
   rest = after_label_number(rest, decoration, is_whole_line) else rest
   (gap, body) = unicode.split_prefix_where(rest, c => is_padding(c) or ends_label(c))
-  is_marked = decoration.chars.any(c => c is '⚠' | '!' | '△' | '▲' | ':')
+  is_marked = decoration.chars.any(c => is_alert_sign(c) or c is '!' | ':')
     or (decoration.trim() == ".." and gap.starts_with("::"))
   has_lone_hazard = is_whole_line and is_only_hazard(body) and not has_colon(rest)
   is_only_word = has_lone_hazard or not body.chars.any(is_alphanumeric)
@@ -203,7 +207,15 @@ fn Labels.split_at_word(self, text: Str, is_whole_line: Bool) -> (Severity, Text
     return (level, own_text)
   }
 
+  // The marks of ■警告■高温 need no space after them, but those of /WARNING/log only join words.
+  (closers, text_after) = unicode.split_prefix_where(body, c => closes_decoration(c, decoration))
+  if closers is not "" | "/" | "-" and not has_colon(gap) { return (level, text_after) }
+
   if gap.is_empty() {
+    if decoration.chars.any(is_alert_sign) and not word.is_ascii() and begins_own_text(body) {
+      return (level, body)
+    }
+
     if decoration.starts_with(":::") and body.get(0) is some('[' | '{') { return (level, body) }
     return (level, unicode.trim(try (body.strip_prefix("－") else body.strip_prefix("−"))))
   }
@@ -219,9 +231,25 @@ fn Labels.split_at_word(self, text: Str, is_whole_line: Bool) -> (Severity, Text
   }
 }
 
-// A bracket is closed by another character, so "<警告> < 5 kg" has a limit.
+fn is_alert_sign(c: Char) -> Bool { c is '⚠' | '△' | '▲' }
+
+// With one of these after it, the word is part of a sentence or of a longer noun.
+const word_endings = """
+  を が の に な です である して します しな する ください
+  ランプ ラベル メッセージ マーク 灯 音 表示 事項 書き 区域
+  """
+
+// This is true of the 高温です of ⚠警告高温です, but not of the ランプ of ⚠警告ランプ.
+fn begins_own_text(text: Str) -> Bool {
+  text.chars.first() is some(first)
+    and is_alphanumeric(first)
+    and not word_endings.words().any(ending => text.starts_with(ending))
+}
+
+// A bracket is closed by another character, so "<警告> < 5 kg" has a limit. The first mark of
+// ●警告● has already been taken for a bullet.
 fn closes_decoration(c: Char, decoration: Str) -> Bool {
-  decoration.chars.has(c) and is_ornament(c) and not "(（[［【《〔<＜".chars.has(c)
+  (decoration.chars.has(c) or c == '●') and is_ornament(c) and not "(（[［【《〔<＜".chars.has(c)
 }
 
 // If the text begins with marks and then a space, returns the rest of it.
@@ -304,6 +332,7 @@ fn after_label_number(after_word: Str, decoration: Str, is_whole_line: Bool) -> 
   }
 
   is_set_apart = marks is "－" | "−" | "―" | "—"
+    or marks.chars.any(c => c != '-' and closes_decoration(c, decoration))
     or (marks.chars.any(c => c.is_space())
       and not unicode.trim(marks).is_empty()
       and marks.chars.last() != '-')

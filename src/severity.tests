@@ -59,7 +59,8 @@ test "a glossary adds labels, but can't change one's level" {
 }
 
 test "a marked label means the same with or without a space after it" {
-  mark = each("■", "□", "◆", "◇", "★", "☆", "※", "▼", "▲", "◎", "＊", "=", "■■", "⚠", "⚠\u{fe0f}")
+  mark =
+    each("■", "□", "◆", "◇", "★", "☆", "※", "▼", "▲", "◎", "＊", "**", "=", "■■", "⚠", "⚠\u{fe0f}")
   level = each(Severity.all)
   var labels: List<Text> = [
     level.japanese,
