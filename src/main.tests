@@ -1285,3 +1285,33 @@ test "a wrong level fails, even if every label's line has a footer's text" (
     expect result.exit_code == 1 and result.stdout.contains("Lines left out: 0 in Japanese, 0 in")
   })
 }
+
+test "two paragraphs can't exchange their values, however their lengths differ" with scenarios {
+  with_tool(() => {
+    expected = """
+      ja:1: 可搬質量は7kgです。
+      en:1: The rated payload that the robot can carry is 41 kg.
+        ! mass: 7 kg in Japanese, but 41 kg in English
+
+      ja:3: 本体の質量は、ケーブルと取付金具を含めて41kgです。
+      en:3: The robot weighs 7 kg.
+        ! mass: 41 kg in Japanese, but 7 kg in English
+
+      Compared 2 passages: problems in 2.
+
+      """
+    expect check(
+      "可搬質量は7kgです。\n\n本体の質量は、ケーブルと取付金具を含めて41kgです。\n",
+      "The rated payload that the robot can carry is 41 kg.\n\nThe robot weighs 7 kg.\n",
+    ) == CommandResult { exit_code: 1, stdout: expected }
+  })
+}
+
+test "faithful paragraphs pass, however their lengths differ" with scenarios {
+  with_tool(() => {
+    expect check(
+      "壁から55mm離します。\n\n可搬質量は72kgです。\n\nハンドおよび取付金具を含めた先端部の総質量は2kgです。\n",
+      "Leave a clearance of 55 mm between the unit and the wall.\n\nThe rated payload, including the hand and the workpiece, is 72 kg.\n\nThe tool weighs 2 kg in total.\n",
+    ) == CommandResult { stdout: "Compared 3 passages: no problems found.\n" }
+  })
+}
