@@ -759,3 +759,61 @@ test "a dropped warning is reported if no space follows its marked label" {
   ) == [:lone_passage(:japanese, :warning(level))]
   expect problems_of("{label}高温です。", "{level.english}: It is hot.") == []
 }
+
+// Each is much longer or shorter than its translation. The @ is a number.
+table Remark | japanese: Str                                       | english: Str {
+  payload    | "可搬質量は@kgです。"                               | "The rated payload that the robot can carry is @ kg."
+  mass       | "本体の質量は、ケーブルと取付金具を含めて@kgです。" | "The robot weighs @ kg."
+  tool       | "ハンドおよび取付金具を含めた先端部の総質量は@kgです。" | "The tool weighs @ kg in total."
+  hand       | "ハンドは@kg。"                                     | "The hand that comes with the robot, with its fingers and its hoses, weighs @ kg."
+  wall       | "壁から@mm離します。"                               | "Leave a clearance of @ mm between the unit and the wall."
+  reach      | "最も伸ばした姿勢での旋回中心から手首中心までの到達距離は@mmです。" | "The reach is @ mm."
+  split      | "本機は床に置いて使用し、質量は@kgです。"           | "This machine stands on the floor. It weighs @ kg."
+  merged     | "電源を切ります。@分待ちます。"                     | "Turn off the power and wait @ minutes."
+}
+
+// A paragraph may begin with a sentence that has no value.
+type Paragraph { remark: Remark, has_lead: Bool }
+type Paragraphs = List<Paragraph> where 2 <= it.size <= 6
+
+fn write_paragraphs(paragraphs: [Paragraph], amounts: [Int], language: Language, gap: Str) -> Text {
+  written = List.filled_by(paragraphs.size, at => {
+    Paragraph { remark, has_lead } = paragraphs[at]
+    (lead, text) = match language {
+      :japanese => ("次の仕様を確認してください。", remark.japanese)
+      :english => ("Check the following figures. ", remark.english)
+    }
+
+    "{if has_lead { lead } else { "" }}{text.replace("@", "{amounts[at]}")}"
+  })
+
+  written.join(gap)
+}
+
+test "paragraphs pass if they're faithful, and two that exchange their values are both reported" (
+  paragraphs: Paragraphs,
+  place: u8,
+) {
+  for (start, gap) in [("", "\n\n"), ("- ", "\n- "), ("> ", "\n>\n> "), ("1. ", "\n\n   ")] {
+    var amounts = List.filled_by(paragraphs.size, at => 10 + at)
+    japanese = start + write_paragraphs(paragraphs, amounts, :japanese, gap)
+    expect problems_of(japanese, start + write_paragraphs(paragraphs, amounts, :english, gap)) == []
+
+    at = Int(place) % (paragraphs.size - 1)
+    amounts.swap(at, at + 1)
+    problems = problems_of(japanese, start + write_paragraphs(paragraphs, amounts, :english, gap))
+    reported = problems.flat_map(problem => match problem {
+      :quantities(surplus) => surplus.japanese.map(one => "{one.amount}")
+      else => []
+    })
+
+    expect reported == ["{10 + at}", "{11 + at}"]
+  }
+}
+
+test "two paragraphs that have changed places are reported" {
+  (first, second) = (each(Remark.all), each(Remark.all))
+  japanese = "{first.japanese.replace("@", "7")}\n\n{second.japanese.replace("@", "41")}"
+  english = "{second.english.replace("@", "41")}\n\n{first.english.replace("@", "7")}"
+  expect problems_of(japanese, english) != []
+}
