@@ -64,7 +64,7 @@ Codes
 - A value in a compound unit that isn't converted, such as 5 N·m/rad, is a code too, so both manuals need the same number and unit. So is a series such as `5-10-15 mm`, which keeps its order and isn't converted.
 
 Structure
-- Passages are paired in order, so one that was moved is reported in both places. Up to four sentences may stand for one, and two neighbors may change places.
+- Passages are paired in order, so one that was moved is reported in both places. Up to four sentences may stand for one, even across paragraphs. Two neighbors may change places only if they share a paragraph in both manuals. A bullet counts as a paragraph, and so does each one in a step or a quotation.
 - Steps, warnings, headings and rows never split or merge. The numbers of steps and headings aren't compared.
 - A line break doesn't divide a full-width number, unit or word, nor anything after a hyphen. It does divide two half-width words or numbers, and a full-width code from a letter after its digits, or from a value with a unit, as in Ｍ８ above ２５Ｎ・ｍ.
 - A number at the start of a line is text, and begins no step or heading, if it closes a bracket from the line above, or if that line breaks off in a word such as "to", "than", "Figure" or は. After such a word it's still a step if it has text, and is 1 or the next step's number.

@@ -113,12 +113,13 @@ They're UTF-8 Markdown or plain text.
 - In the Japanese manual, `〜5kg` is at most 5 kg and `5kg〜` at least 5 kg, unless they're part of a range.
 
 ## What it can't tell
-The command doesn't understand prose. Two warnings of one level in the same place are paired whatever they say, and without a glossary it may blame the neighbor of the warning that was dropped. A short sentence that's dropped from a warning or a step may be taken for one that was merged. A unit that it doesn't know is ignored if it's in katakana or has more than four letters. NOTES.md has the finer rules.
+The command doesn't understand prose, and **pairing remains a guess,** from lengths, paragraphs, values, codes and terms. A bad guess can report a faithful passage, or name only one of two exchanged values, so use `--all` to see the pairs. Two paragraphs that have exchanged their values can't be told from two that have changed places, and both are reported. Two warnings of one level in the same place are paired whatever they say, and without a glossary it may blame the neighbor of the warning that was dropped. A short sentence that's dropped from a warning or a step may be taken for one that was merged. A unit that it doesn't know is ignored if it's in katakana or has more than four letters. NOTES.md has the finer rules.
 
 Check these by eye:
 - What a prohibition covers is judged by its place in the sentence. "You cannot change a mass of 5 kg or less" reads as more than 5 kg, and "loads over 5 kg and tools are prohibited" as a lower limit. A negation in words that it doesn't know, such as "out of the question", is missed.
 - Letters alone aren't a code. CNA passes against CNB, and 端子A against "terminal B".
 - The order of values mostly isn't compared. 100×200 mm passes against 200 × 100 mm.
+- Two sentences of one paragraph may change places, so it can pass if they've only exchanged their values.
 - Implied numbers never conflict. ボルト1本 passes against "both bolts".
 - `注意事項：` isn't a label, and `A.` isn't a step, so dropping one isn't reported.
 - The dash of DC-24V isn't a minus sign.
@@ -171,6 +172,7 @@ The report and the exit code
 
 These tests use generated manuals:
 - Pairs of manuals, each in its own layouts, wrapping, numerals and units, are run from text to exit code. A faithful pair has to pass with all its warnings and steps. One changed value, limit, code or level, or one dropped warning or step, has to fail. They're written from a fixed set of sentences and layouts, so they say nothing of other wording.
+- Paragraphs that are much longer or shorter than their translations have to pass, and be reported once two neighbors exchange their values.
 - Values are planted among any mix of headings, lists, labels and tables, and each has to be read once.
 - Footers are put between any lines, and may change only the report's line numbers, its list of them and its count. When a word of the manual is given as TEXT, every word of each warning has to be in the report with `--all`, and each step has to be there or be named as lost. A wrong level has to fail even if every label has a TEXT.
 - Reports are saved, accepted and read back. An entry with no `ok:` has to fail, and so does a different slip in an accepted passage, unless it gives the same entry.

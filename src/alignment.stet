@@ -47,7 +47,16 @@ table group_of(kind: Kind) -> Group {
 type Mark { id: Int, weight: F64, is_value: Bool }
 
 // This describes one passage, or several in a row. Its marks are in the order of their ids.
-type Profile { group: Group, length: F64, marks: List<Mark> }
+type Profile {
+  group: Group,
+  length: F64,
+  marks: List<Mark>,
+  values: Int,
+  begins_paragraph: Bool,
+  breaks: Int = 0,  // This many more paragraphs begin inside it.
+  // It has its paragraph's only values, and they begin with this.
+  sole_dimension: Dimension? = none,
+}
 
 // This is about how many letters of English the character turns into.
 table length_of(script: writing.Script) -> F64 {
@@ -87,7 +96,13 @@ fn profile(
     marks.push(Mark { id, weight: weight_of(clue), is_value: clue is :value(_, _) })
   }
 
-  Profile { group, length, marks: in_order(marks) }
+  Profile {
+    group,
+    length,
+    marks: in_order(marks),
+    values: sentences.sum(one => one.facts.quantities.count(quantity => quantity.role == :stated)),
+    begins_paragraph: group != :prose or sentences[0].begins_paragraph,
+  }
 }
 
 fn in_order(take marks: List<Mark>) -> List<Mark> {
@@ -115,7 +130,28 @@ fn profile_passages(passages: [Passage], edit ids: Map<Clue, Int>) -> List<Profi
     profiles.push(profile(group_of(passage.kind), passage.sentences, of_kind, edit ids))
   }
 
-  profiles.reversed()
+  profiles.reverse()
+  find_sole_values(passages, edit profiles)
+  profiles
+}
+
+fn first_dimension(passage: Passage) -> Dimension? {
+  quantities = passage.sentences.flat_map(sentence => sentence.facts.quantities)
+  quantities.first_where(one => one.role == :stated)?.unit.dimension
+}
+
+fn find_sole_values(passages: [Passage], edit profiles: [Profile]) {
+  var first: Int? = none
+  for at, passage in passages {
+    if profiles[at].begins_paragraph { first = none }
+    dimension = first_dimension(passage) else continue
+    if first is some(earlier) {
+      profiles[earlier].sole_dimension = none
+    } else {
+      profiles[at].sole_dimension = dimension
+      first = at
+    }
+  }
 }
 
 // For each position, returns the profiles of the runs that begin there, shortest first.
@@ -125,10 +161,19 @@ fn list_runs(profiles: [Profile]) -> List<List<Profile>> {
     for next in profiles[start + 1..].first_items(search.max_merged - 1) {
       run = runs[runs.size - 1]
       if run.group != :prose or next.group != :prose { break }
+      breaks = run.breaks + Int(next.begins_paragraph)
       runs.push(Profile {
         group: :prose,
         length: run.length + next.length,
         marks: in_order(run.marks + next.marks),
+        values: run.values + next.values,
+        begins_paragraph: run.begins_paragraph,
+        breaks,
+        sole_dimension: if breaks == 0 {
+          run.sole_dimension else next.sole_dimension
+        } else {
+          none
+        },
       })
     }
 
@@ -136,10 +181,28 @@ fn list_runs(profiles: [Profile]) -> List<List<Profile>> {
   })
 }
 
+// Two pairs at this cost are still cheaper than matching one's value and leaving out the others.
+const max_alike_cost = 2.0
+
 // A translation's length varies by chance, and also by the translator's style.
-fn length_cost(japanese: F64, english: F64) -> F64 {
-  total = japanese + english + 1.0
-  (japanese - english).powi(2) / (3.0 * total + 0.02 * total * total)
+fn length_cost(japanese: Profile, english: Profile) -> F64 {
+  total = japanese.length + english.length + 1.0
+  cost = (japanese.length - english.length).powi(2) / (3.0 * total + 0.02 * total * total)
+
+  // Two paragraphs that give the same kind of value likely go together, whatever their lengths.
+  are_alike =
+    japanese.sole_dimension is not none and japanese.sole_dimension == english.sole_dimension
+  if are_alike { max_alike_cost * cost / (max_alike_cost + cost) } else { cost }
+}
+
+// A translation mostly keeps its paragraphs, and their values with them.
+fn paragraph_cost(own: Profile, other: Profile) -> F64 {
+  if own.breaks > 0 and own.values > other.values > 0 { return 2.0 }
+  if own.sole_dimension is none { return 0.0 }
+  if other.values == 0 { return 1.0 }
+
+  is_offset = own.begins_paragraph and not other.begins_paragraph
+  if is_offset and own.sole_dimension == other.sole_dimension { 2.0 } else { 0.0 }
 }
 
 fn clue_cost(japanese: [Mark], english: [Mark], trusts_values: Bool) -> F64 {
@@ -198,7 +261,13 @@ fn align(japanese: [Profile], english: [Profile]) -> List<Pair> {
 
     // Otherwise two sentences whose numbers were swapped would be merged, and then agree.
     trusts_values = pair.japanese.size() == 1 or pair.english.size() == 1
-    length_cost(left.length, right.length) + clue_cost(left.marks, right.marks, trusts_values)
+
+    // Sentences only change places within a paragraph.
+    if not trusts_values and left.breaks + right.breaks > 0 { return F64.infinity() }
+    paragraph_cost(left, right)
+      + paragraph_cost(right, left)
+      + length_cost(left, right)
+      + clue_cost(left.marks, right.marks, trusts_values)
   })
 }
 

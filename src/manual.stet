@@ -17,7 +17,7 @@ import ./writing { Language }
 pub type Kind = heading(level: Int) | step(number: Int) | warning(Severity) | row | prose
 
 // A table's cell counts as a sentence.
-pub data Sentence { line: Int, text: Text, facts: Facts, terms: List<Text> }
+pub data Sentence { line: Int, text: Text, facts: Facts, terms: List<Text>, begins_paragraph: Bool }
 pub data Passage { kind: Kind, line: Int, sentences: List<Sentence> }
 
 // `warning_lines` has the number of each line that's part of a warning, with that warning's level.
@@ -61,6 +61,12 @@ fn Block.lines_from(self, first: Int, next: Int?) -> [Excerpt] {
   rest = @lines[@lines.partition_point(excerpt => excerpt.line < first)..]
   end = next else return rest
   rest[..rest.partition_point(excerpt => excerpt.line < max(end, first + 1))]
+}
+
+// A step, a bullet or a quotation may have several paragraphs.
+fn Block.has_blank_above(self, number: Int) -> Bool {
+  at = @lines.partition_point(excerpt => excerpt.line < number)
+  @lines.get(at - 1)?.line != number - 1
 }
 
 // The margin of the text from the given line on. A wrapped line stays in a quotation even with no >
@@ -446,16 +452,18 @@ fn Reader.add_block(edit self, block: Block, labels: Labels) {
   if kind != :prose and not has_label and not fills_warning { @begin(kind, block.lines[0].line) }
 
   for at, (piece, caption) in pieces {
+    begins_paragraph =
+      at == 0 or (pieces[at - 1].0.line < piece.line and block.has_blank_above(piece.line))
     if labels.split(piece.text) is some((severity, body)) {
       @add_icon(piece.line, labels.icon_before(piece.text))
       kind = :warning(severity)
       @begin(kind, piece.line)
       @open_box = WarningBox { severity, label: block.first, label_line: piece.line }
       @label_lines.add(piece.line)
-      if not body.is_empty() { @add_sentence(piece.line, body, caption) }
+      if not body.is_empty() { @add_sentence(piece.line, body, caption, begins_paragraph) }
     } else {
       if kind == :prose { @begin(kind, piece.line) }
-      @add_sentence(piece.line, piece.text, caption)
+      @add_sentence(piece.line, piece.text, caption, begins_paragraph)
     }
 
     if kind is :warning(severity) {
@@ -515,7 +523,13 @@ fn Reader.begin(edit self, kind: Kind, line: Int) {
   @label_sentences = 0
 }
 
-fn Reader.add_sentence(edit self, line: Int, written: Str, caption: Caption) {
+fn Reader.add_sentence(
+  edit self,
+  line: Int,
+  written: Str,
+  caption: Caption,
+  begins_paragraph: Bool = true,
+) {
   text = written.replace("{writing.inner_break}", " ")
   edit passage = @passages.last() else panic("a passage has begun")
   follows_edge = caption.is_cell or (passage.kind is :warning(_) and passage.sentences.is_empty())
@@ -524,6 +538,7 @@ fn Reader.add_sentence(edit self, line: Int, written: Str, caption: Caption) {
     text,
     facts: facts.read(with_plain_signs(written, follows_edge), caption, @language),
     terms: @glossary.terms_in(text),
+    begins_paragraph,
   })
 }
 
