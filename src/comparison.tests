@@ -836,3 +836,19 @@ test "two paragraphs that have changed places are reported" {
   english = "{second.english.replace("@", "41")}\n\n{first.english.replace("@", "7")}"
   expect problems_of(japanese, english) != []
 }
+
+test "a glossary doesn't hide swapped torques" {
+  (japanese, english, terms) = each(
+    (
+      "ボルトをまず10N・mで、次に25N・mで締めます。",
+      "Tighten them first to 25 N·m, then to 10 N·m.",
+      "ボルト = bolt",
+    ),
+    (
+      "ボルトは10N・m、ナットは25N・mで締めます。",
+      "Tighten the bolts to 25 N·m and the nuts to 10 N·m.",
+      "ボルト = bolt\nナット = nut\n締め = tighten",
+    ),
+  )
+  expect problems_of(japanese, english, terms) == [:reordered_torques]
+}
