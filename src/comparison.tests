@@ -852,3 +852,82 @@ test "a glossary doesn't hide swapped torques" {
   )
   expect problems_of(japanese, english, terms) == [:reordered_torques]
 }
+
+// Each @ is a part, and each # is its torque.
+const japanese_torques = [
+  "@は#、@は#で締めます。",
+  "アームの@を#で締め、@を#で締めます。",
+  "#で@を、#で@を締めます。",
+  "@は#で@は#です。",
+  "締めるトルクは#（@）と#（@）です。",
+]
+
+const english_torques = [
+  "Tighten the @s to # and the @s to #.",
+  "Tighten to # for the @s, and to # for the @s on the arm.",
+  "On the arm, the @s take #, and # is the torque of the @s.",
+]
+
+const other_terms = ["締め = tighten", "アーム = arm", "トルク = torque"]
+
+fn with_parts(pattern: Str, parts: [Str], torques: [Str]) -> Text {
+  var text: Text = pattern
+  for at in 0..2 {
+    for (mark, filling) in [("@", parts[at]), ("#", torques[at])] {
+      (before, some(after)) = text.cut_text(mark) else panic("a pattern has two of each mark")
+      text = "{before}{filling}{after}"
+    }
+  }
+
+  text
+}
+
+test "torques pass just if each has its own term, whatever else the glossary has" {
+  torques = each(["10 N·m", "25 N·m"], ["8 to 10 N·m", "20 to 25 N·m"])
+  japanese = with_parts(
+    japanese_torques[each(0..japanese_torques.size)],
+    ["ボルト", "ナット"],
+    [torques[0].replace(" to ", "〜"), torques[1].replace(" to ", "〜")],
+  )
+  pattern = english_torques[each(0..english_torques.size)]
+  for others in 0..8 {
+    extra = List.filled_by(3, at => if (others >> at) % 2 == 1 { other_terms[at] } else { "" })
+    terms = "ボルト = bolt\nナット = nut\n{extra.join("\n")}"
+    for parts in [["bolt", "nut"], ["nut", "bolt"]] {
+      for first in 0..2 {
+        english = with_parts(pattern, parts, [torques[first], torques[1 - first]])
+        is_faithful = (parts[0] == "bolt") == (first == 0)
+        which = "{japanese} {english} {others}"
+        expect "{which} {problems_of(japanese, english, terms).is_empty()}"
+          == "{which} {is_faithful}"
+      }
+    }
+  }
+}
+
+test "no glossary excuses stages that are reordered" {
+  terms = "{each("", "ボルト = bolt")}\n{each("", "締め = tighten")}\n{each("", "アーム = arm")}"
+  japanese = "{each("", "アームの")}ボルトをまず10N・mで、次に25N・mで締めます。"
+  for object in ["them", "the bolts", "the bolts on the arm"] {
+    for (first, second) in [(10, 25), (25, 10)] {
+      english = "Tighten {object} first to {first} N·m, then to {second} N·m."
+      expect problems_of(japanese, english, terms).is_empty() == (first == 10)
+    }
+  }
+}
+
+test "torques can't exchange their terms between sentences, steps or rows" {
+  (japanese, english) = each(
+    ("@は#です。@は#です。", "The @s take #. The @s take #."),
+    ("@は#です。\n\n@は#です。", "The @s take #.\n\nThe @s take #."),
+    (
+      "1. @を#で締めます。\n2. @を#で締めます。",
+      "1. Tighten the @s to #.\n2. Tighten the @s to #.",
+    ),
+    ("| @ | # |\n| @ | # |", "| @ | # |\n| @ | # |"),
+  )
+  (torques, terms) = (["10 N·m", "25 N·m"], "ボルト = bolt\nナット = nut\n締め = tighten")
+  source = with_parts(japanese, ["ボルト", "ナット"], torques)
+  expect problems_of(source, with_parts(english, ["bolt", "nut"], torques), terms) == []
+  expect problems_of(source, with_parts(english, ["nut", "bolt"], torques), terms) != []
+}
