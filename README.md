@@ -15,7 +15,7 @@ The example has five mistakes. This is one of them, and examples/report.txt has 
 
 | Option | What it does |
 |-|-|
-| `--glossary FILE` | Gives terms that help to align the manuals, in lines such as `ボルト = bolt`. Put `\|` between other spellings. A tab may replace the `=`. |
+| `--glossary FILE` | Gives terms that help to align the manuals, and that each torque has to keep, in lines such as `ボルト = bolt`. Put `\|` between other spellings. A tab may replace the `=`. |
 | `--allow 0.5%` | Lets quantities differ by this share of the smaller one. |
 | `--allow 0.05Nm` | Lets quantities of one kind, here torques, differ by this much. You can repeat `--allow`. |
 | `--footer TEXT` | Leaves out each line that has TEXT, such as a running header or footer. You can repeat it. |
@@ -145,7 +145,7 @@ Pairs, however well the passages were aligned
 - A pair that holds a warning gets a problem, unless it's one warning facing one of the same severity. Likewise a step has to face one step, and a heading one heading.
 - In a pair with no problem, each code with a digit is on both sides, and each quantity agrees with one on the other side. That leaves out numbers that are only implied, as by "both" or 1本.
 - In such a pair, a value that's stated twice needs two counterparts. One that was read as a conversion, as 22 lb is in "10 kg (22 lb)", needs none of its own.
-- A pair gets no problem if its passages are of one kind and severity, and have the same values, codes and words such as "maximum", in the same order. The values may differ by an allowance. In a step, a warning or a row, this has to hold for each pair of sentences or cells, and each sentence of a step or a warning needs a counterpart.
+- A pair gets no problem if its passages are of one kind and severity, and have the same values, codes and words such as "maximum", in the same order, and the same glossary terms with each torque. The values may differ by an allowance. In a step, a warning or a row, this has to hold for each pair of sentences or cells, and each sentence of a step or a warning needs a counterpart.
 
 Footers
 - Just the lines that have a `--footer` TEXT, and weren't read as having a label, are left out and counted as footers, so none without the option. The other lines keep their order and their numbers in the file.
@@ -163,7 +163,7 @@ The report and the exit code
 ### Only tested
 - All reading: lines, passages, warning labels, what belongs to a warning or a box, numbers, the spellings of units, limits, conditions, prohibitions, conversions, codes and allowances.
 - Choosing the right pairs.
-- Noticing swapped values, opposite limits that have no number, and codes that have no digit, such as AC and DC.
+- Noticing swapped values, torques that have exchanged their terms, opposite limits that have no number, and codes that have no digit, such as AC and DC.
 - That a value and its conversion count as one. That a pair passes if it's reordered or repeats a code, or if a value's counterpart is in brackets.
 - Reading the accepted entries, and working out an entry's or a pair's wording. So it's only tested that an accepted pair is reported again once its text or its problems change.
 - What the report's lines say, including their line numbers, the count of footers and the list of unused entries. That the other accepted pairs are left out of it.

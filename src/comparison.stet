@@ -8,6 +8,7 @@ import ./manual { Kind, Passage, Sentence }
 import ./quantity { Allowance, Quantity, Side, agreeing }
 import ./search { Pair, Span }
 import ./severity { Severity }
+import ./torques { Sides, Torque }
 import ./writing { Language }
 
 // The quantities that found no counterpart.
@@ -113,6 +114,10 @@ spec fn all_codes(sentences: [Sentence]) -> [Text] {
   sentences.flat_map(sentence => sentence.facts.codes)
 }
 
+spec fn all_torques(sentences: [Sentence]) -> [Torque] {
+  sentences.flat_map(sentence => sentence.torques)
+}
+
 spec fn all_loose_limits(sentences: [Sentence]) -> [Side] {
   sentences.flat_map(sentence => sentence.facts.loose_limits)
 }
@@ -161,7 +166,9 @@ spec fn Comparison.invents_nothing(
     are_echoes(own, others, allowances)
   }
 
-  @problems.is_empty() or not (are_alike(left, right) and says_the_same)
+  has_same_terms =
+    all_torques(own).map(one => one.terms) == all_torques(others).map(one => one.terms)
+  @problems.is_empty() or not (are_alike(left, right) and says_the_same and has_same_terms)
 }
 
 // Its pair has a problem if anything is missing from either side.
@@ -187,16 +194,35 @@ pub fn compare(
   claim every one in result { one.misses_nothing(japanese, english, allowances) }
   claim every one in result { one.invents_nothing(japanese, english, allowances) }
 
-  alignment.align_passages(japanese, english)
-    .map(pair => compare_pair(pair, japanese, english, allowances))
+  pairs = alignment.align_passages(japanese, english)
+  exchanges =
+    torques.find_exchanges(pairs.map(pair => sides_of(pair, japanese, english)), allowances)
+  List.filled_by(
+    pairs.size,
+    at => compare_pair(pairs[at], japanese, english, exchanges[at], allowances),
+  )
+}
+
+fn torques_of(sentences: [Sentence]) -> List<Torque> {
+  sentences.flat_map(sentence => sentence.torques)
+}
+
+fn sides_of(pair: Pair, japanese: [Passage], english: [Passage]) -> Sides {
+  Sides {
+    japanese: torques_of(pair.japanese.within(japanese).flat_map(passage => passage.sentences)),
+    english: torques_of(pair.english.within(english).flat_map(passage => passage.sentences)),
+  }
 }
 
 fn compare_pair(
   pair: Pair,
   all_japanese: [Passage],
   all_english: [Passage],
+  exchanges: [Swap],
   allowances: [Allowance],
 ) -> Comparison {
+  proved require exchanges.is_empty()
+    or not sides_of(pair, all_japanese, all_english).have_same_terms()
   claim result.pair == pair
   claim result.misses_nothing(all_japanese, all_english, allowances)
   claim result.invents_nothing(all_japanese, all_english, allowances)
@@ -207,10 +233,12 @@ fn compare_pair(
   division = division_of(japanese, english)
   parts = division.parts_of(left, right)
   in_sentences = compare_parts(parts, division, left, right, allowances)
+  is_named = in_sentences.any(problem => problem is :swap(_) | :reordered_torques)
+  of_terms: List<Problem> = if is_named { [] } else { exchanges.map(swap => Problem.swap(swap)) }
   Comparison {
     pair,
     parts: proof_only(parts),
-    problems: compare_kinds(japanese, english) + in_sentences,
+    problems: compare_kinds(japanese, english) + in_sentences + of_terms,
   }
 }
 
@@ -443,19 +471,24 @@ fn compare_order(
 
   var left = listing_of(japanese), right = listing_of(english)
   by_code = differences.find_swaps(left, right, allowances)
-
-  // Grammar alone reorders ordinary nouns, so nothing more can be told once their order changes.
-  terms = terms_of(japanese)
-  is_rearranged = left.subjects != right.subjects or terms != terms_of(english)
-  if is_rearranged or not by_code.is_empty() { return by_code.map(swap => Problem.swap(swap)) }
-
-  (left.subjects, right.subjects) = (terms, terms)
-  by_term = differences.find_swaps(left, right, allowances)
-  if not by_term.is_empty() { return by_term.map(swap => Problem.swap(swap)) }
-
-  if differences.has_reordered_torques(left.quantities, right.quantities, allowances) {
-    [:reordered_torques]
-  } else {
-    []
+  if left.subjects != right.subjects or not by_code.is_empty() {
+    return by_code.map(swap => Problem.swap(swap))
   }
+
+  // Grammar alone reorders ordinary nouns, so once it has, only torques can be followed.
+  terms = terms_of(japanese)
+  is_rearranged = terms != terms_of(english)
+  if not is_rearranged {
+    (left.subjects, right.subjects) = (terms, terms)
+    by_term = differences.find_swaps(left, right, allowances)
+    if not by_term.is_empty() { return by_term.map(swap => Problem.swap(swap)) }
+  }
+
+  if not differences.has_reordered_torques(left.quantities, right.quantities, allowances) {
+    return []
+  }
+
+  is_excused = is_rearranged
+    and torques.keep_their_terms(torques_of(japanese), torques_of(english), allowances)
+  if is_excused { [] } else { [:reordered_torques] }
 }

@@ -14,7 +14,7 @@ import ./writing { Language }
 pub data Facts {
   quantities: List<Quantity> = [],
   codes: List<Text> = [],
-  loose_limits: List<Side> = [],  // Their numbers are elsewhere, as after "Maximum load:".
+  loose_limits: List<Side> = [],
 }
 
 pub data GivenUnit {
@@ -165,15 +165,16 @@ fn first_loose_symbol(caption: Str) -> GivenUnit? {
 }
 
 pub fn read(sentence: Str, caption: Caption = Caption {}, language: Language = :english) -> Facts {
-  var facts = read_as_captioned(sentence, caption, language)
+  var facts = read_as_captioned(sentence, caption, language).0
   if caption.gives_unit {
-    title = read_as_captioned(before_unit(writing.fold(sentence)), caption, language)
+    (title, _) = read_as_captioned(before_unit(writing.fold(sentence)), caption, language)
     facts.quantities =
       facts.quantities.map(one => if title.quantities.has(one) { one } else { as_implied(one) })
   }
 
   unit = caption.other_unit else return facts
-  others = read_as_captioned(sentence, Caption { ..caption, unit: GivenUnit { unit } }, language)
+  (others, _) =
+    read_as_captioned(sentence, Caption { ..caption, unit: GivenUnit { unit } }, language)
   facts.quantities += others.quantities.filter(one => not facts.quantities.has(one)).map(as_implied)
   facts
 }
@@ -186,7 +187,20 @@ fn before_unit(cell: Str) -> Text {
 
 fn as_implied(one: Quantity) -> Quantity { Quantity { ..one, role: :implied, restated_in: none } }
 
-fn read_as_captioned(sentence: Str, caption: Caption, language: Language) -> Facts {
+// Returns each stated torque with its `Measure.start`.
+pub fn locate_torques(
+  sentence: Str,
+  caption: Caption,
+  language: Language,
+) -> List<(Int, Quantity)> {
+  (facts, parts) = read_as_captioned(sentence, caption, language)
+  written = parts.flat_map(part => if part is :values(group) { group } else { List<Value>() })
+  List
+    .filled_by(written.size, at => (written[at].start, facts.quantities[at]))
+    .filter(((_, one)) => one.unit.dimension == :torque and one.role == :stated)
+}
+
+fn read_as_captioned(sentence: Str, caption: Caption, language: Language) -> (Facts, List<Part>) {
   folded = writing.fold(sentence)
   var all_tokens = tokens.split(folded)
   own_unit = if folded.cut(':') is (own_caption, some(_))
@@ -227,7 +241,7 @@ fn read_as_captioned(sentence: Str, caption: Caption, language: Language) -> Fac
     }
   }
 
-  facts
+  (facts, parts)
 }
 
 // As if each bare number had the unit's ending after it, or in brackets the unit that's there.

@@ -1315,3 +1315,27 @@ test "faithful paragraphs pass, however their lengths differ" with scenarios {
     ) == CommandResult { stdout: "Compared 3 passages: no problems found.\n" }
   })
 }
+
+test "the report says how a glossary's torques went wrong" with scenarios {
+  with_tool(() => {
+    write_file("terms", "ボルト = bolt\nナット = nut\n締め = tighten\n")
+    expected = """
+      ja:1: [step 1] ボルトをまず10N・mで、次に25N・mで締めます。
+      en:1: [step 1] Tighten them first to 25 N·m, then to 10 N·m.
+        ! the torques come in a different order
+
+      ja:3: [step 3] ボルトは12N・m、ナットは30N・mで締めます。
+      en:3: [step 3] Tighten the nuts to 12 N·m and the bolts to 30 N·m.
+        ! value for ボルト: 12 N·m in Japanese, but 30 N·m in English
+        ! value for ナット: 30 N·m in Japanese, but 12 N·m in English
+
+      Compared 3 passages: problems in 2.
+
+      """
+    expect check(
+      "1. ボルトをまず10N・mで、次に25N・mで締めます。\n2. ボルトは10N・m、ナットは25N・mで締めます。\n3. ボルトは12N・m、ナットは30N・mで締めます。\n",
+      "1. Tighten them first to 25 N·m, then to 10 N·m.\n2. Tighten the nuts to 25 N·m and the bolts to 10 N·m.\n3. Tighten the nuts to 12 N·m and the bolts to 30 N·m.\n",
+      "--glossary terms",
+    ) == CommandResult { exit_code: 1, stdout: expected }
+  })
+}

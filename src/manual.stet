@@ -10,6 +10,7 @@ import ./margin { Margin }
 import ./rows { Column }
 import ./sentences { Excerpt }
 import ./severity { Labels, Severity, is_only_hazard }
+import ./torques { Torque }
 import ./units { Unit }
 import ./wrapping
 import ./writing { Language }
@@ -17,7 +18,15 @@ import ./writing { Language }
 pub type Kind = heading(level: Int) | step(number: Int) | warning(Severity) | row | prose
 
 // A table's cell counts as a sentence.
-pub data Sentence { line: Int, text: Text, facts: Facts, terms: List<Text>, begins_paragraph: Bool }
+pub data Sentence {
+  line: Int,
+  text: Text,
+  facts: Facts,
+  terms: List<Text>,
+  torques: List<Torque>,  // These have their own terms, so there are none without a glossary.
+  begins_paragraph: Bool,
+}
+
 pub data Passage { kind: Kind, line: Int, sentences: List<Sentence> }
 
 // `warning_lines` has the number of each line that's part of a warning, with that warning's level.
@@ -533,10 +542,25 @@ fn Reader.add_sentence(
   text = written.replace("{writing.inner_break}", " ")
   edit passage = @passages.last() else panic("a passage has begun")
   follows_edge = caption.is_cell or (passage.kind is :warning(_) and passage.sentences.is_empty())
+  signed = with_plain_signs(written, follows_edge)
+  stated = facts.read(signed, caption, @language)
+  var with_terms = List<Torque>()
+  if not @glossary.terms.is_empty()
+      and stated.quantities.any(one => one.unit.dimension == :torque) {
+    row_terms: List<Text> = if caption.is_cell {
+      passage.sentences.first()?.terms else []
+    } else {
+      []
+    }
+
+    with_terms = torques.find(signed, caption, @glossary, @language, row_terms)
+  }
+
   passage.sentences.push(Sentence {
     line,
     text,
-    facts: facts.read(with_plain_signs(written, follows_edge), caption, @language),
+    facts: stated,
+    torques: with_terms,
     terms: @glossary.terms_in(text),
     begins_paragraph,
   })

@@ -272,7 +272,7 @@ pub fn split(sentence: Str) -> List<Token> {
           last_codes.push(:code(compound))
         }
 
-        tokens.push(:measure(measure))
+        tokens.push(:measure(Measure { ..measure, start }))
       }
       :code(code) => {
         if codes.loose_ending(rest) is some(ending) { last_codes.push(:code(ending)) }
@@ -305,7 +305,7 @@ pub fn split(sentence: Str) -> List<Token> {
 }
 
 // "24 VDC" is read as DC24V is, but HVAC-20 is a code.
-fn separate_supplies(sentence: Str) -> Text {
+pub fn separate_supplies(sentence: Str) -> Text {
   var text = "", rest = sentence
   while rest.cut('V') is (before, some(after)) {
     text.add(before)

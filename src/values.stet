@@ -13,6 +13,7 @@ pub data Value {
   end: End = :whole,
   role: Role = :stated,
   restated_in: Unit? = none,
+  start: Int = 0,  // This is where its part begins in the sentence.
 }
 
 // One limit, such as 以下, covers all the values of a part.
@@ -28,7 +29,8 @@ pub fn join(sentence: [Token], default_unit: Unit) -> List<Part> {
     is_name = parts.last() is some(:other(:cue(:label)))
     if read_values(rest, is_name) is some((size, values)) {
       (extra, restated) = read_restatement(rest[size..], values[0].unit) else (0, List<Value>())
-      originals = values.map(value => Value { ..value, restated_in: restated.first()?.unit })
+      start = rest[..size].filter_map(start_of).first() else 0
+      originals = values.map(value => Value { ..value, restated_in: restated.first()?.unit, start })
       parts.push(:values(originals + restated))
       rest = rest[size + extra..]
     } else {
@@ -38,6 +40,10 @@ pub fn join(sentence: [Token], default_unit: Unit) -> List<Part> {
   }
 
   parts
+}
+
+fn start_of(token: Token) -> Int? {
+  if token is :measure(measure) { measure.start } else { none }
 }
 
 // Merges a minus sign, or the 毎秒 of 毎秒250mm, into the measure that follows it.

@@ -1,0 +1,172 @@
+// Finds the glossary terms that go with each torque, and checks that they still do in English.
+import ./differences { Swap }
+import ./facts { Caption }
+import ./glossary { Glossary }
+import ./quantity { Allowance, Quantity, agree }
+import ./tokens
+import ./writing { Language }
+
+pub data Torque { quantity: Quantity, terms: List<Text> }
+
+// Each torque has the terms of its own phrase. One that has none shares those of the torque before
+// it, as a second stage does, or else takes `row_terms`.
+pub fn find(
+  sentence: Str,
+  caption: Caption,
+  glossary: Glossary,
+  language: Language,
+  row_terms: [Text],
+) -> List<Torque> {
+  located = facts.locate_torques(sentence, caption, language)
+  if located.is_empty() { return [] }
+
+  text = tokens.separate_supplies(writing.fold(sentence))
+  starts = Set.of(located.map(torque => torque.0)).keys()
+  leads_with_term = not glossary.terms_in(text[..starts[0]]).is_empty()
+  var by_start = Map<Int, List<Text>>(), terms: List<Text> = row_terms
+  var begin = 0, has_later_terms = true
+  for at, start in starts {
+    end = if starts.get(at + 1) is some(next) {
+      start + (phrase_size(text[start..next]) else if leads_with_term { 0 } else { next - start })
+    } else if language == :japanese and not has_later_terms {
+      // The verb at the end belongs to all of the torques, though its object doesn't.
+      start + (if text[start..].cut_last_text("を") is (object, some(_)) { object.size } else { 0 })
+    } else {
+      text.size
+    }
+
+    own = glossary.terms_in(text[begin..end])
+    if not own.is_empty() { terms = own }
+    by_start[start] = terms
+    has_later_terms = not glossary.terms_in(text[start..end]).is_empty()
+    begin = end
+  }
+
+  located.map(((start, quantity)) => Torque { quantity, terms: by_start[start] })
+}
+
+// Takes the text from one torque up to the next, and says how much of it is the first one's.
+fn phrase_size(between: Str) -> Int? {
+  for marks in [["、", ", ", ";", " and ", " then "], ["。", ". ", "と", ")", ","]] {
+    if marks.filter_map(mark => between.find_bytes(mark)).min() is some(size) { return size }
+  }
+
+  none
+}
+
+// The terms that one value has in each manual, and where in the English it comes.
+type Match {
+  japanese: Torque,
+  english: Quantity,
+  place: Int,
+  terms: Set<Text>,
+  translated: Set<Text>,
+}
+
+// Equal torques can't be told apart, so they pool their terms.
+fn match_up(japanese: [Torque], english: [Torque], allowances: [Allowance]) -> List<Match> {
+  var is_taken = List.filled(english.size, false), places = List<(Torque, Int)>()
+  var terms = Map<Text, Set<Text>>(), translated = Map<Text, Set<Text>>()
+  for torque in japanese {
+    for place, other in english {
+      if is_taken[place] or not agree(torque.quantity, other.quantity, allowances) { continue }
+
+      is_taken[place] = true
+      places.push((torque, place))
+      terms.get_or_insert("{torque.quantity}", Set()).extend(torque.terms)
+      translated.get_or_insert("{torque.quantity}", Set()).extend(other.terms)
+      break
+    }
+  }
+
+  places.map(((torque, place)) => Match {
+    japanese: torque,
+    english: english[place].quantity,
+    place,
+    terms: terms["{torque.quantity}"],
+    translated: translated["{torque.quantity}"],
+  })
+}
+
+// Does it have a term in both manuals that the other has in neither?
+fn Match.is_told_from(self, other: Match) -> Bool {
+  @terms.any(
+    term => @translated.has(term) and not other.terms.has(term) and not other.translated.has(term)
+  )
+}
+
+// Does each of any two torques that have changed places have its own term?
+pub fn keep_their_terms(japanese: [Torque], english: [Torque], allowances: [Allowance]) -> Bool {
+  matches = match_up(japanese, english, allowances)
+  var has_moved = false
+  for at, later in matches {
+    for earlier in matches[..at] {
+      if earlier.place < later.place or earlier.english.limit != later.english.limit { continue }
+      if not earlier.is_told_from(later) or not later.is_told_from(earlier) { return false }
+      has_moved = true
+    }
+  }
+
+  has_moved
+}
+
+// The torques of a pair of passages.
+pub data Sides { japanese: List<Torque>, english: List<Torque> }
+
+pub fn Sides.have_same_terms(self) -> Bool {
+  @japanese.map(torque => torque.terms) == @english.map(torque => torque.terms)
+}
+
+// A torque that has lost some terms in English, and gained others.
+type Change { pair: Int, japanese: Quantity, lost: Set<Text>, gained: Set<Text>, english: Quantity }
+
+// A term is looked for among this many changed torques on either side.
+const max_changes_apart = 4
+
+// For each pair, returns the terms that have gone to another torque, in exchange for one of theirs.
+pub fn find_exchanges(pairs: [Sides], allowances: [Allowance]) -> List<List<Swap>> {
+  claim result.size == pairs.size
+  claim every at, sides in pairs { not sides.have_same_terms() or result[at].is_empty() }
+
+  changes = find_changes(pairs, allowances)
+  var swaps = Map<Int, List<Swap>>()
+  for at, change in changes {
+    near = changes[
+      max(at - max_changes_apart, 0)..min(at + max_changes_apart + 1, changes.size)
+    ].filter(other => not agree(other.english, change.english, allowances))
+    taker = near.first_where(other => other.gained.has_any(change.lost)) else continue
+    if near.any(other => other.lost.has_any(change.gained)) {
+      swaps.get_or_insert(change.pair, []).push(Swap {
+        subject: change.lost.intersection(taker.gained).keys()[0],
+        japanese: change.japanese,
+        english: taker.english,
+      })
+    }
+  }
+
+  List.filled_by(pairs.size, at => if pairs[at].have_same_terms() {
+    []
+  } else {
+    swaps.get(at) else []
+  })
+}
+
+fn find_changes(pairs: [Sides], allowances: [Allowance]) -> List<Change> {
+  var changes = List<Change>()
+  for pair, sides in pairs {
+    for one in match_up(sides.japanese, sides.english, allowances) {
+      (lost, gained) = (one.terms.difference(one.translated), one.translated.difference(one.terms))
+      if not lost.is_empty() and not gained.is_empty() {
+        changes.push(Change {
+          pair,
+          japanese: one.japanese.quantity,
+          lost,
+          gained,
+          english: one.english,
+        })
+      }
+    }
+  }
+
+  changes
+}
