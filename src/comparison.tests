@@ -931,3 +931,9 @@ test "torques can't exchange their terms between sentences, steps or rows" {
   expect problems_of(source, with_parts(english, ["bolt", "nut"], torques), terms) == []
   expect problems_of(source, with_parts(english, ["nut", "bolt"], torques), terms) != []
 }
+
+test "a dash that begins a sentence is a temperature's sign" {
+  japanese = "{each("―", "− ")}10℃で保管します。"
+  expect problems_of(japanese, "Store it at 10°C.") is [:quantities(_)]
+  expect problems_of(japanese, "Store it at {each("-", "− ")}10°C.") == []
+}
