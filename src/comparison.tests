@@ -937,3 +937,36 @@ test "a dash that begins a sentence is a temperature's sign" {
   expect problems_of(japanese, "Store it at 10°C.") is [:quantities(_)]
   expect problems_of(japanese, "Store it at {each("-", "− ")}10°C.") == []
 }
+
+test "any dash before a temperature is its sign, wherever a value may begin" {
+  dash = "{each("―", "—", "–", "−", "－")}{each("", " ", "\u{3000}")}"
+  for (japanese, english) in [
+    ("@で保管します。", "Store it at @."),
+    ("冷やします。@で保管します。", "Cool it. Store it at @."),
+    ("1. **@**で保管します。", "1. @ is where to store it."),
+    ("- @で保管します。", "- Store it in a room of @."),
+    ("# @での保管", "# Storing at @"),
+    ("警告：冷やします。@で保管します。", "WARNING: Cool it. It is @."),
+    ("温度を@にします。", "Set it to @."),
+    ("冬は、@で保管します。", "Store it (@) in winter."),
+  ] {
+    signs = [dash, "-", ""]
+    for left in signs {
+      for right in signs {
+        pair = (japanese.replace("@", "{left}10℃"), english.replace("@", "{right}10°C"))
+        expect "{pair} {problems_of(pair.0, pair.1).is_empty()}"
+          == "{pair} {left.is_empty() == right.is_empty()}"
+      }
+    }
+  }
+}
+
+test "a dash that's a bullet, a page's ornament or a pause is no sign" {
+  (japanese, english) = each(
+    ("―4本のボルト", "- 4 bolts"),
+    ("－ 10mmのレンチ", "- A 10 mm wrench"),
+    ("― 12 ―", "12"),
+    ("室温は20℃です。", "Room temperature — 20°C."),
+  )
+  expect problems_of(japanese, english) == []
+}
