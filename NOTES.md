@@ -45,7 +45,7 @@ Limits
 Quantities
 - A value that's stated twice in a pair has to be stated twice in the other language.
 - Spaces group a number's thousands only if a group begins with 0. So `1 000 mm` is one value, and `2 100 mm` is two.
-- A long or a spaced dash is also a minus sign after 〜, and at the start of a warning's text. A `- ` in a list that's made of `<br>`s is a bullet.
+- A long or a spaced dash is also a minus sign after 〜, and at the start of a warning's text. At the start of any other sentence it's one before a temperature, and before any other value but a count if it's `−` or touches the number. Before a temperature it's also one after a particle, a 、, a bracket or a word such as "at". A `- ` in a list that's made of `<br>`s is a bullet.
 - An allowance also covers two values in the same unit, such as 24.5 N·m and 25 N·m.
 - Values take the first counterpart that fits, or failing that, exact ones go first. So several that are within an allowance of each other, and were reordered too, may be reported, though another pairing would fit.
 - A conversion in brackets, as in "10 kg (22 lb)", needs no counterpart of its own, but has to agree with a value in the other language. So a rounded one needs an allowance. The value and its conversion count as one, so they don't match "10 kg and 10 kg".

@@ -109,7 +109,7 @@ They're UTF-8 Markdown or plain text.
 - Often the wording doesn't settle whether a negation reverses a limit, as in 20V未満では動作しません or 5秒以上押さないでください. Then the other language has to write the same limit, and negate it too. "It cannot operate below 20 V" passes, but even the faithful "It needs 20 V or more" is reported, with "a negation may reverse only one of them". Check such a pair, and accept it or reword it.
 - A negation of something else reverses nothing, as in "5 kg or less, which cannot be changed".
 - If either comparison is in a condition (if, when, 場合, とき), they agree only if they're the same limit as written, and both sentences or neither forbid something. "Does not exceed" is written as an upper limit, and forbids nothing. The report gives the limits as written, or says which side forbids.
-- After a colon, は or a cell's edge, the dash of `―10℃` or `− 10℃` is a minus sign.
+- At the start of a sentence, or after a colon, a particle, a word such as "at" or a cell's edge, the dash of `―10℃` or `− 10℃` is a minus sign.
 - In the Japanese manual, `〜5kg` is at most 5 kg and `5kg〜` at least 5 kg, unless they're part of a range.
 
 ## What it can't tell

@@ -7,9 +7,11 @@ import ./glossary { Glossary }
 import ./hidden
 import ./lines { Line }
 import ./margin { Margin }
+import ./measures
 import ./rows { Column }
 import ./sentences { Excerpt }
 import ./severity { Labels, Severity, is_only_hazard }
+import ./tokens
 import ./torques { Torque }
 import ./units { Unit }
 import ./wrapping
@@ -570,11 +572,25 @@ fn Reader.add_sentence(
 fn with_plain_signs(written: Str, follows_edge: Bool) -> Text {
   text = written.replace("{writing.inner_break}- ", " •")
   is_bullet = text != written and text.starts_with("- ")
-  if follows_edge
-      and not is_bullet
-      and writing.after_minus(text.trim_start_chars("*")) is some(number) {
-    return "-{number}"
+  start = text.trim_start_chars("*")
+  number = writing.after_minus(start) else return text
+  is_sign = if follows_edge {
+    not is_bullet
+  } else {
+    is_opening_sign(start[..start.size - number.size], number)
   }
 
-  text
+  if is_sign { "-{number}" } else { text }
+}
+
+// The dash that begins any other sentence may be a bullet, as in ―4本 or "– 10 mm wrench".
+fn is_opening_sign(dash: Str, number: Str) -> Bool {
+  if dash.starts_with("-") { return false }
+
+  folded = writing.fold(number)
+  var rest: Str = folded
+  is_count =
+    measures.eat_measure(edit rest) is some(first) and (first.unit == :number or first.has_noun)
+  tokens.starts_with_temperature(folded)
+    or ((dash.starts_with("−") or dash.char_count() == 1) and not is_count)
 }

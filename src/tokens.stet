@@ -8,6 +8,7 @@ import ./measures { Measure }
 import ./phrases { Phrases }
 import ./quantity { Limit }
 import ./units { Unit }
+import ./wrapping
 import ./writing { eat, script_of, starts_with_digit, starts_with_letter }
 
 pub type Token =
@@ -540,10 +541,28 @@ fn is_minus_sign(done: Str, rest: Str) -> Bool {
 // Where only a value can begin, any dash is a sign, even with a space after it.
 fn eat_loose_minus(done: Str, edit rest: Str) -> Bool {
   number = writing.after_minus(rest) else return false
-  if not [":", "は", "~"].any(lead => done.trim_end().ends_with(lead)) { return false }
+  before = done.trim_end()
+  is_sign = [":", "は", "~"].any(lead => before.ends_with(lead))
+    or (starts_with_temperature(number) and leads_to_value(before))
+  if is_sign { rest = number }
+  is_sign
+}
 
-  rest = number
-  true
+// After a noun, a dash may be a pause, as in "Room temperature — 20°C".
+fn leads_to_value(text: Str) -> Bool {
+  wrapping.breaks_off(text) or text.chars.last() is some('で' | 'ら' | '、' | '(' | '約')
+}
+
+// This is true of 10℃, and of 10〜40℃.
+pub fn starts_with_temperature(text: Str) -> Bool {
+  var rest = text
+  first = measures.eat_measure(edit rest) else return false
+  if first.unit is some(unit) { return unit.dimension == :temperature }
+
+  rest = rest.trim_start()
+  if cues.eat(edit rest) is not some(:to | :wave) { return false }
+  rest = rest.trim_start_chars(sign_chars)
+  measures.eat_measure(edit rest)?.unit?.dimension == :temperature
 }
 
 // Neither 常温〜40℃ nor 4月1日〜 is a limit.
