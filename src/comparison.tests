@@ -970,3 +970,8 @@ test "a dash that's a bullet, a page's ornament or a pause is no sign" {
   )
   expect problems_of(japanese, english) == []
 }
+
+test "a value that is the maximum is an upper limit" {
+  expect problems_of("5kgです。", "5 kg is the maximum.") is [:quantities(_)]
+  expect problems_of("最大5kgです。", "5 kg is the maximum.") == []
+}
