@@ -442,3 +442,35 @@ test "an abbreviated limit may still come before its value" {
   expect stated("24V MAX. {each("2A", "約2A", "二アンペア")}") == "24 V, at most 2 A"
   expect stated(each("ボルト MAX. 2本", "Max. 2 bolts")) == "at most 2"
 }
+
+test "a value is a limit when it's the subject of a word such as maximum" {
+  (limit, words) = each(
+    ("at most", "maximum,max.,upper limit,最大,最高,上限"),
+    ("at least", "minimum,lower limit,最小,最低,下限"),
+  )
+  for word in words.split(',') {
+    patterns = if word.is_ascii() {
+      "@ is the %.|@ is %|@ is the absolute % load.|Of those, @ is the % for the arm.|@ is the % at 3 m/s|@ is the % of axis 2"
+    } else {
+      "@が%です。|@は%値です。|@を%とします。|@が%荷重です。|@が%で、速度は3m/sです。"
+    }
+
+    for pattern in patterns.split('|') {
+      sentence = pattern.replace("@", "5 kg").replace("%", word)
+      limits = read(sentence).quantities.filter(one => one.limit != :exactly).map(one => "{one}")
+      expect "{sentence} {limits.join(", ")}" == "{sentence} {limit} 5 kg"
+    }
+  }
+}
+
+test "a word such as maximum still goes to its own value, and not to a name" {
+  expect stated(
+    each(
+      "The speed at 5 kg is a maximum of 3 m/s.",
+      "5kgは最大速度が3m/sです。",
+      "5 kg: max. speed 3 m/s",
+    )
+  ) == "5 kg, at most 3 m/s"
+  expect stated(each("軸2が最大です。", "第2軸が最大です。", "Axis 2 is the maximum.")) == "2"
+  expect stated(each("4本が最大です。", "Four bolts is the maximum.")) == "at most 4"
+}
