@@ -39,6 +39,7 @@ Limits
 - まで is an upper limit, except after a word such as 最低, or before a verb of reaching, as in 25 N·mまで締める.
 - "Max." or "min." straight after a value belongs to that value if a count or a Japanese word follows. In `24V MAX. 2A` it belongs to the second.
 - A prohibition doesn't reverse 〜5kg or 5kg〜. 常温〜40℃, 手順3〜 and 4月〜 have no limit, and nor does ~5 kg in the English manual.
+- The value in "5 kg is the maximum" or 5kgが最大です is a limit, unless a later value is the one that the word describes. A name, as in "axis 2 is the maximum", is none.
 - A word such as 最大 or "minimum" whose number isn't found, as in a heading, needs no counterpart. It's reported if the paired passage has only such words that face the other way.
 - 約 and "about" are ignored, and allow no rounding.
 

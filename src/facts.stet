@@ -437,12 +437,54 @@ fn find_extremes(clause: [Part]) -> Map<Int, Limit> {
     target = find_described(clause[at + 1..])
     if may_be_suffix and (target is none or (ends_phrase and has_unit(clause[previous]))) {
       extremes[previous] = limit
+    } else if find_subject(clause, at, target, ends_phrase) is some(subject)
+        and not extremes.has(subject) {
+      extremes[subject] = limit
     } else if target is some(offset) {
       extremes[at + 1 + offset] = limit
     }
   }
 
   extremes
+}
+
+// Finds the value of "5 kg is the maximum" or 5kgが最大です, unless a later one is what's limited.
+fn find_subject(clause: [Part], extreme: Int, target: Int?, ends_phrase: Bool) -> Int? {
+  words = clause[..extreme].last_items(max_words_between).reversed()
+  verb = extreme - 1 - (try words.find_where(part => part is not :other(:word)))
+  if cue_at(clause, verb) != :copula { return none }
+
+  // A count has its noun, as in "four bolts".
+  has_noun = is_word(clause.get(verb - 1))
+  subject = verb - 1 - Int(has_noun)
+  part = try clause.get(subject)
+  if part is not :values(_) { return none }
+
+  is_count = not has_unit(part)
+  if (has_noun and not is_count) or (is_count and is_name(clause, subject)) { return none }
+
+  // In 5kgを最大速度で運ぶ, the word's noun isn't what the value is.
+  if verb == extreme - 1 and not ends_phrase and not is_last_noun(clause[extreme + 1..]) {
+    return none
+  }
+
+  offset = target else return subject
+  follows_word = clause[extreme + offset] is :other(:word | :cue(:label))
+  if not is_count and (ends_phrase or (verb < extreme - 1 and follows_word)) {
+    subject
+  } else {
+    none
+  }
+}
+
+fn is_last_noun(rest: [Part]) -> Bool {
+  noun_size = rest.find_where(part => part is not :other(:word)) else rest.size
+  rest[noun_size..].all(part => part is :other(:mark | :cue(:pause | :link | :full_stop)))
+}
+
+// This is true of "axis 2", 第2軸 and 軸2.
+fn is_name(clause: [Part], at: Int) -> Bool {
+  clause.get(at - 1) is some(:other(:word | :cue(:label)))
 }
 
 fn has_unit(part: Part) -> Bool { part is :values(group) and group[0].unit != :number }

@@ -472,5 +472,6 @@ test "a word such as maximum still goes to its own value, and not to a name" {
     )
   ) == "5 kg, at most 3 m/s"
   expect stated(each("軸2が最大です。", "第2軸が最大です。", "Axis 2 is the maximum.")) == "2"
+  expect stated(each("5kgを最大速度で運びます。", "5kgは最大荷重を超えます。")) == "5 kg"
   expect stated(each("4本が最大です。", "Four bolts is the maximum.")) == "at most 4"
 }

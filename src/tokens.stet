@@ -376,6 +376,10 @@ fn eat_token(edit rest: Str, done: Str) -> Token {
 
   if is_times_sign(rest) and eat(edit rest, "x") { return :cue(:alternative) }
   if rest.get(2) is some('A'..='Z') and eat(edit rest, ". ") { return :cue(:full_stop) }
+  if ["が最", "を最"].any(start => rest.starts_with(start)) and rest.next_char() is not none {
+    return :cue(:copula)
+  }
+
   if eat(edit rest, ",") { return :cue(:pause) }
   if eat_conjunction(edit rest) is some(cue) { return :cue(cue) }
 
