@@ -975,3 +975,8 @@ test "a value that is the maximum is an upper limit" {
   expect problems_of("5kgです。", "5 kg is the maximum.") is [:quantities(_)]
   expect problems_of("最大5kgです。", "5 kg is the maximum.") == []
 }
+
+test "a fraction in English words matches a Japanese one" {
+  expect problems_of("3分の2です。", "It is two thirds.") == []
+  expect problems_of("2です。", "It is two thirds.") is [:quantities(_)]
+}
