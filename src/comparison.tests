@@ -980,3 +980,52 @@ test "a fraction in English words matches a Japanese one" {
   expect problems_of("3分の2です。", "It is two thirds.") == []
   expect problems_of("2です。", "It is two thirds.") is [:quantities(_)]
 }
+
+const numerators = ["one", "two", "three", "four", "five", "six", "seven", "eight", "nine"]
+
+const denominators = [
+  (2, "half"),
+  (3, "third"),
+  (4, "quarter"),
+  (4, "fourth"),
+  (5, "fifth"),
+  (6, "sixth"),
+  (7, "seventh"),
+  (8, "eighth"),
+  (9, "ninth"),
+  (10, "tenth"),
+  (16, "sixteenth"),
+  (100, "hundredth"),
+]
+
+test "a fraction in words matches just its own value, and needs a counterpart" {
+  (bottom, name) = denominators[each(0..denominators.size)]
+  for top in 1..min(bottom, 10) {
+    ending = if top == 1 { "" } else { "s" }
+    for joiner in [" ", "-"] {
+      words = "{numerators[top - 1]}{joiner}{name}{ending}"
+      for (japanese, english) in [
+        ("@です。", "It is @."),
+        ("@回転します。", "Give it @ of a turn."),
+      ] {
+        answers = ["{bottom}分の{top}", "{bottom + 1}分の{top}", "{top}", "少し"].map(
+          number => problems_of(japanese.replace("@", number), english.replace("@", words))
+            .is_empty()
+        )
+        expect "{words} {answers}" == "{words} {[true, false, false, false]}"
+      }
+    }
+  }
+}
+
+test "a third is a fraction, unless it's a rank" {
+  (japanese, english) = each(
+    ("3分の1です。", "It is a third."),
+    ("全長の3分の1です。", "It is a third of the length."),
+    ("3本目のボルトを使います。", "Use a third bolt."),
+    ("他社製品を2台使います。", "Use two third-party units."),
+    ("他社製品を1台使います。", "Use one third-party unit."),
+    ("2秒待ちます。", "Wait two seconds."),
+  )
+  expect problems_of(japanese, english) == []
+}
