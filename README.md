@@ -1,6 +1,6 @@
 # same-numbers
 
-Aligns a Japanese robot manual with its English translation, and reports the quantities, limits, part codes and warning levels that differ, and the steps, warnings and headings that have no counterpart. It reads `２５Ｎ・ｍ`, `二十五`, `1万2000`, `twenty-five`, `0〜45℃`, `±170°`, `以下` and `must not exceed`, and converts about 110 units exactly.
+Aligns a Japanese robot manual with its English translation, and reports the quantities, limits, part codes and warning levels that differ, and the steps, warnings and headings that have no counterpart. It reads `２５Ｎ・ｍ`, `二十五`, `1万2000`, `twenty-five`, `two thirds`, `0〜45℃`, `±170°`, `以下` and `must not exceed`, and converts about 110 units exactly.
 
 ## Running it
 

@@ -1025,6 +1025,7 @@ test "a third is a fraction, unless it's a rank" {
     ("3本目のボルトを使います。", "Use a third bolt."),
     ("他社製品を2台使います。", "Use two third-party units."),
     ("他社製品を1台使います。", "Use one third-party unit."),
+    ("速度を半分にします。", "Cut the speed {each("to one half", "by half")}."),
     ("2秒待ちます。", "Wait two seconds."),
   )
   expect problems_of(japanese, english) == []

@@ -212,14 +212,20 @@ pub fn eat_measure(edit rest: Str) -> Measure? {
     return Measure { amount: Fraction(amount), unit }
   }
 
+  // English may say "one half" for it, or only "half".
+  if eat(edit rest, "半分") {
+    return Measure { amount: Fraction(1, 2), unit: :number, is_implied: true }
+  }
+
   start = rest
   numeral = try numerals.eat_numeral(edit rest)
   amount = numeral.value
   var ahead = rest.strip_prefix("-") else rest.trim_start_chars(padding)
+  if numeral.style == :fraction_words { _ = eat(edit ahead, "of a ") or eat(edit ahead, "of an ") }
   unit = (eat_unit(edit ahead) else eat_bracketed_unit(edit ahead)) else {
     // A lone kanji is usually part of a word, as in 二重, and "one" and "zero" are seldom counts.
     is_implied = match numeral.style {
-      :digits => false
+      :digits | :fraction_words => false
       :kanji => start[..start.size - rest.size].char_count() == 1
       :words => amount.is_at_most(Fraction(1))
     }

@@ -2,12 +2,16 @@
 // Each `eat_` function removes what it reads, and leaves `rest` alone if it returns none.
 import ./fraction { Fraction }
 import ./phrases
-import ./writing { eat, starts_with_digit }
+import ./writing { eat, starts_with_digit, starts_with_letter }
 
-pub type Style = digits | kanji | words
+pub type Style = digits | kanji | words | fraction_words
 pub data Numeral { value: Fraction, style: Style }
 
 pub fn eat_numeral(edit rest: Str) -> Numeral? {
+  if eat_english_fraction(edit rest) is some(value) {
+    return Numeral { value, style: :fraction_words }
+  }
+
   if eat_english(edit rest) is some(value) {
     part = if eat(edit rest, " and a half") {
       Fraction(1, 2)
@@ -237,6 +241,57 @@ fn eat_english(edit rest: Str) -> Fraction? {
   }
 
   thousands.plus(group)
+}
+
+// Each has its number, and whether it's in the plural.
+const denominators = list_denominators()
+
+fn list_denominators() -> phrases.Phrases<(fraction.Positive, Bool)> {
+  var listed = phrases.of<(fraction.Positive, Bool)>([((2, false), "half"), ((2, true), "halves")])
+  small: List<(fraction.Positive, Str)> = [
+    (3, "third"),
+    (4, "fourth"),
+    (4, "quarter"),
+    (5, "fifth"),
+    (6, "sixth"),
+    (7, "seventh"),
+    (8, "eighth"),
+    (9, "ninth"),
+  ]
+  for (number, word) in small + [
+    (10, "tenth"),
+    (12, "twelfth"),
+    (16, "sixteenth"),
+    (100, "hundredth"),
+    (1000, "thousandth"),
+  ] {
+    listed.add_words(word, (number, false))
+    listed.add_words("{word}s", (number, true))
+  }
+
+  listed
+}
+
+// Reads "two thirds", "three-quarter" or "a third", but no rank, as in "twenty-third",
+// "a third bolt" or "one third-party tool".
+fn eat_english_fraction(edit rest: Str) -> Fraction? {
+  var ahead = rest
+  has_article = eat(edit ahead, "a ") or eat(edit ahead, "A ")
+  top = if has_article { Fraction(1) } else { try eat_english(edit ahead) }
+  has_hyphen = not has_article and eat(edit ahead, "-")
+  if not has_article and not has_hyphen and not eat(edit ahead, " ") { return none }
+
+  (bottom, is_plural) = try denominators.eat(edit ahead)
+  is_fraction = if has_article {
+    not is_plural and (ahead.starts_with(" of ") or ahead.trim_end_chars(".").is_empty())
+  } else {
+    is_plural or (top.equals(Fraction(1)) or (has_hyphen and not Fraction(bottom).is_at_most(top)))
+  }
+
+  if not is_fraction or ahead.trim_prefix("-").trim_start().starts_with("party") { return none }
+
+  rest = ahead
+  top.times(Fraction(1, bottom))
 }
 
 // Reads the " point two five" of "one point two five".
