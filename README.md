@@ -149,6 +149,7 @@ Pairs, however well the passages were aligned
 
 Footers
 - Just the lines that have a `--footer` TEXT, and weren't read as having a label, are left out and counted as footers, so none without the option. The other lines keep their order and their numbers in the file.
+- Each line that was read as part of a warning is still in a warning of that level, or is on the list of lines left out of one. The report prints a line for each on that list.
 
 Accepted differences
 - An entry accepts at most one pair, whose wording has to be the same as its own. Without `--accepted`, no pair is accepted.
@@ -167,7 +168,7 @@ The report and the exit code
 - That a value and its conversion count as one. That a pair passes if it's reordered or repeats a code, or if a value's counterpart is in brackets.
 - Reading the accepted entries, and working out an entry's or a pair's wording. So it's only tested that an accepted pair is reported again once its text or its problems change.
 - What the report's lines say, including their line numbers, the count of footers and the list of unused entries. That the other accepted pairs are left out of it.
-- Listing the lines that a warning loses to `--footer`, and naming a lost step.
+- Which lines have a label or belong to a warning, that the report is handed the right list of them, and naming a step that's lost to `--footer`.
 - That a bad command line gives 2, and that good input isn't refused and causes no crash. That the aligner stays inside its search table is checked at run time.
 
 These tests use generated manuals:

@@ -147,6 +147,13 @@ spec fn is_echo(
     )
 }
 
+// Each torque has the same glossary terms as the one in its place.
+spec fn keeps_terms(pair: Pair, japanese: [Passage], english: [Passage]) -> Bool {
+  own = all_torques(all_sentences(japanese[pair.japanese.start..pair.japanese.end]))
+  others = all_torques(all_sentences(english[pair.english.start..pair.english.end]))
+  own.map(torque => torque.terms) == others.map(torque => torque.terms)
+}
+
 // Its pair has no problem if both sides say the same.
 spec fn Comparison.invents_nothing(
   self,
@@ -166,9 +173,8 @@ spec fn Comparison.invents_nothing(
     are_echoes(own, others, allowances)
   }
 
-  has_same_terms =
-    all_torques(own).map(one => one.terms) == all_torques(others).map(one => one.terms)
-  @problems.is_empty() or not (are_alike(left, right) and says_the_same and has_same_terms)
+  @problems.is_empty()
+    or not (are_alike(left, right) and says_the_same and keeps_terms(@pair, japanese, english))
 }
 
 // Its pair has a problem if anything is missing from either side.
@@ -204,10 +210,14 @@ pub fn compare(
 }
 
 fn torques_of(sentences: [Sentence]) -> List<Torque> {
+  claim identical(result, all_torques(sentences))
+
   sentences.flat_map(sentence => sentence.torques)
 }
 
 fn sides_of(pair: Pair, japanese: [Passage], english: [Passage]) -> Sides {
+  claim result.have_same_terms() == keeps_terms(pair, japanese, english)
+
   Sides {
     japanese: torques_of(pair.japanese.within(japanese).flat_map(passage => passage.sentences)),
     english: torques_of(pair.english.within(english).flat_map(passage => passage.sentences)),
@@ -221,11 +231,11 @@ fn compare_pair(
   exchanges: [Swap],
   allowances: [Allowance],
 ) -> Comparison {
-  proved require exchanges.is_empty()
-    or not sides_of(pair, all_japanese, all_english).have_same_terms()
   claim result.pair == pair
   claim result.misses_nothing(all_japanese, all_english, allowances)
-  claim result.invents_nothing(all_japanese, all_english, allowances)
+  claim if exchanges.is_empty() or not keeps_terms(pair, all_japanese, all_english) {
+    result.invents_nothing(all_japanese, all_english, allowances)
+  }
 
   (japanese, english) = (pair.japanese.within(all_japanese), pair.english.within(all_english))
   left = japanese.flat_map(passage => passage.sentences)

@@ -36,6 +36,10 @@ pub fn remove(file: Str, marks: [Mark], label_lines: Set<Int>) -> Body {
   var kept = List<Text>(), numbers = List<Int>()
   for at, line in written {
     invariant kept == numbers.map(number => written[number - 1])
+    invariant every number in numbers { 1 <= number <= at }
+    invariant every done in 0..at {
+      numbers.has(done + 1) == not is_footer(done + 1, written[done], marks, label_lines)
+    }
 
     if label_lines.has(at + 1) or not marks.any(mark => line.contains(mark)) {
       kept.push(line)
