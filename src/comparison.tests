@@ -104,6 +104,7 @@ const fragments = """
   1 ２ 0 三 十 万 点 半 ½ ³ ① one hundred . , - ~ / ± × x e ^ ( ) [ ] < > | # * : ! 。 ． ⚠ mm ℃ % 度 分
   分の 月 日 ft in M6 AC V max 以下 まで or and than of not 警告 WARNING 第 章 Step ﾎ ﾞ --- ``` <b> &lt;
   ~~ <del> </del> ::: </div> <p> 単位： in ― － 〜 高温 注意 （ ） " !!! .. if when to don't 場合 、 VAC MAX.
+  ない ないで て し は で を まで 待っ よう which never が最大 is third a ■ ● 単位 N·m /rad kg A ボルト bolt nut
   """
 
 test "no text makes the reader or the aligner panic" (first: [u8], second: [u8]) {
@@ -112,6 +113,7 @@ test "no text makes the reader or the aligner panic" (first: [u8], second: [u8])
   _ = problems_of(
     first.map(index => pieces[Int(index) % pieces.size]).join(""),
     second.map(index => pieces[Int(index) % pieces.size]).join(""),
+    each("", "ボルト = bolt\nナット = nut"),
   )
 }
 
