@@ -236,7 +236,7 @@ fn is_alert_sign(c: Char) -> Bool { c is '⚠' | '△' | '▲' }
 // With one of these after it, the word is part of a sentence or of a longer noun.
 const word_endings = """
   を が の に な です である して します しな する ください
-  ランプ ラベル メッセージ マーク 灯 音 表示 事項 書き 区域
+  ランプ ラベル メッセージ マーク 灯 音 表示 事項 書き 区域 点 箇所 部品
   """
 
 // This is true of the 高温です of ⚠警告高温です, but not of the ランプ of ⚠警告ランプ.

@@ -80,6 +80,6 @@ test "a marked label means the same with or without a space after it" {
 }
 
 test "a marked word that only begins with a label's isn't one" {
-  text = "{each("", "■", "※", "⚠", "⚠ ")}{each("警告ランプが点灯します。", "注意して運ぶ", "注意事項", "危険です。", "警告を読む")}"
+  text = "{each("", "■", "※", "⚠", "⚠ ")}{each("警告ランプが点灯します。", "注意して運ぶ", "注意事項", "注意点", "重要部品の交換", "危険です。", "警告を読む")}"
   expect label_of(text) is none
 }
