@@ -52,7 +52,7 @@ Quantities
 - A conversion in brackets, as in "10 kg (22 lb)", needs no counterpart of its own, but has to agree with a value in the other language. So a rounded one needs an allowance. The value and its conversion count as one, so they don't match "10 kg and 10 kg".
 - "One", "both", "first", a month's name, 1本, 半分 and a lone kanji numeral can match a number, but aren't reported if they match none. 第二 and later ordinals need a match.
 - Values may come in any order within a sentence, with two exceptions. If it names as many codes as it has values of one kind and limit, each keeps its value. That also goes for glossary terms, and for values whose limits differ, if both sides name the terms or the codes in the same order. Torques keep their order, unless its codes were reordered too, or each still has a glossary term of its own in both languages.
-- A torque's terms are those of its own phrase, which a comma, a semicolon, "and" or "then" divides from the next torque's. The verb at the end of a Japanese sentence belongs to none of several. A torque with no term shares those of the one before it, or in a table those of its row's first cell.
+- A torque's terms are those of its own phrase, which a comma, a semicolon, "and" or "then" divides from the next torque's. With "respectively" or それぞれ, they go by their order. The verb at the end of a Japanese sentence belongs to none of several. A torque with no term shares those of the one before it, or in a table those of its row's first cell.
 - A torque is reported, even in its own place, if it has lost a term to another torque and gained one from another. They may be in different sentences, steps or rows, with up to three other torques between them whose terms were replaced.
 - 度 and "degrees" are Fahrenheit after 華氏, Celsius in another sentence that mentions temperature, and otherwise an angle. 一度, 二度 and 三度 count times, unless they follow マイナス, 氷点下, 零下, 摂氏 or ±. ミリ is mm, and キロ is kg. kg·cm and kg·m are kgf·cm and kgf·m.
 - A fraction in words, as in "two thirds" or "three quarters of a turn", needs a counterpart. "A third" is only one before "of" or at the end of a sentence.

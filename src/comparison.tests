@@ -861,12 +861,15 @@ const japanese_torques = [
   "アームの@を#で締め、@を#で締めます。",
   "#で@を、#で@を締めます。",
   "@は#で@は#です。",
+  "アームの@と@は、それぞれ#と#で締めます。",
   "締めるトルクは#（@）と#（@）です。",
 ]
 
 const english_torques = [
   "Tighten the @s to # and the @s to #.",
   "Tighten to # for the @s, and to # for the @s on the arm.",
+  "Tighten the @s and @s to # and #, respectively.",
+  "Tighten to # and # for the @s and @s, respectively.",
   "On the arm, the @s take #, and # is the torque of the @s.",
 ]
 

@@ -8,8 +8,7 @@ import ./writing { Language }
 
 pub data Torque { quantity: Quantity, terms: List<Text> }
 
-// Each torque has the terms of its own phrase. One that has none shares those of the torque before
-// it, as a second stage does, or else takes `row_terms`.
+// Returns the sentence's stated torques, each with its terms.
 pub fn find(
   sentence: Str,
   caption: Caption,
@@ -22,6 +21,33 @@ pub fn find(
 
   text = tokens.separate_supplies(writing.fold(sentence))
   starts = Set.of(located.map(torque => torque.0)).keys()
+  by_start = listed_terms(text, starts, glossary)
+    else terms_by_phrase(text, starts, glossary, language, row_terms)
+  located.map(((start, quantity)) => Torque { quantity, terms: by_start[start] })
+}
+
+// "The bolts and nuts take 10 and 25 N·m, respectively" lists its terms before or after them all.
+fn listed_terms(text: Str, starts: [Int], glossary: Glossary) -> Map<Int, List<Text>>? {
+  if not text.contains("respectively") and not text.contains("それぞれ") { return none }
+
+  (first, last) = (starts[0], starts[starts.size - 1])
+  if first == last or not glossary.terms_in(text[first..last]).is_empty() { return none }
+
+  (before, after) = (glossary.terms_in(text[..first]), glossary.terms_in(text[last..]))
+  terms = if before.size >= starts.size { before.last_items(starts.size) } else { after[..] }
+  if terms.size < starts.size { return none }
+  Map.of_pairs(List.filled_by(starts.size, at => (starts[at], List.filled(1, terms[at]))))
+}
+
+// A torque whose phrase has no term shares those of the one before it, as a second stage does, or
+// else takes `row_terms`.
+fn terms_by_phrase(
+  text: Str,
+  starts: [Int],
+  glossary: Glossary,
+  language: Language,
+  row_terms: [Text],
+) -> Map<Int, List<Text>> {
   leads_with_term = not glossary.terms_in(text[..starts[0]]).is_empty()
   var by_start = Map<Int, List<Text>>(), terms: List<Text> = row_terms
   var begin = 0, has_later_terms = true
@@ -42,7 +68,7 @@ pub fn find(
     begin = end
   }
 
-  located.map(((start, quantity)) => Torque { quantity, terms: by_start[start] })
+  by_start
 }
 
 // Takes the text from one torque up to the next, and says how much of it is the first one's.
