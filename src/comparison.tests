@@ -544,6 +544,7 @@ const stating_frames = """
   @の重りを置き、カバーに触れないでください。=Place @, and do not touch the cover.
   @にしてカバーに触れないでください。=Make it @ and never touch the cover.
   カバーに触れないで@にします。=Do not touch the cover and make it @.
+  定格を超えないで@にします。=Do not exceed the rating and make it @.
   質量は@なので、持たないでください。=Do not lift it, since it is @.
   動かない場合は、@にします。=If it does not move, make it @.
   | 質量は@です。変更しないでください。 |=| Do not change it. The mass is @. |

@@ -94,12 +94,14 @@ fn Scope.effect(self, search: Search, at: Int) -> Usage {
 
   if @is_attached(at) {
     // The limit's wording has taken in the "not" of "not more than".
-    is_own = search.route != :english_after and not search.has_passed_values
+    is_near =
+      search.route != :english_after and not search.has_paused and search.reach == :forbidden
+    is_own = is_near and not search.has_passed_values
     if is_own and not cue.forbids() { return :statement }
     if is_own { return :forbidden }
 
     // It's another comparison's, and only reaches on as in "must not exceed this or fall below".
-    if search.route == :english_after or search.has_paused or search.reach != :forbidden {
+    if not is_near {
       return if cue.forbids() { weaker(search.reach, :apart) } else { :statement }
     }
   }
