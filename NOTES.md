@@ -1,7 +1,8 @@
 # Notes
 
 ## Open questions
-None.
+- Where the wording can't settle whether a negation reverses a limit, should even a pair that's worded alike be reported? For now it passes if both sides write the same limit and negate it in the same way, as 20V未満では動作しません and "it cannot operate below 20 V" do. Any other wording is reported, even a faithful one.
+- Should two sentences of one paragraph still be allowed to change places? They are, as before, so they can pass when they've only exchanged two values of one kind.
 
 ## Rules that must always hold
 1. Two quantities agree only if they're exactly equal after unit conversion, or differ by no more than an allowance that I declared.

@@ -135,9 +135,9 @@ Check these by eye:
 
 ### Proved
 Values
-- Two quantities agree just when they're of one kind, such as two torques, have the same kind of limit, and are equal after conversion or within an allowance that you declared. No allowance covers a number with no unit.
+- Two quantities agree just when they're of one kind, such as two torques, have the same kind of limit, are negated alike, and are equal after conversion or within an allowance that you declared. No allowance covers a number with no unit.
 - So a limit that was read as an upper one never matches one that was read as a lower one. Limits are compared after any prohibition has reversed them. But if either is in a condition, they're compared as written, and both sentences or neither have to forbid something.
-- A limit that a negation may or may not reverse is compared as written too, so it never matches one that's written the opposite way. A limit that was read as negated never matches the same words without the negation.
+- A limit that a negation may or may not reverse is compared as written too, so it never matches one that's written the opposite way. Unless it faces a condition, a limit that was read as negated never matches one that's written alike and was read as not negated.
 - Each unit has the size that follows from its definition, which is written out apart from the table of units.
 
 Pairs, however well the passages were aligned
@@ -162,7 +162,7 @@ The report and the exit code
 - A file or an allowance that's refused gives 2. A manual with no passages is never compared.
 
 ### Only tested
-- All reading: lines, passages, warning labels, what belongs to a warning or a box, numbers, the spellings of units, limits, conditions, prohibitions, conversions, codes and allowances.
+- All reading: lines, passages, warning labels, what belongs to a warning or a box, numbers, the spellings of units, limits, conditions, prohibitions and what they cover, units in tables, conversions, codes and allowances.
 - Choosing the right pairs.
 - Noticing swapped values, torques that have exchanged their terms, opposite limits that have no number, and codes that have no digit, such as AC and DC.
 - That a value and its conversion count as one. That a pair passes if it's reordered or repeats a code, or if a value's counterpart is in brackets.
@@ -173,6 +173,7 @@ The report and the exit code
 
 These tests use generated manuals:
 - Pairs of manuals, each in its own layouts, wrapping, numerals and units, are run from text to exit code. A faithful pair has to pass with all its warnings and steps. One changed value, limit, code or level, or one dropped warning or step, has to fail. They're written from a fixed set of sentences and layouts, so they say nothing of other wording.
+- Each limit is put in sentences that negate it or something else, and no two that mean opposite limits may match. Units are put in each layout of a table, and torques in each order with their terms.
 - Paragraphs that are much longer or shorter than their translations have to pass, and be reported once two neighbors exchange their values.
 - Values are planted among any mix of headings, lists, labels and tables, and each has to be read once.
 - Footers are put between any lines, and may change only the report's line numbers, its list of them and its count. When a word of the manual is given as TEXT, every word of each warning has to be in the report with `--all`, and each step has to be there or be named as lost. A wrong level has to fail even if every label has a TEXT.

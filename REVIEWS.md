@@ -124,3 +124,6 @@ Each of these passes. README.md or NOTES.md names or implies each one.
 - **Steps.** One can be dropped unseen from an HTML `<ol>`, or if it begins with `ア．`, `一、` or `a.`. Two steps with no values may change places, such as turning off the power and removing the cover, even if the glossary has both terms.
 - **More warnings that aren't known.** These can be dropped unseen: `はさまれ注意：`, `レーザ注意：`, `安全上の注意：`, `感電警告：`, `Safety Warning:` and `WARNING–It is hot.` `<p class="warning">` passes against `<p class="caution">`.
 - **Axes and directions.** `第1軸` passes against "the sixth axis", and `-Z方向` against "the +Z direction".
+
+## Fixed since
+Bugs 1, 3, 4, 10, 11 and 12 have been fixed, and their inputs are in the tests.

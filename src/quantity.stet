@@ -164,7 +164,12 @@ pub spec fn agreeing(a: Quantity, b: Quantity, allowances: [Allowance]) -> Bool 
   } else if a.usage is :statement | :forbidden and b.usage is :statement | :forbidden {
     a.meant_limit() == b.meant_limit()
   } else {
-    a.limit == b.limit and are_negated_alike(a, b)
+    a.limit == b.limit and match (a.usage, b.usage) {
+      (:negated | :forbidden, :statement | :apart | :joined) => false
+      (:statement | :apart | :joined, :negated | :forbidden) => false
+      (:joined, _) | (_, :joined) => a.sentence_forbids == b.sentence_forbids
+      else => true
+    }
   }
 
   is_same_limit and a.unit.dimension == b.unit.dimension and (is_equal or is_rounded)
