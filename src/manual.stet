@@ -166,8 +166,9 @@ fn Reader.add_line(edit self, number: Int, line: Line, labels: Labels) {
 fn Reader.enter_box(edit self, number: Int, label: Line, severity: Severity, labels: Labels) {
   @finish_block(labels)
 
-  // A lone label above the box is its title.
-  if @passages.last() is some(title)
+  // A lone label above the box is its title, but an empty box that has closed isn't.
+  if @open_box is not none
+      and @passages.last() is some(title)
       and title.kind == :warning(severity)
       and title.sentences.is_empty() {
     _ = @passages.pop()

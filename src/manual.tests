@@ -1075,3 +1075,7 @@ test "tildes that strike nothing hide nothing" {
 test "a label between two bullet marks is a warning, with or without a space" {
   expect outline("●警告●{each("", " ")}高温です。") == "warning[高温です。]"
 }
+
+test "an empty box isn't the title of the next one" {
+  expect outline(":::danger\n:::\n\n<div class=danger>Hot.</div>") == "danger[] danger[Hot.]"
+}
