@@ -860,11 +860,14 @@ test "a pair whose entry has no ok: is printed and fails, however many others ar
   })
 }
 
+// A step's number doesn't count either.
 fn without_places(entry: Str) -> Text {
-  entry.replace("before this", "at the end")
+  var text = entry.replace("before this", "at the end")
     .lines()
     .map(line => Text(line.cut(' ').1 else ""))
     .join("\n")
+  for number in 1..=6 { text = text.replace("step {number}", "step") }
+  text
 }
 
 test "accepting one slip doesn't let a different one pass" (
