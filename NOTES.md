@@ -119,4 +119,5 @@ Footers
 - Whether a manual is in the right language, or has the same text as the other, is judged without its footers.
 - Whether a line has a label, or is part of a warning, is judged with all the footers still in the manual. So a footer under a label is listed, while a label in a comment, or a step or a row in a closed box, is left out as any other line is.
 - A line of a warning that has no TEXT is listed too, but not counted, if it's no longer in a warning of that level. That happens when a footer takes a `-->` or a `</div>` with it.
+- A lone label that has only footers between it and a box of its level is that box's title, as it would be across a page break. Those footers are listed if they'd be its text.
 - A step is named on standard error if it's found without `--footer`, and with it none with that number begins on that line.

@@ -1197,8 +1197,47 @@ test "no warning or step vanishes unseen, whatever text is given as a footer's" 
         listed = "\n{start.cut('[').0}left out of a warning: "
         expect "\n{shown}".contains("\n{start}]")
           or (not tag.starts_with("step") and shown.contains(listed))
+          or (shown.contains("left out of a warning: ")
+            and titled_box(start, if start.starts_with("ja") { japanese } else { english }, mark)
+              is some(place_of_box)
+            and shown.contains("\n{place_of_box}: [{tag}]"))
       }
     }
+  })
+}
+
+// Takes a quote such as `en:3: [WARNING`. Returns the place of the box that opens next after that
+// line, if there are only blank lines and footers between them.
+fn titled_box(quote: Str, manual: Str, mark: Str) -> Text? {
+  parts = quote.split(':').list()
+  label_line = parts[1].to_int() else panic("a quote has a line number")
+  for at, line in manual.lines() {
+    if at < label_line or line.is_empty() { continue }
+    if line.starts_with(":::") or line.starts_with("<div") { return "{parts[0]}:{at + 1}" }
+    if not line.contains(mark) { return none }
+  }
+
+  none
+}
+
+test "a label with only a footer above a box is its title, and the footer is listed"
+    with scenarios {
+  with_tool(() => {
+    expected = """
+      ja:1: [WARNING] 高温です。
+      en:5: [WARNING] It is hot.
+
+      en:3: left out of a warning: DOC-7  3
+
+      Lines left out: 0 in Japanese, 1 in English.
+      Compared 1 passage: no problems found.
+
+      """
+    expect check(
+      "警告：高温です。\n",
+      ".. WARNING::\n\n   DOC-7  3\n\n:::WARNING\nIt is hot.\n:::\n",
+      "--all --footer DOC-7",
+    ) == CommandResult { exit_code: 0, stdout: expected }
   })
 }
 
