@@ -1381,3 +1381,132 @@ test "the report says how a glossary's torques went wrong" with scenarios {
     ) == CommandResult { exit_code: 1, stdout: expected }
   })
 }
+
+test "values agree in any numerals and units, and as ranges or tolerances" with scenarios {
+  with_tool(() => {
+    expect check(
+      "1. 1万2000時間で交換します。\n2. ボルト二十五本を２５Ｎ・ｍで締めます。\n3. 圧力を0.5MPaにします。\n4. 隙間を15±5mmにします。\n5. 0〜40℃で使用します。\n",
+      "1. Replace it at 12,000 hours.\n2. Tighten the twenty-five bolts to 2500 N·cm.\n3. Set the pressure to 5 bar.\n4. Set the gap to between 10 and 20 mm.\n5. Use it at 32 to 104°F.\n",
+    ) == CommandResult { stdout: "Compared 5 passages: no problems found.\n" }
+  })
+}
+
+test "a share is of the smaller value, and no count is rounded" with scenarios {
+  with_tool(() => {
+    expected = """
+      ja:2: [step 2] オイルを100g入れます。
+      en:2: [step 2] Add 99 g of oil.
+        ! mass: 100 g in Japanese, but 99 g in English
+
+      ja:3: [step 3] ボルト100本を外します。
+      en:3: [step 3] Remove the 101 bolts.
+        ! number: 100 in Japanese, but 101 in English
+
+      Compared 3 passages: problems in 2.
+
+      """
+    expect check(
+      "1. グリースを100g入れます。\n2. オイルを100g入れます。\n3. ボルト100本を外します。\n",
+      "1. Add 101 g of grease.\n2. Add 99 g of oil.\n3. Remove the 101 bolts.\n",
+      "--allow 1%",
+    ) == CommandResult { exit_code: 1, stdout: expected }
+  })
+}
+
+test "a margin covers only its own kind of quantity, and not a conversion in brackets"
+    with scenarios {
+  with_tool(() => {
+    expected = """
+      ja:2: [step 2] M8を10N・mで締めます。
+      en:2: [step 2] Tighten M8 to 100 kgf·cm.
+        ! torque: 10 N·m in Japanese, but 100 kgf·cm (= 9.80665 N·m) in English
+
+      ja:3: [step 3] 10kgの重りを置きます。
+      en:3: [step 3] Place a weight of 10 kg (22 lb).
+        ! mass: 22 lb only in English
+
+      Compared 3 passages: problems in 2.
+
+      """
+    expect check(
+      "1. M6を10N・mで締めます。\n2. M8を10N・mで締めます。\n3. 10kgの重りを置きます。\n",
+      "1. Tighten M6 to 7.4 ft-lb.\n2. Tighten M8 to 100 kgf·cm.\n3. Place a weight of 10 kg (22 lb).\n",
+      "--allow 0.05Nm",
+    ) == CommandResult { exit_code: 1, stdout: expected }
+  })
+}
+
+test "the report tells a swap, a strict limit, a doubtful one and a missing one apart"
+    with scenarios {
+  with_tool(() => {
+    expected = """
+      ja:1: [step 1] M6は10N・m、M8は25N・mで締めます。
+      en:1: [step 1] Tighten M6 to 25 N·m and M8 to 10 N·m.
+        ! value for M6: 10 N·m in Japanese, but 25 N·m in English
+        ! value for M8: 25 N·m in Japanese, but 10 N·m in English
+
+      ja:2: [step 2] 荷重は5kg未満にします。
+      en:2: [step 2] Keep the load to 5 kg or less.
+        ! mass: less than 5 kg in Japanese, but at most 5 kg in English
+
+      ja:3: [step 3] 20V未満では動作しません。
+      en:3: [step 3] It runs below 20 V.
+        ! voltage: less than 20 V in both, but a negation may reverse only one of them
+
+      ja:4: [step 4] 5分以上待ちます。
+      en:4: [step 4] Wait 5 minutes.
+        ! time: at least 5 min in Japanese, but 5 min in English
+
+      Compared 4 passages: problems in 4.
+
+      """
+    expect check(
+      "1. M6は10N・m、M8は25N・mで締めます。\n2. 荷重は5kg未満にします。\n3. 20V未満では動作しません。\n4. 5分以上待ちます。\n",
+      "1. Tighten M6 to 25 N·m and M8 to 10 N·m.\n2. Keep the load to 5 kg or less.\n3. It runs below 20 V.\n4. Wait 5 minutes.\n",
+    ) == CommandResult { exit_code: 1, stdout: expected }
+  })
+}
+
+test "--all shows a split sentence, and neither a chapter's number nor a comment is compared"
+    with scenarios {
+  with_tool(() => {
+    expected = """
+      ja:1: [heading] 据付
+      en:1: [heading] Installation
+
+      ja:3: 本機は床に置いて使用し、質量は41kgです。
+      en:3: This machine stands on the floor.
+      en:3: It weighs 41 kg.
+
+      ja:5: [WARNING] アームの下に入らないでください。
+      en: (nothing, at the end)
+        ! no counterpart for the Japanese WARNING
+
+      Compared 3 passages: problems in 1.
+
+      """
+    expect check(
+      "第3章 据付\n\n本機は床に置いて使用し、質量は41kgです。\n\n警告：アームの下に入らないでください。\n",
+      "Chapter 4: Installation\n\nThis machine stands on the floor. It weighs 41 kg.\n\n<!-- WARNING: Do not stand under the arm. -->\n",
+      "--all",
+    ) == CommandResult { exit_code: 1, stdout: expected }
+  })
+}
+
+test "units may stand in a header or before a colon, but a screw's length is part of its code"
+    with scenarios {
+  with_tool(() => {
+    expected = """
+      ja:7: M6×20のボルトを使います。
+      en:7: Use M6 x 25 mm bolts.
+        ! code: M6×20 in Japanese, but M6×25 in English
+
+      Compared 4 passages: problems in 1.
+
+      """
+    expect check(
+      "| 型式 | 質量 kg (lb) |\n|---|---|\n| RX-1 | 10 (22) |\n\n最大トルク（N・m）：25\n\nM6×20のボルトを使います。\n",
+      "| Model | Mass lb (kg) |\n|---|---|\n| RX-1 | 22 (10) |\n\nMax. torque (N·m): 25\n\nUse M6 x 25 mm bolts.\n",
+    ) == CommandResult { exit_code: 1, stdout: expected }
+  })
+}
