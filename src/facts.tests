@@ -1,7 +1,7 @@
 import ./markup
 
 fn stated(sentence: Str, caption: Str = "") -> Text {
-  quantities = read(sentence, read_caption(caption)).quantities
+  quantities = read(sentence, captions.read(caption)).quantities
   quantities.filter(one => one.role != :implied).map(one => "{one}").join(", ")
 }
 

@@ -2,7 +2,8 @@
 // the single sentences of everything else.
 import unicode
 import ./boxes
-import ./facts { Caption, Facts }
+import ./captions { Caption }
+import ./facts { Facts }
 import ./glossary { Glossary }
 import ./hidden
 import ./lines { Line }
@@ -421,9 +422,12 @@ fn Reader.split_block(
     return excerpts.map(sentence => (sentence, Caption {}))
   }
 
-  if @header.is_empty() { @noted_unit = facts.noted_unit(replace(edit @last_text, "")) }
+  if @header.is_empty() {
+    @noted_unit = captions.noted_unit(replace(edit @last_text, ""))
+  }
+
   cells = cells_of(block.first.text)
-  captions = rows.captions_of(cells, @header, @noted_unit)
+  of_cells = rows.captions_of(cells, @header, @noted_unit)
   if @header.is_empty() {
     @header = cells.map(cell => rows.read_column(cell, @noted_unit))
   }
@@ -435,9 +439,9 @@ fn Reader.split_block(
     divided = sentences.split([cell], labels)
     is_warning = is_warning or divided.any(one => labels.split(one.text) is not none)
     if is_warning {
-      for sentence in divided { pieces.push((sentence, captions[at])) }
+      for sentence in divided { pieces.push((sentence, of_cells[at])) }
     } else {
-      pieces.push((cell, captions[at]))
+      pieces.push((cell, of_cells[at]))
     }
   }
 

@@ -1,7 +1,9 @@
 // Finds the unit and the limit that a table gives the bare numbers in each cell of a row.
 import unicode
-import ./facts { Caption, GivenUnit }
+import ./captions { Caption, GivenUnit }
+import ./facts
 import ./measures
+import ./tokens
 import ./units { Unit }
 import ./writing
 
@@ -27,7 +29,7 @@ pub fn read_column(title: Str, noted_unit: Unit?) -> Column {
   content: Content = if folded.is_blank() {
     :untitled
   } else if folded.words().any(word => unit_titles.has(word))
-      or facts.read_unit_cell(title) is not none {
+      or captions.read_unit_cell(title) is not none {
     :units
   } else if folded.starts_with("number of")
       or count_titles.words().any(word => folded.ends_with(word)) {
@@ -54,7 +56,7 @@ fn is_size_name(cell: Str, noted_unit: Unit?) -> Bool {
 }
 
 fn read_title(cell: Str, noted_unit: Unit?) -> Caption {
-  if is_size_name(cell, noted_unit) { Caption {} } else { facts.read_caption(cell) }
+  if is_size_name(cell, noted_unit) { Caption {} } else { captions.read(cell) }
 }
 
 // What a cell says about the others. A doubtful one gives way to any other unit.
@@ -65,7 +67,7 @@ type Hint =
   | text
 
 fn hint_of(cell: Str, column: Column, row_title: Caption, noted_unit: Unit?) -> Hint {
-  caption = facts.read_unit_cell(cell) else return :text
+  caption = captions.read_unit_cell(cell) else return :text
   folded = writing.fold(cell)
   var rest = folded.trim_prefix("(").trim_prefix("[")
   if measures.eat_symbol(edit rest) is not none { return :symbol(caption) }
@@ -75,6 +77,9 @@ fn hint_of(cell: Str, column: Column, row_title: Caption, noted_unit: Unit?) -> 
   if is_expected { return :unit(caption) }
   :doubtful(if is_size_name(cell, noted_unit) { Caption {} } else { caption })
 }
+
+// Is there any word in it, apart from units and words such as "maximum"?
+fn has_words(text: Str) -> Bool { tokens.split(writing.fold(text)).has(:word) }
 
 fn has_digit(cell: Str) -> Bool { cell.chars.any(unicode.is_digit) }
 
@@ -88,16 +93,16 @@ pub fn captions_of(cells: [Text], header: [Column], noted_unit: Unit?) -> List<C
   hints = List.filled_by(cells.size, at => hint_of(cells[at], columns[at], of_row, noted_unit))
   later = later_units(cells, columns, hints)
   has_numbers = any at in 0..cells.size { hints[at] == :text and has_digit(cells[at]) }
-  var captions = List<Caption>()
+  var found = List<Caption>()
   for at, cell in cells {
     next: Hint = hints.get(at + 1) else Hint.text
     of_next = match next {
-      :text => Caption { unit: facts.caption_unit(writing.fold(cells.get(at + 1) else "")) }
+      :text => Caption { unit: captions.final_unit(writing.fold(cells.get(at + 1) else "")) }
       :symbol(caption) | :unit(caption) | :doubtful(caption) => caption
     }
 
     // The number in a title, such as 軸2, is a name.
-    is_title = noted_unit is not none and (at == 0 or header.is_empty()) and facts.has_words(cell)
+    is_title = noted_unit is not none and (at == 0 or header.is_empty()) and has_words(cell)
     of_table = Caption {
       noted_unit: if is_title { none } else { noted_unit },
       is_cell: true,
@@ -110,7 +115,7 @@ pub fn captions_of(cells: [Text], header: [Column], noted_unit: Unit?) -> List<C
       caption = caption.or_else(other)
     }
 
-    captions.push(caption)
+    found.push(caption)
     match hints[at] {
       _ if at == 0 => {}
       :symbol(own) | :unit(own) => of_row = own.or_else(of_row)
@@ -119,7 +124,7 @@ pub fn captions_of(cells: [Text], header: [Column], noted_unit: Unit?) -> List<C
     }
   }
 
-  captions
+  found
 }
 
 // "J4 (N·m)" is a title, but "25 (N·m)" is a value.
@@ -128,11 +133,11 @@ fn is_value_in(cell: Str, given: GivenUnit) -> Bool {
 }
 
 fn ends_in_unit(cell: Str) -> Bool {
-  facts.caption_unit(writing.fold(cell)) is some(given) and not is_value_in(cell, given)
+  captions.final_unit(writing.fold(cell)) is some(given) and not is_value_in(cell, given)
 }
 
 fn read_inner_title(cell: Str) -> Caption {
-  caption = facts.read_caption(cell)
+  caption = captions.read(cell)
   if not has_digit(cell) { return caption }
 
   given = caption.unit else return Caption {}
@@ -142,17 +147,17 @@ fn read_inner_title(cell: Str) -> Caption {
 // A cell that's only a unit serves the values before it, and in a column of units it does so even
 // past words. Those further off may be counts, so they can answer for either.
 fn later_units(cells: [Text], columns: [Column], hints: [Hint]) -> List<Caption> {
-  var captions = List.filled(cells.size, Caption {}), source: Int? = none
+  var found = List.filled(cells.size, Caption {}), source: Int? = none
   for at in reverse 0..cells.size {
     if hints[at] is :symbol(_) | :unit(_) { source = at }
     place = source else continue
     (:symbol(caption) | :unit(caption)) = hints[place] else panic("the source is a unit")
     if place == at { continue }
 
-    has_words = facts.has_words(cells[at])
+    is_worded = has_words(cells[at])
     is_count =
-      has_words or columns[at].content == :counts or (at == 0 and columns[at].caption.limit is none)
-    captions[at] = if place == at + 1 {
+      is_worded or columns[at].content == :counts or (at == 0 and columns[at].caption.limit is none)
+    found[at] = if place == at + 1 {
       caption
     } else if is_count {
       Caption { other_unit: caption.unit?.unit }
@@ -160,8 +165,8 @@ fn later_units(cells: [Text], columns: [Column], hints: [Hint]) -> List<Caption>
       Caption { ..caption, other_unit: Unit.number }
     }
 
-    if has_words and columns[place].content != :units { source = none }
+    if is_worded and columns[place].content != :units { source = none }
   }
 
-  captions
+  found
 }

@@ -1,6 +1,7 @@
 // Finds the glossary terms that go with each torque, and checks that they still do in English.
+import ./captions { Caption }
 import ./differences { Swap }
-import ./facts { Caption }
+import ./facts
 import ./glossary { Glossary }
 import ./quantity { Allowance, Quantity, agree }
 import ./tokens
