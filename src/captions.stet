@@ -21,8 +21,6 @@ pub data Caption {
   has_min: Bool = false,     // "(min)" means minutes over a time, and a minimum over anything else.
   noted_unit: Unit? = none,  // This is from above the table, and gives way to `unit`.
   other_unit: Unit? = none,  // The numbers may be meant in this unit instead.
-  is_cell: Bool = false,
-  gives_unit: Bool = false,  // The cell ends in a unit for others, so m/s^2 states no 2.
 }
 
 pub fn Caption.or_else(self, other: Caption) -> Caption {
@@ -32,8 +30,6 @@ pub fn Caption.or_else(self, other: Caption) -> Caption {
     has_min: @has_min or other.has_min,
     noted_unit: @noted_unit else other.noted_unit,
     other_unit: if @unit is none { @other_unit else other.other_unit } else { @other_unit },
-    is_cell: @is_cell or other.is_cell,
-    gives_unit: @gives_unit or other.gives_unit,
   }
 }
 
@@ -44,7 +40,7 @@ pub fn Caption.limit_on(self, unit: Unit) -> Limit? {
 pub fn read(text: Str) -> Caption {
   folded = writing.fold(text)
   words = folded.replace("(min)", "").replace("[min]", "")
-  limits = tokens.split(words.replace("min^-1", "").replace("min-1", ""))
+  limits = tokens.split(words.replace("min^-1", "").replace("min-1", "")).tokens
     .filter_map(token => if token is :cue(:extreme(limit)) { some(limit) } else { none })
   Caption {
     unit: final_unit(folded) else first_loose_symbol(folded),

@@ -1,11 +1,10 @@
 // Reads what a sentence states: its quantities, each with its limit, and its part codes.
-import unicode
 import ./captions { Caption, GivenUnit }
 import ./codes
 import ./limits
 import ./quantity { Quantity, Side }
-import ./tokens { Token }
-import ./values { Part, Value }
+import ./tokens { Split, Token }
+import ./values
 import ./writing { Language }
 
 pub data Facts {
@@ -14,46 +13,27 @@ pub data Facts {
   loose_limits: List<Side> = [],
 }
 
-pub fn read(sentence: Str, caption: Caption = Caption {}, language: Language = :english) -> Facts {
-  var facts = read_as_captioned(sentence, caption, language).0
-  if caption.gives_unit {
-    (title, _) = read_as_captioned(before_unit(writing.fold(sentence)), caption, language)
-    facts.quantities =
-      facts.quantities.map(one => if title.quantities.has(one) { one } else { as_implied(one) })
-  }
+// A sentence that has been split into tokens, once, so that it can be read under several captions.
+pub type Source { pub readonly folded: Text, split: Split }
 
-  unit = caption.other_unit else return facts
-  (others, _) =
-    read_as_captioned(sentence, Caption { ..caption, unit: GivenUnit { unit } }, language)
-  facts.quantities += others.quantities.filter(one => not facts.quantities.has(one)).map(as_implied)
-  facts
-}
-
-// Returns the title of "Axis 2 (m/s^2)", or nothing for a unit alone.
-fn before_unit(cell: Str) -> Text {
-  if captions.read_unit_cell(cell) is not none { return "" }
-  unicode.split_suffix_where(cell, c => c is not '(' | '[').0
-}
-
-fn as_implied(one: Quantity) -> Quantity { Quantity { ..one, role: :implied, restated_in: none } }
-
-// Returns each stated torque with its `Measure.start`.
-pub fn locate_torques(
-  sentence: Str,
-  caption: Caption,
-  language: Language,
-) -> List<(Int, Quantity)> {
-  (facts, parts) = read_as_captioned(sentence, caption, language)
-  written = parts.flat_map(part => if part is :values(group) { group } else { List<Value>() })
-  List
-    .filled_by(written.size, at => (written[at].start, facts.quantities[at]))
-    .filter(((_, one)) => one.unit.dimension == :torque and one.role == :stated)
-}
-
-fn read_as_captioned(sentence: Str, caption: Caption, language: Language) -> (Facts, List<Part>) {
+pub fn Source.new(sentence: Str) -> Source {
   folded = writing.fold(sentence)
-  var all_tokens = tokens.split(folded)
-  given = captions.unit_before_colon(folded) else caption.unit
+  split = tokens.split(folded)
+  Source { folded, split }
+}
+
+// For each of the quantities, `starts` says where in `text` it's written.
+pub data Located { facts: Facts, text: Str, starts: List<Int> }
+
+pub fn read(sentence: Str, caption: Caption = Caption {}, language: Language = :english) -> Facts {
+  source = Source(sentence)
+  var located = source.read(caption, language)
+  take located.facts
+}
+
+pub fn Source.read(self, caption: Caption, language: Language) -> Located {
+  var all_tokens = copy @split.tokens
+  given = captions.unit_before_colon(@folded) else caption.unit
   given_unit = given?.unit
   if (given is none and caption.noted_unit is not none) or caption.other_unit is not none {
     keep_counts(edit all_tokens)
@@ -64,7 +44,7 @@ fn read_as_captioned(sentence: Str, caption: Caption, language: Language) -> (Fa
   var parts = values.join(all_tokens, given_unit else caption.noted_unit else :number)
   if language == :japanese { values.bound_open_ranges(edit parts) }
   (quantities, loose_limits) =
-    limits.read(parts, caption, limits.forbids_something(folded, all_tokens))
+    limits.read(parts, caption, limits.forbids_something(@folded, all_tokens))
   var facts = Facts { quantities, loose_limits }
   for token in all_tokens {
     :code(code) = token else continue
@@ -75,7 +55,13 @@ fn read_as_captioned(sentence: Str, caption: Caption, language: Language) -> (Fa
     }
   }
 
-  (facts, parts)
+  var starts = List<Int>()
+  for part in parts {
+    :values(group) = part else continue
+    for value in group { starts.push(value.start) }
+  }
+
+  Located { facts, text: @split.text, starts }
 }
 
 // As if each bare number had the unit's ending after it, or in brackets the unit that's there.

@@ -3,18 +3,18 @@
 import unicode
 import ./boxes
 import ./captions { Caption }
-import ./facts { Facts }
+import ./cells { Cell }
+import ./facts { Facts, Source }
 import ./glossary { Glossary }
 import ./hidden
 import ./lines { Line }
 import ./margin { Margin }
 import ./measures
-import ./rows { Column }
 import ./sentences { Excerpt }
 import ./severity { Labels, Severity, is_only_hazard }
+import ./tables { Table }
 import ./tokens
 import ./torques { Torque }
-import ./units { Unit }
 import ./wrapping
 import ./writing { Language }
 
@@ -90,8 +90,6 @@ fn Block.margin_from(self, number: Int) -> Margin {
   margin
 }
 
-fn cells_of(row: Str) -> List<Text> { row.split('|').map(cell => Text(unicode.trim(cell))) }
-
 // The blocks after a label may be warnings too, as in a list under the word WARNING.
 type WarningBox {
   severity: Severity,
@@ -116,9 +114,7 @@ type Reader {
   passages: List<Passage> = [],
   label_lines: Set<Int> = Set(),
   warning_lines: Set<(Int, Severity)> = Set(),
-  header: List<Column> = [],
-  last_text: Text = "",  // This is the latest sentence, until a table begins.
-  noted_unit: Unit? = none,
+  table: Table = Table(""),
   open_box: WarningBox? = none,
   open_block: Block? = none,  // It may get more lines, so it isn't in the passages yet.
   open_bullets: List<OpenBullet> = [],  // The outermost list comes first.
@@ -414,38 +410,16 @@ fn Reader.split_block(
   block: Block,
   kind: Kind,
   labels: Labels,
-) -> List<(Excerpt, Caption)> {
-  if block.follows_gap or block.first.form != :row { @header = [] }
+) -> List<(Excerpt, Cell?)> {
   if block.first.form != :row {
     excerpts = block.sentences(labels)
-    @last_text = excerpts.last()?.text else ""
-    return excerpts.map(sentence => (sentence, Caption {}))
+    @table = Table(excerpts.last()?.text else "")
+    return excerpts.map(sentence => (sentence, none))
   }
 
-  if @header.is_empty() {
-    @noted_unit = captions.noted_unit(replace(edit @last_text, ""))
-  }
-
-  cells = cells_of(block.first.text)
-  of_cells = rows.captions_of(cells, @header, @noted_unit)
-  if @header.is_empty() {
-    @header = cells.map(cell => rows.read_column(cell, @noted_unit))
-  }
-
-  var pieces = List<(Excerpt, Caption)>(), is_warning = kind is :warning(_)
-  for at, text in cells {
-    // An ordinary cell is kept whole. A warning has sentences here as it does anywhere else.
-    cell = Excerpt { line: block.lines[0].line, text }
-    divided = sentences.split([cell], labels)
-    is_warning = is_warning or divided.any(one => labels.split(one.text) is not none)
-    if is_warning {
-      for sentence in divided { pieces.push((sentence, of_cells[at])) }
-    } else {
-      pieces.push((cell, of_cells[at]))
-    }
-  }
-
-  pieces
+  if block.follows_gap { @table.end() }
+  row = Excerpt { line: block.lines[0].line, text: block.first.text }
+  @table.split_row(row, kind is :warning(_), labels).map(((piece, cell)) => (piece, some(cell)))
 }
 
 // Wherever a label appears, it makes a warning of the rest of its block.
@@ -467,7 +441,7 @@ fn Reader.add_block(edit self, block: Block, labels: Labels) {
   fills_warning = @awaits_warning_text() and @passages.last()?.kind == kind
   if kind != :prose and not has_label and not fills_warning { @begin(kind, block.lines[0].line) }
 
-  for at, (piece, caption) in pieces {
+  for at, (piece, cell) in pieces {
     begins_paragraph =
       at == 0 or (pieces[at - 1].0.line < piece.line and block.has_blank_above(piece.line))
     if labels.split(piece.text) is some((severity, body)) {
@@ -476,10 +450,10 @@ fn Reader.add_block(edit self, block: Block, labels: Labels) {
       @begin(kind, piece.line)
       @open_box = WarningBox { severity, label: block.first, label_line: piece.line }
       @label_lines.add(piece.line)
-      if not body.is_empty() { @add_sentence(piece.line, body, caption, begins_paragraph) }
+      if not body.is_empty() { @add_sentence(piece.line, body, cell, begins_paragraph) }
     } else {
       if kind == :prose { @begin(kind, piece.line) }
-      @add_sentence(piece.line, piece.text, caption, begins_paragraph)
+      @add_sentence(piece.line, piece.text, cell, begins_paragraph)
     }
 
     if kind is :warning(severity) {
@@ -495,14 +469,14 @@ fn Reader.add_block(edit self, block: Block, labels: Labels) {
 fn Reader.add_icon(edit self, line: Int, icon: Str?) {
   if icon is some(text) and facts.read(text) != (Facts {}) {
     @begin(:prose, line)
-    @add_sentence(line, text, Caption {})
+    @add_sentence(line, text)
   }
 }
 
 // A lone label's hazard is only kept if it has anything to compare.
 fn Reader.add_hazard(edit self, line: Int, hazard: Str?) {
   if hazard is some(text) and facts.read(text) != (Facts {}) {
-    @add_sentence(line, text, Caption {})
+    @add_sentence(line, text)
     @label_sentences = 1
   }
 }
@@ -543,24 +517,23 @@ fn Reader.add_sentence(
   edit self,
   line: Int,
   written: Str,
-  caption: Caption,
+  cell: Cell? = none,
   begins_paragraph: Bool = true,
 ) {
   text = written.replace("{writing.inner_break}", " ")
   edit passage = @passages.last() else panic("a passage has begun")
-  follows_edge = caption.is_cell or (passage.kind is :warning(_) and passage.sentences.is_empty())
-  signed = with_plain_signs(written, follows_edge)
-  stated = facts.read(signed, caption, @language)
+  follows_edge = cell is not none or (passage.kind is :warning(_) and passage.sentences.is_empty())
+  source = Source(with_plain_signs(written, follows_edge))
+  var located = source.read(cell?.caption else Caption {}, @language)
   var with_terms = List<Torque>()
-  if not @glossary.terms.is_empty()
-      and stated.quantities.any(one => one.unit.dimension == :torque) {
-    row_terms: List<Text> = if caption.is_cell {
-      passage.sentences.first()?.terms else []
-    } else {
-      []
-    }
+  if not @glossary.terms.is_empty() {
+    row_terms: [Text] = if cell is none { [] } else { passage.sentences.first()?.terms else [] }
+    with_terms = torques.find(located, @glossary, @language, row_terms)
+  }
 
-    with_terms = torques.find(signed, caption, @glossary, @language, row_terms)
+  var stated = take located.facts
+  if cell is some(own) {
+    own.allow_for_doubt(edit stated.quantities, source, @language)
   }
 
   passage.sentences.push(Sentence {

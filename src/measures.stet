@@ -11,7 +11,7 @@ pub data Measure {
   unit: Unit?,
   is_implied: Bool = false,
   has_noun: Bool = false,  // It's bare, but what it counts follows it, as in "4 bolts".
-  start: Int = 0,          // This is where it is in its sentence, once that has been split.
+  start: Int = 0,          // This is where it is in the text of its `tokens.Split`.
 }
 
 // Some of these are only here so that 3分割 isn't read as three minutes, or 3D as a code.

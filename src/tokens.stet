@@ -247,7 +247,11 @@ const fixed_cues = phrases.of<Cue>([
   (:idiom, "まで緩,まで挿,まで差,まで充,まで注,まで待,まで繰,までを繰"),
 ])
 
-pub fn split(sentence: Str) -> List<Token> {
+// Each measure's `start` is a position in `text`, which has a space that the sentence may lack in
+// each "24 VDC".
+pub data Split { text: Text, tokens: List<Token> }
+
+pub fn split(sentence: Str) -> Split {
   text = separate_supplies(sentence)
   var tokens = List<Token>(), last_codes = List<Token>(), rest = text.trim_start()
   while not rest.is_empty() {
@@ -302,11 +306,11 @@ pub fn split(sentence: Str) -> List<Token> {
   }
 
   // These go last, so that they never come between a number and its limit.
-  tokens + last_codes
+  Split { text, tokens: tokens + last_codes }
 }
 
 // "24 VDC" is read as DC24V is, but HVAC-20 is a code.
-pub fn separate_supplies(sentence: Str) -> Text {
+fn separate_supplies(sentence: Str) -> Text {
   var text = "", rest = sentence
   while rest.cut('V') is (before, some(after)) {
     text.add(before)

@@ -1,5 +1,5 @@
 fn outline(sentence: Str) -> Text {
-  names = split(writing.fold(sentence)).map(token => match token {
+  names = split(writing.fold(sentence)).tokens.map(token => match token {
     :measure(measure) => "[{measure.unit?.name else "bare"}]"
     :per(unit) => "/{unit.name}"
     :code(code) => code

@@ -1,30 +1,32 @@
 // Finds the glossary terms that go with each torque, and checks that they still do in English.
-import ./captions { Caption }
 import ./differences { Swap }
-import ./facts
+import ./facts { Located }
 import ./glossary { Glossary }
 import ./quantity { Allowance, Quantity, agree }
-import ./tokens
 import ./writing { Language }
 
 pub data Torque { quantity: Quantity, terms: List<Text> }
 
 // Returns the sentence's stated torques, each with its terms.
 pub fn find(
-  sentence: Str,
-  caption: Caption,
+  sentence: Located,
   glossary: Glossary,
   language: Language,
   row_terms: [Text],
 ) -> List<Torque> {
-  located = facts.locate_torques(sentence, caption, language)
-  if located.is_empty() { return [] }
+  var placed = List<(Int, Quantity)>()
+  for at, one in sentence.facts.quantities {
+    if one.unit.dimension == :torque and one.role == :stated {
+      placed.push((sentence.starts[at], one))
+    }
+  }
 
-  text = tokens.separate_supplies(writing.fold(sentence))
-  starts = Set.of(located.map(torque => torque.0)).keys()
-  by_start = listed_terms(text, starts, glossary)
-    else terms_by_phrase(text, starts, glossary, language, row_terms)
-  located.map(((start, quantity)) => Torque { quantity, terms: by_start[start] })
+  if placed.is_empty() { return [] }
+
+  starts = Set.of(placed.map(torque => torque.0)).keys()
+  by_start = listed_terms(sentence.text, starts, glossary)
+    else terms_by_phrase(sentence.text, starts, glossary, language, row_terms)
+  placed.map(((start, quantity)) => Torque { quantity, terms: by_start[start] })
 }
 
 // "The bolts and nuts take 10 and 25 N·m, respectively" lists its terms before or after them all.

@@ -13,7 +13,7 @@ pub data Value {
   end: End = :whole,
   role: Role = :stated,
   restated_in: Unit? = none,
-  start: Int = 0,  // This is where its part begins in the sentence.
+  start: Int = 0,  // This is the `Measure.start` of its part's first measure.
 }
 
 // One limit, such as 以下, covers all the values of a part.

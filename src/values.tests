@@ -2,7 +2,7 @@ import ./writing
 
 fn values_in(sentence: Str) -> Text {
   var shown = List<Text>()
-  for part in join(tokens.split(writing.fold(sentence)), :number) {
+  for part in join(tokens.split(writing.fold(sentence)).tokens, :number) {
     :values(values) = part else continue
     shown.push(values.map(value => "{value.amount}{value.unit.symbol()}").join(" "))
   }
