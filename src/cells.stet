@@ -20,13 +20,13 @@ pub fn Cell.allow_for_doubt(
   // The 2 of m/s^2 is part of a unit, so only the numbers in the title before it are sure.
   if @gives_unit {
     in_title = facts.read(title_of(source.folded), @caption, language).quantities
-    quantities = quantities.map(one => if in_title.has(one) { one } else { as_implied(one) })
+    quantities = quantities.map(one => if in_title.has(one) { one } else { as_optional(one) })
   }
 
   // A number that's far from its row's unit may be a count, and can answer for either.
   unit = @caption.other_unit else return
   other = source.read(Caption { ..@caption, unit: GivenUnit { unit } }, language)
-  quantities += other.facts.quantities.filter(one => not quantities.has(one)).map(as_implied)
+  quantities += other.facts.quantities.filter(one => not quantities.has(one)).map(as_optional)
 }
 
 // Returns the title of "Axis 2 (m/s^2)", or nothing for a unit alone.
@@ -35,4 +35,4 @@ fn title_of(cell: Str) -> Text {
   unicode.split_suffix_where(cell, c => c is not '(' | '[').0
 }
 
-fn as_implied(one: Quantity) -> Quantity { Quantity { ..one, role: :implied, restated_in: none } }
+fn as_optional(one: Quantity) -> Quantity { Quantity { ..one, role: :optional, restated_in: none } }

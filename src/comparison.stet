@@ -49,7 +49,7 @@ spec fn has_no_digit(code: Str) -> Bool {
 // `others` repeats each quantity of the sentence, and each of its codes that has a digit.
 spec fn is_repeated(sentence: Sentence, others: [Sentence], allowances: [Allowance]) -> Bool {
   (every quantity in sentence.facts.quantities {
-    quantity.role == :implied or any other in others {
+    quantity.role == :optional or any other in others {
       any answer in other.facts.quantities { agreeing(quantity, answer, allowances) }
     }
   })

@@ -5,7 +5,7 @@ import ./quantity { Allowance, Limit, Quantity, agree, agreeing }
 import ./units { Dimension }
 
 pub spec fn is_answered(quantity: Quantity, others: [Quantity], allowances: [Allowance]) -> Bool {
-  quantity.role == :implied or any other in others { agreeing(quantity, other, allowances) }
+  quantity.role == :optional or any other in others { agreeing(quantity, other, allowances) }
 }
 
 // "10 kg (22 lb)" is one value. Its second half answers for pounds, and its first for all else.
@@ -94,7 +94,7 @@ fn left_over(
     is_matched = match quantity.role {
       :stated => owners.has(at)
       :restated => others.any(other => agree(quantity, other, allowances))
-      :implied => true
+      :optional => true
     }
 
     if not is_matched { left.push(quantity) }

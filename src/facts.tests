@@ -2,7 +2,7 @@ import ./markup
 
 fn stated(sentence: Str, caption: Str = "") -> Text {
   quantities = read(sentence, captions.read(caption)).quantities
-  quantities.filter(one => one.role != :implied).map(one => "{one}").join(", ")
+  quantities.filter(one => one.role != :optional).map(one => "{one}").join(", ")
 }
 
 test "upper limits" {

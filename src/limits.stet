@@ -85,7 +85,7 @@ fn with_limit(value: Value, limit: Limit?, usage: Usage, forbids: Bool) -> Quant
   }
 
   // "One or more" is no manner of speech.
-  role = if value.role == :implied and own_limit != :exactly {
+  role = if value.role == :optional and own_limit != :exactly {
     quantity.Role.stated
   } else {
     value.role

@@ -917,7 +917,7 @@ test "a label's hazard keeps its values, and leads to its text" {
 fn stated_in(text: Str, language: Language = :japanese) -> Text {
   passages_of(text, language)
     .flat_map(passage => passage.sentences.flat_map(sentence => sentence.facts.quantities))
-    .filter(one => one.role != :implied)
+    .filter(one => one.role != :optional)
     .map(one => "{one}")
     .join(", ")
 }

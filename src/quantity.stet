@@ -59,10 +59,12 @@ pub fn Limit.mirror(self) -> Limit {
   }
 }
 
+// What a quantity asks of the other manual. A number is optional if it may be only a manner of
+// speech, as "one" and "both" are, or if it's a doubtful reading of a table's cell.
 pub type Role =
   | stated    // The other manual has to state it too.
   | restated  // It repeats its neighbor in another unit, as 22 lb does in "10 kg (22 lb)".
-  | implied   // It may be only a manner of speech, as "one" and "both" are, so it needs no match.
+  | optional  // It can answer for a value there, but needs no answer itself.
 
 // What a sentence does with a limit. From `statement` to `forbidden`, a negation reaches it more
 // and more surely.

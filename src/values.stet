@@ -105,7 +105,7 @@ fn value_of(measure: Measure, end: End = :whole) -> Value {
     amount: measure.amount,
     unit: measure.unit else panic("every unit has been settled"),
     end,
-    role: if measure.is_implied and measure.unit == :number { :implied } else { :stated },
+    role: if measure.is_implied and measure.unit == :number { :optional } else { :stated },
   }
 }
 
