@@ -1,7 +1,7 @@
 // Aligns passages by their kinds, their lengths and the clues that survive translation.
 import ./codes
 import ./corridor { Landmark }
-import ./manual { Kind, Passage, Sentence }
+import ./passages { Kind, Passage, Sentence }
 import ./search { Pair, Span }
 import ./severity { Severity }
 import ./units { Dimension }

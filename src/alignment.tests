@@ -1,4 +1,5 @@
 import ./glossary
+import ./manual
 
 // Shows each pair as how many Japanese and English passages it has.
 fn shapes(japanese: Str, english: Str, terms: Str = "") -> Text {

@@ -4,7 +4,7 @@ import ./alignment
 import ./codes
 import ./differences { Listing, Swap }
 import ./facts { Facts }
-import ./manual { Kind, Passage, Sentence }
+import ./passages { Kind, Passage, Sentence }
 import ./quantity { Allowance, Quantity, Side, agreeing }
 import ./search { Pair, Span }
 import ./severity { Severity }

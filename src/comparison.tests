@@ -1,4 +1,5 @@
 import ./glossary
+import ./manual
 
 fn problems_of(japanese: Str, english: Str, terms: Str = "") -> List<Problem> {
   known = glossary.parse(terms)

@@ -1,7 +1,8 @@
 // Leaves out a manual's running headers and footers.
 import unicode
 import ./lines
-import ./manual { Passage, Reading }
+import ./manual { Reading }
+import ./passages { Passage }
 import ./sentences { Excerpt }
 
 // A line that has this anywhere in it is a footer.

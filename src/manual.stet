@@ -10,6 +10,7 @@ import ./hidden
 import ./lines { Line }
 import ./margin { Margin }
 import ./measures
+import ./passages { Draft, Kind, Passage }
 import ./sentences { Excerpt }
 import ./severity { Labels, Severity, is_only_hazard }
 import ./tables { Table }
@@ -17,20 +18,6 @@ import ./tokens
 import ./torques { Torque }
 import ./wrapping
 import ./writing { Language }
-
-pub type Kind = heading(level: Int) | step(number: Int) | warning(Severity) | row | prose
-
-// A table's cell counts as a sentence.
-pub data Sentence {
-  line: Int,
-  text: Text,
-  facts: Facts,
-  terms: List<Text>,
-  torques: List<Torque>,  // These have their own terms, so there are none without a glossary.
-  begins_paragraph: Bool,
-}
-
-pub data Passage { kind: Kind, line: Int, sentences: List<Sentence> }
 
 // `warning_lines` has the number of each line that's part of a warning, with that warning's level.
 pub data Reading {
@@ -109,17 +96,14 @@ type OpenBullet {
 type Enclosure { box: WarningBox, first_passage: Int, outer_bullets: List<OpenBullet> }
 
 type Reader {
-  glossary: read Glossary,
-  language: Language,
-  passages: List<Passage> = [],
+  draft: Draft,
   label_lines: Set<Int> = Set(),
   warning_lines: Set<(Int, Severity)> = Set(),
   table: Table = Table(""),
   open_box: WarningBox? = none,
-  open_block: Block? = none,  // It may get more lines, so it isn't in the passages yet.
+  open_block: Block? = none,            // It may get more lines, so it isn't in the passages yet.
   open_bullets: List<OpenBullet> = [],  // The outermost list comes first.
-  enclosures: List<Enclosure> = [],  // The outermost box comes first.
-  label_sentences: Int = 0,  // This many of the latest passage's sentences are from its label.
+  enclosures: List<Enclosure> = [],     // The outermost box comes first.
   last_step: Int = 0,
   follows_blank: Bool = true,
   // A blank line inside a quotation isn't a gap, since it doesn't end it.
@@ -132,7 +116,7 @@ pub fn read(text: Str, language: Language, glossary: Glossary) -> List<Passage> 
 
 pub fn read_with_lines(text: Str, language: Language, glossary: Glossary) -> Reading {
   labels = Labels(glossary, language)
-  var reader = Reader { glossary, language }
+  var reader = Reader { draft: Draft(glossary, language) }
   shown = hidden.remove(lines.unify_breaks(text.trim_prefix("\u{feff}")))
   for one in boxes.split(shown, labels) {
     line = lines.classify(one.written)
@@ -144,8 +128,8 @@ pub fn read_with_lines(text: Str, language: Language, glossary: Glossary) -> Rea
   }
 
   reader.finish_block(labels)
-  Reader { passages, label_lines, warning_lines, .. } = take reader
-  Reading { passages, label_lines, warning_lines }
+  Reader { draft, label_lines, warning_lines, .. } = take reader
+  Reading { passages: draft.finish(), label_lines, warning_lines }
 }
 
 fn Reader.add_line(edit self, number: Int, line: Line, labels: Labels) {
@@ -164,12 +148,7 @@ fn Reader.enter_box(edit self, number: Int, label: Line, severity: Severity, lab
   @finish_block(labels)
 
   // A lone label above the box is its title, but an empty box that has closed isn't.
-  if @open_box is not none
-      and @passages.last() is some(title)
-      and title.kind == :warning(severity)
-      and title.sentences.is_empty() {
-    _ = @passages.pop()
-  }
+  if @open_box is not none { @draft.remove_title(severity) }
 
   @add_line(number, label, labels)
   block = @open_block else panic("a label begins a block")
@@ -179,7 +158,7 @@ fn Reader.enter_box(edit self, number: Int, label: Line, severity: Severity, lab
   outer_bullets = replace(edit @open_bullets, [])
   @enclosures.push(Enclosure {
     box: WarningBox { severity, label, label_line: number },
-    first_passage: @passages.size,
+    first_passage: @draft.passages.size,
     outer_bullets,
   })
 }
@@ -191,13 +170,7 @@ fn Reader.leave_box(edit self, number: Int, fence: Line, labels: Labels) {
     enclosure.outer_bullets.filter(bullet => fence.margin.is_indented_under(bullet.margin))
   @open_box = none
   @add_line(number, fence, labels)
-
-  // If a label or a heading came first, the box only stays an empty warning to keep its level.
-  if @passages[enclosure.first_passage..] is [first, ..]
-      and first.sentences.is_empty()
-      and @passages[enclosure.first_passage + 1..].any(later => later.kind == first.kind) {
-    _ = @passages.remove(enclosure.first_passage)
-  }
+  @draft.remove_spare_opener(enclosure.first_passage)
 }
 
 // Wrapping may begin a line with a value, which would be lost if it were taken for a step's number.
@@ -251,7 +224,7 @@ fn Reader.close_box(edit self, rule: Line) {
   box = @open_box else return
 
   // A rule may come between a label and its text.
-  if @awaits_warning_text() { return }
+  if @draft.ending() == :bare_label { return }
 
   // If the warning was inside a bullet, that bullet's list goes on.
   @open_bullets.retain(
@@ -308,12 +281,6 @@ fn Reader.continues_block(self, line: Line) -> Bool {
 
 fn Reader.finish_block(edit self, labels: Labels) {
   if @open_block.take() is some(block) { @add_block(block, labels) }
-}
-
-fn Reader.awaits_warning_text(self) -> Bool {
-  @passages.last() is some(last)
-    and last.kind is :warning(_)
-    and last.sentences.size == @label_sentences
 }
 
 fn WarningBox.is_section(self) -> Bool { @label.form is :heading(_) }
@@ -374,10 +341,10 @@ fn Reader.label_over(self, block: Block) -> WarningBox? {
   margin = block.first.margin
   previous = @previous_bullet(margin)
   if previous?.owner is some(owner) { return owner }
-  if @awaits_warning_text() { return holder }
+  if @draft.ending() == :bare_label { return holder }
   if previous is some(bullet) { return bullet.box }
 
-  if holder is not none and @passages.last()?.kind is some(:warning(_)) { return holder }
+  if holder is not none and @draft.ending() == :warning { return holder }
   parent = try @open_bullets.last_where(bullet => margin.is_indented_under(bullet.margin))
   parent.box
 }
@@ -426,34 +393,29 @@ fn Reader.split_block(
 fn Reader.add_block(edit self, block: Block, labels: Labels) {
   around = @box_around(block)
   var kind = @kind_of(block, around)
+  first_line = block.lines[0]
   if block.lone_label is some(severity) {
-    @add_icon(block.lines[0].line, labels.icon_before(block.first.text, is_whole_line: true))
-    kind = :warning(severity)
-    @begin(kind, block.lines[0].line)
-    @add_hazard(block.lines[0].line, labels.hazard_of(block.lines[0].text))
-    @open_box = WarningBox { severity, label: block.first, label_line: block.lines[0].line }
-    @label_lines.add(block.lines[0].line)
-    @warning_lines.add((block.lines[0].line, severity))
+    icon = labels.icon_before(block.first.text, is_whole_line: true)
+    kind = @begin_warning(severity, block, first_line.line, icon)
+    @draft.add_hazard(first_line.line, labels.hazard_of(first_line.text))
   }
 
   pieces = @split_block(block, kind, labels)
   has_label = pieces.first() is some((first, _)) and labels.split(first.text) is not none
-  fills_warning = @awaits_warning_text() and @passages.last()?.kind == kind
-  if kind != :prose and not has_label and not fills_warning { @begin(kind, block.lines[0].line) }
+  fills_warning = @draft.ending() == :bare_label and @draft.passages.last()?.kind == kind
+  if kind != :prose and not has_label and not fills_warning { @draft.begin(kind, first_line.line) }
 
   for at, (piece, cell) in pieces {
     begins_paragraph =
       at == 0 or (pieces[at - 1].0.line < piece.line and block.has_blank_above(piece.line))
     if labels.split(piece.text) is some((severity, body)) {
-      @add_icon(piece.line, labels.icon_before(piece.text))
-      kind = :warning(severity)
-      @begin(kind, piece.line)
-      @open_box = WarningBox { severity, label: block.first, label_line: piece.line }
-      @label_lines.add(piece.line)
-      if not body.is_empty() { @add_sentence(piece.line, body, cell, begins_paragraph) }
+      kind = @begin_warning(severity, block, piece.line, labels.icon_before(piece.text))
+      if not body.is_empty() {
+        @draft.add_sentence(piece.line, body, cell, begins_paragraph)
+      }
     } else {
-      if kind == :prose { @begin(kind, piece.line) }
-      @add_sentence(piece.line, piece.text, cell, begins_paragraph)
+      if kind == :prose { @draft.begin(kind, piece.line) }
+      @draft.add_sentence(piece.line, piece.text, cell, begins_paragraph)
     }
 
     if kind is :warning(severity) {
@@ -465,29 +427,26 @@ fn Reader.add_block(edit self, block: Block, labels: Labels) {
   @record_margins(block, around, ends_in_warning: kind is :warning(_))
 }
 
-// A picture before a label is ordinary text if its description has anything to compare.
-fn Reader.add_icon(edit self, line: Int, icon: Str?) {
-  if icon is some(text) and facts.read(text) != (Facts {}) {
-    @begin(:prose, line)
-    @add_sentence(line, text)
-  }
-}
-
-// A lone label's hazard is only kept if it has anything to compare.
-fn Reader.add_hazard(edit self, line: Int, hazard: Str?) {
-  if hazard is some(text) and facts.read(text) != (Facts {}) {
-    @add_sentence(line, text)
-    @label_sentences = 1
-  }
+// Takes the line of the block that has the label, and returns the kind of the new passage.
+fn Reader.begin_warning(
+  edit self,
+  severity: Severity,
+  block: Block,
+  line: Int,
+  icon: Str?,
+) -> Kind {
+  @draft.add_icon(line, icon)
+  @draft.begin(:warning(severity), line)
+  @open_box = WarningBox { severity, label: block.first, label_line: line }
+  @label_lines.add(line)
+  @warning_lines.add((line, severity))
+  :warning(severity)
 }
 
 fn Reader.record_margins(edit self, block: Block, around: WarningBox?, ends_in_warning: Bool) {
-  if ends_in_warning
-      and @passages.last() is some(warning)
-      and warning.sentences.get(@label_sentences) is some(sentence)
-      and edit @open_box is some(box) {
+  if ends_in_warning and @draft.text_line() is some(text_line) and edit @open_box is some(box) {
     // The text of "1. WARNING" is as deep as the step, whether it's beside the label or under it.
-    start = if block.first.form == :plain { sentence.line } else { box.label_line }
+    start = if block.first.form == :plain { text_line } else { box.label_line }
     of_text = block.margin_from(start)
     box.text_margin = of_text.shared_with(box.text_margin else of_text)
   }
@@ -506,69 +465,4 @@ fn Reader.record_bullet(edit self, block: Block, around: WarningBox?, box: Warni
 
   @open_bullets.retain(bullet => margin.is_indented_under(bullet.margin))
   if is_bullet { @open_bullets.push(OpenBullet { margin, box, owner }) }
-}
-
-fn Reader.begin(edit self, kind: Kind, line: Int) {
-  @passages.push(Passage { kind, line, sentences: [] })
-  @label_sentences = 0
-}
-
-fn Reader.add_sentence(
-  edit self,
-  line: Int,
-  written: Str,
-  cell: Cell? = none,
-  begins_paragraph: Bool = true,
-) {
-  text = written.replace("{writing.inner_break}", " ")
-  edit passage = @passages.last() else panic("a passage has begun")
-  follows_edge = cell is not none or (passage.kind is :warning(_) and passage.sentences.is_empty())
-  source = Source(with_plain_signs(written, follows_edge))
-  var located = source.read(cell?.caption else Caption {}, @language)
-  var with_terms = List<Torque>()
-  if not @glossary.terms.is_empty() {
-    row_terms: [Text] = if cell is none { [] } else { passage.sentences.first()?.terms else [] }
-    with_terms = torques.find(located, @glossary, @language, row_terms)
-  }
-
-  var stated = take located.facts
-  if cell is some(own) {
-    own.allow_for_doubt(edit stated.quantities, source, @language)
-  }
-
-  passage.sentences.push(Sentence {
-    line,
-    text,
-    facts: stated,
-    torques: with_terms,
-    terms: @glossary.terms_in(text),
-    begins_paragraph,
-  })
-}
-
-// A dash after a cell's edge or a label is a minus sign, unless it's a bullet in a list of <br>s.
-fn with_plain_signs(written: Str, follows_edge: Bool) -> Text {
-  text = written.replace("{writing.inner_break}- ", " •")
-  is_bullet = text != written and text.starts_with("- ")
-  start = text.trim_start_chars("*")
-  number = writing.after_minus(start) else return text
-  is_sign = if follows_edge {
-    not is_bullet
-  } else {
-    is_opening_sign(start[..start.size - number.size], number)
-  }
-
-  if is_sign { "-{number}" } else { text }
-}
-
-// The dash that begins any other sentence may be a bullet, as in ―4本 or "– 10 mm wrench".
-fn is_opening_sign(dash: Str, number: Str) -> Bool {
-  if dash.starts_with("-") { return false }
-
-  folded = writing.fold(number)
-  var rest: Str = folded
-  is_count =
-    measures.eat_measure(edit rest) is some(first) and (first.unit == :number or first.has_noun)
-  tokens.starts_with_temperature(folded)
-    or ((dash.starts_with("−") or dash.char_count() == 1) and not is_count)
 }

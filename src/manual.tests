@@ -1,3 +1,5 @@
+import ./facts { Facts }
+
 fn passages_of(text: Str, language: Language = :japanese) -> List<Passage> {
   read(text, language, glossary.empty())
 }

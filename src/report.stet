@@ -4,7 +4,7 @@ import ./acceptance { Acceptance }
 import ./comparison { Comparison, Problem, Surplus }
 import ./entries { Wording }
 import ./footers { Body }
-import ./manual { Kind, Passage }
+import ./passages { Kind, Passage }
 import ./quantity { Quantity, are_negated_alike, has_condition, has_doubt }
 import ./search { Span }
 import ./sentences { Excerpt }
