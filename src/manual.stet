@@ -1,6 +1,6 @@
 // Reads a manual into the passages that are aligned: headings, steps, warnings, table rows, and
 // the single sentences of everything else.
-import unicode
+import ./blocks { Block, Grouper }
 import ./boxes
 import ./captions { Caption }
 import ./cells { Cell }
@@ -26,57 +26,6 @@ pub data Reading {
   warning_lines: Set<(Int, Severity)> = Set(),
 }
 
-// A paragraph, a list item, a heading or a row. `first` is its first line.
-type Block {
-  first: Line,
-  lines: List<Excerpt>,
-  margins: List<Margin>,  // There's one for each line.
-  follows_blank: Bool,
-  follows_gap: Bool,
-  lone_label: Severity?,    // The first line holds only a label, of this level.
-  awaits_text: Bool,        // So far it's only a label such as 危険（感電）：.
-  searched_lines: Int = 0,  // This many lines are known to have no label.
-}
-
-// A lone label is left out, since 警告 joined to the next line would read like 警告ランプ.
-fn Block.sentences(self, labels: Labels) -> List<Excerpt> {
-  start = if @lone_label is none { 0 } else { 1 }
-  sentences.split(@lines[start..], labels)
-}
-
-fn Block.has_label(self, labels: Labels) -> Bool {
-  @lone_label is not none
-    or sentences.split(@lines[@searched_lines..], labels)
-      .any(one => labels.split(one.text) is not none)
-}
-
-fn Block.ends_like_sentence(self) -> Bool {
-  (text, _) = unicode.split_suffix_where(@lines[@lines.size - 1].text, sentences.is_closer)
-  text.chars.last() is some('。' | '．' | '！' | '.' | '!')
-}
-
-// Returns the lines of a sentence, given where it begins and where any next one does.
-fn Block.lines_from(self, first: Int, next: Int?) -> [Excerpt] {
-  rest = @lines[@lines.partition_point(excerpt => excerpt.line < first)..]
-  end = next else return rest
-  rest[..rest.partition_point(excerpt => excerpt.line < max(end, first + 1))]
-}
-
-// A step, a bullet or a quotation may have several paragraphs.
-fn Block.has_blank_above(self, number: Int) -> Bool {
-  at = @lines.partition_point(excerpt => excerpt.line < number)
-  @lines.get(at - 1)?.line != number - 1
-}
-
-// The margin of the text from the given line on. A wrapped line stays in a quotation even with no >
-// of its own.
-fn Block.margin_from(self, number: Int) -> Margin {
-  start = @lines.partition_point(excerpt => excerpt.line < number)
-  var margin = @margins[start]
-  for later in @margins[start..] { margin.indent = min(margin.indent, later.indent) }
-  margin
-}
-
 // The blocks after a label may be warnings too, as in a list under the word WARNING.
 type WarningBox {
   severity: Severity,
@@ -97,17 +46,13 @@ type Enclosure { box: WarningBox, first_passage: Int, outer_bullets: List<OpenBu
 
 type Reader {
   draft: Draft,
+  grouper: Grouper = Grouper(),
   label_lines: Set<Int> = Set(),
   warning_lines: Set<(Int, Severity)> = Set(),
   table: Table = Table(""),
   open_box: WarningBox? = none,
-  open_block: Block? = none,            // It may get more lines, so it isn't in the passages yet.
   open_bullets: List<OpenBullet> = [],  // The outermost list comes first.
   enclosures: List<Enclosure> = [],     // The outermost box comes first.
-  last_step: Int = 0,
-  follows_blank: Bool = true,
-  // A blank line inside a quotation isn't a gap, since it doesn't end it.
-  follows_gap: Bool = true,
 }
 
 pub fn read(text: Str, language: Language, glossary: Glossary) -> List<Passage> {
@@ -136,12 +81,11 @@ fn Reader.add_line(edit self, number: Int, line: Line, labels: Labels) {
   match line.form {
     :blank | :table_rule => {}
     :underline(_) | :rule => @add_rule(line, labels)
-    _ if @is_wrapped(line) => @add_text(number, line.as_plain(), labels)
+    _ if @grouper.is_wrapped(line) => @add_text(number, line.as_plain(), labels)
     else => @add_text(number, line, labels)
   }
 
-  @follows_blank = line.form is :blank | :underline(_) | :rule
-  @follows_gap = @follows_blank and not line.is_quoted()
+  @grouper.end_line(line)
 }
 
 fn Reader.enter_box(edit self, number: Int, label: Line, severity: Severity, labels: Labels) {
@@ -151,7 +95,7 @@ fn Reader.enter_box(edit self, number: Int, label: Line, severity: Severity, lab
   if @open_box is not none { @draft.remove_title(severity) }
 
   @add_line(number, label, labels)
-  block = @open_block else panic("a label begins a block")
+  block = @grouper.open else panic("a label begins a block")
   around = @box_around(block)
   @record_bullet(block, around, box: around)
   @open_box = none
@@ -173,44 +117,30 @@ fn Reader.leave_box(edit self, number: Int, fence: Line, labels: Labels) {
   @draft.remove_spare_opener(enclosure.first_passage)
 }
 
-// Wrapping may begin a line with a value, which would be lost if it were taken for a step's number.
-fn Reader.is_wrapped(self, line: Line) -> Bool {
-  block = @open_block else return false
-  if @follows_blank or block.first.form is :heading(_) | :row { return false }
-
-  above = block.lines[block.lines.size - 1].text
-  match line.form {
-    :step(number) => {
-      is_next = number == 1 or number == @last_step + 1
-      wrapping.divides_brackets(above, line.marked_text)
-        or (wrapping.breaks_off(above) and (not is_next or line.text.is_empty()))
-        or (not is_next and writing.fold(line.marked_text) == "{number}.")
-    }
-    :heading(_) => wrapping.breaks_off(above) and not line.marked_text.starts_with("#")
-    :bullet => wrapping.divides_unit(above, line.marked_text)
-    else => false
-  }
-}
-
 fn Reader.add_rule(edit self, rule: Line, labels: Labels) {
-  if rule.form is :underline(level) and @follows_title(labels) and edit @open_block is some(title) {
+  if rule.form is :underline(level)
+      and @follows_title(labels)
+      and edit @grouper.open is some(title) {
     title.first.form = :heading(level)
   }
 
   // An ordinary step may go on, as it does after a :::note. A row's labels aren't known yet.
-  if @open_block is some(block)
+  if @grouper.open is some(block)
       and (block.first.form == :row or @box_around(block) is not none or block.has_label(labels)) {
     @finish_block(labels)
   }
 
-  if edit @open_block is some(ordinary) { ordinary.searched_lines = ordinary.lines.size }
+  if edit @grouper.open is some(ordinary) { ordinary.searched_lines = ordinary.lines.size }
   @close_box(rule)
 }
 
 // Would an underline here make a heading?
 fn Reader.follows_title(self, labels: Labels) -> Bool {
-  block = @open_block else return false
-  if @follows_gap or block.first.form != :plain or not @enclosures.is_empty() { return false }
+  block = @grouper.open else return false
+  if @grouper.follows_gap or block.first.form != :plain or not @enclosures.is_empty() {
+    return false
+  }
+
   if block.has_label(labels) {
     return block.lone_label is not none and block.lines.size == 1
   }
@@ -237,50 +167,29 @@ fn Reader.close_box(edit self, rule: Line) {
 fn Reader.add_text(edit self, number: Int, line: Line, labels: Labels) {
   excerpt = Excerpt { line: number, text: labels.retitle(line.text) else line.text }
   label = labels.split(excerpt.text, is_whole_line: true)
-  if label is none and @continues_block(line) and edit @open_block is some(block) {
-    block.lines.push(excerpt)
-    block.margins.push(line.margin)
-    block.awaits_text = false
-    return
-  }
+  if label is none and @continues_block(line) { return @grouper.extend(line, excerpt) }
 
-  // A row's labels are found cell by cell.
-  lone_label: Severity? = if label is some((level, "")) and line.form != :row {
-    level
-  } else {
-    none
-  }
-
-  if line.form is :step(step) { @last_step = step }
   @finish_block(labels)
-  @open_block = Block {
-    first: line,
-    lines: [excerpt],
-    margins: [line.margin],
-    follows_blank: @follows_blank,
-    follows_gap: @follows_gap,
-    lone_label,
-    awaits_text: label is some((_, body)) and is_only_hazard(body),
-  }
+  @grouper.begin(line, excerpt, label)
 }
 
 fn Reader.continues_block(self, line: Line) -> Bool {
-  block = @open_block else return false
+  block = @grouper.open else return false
   if line.form != :plain or (line.is_quoted() and not block.first.is_quoted()) { return false }
   if block.awaits_text and block.first.form == :plain { return true }
-  if @follows_blank and not @enclosures.is_empty() { return false }
+  if @grouper.follows_blank and not @enclosures.is_empty() { return false }
   match block.first.form {
     // A warning in a step is indented, and so is the ordinary paragraph after its list.
-    :bullet if @follows_gap and @box_around(block) is not none =>
+    :bullet if @grouper.follows_gap and @box_around(block) is not none =>
       line.margin.is_indented_under(block.first.margin)
-    :step(_) | :bullet => not @follows_gap or line.is_indented
-    :plain => not @follows_gap
+    :step(_) | :bullet => not @grouper.follows_gap or line.is_indented
+    :plain => not @grouper.follows_gap
     else => false
   }
 }
 
 fn Reader.finish_block(edit self, labels: Labels) {
-  if @open_block.take() is some(block) { @add_block(block, labels) }
+  if @grouper.open.take() is some(block) { @add_block(block, labels) }
 }
 
 fn WarningBox.is_section(self) -> Bool { @label.form is :heading(_) }

@@ -679,7 +679,7 @@ test "a sentence may mention a label before a colon" {
 }
 
 test "no tag hides a label" (level: Severity) {
-  blocks = "div p h1 h2 h3 h4 h5 h6 li td th dt dd blockquote summary aside center"
+  block_tags = "div p h1 h2 h3 h4 h5 h6 li td th dt dd blockquote summary aside center"
   for label in [level.japanese, level.english] {
     var texts: List<Text> = [
       "<img src=\"a.png\" alt=\"{label}\"> Hot.",
@@ -687,7 +687,7 @@ test "no tag hides a label" (level: Severity) {
       "<table><tbody><tr><th>{label}</th><td>Hot.</td></tr></tbody></table>",
       "<ul>\n<li>{label}: Hot.</li>\n</ul>",
     ]
-    for tag in "{blocks} b strong span mark small big".words() {
+    for tag in "{block_tags} b strong span mark small big".words() {
       texts += ["<{tag}>{label}: Hot.</{tag}>", "<{tag} id=\"a\">{label}</{tag}>\nHot."]
     }
 
