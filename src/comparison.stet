@@ -3,7 +3,6 @@
 import ./alignment
 import ./codes
 import ./differences { Listing, Swap }
-import ./facts { Facts }
 import ./passages { Kind, Passage, Sentence }
 import ./quantity { Allowance, Quantity, Side, agreeing }
 import ./search { Pair, Span }

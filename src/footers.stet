@@ -1,7 +1,7 @@
 // Leaves out a manual's running headers and footers.
 import unicode
 import ./lines
-import ./manual { Reading }
+import ./manual { WarningLines }
 import ./passages { Passage }
 import ./sentences { Excerpt }
 
@@ -71,15 +71,19 @@ pub fn Body.find_lost_steps(self, of_file: [Passage], of_body: [Passage]) -> Lis
 
 // Returns each line of the file's warnings that isn't in one of the same level in the body. It's
 // a footer itself, unless a footer took a closing mark such as --> with it.
-pub fn Body.find_cut_lines(self, file: Str, of_file: Reading, of_body: Reading) -> List<Excerpt> {
-  claim every (number, level) in of_file.warning_lines.keys() {
-    (any (line, kept) in of_body.warning_lines.keys() {
-      kept == level and @numbers[line - 1] == number
-    }) or result.has(Excerpt { line: number, text: unicode.trim(lines_of(file)[number - 1]) })
+pub fn Body.find_cut_lines(
+  self,
+  file: Str,
+  of_file: WarningLines,
+  of_body: WarningLines,
+) -> List<Excerpt> {
+  claim every (number, level) in of_file.levels.keys() {
+    (any (line, kept) in of_body.levels.keys() { kept == level and @numbers[line - 1] == number })
+      or result.has(Excerpt { line: number, text: unicode.trim(lines_of(file)[number - 1]) })
   }
 
-  kept = Set.of(of_body.warning_lines.keys().map(((line, level)) => (@line_in_file(line), level)))
-  cut = of_file.warning_lines.keys().filter(one => not kept.has(one)).map(((number, _)) => number)
+  kept = Set.of(of_body.levels.keys().map(((line, level)) => (@line_in_file(line), level)))
+  cut = of_file.levels.keys().filter(one => not kept.has(one)).map(((number, _)) => number)
   written = lines_of(file)
   Set.of(cut)
     .keys()

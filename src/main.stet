@@ -79,15 +79,18 @@ fn read_manual(file: cli.File, language: Language, terms: Glossary, marks: [Mark
   claim if succeeds {
     any io.read_text(path, _) returned text {
       path == file.path()
-        and result.body
-          == footers.remove(text, marks, read_whole(text, language, terms, marks).label_lines)
+        and result.body == footers.remove(
+          text,
+          marks,
+          read_whole(text, language, terms, marks).warning_lines.with_label,
+        )
         and result.passages == manual.read(result.body.text, language, terms)
     }
   }
 
   text = read_text(file)
   whole = read_whole(text, language, terms, marks)
-  body = footers.remove(text, marks, whole.label_lines)
+  body = footers.remove(text, marks, whole.warning_lines.with_label)
   reading = manual.read_with_lines(body.text, language, terms)
   passages = reading.passages
   if passages.is_empty() {
@@ -110,7 +113,7 @@ fn read_manual(file: cli.File, language: Language, terms: Glossary, marks: [Mark
     body,
     passages,
     lost_steps: body.find_lost_steps(whole.passages, passages),
-    cut_lines: body.find_cut_lines(text, whole, reading),
+    cut_lines: body.find_cut_lines(text, whole.warning_lines, reading.warning_lines),
   }
 }
 

@@ -2,7 +2,7 @@
 // Each `eat_` function removes what it reads, and leaves `rest` alone if it returns none.
 import ./fraction { Fraction }
 import ./phrases
-import ./writing { eat, starts_with_digit, starts_with_letter }
+import ./writing { eat, starts_with_digit }
 
 pub type Style = digits | kanji | words | fraction_words
 pub data Numeral { value: Fraction, style: Style }
