@@ -977,7 +977,7 @@ test "any dash is a minus sign after a colon, は or a cell's edge" (amount: u8)
   }
 }
 
-test "a dash anywhere else is no minus sign" {
+test "a dash after a noun or a label's word, or one that's a bullet, is no minus sign" {
   text = each(
     "Low ― 10℃",
     "Low − 10℃",

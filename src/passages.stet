@@ -3,9 +3,8 @@ import ./captions { Caption }
 import ./cells { Cell }
 import ./facts { Facts, Source }
 import ./glossary { Glossary }
-import ./measures
 import ./severity { Severity }
-import ./tokens
+import ./signs
 import ./torques { Torque }
 import ./writing { Language }
 
@@ -78,7 +77,7 @@ pub fn Draft.add_sentence(
 ) {
   edit passage = @passages.last() else panic("a passage has begun")
   follows_edge = cell is not none or (passage.kind is :warning(_) and passage.sentences.is_empty())
-  source = Source(with_plain_signs(written, follows_edge))
+  source = Source(signs.with_plain_start(written, follows_edge))
   var located = source.read(cell?.caption else Caption {}, @language)
   text = written.replace("{writing.inner_break}", " ")
   var terms = List<Text>(), with_terms = List<Torque>()
@@ -120,31 +119,4 @@ pub fn Draft.remove_spare_opener(edit self, start: Int) {
       and @passages[start + 1..].any(later => later.kind == first.kind) {
     _ = @passages.remove(start)
   }
-}
-
-// A dash after a cell's edge or a label is a minus sign, unless it's a bullet in a list of <br>s.
-fn with_plain_signs(written: Str, follows_edge: Bool) -> Text {
-  text = written.replace("{writing.inner_break}- ", " •")
-  is_bullet = text != written and text.starts_with("- ")
-  start = text.trim_start_chars("*")
-  number = writing.after_minus(start) else return text
-  is_sign = if follows_edge {
-    not is_bullet
-  } else {
-    is_opening_sign(start[..start.size - number.size], number)
-  }
-
-  if is_sign { "-{number}" } else { text }
-}
-
-// The dash that begins any other sentence may be a bullet, as in ―4本 or "– 10 mm wrench".
-fn is_opening_sign(dash: Str, number: Str) -> Bool {
-  if dash.starts_with("-") { return false }
-
-  folded = writing.fold(number)
-  var rest: Str = folded
-  is_count =
-    measures.eat_measure(edit rest) is some(first) and (first.unit == :number or first.has_noun)
-  tokens.starts_with_temperature(folded)
-    or ((dash.starts_with("−") or dash.char_count() == 1) and not is_count)
 }

@@ -2,6 +2,7 @@
 import unicode
 import ./glossary { Glossary }
 import ./phrases { Phrases }
+import ./signs
 import ./writing { Language, eat }
 
 pub table Severity | japanese: Str | english: Str | other_labels: Str {
@@ -196,9 +197,7 @@ fn Labels.split_at_word(self, text: Str, is_whole_line: Bool) -> (Severity, Text
     if not has_colon(gap) { return none }
   }
 
-  // After a colon, the dash of 注意：―10℃ is a sign.
-  (ending, from_dash) = unicode.split_prefix_where(rest, c => is_padding(c) or c is ':' | '：')
-  if has_colon(ending) and writing.after_minus(from_dash) is not none { return (level, from_dash) }
+  if signs.after_label(rest, is_padding) is some(signed) { return (level, signed) }
 
   if after_hazard(body) is some(after) and starts_with_colon(after) { return (level, body) }
 

@@ -7,9 +7,11 @@ import ./fraction { Fraction }
 import ./measures { Measure }
 import ./phrases { Phrases }
 import ./quantity { Limit }
+import ./signs
 import ./units { Unit }
-import ./wrapping
-import ./writing { eat, script_of, starts_with_digit, starts_with_letter }
+import ./writing {
+  eat, ends_in_numeral, ends_in_operand, script_of, starts_with_digit, starts_with_letter,
+}
 
 pub type Token =
   | measure(Measure)
@@ -372,8 +374,7 @@ fn may_be_unknown_unit(word: Str, earlier: [Token]) -> Bool {
 }
 
 fn eat_token(edit rest: Str, done: Str) -> Token {
-  if is_minus_sign(done, rest) and eat(edit rest, "-") { return :cue(:minus) }
-  if eat_loose_minus(done, edit rest) { return :cue(:minus) }
+  if signs.eat_minus(done, edit rest) { return :cue(:minus) }
   if rest.starts_with("~") and begins_worded_range(done) and eat(edit rest, "~") {
     return :cue(:to)
   }
@@ -435,6 +436,14 @@ pub fn eat_limit(edit rest: Str) -> Limit? {
   some(:after(limit) | :bound(limit) | :extreme(limit)) = cues.eat(edit ahead) else return none
   rest = ahead
   limit
+}
+
+// Reads the 〜 or the "to" of a range, and any sign after it.
+pub fn eat_range_word(edit rest: Str) -> Bool {
+  var ahead = rest.trim_start()
+  if cues.eat(edit ahead) is not some(:to | :wave) { return false }
+  rest = ahead.trim_start_chars(sign_chars)
+  true
 }
 
 // The と of にならないとき begins とき, and doesn't end にならないと.
@@ -529,49 +538,6 @@ fn starts_with_measures(text: Str) -> Bool {
 }
 
 const voltage_chars = ascii_set("0123456789.-~/")
-
-fn ends_in_operand(done: Str) -> Bool {
-  done.bytes.last() is some('0'..='9' | 'a'..='z' | 'A'..='Z' | '%') or done.ends_with("°")
-}
-
-fn ends_in_numeral(text: Str) -> Bool {
-  text.chars.last() is some(last) and "0123456789一二三四五六七八九十".chars.has(last)
-}
-
-fn is_minus_sign(done: Str, rest: Str) -> Bool {
-  number = rest.strip_prefix("-") else return false
-  is_kanji = number.chars.first() is some(first)
-    and "〇一二三四五六七八九十百千".chars.has(first)
-    and not ends_in_numeral(done)
-  (starts_with_digit(number.trim_prefix(".")) or is_kanji) and not ends_in_operand(done)
-}
-
-// Where only a value can begin, any dash is a sign, even with a space after it.
-fn eat_loose_minus(done: Str, edit rest: Str) -> Bool {
-  number = writing.after_minus(rest) else return false
-  before = done.trim_end()
-  is_sign = [":", "は", "~"].any(lead => before.ends_with(lead))
-    or (starts_with_temperature(number) and leads_to_value(before))
-  if is_sign { rest = number }
-  is_sign
-}
-
-// After a noun, a dash may be a pause, as in "Room temperature — 20°C".
-fn leads_to_value(text: Str) -> Bool {
-  wrapping.breaks_off(text) or text.chars.last() is some('で' | 'ら' | '、' | '(' | '約')
-}
-
-// This is true of 10℃, and of 10〜40℃.
-pub fn starts_with_temperature(text: Str) -> Bool {
-  var rest = text
-  first = measures.eat_measure(edit rest) else return false
-  if first.unit is some(unit) { return unit.dimension == :temperature }
-
-  rest = rest.trim_start()
-  if cues.eat(edit rest) is not some(:to | :wave) { return false }
-  rest = rest.trim_start_chars(sign_chars)
-  measures.eat_measure(edit rest)?.unit?.dimension == :temperature
-}
 
 // Neither 常温〜40℃ nor 4月1日〜 is a limit.
 fn begins_worded_range(done: Str) -> Bool {

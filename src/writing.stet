@@ -23,20 +23,18 @@ pub fn is_japanese(c: Char) -> Bool { script_of(c) != :other }
 pub fn starts_with_digit(text: Str) -> Bool { text.get(0) is some('0'..='9') }
 pub fn starts_with_letter(text: Str) -> Bool { text.get(0) is some('a'..='z' | 'A'..='Z') }
 
+pub fn ends_in_operand(text: Str) -> Bool {
+  text.bytes.last() is some('0'..='9' | 'a'..='z' | 'A'..='Z' | '%') or text.ends_with("°")
+}
+
+pub fn ends_in_numeral(text: Str) -> Bool {
+  text.chars.last() is some(last) and "0123456789一二三四五六七八九十".chars.has(last)
+}
+
 // Removes `prefix` from the front of `rest`, if it's there.
 pub fn eat(edit rest: Str, prefix: Str) -> Bool {
   rest = rest.strip_prefix(prefix) else return false
   true
-}
-
-// If the text is a dash and then a number, as ―10 and "− 10" are, returns it from the number on.
-pub fn after_minus(text: Str) -> Str? {
-  from text
-
-  var rest = text
-  if rest.next_char() is not some('-' | '－' | '−' | '–' | '—' | '―') { return none }
-  (_, number) = unicode.split_prefix_where(rest, c => c.is_space())
-  if unicode.is_digit(try number.chars.first()) { number } else { none }
 }
 
 fn is_superscript(c: Char) -> Bool { c is '¹' | '²' | '³' | '⁰' | '⁴'..='⁻' }
