@@ -158,6 +158,26 @@ fn after_icon(text: Str) -> Str? {
 }
 
 fn Labels.split_at_word(self, text: Str, is_whole_line: Bool) -> (Severity, Text)? {
+  found = try @find_word(text, is_whole_line)
+  if found.is_ordinary() { return none }
+  (found.level, try found.own_text())
+}
+
+// A label's word at the start of a text, which may still be ordinary. In "**Warning 2:** Hot",
+// `decoration` is the first **, `rest` follows the 2, and that's divided into `gap` and `body`.
+type Candidate {
+  level: Severity,
+  word: Text,  // This is folded.
+  decoration: Str,
+  rest: Str,
+  gap: Str,
+  body: Str,
+  is_whole_line: Bool,
+}
+
+fn Labels.find_word(self, text: Str, is_whole_line: Bool) -> Candidate? {
+  from text
+
   (decoration, undecorated) = unicode.split_prefix_where(text, is_decoration)
 
   // Folding drops asterisks, and would make one word of **WARNING**Hot.
@@ -176,55 +196,88 @@ fn Labels.split_at_word(self, text: Str, is_whole_line: Bool) -> (Severity, Text
 
   rest = after_label_number(rest, decoration, is_whole_line) else rest
   (gap, body) = unicode.split_prefix_where(rest, c => is_padding(c) or ends_label(c))
-  is_marked = decoration.chars.any(c => is_alert_sign(c) or c is '!' | ':')
-    or (decoration.trim() == ".." and gap.starts_with("::"))
-  has_lone_hazard = is_whole_line and is_only_hazard(body) and not has_colon(rest)
-  is_only_word = has_lone_hazard or not body.chars.any(is_alphanumeric)
+  Candidate { level, word, decoration, rest, gap, body, is_whole_line }
+}
+
+fn Candidate.is_marked(self) -> Bool {
+  @decoration.chars.any(c => is_alert_sign(c) or c is '!' | ':')
+    or (@decoration.trim() == ".." and @gap.starts_with("::"))
+}
+
+// This is true of a line of only 警告（感電）.
+fn Candidate.has_lone_hazard(self) -> Bool {
+  @is_whole_line and is_only_hazard(@body) and not has_colon(@rest)
+}
+
+fn Candidate.is_only_word(self) -> Bool {
+  @has_lone_hazard() or not @body.chars.any(is_alphanumeric)
+}
+
+// Does only decoration follow the word, and no punctuation of a sentence?
+fn Candidate.stands_alone(self) -> Bool {
+  @has_lone_hazard()
+    or not @body.chars.any(c => is_alphanumeric(c) or is_quotation_mark(c) or ends_clause(c))
+}
+
+// Each of these rules out a label, in any order.
+fn Candidate.is_ordinary(self) -> Bool {
+  is_only_word = @is_only_word()
+  is_quoted = is_only_word and @decoration.chars.any(is_quotation_mark)
+  ends_sentence = is_only_word and not @stands_alone() and not has_colon(@gap)
 
   // A wrapped line may begin with the word in lower case, so that needs a mark. On a line of its
   // own, any ornament will do.
-  is_marked_line = is_whole_line and is_only_word and decoration.chars.any(is_ornament)
-  if word.is_ascii() and word == word.lower_ascii() and not (is_marked or is_marked_line) {
-    return none
-  }
+  is_marked_line = @is_whole_line and is_only_word and @decoration.chars.any(is_ornament)
+  is_lower_case = @word.is_ascii() and @word == @word.lower_ascii()
+  is_quoted or ends_sentence or (is_lower_case and not @is_marked() and not is_marked_line)
+}
 
-  if is_only_word {
-    if decoration.chars.any(is_quotation_mark) { return none }
-    if has_lone_hazard or not body.chars.any(c => is_quotation_mark(c) or ends_clause(c)) {
-      return (level, "")
-    }
+// Returns the text after the label, or none if nothing sets the word apart from it. The four steps
+// depend on their order, for the reasons that they give.
+fn Candidate.own_text(self) -> Text? {
+  // A later step would take a lone label's hazard or ornaments for its text.
+  if @stands_alone() { return "" }
 
-    if not has_colon(gap) { return none }
-  }
+  // A later step would take the sign of 注意：―10℃ for the label's end.
+  if signs.after_label(@rest, is_padding) is some(signed) { return signed }
 
-  if signs.after_label(rest, is_padding) is some(signed) { return (level, signed) }
+  // These two never both fit. The gap alone would miss such a label, or end it elsewhere.
+  if (@text_from_hazard() else @text_after_closers()) is some(text) { return text }
 
-  if after_hazard(body) is some(after) and starts_with_colon(after) { return (level, body) }
+  if @gap.is_empty() { @text_without_gap() } else { @text_after_gap() }
+}
 
-  // The label has both squares of "■警告■ 高温", and the dash of "Warning - Hot".
-  if after_marks(body, c => closes_decoration(c, decoration)) is some(own_text) {
-    return (level, own_text)
-  }
+// The text of 危険（感電）：触れない begins with its hazard.
+fn Candidate.text_from_hazard(self) -> Text? {
+  if starts_with_colon(try after_hazard(@body)) { @body } else { none }
+}
+
+// The label has both squares of "■警告■ 高温".
+fn Candidate.text_after_closers(self) -> Text? {
+  if after_marks(@body, c => closes_decoration(c, @decoration)) is some(text) { return text }
 
   // The marks of ■警告■高温 need no space after them, but those of /WARNING/log only join words.
-  (closers, text_after) = unicode.split_prefix_where(body, c => closes_decoration(c, decoration))
-  if closers is not "" | "/" | "-" and not has_colon(gap) { return (level, text_after) }
+  (closers, text) = unicode.split_prefix_where(@body, c => closes_decoration(c, @decoration))
+  if closers is "" | "/" | "-" or has_colon(@gap) { none } else { text }
+}
 
-  if gap.is_empty() {
-    if decoration.chars.any(is_alert_sign) and not word.is_ascii() and begins_own_text(body) {
-      return (level, body)
-    }
+// This reads ⚠警告高温です, :::caution[Heat] and 警告－高温です.
+fn Candidate.text_without_gap(self) -> Text? {
+  follows_sign =
+    @decoration.chars.any(is_alert_sign) and not @word.is_ascii() and begins_own_text(@body)
+  is_fence_title = @decoration.starts_with(":::") and @body.get(0) is some('[' | '{')
+  if follows_sign or is_fence_title { return @body }
+  unicode.trim(try (@body.strip_prefix("－") else @body.strip_prefix("−")))
+}
 
-    if decoration.starts_with(":::") and body.get(0) is some('[' | '{') { return (level, body) }
-    return (level, unicode.trim(try (body.strip_prefix("－") else body.strip_prefix("−"))))
-  }
+// The dash of "Warning - Hot" is enough to make a label, and is part of it.
+fn Candidate.text_after_gap(self) -> Text? {
+  if after_marks(@body, is_dash) is some(text) { return text }
 
-  if after_marks(body, is_dash) is some(own_text) { return (level, own_text) }
-
-  is_emphasized = ["*", "__"].any(mark => decoration.contains(mark) and gap.contains(mark))
-  is_shouted = word == word.upper_ascii() and starts_sentence(body)
-  if is_marked or is_emphasized or is_shouted or gap.chars.any(ends_label) {
-    (level, rest[closing_part(gap, decoration).size..])
+  is_emphasized = ["*", "__"].any(mark => @decoration.contains(mark) and @gap.contains(mark))
+  is_shouted = @word == @word.upper_ascii() and starts_sentence(@body)
+  if @is_marked() or is_emphasized or is_shouted or @gap.chars.any(ends_label) {
+    @rest[closing_part(@gap, @decoration).size..]
   } else {
     none
   }
