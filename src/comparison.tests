@@ -1037,3 +1037,11 @@ test "a third is a fraction, unless it's a rank" {
   )
   expect problems_of(japanese, english) == []
 }
+
+test "values that have moved past their terms are reported once" {
+  expect problems_of(
+    "1. ボルトは10N・mです。ナットは25N・mです。",
+    "1. The bolts take 25 N·m. The nuts take 10 N·m.",
+    terms: "ボルト = bolt\nナット = nut",
+  ) is [:quantities(_), :quantities(_)]
+}

@@ -158,26 +158,31 @@ pub fn find_exchanges(pairs: [Sides], allowances: [Allowance]) -> List<List<Swap
   claim every at, sides in pairs { not sides.have_same_terms() or result[at].is_empty() }
 
   changes = find_changes(pairs, allowances)
-  var swaps = Map<Int, List<Swap>>()
+  var swaps = List.filled(pairs.size, List<Swap>())
   for at, change in changes {
-    near = changes[
-      max(at - max_changes_apart, 0)..min(at + max_changes_apart + 1, changes.size)
-    ].filter(other => not agree(other.english, change.english, allowances))
-    taker = near.first_where(other => other.gained.has_any(change.lost)) else continue
-    if near.any(other => other.lost.has_any(change.gained)) {
-      swaps.get_or_insert(change.pair, []).push(Swap {
-        subject: change.lost.intersection(taker.gained).keys()[0],
-        japanese: change.japanese,
-        english: taker.english,
-      })
-    }
+    // If each term is still in its place, it's the values that have moved. The comparison of values
+    // reports that, and a swap here would say it twice.
+    if pairs[change.pair].have_same_terms() { continue }
+    if find_exchange(changes, at, allowances) is some(swap) { swaps[change.pair].push(swap) }
   }
 
-  List.filled_by(pairs.size, at => if pairs[at].have_same_terms() {
-    []
-  } else {
-    swaps.get(at) else []
-  })
+  swaps
+}
+
+// Looks for a torque that has taken a term of the one at `at`, and one that has given it a term.
+fn find_exchange(changes: [Change], at: Int, allowances: [Allowance]) -> Swap? {
+  change = changes[at]
+  near = changes[
+    max(at - max_changes_apart, 0)..min(at + max_changes_apart + 1, changes.size)
+  ].filter(other => not agree(other.english, change.english, allowances))
+  taker = try near.first_where(other => other.gained.has_any(change.lost))
+  if not near.any(other => other.lost.has_any(change.gained)) { return none }
+
+  Swap {
+    subject: change.lost.intersection(taker.gained).keys()[0],
+    japanese: change.japanese,
+    english: taker.english,
+  }
 }
 
 fn find_changes(pairs: [Sides], allowances: [Allowance]) -> List<Change> {
