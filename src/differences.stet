@@ -270,11 +270,12 @@ fn are_in_step(japanese: [Quantity], english: [Quantity], allowances: [Allowance
 
 type Sort = (Dimension, Limit?)
 
-// Limits are sorted as they're written if one in their dimension may face a forbidden one that way.
+// Two limits that agree should be of one sort. Only a forbidden one differs as it's written and as
+// it's meant, so a dimension is sorted as written just if something in it may match one that way.
 fn by_sort(own: [Quantity], others: [Quantity], by_limit: Bool) -> Map<Sort, List<Quantity>> {
   as_written = Set.of(
     (own + others)
-      .filter(one => one.usage is :condition | :negated | :unreversed)
+      .filter(one => one.usage.may_match_forbidden_as_written())
       .map(one => one.unit.dimension)
   )
   stated_in(own).group_by(one => {

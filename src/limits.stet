@@ -171,7 +171,7 @@ fn find_suffix(clause: [Part], at: Int) -> Int {
   at + 1 + (words.find_where(part => not is_noun_phrase(part)) else words.size)
 }
 
-fn is_pause(part: Part) -> Bool {
+fn is_phrase_break(part: Part) -> Bool {
   part is :other(:cue(:pause | :japanese_comma | :condition | :closing_condition))
 }
 
@@ -183,7 +183,8 @@ fn find_extremes(clause: [Part]) -> Map<Int, Limit> {
     previous = if cue_at(clause, at - 1) == :open { at - 2 } else { at - 1 }
     may_be_suffix = clause.get(previous) is some(:values(_)) and not extremes.has(previous)
     ends_phrase = clause.get(at + 1) is some(next)
-      and (is_pause(next) or next is :other(:mark | :cue(:close | :alternative | :full_stop)))
+      and (is_phrase_break(next)
+        or next is :other(:mark | :cue(:close | :alternative | :full_stop)))
     target = find_described(clause[at + 1..])
     if may_be_suffix and (target is none or (ends_phrase and has_unit(clause[previous]))) {
       extremes[previous] = limit

@@ -34,7 +34,8 @@ fn Scope.cue(self, at: Int) -> Cue? {
   if @parts.get(at) is some(:other(:cue(cue))) { cue } else { none }
 }
 
-fn Scope.is_word(self, at: Int) -> Bool { @parts.get(at) is some(:other(:word)) }
+// Unlike `Token.is_word`, this leaves out "which" and the links between verbs.
+fn Scope.is_plain_word(self, at: Int) -> Bool { @parts.get(at) is some(:other(:word)) }
 
 fn weaker(a: Usage, b: Usage) -> Usage {
   if Int(a) <= Int(b) { a } else { b }
@@ -139,7 +140,7 @@ fn Scope.strength(self, search: Search, at: Int, cue: Cue) -> Usage {
   match cue {
     :prohibition => :forbidden
     // 変更できない重り only describes the weight.
-    :closing_prohibition => if @is_word(at + 1) or @cue(at + 1) == :closing_condition {
+    :closing_prohibition => if @is_plain_word(at + 1) or @cue(at + 1) == :closing_condition {
       :negated
     } else {
       :forbidden
@@ -159,9 +160,9 @@ fn Scope.strength(self, search: Search, at: Int, cue: Cue) -> Usage {
 fn Scope.is_side_remark(self, search: Search, at: Int) -> Bool {
   gives_purpose = @cue(at + 1) == :purpose
   goes_on = gives_purpose or @parts[at + 1..] is [:other(:mark), _, ..]
-  @is_word(at + 1)
+  @is_plain_word(at + 1)
     or (goes_on and search.has_paused)
-    or (gives_purpose and (@is_word(at + 2) or @is_word(at + 3)))
+    or (gives_purpose and (@is_plain_word(at + 2) or @is_plain_word(at + 3)))
 }
 
 fn Scope.pass(self, edit search: Search, at: Int) {
@@ -209,7 +210,7 @@ fn Scope.reach_before(self, at: Int) -> Usage {
   match @cue(at) {
     some(:conjunction) if @cue(at - 1) == :pause => :statement
     // In "do not lift and carry", both verbs have one object.
-    some(:conjunction) if @cue(at - 2) == :prohibition and @is_word(at - 1) => :negated
+    some(:conjunction) if @cue(at - 2) == :prohibition and @is_plain_word(at - 1) => :negated
     some(:conjunction | :link) => :joined
     some(:relative) if @cue(at - 1) == :pause => :apart
     some(:copula) if @cue(at - 1) != :relative => :negated
@@ -226,7 +227,7 @@ fn Scope.reach_after(self, at: Int) -> Usage {
       :apart
     }
     :other(:cue(:link)) => :joined
-    :other(:cue(:copula)) => if @is_word(at + 2) { :negated } else { :forbidden }
+    :other(:cue(:copula)) => if @is_plain_word(at + 2) { :negated } else { :forbidden }
     :other(:mark | :cue(:pause | :condition | :relative | :to)) => :negated
     else => :forbidden
   }
@@ -237,10 +238,12 @@ fn Scope.japanese_reach(self, start: Int, at: Int) -> Usage {
   follows_comparison = at == start + 2 and @cue(at - 1) is some(:after(_))
 
   // 5分以上押さない may forbid pressing for that long, or until then.
-  if is_time and follows_comparison and (@is_word(at) or @cue(at) == :copula) { return :negated }
+  if is_time and follows_comparison and (@is_plain_word(at) or @cue(at) == :copula) {
+    return :negated
+  }
 
   match @cue(at) {
-    some(:waiting) if @cue(at + 1) == :link and @is_word(at + 2) => :apart
+    some(:waiting) if @cue(at + 1) == :link and @is_plain_word(at + 2) => :apart
     some(:until | :as_far_as) if at > start + 1 => if is_time { :apart } else { :joined }
     some(:link) if not follows_comparison => @reach_past_link(start, at)
     // The で of 質量は5kg以下で may end a clause.

@@ -77,8 +77,15 @@ pub type Usage =
   | forbidden   // "Never load more than 5 kg."
   | condition   // "If it's more than 5 kg, never lift it."
 
-// Does the wording leave it open whether a negation reverses the limit?
-pub fn Usage.is_doubtful(self) -> Bool { self is :apart | :joined | :unreversed | :negated }
+// Is the limit in a condition, or does the wording leave it open whether a negation reverses it?
+// Then it's compared as it's written, and so is the limit that faces it.
+pub fn Usage.is_as_written(self) -> Bool { self is not :statement | :forbidden }
+
+// The two that are left out take the negation to be of something else, so they never match a
+// forbidden limit at all.
+pub fn Usage.may_match_forbidden_as_written(self) -> Bool {
+  @is_as_written() and self is not :apart | :joined
+}
 
 // A range is two quantities: its lower limit and its upper limit.
 pub data Quantity {
@@ -181,8 +188,8 @@ pub fn has_condition(a: Quantity, b: Quantity) -> Bool {
   a.usage == :condition or b.usage == :condition
 }
 
-pub fn has_doubt(a: Quantity, b: Quantity) -> Bool {
-  not has_condition(a, b) and (a.usage.is_doubtful() or b.usage.is_doubtful())
+pub fn are_compared_as_written(a: Quantity, b: Quantity) -> Bool {
+  a.usage.is_as_written() or b.usage.is_as_written()
 }
 
 // Does a negation cover both limits, or neither?
@@ -197,12 +204,13 @@ pub fn are_negated_alike(a: Quantity, b: Quantity) -> Bool {
 }
 
 fn limits_agree(a: Quantity, b: Quantity) -> Bool {
+  if not are_compared_as_written(a, b) { return a.meant_limit() == b.meant_limit() }
+  if a.limit != b.limit { return false }
   if has_condition(a, b) {
-    return a.limit == b.limit and a.sentence_forbids == b.sentence_forbids
+    a.sentence_forbids == b.sentence_forbids
+  } else {
+    are_negated_alike(a, b)
   }
-
-  if has_doubt(a, b) { return a.limit == b.limit and are_negated_alike(a, b) }
-  a.meant_limit() == b.meant_limit()
 }
 
 // A number with no unit is never rounded, since 100 bolts aren't 101.
@@ -214,7 +222,8 @@ pub fn agree(a: Quantity, b: Quantity, allowances: [Allowance]) -> Bool {
   a.unit.dimension != :count and allowances.any(allowance => allowance.covers(a, b))
 }
 
-pub proof fn an_upper_limit_never_matches_a_lower_one(
+// This and the next claim cover every pair of usages.
+pub proof fn a_settled_upper_limit_never_matches_a_settled_lower_one(
   upper: Quantity,
   lower: Quantity,
   allowances: [Allowance],
@@ -225,8 +234,9 @@ pub proof fn an_upper_limit_never_matches_a_lower_one(
   claim not agree(upper, lower, allowances) and not agree(lower, upper, allowances)
 }
 
-// A limit is only turned round to match if both sentences settle what they negate.
-pub proof fn a_doubtful_limit_never_matches_its_opposite(
+// A limit is only turned round to match if both sentences settle what they negate, and neither has
+// it in a condition. This holds whatever either sentence forbids.
+pub proof fn a_doubtful_or_conditional_limit_never_matches_its_opposite(
   upper: Quantity,
   lower: Quantity,
   allowances: [Allowance],
@@ -246,18 +256,6 @@ pub proof fn a_negation_is_never_dropped(
   require negated.limit != :exactly, negated.limit == plain.limit
 
   claim not agree(negated, plain, allowances) and not agree(plain, negated, allowances)
-}
-
-// This holds whatever either sentence forbids.
-pub proof fn a_condition_never_matches_its_opposite(
-  upper: Quantity,
-  lower: Quantity,
-  allowances: [Allowance],
-) {
-  require upper.usage == :condition or lower.usage == :condition
-  require upper.limit is :at_most | :below, lower.limit is :at_least | :above
-
-  claim not agree(upper, lower, allowances) and not agree(lower, upper, allowances)
 }
 
 pub proof fn a_changed_digit_is_noticed(a: Quantity, b: Quantity) {

@@ -31,3 +31,11 @@ test "a margin covers only its own dimension" {
   expect not agree(exactly("10", :newton_meter), exactly("7.5", :pound_foot), margin)
   expect not agree(exactly("10", :meter), exactly("10.01", :meter), margin)
 }
+
+test "a usage says whether it can match a forbidden limit as that's written" {
+  usage = each(Usage.all)
+  load = Quantity { ..exactly("5", :kilogram), limit: :above, sentence_forbids: true }
+  expect usage.may_match_forbidden_as_written()
+    == (usage != :forbidden
+      and agree(Quantity { ..load, usage }, Quantity { ..load, usage: :forbidden }, []))
+}

@@ -5,7 +5,7 @@ import ./comparison { Comparison, Problem, Surplus }
 import ./entries { Wording }
 import ./footers { Body }
 import ./passages { Kind, Passage }
-import ./quantity { Quantity, are_negated_alike, has_condition, has_doubt }
+import ./quantity { Quantity, are_compared_as_written, are_negated_alike, has_condition }
 import ./search { Span }
 import ./sentences { Excerpt }
 import ./units { Dimension, Unit }
@@ -281,7 +281,7 @@ fn contrast_values(topic: Str, japanese: [Quantity], english: [Quantity]) -> Tex
 }
 
 fn count_as_written(quantities: [Quantity]) -> Int {
-  quantities.count(one => one.usage == :condition or one.usage.is_doubtful())
+  quantities.count(one => one.usage.is_as_written())
 }
 
 // A forbidden limit is shown as it's written if it faces a condition or a doubtful limit.
@@ -294,16 +294,14 @@ fn as_compared(own: [Quantity], others: [Quantity]) -> List<Quantity> {
 fn remark_on(japanese: [Quantity], english: [Quantity]) -> Text? {
   for left in japanese {
     for right in english {
-      if has_condition(left, right)
-          and left.limit == right.limit
-          and left.sentence_forbids != right.sentence_forbids {
-        language: Language = if left.sentence_forbids { :japanese } else { :english }
-        return "only the {language.title} forbids something"
-      }
-
-      has_limits = left.limit != :exactly and right.limit != :exactly
-      if has_limits and has_doubt(left, right) and not are_negated_alike(left, right) {
-        return "a negation may reverse only one of them"
+      if has_condition(left, right) {
+        if left.limit == right.limit and left.sentence_forbids != right.sentence_forbids {
+          language: Language = if left.sentence_forbids { :japanese } else { :english }
+          return "only the {language.title} forbids something"
+        }
+      } else if are_compared_as_written(left, right) and not are_negated_alike(left, right) {
+        has_limits = left.limit != :exactly and right.limit != :exactly
+        if has_limits { return "a negation may reverse only one of them" }
       }
     }
   }
