@@ -44,13 +44,13 @@ table group_of(kind: Kind) -> Group {
 }
 
 // This is a clue as a number, which is quick to compare.
-type Mark { id: Int, weight: F64, is_value: Bool }
+type NumberedClue { id: Int, weight: F64, is_value: Bool }
 
-// This describes one passage, or several in a row. Its marks are in the order of their ids.
+// This describes one passage, or several in a row. Its clues are in the order of their ids.
 type Profile {
   group: Group,
   length: F64,
-  marks: List<Mark>,
+  clues: List<NumberedClue>,
   values: Int,
   begins_paragraph: Bool,
   breaks: Int = 0,  // This many more paragraphs begin inside it.
@@ -86,29 +86,29 @@ fn profile(
   of_kind: [Clue],
   edit ids: Map<Clue, Int>,
 ) -> Profile {
-  var length = 0.0, marks = List<Mark>()
+  var length = 0.0, clues = List<NumberedClue>()
   for sentence in sentences {
     for c in sentence.text.chars { length += length_of(writing.script_of(c)) }
   }
 
   for clue in of_kind + sentences.flat_map(clues_in) {
     id = ids.get_or_insert(clue, ids.size)
-    marks.push(Mark { id, weight: weight_of(clue), is_value: clue is :value(_, _) })
+    clues.push(NumberedClue { id, weight: weight_of(clue), is_value: clue is :value(_, _) })
   }
 
   Profile {
     group,
     length,
-    marks: in_order(marks),
+    clues: in_order(clues),
     values: sentences.sum(one => one.facts.quantities.count(quantity => quantity.role == :stated)),
     begins_paragraph: group != :prose or sentences[0].begins_paragraph,
   }
 }
 
-fn in_order(take marks: List<Mark>) -> List<Mark> {
-  marks.sort_by(mark => mark.id)
-  marks.dedup_by(mark => mark.id)
-  marks
+fn in_order(take clues: List<NumberedClue>) -> List<NumberedClue> {
+  clues.sort_by(clue => clue.id)
+  clues.dedup_by(clue => clue.id)
+  clues
 }
 
 // When a step is dropped and the rest are renumbered, those before it keep their numbers, and those
@@ -165,7 +165,7 @@ fn list_runs(profiles: [Profile]) -> List<List<Profile>> {
       runs.push(Profile {
         group: :prose,
         length: run.length + next.length,
-        marks: in_order(run.marks + next.marks),
+        clues: in_order(run.clues + next.clues),
         values: run.values + next.values,
         begins_paragraph: run.begins_paragraph,
         breaks,
@@ -205,30 +205,30 @@ fn paragraph_cost(own: Profile, other: Profile) -> F64 {
   if is_offset and own.sole_dimension == other.sole_dimension { 2.0 } else { 0.0 }
 }
 
-fn clue_cost(japanese: [Mark], english: [Mark], trusts_values: Bool) -> F64 {
+fn clue_cost(japanese: [NumberedClue], english: [NumberedClue], trusts_values: Bool) -> F64 {
   var shared = 0.0, absent = 0.0, at = 0
-  for mark in english {
-    if not mark.is_value { absent += mark.weight }
+  for clue in english {
+    if not clue.is_value { absent += clue.weight }
   }
 
-  for mark in japanese {
-    while at < english.size and english[at].id < mark.id { at += 1 }
-    is_shared = at < english.size and english[at].id == mark.id
-    if is_shared and (trusts_values or not mark.is_value) { shared += mark.weight }
-    if not mark.is_value {
-      absent += if is_shared { -mark.weight } else { mark.weight }
+  for clue in japanese {
+    while at < english.size and english[at].id < clue.id { at += 1 }
+    is_shared = at < english.size and english[at].id == clue.id
+    if is_shared and (trusts_values or not clue.is_value) { shared += clue.weight }
+    if not clue.is_value {
+      absent += if is_shared { -clue.weight } else { clue.weight }
     }
   }
 
   min(absent * absence_share, max_absence_cost) - shared
 }
 
-// Returns the position of each mark that only one passage has, by its id.
-fn unique_marks(profiles: [Profile]) -> Map<Int, Size> {
+// Returns the position of each clue that only one passage has, by its id.
+fn unique_clues(profiles: [Profile]) -> Map<Int, Size> {
   var positions = Map<Int, Size>(), repeated = Set<Int>()
   for at, one in profiles {
-    for mark in one.marks {
-      if positions.has(mark.id) { repeated.add(mark.id) } else { positions[mark.id] = at }
+    for clue in one.clues {
+      if positions.has(clue.id) { repeated.add(clue.id) } else { positions[clue.id] = at }
     }
   }
 
@@ -241,8 +241,8 @@ const full_search_size = 1_000_000
 const min_margin = 100
 
 fn positions_to_try(japanese: [Profile], english: [Profile]) -> List<Span> {
-  columns = unique_marks(english)
-  landmarks = unique_marks(japanese)
+  columns = unique_clues(english)
+  landmarks = unique_clues(japanese)
     .filter_map((id, row) => columns.get(id).map(column => Landmark { row, column }))
   margin = max(full_search_size / (japanese.size + 1), min_margin)
   corridor.through(landmarks, Landmark { row: japanese.size, column: english.size }, margin)
@@ -267,7 +267,7 @@ fn align(japanese: [Profile], english: [Profile]) -> List<Pair> {
     paragraph_cost(left, right)
       + paragraph_cost(right, left)
       + length_cost(left, right)
-      + clue_cost(left.marks, right.marks, trusts_values)
+      + clue_cost(left.clues, right.clues, trusts_values)
   })
 }
 

@@ -1,11 +1,11 @@
 import ./glossary
-import ./manual
+import ./reader
 
 // Shows each pair as how many Japanese and English passages it has.
 fn shapes(japanese: Str, english: Str, terms: Str = "") -> Text {
   known = glossary.parse(terms)
   pairs =
-    align_passages(manual.read(japanese, :japanese, known), manual.read(english, :english, known))
+    align_passages(reader.read(japanese, :japanese, known), reader.read(english, :english, known))
   pairs.map(pair => "{pair.japanese.size()}:{pair.english.size()}").join(" ")
 }
 

@@ -1,9 +1,8 @@
 // Recognizes part codes, such as RX-200, M6×20, 6204ZZ and 3.2.1, in folded text.
 // Each `eat_` function removes what it reads, and leaves `rest` alone if it returns none.
 import ./phrases
-import ./writing { eat, starts_with_digit, starts_with_letter }
+import ./writing { digit_set, eat, starts_with_digit, starts_with_letter }
 
-const digits = ascii_set_where(c => c is '0'..='9')
 const capitals = ascii_set_where(c => c is 'A'..='Z')
 const lower_case = ascii_set_where(c => c is 'a'..='z')
 const alphanumerics = ascii_set_where(c => c is '0'..='9' | 'a'..='z' | 'A'..='Z')
@@ -24,7 +23,7 @@ fn first_part(text: Str) -> Str {
 // Returns the J of J6.
 fn series(part: Str) -> Str? {
   end = part.skip(0, capitals)
-  if 0 < end < part.size and part.skip(end, digits) == part.size { part[..end] } else { none }
+  if 0 < end < part.size and part.skip(end, digit_set) == part.size { part[..end] } else { none }
 }
 
 // A hyphen doesn't lengthen a code before a word, as in J1-axis, or in a range, as in J1-J6. A
@@ -88,10 +87,10 @@ pub fn loose_ending(after_code: Str) -> Str? {
 pub fn has_digit(code: Str) -> Bool { code.bytes.any(byte => byte is '0'..='9') }
 
 fn eat_size(edit rest: Str) -> Text? {
-  var end = rest.skip(0, digits)
+  var end = rest.skip(0, digit_set)
   if end == 0 { return none }
   if rest[end..].starts_with(".") and starts_with_digit(rest[end + 1..]) {
-    end = rest.skip(end + 1, digits)
+    end = rest.skip(end + 1, digit_set)
   }
 
   size: Text = rest[..end]
@@ -123,12 +122,12 @@ fn eat_screw_size(edit rest: Str) -> Text? {
 // Says whether the digits that `text` begins with are a name and not an amount: 0042, 3.2.1,
 // 1234-05 or 1234-56-78.
 pub fn starts_with_numeric_code(text: Str) -> Bool {
-  first = text.skip(0, digits)
+  first = text.skip(0, digit_set)
   if first >= 3 and text.starts_with("0") { return true }
 
   separator = text.get(first) else return false
   if first == 0 or separator is not '.' | '-' { return false }
-  second = text.skip(first + 1, digits)
+  second = text.skip(first + 1, digit_set)
   if text[first..].starts_with("-0") and second > first + 2 { return true }
   second > first + 1 and text.get(second) == separator and starts_with_digit(text[second + 1..])
 }

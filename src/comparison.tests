@@ -1,9 +1,9 @@
 import ./glossary
-import ./manual
+import ./reader
 
 fn problems_of(japanese: Str, english: Str, terms: Str = "") -> List<Problem> {
   known = glossary.parse(terms)
-  compare(manual.read(japanese, :japanese, known), manual.read(english, :english, known), [])
+  compare(reader.read(japanese, :japanese, known), reader.read(english, :english, known), [])
     .flat_map(one => one.problems)
 }
 

@@ -1,5 +1,6 @@
 // Reads the file of accepted differences, which holds entries of a report with a reason under each.
 import unicode
+import ./writing
 
 // What an entry says, without the file names, line numbers and step numbers that revisions change.
 pub data Wording { quotes: List<Text>, problems: List<Text> }
@@ -65,7 +66,6 @@ fn is_report_note(text: Str) -> Bool {
 }
 
 const nothing_at_end = "(nothing, at the end)"
-const digits = ascii_set("0123456789")
 
 // Returns what follows the file's name and the line's number. A name may have colons of its own.
 fn quoted_in(written: Str) -> Str? {
@@ -85,7 +85,7 @@ fn after_line_number(text: Str) -> Str? {
 }
 
 fn after_number(text: Str) -> Str? {
-  size = text.skip(0, digits)
+  size = text.skip(0, writing.digit_set)
   if size == 0 { none } else { text[size..] }
 }
 

@@ -1,8 +1,8 @@
 // Leaves out a manual's running headers and footers.
 import unicode
 import ./lines
-import ./manual { WarningLines }
 import ./passages { Passage }
+import ./reader { WarningLines }
 import ./sentences { Excerpt }
 
 // A line that has this anywhere in it is a footer.

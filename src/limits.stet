@@ -44,12 +44,12 @@ fn read_clause(
   for at, part in clause {
     :values(group) = part else continue
     extreme: Limit? = extremes.get(at)
-    wording = comparison(clause, at, extreme)
-    limit = wording?.limit else extreme else caption.limit_on(group[0].unit)
+    written = comparison(clause, at, extreme)
+    limit = written?.limit else extreme else caption.limit_on(group[0].unit)
     usage: Usage = if limit is none and group[0].end == :whole {
       :statement
     } else {
-      scope.usage_at(start + at, is_reversible: wording?.is_reversible == true)
+      scope.usage_at(start + at, is_reversible: written?.is_reversible == true)
     }
 
     for value in group { quantities.push(with_limit(value, limit, usage, forbids)) }
@@ -107,31 +107,30 @@ fn cue_at(clause: [Part], at: Int) -> Cue? {
 }
 
 // A prohibition reverses "more than", but not "at least".
-type Wording { limit: Limit, is_reversible: Bool = false }
+type WrittenLimit { limit: Limit, is_reversible: Bool = false }
 
 // Returns the limit that a comparison gives the values at `at`, as it's written.
-fn comparison(clause: [Part], at: Int, extreme: Limit?) -> Wording? {
+fn comparison(clause: [Part], at: Int, extreme: Limit?) -> WrittenLimit? {
   (previous, next) = (find_prefix(clause, at), find_suffix(clause, at))
 
   // A comparison that stands between two values belongs to the second.
   is_last = clause.get(next + 1) is not some(:values(_))
   (limit, is_negated): (Limit, Bool) = match (cue_at(clause, previous), cue_at(clause, next)) {
-    (some(:bound(limit)), _) => return Wording { limit }
-    (_, some(:as_far_as)) => return Wording { limit: extreme else :at_most }
+    (some(:bound(limit)), _) => return WrittenLimit { limit }
+    (_, some(:as_far_as)) => return WrittenLimit { limit: extreme else :at_most }
     (_, some(:after(limit))) =>
       (limit, is_negation(cue_at(clause, at - 1)) or cue_at(clause, next + 1) == :closing_negation)
     (some(:before(limit) | :inequality(limit)), _) =>
       (limit, is_negation(cue_at(clause, previous - 1)))
-    (_, some(:bound(limit))) if is_last and not is_word(clause.get(next + 1)) => return Wording {
-      limit,
-    }
-    (_, some(:inequality(limit))) if is_last and next == at + 1 => return Wording {
+    (_, some(:bound(limit)))
+      if is_last and not is_word(clause.get(next + 1)) => return WrittenLimit { limit }
+    (_, some(:inequality(limit))) if is_last and next == at + 1 => return WrittenLimit {
       limit: limit.mirror(),
     }
     else => return none
   }
 
-  Wording { limit: if is_negated { limit.complement() } else { limit }, is_reversible: true }
+  WrittenLimit { limit: if is_negated { limit.complement() } else { limit }, is_reversible: true }
 }
 
 fn is_negation(cue: Cue?) -> Bool { cue is some(:negation | :absence) }

@@ -11,8 +11,8 @@ import ./comparison
 import ./entries
 import ./footers { Mark }
 import ./glossary { Glossary }
-import ./manual { Reading }
 import ./quantity { Allowance }
+import ./reader { Reading }
 import ./report { Manual }
 import ./writing { Language }
 
@@ -72,7 +72,7 @@ fn read_accepted(file: cli.File) -> AcceptedFile {
 // needn't be read twice.
 fn read_whole(text: Str, language: Language, terms: Glossary, marks: [Mark]) -> Reading {
   if not marks.any(mark => text.contains(mark)) { return Reading {} }
-  manual.read_with_lines(text, language, terms)
+  reader.read_with_lines(text, language, terms)
 }
 
 fn read_manual(file: cli.File, language: Language, terms: Glossary, marks: [Mark]) -> Manual {
@@ -84,14 +84,14 @@ fn read_manual(file: cli.File, language: Language, terms: Glossary, marks: [Mark
           marks,
           read_whole(text, language, terms, marks).warning_lines.with_label,
         )
-        and result.passages == manual.read(result.body.text, language, terms)
+        and result.passages == reader.read(result.body.text, language, terms)
     }
   }
 
   text = read_text(file)
   whole = read_whole(text, language, terms, marks)
   body = footers.remove(text, marks, whole.warning_lines.with_label)
-  reading = manual.read_with_lines(body.text, language, terms)
+  reading = reader.read_with_lines(body.text, language, terms)
   passages = reading.passages
   if passages.is_empty() {
     fail BadInput { message: "{file.path()}: it has no text to compare" }

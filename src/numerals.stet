@@ -2,7 +2,7 @@
 // Each `eat_` function removes what it reads, and leaves `rest` alone if it returns none.
 import ./fraction { Fraction }
 import ./phrases
-import ./writing { eat, starts_with_digit }
+import ./writing { digit_set, eat, starts_with_digit }
 
 pub type Style = digits | kanji | words | fraction_words
 pub data Numeral { value: Fraction, style: Style }
@@ -26,8 +26,6 @@ pub fn eat_numeral(edit rest: Str) -> Numeral? {
   value = try (eat_fraction(edit rest) else eat_with_multipliers(edit rest))
   Numeral { value: eat_continuation(edit rest, value) else value, style }
 }
-
-const digit_set = ascii_set("0123456789")
 
 pub fn eat_digits(edit rest: Str) -> Text {
   digits: Text = rest[..rest.skip(0, digit_set)]

@@ -2,8 +2,8 @@
 // vocabulary serves both languages, since each manual borrows from the other's.
 import time
 import ./codes
-import ./commands
 import ./fraction { Fraction }
+import ./imperatives
 import ./measures { Measure }
 import ./phrases { Phrases }
 import ./quantity { Limit }
@@ -293,7 +293,7 @@ pub fn split(sentence: Str) -> Split {
       :cue(:implied(count)) => tokens.push(count_of(count, is_implied: true))
       :cue(:do_not) => {
         has_subject =
-          commands.has_subject(text[..start], rest) else (tokens.last()?.is_word() == true)
+          imperatives.has_subject(text[..start], rest) else (tokens.last()?.is_word() == true)
         tokens.push(:cue(if has_subject { :negation } else { :prohibition }))
       }
       :cue(:closing_avoidance) => tokens += [:cue(:closing_avoidance), :cue(:clause_end)]
@@ -390,9 +390,9 @@ fn eat_token(edit rest: Str, done: Str) -> Token {
 
   // Of the readings that fit, the longest wins, so 十分 is an idiom but 十分間 is ten minutes.
   var best = Token.mark, after_best = rest
-  for reader in Reader.all {
+  for recognizer in Recognizer.all {
     var ahead = rest
-    if reader.eat(edit ahead, done) is some(token) and ahead.size < after_best.size {
+    if recognizer.eat(edit ahead, done) is some(token) and ahead.size < after_best.size {
       (best, after_best) = (token, ahead)
     }
   }
@@ -418,9 +418,9 @@ fn eat_conjunction(edit rest: Str) -> Cue? {
 const sign_chars = ascii_set(" +-")
 
 // A tie goes to the earliest.
-type Reader = cue | measure | per | measured_code | code
+type Recognizer = cue | measure | per | measured_code | code
 
-fn Reader.eat(self, edit rest: Str, done: Str) -> Token? {
+fn Recognizer.eat(self, edit rest: Str, done: Str) -> Token? {
   match self {
     :cue => if starts_with_ten_minutes(rest) { none } else { :cue(try eat_cue(edit rest)) }
     :measure => :measure(try eat_measure_after(done, edit rest))
@@ -542,12 +542,10 @@ const voltage_chars = ascii_set("0123456789.-~/")
 // Neither 常温〜40℃ nor 4月1日〜 is a limit.
 fn begins_worded_range(done: Str) -> Bool {
   text = done.trim_end()
-  month = text.trim_suffix("日").trim_end_chars(digits).strip_suffix("月")
+  month = text.trim_suffix("日").trim_end_chars(writing.digit_set).strip_suffix("月")
   ["常温", "室温", "程度", "前後"].any(word => text.ends_with(word))
     or (month is some(number) and ends_in_numeral(number))
 }
-
-const digits = ascii_set("0123456789")
 
 fn is_times_sign(text: Str) -> Bool {
   text.strip_prefix("x") is some(rest) and starts_with_digit(rest.trim_start())

@@ -20,6 +20,8 @@ pub const inner_break: Char = '\u{2028}'
 
 pub fn is_japanese(c: Char) -> Bool { script_of(c) != :other }
 
+pub const digit_set = ascii_set("0123456789")
+
 pub fn starts_with_digit(text: Str) -> Bool { text.get(0) is some('0'..='9') }
 pub fn starts_with_letter(text: Str) -> Bool { text.get(0) is some('a'..='z' | 'A'..='Z') }
 
