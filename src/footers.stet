@@ -54,19 +54,20 @@ pub fn remove(file: Str, marks: [Mark], label_lines: Set<Int>) -> Body {
 // Takes the number of a line in `text`, and returns its number in the file.
 pub fn Body.line_in_file(self, line: Int) -> Int { @numbers[line - 1] }
 
+// Takes the number in the file of a line that was kept, and returns its number in `text`.
+pub fn Body.line_in_text(self, line: Int) -> Int { @numbers.partition_point(kept => kept <= line) }
+
 // A real step may have a mark in it. This returns those that were read from the whole file, and
-// have none like them on the same line among the body's passages.
-pub fn Body.find_lost_steps(self, of_file: [Passage], of_body: [Passage]) -> List<Passage> {
+// have none like them on the same line among the passages that were kept.
+pub fn find_lost_steps(of_file: [Passage], kept: [Passage]) -> List<Passage> {
   claim every one in of_file {
     if one.kind is :step(_) {
-      result.has(one) or any kept in of_body {
-        kept.kind == one.kind and @numbers[kept.line - 1] == one.line
-      }
+      result.has(one) or any other in kept { other.kind == one.kind and other.line == one.line }
     }
   }
 
-  kept = Set.of(of_body.map(passage => (@line_in_file(passage.line), passage.kind)))
-  of_file.filter(passage => passage.kind is :step(_) and not kept.has((passage.line, passage.kind)))
+  places = Set.of(kept.map(passage => (passage.line, passage.kind)))
+  of_file.filter(one => one.kind is :step(_) and not places.has((one.line, one.kind)))
 }
 
 // Returns each line of the file's warnings that isn't in one of the same level in the body. It's

@@ -11,9 +11,9 @@ import ./comparison
 import ./entries
 import ./footers { Mark }
 import ./glossary { Glossary }
+import ./manual { Manual }
 import ./quantity { Allowance }
-import ./reader { Reading }
-import ./report { Manual }
+import ./report
 import ./writing { Language }
 
 const program = "same-numbers"
@@ -68,53 +68,24 @@ fn read_accepted(file: cli.File) -> AcceptedFile {
   AcceptedFile { name: "{file.path()}", entries: listed }
 }
 
-// Reads a manual with its footers in it, to see which lines are warnings. One that has no footers
-// needn't be read twice.
-fn read_whole(text: Str, language: Language, terms: Glossary, marks: [Mark]) -> Reading {
-  if not marks.any(mark => text.contains(mark)) { return Reading {} }
-  reader.read_with_lines(text, language, terms)
-}
-
 fn read_manual(file: cli.File, language: Language, terms: Glossary, marks: [Mark]) -> Manual {
   claim if succeeds {
     any io.read_text(path, _) returned text {
-      path == file.path()
-        and result.body == footers.remove(
-          text,
-          marks,
-          read_whole(text, language, terms, marks).warning_lines.with_label,
-        )
-        and result.passages == reader.read(result.body.text, language, terms)
+      path == file.path() and result == manual.read(result.name, text, language, terms, marks)
     }
   }
 
   text = read_text(file)
-  whole = read_whole(text, language, terms, marks)
-  body = footers.remove(text, marks, whole.warning_lines.with_label)
-  reading = reader.read_with_lines(body.text, language, terms)
-  passages = reading.passages
-  if passages.is_empty() {
-    fail BadInput { message: "{file.path()}: it has no text to compare" }
+  read = manual.read("{file.path()}", text, language, terms, marks)
+  if read.passages.is_empty() {
+    fail BadInput { message: "{read.name}: it has no text to compare" }
   }
 
-  japanese_letters = body.text.char_list().count(writing.is_japanese)
-  latin_letters = body.text.bytes.count(byte => byte.is_letter())
-  is_other_language = match language {
-    :japanese => japanese_letters == 0 and latin_letters > 0
-    :english => japanese_letters > latin_letters
+  if language.is_ruled_out_for(read.body.text) {
+    fail BadInput { message: "{read.name}: expected the {language.title} manual here" }
   }
 
-  if is_other_language {
-    fail BadInput { message: "{file.path()}: expected the {language.title} manual here" }
-  }
-
-  Manual {
-    name: "{file.path()}",
-    body,
-    passages,
-    lost_steps: body.find_lost_steps(whole.passages, passages),
-    cut_lines: body.find_cut_lines(text, whole.warning_lines, reading.warning_lines),
-  }
+  read
 }
 
 fn read_allowance(text: Str) -> Allowance {
@@ -196,7 +167,7 @@ fn run(options: Options) -> u8 {
   english = read_manual(options.english, :english, terms, options.footer)
 
   // A manual always agrees with itself, so naming one twice mustn't look like a pass.
-  if japanese.passages == english.passages {
+  if japanese.has_same_text(english) {
     fail BadInput { message: "the two manuals have the same text" }
   }
 

@@ -3,23 +3,12 @@ import printf
 import ./acceptance { Acceptance }
 import ./comparison { Comparison, Problem, Surplus }
 import ./entries { Wording }
-import ./footers { Body }
+import ./manual { Manual }
 import ./passages { Kind, Passage }
 import ./quantity { Quantity, are_compared_as_written, are_negated_alike, has_condition }
 import ./search { Span }
-import ./sentences { Excerpt }
 import ./units { Dimension, Unit }
 import ./writing { Language }
-
-// The passages are read from the body, so their line numbers don't count the footers. The steps
-// and the lines of warnings that went with the footers have their numbers in the file.
-pub data Manual {
-  name: Text,
-  body: Body,
-  passages: List<Passage>,
-  lost_steps: List<Passage>,
-  cut_lines: List<Excerpt>,
-}
 
 spec fn has_warning(manual: Manual, span: Span) -> Bool {
   any at, passage in manual.passages { span.start <= at < span.end and passage.kind is :warning(_) }
@@ -195,7 +184,7 @@ fn quote(manual: Manual, span: Span) -> List<Text> {
 }
 
 pub fn quote_lost(manual: Manual) -> List<Text> {
-  manual.lost_steps.map(passage => "{manual.name}:{passage.line}: {tagged(passage)}")
+  manual.lost_steps.map(passage => "{place_of(manual, passage)}: {tagged(passage)}")
 }
 
 fn tagged(passage: Passage) -> Text {
@@ -205,9 +194,7 @@ fn tagged(passage: Passage) -> Text {
   "{tag}{text}"
 }
 
-fn place_of(manual: Manual, passage: Passage) -> Text {
-  "{manual.name}:{manual.body.line_in_file(passage.line)}"
-}
+fn place_of(manual: Manual, passage: Passage) -> Text { "{manual.name}:{passage.line}" }
 
 fn name_of(kind: Kind) -> Text {
   match kind {

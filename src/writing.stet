@@ -20,6 +20,16 @@ pub const inner_break: Char = '\u{2028}'
 
 pub fn is_japanese(c: Char) -> Bool { script_of(c) != :other }
 
+// A Japanese manual may have any number of Latin letters, and an English one some Japanese.
+pub fn Language.is_ruled_out_for(self, text: Str) -> Bool {
+  japanese_letters = text.char_list().count(is_japanese)
+  latin_letters = text.bytes.count(byte => byte.is_letter())
+  match self {
+    :japanese => japanese_letters == 0 and latin_letters > 0
+    :english => japanese_letters > latin_letters
+  }
+}
+
 pub const digit_set = ascii_set("0123456789")
 
 pub fn starts_with_digit(text: Str) -> Bool { text.get(0) is some('0'..='9') }
