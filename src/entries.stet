@@ -1,6 +1,7 @@
 // Reads the file of accepted differences, which holds entries of a report with a reason under each.
 import unicode
-import ./writing
+import ./report_phrases { flag, no_counterpart, nothing_at_end, nothing_before, ok, step }
+import ./writing { Language }
 
 // What an entry says, without the file names, line numbers and step numbers that revisions change.
 pub data Wording { quotes: List<Text>, problems: List<Text> }
@@ -34,7 +35,7 @@ pub fn parse(text: Str) -> List<Entry> {
 
       entries.push(Entry { wording: Wording.of(quotes, problems), line: index + 1, reason })
       (quotes, problems) = ([], [])
-    } else if line.starts_with("! ") {
+    } else if line.starts_with(flag) {
       problems.push(line)
     } else if quoted_in(line) is some(quoted) {
       if not problems.is_empty() { (quotes, problems) = ([], []) }
@@ -48,24 +49,22 @@ pub fn parse(text: Str) -> List<Entry> {
 }
 
 fn reason_in(line: Str) -> Str? {
-  if not line.first_bytes(2).equals_no_case_ascii("ok") { return none }
-  unicode.trim(try (line[2..].strip_prefix(":") else line[2..].strip_prefix("：")))
+  if not line.first_bytes(ok.size).equals_no_case_ascii(ok) { return none }
+
+  rest = line[ok.size..]
+  unicode.trim(try (rest.strip_prefix(":") else rest.strip_prefix("：")))
 }
 
 // A report has lines such as "ok:3: …" if one of its files is named ok.
 fn names_file_ok(line: Str) -> Bool {
   line.cut(':') is (name, some(rest))
-    and name.equals_no_case_ascii("ok")
+    and name.equals_no_case_ascii(ok)
     and (after_line_number(rest) is not none or rest == " {nothing_at_end}")
 }
 
 fn is_report_note(text: Str) -> Bool {
-  ["not used (no pair left): ", "not used (fits ", "left out of a warning: "].any(
-    start => text.starts_with(start)
-  )
+  report_phrases.note_starts.any(start => text.starts_with(start))
 }
-
-const nothing_at_end = "(nothing, at the end)"
 
 // Returns what follows the file's name and the line's number. A name may have colons of its own.
 fn quoted_in(written: Str) -> Str? {
@@ -91,19 +90,19 @@ fn after_number(text: Str) -> Str? {
 
 // Every step gets the number 0, so that its tag still counts.
 fn plain_quote(text: Str) -> Text {
-  if text == "(nothing, before this)" { return nothing_at_end }
-  if text.strip_prefix("[step ") is some(tail)
+  if text == nothing_before { return nothing_at_end }
+  if text.strip_prefix("[{step}") is some(tail)
       and after_number(tail) is some(rest)
       and rest.starts_with("]") {
-    return "[step 0{rest}"
+    return "[{step}0{rest}"
   }
 
   text
 }
 
 fn plain_problem(line: Str) -> Text {
-  for language in ["Japanese", "English"] {
-    start = "! no counterpart for the {language} step "
+  for language in Language.all {
+    start = "{flag}{no_counterpart(language, step)}"
     if line.strip_prefix(start) is some(number) and after_number(number) == "" { return start }
   }
 

@@ -6,6 +6,7 @@ import ./entries { Wording }
 import ./manual { Manual }
 import ./passages { Kind, Passage }
 import ./quantity { Quantity, are_compared_as_written, are_negated_alike, has_condition }
+import ./report_phrases { left_out_of_warning, no_counterpart, nothing_at_end, nothing_before }
 import ./search { Span }
 import ./units { Dimension, Unit }
 import ./writing { Language }
@@ -102,7 +103,7 @@ fn entry(japanese: Manual, english: Manual, one: Comparison, reason: Str?) -> Te
   var text = ""
   add_lines(edit text, quotes(japanese, english, one))
   add_lines(edit text, flags(one))
-  if reason is some(why) { text.add(printable("  ok: {why}")) }
+  if reason is some(why) { text.add(printable("  {report_phrases.ok}: {why}")) }
   text + "\n"
 }
 
@@ -121,15 +122,19 @@ fn add_lines(edit text: Text, lines: [Text]) {
   for line in lines { text.add(printable(line)) }
 }
 
-fn flagged(message: Str) -> Text { "  ! {message}" }
+fn flagged(message: Str) -> Text { "  {report_phrases.flag}{message}" }
 fn printable(line: Str) -> Text { printf.replace_control_chars(line.replace("\t", " ")) + "\n" }
 
 fn list_unused(acceptance: Acceptance) -> Text {
   var text = ""
   for one in acceptance.unused {
-    why: Text = if one.crowd is some(count) { "fits {count} pairs" } else { "no pair left" }
-    place = "{acceptance.file.name}:{one.entry.line}"
-    text.add(printable("{place}: not used ({why}): {one.entry.reason}"))
+    why: Text = if one.crowd is some(count) {
+      "{report_phrases.fits_several}{count} pairs): "
+    } else {
+      report_phrases.no_pair_left
+    }
+
+    text.add(printable("{acceptance.file.name}:{one.entry.line}: {why}{one.entry.reason}"))
   }
 
   if text.is_empty() { text } else { text + "\n" }
@@ -138,7 +143,7 @@ fn list_unused(acceptance: Acceptance) -> Text {
 fn quote_cut(manual: Manual) -> List<Text> {
   claim result.size == manual.cut_lines.size
 
-  manual.cut_lines.map(cut => "{manual.name}:{cut.line}: left out of a warning: {cut.text}")
+  manual.cut_lines.map(cut => "{manual.name}:{cut.line}: {left_out_of_warning}{cut.text}")
 }
 
 fn list_cut(japanese: Manual, english: Manual) -> Text {
@@ -176,8 +181,8 @@ fn quote(manual: Manual, span: Span) -> List<Text> {
   claim result.size == max(span.size(), 1)
 
   if span.size() == 0 {
-    next = manual.passages.get(span.start) else return ["{manual.name}: (nothing, at the end)"]
-    return ["{place_of(manual, next)}: (nothing, before this)"]
+    next = manual.passages.get(span.start) else return ["{manual.name}: {nothing_at_end}"]
+    return ["{place_of(manual, next)}: {nothing_before}"]
   }
 
   span.within(manual.passages).map(passage => "{place_of(manual, passage)}: {tagged(passage)}")
@@ -199,7 +204,7 @@ fn place_of(manual: Manual, passage: Passage) -> Text { "{manual.name}:{passage.
 fn name_of(kind: Kind) -> Text {
   match kind {
     :heading(_) => "heading"
-    :step(number) => "step {number}"
+    :step(number) => "{report_phrases.step}{number}"
     :warning(severity) => severity.english
     :row => "row"
     :prose => "sentence"
@@ -210,8 +215,8 @@ fn explain(problem: Problem) -> List<Text> {
   claim not result.is_empty()
 
   match problem {
-    :lone_passage(language, kind) => ["no counterpart for the {language.title} {name_of(kind)}"]
-    :lone_sentence(language, text) => ["no counterpart for the {language.title} sentence: {text}"]
+    :lone_passage(language, kind) => [no_counterpart(language, name_of(kind))]
+    :lone_sentence(language, text) => [no_counterpart(language, "sentence: {text}")]
     :severities(japanese, english) => [
       contrast("severity", ["{japanese.japanese} ({japanese.english})"], [english.english]),
     ]
