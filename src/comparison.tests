@@ -72,33 +72,34 @@ table Template | japanese: Str                              | english: Str {
   row          | "| 動作範囲(°) | ±@ |"                     | "| Range of motion | -@° to @° |"
 }
 
-type Amount = Int where 2 <= it <= 5
-type Outline = List<(Template, Amount)> where 1 <= it.size <= 12
+// With so few numbers, neighbors are often alike, which is the hardest case for the aligner.
+type SmallNumber = Int where 2 <= it <= 5
+type Templates = List<(Template, SmallNumber)> where 1 <= it.size <= 12
 
-fn render(outline: [(Template, Amount)], language: Language) -> Text {
-  blocks = outline.map(((template, amount)) => {
+fn render(chosen: [(Template, SmallNumber)], language: Language) -> Text {
+  written = chosen.map(((template, amount)) => {
     text = if language == :japanese { template.japanese } else { template.english }
     text.replace("@", "{amount}")
   })
 
-  blocks.join("\n\n")
+  written.join("\n\n")
 }
 
 test "a faithful translation passes, and any one slip in it is reported" (
-  outline: Outline,
+  chosen: Templates,
   place: u8,
 ) {
-  japanese = render(outline, :japanese)
-  expect problems_of(japanese, render(outline, :english)) == []
+  japanese = render(chosen, :japanese)
+  expect problems_of(japanese, render(chosen, :english)) == []
 
-  at = Int(place) % outline.size
-  var mistyped: List<(Template, Amount)> = copy outline, shortened = copy mistyped
-  mistyped[at].1 = 7 - outline[at].1
+  at = Int(place) % chosen.size
+  var mistyped: List<(Template, SmallNumber)> = copy chosen, shortened = copy mistyped
+  mistyped[at].1 = 7 - chosen[at].1
   expect problems_of(japanese, render(mistyped, :english)) != []
 
   _ = shortened.remove(at)
   expect problems_of(japanese, render(shortened, :english)) != []
-  expect problems_of(render(shortened, :japanese), render(outline, :english)) != []
+  expect problems_of(render(shortened, :japanese), render(chosen, :english)) != []
 }
 
 const fragments = """
@@ -211,15 +212,18 @@ test "two parts can't trade their limits" {
   ) is [:swap(_), :swap(_)]
 }
 
-table Bound | japanese: Str | english: Str {
-  exactly   | ""            | ""
-  at_most   | "以下"        | "at most"
-  below     | "未満"        | "less than"
-  at_least  | "以上"        | "at least"
-  above     | "超"          | "more than"
+table LimitWords | japanese: Str | english: Str {
+  exactly        | ""            | ""
+  at_most        | "以下"        | "at most"
+  below          | "未満"        | "less than"
+  at_least       | "以上"        | "at least"
+  above          | "超"          | "more than"
 }
 
-test "each part keeps its own value and limit" (first: (Bound, Amount), second: (Bound, Amount)) {
+test "each part keeps its own value and limit" (
+  first: (LimitWords, SmallNumber),
+  second: (LimitWords, SmallNumber),
+) {
   (one, other) = ("{first.0.english} {first.1} kg", "{second.0.english} {second.1} kg")
   terms = "アーム = Arm\n台座 = Base"
   for (a, b, x, y) in [("J1", "J2", "J1", "J2"), ("アーム", "台座", "Arm", "Base")] {

@@ -68,20 +68,20 @@ table Marks  | pattern: Str  | margin: Str {
   admonition | "!!! @"       | "    "
 }
 
-table Wording | text: Str {
-  japanese    | "アームの下に入らないでください。"
-  particle    | "を守ること"
-  same_word   | "注意して運ぶ。"
-  english     | "Keep out."
-  capitals    | "DO NOT STAND UNDER THE ARM"
-  lower_case  | "keep out"
-  number      | "200: too high"
-  negative    | "-10°C is too cold."
-  quotation   | "「停止」を押す。"
-  limit       | ">5 kg is too heavy."
-  spaced_sign | "≥ 5 kg is too heavy."
-  less_than   | "＜ 5 kgにする。"
-  emphasis    | "**Never** enter."
+table WarningText | text: Str {
+  japanese        | "アームの下に入らないでください。"
+  particle        | "を守ること"
+  same_word       | "注意して運ぶ。"
+  english         | "Keep out."
+  capitals        | "DO NOT STAND UNDER THE ARM"
+  lower_case      | "keep out"
+  number          | "200: too high"
+  negative        | "-10°C is too cold."
+  quotation       | "「停止」を押す。"
+  limit           | ">5 kg is too heavy."
+  spaced_sign     | "≥ 5 kg is too heavy."
+  less_than       | "＜ 5 kgにする。"
+  emphasis        | "**Never** enter."
 }
 
 table Neighbor | text: Str {
@@ -95,7 +95,7 @@ table Neighbor | text: Str {
   bullet       | "# 安全\n- Gloves\n"
 }
 
-type Planted { before: Neighbor, word: Word, marks: Marks, skips_line: Bool, wording: Wording }
+type Planted { before: Neighbor, word: Word, marks: Marks, skips_line: Bool, wording: WarningText }
 
 test "every warning under a label is read, with its level, its line and its text" (
   warnings: List<Planted>,
@@ -469,7 +469,7 @@ test "a warning is the same wherever its text begins" {
     "-- WARNING -- ",
     "!!! warning ",
   )
-  for wording in Wording.all {
+  for wording in WarningText.all {
     for line_break in ["", "\n", "\n\n"] {
       text = "{label}{line_break}{wording.text}"
 

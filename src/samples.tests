@@ -1,5 +1,6 @@
 // Writes a pair of manuals from one outline, each in its own style, with or without a slip. It uses
 // none of the program's code, so that a mistake in reading can't be repeated here.
+import ./spelling { in_kanji, in_words }
 
 pub type Language = japanese | english
 
@@ -51,26 +52,6 @@ type Style {
   width: Width?,  // Its lines are wrapped at this many characters.
   is_full_width: Bool,
   is_tight: Bool,  // No blank line comes before it, where none is needed.
-}
-
-fn in_kanji(amount: Int) -> Text {
-  digits = ["", "一", "二", "三", "四", "五", "六", "七", "八", "九"]
-  tens: Text = match amount / 10 {
-    0 => ""
-    1 => "十"
-    else => "{digits[amount / 10]}十"
-  }
-
-  tens + digits[amount % 10]
-}
-
-fn in_words(amount: Int) -> Text {
-  small = "zero one two three four five six seven eight nine ten eleven twelve thirteen fourteen"
-  words = "{small} fifteen sixteen seventeen eighteen nineteen".words().map(word => Text(word))
-  if amount < 20 { return words[amount] }
-
-  tens = "twenty thirty forty fifty sixty seventy eighty ninety".words().list()[amount / 10 - 2]
-  if amount % 10 == 0 { tens } else { "{tens}-{words[amount % 10]}" }
 }
 
 fn in_full_width(text: Str) -> Text {
