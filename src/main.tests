@@ -356,13 +356,6 @@ test "the example manuals" with scenarios {
   })
 }
 
-// Returns the tag of each passage that the report quotes from a manual, such as "step 2".
-fn tags_in(report: Str, name: Str) -> List<Text> {
-  report.lines()
-    .filter(line => line.starts_with("{name}:") and line.contains(": ["))
-    .map(line => Text((line.cut('[').1 else "").cut(']').0))
-}
-
 test "a faithful pair passes, with all its warnings and steps, however it's laid out or wrapped" (
   outline: Outline,
 ) with scenarios {
@@ -371,7 +364,7 @@ test "a faithful pair passes, with all its warnings and steps, however it's laid
     expect result.stdout.ends_with(": no problems found.\n") and result.exit_code == 0
 
     for name in ["ja", "en"] {
-      tags = tags_in(result.stdout, name)
+      tags = tagged_in(result.stdout).filter(one => one.name == name).map(one => one.tag)
       expect tags.filter(tag => tag == tag.upper_ascii()) == outline.levels()
       expect tags.count(tag => tag.starts_with("step")) == outline.step_count()
     }
@@ -1178,56 +1171,88 @@ test "footers change only a report's line numbers, its list and its count, where
   })
 }
 
-test "no warning or step vanishes unseen, whatever text is given as a footer's" (
-  outline: Outline,
-  place: u8,
-) with scenarios {
-  with_tool(() => {
-    (japanese, english) = (outline.write(:japanese), outline.write(:english))
-    words = english.words().filter(word => word != "#" and word != "Maintenance")
-    mark = words[Int(place) % words.size]
-    result = check(japanese, english, "--all '--footer={mark}'")
-    if result == refusal("en: it has no text to compare") { return }
+// Chooses any word of the English manual, apart from its title.
+fn word_of(english: Str, place: u8) -> Text {
+  words = english.words().filter(word => word != "#" and word != "Maintenance")
+  words[Int(place) % words.size]
+}
 
-    shown = result.stdout + result.stderr.replace("same-numbers: lost to --footer: ", "")
-    for quote in check(japanese, english, "--all").stdout.lines() {
-      (start, some(_)) = quote.cut(']') else continue
-      tag = start.cut('[').1 else ""
-      if start.contains(": [") and (tag.starts_with("step") or outline.levels().has(tag)) {
-        listed = "\n{start.cut('[').0}left out of a warning: "
-        expect "\n{shown}".contains("\n{start}]")
-          or (not tag.starts_with("step") and shown.contains(listed))
-          or (shown.contains("left out of a warning: ")
-            and titled_box(start, if start.starts_with("ja") { japanese } else { english }, mark)
-              is some(place_of_box)
-            and shown.contains("\n{place_of_box}: [{tag}]"))
-      }
-    }
+// This is the start of a report's line, such as `en:3: [step 2] Go.`
+type Tagged { name: Text, line: Int, tag: Text }
+
+fn tagged_in(report: Str) -> List<Tagged> {
+  report.lines().filter_map(quote => {
+    (place, rest) = quote.cut_text(": [")
+    (name, number) = place.cut(':')
+    Tagged { name, line: try (try number).to_int(), tag: (try rest).cut(']').0 }
   })
 }
 
-// Takes a quote such as `en:3: [WARNING`. Returns the place of the box that opens next after that
-// line, if there are only blank lines and footers between them.
-fn titled_box(quote: Str, manual: Str, mark: Str) -> Text? {
-  parts = quote.split(':').list()
-  label_line = parts[1].to_int() else panic("a quote has a line number")
-  for at, line in manual.lines() {
-    if at < label_line or line.is_empty() { continue }
-    if line.starts_with(":::") or line.starts_with("<div") { return "{parts[0]}:{at + 1}" }
-    if not line.contains(mark) { return none }
+// Returns the line of the box that opens next, if only blank lines, ruled lines and footers come
+// before it.
+fn box_below(line: Int, text: Str, footer: Str) -> Int? {
+  for at, below in text.lines() {
+    if at < line or below.trim() is "" | ">" | "---" { continue }
+    if below.starts_with(":::") or below.starts_with("<div") { return at + 1 }
+    if not below.contains(footer) { return none }
   }
 
   none
 }
 
+test "no step vanishes unseen, whatever text is given as a footer's" (outline: Outline, place: u8)
+    with scenarios {
+  with_tool(() => {
+    (japanese, english) = (outline.write(:japanese), outline.write(:english))
+    result = check(japanese, english, "--all '--footer={word_of(english, place)}'")
+    if result == refusal("en: it has no text to compare") { return }
+
+    shown = tagged_in(result.stdout + result.stderr.replace("same-numbers: lost to --footer: ", ""))
+    for one in tagged_in(check(japanese, english, "--all").stdout) {
+      if one.tag.starts_with("step") { expect shown.has(one) }
+    }
+  })
+}
+
+test "no warning vanishes unseen, whatever text is given as a footer's" (
+  outline: Outline,
+  place: u8,
+) with scenarios {
+  with_tool(() => {
+    (japanese, english) = (outline.write(:japanese), outline.write(:english))
+    footer = word_of(english, place)
+    result = check(japanese, english, "--all '--footer={footer}'")
+    if result == refusal("en: it has no text to compare") { return }
+
+    shown = tagged_in(result.stdout)
+    for one in tagged_in(check(japanese, english, "--all").stdout) {
+      if not outline.levels().has(one.tag) { continue }
+
+      is_listed = result.stdout.contains("\n{one.name}:{one.line}: left out of a warning: ")
+
+      // A label that has lost all its text is the title of any box of its level just below it.
+      text = if one.name == "ja" { japanese } else { english }
+      is_title = result.stdout.contains("left out of a warning: ")
+        and box_below(one.line, text, footer) is some(line)
+        and shown.has(Tagged { ..one, line })
+      expect shown.has(one) or is_listed or is_title
+    }
+  })
+}
+
 test "a label with only a footer above a box is its title, and the footer is listed"
     with scenarios {
+  (label, footer) = each(
+    (".. WARNING::\n\n   DOC-7  3\n\n", "DOC-7  3"),
+    ("---\n**WARNING**\nDOC-7  3\n---\n", "DOC-7  3"),
+    ("> ⚠ WARNING\n>\n> DOC-7  3\n\n", "> DOC-7  3"),
+  )
   with_tool(() => {
     expected = """
       ja:1: [WARNING] 高温です。
       en:5: [WARNING] It is hot.
 
-      en:3: left out of a warning: DOC-7  3
+      en:3: left out of a warning: {footer}
 
       Lines left out: 0 in Japanese, 1 in English.
       Compared 1 passage: no problems found.
@@ -1235,7 +1260,7 @@ test "a label with only a footer above a box is its title, and the footer is lis
       """
     expect check(
       "警告：高温です。\n",
-      ".. WARNING::\n\n   DOC-7  3\n\n:::WARNING\nIt is hot.\n:::\n",
+      "{label}:::WARNING\nIt is hot.\n:::\n",
       "--all --footer DOC-7",
     ) == CommandResult { exit_code: 0, stdout: expected }
   })
@@ -1302,13 +1327,12 @@ test "whatever text is given as a footer's, the report shows every word of every
 ) with scenarios {
   with_tool(() => {
     (japanese, english) = (outline.write(:japanese), outline.write(:english))
-    words = english.words().filter(word => word != "#" and word != "Maintenance")
-    result = check(japanese, english, "--all '--footer={words[Int(place) % words.size]}'")
+    result = check(japanese, english, "--all '--footer={word_of(english, place)}'")
     if result == refusal("en: it has no text to compare") { return }
 
     all = warnings_shown(check(japanese, english, "--all").stdout)
     shown = warnings_shown(result.stdout)
-    for word in words.filter(word => word.bytes.all(byte => byte is 'a'..='z')) {
+    for word in english.words().filter(word => word.bytes.all(byte => byte is 'a'..='z')) {
       expect (word, shown.count(word) >= all.words().filter(one => one == word).size)
         == (word, true)
     }
