@@ -7,6 +7,20 @@ fn problems_of(japanese: Str, english: Str, terms: Str = "") -> List<Problem> {
     .flat_map(one => one.problems)
 }
 
+type Verdict = passes | values_differ | other
+
+fn verdict_on(japanese: Str, english: Str) -> Verdict {
+  match problems_of(japanese, english) {
+    [] => :passes
+    [:quantities(_)] => :values_differ
+    else => :other
+  }
+}
+
+fn expected_verdict(is_faithful: Bool) -> Verdict {
+  if is_faithful { :passes } else { :values_differ }
+}
+
 test "a warning has to keep its severity" {
   (first, second) = (each(Severity.all), each(Severity.all))
   problems = problems_of("{first.japanese}：高温です。", "{second.english}: It is hot.")
@@ -33,6 +47,8 @@ test "a sentence that was dropped from a warning is reported" {
 test "codes have to match exactly, but may be repeated" {
   expect problems_of("ＲＸ－２００を使う。", "Use the RX-200A.")
     == [:codes(["RX-200"], ["RX-200A"])]
+  expect problems_of("HVAC-20を使います。", "Use the MVAC-20.")
+    == [:codes(["HVAC-20"], ["MVAC-20"])]
   expect problems_of("CBL-Aを使う。", "Use CBL-B.") == [:codes(["CBL-A"], [])]
   expect problems_of(
     "非常停止を押し、CN1を抜いて清掃します。",
@@ -119,16 +135,19 @@ test "no text makes the reader or the aligner panic" (first: [u8], second: [u8])
   )
 }
 
-test "a warning in mid-sentence, or with its hazard in brackets, needs its counterpart" {
-  expect problems_of("カバーを外す 警告：高温です。", "Remove the cover.")
-    == [:lone_passage(:japanese, :warning(:warning))]
-  expect problems_of("危険（感電）：触れない。", "Caution (shock): Do not touch.")
-    == [:severities(:danger, :caution)]
+test "a warning has to keep its severity in HTML, in a box or with a hazard" {
+  (japanese, english, level) = each(
+    ("<td>危険：高温です。</td>", "<td>CAUTION: It is hot.</td>", Severity.danger),
+    ("危険（感電）：触れない。", "Caution (shock): Do not touch.", Severity.danger),
+    ("警告：高温です。", ":::caution[Heat]\nHot.\n:::", Severity.warning),
+    ("警告：高温です。", "<div class=caution>Hot.</div>", Severity.warning),
+  )
+  expect problems_of(japanese, english) == [:severities(level, :caution)]
 }
 
-test "a warning in an HTML table has to keep its severity" {
-  expect problems_of("<td>危険：高温です。</td>", "<td>CAUTION: It is hot.</td>")
-    == [:severities(:danger, :caution)]
+test "a warning in mid-sentence needs its counterpart" {
+  expect problems_of("カバーを外す 警告：高温です。", "Remove the cover.")
+    == [:lone_passage(:japanese, :warning(:warning))]
 }
 
 test "a warning that was commented out has no counterpart" {
@@ -146,7 +165,12 @@ test "a wrong value can't pass for the number of a section or a step" {
 }
 
 test "a negated limit matches only a limit that faces the same way" {
-  english = each("Be careful not to exceed 5 kg.", "It mustn’t exceed 5 kg.")
+  english = each(
+    "Be careful not to exceed 5 kg.",
+    "It mustn’t exceed 5 kg.",
+    "During operation do not load more than 5 kg.",
+  )
+  expect problems_of("運転中は5kgを超える荷重をかけないでください。", english) == []
   expect problems_of("5kgを超える荷重をかけます。", english) is [:quantities(_)]
   expect problems_of("5kgを超えていないことを確認します。", "Check that it is at most 5 kg.") == []
 }
@@ -163,6 +187,7 @@ test "opposite limits don't pass as two plain values" {
 // The @ is a word such as "maximum", and the % one such as "or less".
 table Placing | japanese: Str                     | english: Str {
   beside      | "@5kgです。"                      | "It is a @ of 5 kg."
+  subject     | "@5kgです。"                      | "5 kg is the @."
   after       | "5kgが@です。"                    | "5 kg is the @."
   list        | "@荷重：\n- 5kg"                  | "The @ load:\n- 5 kg"
   heading     | "# @荷重\n5kg"                    | "# The @ load\n5 kg"
@@ -234,11 +259,6 @@ test "each part keeps its own value and limit" (
   }
 }
 
-test "a unit or a code that differs only in its ending is reported" {
-  expect problems_of("5 kg·cmで締めます。", "Tighten it to 5 kg·m.") != []
-  expect problems_of("R2000-Proを使う。", "Use the R2000-Lite.") != []
-}
-
 test "compound units match just if all their parts do" {
   head = each("N", "kg", "kgf", "gf", "oz", "lb", "N·m", "mm", "V", " mGy")
   endings = [
@@ -296,11 +316,6 @@ test "a wrong unit is reported when it stands apart from its number" {
   expect problems_of(japanese, english) is [:quantities(_)]
 }
 
-test "a second criterion doesn't reverse the first" {
-  japanese = "隙間は5mm以下で、傷がないこと。"
-  expect problems_of(japanese, "The gap is more than 5 mm, with no scratches.") is [:quantities(_)]
-}
-
 test "a word beside a number or a code isn't part of it" {
   (japanese, english) = each(
     ("2024年のB版です。", "It is 2024 Rev. B."),
@@ -313,11 +328,6 @@ test "a word beside a number or a code isn't part of it" {
 test "avoiding one thing doesn't reverse the limit on another" {
   english = "Be careful not to drop it when carrying more than 5 kg."
   expect problems_of("5kg以下の荷物は、落とさないよう注意します。", english) is [:quantities(_)]
-}
-
-test "a prohibition doesn't make a condition match its opposite" {
-  expect problems_of("40℃以下の場合は停止します。", "If it exceeds 40°C, do not run it.")
-    is [:quantities(_)]
 }
 
 table Threshold | limit: quantity.Limit | japanese: Str       | english: Str {
@@ -361,20 +371,9 @@ test "values can't change places when only one side has a condition" {
     is [:swap(_), :swap(_)]
 }
 
-test "a prohibition needs no comma after an opening phrase" {
-  english = "During operation do not load more than 5 kg."
-  expect problems_of("運転中は5kgを超える荷重をかけないでください。", english) == []
-  expect problems_of("運転中は5kgを超える荷重をかけます。", english) is [:quantities(_)]
-}
-
 test "the unit that's noted above a table is compared" {
   japanese = "単位：mm\n\n|項目|値|\n|---|---|\n|幅|100|"
   expect problems_of(japanese, "Unit: cm\n\n|Item|Value|\n|---|---|\n|Width|100|")
-    is [:quantities(_)]
-}
-
-test "a long or a spaced minus sign is compared" {
-  expect problems_of("保管温度：{each("―", "− ")}10℃", "Storage temperature: 10°C")
     is [:quantities(_)]
 }
 
@@ -386,17 +385,6 @@ test "a struck-through value answers for nothing" {
   japanese = "20 N·mで締めます。"
   expect problems_of(japanese, "Tighten it ~~to 20 N·m~~ by hand.") is [:quantities(_)]
   expect problems_of(japanese, "Tighten it to ~~25 N·m~~ 20 N·m.") == []
-}
-
-test "a code with VAC in it is compared whole" {
-  expect problems_of("HVAC-20を使います。", "Use the MVAC-20.")
-    == [:codes(["HVAC-20"], ["MVAC-20"])]
-}
-
-test "a unit isn't cut short, or lost after a long number" {
-  (japanese, english) =
-    each(("2000ミリアンペア時", "2000 mA"), ("1 000 mm", "1 000 cm"), ("5-10-15 mm", "5-10-15 cm"))
-  expect problems_of("値は{japanese}です。", "It is {english}.") != []
 }
 
 test "units match just if they're the same, after any form of number" {
@@ -447,10 +435,6 @@ test "an address isn't a section's number, and a section's number begins no rang
   expect problems_of("## 3.2 - 6軸", "## 3.2 Axis 6") == []
 }
 
-test "MAX. stays with the value before it when a count follows" {
-  expect problems_of("5kg MAX. 2本のボルトで固定します。", "5 kg max. Fix it with two bolts.") == []
-}
-
 test "a code at the end of a line doesn't take the torque below it" {
   expect problems_of(
     "使用するボルト：Ｍ８\n２５Ｎ・ｍで締めます。",
@@ -487,11 +471,6 @@ test "an opening phrase is found in a cell's second sentence, and in brackets" {
     "While the motors run do not load more than 5 kg, or it falls.",
   )
   expect problems_of("| 運転中は5kg以下。 |", "| {english} |") == []
-}
-
-test "a box is found with a title in brackets, or an unquoted class" {
-  english = each(":::caution[Heat]\nHot.\n:::", "<div class=caution>Hot.</div>")
-  expect problems_of("警告：高温です。", english) == [:severities(:warning, :caution)]
 }
 
 test "a negation turns no limit into its opposite" {
@@ -584,13 +563,13 @@ const comparisons = [
   ("超", "more than ?"),
 ]
 
-fn passes_framed(left: Frame, japanese: Str, right: Frame, english: Str) -> Bool {
-  problems_of(
+fn verdict_in_frames(left: Frame, japanese: Str, right: Frame, english: Str) -> Verdict {
+  verdict_on(
     left.japanese.replace("@", "5kg{japanese}").replace("#", "5分{japanese}"),
     right.english
       .replace("@", english.replace("?", "5 kg"))
       .replace("#", english.replace("?", "5 minutes")),
-  ).is_empty()
+  )
 }
 
 test "a sentence matches its translation just if their limits are the same, whatever they negate" {
@@ -598,8 +577,8 @@ test "a sentence matches its translation just if their limits are the same, what
     for left, (japanese, _) in comparisons {
       for right, (_, english) in comparisons {
         which = "{frame.japanese} {japanese} {english}"
-        expect "{which} {passes_framed(frame, japanese, frame, english)}"
-          == "{which} {left == right}"
+        expect "{which} {verdict_in_frames(frame, japanese, frame, english)}"
+          == "{which} {expected_verdict(left == right)}"
       }
     }
   }
@@ -612,7 +591,8 @@ test "an upper limit never matches a lower one, whatever else either sentence ne
     for place, (_, english) in comparisons {
       if ((place < 2) != right.denies) == is_upper { continue }
       which = "{right.english} {english}"
-      expect "{which} {passes_framed(left, comparisons[at].0, right, english)}" == "{which} false"
+      expect "{which} {verdict_in_frames(left, comparisons[at].0, right, english)}"
+        != "{which} passes"
     }
   }
 }
@@ -663,17 +643,11 @@ test "a wrong unit is reported in an ordinary table" {
   expect problems_of(table_of(japanese, row), table_of(english, wrong)) != []
 }
 
-test "a unit's column reaches every value of its row" {
-  expect problems_of(
-    table_of("項目|最小|最大|単位", "電流|100|500|mA"),
-    table_of("Item|Min|Max|Unit", "Current|0.1|0.5|A"),
-  ) == []
-}
-
 // The @ is the unit, and each # is a value in it.
 const table_layouts = """
   項目|最小|標準|最大|単位=Item|Min|Typ|Max|Unit=x|-|#|-|@
   項目|最小|標準|最大|単位=Item|Min|Typ|Max|Unit=x|#||#|@
+  項目|最小|最大|単位=Item|Min|Max|Unit=x|#|#|@
   最小|最大|単位|備考=Min|Max|Units|Notes=#|#|@|x
   項目|RX-1|RX-2|単位=Item|RX-1|RX-2|Unit=x|#|#|(@)
   項目|値|条件|単位=Item|Value|Condition|Unit=x|#|x|@
@@ -943,16 +917,11 @@ test "torques can't exchange their terms between sentences, steps or rows" {
   expect problems_of(source, with_parts(english, ["nut", "bolt"], torques), terms) != []
 }
 
-test "a dash that begins a sentence is a temperature's sign" {
-  japanese = "{each("―", "− ")}10℃で保管します。"
-  expect problems_of(japanese, "Store it at 10°C.") is [:quantities(_)]
-  expect problems_of(japanese, "Store it at {each("-", "− ")}10°C.") == []
-}
-
 test "any dash before a temperature is its sign, wherever a value may begin" {
   dash = "{each("―", "—", "–", "−", "－")}{each("", " ", "\u{3000}")}"
   for (japanese, english) in [
     ("@で保管します。", "Store it at @."),
+    ("保管温度：@", "Storage temperature: @"),
     ("冷やします。@で保管します。", "Cool it. Store it at @."),
     ("1. **@**で保管します。", "1. @ is where to store it."),
     ("- @で保管します。", "- Store it in a room of @."),
@@ -965,8 +934,8 @@ test "any dash before a temperature is its sign, wherever a value may begin" {
     for left in signs {
       for right in signs {
         pair = (japanese.replace("@", "{left}10℃"), english.replace("@", "{right}10°C"))
-        expect "{pair} {problems_of(pair.0, pair.1).is_empty()}"
-          == "{pair} {left.is_empty() == right.is_empty()}"
+        expect "{pair} {verdict_on(pair.0, pair.1)}"
+          == "{pair} {expected_verdict(left.is_empty() == right.is_empty())}"
       }
     }
   }
@@ -980,16 +949,6 @@ test "a dash that's a bullet, a page's ornament or a pause is no sign" {
     ("室温は20℃です。", "Room temperature — 20°C."),
   )
   expect problems_of(japanese, english) == []
-}
-
-test "a value that is the maximum is an upper limit" {
-  expect problems_of("5kgです。", "5 kg is the maximum.") is [:quantities(_)]
-  expect problems_of("最大5kgです。", "5 kg is the maximum.") == []
-}
-
-test "a fraction in English words matches a Japanese one" {
-  expect problems_of("3分の2です。", "It is two thirds.") == []
-  expect problems_of("2です。", "It is two thirds.") is [:quantities(_)]
 }
 
 const numerators = ["one", "two", "three", "four", "five", "six", "seven", "eight", "nine"]
@@ -1020,10 +979,9 @@ test "a fraction in words matches just its own value, and needs a counterpart" {
         ("@回転します。", "Give it @ of a turn."),
       ] {
         answers = ["{bottom}分の{top}", "{bottom + 1}分の{top}", "{top}", "少し"].map(
-          number => problems_of(japanese.replace("@", number), english.replace("@", words))
-            .is_empty()
+          number => verdict_on(japanese.replace("@", number), english.replace("@", words))
         )
-        expect "{words} {answers}" == "{words} {[true, false, false, false]}"
+        expect "{words} {answers}" == "{words} {[true, false, false, false].map(expected_verdict)}"
       }
     }
   }

@@ -104,7 +104,6 @@ test "a dropped warning is reported when its label has a line to itself" with sc
 
 test "labels above their texts have to agree in severity" with scenarios {
   with_tool(() => {
-    japanese = "> ⚠ 危険\n> 通電中は扉を開けないでください。\n"
     expected = """
       ja:1: [DANGER] 通電中は扉を開けないでください。
       en:1: [WARNING] Do not open the door while the power is on.
@@ -113,24 +112,15 @@ test "labels above their texts have to agree in severity" with scenarios {
       Compared 1 passage: problems in 1.
 
       """
-    expect check(japanese, "Warning\nDo not open the door while the power is on.\n")
-      == CommandResult { exit_code: 1, stdout: expected }
-  })
-}
-
-test "labels above indented texts have to agree in severity" with scenarios {
-  with_tool(() => {
-    japanese = "!!! warning\n    手を入れないでください。\n"
-    expected = """
-      ja:1: [WARNING] 手を入れないでください。
-      en:1: [CAUTION] Keep your hands out.
-        ! severity: 警告 (WARNING) in Japanese, but CAUTION in English
-
-      Compared 1 passage: problems in 1.
-
-      """
-    expect check(japanese, "!!! caution\n    Keep your hands out.\n")
-      == CommandResult { exit_code: 1, stdout: expected }
+    for (danger, warning) in [
+      ("> ⚠ 危険\n> ", "Warning\n"),
+      ("!!! danger\n    ", "!!! warning\n    "),
+    ] {
+      expect check(
+        "{danger}通電中は扉を開けないでください。\n",
+        "{warning}Do not open the door while the power is on.\n",
+      ) == CommandResult { exit_code: 1, stdout: expected }
+    }
   })
 }
 

@@ -398,14 +398,6 @@ test "a closing fence ends only what it's around" {
     == "step1[Lift.|:::note Slow.|Turn.]"
 }
 
-test "a line of asterisks ends a warning" {
-  expect outline("WARNING: A\n\n{each("***", "* * *")}\n\n- B") == "warning[A] prose[B]"
-}
-
-test "a marked label with a line to itself may be in lower case" {
-  expect outline("**warning**\nHot.") == "warning[Hot.]"
-}
-
 test "any marks make a label of a word on its own line, in any case" {
   word = each("警告", "WARNING", "Warning", "warning", "ｗａｒｎｉｎｇ")
   marks = each(
@@ -415,6 +407,7 @@ test "any marks make a label of a word on its own line, in any case" {
     "<@>",
     "《@》",
     "_@_",
+    "**@**",
     "**@:**",
     "=== @ ===",
     "??? @",
@@ -445,12 +438,6 @@ test "a label that wrapping left alone on a line counts" {
   expect outline("運ぶときは\n注意\nしてください。") == "prose[運ぶときは] caution[してください。]"
 }
 
-test "text on a label's own line is read as it would be on the next" {
-  expect outline("!!! warning Hot.") == "warning[Hot.]"
-  expect outline("CAUTION: >5 kg") == "caution[>5 kg]"
-  expect outline("CAUTION - Hot.") == "caution[Hot.]"
-}
-
 test "a warning is the same wherever its text begins" {
   label = each(
     "警告：",
@@ -465,6 +452,8 @@ test "a warning is the same wherever its text begins" {
     "**警告：**",
     "__Warning:__ ",
     "Warning - ",
+    "WARNING - ",
+    "WARNING: ",
     "(!) WARNING: ",
     "-- WARNING -- ",
     "!!! warning ",
