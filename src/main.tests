@@ -14,6 +14,19 @@ fn refusal(message: Str) -> CommandResult {
   CommandResult { exit_code: 2, stderr: "same-numbers: {message}\n" }
 }
 
+// This is the start of a report's line, such as `en:3: [step 2] Go.`
+type Tagged { name: Text, line: Int, tag: Text }
+
+fn tagged_in(report: Str) -> List<Tagged> {
+  report.lines().filter_map(quote => {
+    (place, rest) = quote.cut_text(": [")
+    (name, number) = place.cut(':')
+    Tagged { name, line: try (try number).to_int(), tag: (try rest).cut(']').0 }
+  })
+}
+
+// ---- The report ----
+
 test "manuals that agree" with scenarios {
   with_tool(() => {
     (japanese, english) = ("圧力は〇・五ＭＰａ以下。", "Use up to 500 kPa.")
@@ -85,6 +98,398 @@ test "the report explains each other kind of problem" with scenarios {
   })
 }
 
+test "--all shows a split sentence, and neither a chapter's number nor a comment is compared"
+    with scenarios {
+  with_tool(() => {
+    expected = """
+      ja:1: [heading] 据付
+      en:1: [heading] Installation
+
+      ja:3: 本機は床に置いて使用し、質量は41kgです。
+      en:3: This machine stands on the floor.
+      en:3: It weighs 41 kg.
+
+      ja:5: [WARNING] アームの下に入らないでください。
+      en: (nothing, at the end)
+        ! no counterpart for the Japanese WARNING
+
+      Compared 3 passages: problems in 1.
+
+      """
+    expect check(
+      "第3章 据付\n\n本機は床に置いて使用し、質量は41kgです。\n\n警告：アームの下に入らないでください。\n",
+      "Chapter 4: Installation\n\nThis machine stands on the floor. It weighs 41 kg.\n\n<!-- WARNING: Do not stand under the arm. -->\n",
+      "--all",
+    ) == CommandResult { exit_code: 1, stdout: expected }
+  })
+}
+
+const examples = embed "../examples/"
+const example_report: Str = embed "../examples/report.txt"
+
+test "the example manuals" with scenarios {
+  with_tool(() => {
+    for (name, contents) in examples { write_file("examples/{name}", contents) }
+    expect run_command("examples/ja.md examples/en.md --glossary examples/glossary.txt")
+      == CommandResult { exit_code: 1, stdout: example_report }
+  })
+}
+
+test "a manual can't send escapes to the terminal" with scenarios {
+  with_tool(() => {
+    expect not check("あ", "a\u{1b}[2J", "--all").stdout.has(0x1b)
+  })
+}
+
+// ---- Input that is refused ----
+
+test "input that can't be read" with scenarios {
+  with_tool(() => {
+    expect run_command("x y") == refusal("x: no such file or folder")
+    write_file("terms", "アーム = arm\nボルト\n")
+    expect check("あ", "a", "-g terms")
+      == refusal("terms:2: expected a line such as \"ボルト = bolt\"")
+    write_file("ja", [u8(0x82), 0xa0])
+    expect run_command("ja en") == refusal("ja: it isn't UTF-8 text")
+    expect run_command("ja").exit_code == 2
+  })
+}
+
+test "an empty manual is refused" with scenarios {
+  with_tool(() => {
+    expect check("\n", "Remove the cover.\n") == refusal("ja: it has no text to compare")
+    expect check("警告：高温。", "") == refusal("en: it has no text to compare")
+  })
+}
+
+test "manuals that are in the wrong order, or the same, are refused" with scenarios {
+  with_tool(() => {
+    expect check("Go.", "進む。") == refusal("ja: expected the Japanese manual here")
+    expect check("進む。", "戻る。") == refusal("en: expected the English manual here")
+    expect check("Press 停止.", "Press 停止.") == refusal("the two manuals have the same text")
+  })
+}
+
+// ---- Values, units and codes ----
+
+test "values agree in any numerals and units, and as ranges or tolerances" with scenarios {
+  with_tool(() => {
+    expect check(
+      "1. 1万2000時間で交換します。\n2. ボルト二十五本を２５Ｎ・ｍで締めます。\n3. 圧力を0.5MPaにします。\n4. 隙間を15±5mmにします。\n5. 0〜40℃で使用します。\n",
+      "1. Replace it at 12,000 hours.\n2. Tighten the twenty-five bolts to 2500 N·cm.\n3. Set the pressure to 5 bar.\n4. Set the gap to between 10 and 20 mm.\n5. Use it at 32 to 104°F.\n",
+    ) == CommandResult { stdout: "Compared 5 passages: no problems found.\n" }
+  })
+}
+
+test "units may stand in a header or before a colon, but a screw's length is part of its code"
+    with scenarios {
+  with_tool(() => {
+    expected = """
+      ja:7: M6×20のボルトを使います。
+      en:7: Use M6 x 25 mm bolts.
+        ! code: M6×20 in Japanese, but M6×25 in English
+
+      Compared 4 passages: problems in 1.
+
+      """
+    expect check(
+      "| 型式 | 質量 kg (lb) |\n|---|---|\n| RX-1 | 10 (22) |\n\n最大トルク（N・m）：25\n\nM6×20のボルトを使います。\n",
+      "| Model | Mass lb (kg) |\n|---|---|\n| RX-1 | 22 (10) |\n\nMax. torque (N·m): 25\n\nUse M6 x 25 mm bolts.\n",
+    ) == CommandResult { exit_code: 1, stdout: expected }
+  })
+}
+
+test "a slip in a table fails, whether its unit and its limit are in the cell or above it"
+    with scenarios {
+  japanese = each(
+    "| 軸 | 最大トルク（Ｎ・ｍ） |\n|---|---|\n| J1 | ２５ |",
+    "| 軸 | トルク |\n|---|---|\n| J1 | 25N・m以下 |",
+  )
+  english = each(
+    "| Axis | Max. torque (N·m) |\n|---|---|\n| J1 | 25 |",
+    "| Axis | Torque (N·m) |\n|---|---|\n| J1 | Max. 25 |",
+    "Axis | Max. torque\n---|---\nJ1 | 25 N·m",
+  )
+  with_tool(() => {
+    expect check(japanese, english).exit_code == 0
+    for (right, wrong) in [("25", "26"), ("Max", "Min"), ("N·m", "N·cm"), ("J1", "J2")] {
+      expect (wrong, check(japanese, english.replace(right, wrong)).exit_code) == (wrong, 1)
+    }
+  })
+}
+
+test "a code, a loose sign and a table's unit are reported together" with scenarios {
+  with_tool(() => {
+    japanese =
+      "HVAC-20を使います。\n\n保管温度：―10℃\n\n単位：mm\n\n|項目|値|\n|---|---|\n|幅|100|\n"
+    english = "Use the MVAC-20.\n\nStorage temperature: 10°C\n\nUnit: cm\n\n|Item|Value|\n|---|---|\n|Width|100|\n"
+    expected = """
+      ja:1: HVAC-20を使います。
+      en:1: Use the MVAC-20.
+        ! code: HVAC-20 in Japanese, but MVAC-20 in English
+
+      ja:3: 保管温度：―10℃
+      en:3: Storage temperature: 10°C
+        ! temperature: -10 °C in Japanese, but 10 °C in English
+
+      ja:9: [row] 幅 | 100
+      en:9: [row] Width | 100
+        ! length: 100 mm in Japanese, but 100 cm (= 1000 mm) in English
+
+      Compared 5 passages: problems in 3.
+
+      """
+    expect check(japanese, english) == CommandResult { exit_code: 1, stdout: expected }
+  })
+}
+
+test "a faithful pair passes with an open range, a strike and a line of asterisks" with scenarios {
+  with_tool(() => {
+    japanese = "## 3.2 - 6軸\n\n1. 可搬質量：〜5kg\n2. 25 N·mで締めます。\n3. 5kg MAX. 2本のボルトで固定します。\n4. 使用するボルト：Ｍ８\n２５Ｎ・ｍで締めます。\n5. 容量は2000ミリアンペア時です。\n\n警告：高温です。\n\n***\n\n- カバー\n"
+    english = "## 3.2 Axis 6\n\n1. Payload: up to 5 kg\n2. Tighten to ~~20 N·m~~ 25 N·m.\n3. 5 kg max. Fix it with two bolts.\n4. Bolt to use: M8\nTighten to 25 N·m.\n5. The capacity is 2000 mAh.\n\nWARNING: Hot.\n\n---\n\n- Cover\n"
+    expected = """
+      Compared 8 passages: no problems found.
+
+      """
+    expect check(japanese, english) == CommandResult { exit_code: 0, stdout: expected }
+  })
+}
+
+test "two paragraphs can't exchange their values, however their lengths differ" with scenarios {
+  with_tool(() => {
+    expected = """
+      ja:1: 可搬質量は7kgです。
+      en:1: The rated payload that the robot can carry is 41 kg.
+        ! mass: 7 kg in Japanese, but 41 kg in English
+
+      ja:3: 本体の質量は、ケーブルと取付金具を含めて41kgです。
+      en:3: The robot weighs 7 kg.
+        ! mass: 41 kg in Japanese, but 7 kg in English
+
+      Compared 2 passages: problems in 2.
+
+      """
+    expect check(
+      "可搬質量は7kgです。\n\n本体の質量は、ケーブルと取付金具を含めて41kgです。\n",
+      "The rated payload that the robot can carry is 41 kg.\n\nThe robot weighs 7 kg.\n",
+    ) == CommandResult { exit_code: 1, stdout: expected }
+  })
+}
+
+test "faithful paragraphs pass, however their lengths differ" with scenarios {
+  with_tool(() => {
+    expect check(
+      "壁から55mm離します。\n\n可搬質量は72kgです。\n\nハンドおよび取付金具を含めた先端部の総質量は2kgです。\n",
+      "Leave a clearance of 55 mm between the unit and the wall.\n\nThe rated payload, including the hand and the workpiece, is 72 kg.\n\nThe tool weighs 2 kg in total.\n",
+    ) == CommandResult { stdout: "Compared 3 passages: no problems found.\n" }
+  })
+}
+
+test "the report says how a glossary's torques went wrong" with scenarios {
+  with_tool(() => {
+    write_file("terms", "ボルト = bolt\nナット = nut\n締め = tighten\n")
+    expected = """
+      ja:1: [step 1] ボルトをまず10N・mで、次に25N・mで締めます。
+      en:1: [step 1] Tighten them first to 25 N·m, then to 10 N·m.
+        ! the torques come in a different order
+
+      ja:3: [step 3] ボルトは12N・m、ナットは30N・mで締めます。
+      en:3: [step 3] Tighten the nuts to 12 N·m and the bolts to 30 N·m.
+        ! value for ボルト: 12 N·m in Japanese, but 30 N·m in English
+        ! value for ナット: 30 N·m in Japanese, but 12 N·m in English
+
+      Compared 3 passages: problems in 2.
+
+      """
+    expect check(
+      "1. ボルトをまず10N・mで、次に25N・mで締めます。\n2. ボルトは10N・m、ナットは25N・mで締めます。\n3. ボルトは12N・m、ナットは30N・mで締めます。\n",
+      "1. Tighten them first to 25 N·m, then to 10 N·m.\n2. Tighten the nuts to 25 N·m and the bolts to 10 N·m.\n3. Tighten the nuts to 12 N·m and the bolts to 30 N·m.\n",
+      "--glossary terms",
+    ) == CommandResult { exit_code: 1, stdout: expected }
+  })
+}
+
+// ---- Allowances ----
+
+test "a rounded conversion needs an allowance" with scenarios {
+  with_tool(() => {
+    (japanese, english) = ("10 N·mで締めます。", "Tighten to 7.4 ft-lb.")
+    expect check(japanese, english).stdout.contains("7.4 lbf·ft (= 10.03305281765236296 N·m)")
+    expect check(japanese, english, "--allow 0.5%").exit_code == 0
+    expect check(japanese, english, "--allow 0.3%").exit_code == 1
+    expect check(japanese, english, "--allow 1mm").exit_code == 1
+    expect check(japanese, english, "--allow 1mm --allow 0.05Nm").exit_code == 0
+    expect check(japanese, english, "--allow 5")
+      == refusal("--allow 5: expected an amount such as 0.5% or 0.05Nm")
+  })
+}
+
+test "a share is of the smaller value, and no count is rounded" with scenarios {
+  with_tool(() => {
+    expected = """
+      ja:2: [step 2] オイルを100g入れます。
+      en:2: [step 2] Add 99 g of oil.
+        ! mass: 100 g in Japanese, but 99 g in English
+
+      ja:3: [step 3] ボルト100本を外します。
+      en:3: [step 3] Remove the 101 bolts.
+        ! number: 100 in Japanese, but 101 in English
+
+      Compared 3 passages: problems in 2.
+
+      """
+    expect check(
+      "1. グリースを100g入れます。\n2. オイルを100g入れます。\n3. ボルト100本を外します。\n",
+      "1. Add 101 g of grease.\n2. Add 99 g of oil.\n3. Remove the 101 bolts.\n",
+      "--allow 1%",
+    ) == CommandResult { exit_code: 1, stdout: expected }
+  })
+}
+
+test "a margin covers only its own kind of quantity, and not a conversion in brackets"
+    with scenarios {
+  with_tool(() => {
+    expected = """
+      ja:2: [step 2] M8を10N・mで締めます。
+      en:2: [step 2] Tighten M8 to 100 kgf·cm.
+        ! torque: 10 N·m in Japanese, but 100 kgf·cm (= 9.80665 N·m) in English
+
+      ja:3: [step 3] 10kgの重りを置きます。
+      en:3: [step 3] Place a weight of 10 kg (22 lb).
+        ! mass: 22 lb only in English
+
+      Compared 3 passages: problems in 2.
+
+      """
+    expect check(
+      "1. M6を10N・mで締めます。\n2. M8を10N・mで締めます。\n3. 10kgの重りを置きます。\n",
+      "1. Tighten M6 to 7.4 ft-lb.\n2. Tighten M8 to 100 kgf·cm.\n3. Place a weight of 10 kg (22 lb).\n",
+      "--allow 0.05Nm",
+    ) == CommandResult { exit_code: 1, stdout: expected }
+  })
+}
+
+// ---- Limits ----
+
+test "the report tells a swap, a strict limit, a doubtful one and a missing one apart"
+    with scenarios {
+  with_tool(() => {
+    expected = """
+      ja:1: [step 1] M6は10N・m、M8は25N・mで締めます。
+      en:1: [step 1] Tighten M6 to 25 N·m and M8 to 10 N·m.
+        ! value for M6: 10 N·m in Japanese, but 25 N·m in English
+        ! value for M8: 25 N·m in Japanese, but 10 N·m in English
+
+      ja:2: [step 2] 荷重は5kg未満にします。
+      en:2: [step 2] Keep the load to 5 kg or less.
+        ! mass: less than 5 kg in Japanese, but at most 5 kg in English
+
+      ja:3: [step 3] 20V未満では動作しません。
+      en:3: [step 3] It runs below 20 V.
+        ! voltage: less than 20 V in both, but a negation may reverse only one of them
+
+      ja:4: [step 4] 5分以上待ちます。
+      en:4: [step 4] Wait 5 minutes.
+        ! time: at least 5 min in Japanese, but 5 min in English
+
+      Compared 4 passages: problems in 4.
+
+      """
+    expect check(
+      "1. M6は10N・m、M8は25N・mで締めます。\n2. 荷重は5kg未満にします。\n3. 20V未満では動作しません。\n4. 5分以上待ちます。\n",
+      "1. Tighten M6 to 25 N·m and M8 to 10 N·m.\n2. Keep the load to 5 kg or less.\n3. It runs below 20 V.\n4. Wait 5 minutes.\n",
+    ) == CommandResult { exit_code: 1, stdout: expected }
+  })
+}
+
+test "a maximum above its list doesn't match a minimum" with scenarios {
+  with_tool(() => {
+    expected = """
+      ja:1: 最大荷重：
+      en:1: Minimum load:
+        ! limit: upper in Japanese, but lower in English
+
+      Compared 2 passages: problems in 1.
+
+      """
+    expect check("最大荷重：\n\n- 5 kg", "Minimum load:\n\n- 5 kg")
+      == CommandResult { exit_code: 1, stdout: expected }
+  })
+}
+
+test "conditions are compared and reported as they're written" with scenarios {
+  with_tool(() => {
+    expected = """
+      ja:1: 40℃以下の場合は停止します。
+      en:1: If it exceeds 40°C, do not run it.
+        ! temperature: at most 40 °C in Japanese, but more than 40 °C in English
+
+      Compared 1 passage: problems in 1.
+
+      """
+    for english in ["If it exceeds 40°C, do not run it.", "Do not run it above 40°C."] {
+      expect check("40℃以下の場合は停止します。", english) == CommandResult {
+        exit_code: 1,
+        stdout: expected.replace("If it exceeds 40°C, do not run it.", english),
+      }
+
+      expect check("40℃を超える場合は運転します。", english).stdout.contains(
+        "! temperature: more than 40 °C in both, but only the English forbids something\n"
+      )
+    }
+
+    expect check("5kg以上のときは運転禁止。", "Run it at 6 kg or more.").stdout
+      .contains("but at least 6 kg in English, and only the Japanese forbids something\n")
+    expect check(
+      "1. 40℃を超える場合は運転しないでください。\n2. 30Vを超えるときは接続しないでください。\n3. 5kg以下の場合は運転できます。\n",
+      "1. If it exceeds 40°C, do not run it.\n2. Do not connect it above 30 V.\n3. If it does not exceed 5 kg, you can run it.\n",
+    ) == CommandResult { stdout: "Compared 3 passages: no problems found.\n" }
+  })
+}
+
+test "only the condition is reported beside a faithful prohibition" with scenarios {
+  with_tool(() => {
+    japanese = "40℃以下の場合は停止します。\n\n運転中は5kgを超える荷重をかけないでください。\n"
+    english = "If it exceeds 40°C, do not run it.\n\nDuring operation do not load more than 5 kg.\n"
+    expected = """
+      ja:1: 40℃以下の場合は停止します。
+      en:1: If it exceeds 40°C, do not run it.
+        ! temperature: at most 40 °C in Japanese, but more than 40 °C in English
+
+      Compared 2 passages: problems in 1.
+
+      """
+    expect check(japanese, english) == CommandResult { exit_code: 1, stdout: expected }
+  })
+}
+
+test "a limit is reported as it's written if a negation may not reverse it" with scenarios {
+  with_tool(() => {
+    expected = """
+      ja:1: [step 1] 5分以上待ってカバーに触れないでください。
+      en:1: [step 1] Wait less than 5 minutes and do not touch the cover.
+        ! time: at least 5 min in Japanese, but less than 5 min in English
+
+      ja:2: [step 2] 質量は5kg以下です。
+      en:2: [step 2] The mass is more than 5 kg, which cannot be changed.
+        ! mass: at most 5 kg in Japanese, but more than 5 kg in English
+
+      ja:3: [step 3] 20V未満では動作しません。
+      en:3: [step 3] It runs below 20 V.
+        ! voltage: less than 20 V in both, but a negation may reverse only one of them
+
+      Compared 3 passages: problems in 3.
+
+      """
+    expect check(
+      "1. 5分以上待ってカバーに触れないでください。\n2. 質量は5kg以下です。\n3. 20V未満では動作しません。\n",
+      "1. Wait less than 5 minutes and do not touch the cover.\n2. The mass is more than 5 kg, which cannot be changed.\n3. It runs below 20 V.\n",
+    ) == CommandResult { exit_code: 1, stdout: expected }
+  })
+}
+
+// ---- Warnings' labels ----
+
 test "a dropped warning is reported when its label has a line to itself" with scenarios {
   label = each("警告", "⚠ 警告", "■警告", "> 警告")
   with_tool(() => {
@@ -150,6 +555,33 @@ test "a faithful translation passes with its labels above their texts" with scen
   })
 }
 
+test "a warning pairs with its counterpart however it's labelled" with scenarios {
+  with_tool(() => {
+    japanese = "高温注意：モータに触れないでください。\n\n警告/WARNING\n手を入れないでください。\n\n危険（感電）\n扉を開けないでください。\n\n警告－アームの下に入らないでください。\n\n注意1\n手袋を着用してください。\n\n!!! note \"警告\"\n    電源を切ってください。\n"
+    english = "CAUTION: Do not touch the hot motor.\n\nWARNING: Keep your hands out.\n\nDANGER: Do not open the door.\n\nWARNING - Do not stand under the arm.\n\nCAUTION 2\nWear gloves.\n\n.. warning::\n\n   Turn off the power.\n"
+    expect check(japanese, english)
+      == CommandResult { stdout: "Compared 6 passages: no problems found.\n" }
+    expect check(japanese, "Go.").stdout.count("! no counterpart for the Japanese") == 6
+    expect check("進む。", english).stdout.count("! no counterpart for the English") == 6
+  })
+}
+
+test "a warning lamp isn't a warning" with scenarios {
+  with_tool(() => {
+    expected = """
+      ja:1: 警告ランプが点灯します。
+      en:1: The warning lamp lights up.
+
+      Compared 1 passage: no problems found.
+
+      """
+    expect check("警告ランプが点灯します。\n", "The\nwarning\nlamp lights up.\n", "--all")
+      == CommandResult { stdout: expected }
+  })
+}
+
+// ---- What belongs to a warning ----
+
 test "a dropped precaution is reported when a blank line comes before its list" with scenarios {
   with_tool(() => {
     japanese = "警告：次を守ってください。\n\n- 手を入れないでください。\n- 運転中は絶対にアームの下に入らないでください。\n"
@@ -204,6 +636,42 @@ test "a faithful list of precautions passes wherever the blank lines are" with s
     english = "WARNING\n\nObserve the following:\n\n- Keep your hands out.\n- Never stand under the arm while the robot is running.\n"
     expected = "Compared 3 passages: no problems found.\n"
     expect check(japanese, english) == CommandResult { stdout: expected }
+  })
+}
+
+test "a downgraded bullet is reported after one that has its own label" with scenarios {
+  with_tool(() => {
+    expected = """
+      ja:3: [DANGER] 手を入れないでください。
+      en:3: [CAUTION] Keep your hands out.
+        ! severity: 危険 (DANGER) in Japanese, but CAUTION in English
+
+      Compared 3 passages: problems in 1.
+
+      """
+    expect check(
+      "危険：次を守ってください。\n- 注意：高温です。\n- 手を入れないでください。\n",
+      "DANGER: Observe the following.\n- CAUTION: Hot.\n- CAUTION: Keep your hands out.\n",
+    ) == CommandResult { exit_code: 1, stdout: expected }
+  })
+}
+
+test "a box's second paragraph and its level are compared" with scenarios {
+  with_tool(() => {
+    expected = """
+      ja:4: [WARNING] 運転中は絶対にアームの下に入らないでください。
+      en: (nothing, at the end)
+        ! no counterpart for the Japanese WARNING
+
+      Compared 2 passages: problems in 1.
+
+      """
+    expect check(
+      ":::warning\n手を入れないでください。\n\n運転中は絶対にアームの下に入らないでください。\n:::\n",
+      "<div class=\"warning\">\nKeep your hands out.\n</div>\n",
+    ) == CommandResult { exit_code: 1, stdout: expected }
+    expect check(`<div class="warning">高温です。</div>`, `<div class="caution">Hot.</div>`).stdout
+      .contains("! severity: 警告 (WARNING) in Japanese, but CAUTION in English")
   })
 }
 
@@ -282,69 +750,7 @@ test "a list after a line of dashes or a closing fence is ordinary" with scenari
   })
 }
 
-test "a warning lamp isn't a warning" with scenarios {
-  with_tool(() => {
-    expected = """
-      ja:1: 警告ランプが点灯します。
-      en:1: The warning lamp lights up.
-
-      Compared 1 passage: no problems found.
-
-      """
-    expect check("警告ランプが点灯します。\n", "The\nwarning\nlamp lights up.\n", "--all")
-      == CommandResult { stdout: expected }
-  })
-}
-
-test "a manual can't send escapes to the terminal" with scenarios {
-  with_tool(() => {
-    expect not check("あ", "a\u{1b}[2J", "--all").stdout.has(0x1b)
-  })
-}
-
-test "input that can't be read" with scenarios {
-  with_tool(() => {
-    expect run_command("x y") == refusal("x: no such file or folder")
-    write_file("terms", "アーム = arm\nボルト\n")
-    expect check("あ", "a", "-g terms")
-      == refusal("terms:2: expected a line such as \"ボルト = bolt\"")
-    write_file("ja", [u8(0x82), 0xa0])
-    expect run_command("ja en") == refusal("ja: it isn't UTF-8 text")
-    expect run_command("ja").exit_code == 2
-  })
-}
-
-test "a rounded conversion needs an allowance" with scenarios {
-  with_tool(() => {
-    (japanese, english) = ("10 N·mで締めます。", "Tighten to 7.4 ft-lb.")
-    expect check(japanese, english).stdout.contains("7.4 lbf·ft (= 10.03305281765236296 N·m)")
-    expect check(japanese, english, "--allow 0.5%").exit_code == 0
-    expect check(japanese, english, "--allow 0.3%").exit_code == 1
-    expect check(japanese, english, "--allow 1mm").exit_code == 1
-    expect check(japanese, english, "--allow 1mm --allow 0.05Nm").exit_code == 0
-    expect check(japanese, english, "--allow 5")
-      == refusal("--allow 5: expected an amount such as 0.5% or 0.05Nm")
-  })
-}
-
-test "manuals that are in the wrong order, or the same, are refused" with scenarios {
-  with_tool(() => {
-    expect check("Go.", "進む。") == refusal("ja: expected the Japanese manual here")
-    expect check("進む。", "戻る。") == refusal("en: expected the English manual here")
-    expect check("Press 停止.", "Press 停止.") == refusal("the two manuals have the same text")
-  })
-}
-
-const examples = embed "../examples/"
-const example_report: Str = embed "../examples/report.txt"
-
-test "the example manuals" with scenarios {
-  with_tool(() => {
-    for (name, contents) in examples { write_file("examples/{name}", contents) }
-    expect run_command("examples/ja.md examples/en.md --glossary examples/glossary.txt")
-      == CommandResult { exit_code: 1, stdout: example_report }
-  })
-}
+// ---- Generated manuals ----
 
 test "a faithful pair passes, with all its warnings and steps, however it's laid out or wrapped" (
   outline: Outline,
@@ -380,176 +786,7 @@ test "one slip in either manual fails, however it's laid out or wrapped" (
   })
 }
 
-test "a slip in a table fails, whether its unit and its limit are in the cell or above it"
-    with scenarios {
-  japanese = each(
-    "| 軸 | 最大トルク（Ｎ・ｍ） |\n|---|---|\n| J1 | ２５ |",
-    "| 軸 | トルク |\n|---|---|\n| J1 | 25N・m以下 |",
-  )
-  english = each(
-    "| Axis | Max. torque (N·m) |\n|---|---|\n| J1 | 25 |",
-    "| Axis | Torque (N·m) |\n|---|---|\n| J1 | Max. 25 |",
-    "Axis | Max. torque\n---|---\nJ1 | 25 N·m",
-  )
-  with_tool(() => {
-    expect check(japanese, english).exit_code == 0
-    for (right, wrong) in [("25", "26"), ("Max", "Min"), ("N·m", "N·cm"), ("J1", "J2")] {
-      expect (wrong, check(japanese, english.replace(right, wrong)).exit_code) == (wrong, 1)
-    }
-  })
-}
-
-test "a maximum above its list doesn't match a minimum" with scenarios {
-  with_tool(() => {
-    expected = """
-      ja:1: 最大荷重：
-      en:1: Minimum load:
-        ! limit: upper in Japanese, but lower in English
-
-      Compared 2 passages: problems in 1.
-
-      """
-    expect check("最大荷重：\n\n- 5 kg", "Minimum load:\n\n- 5 kg")
-      == CommandResult { exit_code: 1, stdout: expected }
-  })
-}
-
-test "conditions are compared and reported as they're written" with scenarios {
-  with_tool(() => {
-    expected = """
-      ja:1: 40℃以下の場合は停止します。
-      en:1: If it exceeds 40°C, do not run it.
-        ! temperature: at most 40 °C in Japanese, but more than 40 °C in English
-
-      Compared 1 passage: problems in 1.
-
-      """
-    for english in ["If it exceeds 40°C, do not run it.", "Do not run it above 40°C."] {
-      expect check("40℃以下の場合は停止します。", english) == CommandResult {
-        exit_code: 1,
-        stdout: expected.replace("If it exceeds 40°C, do not run it.", english),
-      }
-
-      expect check("40℃を超える場合は運転します。", english).stdout.contains(
-        "! temperature: more than 40 °C in both, but only the English forbids something\n"
-      )
-    }
-
-    expect check("5kg以上のときは運転禁止。", "Run it at 6 kg or more.").stdout
-      .contains("but at least 6 kg in English, and only the Japanese forbids something\n")
-    expect check(
-      "1. 40℃を超える場合は運転しないでください。\n2. 30Vを超えるときは接続しないでください。\n3. 5kg以下の場合は運転できます。\n",
-      "1. If it exceeds 40°C, do not run it.\n2. Do not connect it above 30 V.\n3. If it does not exceed 5 kg, you can run it.\n",
-    ) == CommandResult { stdout: "Compared 3 passages: no problems found.\n" }
-  })
-}
-
-test "a downgraded bullet is reported after one that has its own label" with scenarios {
-  with_tool(() => {
-    expected = """
-      ja:3: [DANGER] 手を入れないでください。
-      en:3: [CAUTION] Keep your hands out.
-        ! severity: 危険 (DANGER) in Japanese, but CAUTION in English
-
-      Compared 3 passages: problems in 1.
-
-      """
-    expect check(
-      "危険：次を守ってください。\n- 注意：高温です。\n- 手を入れないでください。\n",
-      "DANGER: Observe the following.\n- CAUTION: Hot.\n- CAUTION: Keep your hands out.\n",
-    ) == CommandResult { exit_code: 1, stdout: expected }
-  })
-}
-
-test "a box's second paragraph and its level are compared" with scenarios {
-  with_tool(() => {
-    expected = """
-      ja:4: [WARNING] 運転中は絶対にアームの下に入らないでください。
-      en: (nothing, at the end)
-        ! no counterpart for the Japanese WARNING
-
-      Compared 2 passages: problems in 1.
-
-      """
-    expect check(
-      ":::warning\n手を入れないでください。\n\n運転中は絶対にアームの下に入らないでください。\n:::\n",
-      "<div class=\"warning\">\nKeep your hands out.\n</div>\n",
-    ) == CommandResult { exit_code: 1, stdout: expected }
-    expect check(`<div class="warning">高温です。</div>`, `<div class="caution">Hot.</div>`).stdout
-      .contains("! severity: 警告 (WARNING) in Japanese, but CAUTION in English")
-  })
-}
-
-test "a warning pairs with its counterpart however it's labelled" with scenarios {
-  with_tool(() => {
-    japanese = "高温注意：モータに触れないでください。\n\n警告/WARNING\n手を入れないでください。\n\n危険（感電）\n扉を開けないでください。\n\n警告－アームの下に入らないでください。\n\n注意1\n手袋を着用してください。\n\n!!! note \"警告\"\n    電源を切ってください。\n"
-    english = "CAUTION: Do not touch the hot motor.\n\nWARNING: Keep your hands out.\n\nDANGER: Do not open the door.\n\nWARNING - Do not stand under the arm.\n\nCAUTION 2\nWear gloves.\n\n.. warning::\n\n   Turn off the power.\n"
-    expect check(japanese, english)
-      == CommandResult { stdout: "Compared 6 passages: no problems found.\n" }
-    expect check(japanese, "Go.").stdout.count("! no counterpart for the Japanese") == 6
-    expect check("進む。", english).stdout.count("! no counterpart for the English") == 6
-  })
-}
-
-test "an empty manual is refused" with scenarios {
-  with_tool(() => {
-    expect check("\n", "Remove the cover.\n") == refusal("ja: it has no text to compare")
-    expect check("警告：高温。", "") == refusal("en: it has no text to compare")
-  })
-}
-
-test "only the condition is reported beside a faithful prohibition" with scenarios {
-  with_tool(() => {
-    japanese = "40℃以下の場合は停止します。\n\n運転中は5kgを超える荷重をかけないでください。\n"
-    english = "If it exceeds 40°C, do not run it.\n\nDuring operation do not load more than 5 kg.\n"
-    expected = """
-      ja:1: 40℃以下の場合は停止します。
-      en:1: If it exceeds 40°C, do not run it.
-        ! temperature: at most 40 °C in Japanese, but more than 40 °C in English
-
-      Compared 2 passages: problems in 1.
-
-      """
-    expect check(japanese, english) == CommandResult { exit_code: 1, stdout: expected }
-  })
-}
-
-test "a code, a loose sign and a table's unit are reported together" with scenarios {
-  with_tool(() => {
-    japanese =
-      "HVAC-20を使います。\n\n保管温度：―10℃\n\n単位：mm\n\n|項目|値|\n|---|---|\n|幅|100|\n"
-    english = "Use the MVAC-20.\n\nStorage temperature: 10°C\n\nUnit: cm\n\n|Item|Value|\n|---|---|\n|Width|100|\n"
-    expected = """
-      ja:1: HVAC-20を使います。
-      en:1: Use the MVAC-20.
-        ! code: HVAC-20 in Japanese, but MVAC-20 in English
-
-      ja:3: 保管温度：―10℃
-      en:3: Storage temperature: 10°C
-        ! temperature: -10 °C in Japanese, but 10 °C in English
-
-      ja:9: [row] 幅 | 100
-      en:9: [row] Width | 100
-        ! length: 100 mm in Japanese, but 100 cm (= 1000 mm) in English
-
-      Compared 5 passages: problems in 3.
-
-      """
-    expect check(japanese, english) == CommandResult { exit_code: 1, stdout: expected }
-  })
-}
-
-test "a faithful pair passes with an open range, a strike and a line of asterisks" with scenarios {
-  with_tool(() => {
-    japanese = "## 3.2 - 6軸\n\n1. 可搬質量：〜5kg\n2. 25 N·mで締めます。\n3. 5kg MAX. 2本のボルトで固定します。\n4. 使用するボルト：Ｍ８\n２５Ｎ・ｍで締めます。\n5. 容量は2000ミリアンペア時です。\n\n警告：高温です。\n\n***\n\n- カバー\n"
-    english = "## 3.2 Axis 6\n\n1. Payload: up to 5 kg\n2. Tighten to ~~20 N·m~~ 25 N·m.\n3. 5 kg max. Fix it with two bolts.\n4. Bolt to use: M8\nTighten to 25 N·m.\n5. The capacity is 2000 mAh.\n\nWARNING: Hot.\n\n---\n\n- Cover\n"
-    expected = """
-      Compared 8 passages: no problems found.
-
-      """
-    expect check(japanese, english) == CommandResult { exit_code: 0, stdout: expected }
-  })
-}
+// ---- Accepted differences ----
 
 fn check_accepting(japanese: Str, english: Str, accepted: Str, options: Str = "") -> CommandResult {
   write_file("ok.txt", accepted)
@@ -879,6 +1116,8 @@ test "accepting one slip doesn't let a different one pass" (
   })
 }
 
+// ---- Footers ----
+
 test "footers are left out and counted, on whichever side their page numbers are" with scenarios {
   with_tool(() => {
     summary = "Compared 2 passages: no problems found.\n"
@@ -1030,71 +1269,6 @@ test "a manual is judged without its footers before it's refused" with scenarios
   })
 }
 
-test "a step that has a footer's text is left out, and named" with scenarios {
-  with_tool(() => {
-    expect check(
-      "説明書 1\n\n1. 電源を切ります。\n",
-      "1. Turn off the power.\nManual 2\n2. Read the Manual.\n\nKeep the Manual.\n",
-      "--footer 説明書 --footer Manual",
-    )
-      == CommandResult {
-        stdout: "Lines left out: 1 in Japanese, 3 in English.\nCompared 1 passage: no problems found.\n",
-        stderr: "same-numbers: lost to --footer: en:3: [step 2] Read the Manual.\n",
-      }
-  })
-}
-
-test "just the lines that a warning loses are listed, wherever its label is" with scenarios {
-  (english, listed, count): (Str, List<(Int, Str)>, Int) = each(
-    ("DANGER: Obey.\n- Read the Manual.", [(2, "- Read the Manual.")], 1),
-    (":::danger\nRead the Manual.\n\nObey.\n:::", [(2, "Read the Manual.")], 1),
-    ("> DANGER\n> Read\n>  the Manual \t\n> now.\n\nManual 2", [(3, ">  the Manual")], 2),
-    ("Go by\nthe Manual\nnow. DANGER: Manual\n\u{3000}Manual use.", [(4, "Manual use.")], 2),
-    ("DANGER: Read the Manual.\n- Obey.", [], 0),
-    ("| Manual | DANGER: Obey. |\n| Manual | 2 |", [], 1),
-    ("<div class=danger>Manual\nObey.</div>", [], 0),
-    ("Go.\n<!-- DANGER: Manual -->", [], 1),
-    ("<!--\nManual -->\nDANGER: Obey.\n<!-- x -->\n\nGo.", [(3, "DANGER: Obey.")], 1),
-  )
-  with_tool(() => {
-    result = check("進む。", english, "--footer Manual")
-    expect result.stdout.lines().filter(line => line.contains("left out of")).join("\n")
-      == listed.map(((number, text)) => "en:{number}: left out of a warning: {text}").join("\n")
-    expect result.stdout.contains(", {count} in English.\n") and result.stderr == ""
-  })
-}
-
-test "a footer inside a warning or a step loses neither, and is listed after the unused entries"
-    with scenarios {
-  with_tool(() => {
-    expected = """
-      ok.txt:5: not used (no pair left): US mains
-
-      ja:3: left out of a warning: BFP 1
-      en:2: left out of a warning: BFP 4
-
-      Lines left out: 3 in Japanese, 2 in English.
-      Compared 3 passages: no problems found.
-
-      """
-    expect check_accepting(
-      "警告\n\nBFP 1\n\n次を守ってください。\nBFP 2\n- 手を入れないでください。\n\n1. 電源を\nBFP 3\n切ります。\n",
-      "WARNING: Observe\nBFP 4\nthe following.\n\nBFP 1\n\n- Keep your hands out.\n\n1. Turn off the power.\n",
-      "en:2: left out of a warning: BFP 4\n{mains_entry}\n  ok: US mains\n",
-      "--footer BFP",
-    ) == CommandResult { stdout: expected }
-  })
-}
-
-test "a line that's left out can't send escapes to the terminal" with scenarios {
-  with_tool(() => {
-    result = check("進む。", "DANGER\nBFP\u{1b}[2J\n\n1. BFP\u{1b}[2J", "--footer BFP")
-    expect result.stdout.contains("en:2: left out of a warning: BFP")
-      and not result.stdout.has(0x1b)
-    expect result.stderr.contains("en:4: [step 1] BFP") and not result.stderr.has(0x1b)
-  })
-}
-
 // Each would be a different kind of passage, or hide one, if it were read.
 const sample_footers = [
   "BFP-A3652-C  12",
@@ -1161,72 +1335,83 @@ test "footers change only a report's line numbers, its list and its count, where
   })
 }
 
-// Chooses any word of the English manual, apart from its title.
-fn word_of(english: Str, place: u8) -> Text {
-  words = english.words().filter(word => word != "#" and word != "Maintenance")
-  words[Int(place) % words.size]
-}
+// ---- Warnings and steps that have a footer's text ----
 
-// This is the start of a report's line, such as `en:3: [step 2] Go.`
-type Tagged { name: Text, line: Int, tag: Text }
-
-fn tagged_in(report: Str) -> List<Tagged> {
-  report.lines().filter_map(quote => {
-    (place, rest) = quote.cut_text(": [")
-    (name, number) = place.cut(':')
-    Tagged { name, line: try (try number).to_int(), tag: (try rest).cut(']').0 }
+test "a step that has a footer's text is left out, and named" with scenarios {
+  with_tool(() => {
+    expect check(
+      "説明書 1\n\n1. 電源を切ります。\n",
+      "1. Turn off the power.\nManual 2\n2. Read the Manual.\n\nKeep the Manual.\n",
+      "--footer 説明書 --footer Manual",
+    )
+      == CommandResult {
+        stdout: "Lines left out: 1 in Japanese, 3 in English.\nCompared 1 passage: no problems found.\n",
+        stderr: "same-numbers: lost to --footer: en:3: [step 2] Read the Manual.\n",
+      }
   })
 }
 
-// Returns the line of the box that opens next, if only blank lines, ruled lines and footers come
-// before it.
-fn box_below(line: Int, text: Str, footer: Str) -> Int? {
-  for at, below in text.lines() {
-    if at < line or below.trim() is "" | ">" | "---" { continue }
-    if below.starts_with(":::") or below.starts_with("<div") { return at + 1 }
-    if not below.contains(footer) { return none }
-  }
-
-  none
-}
-
-test "no step vanishes unseen, whatever text is given as a footer's" (outline: Outline, place: u8)
+test "a label is compared in spite of --footer, and a warning's other lines are listed"
     with scenarios {
   with_tool(() => {
-    (japanese, english) = (outline.write(:japanese), outline.write(:english))
-    result = check(japanese, english, "--all '--footer={word_of(english, place)}'")
-    if result == refusal("en: it has no text to compare") { return }
+    expected = """
+      ja:1: [WARNING] DOC-7を読んでください。
+      en:1: [CAUTION] Read DOC-7.
+        ! severity: 警告 (WARNING) in Japanese, but CAUTION in English
 
-    shown = tagged_in(result.stdout + result.stderr.replace("same-numbers: lost to --footer: ", ""))
-    for one in tagged_in(check(japanese, english, "--all").stdout) {
-      if one.tag.starts_with("step") { expect shown.has(one) }
-    }
+      ja:8: left out of a warning: DOC-7に従い、5kgを超えないでください。
+
+      Lines left out: 2 in Japanese, 0 in English.
+      Compared 3 passages: problems in 1.
+
+      """
+    expect check(
+      "警告：DOC-7を読んでください。\n\n電源を切ります。\n\nDOC-7  3\n\n危険\nDOC-7に従い、5kgを超えないでください。\n手を入れないでください。\n",
+      "CAUTION: Read DOC-7.\n\nTurn off the power.\n\nDANGER\nKeep your hands out.\n",
+      "--footer DOC-7",
+    ) == CommandResult { exit_code: 1, stdout: expected }
   })
 }
 
-test "no warning vanishes unseen, whatever text is given as a footer's" (
-  outline: Outline,
-  place: u8,
-) with scenarios {
+test "just the lines that a warning loses are listed, wherever its label is" with scenarios {
+  (english, listed, count): (Str, List<(Int, Str)>, Int) = each(
+    ("DANGER: Obey.\n- Read the Manual.", [(2, "- Read the Manual.")], 1),
+    (":::danger\nRead the Manual.\n\nObey.\n:::", [(2, "Read the Manual.")], 1),
+    ("> DANGER\n> Read\n>  the Manual \t\n> now.\n\nManual 2", [(3, ">  the Manual")], 2),
+    ("Go by\nthe Manual\nnow. DANGER: Manual\n\u{3000}Manual use.", [(4, "Manual use.")], 2),
+    ("DANGER: Read the Manual.\n- Obey.", [], 0),
+    ("| Manual | DANGER: Obey. |\n| Manual | 2 |", [], 1),
+    ("<div class=danger>Manual\nObey.</div>", [], 0),
+    ("Go.\n<!-- DANGER: Manual -->", [], 1),
+    ("<!--\nManual -->\nDANGER: Obey.\n<!-- x -->\n\nGo.", [(3, "DANGER: Obey.")], 1),
+  )
   with_tool(() => {
-    (japanese, english) = (outline.write(:japanese), outline.write(:english))
-    footer = word_of(english, place)
-    result = check(japanese, english, "--all '--footer={footer}'")
-    if result == refusal("en: it has no text to compare") { return }
+    result = check("進む。", english, "--footer Manual")
+    expect result.stdout.lines().filter(line => line.contains("left out of")).join("\n")
+      == listed.map(((number, text)) => "en:{number}: left out of a warning: {text}").join("\n")
+    expect result.stdout.contains(", {count} in English.\n") and result.stderr == ""
+  })
+}
 
-    shown = tagged_in(result.stdout)
-    for one in tagged_in(check(japanese, english, "--all").stdout) {
-      if not outline.levels().has(one.tag) { continue }
+test "a footer inside a warning or a step loses neither, and is listed after the unused entries"
+    with scenarios {
+  with_tool(() => {
+    expected = """
+      ok.txt:5: not used (no pair left): US mains
 
-      is_listed = result.stdout.contains("\n{one.name}:{one.line}: left out of a warning: ")
+      ja:3: left out of a warning: BFP 1
+      en:2: left out of a warning: BFP 4
 
-      // A label that has lost all its text is the title of any box of its level just below it.
-      text = if one.name == "ja" { japanese } else { english }
-      is_title = result.stdout.contains("left out of a warning: ")
-        and box_below(one.line, text, footer) is some(line)
-        and shown.has(Tagged { ..one, line })
-      expect shown.has(one) or is_listed or is_title
-    }
+      Lines left out: 3 in Japanese, 2 in English.
+      Compared 3 passages: no problems found.
+
+      """
+    expect check_accepting(
+      "警告\n\nBFP 1\n\n次を守ってください。\nBFP 2\n- 手を入れないでください。\n\n1. 電源を\nBFP 3\n切ります。\n",
+      "WARNING: Observe\nBFP 4\nthe following.\n\nBFP 1\n\n- Keep your hands out.\n\n1. Turn off the power.\n",
+      "en:2: left out of a warning: BFP 4\n{mains_entry}\n  ok: US mains\n",
+      "--footer BFP",
+    ) == CommandResult { stdout: expected }
   })
 }
 
@@ -1256,50 +1441,70 @@ test "a label with only a footer above a box is its title, and the footer is lis
   })
 }
 
-test "a limit is reported as it's written if a negation may not reverse it" with scenarios {
+test "a line that's left out can't send escapes to the terminal" with scenarios {
   with_tool(() => {
-    expected = """
-      ja:1: [step 1] 5分以上待ってカバーに触れないでください。
-      en:1: [step 1] Wait less than 5 minutes and do not touch the cover.
-        ! time: at least 5 min in Japanese, but less than 5 min in English
-
-      ja:2: [step 2] 質量は5kg以下です。
-      en:2: [step 2] The mass is more than 5 kg, which cannot be changed.
-        ! mass: at most 5 kg in Japanese, but more than 5 kg in English
-
-      ja:3: [step 3] 20V未満では動作しません。
-      en:3: [step 3] It runs below 20 V.
-        ! voltage: less than 20 V in both, but a negation may reverse only one of them
-
-      Compared 3 passages: problems in 3.
-
-      """
-    expect check(
-      "1. 5分以上待ってカバーに触れないでください。\n2. 質量は5kg以下です。\n3. 20V未満では動作しません。\n",
-      "1. Wait less than 5 minutes and do not touch the cover.\n2. The mass is more than 5 kg, which cannot be changed.\n3. It runs below 20 V.\n",
-    ) == CommandResult { exit_code: 1, stdout: expected }
+    result = check("進む。", "DANGER\nBFP\u{1b}[2J\n\n1. BFP\u{1b}[2J", "--footer BFP")
+    expect result.stdout.contains("en:2: left out of a warning: BFP")
+      and not result.stdout.has(0x1b)
+    expect result.stderr.contains("en:4: [step 1] BFP") and not result.stderr.has(0x1b)
   })
 }
 
-test "a label is compared in spite of --footer, and a warning's other lines are listed"
+// Chooses any word of the English manual, apart from its title.
+fn word_of(english: Str, place: u8) -> Text {
+  words = english.words().filter(word => word != "#" and word != "Maintenance")
+  words[Int(place) % words.size]
+}
+
+test "no step vanishes unseen, whatever text is given as a footer's" (outline: Outline, place: u8)
     with scenarios {
   with_tool(() => {
-    expected = """
-      ja:1: [WARNING] DOC-7を読んでください。
-      en:1: [CAUTION] Read DOC-7.
-        ! severity: 警告 (WARNING) in Japanese, but CAUTION in English
+    (japanese, english) = (outline.write(:japanese), outline.write(:english))
+    result = check(japanese, english, "--all '--footer={word_of(english, place)}'")
+    if result == refusal("en: it has no text to compare") { return }
 
-      ja:8: left out of a warning: DOC-7に従い、5kgを超えないでください。
+    shown = tagged_in(result.stdout + result.stderr.replace("same-numbers: lost to --footer: ", ""))
+    for one in tagged_in(check(japanese, english, "--all").stdout) {
+      if one.tag.starts_with("step") { expect shown.has(one) }
+    }
+  })
+}
 
-      Lines left out: 2 in Japanese, 0 in English.
-      Compared 3 passages: problems in 1.
+// Returns the line of the box that opens next, if only blank lines, ruled lines and footers come
+// before it.
+fn box_below(line: Int, text: Str, footer: Str) -> Int? {
+  for at, below in text.lines() {
+    if at < line or below.trim() is "" | ">" | "---" { continue }
+    if below.starts_with(":::") or below.starts_with("<div") { return at + 1 }
+    if not below.contains(footer) { return none }
+  }
 
-      """
-    expect check(
-      "警告：DOC-7を読んでください。\n\n電源を切ります。\n\nDOC-7  3\n\n危険\nDOC-7に従い、5kgを超えないでください。\n手を入れないでください。\n",
-      "CAUTION: Read DOC-7.\n\nTurn off the power.\n\nDANGER\nKeep your hands out.\n",
-      "--footer DOC-7",
-    ) == CommandResult { exit_code: 1, stdout: expected }
+  none
+}
+
+test "no warning vanishes unseen, whatever text is given as a footer's" (
+  outline: Outline,
+  place: u8,
+) with scenarios {
+  with_tool(() => {
+    (japanese, english) = (outline.write(:japanese), outline.write(:english))
+    footer = word_of(english, place)
+    result = check(japanese, english, "--all '--footer={footer}'")
+    if result == refusal("en: it has no text to compare") { return }
+
+    shown = tagged_in(result.stdout)
+    for one in tagged_in(check(japanese, english, "--all").stdout) {
+      if not outline.levels().has(one.tag) { continue }
+
+      is_listed = result.stdout.contains("\n{one.name}:{one.line}: left out of a warning: ")
+
+      // A label that has lost all its text is the title of any box of its level just below it.
+      text = if one.name == "ja" { japanese } else { english }
+      is_title = result.stdout.contains("left out of a warning: ")
+        and box_below(one.line, text, footer) is some(line)
+        and shown.has(Tagged { ..one, line })
+      expect shown.has(one) or is_listed or is_title
+    }
   })
 }
 
@@ -1339,188 +1544,5 @@ test "a wrong level fails, even if every label's line has a footer's text" (
       "危険 警告 注意 通知 DANGER WARNING CAUTION NOTICE".words().map(word => "--footer {word}")
     result = check(outline.write(:japanese), english, marks.join(" "))
     expect result.exit_code == 1 and result.stdout.contains("Lines left out: 0 in Japanese, 0 in")
-  })
-}
-
-test "two paragraphs can't exchange their values, however their lengths differ" with scenarios {
-  with_tool(() => {
-    expected = """
-      ja:1: 可搬質量は7kgです。
-      en:1: The rated payload that the robot can carry is 41 kg.
-        ! mass: 7 kg in Japanese, but 41 kg in English
-
-      ja:3: 本体の質量は、ケーブルと取付金具を含めて41kgです。
-      en:3: The robot weighs 7 kg.
-        ! mass: 41 kg in Japanese, but 7 kg in English
-
-      Compared 2 passages: problems in 2.
-
-      """
-    expect check(
-      "可搬質量は7kgです。\n\n本体の質量は、ケーブルと取付金具を含めて41kgです。\n",
-      "The rated payload that the robot can carry is 41 kg.\n\nThe robot weighs 7 kg.\n",
-    ) == CommandResult { exit_code: 1, stdout: expected }
-  })
-}
-
-test "faithful paragraphs pass, however their lengths differ" with scenarios {
-  with_tool(() => {
-    expect check(
-      "壁から55mm離します。\n\n可搬質量は72kgです。\n\nハンドおよび取付金具を含めた先端部の総質量は2kgです。\n",
-      "Leave a clearance of 55 mm between the unit and the wall.\n\nThe rated payload, including the hand and the workpiece, is 72 kg.\n\nThe tool weighs 2 kg in total.\n",
-    ) == CommandResult { stdout: "Compared 3 passages: no problems found.\n" }
-  })
-}
-
-test "the report says how a glossary's torques went wrong" with scenarios {
-  with_tool(() => {
-    write_file("terms", "ボルト = bolt\nナット = nut\n締め = tighten\n")
-    expected = """
-      ja:1: [step 1] ボルトをまず10N・mで、次に25N・mで締めます。
-      en:1: [step 1] Tighten them first to 25 N·m, then to 10 N·m.
-        ! the torques come in a different order
-
-      ja:3: [step 3] ボルトは12N・m、ナットは30N・mで締めます。
-      en:3: [step 3] Tighten the nuts to 12 N·m and the bolts to 30 N·m.
-        ! value for ボルト: 12 N·m in Japanese, but 30 N·m in English
-        ! value for ナット: 30 N·m in Japanese, but 12 N·m in English
-
-      Compared 3 passages: problems in 2.
-
-      """
-    expect check(
-      "1. ボルトをまず10N・mで、次に25N・mで締めます。\n2. ボルトは10N・m、ナットは25N・mで締めます。\n3. ボルトは12N・m、ナットは30N・mで締めます。\n",
-      "1. Tighten them first to 25 N·m, then to 10 N·m.\n2. Tighten the nuts to 25 N·m and the bolts to 10 N·m.\n3. Tighten the nuts to 12 N·m and the bolts to 30 N·m.\n",
-      "--glossary terms",
-    ) == CommandResult { exit_code: 1, stdout: expected }
-  })
-}
-
-test "values agree in any numerals and units, and as ranges or tolerances" with scenarios {
-  with_tool(() => {
-    expect check(
-      "1. 1万2000時間で交換します。\n2. ボルト二十五本を２５Ｎ・ｍで締めます。\n3. 圧力を0.5MPaにします。\n4. 隙間を15±5mmにします。\n5. 0〜40℃で使用します。\n",
-      "1. Replace it at 12,000 hours.\n2. Tighten the twenty-five bolts to 2500 N·cm.\n3. Set the pressure to 5 bar.\n4. Set the gap to between 10 and 20 mm.\n5. Use it at 32 to 104°F.\n",
-    ) == CommandResult { stdout: "Compared 5 passages: no problems found.\n" }
-  })
-}
-
-test "a share is of the smaller value, and no count is rounded" with scenarios {
-  with_tool(() => {
-    expected = """
-      ja:2: [step 2] オイルを100g入れます。
-      en:2: [step 2] Add 99 g of oil.
-        ! mass: 100 g in Japanese, but 99 g in English
-
-      ja:3: [step 3] ボルト100本を外します。
-      en:3: [step 3] Remove the 101 bolts.
-        ! number: 100 in Japanese, but 101 in English
-
-      Compared 3 passages: problems in 2.
-
-      """
-    expect check(
-      "1. グリースを100g入れます。\n2. オイルを100g入れます。\n3. ボルト100本を外します。\n",
-      "1. Add 101 g of grease.\n2. Add 99 g of oil.\n3. Remove the 101 bolts.\n",
-      "--allow 1%",
-    ) == CommandResult { exit_code: 1, stdout: expected }
-  })
-}
-
-test "a margin covers only its own kind of quantity, and not a conversion in brackets"
-    with scenarios {
-  with_tool(() => {
-    expected = """
-      ja:2: [step 2] M8を10N・mで締めます。
-      en:2: [step 2] Tighten M8 to 100 kgf·cm.
-        ! torque: 10 N·m in Japanese, but 100 kgf·cm (= 9.80665 N·m) in English
-
-      ja:3: [step 3] 10kgの重りを置きます。
-      en:3: [step 3] Place a weight of 10 kg (22 lb).
-        ! mass: 22 lb only in English
-
-      Compared 3 passages: problems in 2.
-
-      """
-    expect check(
-      "1. M6を10N・mで締めます。\n2. M8を10N・mで締めます。\n3. 10kgの重りを置きます。\n",
-      "1. Tighten M6 to 7.4 ft-lb.\n2. Tighten M8 to 100 kgf·cm.\n3. Place a weight of 10 kg (22 lb).\n",
-      "--allow 0.05Nm",
-    ) == CommandResult { exit_code: 1, stdout: expected }
-  })
-}
-
-test "the report tells a swap, a strict limit, a doubtful one and a missing one apart"
-    with scenarios {
-  with_tool(() => {
-    expected = """
-      ja:1: [step 1] M6は10N・m、M8は25N・mで締めます。
-      en:1: [step 1] Tighten M6 to 25 N·m and M8 to 10 N·m.
-        ! value for M6: 10 N·m in Japanese, but 25 N·m in English
-        ! value for M8: 25 N·m in Japanese, but 10 N·m in English
-
-      ja:2: [step 2] 荷重は5kg未満にします。
-      en:2: [step 2] Keep the load to 5 kg or less.
-        ! mass: less than 5 kg in Japanese, but at most 5 kg in English
-
-      ja:3: [step 3] 20V未満では動作しません。
-      en:3: [step 3] It runs below 20 V.
-        ! voltage: less than 20 V in both, but a negation may reverse only one of them
-
-      ja:4: [step 4] 5分以上待ちます。
-      en:4: [step 4] Wait 5 minutes.
-        ! time: at least 5 min in Japanese, but 5 min in English
-
-      Compared 4 passages: problems in 4.
-
-      """
-    expect check(
-      "1. M6は10N・m、M8は25N・mで締めます。\n2. 荷重は5kg未満にします。\n3. 20V未満では動作しません。\n4. 5分以上待ちます。\n",
-      "1. Tighten M6 to 25 N·m and M8 to 10 N·m.\n2. Keep the load to 5 kg or less.\n3. It runs below 20 V.\n4. Wait 5 minutes.\n",
-    ) == CommandResult { exit_code: 1, stdout: expected }
-  })
-}
-
-test "--all shows a split sentence, and neither a chapter's number nor a comment is compared"
-    with scenarios {
-  with_tool(() => {
-    expected = """
-      ja:1: [heading] 据付
-      en:1: [heading] Installation
-
-      ja:3: 本機は床に置いて使用し、質量は41kgです。
-      en:3: This machine stands on the floor.
-      en:3: It weighs 41 kg.
-
-      ja:5: [WARNING] アームの下に入らないでください。
-      en: (nothing, at the end)
-        ! no counterpart for the Japanese WARNING
-
-      Compared 3 passages: problems in 1.
-
-      """
-    expect check(
-      "第3章 据付\n\n本機は床に置いて使用し、質量は41kgです。\n\n警告：アームの下に入らないでください。\n",
-      "Chapter 4: Installation\n\nThis machine stands on the floor. It weighs 41 kg.\n\n<!-- WARNING: Do not stand under the arm. -->\n",
-      "--all",
-    ) == CommandResult { exit_code: 1, stdout: expected }
-  })
-}
-
-test "units may stand in a header or before a colon, but a screw's length is part of its code"
-    with scenarios {
-  with_tool(() => {
-    expected = """
-      ja:7: M6×20のボルトを使います。
-      en:7: Use M6 x 25 mm bolts.
-        ! code: M6×20 in Japanese, but M6×25 in English
-
-      Compared 4 passages: problems in 1.
-
-      """
-    expect check(
-      "| 型式 | 質量 kg (lb) |\n|---|---|\n| RX-1 | 10 (22) |\n\n最大トルク（N・m）：25\n\nM6×20のボルトを使います。\n",
-      "| Model | Mass lb (kg) |\n|---|---|\n| RX-1 | 22 (10) |\n\nMax. torque (N·m): 25\n\nUse M6 x 25 mm bolts.\n",
-    ) == CommandResult { exit_code: 1, stdout: expected }
   })
 }
