@@ -1,3 +1,4 @@
+// These tests read two manuals, and look at the problems that are found.
 import ./glossary
 import ./reader
 
@@ -21,61 +22,7 @@ fn expected_verdict(is_faithful: Bool) -> Verdict {
   if is_faithful { :passes } else { :values_differ }
 }
 
-test "a warning has to keep its severity" {
-  (first, second) = (each(Severity.all), each(Severity.all))
-  problems = problems_of("{first.japanese}：高温です。", "{second.english}: It is hot.")
-  expected: List<Problem> = if first == second { [] } else { [:severities(first, second)] }
-  expect problems == expected
-}
-
-test "a step, a warning or a heading needs a counterpart, and plain prose doesn't" {
-  expect problems_of("警告：高温。\n\n警告：高温。", "WARNING: Hot.")
-    == [:lone_passage(:japanese, :warning(:warning))]
-  expect problems_of("", "# Setup\n1. Go")
-    == [:lone_passage(:english, :heading(1)), :lone_passage(:english, :step(1))]
-  expect problems_of("お買い上げありがとうございます。", "").is_empty()
-  expect problems_of("質量は5kgです。", "") is [:quantities(Surplus { japanese: [_], english: [] })]
-}
-
-test "a sentence that was dropped from a warning is reported" {
-  expect problems_of(
-    "警告：CN1を抜かないでください。作業前に必ず主電源を切ってください。",
-    "WARNING: Do not unplug CN1.",
-  ) == [:lone_sentence(:japanese, "作業前に必ず主電源を切ってください。")]
-}
-
-test "codes have to match exactly, but may be repeated" {
-  expect problems_of("ＲＸ－２００を使う。", "Use the RX-200A.")
-    == [:codes(["RX-200"], ["RX-200A"])]
-  expect problems_of("HVAC-20を使います。", "Use the MVAC-20.")
-    == [:codes(["HVAC-20"], ["MVAC-20"])]
-  expect problems_of("CBL-Aを使う。", "Use CBL-B.") == [:codes(["CBL-A"], [])]
-  expect problems_of(
-    "非常停止を押し、CN1を抜いて清掃します。",
-    "Hit E-STOP, unplug CN1. Clean CN1.",
-  ).is_empty()
-}
-
-test "values can't change places between cells, sentences or terms" {
-  expect problems_of("| J1 | 10 | 20 |", "| J1 | 20 | 10 |").size == 2
-  expect problems_of(
-    "1. 10 N·mで締める。次に25 N·mで締める。",
-    "1. Tighten to 25 N·m. Then tighten to 10 N·m.",
-  ).size == 2
-  expect problems_of("幅1m、高さ2m", "Width 2 m, height 1 m", terms: "幅 = width\n高さ = height")
-    is [:swap(_), :swap(_)]
-}
-
-test "torques keep their order within a sentence" {
-  japanese = "10 N·mで仮締めし、25 N·mで本締めします。"
-  expect problems_of(japanese, "Tighten to 25 N·m, and finally to 10 N·m.") == [:reordered_torques]
-  expect problems_of(japanese, "Tighten to 10 N·m, and finally to 25 N·m.").is_empty()
-}
-
-test "an unknown unit has to be spelled the same" {
-  expect problems_of("線量は5 mGyです。", "The dose is 5 Gy.") == [:codes(["mGy"], [])]
-  expect problems_of("4本で5 mGyです。", "For 4 rods it is 5 mGy.").is_empty()
-}
+// ---- Whole manuals ----
 
 // Each @ is replaced by a number.
 table Template | japanese: Str                              | english: Str {
@@ -135,6 +82,24 @@ test "no text makes the reader or the aligner panic" (first: [u8], second: [u8])
   )
 }
 
+// ---- Warnings, steps and headings ----
+
+test "a step, a warning or a heading needs a counterpart, and plain prose doesn't" {
+  expect problems_of("警告：高温。\n\n警告：高温。", "WARNING: Hot.")
+    == [:lone_passage(:japanese, :warning(:warning))]
+  expect problems_of("", "# Setup\n1. Go")
+    == [:lone_passage(:english, :heading(1)), :lone_passage(:english, :step(1))]
+  expect problems_of("お買い上げありがとうございます。", "").is_empty()
+  expect problems_of("質量は5kgです。", "") is [:quantities(Surplus { japanese: [_], english: [] })]
+}
+
+test "a warning has to keep its severity" {
+  (first, second) = (each(Severity.all), each(Severity.all))
+  problems = problems_of("{first.japanese}：高温です。", "{second.english}: It is hot.")
+  expected: List<Problem> = if first == second { [] } else { [:severities(first, second)] }
+  expect problems == expected
+}
+
 test "a warning has to keep its severity in HTML, in a box or with a hazard" {
   (japanese, english, level) = each(
     ("<td>危険：高温です。</td>", "<td>CAUTION: It is hot.</td>", Severity.danger),
@@ -150,9 +115,103 @@ test "a warning in mid-sentence needs its counterpart" {
     == [:lone_passage(:japanese, :warning(:warning))]
 }
 
+test "a dropped warning is reported if no space follows its marked label" {
+  (label, level) = each(
+    ("■警告■", Severity.warning),
+    ("◆注意◆", Severity.caution),
+    ("※注意※", Severity.caution),
+    ("⚠警告", Severity.warning),
+  )
+  expect problems_of(
+    "電源を切ります。\n\n{label}高温です。触れないでください。",
+    "Turn off the power.",
+  ) == [:lone_passage(:japanese, :warning(level))]
+  expect problems_of("{label}高温です。", "{level.english}: It is hot.") == []
+}
+
 test "a warning that was commented out has no counterpart" {
   expect problems_of("警告：高温です。", "<!-- WARNING: It is hot. -->")
     == [:lone_passage(:japanese, :warning(:warning))]
+}
+
+test "a sentence that was dropped from a warning is reported" {
+  expect problems_of(
+    "警告：CN1を抜かないでください。作業前に必ず主電源を切ってください。",
+    "WARNING: Do not unplug CN1.",
+  ) == [:lone_sentence(:japanese, "作業前に必ず主電源を切ってください。")]
+}
+
+test "a dropped step is reported however the steps are numbered" {
+  (japanese, english) = each(
+    ("❶CN1を抜く。\n❷カバーを外す。", "❶ Unplug CN1."),
+    ("手順一 CN1を抜く。\n手順二 カバーを外す。", "Step one: Unplug CN1."),
+  )
+  expect problems_of(japanese, english) == [:lone_passage(:japanese, :step(2))]
+}
+
+// ---- Codes ----
+
+test "codes have to match exactly, but may be repeated" {
+  expect problems_of("ＲＸ－２００を使う。", "Use the RX-200A.")
+    == [:codes(["RX-200"], ["RX-200A"])]
+  expect problems_of("HVAC-20を使います。", "Use the MVAC-20.")
+    == [:codes(["HVAC-20"], ["MVAC-20"])]
+  expect problems_of("CBL-Aを使う。", "Use CBL-B.") == [:codes(["CBL-A"], [])]
+  expect problems_of(
+    "非常停止を押し、CN1を抜いて清掃します。",
+    "Hit E-STOP, unplug CN1. Clean CN1.",
+  ).is_empty()
+}
+
+test "codes match just if their endings do" {
+  code = each("R2000", "RX-200", "X1", "M6×20", "6204ZZ")
+  endings = ["-Pro", "-Lite", "-mini", "-SUS", "-A", "α", "β", "+", "-"]
+  for japanese in endings {
+    for english in endings[..] + [""] {
+      problems = problems_of("{code}{japanese}を使う。", "Use the {code}{english} here.")
+      expect (japanese, english, problems.is_empty()) == (japanese, english, japanese == english)
+    }
+  }
+
+  expect problems_of("{code}型を使う。", "Use the {code}-type one.") == []
+}
+
+test "a word beside a number or a code isn't part of it" {
+  (japanese, english) = each(
+    ("2024年のB版です。", "It is 2024 Rev. B."),
+    ("| ねじ | 4 | ミリ規格 |", "| Screw | 4 | Sized in mm |"),
+    ("J1-軸を回します。", "Turn the J1 axis."),
+  )
+  expect problems_of(japanese, english) == []
+}
+
+test "a code at the end of a line doesn't take the torque below it" {
+  expect problems_of(
+    "使用するボルト：Ｍ８\n２５Ｎ・ｍで締めます。",
+    "Bolt to use: M8\nTighten to 25 N·m.",
+  ) == []
+}
+
+// ---- Numbers and signs ----
+
+test "a number is compared with its sign, its places and its rank" {
+  expect problems_of("温度は{each("ー10", "－十")}℃です。", "It is 10°C.") is [:quantities(_)]
+  expect problems_of("第三の軸を動かします。", "Move the fourth axis.") is [:quantities(_)]
+  expect problems_of("隙間は2.5mmです。", "The gap is two point five mm.") == []
+}
+
+test "numbers in a row keep their own meanings" {
+  (japanese, english) = each(
+    ("1000mmです。", "It is 1 000 mm."),
+    ("100mmのボルト2本", "Use 2 100 mm bolts"),
+    ("1234-56-78ボルトを使う。", "Use bolt 1234-56-78."),
+    ("3-2-1 日常点検を参照。", "See 3-2-1 Daily checks."),
+    ("3.2.1 時間の設定を参照。", "See 3.2.1 Setting the time."),
+    ("| 長さ(mm) |\n| 5-10-15 |", "| Length |\n| 5-10-15 mm |"),
+  )
+  expect problems_of(japanese, english) == []
+  expect problems_of("| 長さ(mm) |\n| 5-10-15 |", "| Length (cm) |\n| 5-10-15 |") != []
+  expect problems_of("値は1.000.000 mm", "It is 1.000.000 cm") != []
 }
 
 test "a wrong value can't pass for the number of a section or a step" {
@@ -164,16 +223,290 @@ test "a wrong value can't pass for the number of a section or a step" {
   expect problems_of(japanese, english) is [:quantities(_)]
 }
 
-test "a negated limit matches only a limit that faces the same way" {
-  english = each(
-    "Be careful not to exceed 5 kg.",
-    "It mustn’t exceed 5 kg.",
-    "During operation do not load more than 5 kg.",
-  )
-  expect problems_of("運転中は5kgを超える荷重をかけないでください。", english) == []
-  expect problems_of("5kgを超える荷重をかけます。", english) is [:quantities(_)]
-  expect problems_of("5kgを超えていないことを確認します。", "Check that it is at most 5 kg.") == []
+test "an address isn't a section's number, and a section's number begins no range" {
+  expect problems_of("192.168.0.1 コントローラ", "192.168.0.2 Controller")
+    == [:codes(["192.168.0.1"], ["192.168.0.2"])]
+  expect problems_of("## 3.2 - 6軸", "## 3.2 Axis 6") == []
 }
+
+test "a struck-through value answers for nothing" {
+  japanese = "20 N·mで締めます。"
+  expect problems_of(japanese, "Tighten it ~~to 20 N·m~~ by hand.") is [:quantities(_)]
+  expect problems_of(japanese, "Tighten it to ~~25 N·m~~ 20 N·m.") == []
+}
+
+test "any dash before a temperature is its sign, wherever a value may begin" {
+  dash = "{each("―", "—", "–", "−", "－")}{each("", " ", "\u{3000}")}"
+  for (japanese, english) in [
+    ("@で保管します。", "Store it at @."),
+    ("保管温度：@", "Storage temperature: @"),
+    ("冷やします。@で保管します。", "Cool it. Store it at @."),
+    ("1. **@**で保管します。", "1. @ is where to store it."),
+    ("- @で保管します。", "- Store it in a room of @."),
+    ("# @での保管", "# Storing at @"),
+    ("警告：冷やします。@で保管します。", "WARNING: Cool it. It is @."),
+    ("温度を@にします。", "Set it to @."),
+    ("冬は、@で保管します。", "Store it (@) in winter."),
+  ] {
+    signs = [dash, "-", ""]
+    for left in signs {
+      for right in signs {
+        pair = (japanese.replace("@", "{left}10℃"), english.replace("@", "{right}10°C"))
+        expect "{pair} {verdict_on(pair.0, pair.1)}"
+          == "{pair} {expected_verdict(left.is_empty() == right.is_empty())}"
+      }
+    }
+  }
+}
+
+test "a dash that's a bullet, a page's ornament or a pause is no sign" {
+  (japanese, english) = each(
+    ("―4本のボルト", "- 4 bolts"),
+    ("－ 10mmのレンチ", "- A 10 mm wrench"),
+    ("― 12 ―", "12"),
+    ("室温は20℃です。", "Room temperature — 20°C."),
+  )
+  expect problems_of(japanese, english) == []
+}
+
+const numerators = ["one", "two", "three", "four", "five", "six", "seven", "eight", "nine"]
+
+const denominators = [
+  (2, "half"),
+  (3, "third"),
+  (4, "quarter"),
+  (4, "fourth"),
+  (5, "fifth"),
+  (6, "sixth"),
+  (7, "seventh"),
+  (8, "eighth"),
+  (9, "ninth"),
+  (10, "tenth"),
+  (16, "sixteenth"),
+  (100, "hundredth"),
+]
+
+test "a fraction in words matches just its own value, and needs a counterpart" {
+  (bottom, name) = denominators[each(0..denominators.size)]
+  for top in 1..min(bottom, 10) {
+    ending = if top == 1 { "" } else { "s" }
+    for joiner in [" ", "-"] {
+      words = "{numerators[top - 1]}{joiner}{name}{ending}"
+      for (japanese, english) in [
+        ("@です。", "It is @."),
+        ("@回転します。", "Give it @ of a turn."),
+      ] {
+        answers = ["{bottom}分の{top}", "{bottom + 1}分の{top}", "{top}", "少し"].map(
+          number => verdict_on(japanese.replace("@", number), english.replace("@", words))
+        )
+        expect "{words} {answers}" == "{words} {[true, false, false, false].map(expected_verdict)}"
+      }
+    }
+  }
+}
+
+test "a third is a fraction, unless it's a rank" {
+  (japanese, english) = each(
+    ("3分の1です。", "It is a third."),
+    ("全長の3分の1です。", "It is a third of the length."),
+    ("3本目のボルトを使います。", "Use a third bolt."),
+    ("他社製品を2台使います。", "Use two third-party units."),
+    ("他社製品を1台使います。", "Use one third-party unit."),
+    ("速度を半分にします。", "Cut the speed {each("to one half", "by half")}."),
+    ("2秒待ちます。", "Wait two seconds."),
+  )
+  expect problems_of(japanese, english) == []
+}
+
+// ---- Units ----
+
+test "units match just if they're the same, after any form of number" {
+  number = each("25", "1 000", "12 500 000", "2 050.5", "5-10-15", "30-20-10-5", "1-2-2.5")
+  units = [
+    ("mm", "mm"),
+    (" cm", "centimeters"),
+    ("Ｎ・ｍ", "Nm"),
+    ("V", "V"),
+    ("ボルトアンペア", "VA"),
+    ("キロボルトアンペア", "kVA"),
+    ("ミリアンペア", "mA"),
+    ("ミリアンペア時", "milliampere-hours"),
+    ("アンペア", "amps"),
+    ("アンペアアワー", "Ah"),
+    ("ミリワット", "mW"),
+    ("ミリワット時", "mWh"),
+    ("ワット", "watts"),
+    ("ワット時", "watt hours"),
+    ("キロワット", "kW"),
+    ("キロワット時", "kWh"),
+  ]
+  for left, (japanese, _) in units {
+    for right, (_, english) in units {
+      problems = problems_of("値は{number}{japanese}です。", "It is {number} {english}.")
+      expect "{japanese} {english} {problems.is_empty()}" == "{japanese} {english} {left == right}"
+    }
+  }
+}
+
+test "an unknown unit has to be spelled the same" {
+  expect problems_of("線量は5 mGyです。", "The dose is 5 Gy.") == [:codes(["mGy"], [])]
+  expect problems_of("4本で5 mGyです。", "For 4 rods it is 5 mGy.").is_empty()
+}
+
+test "a wrong unit is reported when it stands apart from its number" {
+  (japanese, english) = each(
+    ("値は25[N·m]です。", "It is 25 [kgf·m]."),
+    ("| トルク N·m |\n| 25 |", "| Torque, kgf·m |\n| 25 |"),
+    ("温度は華氏40度です。", "The temperature is 40°C."),
+    ("| 最短時間(分) |\n| 5 |", "| Time (min) |\n| 5 |"),
+  )
+  expect problems_of(japanese, english) is [:quantities(_)]
+}
+
+test "compound units match just if all their parts do" {
+  head = each("N", "kg", "kgf", "gf", "oz", "lb", "N·m", "mm", "V", " mGy")
+  endings = [
+    ("", ""),
+    ("・cm", "-cm"),
+    ("・m", "·m"),
+    ("・mm", "·mm"),
+    ("・in", "·in"),
+    ("・s", "·s"),
+    ("・s/m", "·s/m"),
+    ("/rad", " per radian"),
+    ("/度", "/deg"),
+    ("/回転", "/rev"),
+    ("/A", "/A"),
+    ("/℃", "/°C"),
+  ]
+  for left, (japanese, _) in endings {
+    for right, (_, english) in endings {
+      problems = problems_of("値は5{head}{japanese}です。", "It is 5 {head}{english}.")
+      expect (japanese, english, problems.is_empty()) == (japanese, english, left == right)
+    }
+  }
+}
+
+test "a compound unit may have a limit, and a list of things isn't one" {
+  (japanese, english) = each(
+    ("5N・m/rad以下です。", "It is at most 5 N·m/rad."),
+    ("100V・Aタイプを使う。", "Use type A at 100 V."),
+    ("25N・m/ボルトです。", "It is 25 N·m per bolt."),
+    ("24V/A1端子です。", "It is 24 V on terminal A1."),
+  )
+  expect problems_of(japanese, english) == []
+}
+
+// ---- Tables ----
+
+fn table_of(header: Str, row: Str) -> Text { "| {header} |\n|---|---|\n| {row} |" }
+
+test "a wrong unit is reported in an ordinary table" {
+  (japanese, english, row, wrong) = each(
+    ("項目|最小|標準|最大|単位", "Item|Min|Typ|Max|Unit", "T|-|12|-|N・m", "T|-|12|-|kgf·cm"),
+    ("項目|最小|最大|単位", "Item|Min|Max|Unit", "I|100|500|mA", "I|100|0.5|A"),
+    ("項目|軸|値", "Item|Axis|Value", "T|J4 (N・m)|12", "T|J4 (kgf·cm)|12"),
+    ("項目|値|単位", "Item|Value|Unit", "T|12|N・m以下", "T|12|kgf·cm or less"),
+    ("ボルト|トルク (N・m)|区分", "Bolt|Torque (kgf·cm)|Class", "M6|12|A", "M6|12|A"),
+    ("項目|単位|値", "Item|Unit|Value", "a|m/s^2|5", "a|mm/s^2|5"),
+    ("型式|質量 kg (lb)", "Model|Mass kg (lb)", "RX-1|10 (22)", "RX-1|22 (10)"),
+    ("軸|剛性 (N・m/rad)", "Axis|Stiffness (N·m/deg)", "J1|12", "J1|12"),
+  )
+  expect problems_of(table_of(japanese, row), table_of(english, wrong)) != []
+}
+
+// The @ is the unit, and each # is a value in it.
+const table_layouts = """
+  項目|最小|標準|最大|単位=Item|Min|Typ|Max|Unit=x|-|#|-|@
+  項目|最小|標準|最大|単位=Item|Min|Typ|Max|Unit=x|#||#|@
+  項目|最小|最大|単位=Item|Min|Max|Unit=x|#|#|@
+  最小|最大|単位|備考=Min|Max|Units|Notes=#|#|@|x
+  項目|RX-1|RX-2|単位=Item|RX-1|RX-2|Unit=x|#|#|(@)
+  項目|値|条件|単位=Item|Value|Condition|Unit=x|#|x|@
+  No.|項目|本数|値|単位=No.|Item|Qty|Value|Unit=1|x|4|#|@
+  軸|個数|値|単位=Axis|Bolts|Value|Unit=1|4|#|@
+  項目|単位|最小|最大=Item|Unit|Min|Max=x|@|#|#
+  項目|軸|値=Item|Axis|Value=x|J4 (@)|#
+  項目|値|単位=Item|Value|Unit=x|#|@ max.
+  項目|値 (@)|区分=Item|Value (@)|Class=x|#|A
+  項目|最大 (@)|区分=Item|Max. (@)|Class=x|#|A
+  項目|値|区分=Item|Value|Class=x (@)|#|V
+  項目|区分|値=Item|Class|Value=x (@)|W|#
+  """
+
+// A unit, and two amounts in it. Those in one line are equal.
+const table_units = [
+  [("N·m", "12", "13"), ("N·cm", "1200", "1300")],
+  [("mA", "100", "500"), ("A", "0.1", "0.5")],
+  [("m/s^2", "5", "6"), ("mm/s²", "5000", "6000")],
+  [("m/s", "1", "2"), ("m/min", "60", "120")],
+  [("分", "60", "120"), ("h", "1", "2")],
+]
+
+fn laid_out(header: Str, row: Str, unit: Str, first: Str, last: Str) -> Text {
+  (before, some(after)) = row.cut('#') else panic("a layout has a value")
+  table_of(header, "{before}{first}{after.replace("#", last)}").replace("@", unit)
+}
+
+test "in any layout of a table, values match just if they're equal in their units" {
+  layout = table_layouts.lines()[each(0..table_layouts.lines().size)]
+  [japanese, english, row] = layout.split('=').list() else panic("a layout has three parts")
+  [(unit, first, last), (other, other_first, other_last)] = table_units[each(0..table_units.size)]
+  source = laid_out(japanese, row, unit, first, last)
+  for (translation, is_faithful) in [
+    (laid_out(english, row, unit, first, last), true),
+    (laid_out(english, row, other, other_first, other_last), true),
+    (laid_out(english, row, other, first, last), false),
+    (laid_out(english, row, other, first, other_last), false),
+  ] {
+    is_same = problems_of(source, translation).is_empty()
+    expect "{source}\n{translation}\n{is_same}" == "{source}\n{translation}\n{is_faithful}"
+  }
+}
+
+test "in any layout of a table, a compound unit matches only itself" {
+  layout = table_layouts.lines()[each(0..table_layouts.lines().size)]
+  [japanese, english, row] = layout.split('=').list() else panic("a layout has three parts")
+  compounds = ["N·m", "N·m/rad", "N·m/deg", "N/mm", "kN/mm"]
+  (left, right) = (compounds[each(0..5)], compounds[each(0..5)])
+  problems =
+    problems_of(laid_out(japanese, row, left, "5", "6"), laid_out(english, row, right, "5", "6"))
+  expect (layout, problems.is_empty()) == (layout, left == right)
+}
+
+test "a value in brackets takes the unit that's in brackets" {
+  (metric, other, open, close, amount) =
+    each(("kg", "lb", "(", ")", 22), ("mm", "in", "[", "]", 3), ("N·m", "N·cm", "（", "）", 1000))
+  japanese = table_of("型式|値 {metric}{open}{other}{close}", "RX-1|10{open}{amount}{close}")
+  for (first, second) in [(metric, other), (other, metric)] {
+    for row in ["10 ({amount})", "{amount} (10)"] {
+      english = table_of("Model|Value {first} ({second})", "RX-1|{row}")
+      expect problems_of(japanese, english).is_empty()
+        == ((first == metric) == row.starts_with("10 "))
+    }
+  }
+}
+
+test "a title that only looks like a unit gives way to the one beside the value" {
+  (japanese, english) = each(
+    (
+      table_of("項目|最小|最大|単位", "時間|5|10|分"),
+      table_of("Item|Min|Max|Unit", "Time|5|10|min"),
+    ),
+    (table_of("項目|時間|単位", "点検|5|分"), table_of("Item|Time|Unit", "Check|5|min")),
+    (table_of("項目|値|備考", "時間|5|分"), table_of("Item|Value|Notes", "Time|5|min")),
+    (table_of("項目|部位|値", "x (N·m)|A|5"), table_of("Item|Unit|Value", "x (N·m)|A|5")),
+  )
+  expect problems_of(japanese, english) == []
+}
+
+test "the unit that's noted above a table is compared" {
+  japanese = "単位：mm\n\n|項目|値|\n|---|---|\n|幅|100|"
+  expect problems_of(japanese, "Unit: cm\n\n|Item|Value|\n|---|---|\n|Width|100|")
+    is [:quantities(_)]
+}
+
+// ---- Limits ----
 
 test "opposite limits don't pass as two plain values" {
   (japanese, english) = each(
@@ -216,250 +549,26 @@ test "a limit's word needs no counterpart if it has no number" {
   expect problems_of(japanese, english) == []
 }
 
-test "a number is compared with its sign, its places and its rank" {
-  expect problems_of("温度は{each("ー10", "－十")}℃です。", "It is 10°C.") is [:quantities(_)]
-  expect problems_of("第三の軸を動かします。", "Move the fourth axis.") is [:quantities(_)]
-  expect problems_of("隙間は2.5mmです。", "The gap is two point five mm.") == []
+test "an open range isn't a plain value" {
+  expect problems_of("可搬質量：{each("〜5kg", "5kg〜")}", "Payload: 5 kg") is [:quantities(_)]
 }
 
-test "a dropped step is reported however the steps are numbered" {
-  (japanese, english) = each(
-    ("❶CN1を抜く。\n❷カバーを外す。", "❶ Unplug CN1."),
-    ("手順一 CN1を抜く。\n手順二 カバーを外す。", "Step one: Unplug CN1."),
+// ---- Negations ----
+
+test "a negated limit matches only a limit that faces the same way" {
+  english = each(
+    "Be careful not to exceed 5 kg.",
+    "It mustn’t exceed 5 kg.",
+    "During operation do not load more than 5 kg.",
   )
-  expect problems_of(japanese, english) == [:lone_passage(:japanese, :step(2))]
-}
-
-test "two parts can't trade their limits" {
-  expect problems_of(
-    "J1は5kg以下、J2は5kg以上です。",
-    "J1 is 5 kg or more, and J2 is 5 kg or less.",
-  ) is [:swap(_), :swap(_)]
-}
-
-table LimitWords | japanese: Str | english: Str {
-  exactly        | ""            | ""
-  at_most        | "以下"        | "at most"
-  below          | "未満"        | "less than"
-  at_least       | "以上"        | "at least"
-  above          | "超"          | "more than"
-}
-
-test "each part keeps its own value and limit" (
-  first: (LimitWords, SmallNumber),
-  second: (LimitWords, SmallNumber),
-) {
-  (one, other) = ("{first.0.english} {first.1} kg", "{second.0.english} {second.1} kg")
-  terms = "アーム = Arm\n台座 = Base"
-  for (a, b, x, y) in [("J1", "J2", "J1", "J2"), ("アーム", "台座", "Arm", "Base")] {
-    japanese = "{a}は{first.1}kg{first.0.japanese}、{b}は{second.1}kg{second.0.japanese}です。"
-    expect problems_of(japanese, "{x} is {one}, and {y} is {other}.", terms) == []
-    expect problems_of(japanese, "{x} is {other}, and {y} is {one}.", terms).size
-      == if first == second { 0 } else { 2 }
-  }
-}
-
-test "compound units match just if all their parts do" {
-  head = each("N", "kg", "kgf", "gf", "oz", "lb", "N·m", "mm", "V", " mGy")
-  endings = [
-    ("", ""),
-    ("・cm", "-cm"),
-    ("・m", "·m"),
-    ("・mm", "·mm"),
-    ("・in", "·in"),
-    ("・s", "·s"),
-    ("・s/m", "·s/m"),
-    ("/rad", " per radian"),
-    ("/度", "/deg"),
-    ("/回転", "/rev"),
-    ("/A", "/A"),
-    ("/℃", "/°C"),
-  ]
-  for left, (japanese, _) in endings {
-    for right, (_, english) in endings {
-      problems = problems_of("値は5{head}{japanese}です。", "It is 5 {head}{english}.")
-      expect (japanese, english, problems.is_empty()) == (japanese, english, left == right)
-    }
-  }
-}
-
-test "a compound unit may have a limit, and a list of things isn't one" {
-  (japanese, english) = each(
-    ("5N・m/rad以下です。", "It is at most 5 N·m/rad."),
-    ("100V・Aタイプを使う。", "Use type A at 100 V."),
-    ("25N・m/ボルトです。", "It is 25 N·m per bolt."),
-    ("24V/A1端子です。", "It is 24 V on terminal A1."),
-  )
-  expect problems_of(japanese, english) == []
-}
-
-test "codes match just if their endings do" {
-  code = each("R2000", "RX-200", "X1", "M6×20", "6204ZZ")
-  endings = ["-Pro", "-Lite", "-mini", "-SUS", "-A", "α", "β", "+", "-"]
-  for japanese in endings {
-    for english in endings[..] + [""] {
-      problems = problems_of("{code}{japanese}を使う。", "Use the {code}{english} here.")
-      expect (japanese, english, problems.is_empty()) == (japanese, english, japanese == english)
-    }
-  }
-
-  expect problems_of("{code}型を使う。", "Use the {code}-type one.") == []
-}
-
-test "a wrong unit is reported when it stands apart from its number" {
-  (japanese, english) = each(
-    ("値は25[N·m]です。", "It is 25 [kgf·m]."),
-    ("| トルク N·m |\n| 25 |", "| Torque, kgf·m |\n| 25 |"),
-    ("温度は華氏40度です。", "The temperature is 40°C."),
-    ("| 最短時間(分) |\n| 5 |", "| Time (min) |\n| 5 |"),
-  )
-  expect problems_of(japanese, english) is [:quantities(_)]
-}
-
-test "a word beside a number or a code isn't part of it" {
-  (japanese, english) = each(
-    ("2024年のB版です。", "It is 2024 Rev. B."),
-    ("| ねじ | 4 | ミリ規格 |", "| Screw | 4 | Sized in mm |"),
-    ("J1-軸を回します。", "Turn the J1 axis."),
-  )
-  expect problems_of(japanese, english) == []
+  expect problems_of("運転中は5kgを超える荷重をかけないでください。", english) == []
+  expect problems_of("5kgを超える荷重をかけます。", english) is [:quantities(_)]
+  expect problems_of("5kgを超えていないことを確認します。", "Check that it is at most 5 kg.") == []
 }
 
 test "avoiding one thing doesn't reverse the limit on another" {
   english = "Be careful not to drop it when carrying more than 5 kg."
   expect problems_of("5kg以下の荷物は、落とさないよう注意します。", english) is [:quantities(_)]
-}
-
-table Threshold | limit: quantity.Limit | japanese: Str       | english: Str {
-  or_less       | :at_most              | "40℃以下の"         | "is 40°C or less"
-  not_over      | :at_most              | "40℃を超えない"     | "does not exceed 40°C"
-  never_over    | :at_most              | "40℃を超えなかった" | "never exceeds 40°C"
-  under         | :below                | "40℃以上にならない" | "is below 40°C"
-  at_least      | :at_least             | "40℃以上の"         | "is at least 40°C"
-  over          | :above                | "40℃を超える"       | "exceeds 40°C"
-}
-
-table Outcome | forbids: Bool | japanese: Str                | english: Str {
-  stop        | false         | "停止します"                 | "stop it"
-  check       | false         | "異常がないことを確認します" | "check that it does not smoke"
-  do_not      | true          | "運転しないでください"       | "do not run it"
-  later       | true          | "電源を切り、触れないこと"   | "turn it off and never touch it"
-  avoid       | true          | "運転しないようにします"     | "avoid running it"
-}
-
-test "conditions match just if they're written alike, and both or neither forbid" (
-  left: (Threshold, Outcome),
-  outcome: Outcome,
-) {
-  for word in ["場合は", "ときは、"] {
-    japanese = "温度が{left.0.japanese}{word}{left.1.japanese}。"
-    for threshold in Threshold.all {
-      for pattern in ["If it @, %.", "Please % when it @.", "If the air, or the oil, @, %."] {
-        english = pattern.replace("@", threshold.english).replace("%", outcome.english)
-        agrees = left.0.limit == threshold.limit and left.1.forbids == outcome.forbids
-        expect (problems_of(japanese, english).is_empty(), japanese, english)
-          == (agrees, japanese, english)
-      }
-    }
-  }
-}
-
-test "values can't change places when only one side has a condition" {
-  japanese = "M6が10N·m超、M8が25N·m超の場合は使用禁止。"
-  expect problems_of(japanese, "Never use M8 above 25 N·m, M6 above 10 N·m.") == []
-  expect problems_of(japanese, "Never use M8 above 10 N·m, M6 above 25 N·m.")
-    is [:swap(_), :swap(_)]
-}
-
-test "the unit that's noted above a table is compared" {
-  japanese = "単位：mm\n\n|項目|値|\n|---|---|\n|幅|100|"
-  expect problems_of(japanese, "Unit: cm\n\n|Item|Value|\n|---|---|\n|Width|100|")
-    is [:quantities(_)]
-}
-
-test "an open range isn't a plain value" {
-  expect problems_of("可搬質量：{each("〜5kg", "5kg〜")}", "Payload: 5 kg") is [:quantities(_)]
-}
-
-test "a struck-through value answers for nothing" {
-  japanese = "20 N·mで締めます。"
-  expect problems_of(japanese, "Tighten it ~~to 20 N·m~~ by hand.") is [:quantities(_)]
-  expect problems_of(japanese, "Tighten it to ~~25 N·m~~ 20 N·m.") == []
-}
-
-test "units match just if they're the same, after any form of number" {
-  number = each("25", "1 000", "12 500 000", "2 050.5", "5-10-15", "30-20-10-5", "1-2-2.5")
-  units = [
-    ("mm", "mm"),
-    (" cm", "centimeters"),
-    ("Ｎ・ｍ", "Nm"),
-    ("V", "V"),
-    ("ボルトアンペア", "VA"),
-    ("キロボルトアンペア", "kVA"),
-    ("ミリアンペア", "mA"),
-    ("ミリアンペア時", "milliampere-hours"),
-    ("アンペア", "amps"),
-    ("アンペアアワー", "Ah"),
-    ("ミリワット", "mW"),
-    ("ミリワット時", "mWh"),
-    ("ワット", "watts"),
-    ("ワット時", "watt hours"),
-    ("キロワット", "kW"),
-    ("キロワット時", "kWh"),
-  ]
-  for left, (japanese, _) in units {
-    for right, (_, english) in units {
-      problems = problems_of("値は{number}{japanese}です。", "It is {number} {english}.")
-      expect "{japanese} {english} {problems.is_empty()}" == "{japanese} {english} {left == right}"
-    }
-  }
-}
-
-test "numbers in a row keep their own meanings" {
-  (japanese, english) = each(
-    ("1000mmです。", "It is 1 000 mm."),
-    ("100mmのボルト2本", "Use 2 100 mm bolts"),
-    ("1234-56-78ボルトを使う。", "Use bolt 1234-56-78."),
-    ("3-2-1 日常点検を参照。", "See 3-2-1 Daily checks."),
-    ("3.2.1 時間の設定を参照。", "See 3.2.1 Setting the time."),
-    ("| 長さ(mm) |\n| 5-10-15 |", "| Length |\n| 5-10-15 mm |"),
-  )
-  expect problems_of(japanese, english) == []
-  expect problems_of("| 長さ(mm) |\n| 5-10-15 |", "| Length (cm) |\n| 5-10-15 |") != []
-  expect problems_of("値は1.000.000 mm", "It is 1.000.000 cm") != []
-}
-
-test "an address isn't a section's number, and a section's number begins no range" {
-  expect problems_of("192.168.0.1 コントローラ", "192.168.0.2 Controller")
-    == [:codes(["192.168.0.1"], ["192.168.0.2"])]
-  expect problems_of("## 3.2 - 6軸", "## 3.2 Axis 6") == []
-}
-
-test "a code at the end of a line doesn't take the torque below it" {
-  expect problems_of(
-    "使用するボルト：Ｍ８\n２５Ｎ・ｍで締めます。",
-    "Bolt to use: M8\nTighten to 25 N·m.",
-  ) == []
-}
-
-test "a condition stays in its own sentence and clause" {
-  (japanese, english) = each(
-    ("| 5kg以下。熱い場合は停止。 |", "| Loads over 5 kg are prohibited. Stop if hot. |"),
-    ("| 熱い場合は停止。5kg以下。 |", "| Stop if hot. Loads over 5 kg are prohibited. |"),
-    ("5kgを超える荷物は、運ぶときに載せないでください。", "Keep to 5 kg or less when carrying."),
-    (
-      "5kg以下で使い、異常のときは停止します。",
-      "Do not exceed 5 kg. If anything is wrong, stop it.",
-    ),
-  )
-  expect problems_of(japanese, english) == []
-}
-
-test "a condition keeps a negation that comes before its verb" {
-  english =
-    "If it does not {each("go above", "go over", "weigh more than")} 5 kg, you cannot use it."
-  expect problems_of("5kgを超える場合は使用できません。", english) is [:quantities(_)]
-  expect problems_of("5kg以下の場合は使えません。", english) == []
 }
 
 test "an opening phrase is found in a cell's second sentence, and in brackets" {
@@ -627,119 +736,108 @@ test "a pair is reported if its wording doesn't settle what's negated" {
   expect problems_of(japanese, english) is [:quantities(_)]
 }
 
-fn table_of(header: Str, row: Str) -> Text { "| {header} |\n|---|---|\n| {row} |" }
+// ---- Conditions ----
 
-test "a wrong unit is reported in an ordinary table" {
-  (japanese, english, row, wrong) = each(
-    ("項目|最小|標準|最大|単位", "Item|Min|Typ|Max|Unit", "T|-|12|-|N・m", "T|-|12|-|kgf·cm"),
-    ("項目|最小|最大|単位", "Item|Min|Max|Unit", "I|100|500|mA", "I|100|0.5|A"),
-    ("項目|軸|値", "Item|Axis|Value", "T|J4 (N・m)|12", "T|J4 (kgf·cm)|12"),
-    ("項目|値|単位", "Item|Value|Unit", "T|12|N・m以下", "T|12|kgf·cm or less"),
-    ("ボルト|トルク (N・m)|区分", "Bolt|Torque (kgf·cm)|Class", "M6|12|A", "M6|12|A"),
-    ("項目|単位|値", "Item|Unit|Value", "a|m/s^2|5", "a|mm/s^2|5"),
-    ("型式|質量 kg (lb)", "Model|Mass kg (lb)", "RX-1|10 (22)", "RX-1|22 (10)"),
-    ("軸|剛性 (N・m/rad)", "Axis|Stiffness (N·m/deg)", "J1|12", "J1|12"),
-  )
-  expect problems_of(table_of(japanese, row), table_of(english, wrong)) != []
+table Threshold | limit: quantity.Limit | japanese: Str       | english: Str {
+  or_less       | :at_most              | "40℃以下の"         | "is 40°C or less"
+  not_over      | :at_most              | "40℃を超えない"     | "does not exceed 40°C"
+  never_over    | :at_most              | "40℃を超えなかった" | "never exceeds 40°C"
+  under         | :below                | "40℃以上にならない" | "is below 40°C"
+  at_least      | :at_least             | "40℃以上の"         | "is at least 40°C"
+  over          | :above                | "40℃を超える"       | "exceeds 40°C"
 }
 
-// The @ is the unit, and each # is a value in it.
-const table_layouts = """
-  項目|最小|標準|最大|単位=Item|Min|Typ|Max|Unit=x|-|#|-|@
-  項目|最小|標準|最大|単位=Item|Min|Typ|Max|Unit=x|#||#|@
-  項目|最小|最大|単位=Item|Min|Max|Unit=x|#|#|@
-  最小|最大|単位|備考=Min|Max|Units|Notes=#|#|@|x
-  項目|RX-1|RX-2|単位=Item|RX-1|RX-2|Unit=x|#|#|(@)
-  項目|値|条件|単位=Item|Value|Condition|Unit=x|#|x|@
-  No.|項目|本数|値|単位=No.|Item|Qty|Value|Unit=1|x|4|#|@
-  軸|個数|値|単位=Axis|Bolts|Value|Unit=1|4|#|@
-  項目|単位|最小|最大=Item|Unit|Min|Max=x|@|#|#
-  項目|軸|値=Item|Axis|Value=x|J4 (@)|#
-  項目|値|単位=Item|Value|Unit=x|#|@ max.
-  項目|値 (@)|区分=Item|Value (@)|Class=x|#|A
-  項目|最大 (@)|区分=Item|Max. (@)|Class=x|#|A
-  項目|値|区分=Item|Value|Class=x (@)|#|V
-  項目|区分|値=Item|Class|Value=x (@)|W|#
-  """
-
-// A unit, and two amounts in it. Those in one line are equal.
-const table_units = [
-  [("N·m", "12", "13"), ("N·cm", "1200", "1300")],
-  [("mA", "100", "500"), ("A", "0.1", "0.5")],
-  [("m/s^2", "5", "6"), ("mm/s²", "5000", "6000")],
-  [("m/s", "1", "2"), ("m/min", "60", "120")],
-  [("分", "60", "120"), ("h", "1", "2")],
-]
-
-fn laid_out(header: Str, row: Str, unit: Str, first: Str, last: Str) -> Text {
-  (before, some(after)) = row.cut('#') else panic("a layout has a value")
-  table_of(header, "{before}{first}{after.replace("#", last)}").replace("@", unit)
+table Outcome | forbids: Bool | japanese: Str                | english: Str {
+  stop        | false         | "停止します"                 | "stop it"
+  check       | false         | "異常がないことを確認します" | "check that it does not smoke"
+  do_not      | true          | "運転しないでください"       | "do not run it"
+  later       | true          | "電源を切り、触れないこと"   | "turn it off and never touch it"
+  avoid       | true          | "運転しないようにします"     | "avoid running it"
 }
 
-test "in any layout of a table, values match just if they're equal in their units" {
-  layout = table_layouts.lines()[each(0..table_layouts.lines().size)]
-  [japanese, english, row] = layout.split('=').list() else panic("a layout has three parts")
-  [(unit, first, last), (other, other_first, other_last)] = table_units[each(0..table_units.size)]
-  source = laid_out(japanese, row, unit, first, last)
-  for (translation, is_faithful) in [
-    (laid_out(english, row, unit, first, last), true),
-    (laid_out(english, row, other, other_first, other_last), true),
-    (laid_out(english, row, other, first, last), false),
-    (laid_out(english, row, other, first, other_last), false),
-  ] {
-    is_same = problems_of(source, translation).is_empty()
-    expect "{source}\n{translation}\n{is_same}" == "{source}\n{translation}\n{is_faithful}"
-  }
-}
-
-test "in any layout of a table, a compound unit matches only itself" {
-  layout = table_layouts.lines()[each(0..table_layouts.lines().size)]
-  [japanese, english, row] = layout.split('=').list() else panic("a layout has three parts")
-  compounds = ["N·m", "N·m/rad", "N·m/deg", "N/mm", "kN/mm"]
-  (left, right) = (compounds[each(0..5)], compounds[each(0..5)])
-  problems =
-    problems_of(laid_out(japanese, row, left, "5", "6"), laid_out(english, row, right, "5", "6"))
-  expect (layout, problems.is_empty()) == (layout, left == right)
-}
-
-test "a value in brackets takes the unit that's in brackets" {
-  (metric, other, open, close, amount) =
-    each(("kg", "lb", "(", ")", 22), ("mm", "in", "[", "]", 3), ("N·m", "N·cm", "（", "）", 1000))
-  japanese = table_of("型式|値 {metric}{open}{other}{close}", "RX-1|10{open}{amount}{close}")
-  for (first, second) in [(metric, other), (other, metric)] {
-    for row in ["10 ({amount})", "{amount} (10)"] {
-      english = table_of("Model|Value {first} ({second})", "RX-1|{row}")
-      expect problems_of(japanese, english).is_empty()
-        == ((first == metric) == row.starts_with("10 "))
+test "conditions match just if they're written alike, and both or neither forbid" (
+  left: (Threshold, Outcome),
+  outcome: Outcome,
+) {
+  for word in ["場合は", "ときは、"] {
+    japanese = "温度が{left.0.japanese}{word}{left.1.japanese}。"
+    for threshold in Threshold.all {
+      for pattern in ["If it @, %.", "Please % when it @.", "If the air, or the oil, @, %."] {
+        english = pattern.replace("@", threshold.english).replace("%", outcome.english)
+        agrees = left.0.limit == threshold.limit and left.1.forbids == outcome.forbids
+        expect (problems_of(japanese, english).is_empty(), japanese, english)
+          == (agrees, japanese, english)
+      }
     }
   }
 }
 
-test "a title that only looks like a unit gives way to the one beside the value" {
+test "a condition stays in its own sentence and clause" {
   (japanese, english) = each(
+    ("| 5kg以下。熱い場合は停止。 |", "| Loads over 5 kg are prohibited. Stop if hot. |"),
+    ("| 熱い場合は停止。5kg以下。 |", "| Stop if hot. Loads over 5 kg are prohibited. |"),
+    ("5kgを超える荷物は、運ぶときに載せないでください。", "Keep to 5 kg or less when carrying."),
     (
-      table_of("項目|最小|最大|単位", "時間|5|10|分"),
-      table_of("Item|Min|Max|Unit", "Time|5|10|min"),
+      "5kg以下で使い、異常のときは停止します。",
+      "Do not exceed 5 kg. If anything is wrong, stop it.",
     ),
-    (table_of("項目|時間|単位", "点検|5|分"), table_of("Item|Time|Unit", "Check|5|min")),
-    (table_of("項目|値|備考", "時間|5|分"), table_of("Item|Value|Notes", "Time|5|min")),
-    (table_of("項目|部位|値", "x (N·m)|A|5"), table_of("Item|Unit|Value", "x (N·m)|A|5")),
   )
   expect problems_of(japanese, english) == []
 }
 
-test "a dropped warning is reported if no space follows its marked label" {
-  (label, level) = each(
-    ("■警告■", Severity.warning),
-    ("◆注意◆", Severity.caution),
-    ("※注意※", Severity.caution),
-    ("⚠警告", Severity.warning),
-  )
+test "a condition keeps a negation that comes before its verb" {
+  english =
+    "If it does not {each("go above", "go over", "weigh more than")} 5 kg, you cannot use it."
+  expect problems_of("5kgを超える場合は使用できません。", english) is [:quantities(_)]
+  expect problems_of("5kg以下の場合は使えません。", english) == []
+}
+
+// ---- Values that change places ----
+
+test "values can't change places between cells, sentences or terms" {
+  expect problems_of("| J1 | 10 | 20 |", "| J1 | 20 | 10 |").size == 2
   expect problems_of(
-    "電源を切ります。\n\n{label}高温です。触れないでください。",
-    "Turn off the power.",
-  ) == [:lone_passage(:japanese, :warning(level))]
-  expect problems_of("{label}高温です。", "{level.english}: It is hot.") == []
+    "1. 10 N·mで締める。次に25 N·mで締める。",
+    "1. Tighten to 25 N·m. Then tighten to 10 N·m.",
+  ).size == 2
+  expect problems_of("幅1m、高さ2m", "Width 2 m, height 1 m", terms: "幅 = width\n高さ = height")
+    is [:swap(_), :swap(_)]
+}
+
+test "two parts can't trade their limits" {
+  expect problems_of(
+    "J1は5kg以下、J2は5kg以上です。",
+    "J1 is 5 kg or more, and J2 is 5 kg or less.",
+  ) is [:swap(_), :swap(_)]
+}
+
+table LimitWords | japanese: Str | english: Str {
+  exactly        | ""            | ""
+  at_most        | "以下"        | "at most"
+  below          | "未満"        | "less than"
+  at_least       | "以上"        | "at least"
+  above          | "超"          | "more than"
+}
+
+test "each part keeps its own value and limit" (
+  first: (LimitWords, SmallNumber),
+  second: (LimitWords, SmallNumber),
+) {
+  (one, other) = ("{first.0.english} {first.1} kg", "{second.0.english} {second.1} kg")
+  terms = "アーム = Arm\n台座 = Base"
+  for (a, b, x, y) in [("J1", "J2", "J1", "J2"), ("アーム", "台座", "Arm", "Base")] {
+    japanese = "{a}は{first.1}kg{first.0.japanese}、{b}は{second.1}kg{second.0.japanese}です。"
+    expect problems_of(japanese, "{x} is {one}, and {y} is {other}.", terms) == []
+    expect problems_of(japanese, "{x} is {other}, and {y} is {one}.", terms).size
+      == if first == second { 0 } else { 2 }
+  }
+}
+
+test "values can't change places when only one side has a condition" {
+  japanese = "M6が10N·m超、M8が25N·m超の場合は使用禁止。"
+  expect problems_of(japanese, "Never use M8 above 25 N·m, M6 above 10 N·m.") == []
+  expect problems_of(japanese, "Never use M8 above 10 N·m, M6 above 25 N·m.")
+    is [:swap(_), :swap(_)]
 }
 
 // Each is much longer or shorter than its translation. The @ is a number.
@@ -819,6 +917,14 @@ test "two paragraphs that have changed places are reported" {
   expect problems_of(japanese, english) != []
 }
 
+// ---- Torques and their terms ----
+
+test "torques keep their order within a sentence" {
+  japanese = "10 N·mで仮締めし、25 N·mで本締めします。"
+  expect problems_of(japanese, "Tighten to 25 N·m, and finally to 10 N·m.") == [:reordered_torques]
+  expect problems_of(japanese, "Tighten to 10 N·m, and finally to 25 N·m.").is_empty()
+}
+
 test "a glossary doesn't hide swapped torques" {
   (japanese, english, terms) = each(
     (
@@ -833,6 +939,17 @@ test "a glossary doesn't hide swapped torques" {
     ),
   )
   expect problems_of(japanese, english, terms) == [:reordered_torques]
+}
+
+test "no glossary excuses stages that are reordered" {
+  terms = "{each("", "ボルト = bolt")}\n{each("", "締め = tighten")}\n{each("", "アーム = arm")}"
+  japanese = "{each("", "アームの")}ボルトをまず10N・mで、次に25N・mで締めます。"
+  for object in ["them", "the bolts", "the bolts on the arm"] {
+    for (first, second) in [(10, 25), (25, 10)] {
+      english = "Tighten {object} first to {first} N·m, then to {second} N·m."
+      expect problems_of(japanese, english, terms).is_empty() == (first == 10)
+    }
+  }
 }
 
 // Each @ is a part, and each # is its torque.
@@ -890,17 +1007,6 @@ test "torques pass just if each has its own term, whatever else the glossary has
   }
 }
 
-test "no glossary excuses stages that are reordered" {
-  terms = "{each("", "ボルト = bolt")}\n{each("", "締め = tighten")}\n{each("", "アーム = arm")}"
-  japanese = "{each("", "アームの")}ボルトをまず10N・mで、次に25N・mで締めます。"
-  for object in ["them", "the bolts", "the bolts on the arm"] {
-    for (first, second) in [(10, 25), (25, 10)] {
-      english = "Tighten {object} first to {first} N·m, then to {second} N·m."
-      expect problems_of(japanese, english, terms).is_empty() == (first == 10)
-    }
-  }
-}
-
 test "torques can't exchange their terms between sentences, steps or rows" {
   (japanese, english) = each(
     ("@は#です。@は#です。", "The @s take #. The @s take #."),
@@ -915,89 +1021,6 @@ test "torques can't exchange their terms between sentences, steps or rows" {
   source = with_parts(japanese, ["ボルト", "ナット"], torques)
   expect problems_of(source, with_parts(english, ["bolt", "nut"], torques), terms) == []
   expect problems_of(source, with_parts(english, ["nut", "bolt"], torques), terms) != []
-}
-
-test "any dash before a temperature is its sign, wherever a value may begin" {
-  dash = "{each("―", "—", "–", "−", "－")}{each("", " ", "\u{3000}")}"
-  for (japanese, english) in [
-    ("@で保管します。", "Store it at @."),
-    ("保管温度：@", "Storage temperature: @"),
-    ("冷やします。@で保管します。", "Cool it. Store it at @."),
-    ("1. **@**で保管します。", "1. @ is where to store it."),
-    ("- @で保管します。", "- Store it in a room of @."),
-    ("# @での保管", "# Storing at @"),
-    ("警告：冷やします。@で保管します。", "WARNING: Cool it. It is @."),
-    ("温度を@にします。", "Set it to @."),
-    ("冬は、@で保管します。", "Store it (@) in winter."),
-  ] {
-    signs = [dash, "-", ""]
-    for left in signs {
-      for right in signs {
-        pair = (japanese.replace("@", "{left}10℃"), english.replace("@", "{right}10°C"))
-        expect "{pair} {verdict_on(pair.0, pair.1)}"
-          == "{pair} {expected_verdict(left.is_empty() == right.is_empty())}"
-      }
-    }
-  }
-}
-
-test "a dash that's a bullet, a page's ornament or a pause is no sign" {
-  (japanese, english) = each(
-    ("―4本のボルト", "- 4 bolts"),
-    ("－ 10mmのレンチ", "- A 10 mm wrench"),
-    ("― 12 ―", "12"),
-    ("室温は20℃です。", "Room temperature — 20°C."),
-  )
-  expect problems_of(japanese, english) == []
-}
-
-const numerators = ["one", "two", "three", "four", "five", "six", "seven", "eight", "nine"]
-
-const denominators = [
-  (2, "half"),
-  (3, "third"),
-  (4, "quarter"),
-  (4, "fourth"),
-  (5, "fifth"),
-  (6, "sixth"),
-  (7, "seventh"),
-  (8, "eighth"),
-  (9, "ninth"),
-  (10, "tenth"),
-  (16, "sixteenth"),
-  (100, "hundredth"),
-]
-
-test "a fraction in words matches just its own value, and needs a counterpart" {
-  (bottom, name) = denominators[each(0..denominators.size)]
-  for top in 1..min(bottom, 10) {
-    ending = if top == 1 { "" } else { "s" }
-    for joiner in [" ", "-"] {
-      words = "{numerators[top - 1]}{joiner}{name}{ending}"
-      for (japanese, english) in [
-        ("@です。", "It is @."),
-        ("@回転します。", "Give it @ of a turn."),
-      ] {
-        answers = ["{bottom}分の{top}", "{bottom + 1}分の{top}", "{top}", "少し"].map(
-          number => verdict_on(japanese.replace("@", number), english.replace("@", words))
-        )
-        expect "{words} {answers}" == "{words} {[true, false, false, false].map(expected_verdict)}"
-      }
-    }
-  }
-}
-
-test "a third is a fraction, unless it's a rank" {
-  (japanese, english) = each(
-    ("3分の1です。", "It is a third."),
-    ("全長の3分の1です。", "It is a third of the length."),
-    ("3本目のボルトを使います。", "Use a third bolt."),
-    ("他社製品を2台使います。", "Use two third-party units."),
-    ("他社製品を1台使います。", "Use one third-party unit."),
-    ("速度を半分にします。", "Cut the speed {each("to one half", "by half")}."),
-    ("2秒待ちます。", "Wait two seconds."),
-  )
-  expect problems_of(japanese, english) == []
 }
 
 test "values that have moved past their terms are reported once" {
