@@ -27,60 +27,79 @@ It exits with 0 if it found no problems or all are accepted, 1 if it found other
 ## Headers and footers
 A manual that's exported as text has a line such as `BFP-A3652-C  12` on each page, which would be reported as a stray code and number. Give `--footer` a part of that line that's the same on every page. It serves for headers too.
 
-    tmp/main ja.md en.md --footer BFP-A365 --footer 据付説明書
+    tmp/main examples/footers/ja.md examples/footers/en.md --footer BFP-A365 --footer 据付説明書
+
+The report then counts the lines that it left out.
 
     Lines left out: 2 in Japanese, 1 in English.
-    Compared 2 passages: no problems found.
+    Compared 4 passages: no problems found.
 
 - TEXT may be anywhere in the line, and is matched exactly, including its case and width. Each TEXT applies to both manuals, and not to the glossary or the accepted differences. One that's empty or only spaces is refused with 2. If it looks like an option, write `--footer=-C`.
 - The whole line is left out, and counts once. The lines above and below it are read as neighbors, so a sentence or a table goes on across it.
 - Blank lines around a footer stay. So if there's one in mid-sentence or in a table, it still ends the paragraph or the table.
 - The report's line numbers are those of the files as they are, with their footers.
-- Choose a TEXT that only the footers have, and check the counts against the number of pages. Any other line that has it is left out too, and its values aren't compared. If that loses a step, it's named on standard error, though the run doesn't fail. So is a footer that only looks like one, as `3. Installation  BFP-A3653-C` does.
 
-      same-numbers: lost to --footer: en.md:5: [step 2] Read the Installation Manual.
+Choose a TEXT that only the footers have, and check the counts against the number of pages. Any other line that has it is left out too, and its values aren't compared. Here the last two TEXTs are also in a step and in a warning.
 
-- A line with a warning's label is never left out or counted. It's compared as usual.
-- Any other line of a warning can't be told from a footer in mid-warning. It's left out and counted, and the report lists it after any unused entries. **Check these lines by eye,** since they aren't compared and don't fail the run.
+    tmp/main examples/footers/ja.md examples/footers/en.md --footer BFP-A365 --footer 据付説明書 --footer マニュアル --footer Manual
 
-      ja.md:8: left out of a warning: 据付説明書に従い、5kgを超えないでください。
+A line with a warning's label is never left out or counted, and is compared as usual. Any other line of a warning can't be told from a footer in mid-warning. It's left out and counted, and the report lists it after any unused entries. **Check these lines by eye,** since they aren't compared and don't fail the run.
+
+    examples/footers/ja.md:11: left out of a warning: 安全マニュアルに従い、5kgを超えないでください。
+    examples/footers/en.md:7: left out of a warning: Do not exceed 5 kg, as the Safety Manual says.
+
+    Lines left out: 4 in Japanese, 3 in English.
+    Compared 3 passages: no problems found.
+
+A step that's lost is named on standard error, though the run doesn't fail. So is a footer that only looks like a step, as `3. Installation  BFP-A3653-C` does.
+
+    same-numbers: lost to --footer: examples/footers/ja.md:4: [step 2] 安全マニュアルを読みます。
+    same-numbers: lost to --footer: examples/footers/en.md:4: [step 2] Read the Safety Manual.
 
 ## Accepting a difference
 Some differences are meant, and others are false alarms. Accept each one once, and it stays accepted until its text or its problems change.
 
+**An accepted pair may hide swapped torques.** The order of a sentence's values is only checked once each has a counterpart. So if you accept "AWG 14" for 2mm² in a sentence that also gives M6 and M8 each other's torque, that mistake is never shown. Read all of a pair before you accept it.
+
 1. Save the first report.
 
-       tmp/main ja.md en.md > ok.txt
+       tmp/main examples/accepted/ja.md examples/accepted/en.md > tmp/ok.txt
 
-2. Mend the real mistakes in the manuals. In ok.txt, write `ok:` and a reason directly under each entry that you accept. You can leave the other entries there, since they accept nothing.
+2. Mend the real mistakes in the manuals. In the saved report, write `ok:` and a reason directly under each entry that you accept. You can leave the other entries there, since they accept nothing. That's been done in examples/accepted/ok.txt.
 
-       ja.md:3: 電線は2mm²以上です。
-       en.md:3: The wire is AWG 14 or larger.
+       examples/accepted/ja.md:3: 電線は2mm²以上です。
+       examples/accepted/en.md:3: The wire is AWG 14 or larger.
          ! number: at least 14 only in English
          ! area: at least 2 mm^2 only in Japanese
          ok: US wire gauge
 
-3. Run it again with that file, and keep the file with the manuals. It exits with 0 once every pair with a problem is accepted.
+3. Run it again with that file, and keep the file with the manuals.
 
-       tmp/main ja.md en.md --accepted ok.txt
+       tmp/main examples/accepted/ja.md examples/accepted/en.md --accepted examples/accepted/ok.txt
+
+   It exits with 0 once every pair with a problem is accepted.
 
        Compared 3 passages: problems in 0, accepted in 1.
 
-4. At the next revision, run the same command. It shows what's new or changed, and then the entries that it didn't use. Here "wire" became "cable".
+4. Do the same at the next revision. Here "wire" became "cable".
 
-       ja.md:3: 電線は2mm²以上です。
-       en.md:3: The cable is AWG 14 or larger.
+       tmp/main examples/accepted/ja.md examples/accepted/en-revised.md --accepted examples/accepted/ok.txt
+
+   It shows what's new or changed, and then the entries that it didn't use.
+
+       examples/accepted/ja.md:3: 電線は2mm²以上です。
+       examples/accepted/en-revised.md:3: The cable is AWG 14 or larger.
          ! number: at least 14 only in English
          ! area: at least 2 mm^2 only in Japanese
 
-       ok.txt:5: not used (no pair left): US wire gauge
+       examples/accepted/ok.txt:5: not used (no pair left): US wire gauge
 
        Compared 3 passages: problems in 1.
 
-5. Check each open pair, and mend it, or copy its entry into ok.txt and give a reason. Or start a fresh file from a report with `--all`, which has every accepted pair with its reason, and add the new reasons there. Save that under another name first, since `> ok.txt` would empty the file before it's read.
+5. Check each open pair, and mend it, or copy its entry into your file and give a reason. Or start a fresh file from a report with `--all`, which has every accepted pair with its reason, and add the new reasons there. Save that under another name first, since `>` would empty your file before it's read.
 
-       tmp/main ja.md en.md --accepted ok.txt --all > next.txt
-       mv next.txt ok.txt
+       tmp/main examples/accepted/ja.md examples/accepted/en-revised.md --accepted examples/accepted/ok.txt --all > tmp/next.txt
+       mv tmp/next.txt tmp/ok.txt
 
 The file is UTF-8, and the command never writes it. Don't go on to the `mv` if the command exits with 2 or 3, since it then has no whole report.
 - An entry is two or more quoted lines, and then one or more `!` lines. Its `ok:` may have any indentation, capitals and a full-width colon. Other lines are ignored, as are a byte-order mark, CRLF, and spaces at either end of a line.

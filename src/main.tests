@@ -135,6 +135,25 @@ test "the example manuals" with scenarios {
   })
 }
 
+const readme: Str = embed "../README.md"
+
+test "each command in README.md runs, and prints what's shown there" with scenarios {
+  with_tool(() => {
+    for (name, contents) in examples { write_file("examples/{name}", contents) }
+    shown = (readme.lines() + example_report.lines()).map(line => line.trim())
+    commands = readme.lines().filter_map(line => line.trim().strip_prefix("tmp/main "))
+    expect not commands.is_empty()
+    for command in commands {
+      (arguments, saved_as) = command.cut('>')
+      result = run_command(arguments)
+      expect result.stdout.contains("Compared ")
+      if saved_as is not none { continue }
+
+      for line in (result.stdout + result.stderr).lines() { expect shown.has(line.trim()) }
+    }
+  })
+}
+
 test "a manual can't send escapes to the terminal" with scenarios {
   with_tool(() => {
     expect not check("あ", "a\u{1b}[2J", "--all").stdout.has(0x1b)
