@@ -119,11 +119,11 @@ They're UTF-8 Markdown or plain text.
 - A box runs from `:::warning` to its closing `:::`, or from `<div class="warning">` to its `</div>`. Every paragraph and bullet in it is a warning of its level, unless it has its own label. A box that isn't closed reaches as far as a lone label does.
 - The list that comes next after a warning's label or text belongs to it, whatever blank lines come before or between the bullets. Each bullet is a warning of that level, unless it has its own label, which covers it alone. An unrelated list straight after a warning can't be told from its precautions, so it counts as warnings too.
 - Outside a box, a list is ordinary after an ordinary paragraph, a heading, a step or a table. So is one that follows a warning's text after a blank line, and has left the quotation or the indentation that the text is in.
-- Outside a box, a line of three or more dashes, asterisks, colons or equals signs ends the warning whose text is above it, and doesn't make that text a heading. A label that is itself underlined is a heading.
+- Outside a box, a line of three or more dashes, asterisks, colons or equals signs ends the warning whose text is above it, and doesn't make that text a heading. A label that is itself underlined is a heading. Under a label that's a heading, a later underlined paragraph is the next heading, unless it's indented or ends in a full stop or `!`.
 - A table has `|` between its cells. A bare number takes its unit from its header or its row, including a column of units. If the text just before it ends in `単位：`, `Unit:`, `Units:` or `in`, and then a unit, its bare numbers take that unit, unless their header or row gives one.
 - Text between `<!--` and `-->` is left out, since the manual's readers won't see it. So is text that's struck through, as in `~~20 N·m~~` or `<del>20 N·m</del>`.
 
-## Limits and values
+## How limits and signs are read
 - A prohibition reverses a comparison, so "do not load more than 5 kg" is at most 5 kg.
 - Often the wording doesn't settle whether a negation reverses a limit, as in 20V未満では動作しません or 5秒以上押さないでください. Then the other language has to write the same limit, and negate it too. "It cannot operate below 20 V" passes, but even the faithful "It needs 20 V or more" is reported, with "a negation may reverse only one of them". Check such a pair, and accept it or reword it.
 - A negation of something else reverses nothing, as in "5 kg or less, which cannot be changed".
@@ -131,26 +131,39 @@ They're UTF-8 Markdown or plain text.
 - At the start of a sentence, or after a colon, a particle, a word such as "at" or a cell's edge, the dash of `―10℃` or `− 10℃` is a minus sign.
 - In the Japanese manual, `〜5kg` is at most 5 kg and `5kg〜` at least 5 kg, unless they're part of a range.
 
-## What it can't tell
-The command doesn't understand prose, and **pairing remains a guess,** from lengths, paragraphs, values, codes and terms. A bad guess can report a faithful passage, or name only one of two exchanged values, so use `--all` to see the pairs. Two paragraphs that have exchanged their values can't be told from two that have changed places, and both are reported. Two warnings of one level in the same place are paired whatever they say, and without a glossary it may blame the neighbor of the warning that was dropped. A short sentence that's dropped from a warning or a step may be taken for one that was merged. A unit that it doesn't know is ignored if it's in katakana or has more than four letters. NOTES.md has the finer rules.
+## Known limits
+The command doesn't understand prose, and it has the known faults below. Each list has the worst first.
 
-Check these by eye:
-- What a prohibition covers is judged by its place in the sentence. "You cannot change a mass of 5 kg or less" reads as more than 5 kg, and "loads over 5 kg and tools are prohibited" as a lower limit. A negation in words that it doesn't know, such as "out of the question", is missed.
-- Letters alone aren't a code. CNA passes against CNB, and 端子A against "terminal B".
-- The order of values mostly isn't compared. 100×200 mm passes against 200 × 100 mm.
-- Two sentences of one paragraph may change places, so it can pass if they've only exchanged their values.
-- Implied numbers never conflict. ボルト1本 passes against "both bolts".
-- `注意事項：` isn't a label, and `A.` isn't a step, so dropping one isn't reported.
-- The dash of DC-24V isn't a minus sign.
-- The 3.3 of `## 3.3 V supply` is taken for a section's number, and isn't compared. Nor is an address such as 10.0.0.1 before a title.
-- A wrapped line that begins with `> ` or `- ` is a quotation or a bullet, so `> 5 kg` and `- 5°C` lose their signs there.
-- Under a label that's a heading, a later underlined paragraph is the next heading, unless it's indented or ends in a full stop or `!`.
-- Full-width digits join across lines, so １０ above ２０ is 1020.
-- An unquoted `WARNING:` in mid-sentence begins a warning, as in `It shows WARNING: LOW`. Put a message in quotation marks or backticks.
-- With no comma after an opening phrase, a subject is guessed from its form. "In use valves do not open below 4 bar" reads as a command.
+### Mistakes that can pass
+Check these by eye.
+
+1. **A wrong unit passes if it's far from its number.** That happens in a table's title, in a header's second row, in a table with no spaces or outer bars (`M6|12`), and in "the torque (kgf·cm) is 25". A table that's in HTML or divided by tabs is read as one sentence, so its units and the order of its values aren't checked.
+2. **A limit can pass against its opposite.** 0〜40℃の範囲で使用 passes against "Do not use it at 0 to 40°C". A `≦` or an "at least" in a cell of its own is missed, as is the limit in a header such as `質量（kg以下）`. What a prohibition covers is judged by its place in the sentence, so "You cannot change a mass of 5 kg or less" reads as more than 5 kg, and "loads over 5 kg and tools are prohibited" as a lower limit. A negation in words that it doesn't know, such as "out of the question", is missed. With no comma after an opening phrase, a subject is guessed from its form, so "In use valves do not open below 4 bar" reads as a command.
+3. **A warning that isn't recognized can be dropped unseen.** These aren't labels: `DANGER HIGH VOLTAGE`, `**Warning.**`, `Safety Warning:`, `WARNING–It is hot`, `注意事項：`, `安全上の注意：`, `はさまれ注意：`, `レーザ注意：`, `感電警告：`, a lone ⚠, `<p class="warning">`, a fenced `{warning}` and `{% hint style="danger" %}`.
+4. **The words of warnings and steps aren't compared.** 電源を切って passes against "Turn on the power", and two steps with no values may change places. A short sentence that's dropped may be taken for one that was merged.
+5. **An accepted pair may hide swapped torques,** as the section on accepting explains.
+6. **AC and DC may change places.** AC100V and DC24V in one sentence pass against 100 V DC and 24 V AC. Also, 100V passes against "100 V DC".
+7. **Some text is taken for markup, and isn't compared.** That goes for the values between the `<` and the `>` of `0<P≦5kg … V=250mm/s … P>5kg`, and for the round brackets of `[A](M6)` and `[deg](-170)`. A footer that has a `-->` makes its comment run on to the next one.
+8. **Some values are misread,** so a wrong translation passes and a faithful one fails. A rise of 10℃ is converted to 50°F, 2〜3万 begins at 2, and AC200V-15% loses its sign. "Half a minute", "a quarter of an hour" and "semi-annually" are read as whole units, and the half of "an hour and a half" or "two turns and a half" isn't added. "Higher than or equal to" is read as no limit, and "equal to or lower than" as "less than".
+9. **A minus sign can be lost.** ―十℃, with a long dash before kanji, is read as 10℃. The dash of DC-24V is no sign either. A wrapped line that begins with `> ` or `- ` is a quotation or a bullet, so `> 5 kg` and `- 5°C` lose their signs there.
+10. **The order of values mostly isn't compared.** 100×200 mm passes against 200 × 100 mm, 2:1 against 1:2, 2026-04-05 against 2026-05-04, and "CN1 to CN2, CN3 to CN4" against "CN1 to CN4, CN3 to CN2". Two torques can be swapped if a third code has moved in their sentence. Two sentences of one paragraph may change places, so it can pass if they've only exchanged their values. So can neighboring lines that have no full stop or bullet.
+11. **A wrong version, reference or part number can pass.** Version 2.10 passes against 2.1, Figure 3.10 against 3.1, `H209#A` against `H209#B`, 6204D against 6204, and R2000 against R2000-Pro. With `--allow 0.5%`, 6204N passes against 6205N. Letters alone aren't a code, so CNA passes against CNB, 端子A against "terminal B", and -Z against +Z.
+12. **An allowance covers a wrong tolerance.** With `--allow 0.5%`, 500±0.1mm passes against 500 ± 1 mm.
+13. **A step that isn't recognized can be dropped unseen.** That goes for one in an HTML `<ol>`, and one that begins with `A.`, `a.`, `ア．` or `一、`.
+14. **A value that's taken for a line's number isn't compared.** That happens in `## 3.3 V supply`, `2.5 M4 bolt`, `(101) Overload` and `WARNING 1234:`, and to an address such as 10.0.0.1 before a title.
+15. **Implied numbers never conflict.** ボルト1本 passes against "both bolts", and 第1軸 against "the sixth axis".
+16. **A unit that it doesn't know is ignored** if it's in katakana or has more than four letters, so 5ヤード passes against "5 miles".
+
+### False alarms
+Check such a pair, and then accept it or reword it.
+
+1. **Pairing is a guess,** from lengths, paragraphs, values, codes and terms, so use `--all` to see the pairs. A bad guess can report a faithful passage, or name only one of two exchanged values. Two paragraphs that have exchanged their values can't be told from two that have changed places, and both are reported. Two warnings of one level in the same place are paired whatever they say, so without a glossary it may blame the neighbor of the one that was dropped.
+2. **Some equal values are reported.** That happens to 100mm×1000mm against "100 mm × 1 m", 30秒または60秒 against "30 seconds or 1 minute", 0℃から40℃まで against "from 0°C up to 40°C", and 1000mL/min against "1 L/min". The first value of "10, 20 and 30 N·m" gets no unit.
+3. **Some tables are misread.** A cell such as `Axis 4 (N·m)` is read as 4 N·m, and VDC in a column of units isn't taken for a unit.
+4. **Some text is taken for a value or a label.** The 1 of a picture's name such as `images/図1.png` is a number. Full-width digits join across lines, so １０ above ２０ is 1020. An unquoted `WARNING:` in mid-sentence begins a warning, as in `It shows WARNING: LOW`, so put a message in quotation marks or backticks.
 
 ## What's proved, and what's only tested
-**Reading the manuals is only tested, so a run that passes doesn't prove that they agree.** The proofs are about the passages and values as they were read. A limit that's misread can pass against its opposite, and a warning or a unit that isn't recognized isn't checked. REVIEWS.md has examples of each.
+**Reading the manuals is only tested, so a run that passes doesn't prove that they agree.** The proofs are about the passages and values as they were read. A limit that's misread can pass against its opposite, and a warning or a unit that isn't recognized isn't checked. "Known limits" below has examples of each.
 
 ### Proved
 Values
