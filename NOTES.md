@@ -8,7 +8,7 @@
 5. A quantity or a part code that the paired passage doesn't repeat is reported.
 6. No passage is skipped or used twice, however the sentences split or merge.
 7. A number means the same however it's written: ２５, 二十五, 25 or twenty-five.
-8. A warning has the same severity, text and bullets whether its text follows the label on the same line, on the next line or after a blank line. Nor does a blank line between two bullets of one list change which of them are warnings.
+8. A warning has the same severity, text and bullets whether its text follows the label on the same line, on the next line or after a blank line. A blank line between two bullets of one list never changes which of them are warnings.
 9. An acceptance covers one pair, and only while its text and problems are those that were accepted. Every other problem is printed, and fails the run.
 10. The file of accepted differences is never written, and never changes how passages are paired or compared.
 11. The report's line numbers are those of the files as they are, with their footers.
